@@ -1,0 +1,19 @@
+# Notes
+
+## Open questions about the spec
+- **May a group pass match part of a group?** We say no. A group is all the leftovers on one side
+  that share a key, and no subset is searched for a total that fits. So a group pass never finds
+  anything ambiguous.
+- **Does a veto come before or after the test for ambiguity?** Before. A vetoed pair isn't a
+  candidate, so a veto can break a tie, and a vetoed item goes on to the next pass.
+- **Is a tie settled by elimination?** No. If A could be X or Y, and B could only be Y, all four are
+  held. Pairing A with X would assume that B has a counterpart at all.
+- **Can a later pass settle an ambiguous group?** No. It's held for review, and isn't a leftover.
+
+## Rules that must always hold
+1. Every item is in exactly one match, in exactly one ambiguous group, or in the leftovers.
+2. A later pass never undoes or changes an earlier match or ambiguous group.
+3. Nothing is guessed: two items are paired exactly when each is the other's only candidate.
+4. Groups are matched exactly when they share a key, their true totals agree and no veto objects.
+5. Shuffling the inputs changes no match.
+6. Every leftover says why each pass failed it.
