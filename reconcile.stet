@@ -38,18 +38,29 @@ pub fn Reconciliation.new(take left: List<L>, take right: List<R>) -> Reconcilia
 }
 
 // Runs a pass that pairs single items. Two leftovers are candidates for each other if their keys
-// are equal, and are matched if neither has another candidate. Items that compete for a candidate
-// are held in an ambiguous group. A key function returns none for an item that has no key.
+// are equal and `veto` returns false. They're matched if neither has another candidate. Items that
+// compete for a candidate are held in an ambiguous group, along with all of their candidates.
+//
+// A key function returns none for an item that has no key. The functions can't keep state, so they
+// can't make the result depend on the order of the items.
 pub fn Reconciliation.match_pairs<L: Owned, R: Owned, K: Key + Copy>(
   edit self,
   pass: Str,
   left_key: pure fn(L) -> K? uses nothing,
   right_key: pure fn(R) -> K? uses nothing,
+  veto: pure fn(L, R) -> Bool uses nothing = no_veto,
 ) {
   left_keys = @left_leftovers.map(leftover => left_key(leftover.item))
   right_keys = @right_leftovers.map(leftover => right_key(leftover.item))
-  @apply(pass, pairs.decide(left_keys, right_keys))
+  decided = pairs.decide(left_keys, right_keys, (left, right) => {
+    not veto(@left_leftovers[left].item, @right_leftovers[right].item)
+  })
+
+  @apply(pass, decided)
 }
+
+// The default veto, which objects to nothing.
+pub fn no_veto<L, R>(_left: L, _right: R) -> Bool { false }
 
 fn as_leftovers<T: Owned>(take items: List<T>) -> List<Leftover<T>> {
   var leftovers = List<Leftover<T>>()

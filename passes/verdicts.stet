@@ -8,12 +8,15 @@ pub type Reason =
   | no_key
   // No leftover on the other side had its key.
   | no_counterpart
+  // The other side had its key, but the veto ruled out every match for it.
+  | vetoed
 
 Reason is Shown {
   fn text(self) -> Text {
     match self {
       :no_key => "it has no key"
       :no_counterpart => "no leftover on the other side has its key"
+      :vetoed => "every match for it was vetoed"
     }
   }
 }
