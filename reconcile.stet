@@ -4,6 +4,7 @@
 pub module
 
 import ./passes/pairs
+import ./passes/totals
 import ./passes/verdicts { Verdict, Verdicts }
 
 // An item, and its position in the list that it came from, counting from 0.
@@ -18,6 +19,7 @@ pub data Leftover<T: Owned> { position: Size, item: T, misses: List<Miss> }
 pub data Miss { pass: Text, reason: Reason }
 
 pub type Reason = verdicts.Reason
+pub type Totals = verdicts.Totals
 
 // Two lists, and what the passes so far have made of them. Before the first pass, every item is a
 // leftover.
@@ -55,6 +57,27 @@ pub fn Reconciliation.match_pairs<L: Owned, R: Owned, K: Key + Copy>(
   decided = pairs.decide(left_keys, right_keys, (left, right) => {
     not veto(@left_leftovers[left].item, @right_leftovers[right].item)
   })
+
+  @apply(pass, decided)
+}
+
+// Runs a pass that matches whole groups. All the leftovers that share a key become one match, if
+// there are some on each side and their amounts add up to the same total. It never picks out a part
+// of a group, even if that would make the totals agree.
+pub fn Reconciliation.match_totals<L: Owned, R: Owned, K: Key + Copy>(
+  edit self,
+  pass: Str,
+  left_key: pure fn(L) -> K? uses nothing,
+  right_key: pure fn(R) -> K? uses nothing,
+  left_amount: pure fn(L) -> Int uses nothing,
+  right_amount: pure fn(R) -> Int uses nothing,
+) {
+  decided = totals.decide(
+    @left_leftovers.map(leftover => left_key(leftover.item)),
+    @right_leftovers.map(leftover => right_key(leftover.item)),
+    index => left_amount(@left_leftovers[index].item),
+    index => right_amount(@right_leftovers[index].item),
+  )
 
   @apply(pass, decided)
 }

@@ -10,6 +10,10 @@ pub type Reason =
   | no_counterpart
   // The other side had its key, but the veto ruled out every match for it.
   | vetoed
+  // The leftovers with its key added up to different totals on the two sides.
+  | totals_differ(Totals)
+
+pub data Totals { left: i128, right: i128 }
 
 Reason is Shown {
   fn text(self) -> Text {
@@ -17,6 +21,8 @@ Reason is Shown {
       :no_key => "it has no key"
       :no_counterpart => "no leftover on the other side has its key"
       :vetoed => "every match for it was vetoed"
+      :totals_differ(totals) =>
+        "the totals are {totals.left} on the left and {totals.right} on the right"
     }
   }
 }
