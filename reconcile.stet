@@ -3,6 +3,7 @@
 
 pub module
 
+import ./passes/batch
 import ./passes/pairs
 import ./passes/totals
 import ./passes/verdicts { Verdict, Verdicts }
@@ -20,6 +21,7 @@ pub data Miss { pass: Text, reason: Reason }
 
 pub type Reason = verdicts.Reason
 pub type Totals = verdicts.Totals
+pub type Batch<T> = batch.Batch<T>
 
 // Two lists, and what the passes so far have made of them. Before the first pass, every item is a
 // leftover.
@@ -62,8 +64,8 @@ pub fn Reconciliation.match_pairs<L: Owned, R: Owned, K: Key + Copy>(
 }
 
 // Runs a pass that matches whole groups. All the leftovers that share a key become one match, if
-// there are some on each side and their amounts add up to the same total. It never picks out a part
-// of a group, even if that would make the totals agree.
+// there are some on each side, their amounts add up to the same total, and `veto` returns false. It
+// never picks out a part of a group, even if that would make the totals agree.
 pub fn Reconciliation.match_totals<L: Owned, R: Owned, K: Key + Copy>(
   edit self,
   pass: Str,
@@ -71,12 +73,17 @@ pub fn Reconciliation.match_totals<L: Owned, R: Owned, K: Key + Copy>(
   right_key: pure fn(R) -> K? uses nothing,
   left_amount: pure fn(L) -> Int uses nothing,
   right_amount: pure fn(R) -> Int uses nothing,
+  veto: pure fn(Batch<L>, Batch<R>) -> Bool uses nothing = no_veto,
 ) {
   decided = totals.decide(
     @left_leftovers.map(leftover => left_key(leftover.item)),
     @right_leftovers.map(leftover => right_key(leftover.item)),
     index => left_amount(@left_leftovers[index].item),
     index => right_amount(@right_leftovers[index].item),
+    same_key => not veto(
+      batch_of(@left_leftovers, same_key.left),
+      batch_of(@right_leftovers, same_key.right),
+    ),
   )
 
   @apply(pass, decided)
@@ -89,6 +96,14 @@ fn as_leftovers<T: Owned>(take items: List<T>) -> List<Leftover<T>> {
   var leftovers = List<Leftover<T>>()
   for position, item in take items { leftovers.push(Leftover { position, item, misses: [] }) }
   leftovers
+}
+
+fn batch_of<T: Owned>(leftovers: [Leftover<T>], indexes: [Size]) -> Batch<T> {
+  from leftovers
+
+  var items = List<read T>()
+  for index in indexes { items.push(leftovers[index].item) }
+  batch.of(items)
 }
 
 // Moves each leftover to where its verdict says.

@@ -1,7 +1,6 @@
 // Finds the items that share a key.
 //
-// The modules in this folder never see an item. They know each by its index in its side's
-// leftovers.
+// A pass never sees an item. It knows each by its index in its side's leftovers.
 
 // Some items from each side.
 pub data Cluster { left: List<Size> = [], right: List<Size> = [] }

@@ -1,14 +1,16 @@
 // The pass that matches whole groups by their totals.
 
-import ./keys { cluster_by_key }
+import ./keys { Cluster, cluster_by_key }
 import ./verdicts { Totals, Verdicts }
 
-// An amount is only asked for if both sides have the item's key.
+// An amount is only asked for if both sides have the item's key, and `is_allowed` only if the
+// totals agree.
 pub fn decide<K: Key + Copy>(
   left_keys: [K?],
   right_keys: [K?],
   left_amount: pure fn(Size) -> Int uses nothing,
   right_amount: pure fn(Size) -> Int uses nothing,
+  is_allowed: pure fn(Cluster) -> Bool uses nothing,
 ) -> Verdicts {
   var verdicts = Verdicts.new(left_keys.size, right_keys.size)
   for same_key in cluster_by_key(left_keys, right_keys) {
@@ -21,6 +23,8 @@ pub fn decide<K: Key + Copy>(
     right = total(same_key.right, right_amount)
     if left != right {
       verdicts.miss(same_key, :totals_differ(Totals { left, right }))
+    } else if not is_allowed(same_key) {
+      verdicts.miss(same_key, :vetoed)
     } else {
       verdicts.add_group(same_key, :matched)
     }
