@@ -1,0 +1,53 @@
+// Runs each kind of pass on large lists, including the shapes that would make a careless version
+// take quadratic time or run out of stack, and prints how long each took.
+
+import reconcile { Reconciliation }
+
+const million = 1_000_000
+
+data Counts { matches: Int = 0, ambiguous: Int = 0, leftovers: Int = 0 }
+data WrongCounts { title: Text, found: Counts }
+
+// Runs some passes on the numbers below `size`, with the right list in the opposite order.
+fn check(title: Str, size: Size, expected: Counts, run: fn(edit Reconciliation<Int, Int>)) {
+  start = Clock.monotonic()
+  var numbers = Reconciliation<Int, Int>.new(
+    List.filled_by(size, at => at),
+    List.filled_by(size, at => size - 1 - at),
+  )
+
+  run(edit numbers)
+  found = Counts {
+    matches: numbers.matches.size,
+    ambiguous: numbers.ambiguous.size,
+    leftovers: numbers.left_leftovers.size + numbers.right_leftovers.size,
+  }
+
+  if found != expected { fail WrongCounts { title, found } }
+  Console.print("{title}: {(Clock.monotonic() - start).ms()} ms")
+}
+
+fn main() {
+  check("distinct keys", million, Counts { matches: million }, (edit numbers) => {
+    numbers.match_pairs("text", a => "REF-{a}", b => "REF-{b}")
+  })
+
+  check("one key for all", million, Counts { ambiguous: 1 }, (edit numbers) => {
+    numbers.match_pairs("any", _ => 0, _ => 0)
+  })
+
+  check("one total for all", million, Counts { matches: 1 }, (edit numbers) => {
+    numbers.match_totals("sum", _ => 0, _ => 0, a => a, b => b, (a, b) => a.size() != b.size())
+  })
+
+  check("three failed passes", million, Counts { leftovers: 2 * million }, (edit numbers) => {
+    numbers.match_pairs("apart", a => a, b => -1 - b)
+    numbers.match_pairs("vetoed", a => a, b => b, (_, _) => true)
+    numbers.match_totals("uneven", a => a / 10, b => b / 10, _ => 1, _ => 2)
+  })
+
+  // This is the worst case, since the veto has to be asked about nearly every pair.
+  check("one chain of rivals", 20_000, Counts { ambiguous: 1 }, (edit numbers) => {
+    numbers.match_pairs("near", _ => 0, _ => 0, (a, b) => (a - b).abs() > 1)
+  })
+}
