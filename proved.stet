@@ -1,0 +1,26 @@
+// A generic function is only proved for the types and closures that it's given. So this file runs
+// each pass with functions that look their answers up, and which can stand for any others.
+
+import ./reconcile { Reconciliation }
+
+pub data Item { id: Int, key: Int?, amount: Int }
+
+pub fn start(take left: List<Item>, take right: List<Item>) -> Reconciliation<Item, Item> {
+  Reconciliation.new(left, right)
+}
+
+pub fn match_any_pairs(edit items: Reconciliation<Item, Item>, pass: Str, vetoed: Set<(Int, Int)>) {
+  items.match_pairs(pass, a => a.key, b => b.key, (a, b) => vetoed.has((a.id, b.id)))
+}
+
+// There's one group for each key, so a veto amounts to a set of keys.
+pub fn match_any_totals(edit items: Reconciliation<Item, Item>, pass: Str, vetoed: Set<Int?>) {
+  items.match_totals(
+    pass,
+    a => a.key,
+    b => b.key,
+    a => a.amount,
+    b => b.amount,
+    (left, _) => { left.any(a => vetoed.has(a.key)) },
+  )
+}
