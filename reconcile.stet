@@ -4,6 +4,7 @@
 pub module
 
 import ./passes/batch
+import ./passes/keys { indexes_of }
 import ./passes/pairs
 import ./passes/totals
 import ./passes/verdicts { Verdict, Verdicts }
@@ -82,11 +83,37 @@ pub fn Reconciliation.match_pairs<L: Owned, R: Owned, K: Key + Copy>(
 ) {
   claim @passes == old @passes + [pass]
 
-  left_keys = @left_leftovers.map(leftover => left_key(leftover.item))
-  right_keys = @right_leftovers.map(leftover => right_key(leftover.item))
+  // The new matches are exactly the pairs of leftovers that are each other's only candidate.
+  claim every a: Row<L>, b: Row<R> {
+    @has_matched(a, b)
+      == ((old self).has_matched(a, b) or any i, left in old @left_leftovers {
+        any j, right in old @right_leftovers {
+          left.is_row(a)
+            and right.is_row(b)
+            and (old self).is_clear_pair(
+              i,
+              j,
+              (x, y) => left_key(x) is not none and left_key(x) == right_key(y) and not veto(x, y),
+            )
+        }
+      })
+  }
+
+  left_keys = keys_of(@left_leftovers, left_key)
+  right_keys = keys_of(@right_leftovers, right_key)
   decided = pairs.decide(left_keys, right_keys, (left, right) => {
     not veto(@left_leftovers[left].item, @right_leftovers[right].item)
   })
+
+  prove every i in 0..@left_leftovers.size {
+    every j in 0..@right_leftovers.size {
+      decided.matches(i, j) == @is_clear_pair(
+        i,
+        j,
+        (x, y) => left_key(x) is not none and left_key(x) == right_key(y) and not veto(x, y),
+      )
+    }
+  }
 
   @apply(pass, decided)
 }
@@ -105,15 +132,42 @@ pub fn Reconciliation.match_totals<L: Owned, R: Owned, K: Key + Copy>(
 ) {
   claim @passes == old @passes + [pass]
 
+  spec left_side = side_of(old @left_leftovers, left_key, left_amount)
+  spec right_side = side_of(old @right_leftovers, right_key, right_amount)
+
+  // Two leftovers are only matched if they share a key whose totals agree.
+  claim every a: Row<L>, b: Row<R> {
+    if @has_matched(a, b) and not (old self).has_matched(a, b) {
+      any i, left in old @left_leftovers {
+        any j, right in old @right_leftovers {
+          left.is_row(a)
+            and right.is_row(b)
+            and totals.balanced_key(left_side, right_side, i, j) is not none
+        }
+      }
+    }
+  }
+
+  // They always are, unless there's a veto.
+  claim every i, left in old @left_leftovers {
+    every j, right in old @right_leftovers {
+      if totals.balanced_key(left_side, right_side, i, j) is some(key) {
+        @has_matched(
+          Row { position: left.position, item: left.item },
+          Row { position: right.position, item: right.item },
+        )
+          or veto(
+            batch_of(old @left_leftovers, indexes_of(left_side.keys, key)),
+            batch_of(old @right_leftovers, indexes_of(right_side.keys, key)),
+          )
+      }
+    }
+  }
+
   decided = totals.decide(
-    @left_leftovers.map(leftover => left_key(leftover.item)),
-    @right_leftovers.map(leftover => right_key(leftover.item)),
-    index => left_amount(@left_leftovers[index].item),
-    index => right_amount(@right_leftovers[index].item),
-    same_key => not veto(
-      batch_of(@left_leftovers, same_key.left),
-      batch_of(@right_leftovers, same_key.right),
-    ),
+    side_of(@left_leftovers, left_key, left_amount),
+    side_of(@right_leftovers, right_key, right_amount),
+    (left, right) => not veto(batch_of(@left_leftovers, left), batch_of(@right_leftovers, right)),
   )
 
   @apply(pass, decided)
@@ -141,6 +195,29 @@ fn as_leftovers<T: Owned>(take items: List<T>) -> List<Leftover<T>> {
   leftovers
 }
 
+fn keys_of<T: Owned, K: Key + Copy>(
+  leftovers: [Leftover<T>],
+  key_of: pure fn(T) -> K? uses nothing,
+) -> List<K?> {
+  leftovers.map(leftover => key_of(leftover.item))
+}
+
+fn side_of<T: Owned, K: Key + Copy>(
+  leftovers: [Leftover<T>],
+  key_of: pure fn(T) -> K? uses nothing,
+  amount_of: pure fn(T) -> Int uses nothing,
+) -> totals.Side<K> {
+  claim result.keys.size == leftovers.size
+  claim every at, leftover in leftovers {
+    result.keys[at] == key_of(leftover.item) and result.amounts[at] == amount_of(leftover.item)
+  }
+
+  totals.Side {
+    keys: keys_of(leftovers, key_of),
+    amounts: leftovers.map(leftover => amount_of(leftover.item)),
+  }
+}
+
 fn batch_of<T: Owned>(leftovers: [Leftover<T>], indexes: [Size]) -> Batch<T> {
   from leftovers
 
@@ -151,10 +228,33 @@ fn batch_of<T: Owned>(leftovers: [Leftover<T>], indexes: [Size]) -> Batch<T> {
 
 // Moves each leftover to where its verdict says.
 fn Reconciliation.apply(edit self, pass: Str, decided: Verdicts) {
+  claim @passes == old @passes + [pass]
+  claim every a: Row<L>, b: Row<R> {
+    @has_matched(a, b)
+      == ((old self).has_matched(a, b) or any i, left in old @left_leftovers {
+        any j, right in old @right_leftovers {
+          left.is_row(a) and right.is_row(b) and decided.matches(i, j)
+        }
+      })
+  }
+
   var left_piles = deal(edit @left_leftovers, pass, decided.left, decided.groups.size)
   var right_piles = deal(edit @right_leftovers, pass, decided.right, decided.groups.size)
   @passes.push(pass)
+  spec left_dealt = left_piles
+  spec right_dealt = right_piles
   for number, kind in decided.groups {
+    invariant identical(left_piles[number..], left_dealt[number..])
+      and identical(right_piles[number..], right_dealt[number..])
+    invariant every a: Row<L>, b: Row<R> {
+      @has_matched(a, b)
+        == ((old self).has_matched(a, b) or any at in 0..number {
+          decided.groups[at] == :matched
+            and left_dealt[at].count_of(a) > 0
+            and right_dealt[at].count_of(b) > 0
+        })
+    }
+
     invariant every row: Row<L> {
       @times_on_left(row) + times_in_piles(left_piles, row) == (old self).times_on_left(row)
     }
@@ -173,6 +273,20 @@ fn Reconciliation.apply(edit self, pass: Str, decided: Verdicts) {
       :ambiguous => @ambiguous.push(group)
     }
   }
+
+  prove every a: Row<L>, b: Row<R> {
+    every at in 0..decided.groups.size {
+      if decided.groups[at] == :matched
+          and left_dealt[at].count_of(a) > 0
+          and right_dealt[at].count_of(b) > 0 {
+        any i, left in old @left_leftovers {
+          any j, right in old @right_leftovers {
+            left.is_row(a) and right.is_row(b) and decided.matches(i, j)
+          }
+        }
+      }
+    }
+  }
 }
 
 // Takes out the leftovers of one side that join a group, and returns a pile of them for each group.
@@ -183,7 +297,15 @@ fn deal<T: Owned>(
   decided: [Verdict],
   group_count: Size,
 ) -> List<List<Row<T>>> {
-  claim result.size == group_count
+  claim result.size == group_count and old leftovers.size <= decided.size
+  claim every number, pile in result {
+    every row: Row<T> {
+      (pile.count_of(row) > 0) == any at, leftover in old leftovers {
+        leftover.is_row(row) and decided[at] == :joins(number)
+      }
+    }
+  }
+
   claim every row: Row<T> {
     times_left_over(leftovers, row) + times_in_piles(result, row)
       == times_left_over(old leftovers, row)
@@ -197,6 +319,14 @@ fn deal<T: Owned>(
 
   var piles = List.filled_by(group_count, _ => List<Row<T>>())
   for index, leftover in take leftovers.take() {
+    invariant every number, pile in piles {
+      every row: Row<T> {
+        (pile.count_of(row) > 0) == any at in 0..index {
+          (old leftovers)[at].is_row(row) and decided[at] == :joins(number)
+        }
+      }
+    }
+
     invariant every row: Row<T> {
       times_left_over(leftovers, row) + times_in_piles(piles, row)
         == times_left_over((old leftovers)[..index], row)
@@ -233,11 +363,34 @@ spec fn Reconciliation.times_on_right(self, row: Row<R>) -> Int {
 }
 
 spec fn times_left_over<T: Owned>(leftovers: [Leftover<T>], row: Row<T>) -> Int {
-  leftovers.count(
-    leftover => leftover.position == row.position and identical(leftover.item, row.item)
-  )
+  leftovers.count(leftover => leftover.is_row(row))
 }
 
 spec fn times_in_piles<T: Owned>(piles: [List<Row<T>>], row: Row<T>) -> Int {
   piles.sum(pile => pile.count_of(row))
+}
+
+spec fn Leftover.is_row(self, row: Row<T>) -> Bool {
+  @position == row.position and identical(@item, row.item)
+}
+
+pub spec fn Reconciliation.has_matched(self, a: Row<L>, b: Row<R>) -> Bool {
+  any group in @matches { group.left.count_of(a) > 0 and group.right.count_of(b) > 0 }
+}
+
+// Whether the leftovers at two indexes are candidates for each other, and for no other leftover.
+spec fn Reconciliation.is_clear_pair(
+  self,
+  i: Int,
+  j: Int,
+  are_candidates: fn(L, R) -> Bool,
+) -> Bool {
+  require 0 <= i < @left_leftovers.size and 0 <= j < @right_leftovers.size
+
+  (every at, left in @left_leftovers {
+    are_candidates(left.item, @right_leftovers[j].item) == (at == i)
+  })
+    and every at, right in @right_leftovers {
+      are_candidates(@left_leftovers[i].item, right.item) == (at == j)
+    }
 }

@@ -1,7 +1,5 @@
 // What a veto sees of a group.
 
-import ./totals
-
 // One side of a group whose totals agree. It's never empty. No method's answer depends on the order
 // of the items, so a veto can't let a shuffle change a match, as it could by reading a list's
 // first.
@@ -28,7 +26,7 @@ pub fn Batch.count(self, test: pure fn(T) -> Bool uses nothing) -> Size {
 }
 
 pub fn Batch.sum(self, amount: pure fn(T) -> Int uses nothing) -> i128 {
-  totals.total(@items, item => amount(item))
+  @items.sum(item => i128(amount(item)))
 }
 
 // `Key` rules out floats, since the least of a list that has a NaN depends on its order.

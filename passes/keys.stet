@@ -7,16 +7,66 @@ pub data Cluster { left: List<Size> = [], right: List<Size> = [] }
 
 pub fn Cluster.has_both_sides(self) -> Bool { not @left.is_empty() and not @right.is_empty() }
 
-// Returns a cluster for each key. An item that has no key is in none of them.
-pub fn cluster_by_key<K: Key + Copy>(left_keys: [K?], right_keys: [K?]) -> List<Cluster> {
+// Returns the items that have each key. An item that has no key is left out.
+pub fn cluster_by_key<K: Key + Copy>(left_keys: [K?], right_keys: [K?]) -> Map<K, Cluster> {
+  claim every key: K {
+    result.has(key) == (left_keys.has(key) or right_keys.has(key))
+  }
+
+  claim every key, cluster in result {
+    cluster.left == indexes_of(left_keys, key) and cluster.right == indexes_of(right_keys, key)
+  }
+
   var clusters = Map<K, Cluster>()
   for index, maybe_key in left_keys {
+    invariant every key: K { clusters.has(key) == left_keys[..index].has(key) }
+    invariant every key, cluster in clusters {
+      cluster.left == indexes_of(left_keys[..index], key) and cluster.right.size == 0
+    }
+
     if maybe_key is some(key) { clusters.get_or_insert(key, Cluster {}).left.push(index) }
   }
 
   for index, maybe_key in right_keys {
+    invariant every key: K {
+      clusters.has(key) == (left_keys.has(key) or right_keys[..index].has(key))
+    }
+
+    invariant every key, cluster in clusters {
+      cluster.left == indexes_of(left_keys, key)
+        and cluster.right == indexes_of(right_keys[..index], key)
+    }
+
     if maybe_key is some(key) { clusters.get_or_insert(key, Cluster {}).right.push(index) }
   }
 
-  clusters.values()
+  clusters
+}
+
+pub spec fn Cluster.has_both(self, left: Size, right: Size) -> Bool {
+  @left.has(left) and @right.has(right)
+}
+
+pub spec fn Cluster.has_either(self, left: Size, right: Size) -> Bool {
+  @left.has(left) or @right.has(right)
+}
+
+// The indexes of the items that have a key, in order.
+pub spec fn indexes_of<K: Key + Copy>(keys: [K?], key: K) -> [Int] {
+  claim every index: Int {
+    result.has(index) == (0 <= index < keys.size and keys[index] == key)
+  }
+
+  claim every index in result { 0 <= index < keys.size and keys[index] == key }
+  claim every index: Int { result.count_of(index) <= 1 }
+  claim result.size <= keys.size
+  claim (result.size > 0) == keys.has(key)
+
+  if keys.size == 0 { return [] }
+  last = keys.size - 1
+  if keys[last] == key {
+    indexes_of(keys[..last], key) + [last]
+  } else {
+    indexes_of(keys[..last], key)
+  }
 }

@@ -1,6 +1,6 @@
 // The pass that pairs single items.
 
-import ./keys { Cluster, cluster_by_key }
+import ./keys { Cluster, cluster_by_key, indexes_of }
 import ./verdicts { Verdicts }
 
 // `is_allowed` takes a left and a right index, and is only asked about items whose keys are equal.
@@ -9,8 +9,42 @@ pub fn decide<K: Key + Copy>(
   right_keys: [K?],
   is_allowed: pure fn(Size, Size) -> Bool uses nothing,
 ) -> Verdicts {
+  claim every left: Size, right: Size {
+    result.matches(left, right) == is_clear_pair(left_keys, right_keys, left, right, is_allowed)
+  }
+
   var verdicts = Verdicts.new(left_keys.size, right_keys.size)
-  for same_key in take cluster_by_key(left_keys, right_keys) {
+  clusters = cluster_by_key(left_keys, right_keys)
+  for key, same_key in clusters {
+    invariant every left: Size, right: Size {
+      verdicts.matches(left, right)
+        == (is_clear_pair(left_keys, right_keys, left, right, is_allowed)
+          and left_keys[left] is some(common)
+          and not _rest.has(common))
+    }
+
+    prove every index: Size {
+      same_key.left.has(index) == (index < left_keys.size and left_keys[index] == key)
+    }
+
+    prove every index: Size {
+      same_key.right.has(index) == (index < right_keys.size and right_keys[index] == key)
+    }
+
+    prove every left: Size, right: Size {
+      is_alone(same_key, left, right, is_allowed)
+        == (is_clear_pair(left_keys, right_keys, left, right, is_allowed)
+          and left_keys[left] == key)
+    }
+
+    prove every index: Size {
+      same_key.left.count_of(index) == indexes_of(left_keys, key).count_of(index)
+    }
+
+    prove every index: Size {
+      same_key.right.count_of(index) == indexes_of(right_keys, key).count_of(index)
+    }
+
     if same_key.has_both_sides() {
       decide_key(edit verdicts, same_key, is_allowed)
     } else {
@@ -24,12 +58,59 @@ pub fn decide<K: Key + Copy>(
 // Rules on the items that share one key. The veto may split them into several sets of rivals.
 fn decide_key(
   edit verdicts: Verdicts,
-  take same_key: Cluster,
+  same_key: Cluster,
   is_allowed: pure fn(Size, Size) -> Bool uses nothing,
 ) {
-  var waiting = same_key
-  while waiting.left.pop() is some(seed) {
-    linked = take_linked(edit waiting, seed, is_allowed)
+  proved require has_no_repeats(same_key)
+  claim every left: Size, right: Size {
+    if same_key.has_either(left, right) {
+      verdicts.matches(left, right) == is_alone(same_key, left, right, is_allowed)
+    } else {
+      verdicts.matches(left, right) == (old verdicts).matches(left, right)
+    }
+  }
+
+  var waiting = copy same_key
+  while not waiting.left.is_empty() {
+    invariant has_no_repeats(waiting) and is_closed_part(waiting, same_key, is_allowed)
+    invariant every left: Size, right: Size {
+      verdicts.matches(left, right)
+        == if (same_key.left.has(left) and not waiting.left.has(left))
+            or (same_key.right.has(right) and not waiting.right.has(right)) {
+              is_alone(same_key, left, right, is_allowed)
+            } else {
+              (old verdicts).matches(left, right)
+            }
+    }
+
+    spec before = waiting
+    linked = take_linked(edit waiting, is_allowed)
+    prove every left: Size, right: Size {
+      if before.left.has(left) or before.right.has(right) {
+        is_alone(same_key, left, right, is_allowed) == is_alone(before, left, right, is_allowed)
+      }
+    }
+
+    prove every index: Size {
+      before.left.has(index) == (linked.left.has(index) or waiting.left.has(index))
+        and not (linked.left.has(index) and waiting.left.has(index))
+    }
+
+    prove every index: Size {
+      before.right.has(index) == (linked.right.has(index) or waiting.right.has(index))
+        and not (linked.right.has(index) and waiting.right.has(index))
+    }
+
+    prove every left: Size, right: Size {
+      if linked.left.has(left) or linked.right.has(right) {
+        is_alone(same_key, left, right, is_allowed)
+          == (linked.left.size == 1
+            and linked.right.size == 1
+            and linked.left.has(left)
+            and linked.right.has(right))
+      }
+    }
+
     if linked.right.is_empty() {
       verdicts.miss(linked, :vetoed)
     } else if linked.left.size == 1 and linked.right.size == 1 {
@@ -42,23 +123,89 @@ fn decide_key(
   verdicts.miss(waiting, :vetoed)
 }
 
-// Returns the left item `seed`, its candidates, their candidates and so on, and removes them from
-// `waiting`. Each question to `is_allowed` either removes an item or finds a vetoed pair, so a key
-// that thousands of items share is only slow if most of their pairs are vetoed.
+// Removes a left item from `waiting`, with its candidates, their candidates and so on, and returns
+// them. Each question to `is_allowed` either removes an item or finds a vetoed pair, so a key that
+// thousands of items share is only slow if most of their pairs are vetoed.
 fn take_linked(
   edit waiting: Cluster,
-  seed: Size,
   is_allowed: pure fn(Size, Size) -> Bool uses nothing,
 ) -> Cluster {
+  proved require waiting.left.size > 0 and has_no_repeats(waiting)
+  claim is_split(old waiting, result, waiting) and result.left.size > 0
+  claim is_closed_part(waiting, old waiting, is_allowed)
+  claim every left: Size, right: Size {
+    if result.left.has(left) or result.right.has(right) {
+      is_alone(old waiting, left, right, is_allowed)
+        == (result.left == [left] and result.right == [right])
+    }
+  }
+
+  seed = waiting.left.remove(waiting.left.size - 1)
   var linked = Cluster { left: [seed] }, left_done = 0, right_done = 0
   loop {
+    invariant is_split(old waiting, linked, waiting)
+    invariant 0 <= left_done <= linked.left.size and 0 <= right_done <= linked.right.size
+    invariant linked.left.size > 0
+      and linked.left[0] == seed
+      and (right_done > 0 or linked.left.size == 1)
+      and (left_done > 0 or linked.right.size == 0)
+    invariant every at in 0..left_done {
+      every right in waiting.right { not is_allowed(linked.left[at], right) }
+    }
+
+    invariant every at in 0..right_done {
+      every left in waiting.left { not is_allowed(left, linked.right[at]) }
+    }
+
+    invariant linked.right.size == 0 or is_allowed(seed, linked.right[0])
+    invariant every left: Size, right: Size {
+      if is_alone(old waiting, left, right, is_allowed)
+          and (linked.left.has(left) or linked.right.has(right)) {
+        (every each in linked.left { each == left })
+          and every each in linked.right { each == right }
+      }
+    }
+
+    spec before = linked
+    prove every each in linked.left + waiting.left { (old waiting).left.has(each) }
+    prove every each in linked.right + waiting.right { (old waiting).right.has(each) }
     if linked.left.get(left_done) is some(left) {
       move_where(edit waiting.right, edit linked.right, right => is_allowed(left, right))
+      prove every each in linked.right {
+        before.right.has(each) or (is_allowed(left, each) and (old waiting).right.has(each))
+      }
+
+      prove before.left.has(left) and (old waiting).left.has(left)
       left_done += 1
     } else if linked.right.get(right_done) is some(right) {
       move_where(edit waiting.left, edit linked.left, left => is_allowed(left, right))
+      prove every each in linked.left {
+        before.left.has(each) or (is_allowed(each, right) and (old waiting).left.has(each))
+      }
+
+      prove before.right.has(right) and (old waiting).right.has(right)
       right_done += 1
     } else {
+      prove every left in linked.left {
+        every right in waiting.right { not is_allowed(left, right) }
+      }
+
+      prove every right in linked.right {
+        every left in waiting.left { not is_allowed(left, right) }
+      }
+
+      prove every each in (old waiting).left { linked.left.has(each) or waiting.left.has(each) }
+      prove every each in (old waiting).right { linked.right.has(each) or waiting.right.has(each) }
+      prove is_closed_part(linked, old waiting, is_allowed)
+      prove every left: Size, right: Size {
+        if linked.left == [left] and linked.right == [right] {
+          is_alone(old waiting, left, right, is_allowed)
+        }
+      }
+
+      prove has_no_repeats(linked)
+      proof first_two_differ(linked.left)
+      proof first_two_differ(linked.right)
       return linked
     }
   }
@@ -69,9 +216,116 @@ fn move_where(
   edit target: List<Size>,
   should_move: pure fn(Size) -> Bool uses nothing,
 ) {
-  source.retain(index => {
-    moves = should_move(index)
-    if moves { target.push(index) }
-    not moves
-  })
+  claim source == (old source).filter(index => not should_move(index))
+  claim target == old target + (old source).filter(index => should_move(index))
+  claim every index: Size {
+    source.has(index) == ((old source).has(index) and not should_move(index))
+  }
+
+  claim every index: Size {
+    target.has(index)
+      == ((old target).has(index) or ((old source).has(index) and should_move(index)))
+  }
+
+  claim every at in old target.size..target.size { should_move(target[at]) }
+
+  var kept = 0
+  for at in 0..source.size {
+    invariant kept <= at and source.size == old source.size and source[at..] == (old source)[at..]
+    invariant source[..kept] == (old source)[..at].filter(index => not should_move(index))
+    invariant target == old target + (old source)[..at].filter(index => should_move(index))
+
+    index = source[at]
+    if should_move(index) {
+      target.push(index)
+    } else {
+      source[kept] = index
+      kept += 1
+    }
+  }
+
+  source.truncate(kept)
+}
+
+// The claims above are written in terms of these definitions.
+
+// Whether two items are each other's only candidate.
+pub spec fn is_clear_pair<K: Key + Copy>(
+  left_keys: [K?],
+  right_keys: [K?],
+  left: Size,
+  right: Size,
+  is_allowed: fn(Size, Size) -> Bool,
+) -> Bool {
+  left < left_keys.size
+    and right < right_keys.size
+    and left_keys[left] is not none
+    and left_keys[left] == right_keys[right]
+    and is_allowed(left, right)
+    and (every rival: Size {
+      if rival < left_keys.size
+          and left_keys[rival] == right_keys[right]
+          and is_allowed(rival, right) {
+        rival == left
+      }
+    })
+    and every rival: Size {
+      if rival < right_keys.size
+          and right_keys[rival] == left_keys[left]
+          and is_allowed(left, rival) {
+        rival == right
+      }
+    }
+}
+
+// The same, among items that are known to share a key.
+spec fn is_alone(
+  among: Cluster,
+  left: Size,
+  right: Size,
+  is_allowed: fn(Size, Size) -> Bool,
+) -> Bool {
+  among.left.has(left)
+    and among.right.has(right)
+    and is_allowed(left, right)
+    and (every rival in among.left {
+      if is_allowed(rival, right) { rival == left }
+    })
+    and every rival in among.right {
+      if is_allowed(left, rival) { rival == right }
+    }
+}
+
+spec fn has_no_repeats(cluster: Cluster) -> Bool {
+  every index: Size {
+    cluster.left.count_of(index) <= 1 and cluster.right.count_of(index) <= 1
+  }
+}
+
+spec fn is_split(whole: Cluster, a: Cluster, b: Cluster) -> Bool {
+  every index: Size {
+    whole.left.count_of(index) == a.left.count_of(index) + b.left.count_of(index)
+      and whole.right.count_of(index) == a.right.count_of(index) + b.right.count_of(index)
+  }
+}
+
+// Whether `piece` is a part of `whole` that has all of its own items' candidates.
+spec fn is_closed_part(piece: Cluster, whole: Cluster, is_allowed: fn(Size, Size) -> Bool) -> Bool {
+  (every left in piece.left { whole.left.has(left) })
+    and (every right in piece.right { whole.right.has(right) })
+    and every left in whole.left {
+      every right in whole.right {
+        if is_allowed(left, right) { piece.left.has(left) == piece.right.has(right) }
+      }
+    }
+}
+
+proof fn first_two_differ(indexes: [Size]) {
+  require every index: Size { indexes.count_of(index) <= 1 }
+  claim indexes.size < 2 or indexes[0] != indexes[1]
+
+  if indexes.size >= 2 {
+    prove indexes == indexes[..1] + indexes[1..]
+    prove indexes[..1].count_of(indexes[0]) >= 1 and indexes[1..].count_of(indexes[1]) >= 1
+  }
 }

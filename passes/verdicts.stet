@@ -33,10 +33,23 @@ pub type GroupKind = matched | ambiguous
 pub type Verdict = joins(Size) | missed(Reason)
 
 // Each item has a single verdict, so no pass can lose one or put it in two groups.
-pub data Verdicts { left: List<Verdict>, right: List<Verdict>, groups: List<GroupKind> }
+pub type Verdicts {
+  pub readonly left: List<Verdict>,
+  pub readonly right: List<Verdict>,
+  pub readonly groups: List<GroupKind>,
+}
+  // Every group that an item joins exists.
+  claim every verdict in @left {
+    if verdict is :joins(number) { number < @groups.size }
+  }
+  claim every verdict in @right {
+    if verdict is :joins(number) { number < @groups.size }
+  }
 
 // A pass rules on every item that has a key, so the rest keep the verdict that they start with.
 pub fn Verdicts.new(left_count: Size, right_count: Size) -> Verdicts {
+  claim every left: Size, right: Size { not result.matches(left, right) }
+
   Verdicts {
     left: List.filled(left_count, Verdict.missed(:no_key)),
     right: List.filled(right_count, Verdict.missed(:no_key)),
@@ -45,15 +58,41 @@ pub fn Verdicts.new(left_count: Size, right_count: Size) -> Verdicts {
 }
 
 pub fn Verdicts.add_group(edit self, cluster: Cluster, kind: GroupKind) {
-  @give(cluster, :joins(@groups.size))
+  claim every left: Size, right: Size {
+    if cluster.has_either(left, right) {
+      @matches(left, right) == (kind == :matched and cluster.has_both(left, right))
+    } else {
+      @matches(left, right) == (old self).matches(left, right)
+    }
+  }
+
+  set_all(edit @left, cluster.left, :joins(@groups.size))
+  set_all(edit @right, cluster.right, :joins(@groups.size))
   @groups.push(kind)
 }
 
 pub fn Verdicts.miss(edit self, cluster: Cluster, reason: Reason) {
-  @give(cluster, :missed(reason))
+  claim every left: Size, right: Size {
+    @matches(left, right)
+      == ((old self).matches(left, right) and not cluster.has_either(left, right))
+  }
+
+  set_all(edit @left, cluster.left, :missed(reason))
+  set_all(edit @right, cluster.right, :missed(reason))
 }
 
-fn Verdicts.give(edit self, cluster: Cluster, verdict: Verdict) {
-  for index in cluster.left { @left[index] = verdict }
-  for index in cluster.right { @right[index] = verdict }
+fn set_all(edit side: List<Verdict>, indexes: [Size], verdict: Verdict) {
+  claim side.size == old side.size and every index in indexes { index < side.size }
+  claim every index, found in side {
+    found == if indexes.has(index) { verdict } else { (old side)[index] }
+  }
+
+  for index in indexes { side[index] = verdict }
+}
+
+// Whether a left and a right item are in the same match.
+pub spec fn Verdicts.matches(self, left: Size, right: Size) -> Bool {
+  @left.get(left) is some(:joins(number))
+    and @right.get(right) == @left[left]
+    and @groups.get(number) == :matched
 }
