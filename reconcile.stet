@@ -184,13 +184,7 @@ fn as_leftovers<T: Owned>(take items: List<T>) -> List<Leftover<T>> {
   claim every leftover in result { leftover.misses.size == 0 }
 
   var leftovers = List<Leftover<T>>()
-  for position, item in take items {
-    invariant every row: Row<T> {
-      times_left_over(leftovers, row) == Int(is_row_of((old items)[..position], row))
-    }
-
-    leftovers.push(Leftover { position, item, misses: [] })
-  }
+  for position, item in take items { leftovers.push(Leftover { position, item, misses: [] }) }
 
   leftovers
 }

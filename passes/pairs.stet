@@ -323,9 +323,4 @@ spec fn is_closed_part(piece: Cluster, whole: Cluster, is_allowed: fn(Size, Size
 proof fn first_two_differ(indexes: [Size]) {
   require every index: Size { indexes.count_of(index) <= 1 }
   claim indexes.size < 2 or indexes[0] != indexes[1]
-
-  if indexes.size >= 2 {
-    prove indexes == indexes[..1] + indexes[1..]
-    prove indexes[..1].count_of(indexes[0]) >= 1 and indexes[1..].count_of(indexes[1]) >= 1
-  }
 }

@@ -25,6 +25,7 @@ pub fn decide<K: Key + Copy>(
   var verdicts = Verdicts.new(left.keys.size, right.keys.size)
   clusters = cluster_by_key(left.keys, right.keys)
   for key, same_key in clusters {
+    // Only balanced keys have been matched, and those that are done were matched unless vetoed.
     invariant every i: Size, j: Size {
       if verdicts.matches(i, j) { balanced_key(left, right, i, j) is not none }
     }
@@ -44,13 +45,14 @@ pub fn decide<K: Key + Copy>(
       same_key.right.has(j) == (j < right.keys.size and right.keys[j] == key)
     }
 
-    prove identical(same_key.left, indexes_of(left.keys, key))
-      and identical(same_key.right, indexes_of(right.keys, key))
     totals = Totals { left: total(left, same_key.left), right: total(right, same_key.right) }
+
+    // Adding up the cluster's left side gives the total for its key.
     proof total_by_indexes(left.keys, left.amounts, key)
+
+    // The same goes for the right.
     proof total_by_indexes(right.keys, right.amounts, key)
-    prove totals.left == total_for(left.keys, left.amounts, key)
-      and totals.right == total_for(right.keys, right.amounts, key)
+
     if not same_key.has_both_sides() {
       verdicts.miss(same_key, :no_counterpart)
     } else if totals.left != totals.right {
