@@ -3,6 +3,8 @@
 
 pub module
 
+part bookkeeping
+
 import ./passes/batch
 import ./passes/keys { indexes_of }
 import ./passes/pairs
@@ -20,8 +22,14 @@ pub data Leftover<T: Owned> { position: Size, item: T, misses: List<Miss> }
 
 pub data Miss { pass: Text, reason: Reason }
 
+// Why a pass failed an item: `no_key`, `no_counterpart`, `vetoed` or `totals_differ(Totals)`.
 pub type Reason = verdicts.Reason
+
+// A group's `left` and `right` totals.
 pub type Totals = verdicts.Totals
+
+// One side of a group, as its veto sees it. It has `size`, `any`, `all`, `count`, `sum`, `min` and
+// `max`, none of which depends on the order of the items.
 pub type Batch<T> = batch.Batch<T>
 
 // Two lists, and what the passes so far have made of them. Before the first pass, every item is a
@@ -33,6 +41,7 @@ pub type Reconciliation<L: Owned, R: Owned> {
   pub readonly right_leftovers: List<Leftover<R>>,
   // The names of the passes that have run.
   pub readonly passes: List<Text>,
+  // The lists as they were given. Only the claims read these, and they aren't stored.
   left_input: ProofOnly<List<L>>,
   right_input: ProofOnly<List<R>>,
 }
@@ -148,7 +157,7 @@ pub fn Reconciliation.match_totals<L: Owned, R: Owned, K: Key + Copy>(
     }
   }
 
-  // They always are, unless there's a veto.
+  // Those that do are always matched, unless their group is vetoed.
   claim every i, left in old @left_leftovers {
     every j, right in old @right_leftovers {
       if totals.balanced_key(left_side, right_side, i, j) is some(key) {
@@ -176,168 +185,6 @@ pub fn Reconciliation.match_totals<L: Owned, R: Owned, K: Key + Copy>(
 // The default veto, which objects to nothing.
 pub fn no_veto<L, R>(_left: L, _right: R) -> Bool { false }
 
-fn as_leftovers<T: Owned>(take items: List<T>) -> List<Leftover<T>> {
-  claim every row: Row<T> {
-    times_left_over(result, row) == Int(is_row_of(old items, row))
-  }
-
-  claim every leftover in result { leftover.misses.size == 0 }
-
-  var leftovers = List<Leftover<T>>()
-  for position, item in take items { leftovers.push(Leftover { position, item, misses: [] }) }
-
-  leftovers
-}
-
-fn keys_of<T: Owned, K: Key + Copy>(
-  leftovers: [Leftover<T>],
-  key_of: pure fn(T) -> K? uses nothing,
-) -> List<K?> {
-  leftovers.map(leftover => key_of(leftover.item))
-}
-
-fn side_of<T: Owned, K: Key + Copy>(
-  leftovers: [Leftover<T>],
-  key_of: pure fn(T) -> K? uses nothing,
-  amount_of: pure fn(T) -> Int uses nothing,
-) -> totals.Side<K> {
-  claim result.keys.size == leftovers.size
-  claim every at, leftover in leftovers {
-    result.keys[at] == key_of(leftover.item) and result.amounts[at] == amount_of(leftover.item)
-  }
-
-  totals.Side {
-    keys: keys_of(leftovers, key_of),
-    amounts: leftovers.map(leftover => amount_of(leftover.item)),
-  }
-}
-
-fn batch_of<T: Owned>(leftovers: [Leftover<T>], indexes: [Size]) -> Batch<T> {
-  from leftovers
-
-  var items = List<read T>()
-  for index in indexes { items.push(leftovers[index].item) }
-  batch.of(items)
-}
-
-// Moves each leftover to where its verdict says.
-fn Reconciliation.apply(edit self, pass: Str, decided: Verdicts) {
-  claim @passes == old @passes + [pass]
-  claim every a: Row<L>, b: Row<R> {
-    @has_matched(a, b)
-      == ((old self).has_matched(a, b) or any i, left in old @left_leftovers {
-        any j, right in old @right_leftovers {
-          left.is_row(a) and right.is_row(b) and decided.matches(i, j)
-        }
-      })
-  }
-
-  var left_piles = deal(edit @left_leftovers, pass, decided.left, decided.groups.size)
-  var right_piles = deal(edit @right_leftovers, pass, decided.right, decided.groups.size)
-  @passes.push(pass)
-  spec left_dealt = left_piles
-  spec right_dealt = right_piles
-  for number, kind in decided.groups {
-    invariant identical(left_piles[number..], left_dealt[number..])
-      and identical(right_piles[number..], right_dealt[number..])
-    invariant every a: Row<L>, b: Row<R> {
-      @has_matched(a, b)
-        == ((old self).has_matched(a, b) or any at in 0..number {
-          decided.groups[at] == :matched
-            and left_dealt[at].count_of(a) > 0
-            and right_dealt[at].count_of(b) > 0
-        })
-    }
-
-    invariant every row: Row<L> {
-      @times_on_left(row) + times_in_piles(left_piles, row) == (old self).times_on_left(row)
-    }
-
-    invariant every row: Row<R> {
-      @times_on_right(row) + times_in_piles(right_piles, row) == (old self).times_on_right(row)
-    }
-
-    invariant every at in 0..number { left_piles[at].size == 0 and right_piles[at].size == 0 }
-    invariant identical(@matches[..old @matches.size], old @matches)
-      and identical(@ambiguous[..old @ambiguous.size], old @ambiguous)
-
-    group = Group { pass, left: left_piles[number].take(), right: right_piles[number].take() }
-    match kind {
-      :matched => @matches.push(group)
-      :ambiguous => @ambiguous.push(group)
-    }
-  }
-
-  prove every a: Row<L>, b: Row<R> {
-    every at in 0..decided.groups.size {
-      if decided.groups[at] == :matched
-          and left_dealt[at].count_of(a) > 0
-          and right_dealt[at].count_of(b) > 0 {
-        any i, left in old @left_leftovers {
-          any j, right in old @right_leftovers {
-            left.is_row(a) and right.is_row(b) and decided.matches(i, j)
-          }
-        }
-      }
-    }
-  }
-}
-
-// Takes out the leftovers of one side that join a group, and returns a pile of them for each group.
-// Those that stay are given the pass's reason.
-fn deal<T: Owned>(
-  edit leftovers: List<Leftover<T>>,
-  pass: Str,
-  decided: [Verdict],
-  group_count: Size,
-) -> List<List<Row<T>>> {
-  claim result.size == group_count and old leftovers.size <= decided.size
-  claim every number, pile in result {
-    every row: Row<T> {
-      (pile.count_of(row) > 0) == any at, leftover in old leftovers {
-        leftover.is_row(row) and decided[at] == :joins(number)
-      }
-    }
-  }
-
-  claim every row: Row<T> {
-    times_left_over(leftovers, row) + times_in_piles(result, row)
-      == times_left_over(old leftovers, row)
-  }
-
-  claim every after in leftovers {
-    any before in old leftovers {
-      after.misses.map(miss => miss.pass) == before.misses.map(miss => miss.pass) + [pass]
-    }
-  }
-
-  var piles = List.filled_by(group_count, _ => List<Row<T>>())
-  for index, leftover in take leftovers.take() {
-    invariant every number, pile in piles {
-      every row: Row<T> {
-        (pile.count_of(row) > 0) == any at in 0..index {
-          (old leftovers)[at].is_row(row) and decided[at] == :joins(number)
-        }
-      }
-    }
-
-    invariant every row: Row<T> {
-      times_left_over(leftovers, row) + times_in_piles(piles, row)
-        == times_left_over((old leftovers)[..index], row)
-    }
-
-    Leftover { position, item, misses } = take leftover
-    match decided[index] {
-      :joins(number) => piles[number].push(Row { position, item })
-      :missed(reason) => {
-        leftovers.push(Leftover { position, item, misses: misses + [Miss { pass, reason }] })
-      }
-    }
-  }
-
-  piles
-}
-
 // The claims above are written in terms of these definitions.
 
 spec fn is_row_of<T: Owned>(items: [T], row: Row<T>) -> Bool {
@@ -360,14 +207,11 @@ spec fn times_left_over<T: Owned>(leftovers: [Leftover<T>], row: Row<T>) -> Int 
   leftovers.count(leftover => leftover.is_row(row))
 }
 
-spec fn times_in_piles<T: Owned>(piles: [List<Row<T>>], row: Row<T>) -> Int {
-  piles.sum(pile => pile.count_of(row))
-}
-
 spec fn Leftover.is_row(self, row: Row<T>) -> Bool {
   @position == row.position and identical(@item, row.item)
 }
 
+// Whether a left and a right row are in the same match.
 pub spec fn Reconciliation.has_matched(self, a: Row<L>, b: Row<R>) -> Bool {
   any group in @matches { group.left.count_of(a) > 0 and group.right.count_of(b) > 0 }
 }

@@ -72,6 +72,7 @@ fn decide_key(
 
   var waiting = copy same_key
   while not waiting.left.is_empty() {
+    // No item that is waiting has a candidate that isn't, and all the others have their verdicts.
     invariant has_no_repeats(waiting) and is_closed_part(waiting, same_key, is_allowed)
     invariant every left: Size, right: Size {
       verdicts.matches(left, right)
@@ -149,6 +150,8 @@ fn take_linked(
       and linked.left[0] == seed
       and (right_done > 0 or linked.left.size == 1)
       and (left_done > 0 or linked.right.size == 0)
+
+    // An item that is done has no candidate that is still waiting.
     invariant every at in 0..left_done {
       every right in waiting.right { not is_allowed(linked.left[at], right) }
     }
@@ -158,6 +161,8 @@ fn take_linked(
     }
 
     invariant linked.right.size == 0 or is_allowed(seed, linked.right[0])
+
+    // Two items that are each other's only candidate are never linked to a third.
     invariant every left: Size, right: Size {
       if is_alone(old waiting, left, right, is_allowed)
           and (linked.left.has(left) or linked.right.has(right)) {

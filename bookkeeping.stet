@@ -1,0 +1,169 @@
+// Turns the leftovers into what a pass needs, and then moves them to where it decides.
+
+part of reconcile
+
+fn as_leftovers<T: Owned>(take items: List<T>) -> List<Leftover<T>> {
+  claim every row: Row<T> {
+    times_left_over(result, row) == Int(is_row_of(old items, row))
+  }
+
+  claim every leftover in result { leftover.misses.size == 0 }
+
+  var leftovers = List<Leftover<T>>()
+  for position, item in take items { leftovers.push(Leftover { position, item, misses: [] }) }
+  leftovers
+}
+
+fn keys_of<T: Owned, K: Key + Copy>(
+  leftovers: [Leftover<T>],
+  key_of: pure fn(T) -> K? uses nothing,
+) -> List<K?> {
+  leftovers.map(leftover => key_of(leftover.item))
+}
+
+fn side_of<T: Owned, K: Key + Copy>(
+  leftovers: [Leftover<T>],
+  key_of: pure fn(T) -> K? uses nothing,
+  amount_of: pure fn(T) -> Int uses nothing,
+) -> totals.Side<K> {
+  claim result.keys.size == leftovers.size
+  claim every at, leftover in leftovers {
+    result.keys[at] == key_of(leftover.item) and result.amounts[at] == amount_of(leftover.item)
+  }
+
+  totals.Side {
+    keys: keys_of(leftovers, key_of),
+    amounts: leftovers.map(leftover => amount_of(leftover.item)),
+  }
+}
+
+fn batch_of<T: Owned>(leftovers: [Leftover<T>], indexes: [Size]) -> Batch<T> {
+  from leftovers
+
+  var items = List<read T>()
+  for index in indexes { items.push(leftovers[index].item) }
+  batch.of(items)
+}
+
+// Moves each leftover to where its verdict says.
+fn Reconciliation.apply(edit self, pass: Str, decided: Verdicts) {
+  claim @passes == old @passes + [pass]
+  claim every a: Row<L>, b: Row<R> {
+    @has_matched(a, b)
+      == ((old self).has_matched(a, b) or any i, left in old @left_leftovers {
+        any j, right in old @right_leftovers {
+          left.is_row(a) and right.is_row(b) and decided.matches(i, j)
+        }
+      })
+  }
+
+  var left_piles = deal(edit @left_leftovers, pass, decided.left, decided.groups.size)
+  var right_piles = deal(edit @right_leftovers, pass, decided.right, decided.groups.size)
+  @passes.push(pass)
+  spec left_dealt = left_piles
+  spec right_dealt = right_piles
+  for number, kind in decided.groups {
+    // The piles from `number` on are as they were dealt, and the others have become groups.
+    invariant identical(left_piles[number..], left_dealt[number..])
+      and identical(right_piles[number..], right_dealt[number..])
+    invariant every a: Row<L>, b: Row<R> {
+      @has_matched(a, b)
+        == ((old self).has_matched(a, b) or any at in 0..number {
+          decided.groups[at] == :matched
+            and left_dealt[at].count_of(a) > 0
+            and right_dealt[at].count_of(b) > 0
+        })
+    }
+
+    invariant every row: Row<L> {
+      @times_on_left(row) + times_in_piles(left_piles, row) == (old self).times_on_left(row)
+    }
+
+    invariant every row: Row<R> {
+      @times_on_right(row) + times_in_piles(right_piles, row) == (old self).times_on_right(row)
+    }
+
+    invariant every at in 0..number { left_piles[at].size == 0 and right_piles[at].size == 0 }
+    invariant identical(@matches[..old @matches.size], old @matches)
+      and identical(@ambiguous[..old @ambiguous.size], old @ambiguous)
+
+    group = Group { pass, left: left_piles[number].take(), right: right_piles[number].take() }
+    match kind {
+      :matched => @matches.push(group)
+      :ambiguous => @ambiguous.push(group)
+    }
+  }
+
+  prove every a: Row<L>, b: Row<R> {
+    every at in 0..decided.groups.size {
+      if decided.groups[at] == :matched
+          and left_dealt[at].count_of(a) > 0
+          and right_dealt[at].count_of(b) > 0 {
+        any i, left in old @left_leftovers {
+          any j, right in old @right_leftovers {
+            left.is_row(a) and right.is_row(b) and decided.matches(i, j)
+          }
+        }
+      }
+    }
+  }
+}
+
+// Takes out the leftovers of one side that join a group, and returns a pile of them for each group.
+// Those that stay are given the pass's reason.
+fn deal<T: Owned>(
+  edit leftovers: List<Leftover<T>>,
+  pass: Str,
+  decided: [Verdict],
+  group_count: Size,
+) -> List<List<Row<T>>> {
+  claim result.size == group_count and old leftovers.size <= decided.size
+  claim every number, pile in result {
+    every row: Row<T> {
+      (pile.count_of(row) > 0) == any at, leftover in old leftovers {
+        leftover.is_row(row) and decided[at] == :joins(number)
+      }
+    }
+  }
+
+  claim every row: Row<T> {
+    times_left_over(leftovers, row) + times_in_piles(result, row)
+      == times_left_over(old leftovers, row)
+  }
+
+  claim every after in leftovers {
+    any before in old leftovers {
+      after.misses.map(miss => miss.pass) == before.misses.map(miss => miss.pass) + [pass]
+    }
+  }
+
+  var piles = List.filled_by(group_count, _ => List<Row<T>>())
+  for index, leftover in take leftovers.take() {
+    invariant every number, pile in piles {
+      every row: Row<T> {
+        (pile.count_of(row) > 0) == any at in 0..index {
+          (old leftovers)[at].is_row(row) and decided[at] == :joins(number)
+        }
+      }
+    }
+
+    invariant every row: Row<T> {
+      times_left_over(leftovers, row) + times_in_piles(piles, row)
+        == times_left_over((old leftovers)[..index], row)
+    }
+
+    Leftover { position, item, misses } = take leftover
+    match decided[index] {
+      :joins(number) => piles[number].push(Row { position, item })
+      :missed(reason) => {
+        leftovers.push(Leftover { position, item, misses: misses + [Miss { pass, reason }] })
+      }
+    }
+  }
+
+  piles
+}
+
+spec fn times_in_piles<T: Owned>(piles: [List<Row<T>>], row: Row<T>) -> Int {
+  piles.sum(pile => pile.count_of(row))
+}
