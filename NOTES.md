@@ -17,3 +17,12 @@
 4. Groups are matched exactly when they share a key, their true totals agree and no veto objects.
 5. Shuffling the inputs changes no match.
 6. Every leftover says why each pass failed it.
+
+## Other rules
+- Two passes may have the same name. A leftover's misses still line up with `passes`.
+- A pair's veto is only asked about items whose keys are equal, and isn't asked about every such
+  pair.
+- A group's veto is only asked once its totals agree, so a group that fails both tests is told that
+  its totals differ.
+- A totals pass asks for the amount of every leftover, including one that has no key.
+- The order of the groups within one pass isn't promised, and a shuffle may change it.
