@@ -72,6 +72,8 @@ fn decide_key(
 
   var waiting = copy same_key
   while not waiting.left.is_empty() {
+    decreases waiting.left.size
+
     // No item that is waiting has a candidate that isn't, and all the others have their verdicts.
     invariant has_no_repeats(waiting) and is_closed_part(waiting, same_key, is_allowed)
     invariant every left: Size, right: Size {
@@ -133,6 +135,7 @@ fn take_linked(
 ) -> Cluster {
   proved require waiting.left.size > 0 and has_no_repeats(waiting)
   claim is_split(old waiting, result, waiting) and result.left.size > 0
+  claim waiting.left.size < old waiting.left.size
   claim is_closed_part(waiting, old waiting, is_allowed)
   claim every left: Size, right: Size {
     if result.left.has(left) or result.right.has(right) {
@@ -144,6 +147,14 @@ fn take_linked(
   seed = waiting.left.remove(waiting.left.size - 1)
   var linked = Cluster { left: [seed] }, left_done = 0, right_done = 0
   loop {
+    decreases waiting.left.size
+      + waiting.right.size
+      + linked.left.size
+      + linked.right.size
+      - left_done
+      - right_done
+    invariant linked.left.size + waiting.left.size == old waiting.left.size
+      and linked.right.size + waiting.right.size == old waiting.right.size
     invariant is_split(old waiting, linked, waiting)
     invariant 0 <= left_done <= linked.left.size and 0 <= right_done <= linked.right.size
     invariant linked.left.size > 0
@@ -232,6 +243,7 @@ fn move_where(
       == ((old target).has(index) or ((old source).has(index) and should_move(index)))
   }
 
+  claim source.size + target.size == old source.size + old target.size
   claim every at in old target.size..target.size { should_move(target[at]) }
 
   var kept = 0
