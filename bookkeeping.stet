@@ -31,6 +31,14 @@ fn side_of<T: Owned, K: Key + Copy>(
     result.keys[at] == key_of(leftover.item) and result.amounts[at] == amount_of(leftover.item)
   }
 
+  claim every key: K {
+    identical(items_at(leftovers, indexes_of(result.keys, key)), with_key(leftovers, key_of, key))
+      and totals.total_for(result.keys, result.amounts, key)
+        == with_key(leftovers, key_of, key).sum(amount_of)
+  } by {
+    indexes_lead_to_items(leftovers, key_of, amount_of, result.keys, result.amounts, key)
+  }
+
   totals.Side {
     keys: keys_of(leftovers, key_of),
     amounts: leftovers.map(leftover => amount_of(leftover.item)),
@@ -39,9 +47,18 @@ fn side_of<T: Owned, K: Key + Copy>(
 
 fn batch_of<T: Owned>(leftovers: [Leftover<T>], indexes: [Size]) -> Batch<T> {
   from leftovers
+  require indexes.size > 0 and every index in indexes { index < leftovers.size }
+  claim never panics
+  claim identical(result, batch.holding(items_at(leftovers, indexes)))
 
   var items = List<read T>()
-  for index in indexes { items.push(leftovers[index].item) }
+  for done, index in indexes {
+    invariant items.size == done
+    invariant identical(items, items_at(leftovers, indexes[..done]))
+
+    items.push(leftovers[index].item)
+  }
+
   batch.of(items)
 }
 
@@ -166,4 +183,36 @@ fn deal<T: Owned>(
 
 spec fn times_in_piles<T: Owned>(piles: [List<Row<T>>], row: Row<T>) -> Int {
   piles.sum(pile => pile.count_of(row))
+}
+
+spec fn items_at<T: Owned>(leftovers: [Leftover<T>], indexes: [Int]) -> [T] {
+  require every index in indexes { 0 <= index < leftovers.size }
+
+  indexes.map(index => leftovers[index].item)
+}
+
+// A key's indexes lead to just the items that have it.
+proof fn indexes_lead_to_items<T: Owned, K: Key + Copy>(
+  leftovers: [Leftover<T>],
+  key_of: fn(T) -> K?,
+  amount_of: fn(T) -> Int,
+  keys: [K?],
+  amounts: [Int],
+  key: K,
+) {
+  require keys.size <= leftovers.size and keys.size <= amounts.size
+  require every at, each in keys {
+    each == key_of(leftovers[at].item) and amounts[at] == amount_of(leftovers[at].item)
+  }
+
+  claim identical(
+    items_at(leftovers, indexes_of(keys, key)),
+    with_key(leftovers[..keys.size], key_of, key),
+  )
+  claim totals.total_for(keys, amounts, key)
+    == with_key(leftovers[..keys.size], key_of, key).sum(amount_of)
+
+  if keys.size > 0 {
+    indexes_lead_to_items(leftovers, key_of, amount_of, keys[..keys.size - 1], amounts, key)
+  }
 }

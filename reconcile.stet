@@ -3,13 +3,13 @@
 
 pub module
 
-part bookkeeping
+part bookkeeping, rules
 
 import ./passes/batch
 import ./passes/keys { indexes_of }
 import ./passes/pairs
 import ./passes/totals
-import ./passes/verdicts { Verdict, Verdicts }
+import ./passes/verdicts { Outcome, Verdict, Verdicts }
 
 // An item, and its position in the list that it came from, counting from 0.
 pub data Row<T: Owned> { position: Size, item: T }
@@ -141,43 +141,54 @@ pub fn Reconciliation.match_totals<L: Owned, R: Owned, K: Key + Copy>(
 ) {
   claim @passes == old @passes + [pass]
 
-  spec left_side = side_of(old @left_leftovers, left_key, left_amount)
-  spec right_side = side_of(old @right_leftovers, right_key, right_amount)
-
-  // Two leftovers are only matched if they share a key whose totals agree.
+  // The new matches are exactly the leftovers that share a key, if its totals agree and the veto
+  // doesn't object.
   claim every a: Row<L>, b: Row<R> {
-    if @has_matched(a, b) and not (old self).has_matched(a, b) {
-      any i, left in old @left_leftovers {
-        any j, right in old @right_leftovers {
-          left.is_row(a)
-            and right.is_row(b)
-            and totals.balanced_key(left_side, right_side, i, j) is not none
-        }
-      }
-    }
+    @has_matched(a, b)
+      == ((old self).has_matched(a, b)
+        or ((old self).are_left_over(a, b)
+          and left_key(a.item) == right_key(b.item)
+          and (old self).totals_outcome(
+            left_key(a.item),
+            left_key,
+            right_key,
+            left_amount,
+            right_amount,
+            veto,
+          ) == :grouped))
   }
 
-  // Those that do are always matched, unless their group is vetoed.
-  claim every i, left in old @left_leftovers {
-    every j, right in old @right_leftovers {
+  left_side = side_of(@left_leftovers, left_key, left_amount)
+  right_side = side_of(@right_leftovers, right_key, right_amount)
+  decided = totals.decide(left_side, right_side, (left, right) => {
+    not veto(batch_of(@left_leftovers, left), batch_of(@right_leftovers, right))
+  })
+
+  prove every i in 0..@left_leftovers.size {
+    every j in 0..@right_leftovers.size {
       if totals.balanced_key(left_side, right_side, i, j) is some(key) {
-        @has_matched(
-          Row { position: left.position, item: left.item },
-          Row { position: right.position, item: right.item },
+        decided.matches(i, j) == not veto(
+          batch.holding(with_key(@left_leftovers, left_key, key)),
+          batch.holding(with_key(@right_leftovers, right_key, key)),
         )
-          or veto(
-            batch_of(old @left_leftovers, indexes_of(left_side.keys, key)),
-            batch_of(old @right_leftovers, indexes_of(right_side.keys, key)),
-          )
       }
     }
   }
 
-  decided = totals.decide(
-    side_of(@left_leftovers, left_key, left_amount),
-    side_of(@right_leftovers, right_key, right_amount),
-    (left, right) => not veto(batch_of(@left_leftovers, left), batch_of(@right_leftovers, right)),
-  )
+  prove every i, a in @left_leftovers {
+    every j, b in @right_leftovers {
+      decided.matches(i, j)
+        == (left_key(a.item) == right_key(b.item)
+          and @totals_outcome(
+            left_key(a.item),
+            left_key,
+            right_key,
+            left_amount,
+            right_amount,
+            veto,
+          ) == :grouped)
+    }
+  }
 
   @apply(pass, decided)
 }
@@ -209,6 +220,11 @@ spec fn times_left_over<T: Owned>(leftovers: [Leftover<T>], row: Row<T>) -> Int 
 
 spec fn Leftover.is_row(self, row: Row<T>) -> Bool {
   @position == row.position and identical(@item, row.item)
+}
+
+spec fn Reconciliation.are_left_over(self, a: Row<L>, b: Row<R>) -> Bool {
+  (any left in @left_leftovers { left.is_row(a) })
+    and any right in @right_leftovers { right.is_row(b) }
 }
 
 // Whether a left and a right row are in the same match.

@@ -37,3 +37,10 @@ pub fn Batch.min<T, V: Ordered + Key + Copy>(self, value: pure fn(T) -> V uses n
 pub fn Batch.max<T, V: Ordered + Key + Copy>(self, value: pure fn(T) -> V uses nothing) -> V {
   @items.map(item => value(item)).max() else panic("a batch is never empty")
 }
+
+// The batch of some items, for a claim to name.
+pub spec fn holding<T>(items: [T]) -> Batch<T> {
+  require items.size > 0
+
+  Batch { items }
+}

@@ -89,7 +89,7 @@ pub spec fn balanced_key<K: Key + Copy>(left: Side<K>, right: Side<K>, i: Size, 
 }
 
 // The exact sum of the amounts of the items that have a key.
-spec fn total_for<K: Key + Copy>(keys: [K?], amounts: [Int], key: K) -> Int {
+pub spec fn total_for<K: Key + Copy>(keys: [K?], amounts: [Int], key: K) -> Int {
   if keys.size == 0 { return 0 }
   last = keys.size - 1
   total_for(keys[..last], amounts, key)

@@ -90,6 +90,9 @@ fn set_all(edit side: List<Verdict>, indexes: [Size], verdict: Verdict) {
   for index in indexes { side[index] = verdict }
 }
 
+// What a pass does with an item, as a claim says it. The totals are exact, however large.
+pub spec type Outcome = grouped | no_key | no_counterpart | vetoed | totals_differ((Int, Int))
+
 // Whether a left and a right item are in the same match.
 pub spec fn Verdicts.matches(self, left: Size, right: Size) -> Bool {
   @left.get(left) is some(:joins(number))

@@ -1,0 +1,35 @@
+// What each kind of pass has to do, in terms of the items and the caller's own functions. Only
+// claims use these definitions, and they share nothing with the code that they judge.
+
+part of reconcile
+
+internal spec fn items_of<T: Owned>(leftovers: [Leftover<T>]) -> [T] {
+  leftovers.map(leftover => leftover.item)
+}
+
+internal spec fn with_key<T: Owned, K: Key + Copy>(
+  leftovers: [Leftover<T>],
+  key_of: fn(T) -> K?,
+  key: K?,
+) -> [T] {
+  items_of(leftovers).filter(item => key_of(item) == key)
+}
+
+// What a totals pass does with the leftovers that have a key.
+internal spec fn Reconciliation.totals_outcome<L: Owned, R: Owned, K: Key + Copy>(
+  self,
+  key: K?,
+  left_key: fn(L) -> K?,
+  right_key: fn(R) -> K?,
+  left_amount: fn(L) -> Int,
+  right_amount: fn(R) -> Int,
+  veto: fn(Batch<L>, Batch<R>) -> Bool,
+) -> Outcome {
+  if key is none { return :no_key }
+  left = with_key(@left_leftovers, left_key, key)
+  right = with_key(@right_leftovers, right_key, key)
+  if left.size == 0 or right.size == 0 { return :no_counterpart }
+  totals = (left.sum(left_amount), right.sum(right_amount))
+  if totals.0 != totals.1 { return :totals_differ(totals) }
+  if veto(batch.holding(left), batch.holding(right)) { :vetoed } else { :grouped }
+}
