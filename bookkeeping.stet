@@ -65,6 +65,8 @@ fn batch_of<T: Owned>(leftovers: [Leftover<T>], indexes: [Size]) -> Batch<T> {
 // Moves each leftover to where its verdict says.
 fn Reconciliation.apply(edit self, pass: Str, decided: Verdicts) {
   claim @passes == old @passes + [pass]
+  claim are_dealt(pass, old @left_leftovers, @left_leftovers, decided.left)
+    and are_dealt(pass, old @right_leftovers, @right_leftovers, decided.right)
   claim every a: Row<L>, b: Row<R> {
     @has_matched(a, b)
       == ((old self).has_matched(a, b) or any i, left in old @left_leftovers {
@@ -135,6 +137,7 @@ fn deal<T: Owned>(
   group_count: Size,
 ) -> List<List<Row<T>>> {
   claim result.size == group_count and old leftovers.size <= decided.size
+  claim are_dealt(pass, old leftovers, leftovers, decided)
   claim every number, pile in result {
     every row: Row<T> {
       (pile.count_of(row) > 0) == any at, leftover in old leftovers {
@@ -156,6 +159,7 @@ fn deal<T: Owned>(
 
   var piles = List.filled_by(group_count, _ => List<Row<T>>())
   for index, leftover in take leftovers.take() {
+    invariant are_dealt(pass, (old leftovers)[..index], leftovers, decided)
     invariant every number, pile in piles {
       every row: Row<T> {
         (pile.count_of(row) > 0) == any at in 0..index {
@@ -214,5 +218,44 @@ proof fn indexes_lead_to_items<T: Owned, K: Key + Copy>(
 
   if keys.size > 0 {
     indexes_lead_to_items(leftovers, key_of, amount_of, keys[..keys.size - 1], amounts, key)
+  }
+}
+
+// Whether `after` has just those of `before` whose verdict is a miss, with that miss added.
+spec fn are_dealt<T: Owned>(
+  pass: Str,
+  before: [Leftover<T>],
+  after: [Leftover<T>],
+  decided: [Verdict],
+) -> Bool {
+  last = before.last() else return after.size == 0
+  verdict = decided.get(before.size - 1) else return false
+  if verdict is :joins(_) {
+    return are_dealt(pass, before[..before.size - 1], after, decided)
+  }
+
+  after.last() is some(kept)
+    and kept.adds_miss_to(last, pass, verdict.outcome())
+    and are_dealt(pass, before[..before.size - 1], after[..after.size - 1], decided)
+}
+
+// Dealing follows a rule, if each verdict does.
+proof fn dealt_by_rule<T: Owned>(
+  pass: Str,
+  before: [Leftover<T>],
+  after: [Leftover<T>],
+  decided: [Verdict],
+  outcome_of: fn(T) -> Outcome,
+) {
+  about are_dealt(pass, before, after, decided), are_left_by(pass, before, after, outcome_of)
+
+  require are_dealt(pass, before, after, decided) and before.size <= decided.size
+  require every at, leftover in before { decided[at].outcome() == outcome_of(leftover.item) }
+
+  claim are_left_by(pass, before, after, outcome_of)
+
+  if before.size > 0 {
+    kept = if decided[before.size - 1] is :joins(_) { after } else { after[..after.size - 1] }
+    dealt_by_rule(pass, before[..before.size - 1], kept, decided, outcome_of)
   }
 }

@@ -9,7 +9,7 @@ import ./passes/batch
 import ./passes/keys { indexes_of }
 import ./passes/pairs
 import ./passes/totals
-import ./passes/verdicts { Outcome, Verdict, Verdicts }
+import ./passes/verdicts { Outcome, Verdict, Verdicts, as_outcome }
 
 // An item, and its position in the list that it came from, counting from 0.
 pub data Row<T: Owned> { position: Size, item: T }
@@ -141,22 +141,26 @@ pub fn Reconciliation.match_totals<L: Owned, R: Owned, K: Key + Copy>(
 ) {
   claim @passes == old @passes + [pass]
 
+  spec before = old self
+
   // The new matches are exactly the leftovers that share a key, if its totals agree and the veto
   // doesn't object.
   claim every a: Row<L>, b: Row<R> {
+    key = left_key(a.item)
+    outcome = before.totals_outcome(key, left_key, right_key, left_amount, right_amount, veto)
     @has_matched(a, b)
-      == ((old self).has_matched(a, b)
-        or ((old self).are_left_over(a, b)
-          and left_key(a.item) == right_key(b.item)
-          and (old self).totals_outcome(
-            left_key(a.item),
-            left_key,
-            right_key,
-            left_amount,
-            right_amount,
-            veto,
-          ) == :grouped))
+      == (before.has_matched(a, b)
+        or (before.are_left_over(a, b) and right_key(b.item) == key and outcome == :grouped))
   }
+
+  // The other leftovers stay, in order, and each is told the true reason.
+  claim are_left_by(pass, before.left_leftovers, @left_leftovers, a => {
+    before.totals_outcome(left_key(a), left_key, right_key, left_amount, right_amount, veto)
+  })
+
+  claim are_left_by(pass, before.right_leftovers, @right_leftovers, b => {
+    before.totals_outcome(right_key(b), left_key, right_key, left_amount, right_amount, veto)
+  })
 
   left_side = side_of(@left_leftovers, left_key, left_amount)
   right_side = side_of(@right_leftovers, right_key, right_amount)
@@ -164,30 +168,23 @@ pub fn Reconciliation.match_totals<L: Owned, R: Owned, K: Key + Copy>(
     not veto(batch_of(@left_leftovers, left), batch_of(@right_leftovers, right))
   })
 
-  prove every i in 0..@left_leftovers.size {
-    every j in 0..@right_leftovers.size {
-      if totals.balanced_key(left_side, right_side, i, j) is some(key) {
-        decided.matches(i, j) == not veto(
-          batch.holding(with_key(@left_leftovers, left_key, key)),
-          batch.holding(with_key(@right_leftovers, right_key, key)),
-        )
-      }
-    }
+  prove every key: K? {
+    totals.outcome_for(
+      key,
+      left_side,
+      right_side,
+      (left, right) => not veto(batch_of(@left_leftovers, left), batch_of(@right_leftovers, right)),
+    ) == @totals_outcome(key, left_key, right_key, left_amount, right_amount, veto)
   }
 
   prove every i, a in @left_leftovers {
-    every j, b in @right_leftovers {
-      decided.matches(i, j)
-        == (left_key(a.item) == right_key(b.item)
-          and @totals_outcome(
-            left_key(a.item),
-            left_key,
-            right_key,
-            left_amount,
-            right_amount,
-            veto,
-          ) == :grouped)
-    }
+    decided.left[i].outcome()
+      == @totals_outcome(left_key(a.item), left_key, right_key, left_amount, right_amount, veto)
+  }
+
+  prove every j, b in @right_leftovers {
+    decided.right[j].outcome()
+      == @totals_outcome(right_key(b.item), left_key, right_key, left_amount, right_amount, veto)
   }
 
   @apply(pass, decided)

@@ -33,3 +33,26 @@ internal spec fn Reconciliation.totals_outcome<L: Owned, R: Owned, K: Key + Copy
   if totals.0 != totals.1 { return :totals_differ(totals) }
   if veto(batch.holding(left), batch.holding(right)) { :vetoed } else { :grouped }
 }
+
+// Whether `after` has just those of `before` that a pass doesn't group, in order, each with one
+// more miss.
+internal spec fn are_left_by<T: Owned>(
+  pass: Str,
+  before: [Leftover<T>],
+  after: [Leftover<T>],
+  outcome_of: fn(T) -> Outcome,
+) -> Bool {
+  kept = before.filter(leftover => outcome_of(leftover.item) != :grouped)
+  after.size == kept.size and every at, leftover in after {
+    leftover.adds_miss_to(kept[at], pass, outcome_of(kept[at].item))
+  }
+}
+
+spec fn Leftover.adds_miss_to(self, before: Leftover<T>, pass: Str, outcome: Outcome) -> Bool {
+  @position == before.position
+    and identical(@item, before.item)
+    and @misses.last() is some(miss)
+    and @misses == before.misses + [miss]
+    and miss.pass == pass
+    and as_outcome(miss.reason) == outcome
+}

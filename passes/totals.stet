@@ -1,7 +1,7 @@
 // The pass that matches whole groups by their totals.
 
 import ./keys { cluster_by_key, indexes_of }
-import ./verdicts { Totals, Verdicts }
+import ./verdicts { Outcome, Totals, Verdicts }
 
 // The key and the amount of each item on one side.
 pub data Side<K: Key + Copy> { keys: List<K?>, amounts: List<Int> } where keys.size == amounts.size
@@ -12,28 +12,47 @@ pub fn decide<K: Key + Copy>(
   right: Side<K>,
   is_allowed: pure fn([Size], [Size]) -> Bool uses nothing,
 ) -> Verdicts {
-  claim every i: Size, j: Size {
-    if result.matches(i, j) { balanced_key(left, right, i, j) is not none }
+  claim result.left.size == left.keys.size and result.right.size == right.keys.size
+  claim every i, verdict in result.left {
+    verdict.outcome() == outcome_for(left.keys[i], left, right, is_allowed)
   }
 
-  claim every i: Size, j: Size {
-    if balanced_key(left, right, i, j) is some(key) {
-      result.matches(i, j) == is_allowed(indexes_of(left.keys, key), indexes_of(right.keys, key))
+  claim every j, verdict in result.right {
+    verdict.outcome() == outcome_for(right.keys[j], left, right, is_allowed)
+  }
+
+  claim every i in 0..left.keys.size {
+    every j in 0..right.keys.size {
+      result.matches(i, j) == (left.keys[i] == right.keys[j] and result.left[i] is :joins(_))
     }
   }
 
   var verdicts = Verdicts.new(left.keys.size, right.keys.size)
   clusters = cluster_by_key(left.keys, right.keys)
   for key, same_key in clusters {
-    // Only balanced keys have been matched, and those that are done were matched unless vetoed.
-    invariant every i: Size, j: Size {
-      if verdicts.matches(i, j) { balanced_key(left, right, i, j) is not none }
+    // The items whose key is done have their verdicts, and the others are as they started.
+    invariant verdicts.left.size == left.keys.size and verdicts.right.size == right.keys.size
+    invariant every i, verdict in verdicts.left {
+      verdict.outcome()
+        == if left.keys[i] is some(its) and _rest.has(its) {
+          :no_key
+        } else {
+          outcome_for(left.keys[i], left, right, is_allowed)
+        }
     }
 
-    invariant every i: Size, j: Size {
-      if balanced_key(left, right, i, j) is some(done) and not _rest.has(done) {
-        verdicts.matches(i, j)
-          == is_allowed(indexes_of(left.keys, done), indexes_of(right.keys, done))
+    invariant every j, verdict in verdicts.right {
+      verdict.outcome()
+        == if right.keys[j] is some(its) and _rest.has(its) {
+          :no_key
+        } else {
+          outcome_for(right.keys[j], left, right, is_allowed)
+        }
+    }
+
+    invariant every i in 0..left.keys.size {
+      every j in 0..right.keys.size {
+        verdicts.matches(i, j) == (left.keys[i] == right.keys[j] and verdicts.left[i] is :joins(_))
       }
     }
 
@@ -77,14 +96,21 @@ fn total<K: Key + Copy>(side: Side<K>, indexes: [Size]) -> i128 {
 
 // The claims above are written in terms of these definitions.
 
-// The key that two items share, if its totals agree.
-pub spec fn balanced_key<K: Key + Copy>(left: Side<K>, right: Side<K>, i: Size, j: Size) -> K? {
-  key = try (try left.keys.get(i))
-  if j >= right.keys.size or right.keys[j] != key { return none }
-  if total_for(left.keys, left.amounts, key) == total_for(right.keys, right.amounts, key) {
-    key
+// What becomes of the items that have a key.
+pub spec fn outcome_for<K: Key + Copy>(
+  maybe_key: K?,
+  left: Side<K>,
+  right: Side<K>,
+  is_allowed: fn([Size], [Size]) -> Bool,
+) -> Outcome {
+  key = maybe_key else return :no_key
+  if not left.keys.has(key) or not right.keys.has(key) { return :no_counterpart }
+  totals = (total_for(left.keys, left.amounts, key), total_for(right.keys, right.amounts, key))
+  if totals.0 != totals.1 { return :totals_differ(totals) }
+  if is_allowed(indexes_of(left.keys, key), indexes_of(right.keys, key)) {
+    :grouped
   } else {
-    none
+    :vetoed
   }
 }
 

@@ -48,6 +48,11 @@ pub type Verdicts {
 
 // A pass rules on every item that has a key, so the rest keep the verdict that they start with.
 pub fn Verdicts.new(left_count: Size, right_count: Size) -> Verdicts {
+  claim result.left.size == left_count
+    and result.right.size == right_count
+    and result.groups.size == 0
+  claim (every verdict in result.left { verdict == :missed(:no_key) })
+    and every verdict in result.right { verdict == :missed(:no_key) }
   claim every left: Size, right: Size { not result.matches(left, right) }
 
   Verdicts {
@@ -58,6 +63,7 @@ pub fn Verdicts.new(left_count: Size, right_count: Size) -> Verdicts {
 }
 
 pub fn Verdicts.add_group(edit self, cluster: Cluster, kind: GroupKind) {
+  claim @gives(old self, cluster, :joins(old @groups.size)) and @groups == old @groups + [kind]
   claim every left: Size, right: Size {
     if cluster.has_either(left, right) {
       @matches(left, right) == (kind == :matched and cluster.has_both(left, right))
@@ -72,6 +78,7 @@ pub fn Verdicts.add_group(edit self, cluster: Cluster, kind: GroupKind) {
 }
 
 pub fn Verdicts.miss(edit self, cluster: Cluster, reason: Reason) {
+  claim @gives(old self, cluster, :missed(reason)) and @groups == old @groups
   claim every left: Size, right: Size {
     @matches(left, right)
       == ((old self).matches(left, right) and not cluster.has_either(left, right))
@@ -93,9 +100,37 @@ fn set_all(edit side: List<Verdict>, indexes: [Size], verdict: Verdict) {
 // What a pass does with an item, as a claim says it. The totals are exact, however large.
 pub spec type Outcome = grouped | no_key | no_counterpart | vetoed | totals_differ((Int, Int))
 
+pub spec fn Verdict.outcome(self) -> Outcome {
+  match self {
+    :joins(_) => :grouped
+    :missed(reason) => as_outcome(reason)
+  }
+}
+
+pub spec fn as_outcome(reason: Reason) -> Outcome {
+  match reason {
+    :no_key => :no_key
+    :no_counterpart => :no_counterpart
+    :vetoed => :vetoed
+    :totals_differ(totals) => :totals_differ((totals.left, totals.right))
+  }
+}
+
 // Whether a left and a right item are in the same match.
 pub spec fn Verdicts.matches(self, left: Size, right: Size) -> Bool {
   @left.get(left) is some(:joins(number))
     and @right.get(right) == @left[left]
     and @groups.get(number) == :matched
+}
+
+// Whether a cluster's items have been given a verdict, and the others are as they were.
+spec fn Verdicts.gives(self, before: Verdicts, cluster: Cluster, verdict: Verdict) -> Bool {
+  @left.size == before.left.size
+    and @right.size == before.right.size
+    and (every index, found in @left {
+      found == if cluster.left.has(index) { verdict } else { before.left[index] }
+    })
+    and every index, found in @right {
+      found == if cluster.right.has(index) { verdict } else { before.right[index] }
+    }
 }
