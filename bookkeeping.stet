@@ -7,7 +7,7 @@ fn as_leftovers<T: Owned>(take items: List<T>) -> List<Leftover<T>> {
     times_left_over(result, row) == Int(is_row_of(old items, row))
   }
 
-  claim every leftover in result { leftover.misses.size == 0 }
+  claim every at, leftover in result { leftover.position == at and leftover.misses.size == 0 }
 
   var leftovers = List<Leftover<T>>()
   for position, item in take items { leftovers.push(Leftover { position, item, misses: [] }) }
@@ -138,6 +138,7 @@ fn deal<T: Owned>(
 ) -> List<List<Row<T>>> {
   claim result.size == group_count and old leftovers.size <= decided.size
   claim are_dealt(pass, old leftovers, leftovers, decided)
+  claim if are_in_order(old leftovers) { are_in_order(leftovers) }
   claim every number, pile in result {
     every row: Row<T> {
       (pile.count_of(row) > 0) == any at, leftover in old leftovers {
@@ -160,6 +161,12 @@ fn deal<T: Owned>(
   var piles = List.filled_by(group_count, _ => List<Row<T>>())
   for index, leftover in take leftovers.take() {
     invariant are_dealt(pass, (old leftovers)[..index], leftovers, decided)
+    invariant if are_in_order(old leftovers) {
+      are_in_order(leftovers) and every kept in leftovers {
+        every at in index..(old leftovers).size { kept.position < (old leftovers)[at].position }
+      }
+    }
+
     invariant every number, pile in piles {
       every row: Row<T> {
         (pile.count_of(row) > 0) == any at in 0..index {
@@ -254,8 +261,59 @@ proof fn dealt_by_rule<T: Owned>(
 
   claim are_left_by(pass, before, after, outcome_of)
 
+  prove every leftover in after {
+    any at, earlier in before { leftover.adds_miss_to(earlier, pass, decided[at].outcome()) }
+  } by {
+    dealt_in_turn(pass, before, after, decided)
+  }
+
+  prove every earlier in before {
+    items_of(after).count_of(earlier.item)
+      == if outcome_of(earlier.item) == :grouped {
+        0
+      } else {
+        items_of(before).count_of(earlier.item)
+      }
+  } by {
+    dealt_alike(pass, before, after, decided, earlier.item, outcome_of(earlier.item) == :grouped)
+  }
+}
+
+proof fn dealt_in_turn<T: Owned>(
+  pass: Str,
+  before: [Leftover<T>],
+  after: [Leftover<T>],
+  decided: [Verdict],
+) {
+  require are_dealt(pass, before, after, decided) and before.size <= decided.size
+  claim every leftover in after {
+    any at, earlier in before { leftover.adds_miss_to(earlier, pass, decided[at].outcome()) }
+  }
+
   if before.size > 0 {
     kept = if decided[before.size - 1] is :joins(_) { after } else { after[..after.size - 1] }
-    dealt_by_rule(pass, before[..before.size - 1], kept, decided, outcome_of)
+    dealt_in_turn(pass, before[..before.size - 1], kept, decided)
+  }
+}
+
+// If the copies of an item all join a group or all stay, then none or all of them are left.
+proof fn dealt_alike<T: Owned>(
+  pass: Str,
+  before: [Leftover<T>],
+  after: [Leftover<T>],
+  decided: [Verdict],
+  item: T,
+  joins: Bool,
+) {
+  require are_dealt(pass, before, after, decided) and before.size <= decided.size
+  require every at, leftover in before {
+    if identical(leftover.item, item) { (decided[at] is :joins(_)) == joins }
+  }
+
+  claim items_of(after).count_of(item) == if joins { 0 } else { items_of(before).count_of(item) }
+
+  if before.size > 0 {
+    kept = if decided[before.size - 1] is :joins(_) { after } else { after[..after.size - 1] }
+    dealt_alike(pass, before[..before.size - 1], kept, decided, item, joins)
   }
 }

@@ -56,6 +56,9 @@ pub type Reconciliation<L: Owned, R: Owned> {
   claim every leftover in @left_leftovers { leftover.misses.map(miss => miss.pass) == @passes }
   claim every leftover in @right_leftovers { leftover.misses.map(miss => miss.pass) == @passes }
 
+  // The leftovers keep the order of the input.
+  claim are_in_order(@left_leftovers) and are_in_order(@right_leftovers)
+
   // No pass undoes or changes an earlier group.
   claim every method {
     identical(@matches[..old @matches.size], old @matches)
@@ -108,6 +111,15 @@ pub fn Reconciliation.match_pairs<L: Owned, R: Owned, K: Key + Copy>(
       })
   }
 
+  // The leftovers that have no candidate stay, and each is told the true reason.
+  claim are_left_by(pass, old @left_leftovers, @left_leftovers, a => {
+    pair_outcome(left_key(a), old @right_leftovers, right_key, b => veto(a, b))
+  })
+
+  claim are_left_by(pass, old @right_leftovers, @right_leftovers, b => {
+    pair_outcome(right_key(b), old @left_leftovers, left_key, a => veto(a, b))
+  })
+
   left_keys = keys_of(@left_leftovers, left_key)
   right_keys = keys_of(@right_leftovers, right_key)
   decided = pairs.decide(left_keys, right_keys, (left, right) => {
@@ -122,6 +134,16 @@ pub fn Reconciliation.match_pairs<L: Owned, R: Owned, K: Key + Copy>(
         (x, y) => left_key(x) is not none and left_key(x) == right_key(y) and not veto(x, y),
       )
     }
+  }
+
+  prove every i, a in @left_leftovers {
+    decided.left[i].outcome()
+      == pair_outcome(left_key(a.item), @right_leftovers, right_key, b => veto(a.item, b))
+  }
+
+  prove every j, b in @right_leftovers {
+    decided.right[j].outcome()
+      == pair_outcome(right_key(b.item), @left_leftovers, left_key, a => veto(a, b.item))
   }
 
   @apply(pass, decided)
@@ -153,7 +175,7 @@ pub fn Reconciliation.match_totals<L: Owned, R: Owned, K: Key + Copy>(
         or (before.are_left_over(a, b) and right_key(b.item) == key and outcome == :grouped))
   }
 
-  // The other leftovers stay, in order, and each is told the true reason.
+  // The other leftovers stay, and each is told the true reason.
   claim are_left_by(pass, before.left_leftovers, @left_leftovers, a => {
     before.totals_outcome(left_key(a), left_key, right_key, left_amount, right_amount, veto)
   })
@@ -213,6 +235,12 @@ spec fn Reconciliation.times_on_right(self, row: Row<R>) -> Int {
 
 spec fn times_left_over<T: Owned>(leftovers: [Leftover<T>], row: Row<T>) -> Int {
   leftovers.count(leftover => leftover.is_row(row))
+}
+
+spec fn are_in_order<T: Owned>(leftovers: [Leftover<T>]) -> Bool {
+  every later, leftover in leftovers {
+    every at in 0..later { leftovers[at].position < leftover.position }
+  }
 }
 
 spec fn Leftover.is_row(self, row: Row<T>) -> Bool {

@@ -15,6 +15,26 @@ internal spec fn with_key<T: Owned, K: Key + Copy>(
   items_of(leftovers).filter(item => key_of(item) == key)
 }
 
+// What a pair pass does with an item that has a key, given the other side's leftovers.
+internal inline spec fn pair_outcome<T: Owned, K: Key + Copy>(
+  key: K?,
+  others: [Leftover<T>],
+  key_of: fn(T) -> K?,
+  is_vetoed: fn(T) -> Bool,
+) -> Outcome {
+  if key is none { return :no_key }
+  if not has_any(others, other => key_of(other) == key) { return :no_counterpart }
+  if has_any(others, other => key_of(other) == key and not is_vetoed(other)) {
+    :grouped
+  } else {
+    :vetoed
+  }
+}
+
+spec fn has_any<T: Owned>(leftovers: [Leftover<T>], test: fn(T) -> Bool) -> Bool {
+  any leftover in leftovers { test(leftover.item) }
+}
+
 // What a totals pass does with the leftovers that have a key.
 internal spec fn Reconciliation.totals_outcome<L: Owned, R: Owned, K: Key + Copy>(
   self,
@@ -34,18 +54,25 @@ internal spec fn Reconciliation.totals_outcome<L: Owned, R: Owned, K: Key + Copy
   if veto(batch.holding(left), batch.holding(right)) { :vetoed } else { :grouped }
 }
 
-// Whether `after` has just those of `before` that a pass doesn't group, in order, each with one
-// more miss.
+// Whether `after` has just those of `before` that a pass doesn't group, each with one more miss.
 internal spec fn are_left_by<T: Owned>(
   pass: Str,
   before: [Leftover<T>],
   after: [Leftover<T>],
   outcome_of: fn(T) -> Outcome,
 ) -> Bool {
-  kept = before.filter(leftover => outcome_of(leftover.item) != :grouped)
-  after.size == kept.size and every at, leftover in after {
-    leftover.adds_miss_to(kept[at], pass, outcome_of(kept[at].item))
-  }
+  (every leftover in after {
+    outcome = outcome_of(leftover.item)
+    any earlier in before { leftover.adds_miss_to(earlier, pass, outcome) }
+  })
+    and every earlier in before {
+      items_of(after).count_of(earlier.item)
+        == if outcome_of(earlier.item) == :grouped {
+          0
+        } else {
+          items_of(before).count_of(earlier.item)
+        }
+    }
 }
 
 spec fn Leftover.adds_miss_to(self, before: Leftover<T>, pass: Str, outcome: Outcome) -> Bool {

@@ -1,7 +1,7 @@
 // The pass that pairs single items.
 
 import ./keys { Cluster, cluster_by_key, indexes_of }
-import ./verdicts { Verdicts }
+import ./verdicts { Outcome, Verdicts }
 
 // `is_allowed` takes a left and a right index, and is only asked about items whose keys are equal.
 pub fn decide<K: Key + Copy>(
@@ -13,6 +13,15 @@ pub fn decide<K: Key + Copy>(
     result.matches(left, right) == is_clear_pair(left_keys, right_keys, left, right, is_allowed)
   }
 
+  claim result.left.size == left_keys.size and result.right.size == right_keys.size
+  claim every left, verdict in result.left {
+    verdict.outcome() == outcome_for(left_keys[left], right_keys, right => is_allowed(left, right))
+  }
+
+  claim every right, verdict in result.right {
+    verdict.outcome() == outcome_for(right_keys[right], left_keys, left => is_allowed(left, right))
+  }
+
   var verdicts = Verdicts.new(left_keys.size, right_keys.size)
   clusters = cluster_by_key(left_keys, right_keys)
   for key, same_key in clusters {
@@ -21,6 +30,26 @@ pub fn decide<K: Key + Copy>(
         == (is_clear_pair(left_keys, right_keys, left, right, is_allowed)
           and left_keys[left] is some(common)
           and not _rest.has(common))
+    }
+
+    // The items whose key is done have their verdicts, and the others are as they started.
+    invariant verdicts.left.size == left_keys.size and verdicts.right.size == right_keys.size
+    invariant every left, verdict in verdicts.left {
+      verdict.outcome()
+        == if left_keys[left] is some(its) and _rest.has(its) {
+          :no_key
+        } else {
+          outcome_for(left_keys[left], right_keys, right => is_allowed(left, right))
+        }
+    }
+
+    invariant every right, verdict in verdicts.right {
+      verdict.outcome()
+        == if right_keys[right] is some(its) and _rest.has(its) {
+          :no_key
+        } else {
+          outcome_for(right_keys[right], left_keys, left => is_allowed(left, right))
+        }
     }
 
     prove every index: Size {
@@ -70,6 +99,24 @@ fn decide_key(
     }
   }
 
+  claim verdicts.left.size == old verdicts.left.size
+    and verdicts.right.size == old verdicts.right.size
+  claim every left, verdict in verdicts.left {
+    if same_key.left.has(left) {
+      verdict.outcome() == outcome_among(same_key.right, right => is_allowed(left, right))
+    } else {
+      verdict == (old verdicts).left[left]
+    }
+  }
+
+  claim every right, verdict in verdicts.right {
+    if same_key.right.has(right) {
+      verdict.outcome() == outcome_among(same_key.left, left => is_allowed(left, right))
+    } else {
+      verdict == (old verdicts).right[right]
+    }
+  }
+
   var waiting = copy same_key
   while not waiting.left.is_empty() {
     decreases waiting.left.size
@@ -84,6 +131,24 @@ fn decide_key(
             } else {
               (old verdicts).matches(left, right)
             }
+    }
+
+    invariant verdicts.left.size == old verdicts.left.size
+      and verdicts.right.size == old verdicts.right.size
+    invariant every left, verdict in verdicts.left {
+      if same_key.left.has(left) and not waiting.left.has(left) {
+        verdict.outcome() == outcome_among(same_key.right, right => is_allowed(left, right))
+      } else {
+        verdict == (old verdicts).left[left]
+      }
+    }
+
+    invariant every right, verdict in verdicts.right {
+      if same_key.right.has(right) and not waiting.right.has(right) {
+        verdict.outcome() == outcome_among(same_key.left, left => is_allowed(left, right))
+      } else {
+        verdict == (old verdicts).right[right]
+      }
     }
 
     spec before = waiting
@@ -114,6 +179,7 @@ fn decide_key(
       }
     }
 
+    proof outcomes_of_linked(same_key, before, linked, is_allowed)
     if linked.right.is_empty() {
       verdicts.miss(linked, :vetoed)
     } else if linked.left.size == 1 and linked.right.size == 1 {
@@ -144,6 +210,8 @@ fn take_linked(
     }
   }
 
+  claim is_closed_part(result, old waiting, is_allowed) and have_candidates(result, is_allowed)
+
   seed = waiting.left.remove(waiting.left.size - 1)
   var linked = Cluster { left: [seed] }, left_done = 0, right_done = 0
   loop {
@@ -172,6 +240,15 @@ fn take_linked(
     }
 
     invariant linked.right.size == 0 or is_allowed(seed, linked.right[0])
+
+    // Each item after the seed was linked by a candidate.
+    invariant every right in linked.right {
+      any left in linked.left { is_allowed(left, right) }
+    }
+
+    invariant every left in linked.left {
+      left == seed or any right in linked.right { is_allowed(left, right) }
+    }
 
     // Two items that are each other's only candidate are never linked to a third.
     invariant every left: Size, right: Size {
@@ -266,6 +343,29 @@ fn move_where(
 
 // The claims above are written in terms of these definitions.
 
+// What becomes of an item that has a key. `is_allowed` takes an index on the other side.
+inline spec fn outcome_for<K: Key + Copy>(
+  maybe_key: K?,
+  other_keys: [K?],
+  is_allowed: fn(Size) -> Bool,
+) -> Outcome {
+  key = maybe_key else return :no_key
+  if other_keys.has(key) {
+    outcome_among(indexes_of(other_keys, key), is_allowed)
+  } else {
+    :no_counterpart
+  }
+}
+
+// The same, given the items on the other side that share its key.
+inline spec fn outcome_among(others: [Int], is_allowed: fn(Size) -> Bool) -> Outcome {
+  if has_candidate(others, is_allowed) { :grouped } else { :vetoed }
+}
+
+spec fn has_candidate(others: [Int], is_allowed: fn(Size) -> Bool) -> Bool {
+  any other in others { is_allowed(other) }
+}
+
 // Whether two items are each other's only candidate.
 pub spec fn is_clear_pair<K: Key + Copy>(
   left_keys: [K?],
@@ -340,4 +440,34 @@ spec fn is_closed_part(piece: Cluster, whole: Cluster, is_allowed: fn(Size, Size
 proof fn first_two_differ(indexes: [Size]) {
   require every index: Size { indexes.count_of(index) <= 1 }
   claim indexes.size < 2 or indexes[0] != indexes[1]
+}
+
+// Whether every item has a candidate in the cluster, unless none is on the right.
+spec fn have_candidates(cluster: Cluster, is_allowed: fn(Size, Size) -> Bool) -> Bool {
+  cluster.right.size == 0
+    or ((every left in cluster.left {
+      any right in cluster.right { is_allowed(left, right) }
+    })
+      and every right in cluster.right {
+        any left in cluster.left { is_allowed(left, right) }
+      })
+}
+
+proof fn outcomes_of_linked(
+  same_key: Cluster,
+  waiting: Cluster,
+  linked: Cluster,
+  is_allowed: fn(Size, Size) -> Bool,
+) {
+  require is_closed_part(waiting, same_key, is_allowed)
+    and is_closed_part(linked, waiting, is_allowed)
+  require have_candidates(linked, is_allowed)
+  claim every left in linked.left {
+    outcome_among(same_key.right, right => is_allowed(left, right))
+      == if linked.right.size == 0 { :vetoed } else { :grouped }
+  }
+
+  claim every right in linked.right {
+    outcome_among(same_key.left, left => is_allowed(left, right)) == :grouped
+  }
 }
