@@ -76,6 +76,18 @@ fn Reconciliation.apply(edit self, pass: Str, decided: Verdicts) {
       })
   }
 
+  claim every i, left in old @left_leftovers {
+    every j, right in old @right_leftovers {
+      if decided.matches(i, j) {
+        @has_matched(left.row(), right.row())
+      } else {
+        not decided.holds(i, j) or @has_held(left.row(), right.row())
+      }
+    }
+  }
+
+  claim decided.groups.has(:ambiguous) or identical(@ambiguous, old @ambiguous)
+
   var left_piles = deal(edit @left_leftovers, pass, decided.left, decided.groups.size)
   var right_piles = deal(edit @right_leftovers, pass, decided.right, decided.groups.size)
   @passes.push(pass)
@@ -94,6 +106,17 @@ fn Reconciliation.apply(edit self, pass: Str, decided: Verdicts) {
         })
     }
 
+    invariant every a: Row<L>, b: Row<R> {
+      every at in 0..number {
+        if decided.groups[at] == :ambiguous
+            and left_dealt[at].count_of(a) > 0
+            and right_dealt[at].count_of(b) > 0 {
+          @has_held(a, b)
+        }
+      }
+    }
+
+    invariant decided.groups.has(:ambiguous) or identical(@ambiguous, old @ambiguous)
     invariant every row: Row<L> {
       @times_on_left(row) + times_in_piles(left_piles, row) == (old self).times_on_left(row)
     }

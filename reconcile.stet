@@ -111,6 +111,17 @@ pub fn Reconciliation.match_pairs<L: Owned, R: Owned, K: Key + Copy>(
       })
   }
 
+  // Two candidates that aren't matched are held together, so no later pass can settle them.
+  claim every a in old @left_leftovers {
+    every b in old @right_leftovers {
+      if left_key(a.item) is not none
+          and left_key(a.item) == right_key(b.item)
+          and not veto(a.item, b.item) {
+        @has_matched(a.row(), b.row()) or @has_held(a.row(), b.row())
+      }
+    }
+  }
+
   // The leftovers that have no candidate stay, and each is told the true reason.
   claim are_left_by(pass, old @left_leftovers, @left_leftovers, a => {
     pair_outcome(left_key(a), old @right_leftovers, right_key, b => veto(a, b))
@@ -146,6 +157,16 @@ pub fn Reconciliation.match_pairs<L: Owned, R: Owned, K: Key + Copy>(
       == pair_outcome(right_key(b.item), @left_leftovers, left_key, a => veto(a, b.item))
   }
 
+  prove every i, a in @left_leftovers {
+    every j, b in @right_leftovers {
+      if left_key(a.item) is not none
+          and left_key(a.item) == right_key(b.item)
+          and not veto(a.item, b.item) {
+        decided.matches(i, j) or decided.holds(i, j)
+      }
+    }
+  }
+
   @apply(pass, decided)
 }
 
@@ -174,6 +195,9 @@ pub fn Reconciliation.match_totals<L: Owned, R: Owned, K: Key + Copy>(
       == (before.has_matched(a, b)
         or (before.are_left_over(a, b) and right_key(b.item) == key and outcome == :grouped))
   }
+
+  // It never holds an item.
+  claim identical(@ambiguous, before.ambiguous)
 
   // The other leftovers stay, and each is told the true reason.
   claim are_left_by(pass, before.left_leftovers, @left_leftovers, a => {
@@ -243,6 +267,8 @@ spec fn are_in_order<T: Owned>(leftovers: [Leftover<T>]) -> Bool {
   }
 }
 
+spec fn Leftover.row(self) -> Row<T> { Row { position: @position, item: @item } }
+
 spec fn Leftover.is_row(self, row: Row<T>) -> Bool {
   @position == row.position and identical(@item, row.item)
 }
@@ -255,6 +281,11 @@ spec fn Reconciliation.are_left_over(self, a: Row<L>, b: Row<R>) -> Bool {
 // Whether a left and a right row are in the same match.
 pub spec fn Reconciliation.has_matched(self, a: Row<L>, b: Row<R>) -> Bool {
   any group in @matches { group.left.count_of(a) > 0 and group.right.count_of(b) > 0 }
+}
+
+// Whether a left and a right row are in the same ambiguous group.
+pub spec fn Reconciliation.has_held(self, a: Row<L>, b: Row<R>) -> Bool {
+  any group in @ambiguous { group.left.count_of(a) > 0 and group.right.count_of(b) > 0 }
 }
 
 // Whether the leftovers at two indexes are candidates for each other, and for no other leftover.

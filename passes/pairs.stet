@@ -22,6 +22,15 @@ pub fn decide<K: Key + Copy>(
     verdict.outcome() == outcome_for(right_keys[right], left_keys, left => is_allowed(left, right))
   }
 
+  // Two candidates get the same verdict, so they're in the same group.
+  claim every left, key in left_keys {
+    every right in 0..right_keys.size {
+      if key is not none and right_keys[right] == key and is_allowed(left, right) {
+        result.left[left] == result.right[right]
+      }
+    }
+  }
+
   var verdicts = Verdicts.new(left_keys.size, right_keys.size)
   clusters = cluster_by_key(left_keys, right_keys)
   for key, same_key in clusters {
@@ -50,6 +59,14 @@ pub fn decide<K: Key + Copy>(
         } else {
           outcome_for(right_keys[right], left_keys, left => is_allowed(left, right))
         }
+    }
+
+    invariant every left, maybe_key in left_keys {
+      every right in 0..right_keys.size {
+        if maybe_key is not none and right_keys[right] == maybe_key and is_allowed(left, right) {
+          verdicts.left[left] == verdicts.right[right]
+        }
+      }
     }
 
     prove every index: Size {
@@ -117,6 +134,12 @@ fn decide_key(
     }
   }
 
+  claim every left in same_key.left {
+    every right in same_key.right {
+      if is_allowed(left, right) { verdicts.left.get(left) == verdicts.right.get(right) }
+    }
+  }
+
   var waiting = copy same_key
   while not waiting.left.is_empty() {
     decreases waiting.left.size
@@ -148,6 +171,14 @@ fn decide_key(
         verdict.outcome() == outcome_among(same_key.left, left => is_allowed(left, right))
       } else {
         verdict == (old verdicts).right[right]
+      }
+    }
+
+    invariant every left in same_key.left {
+      every right in same_key.right {
+        if is_allowed(left, right) and not waiting.left.has(left) {
+          verdicts.left.get(left) == verdicts.right.get(right)
+        }
       }
     }
 

@@ -123,9 +123,18 @@ pub spec fn Verdicts.matches(self, left: Size, right: Size) -> Bool {
     and @groups.get(number) == :matched
 }
 
+// Whether a left and a right item are in the same ambiguous group.
+pub spec fn Verdicts.holds(self, left: Size, right: Size) -> Bool {
+  @left.get(left) is some(:joins(number))
+    and @right.get(right) == @left[left]
+    and @groups.get(number) == :ambiguous
+}
+
 // Whether a cluster's items have been given a verdict, and the others are as they were.
 spec fn Verdicts.gives(self, before: Verdicts, cluster: Cluster, verdict: Verdict) -> Bool {
-  @left.size == before.left.size
+  (every index in cluster.left { index < @left.size })
+    and (every index in cluster.right { index < @right.size })
+    and @left.size == before.left.size
     and @right.size == before.right.size
     and (every index, found in @left {
       found == if cluster.left.has(index) { verdict } else { before.left[index] }
