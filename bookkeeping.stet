@@ -64,7 +64,9 @@ fn batch_of<T: Owned>(leftovers: [Leftover<T>], indexes: [Size]) -> Batch<T> {
 
 // Moves each leftover to where its verdict says.
 fn Reconciliation.apply(edit self, pass: Str, decided: Verdicts) {
-  claim @passes == old @passes + [pass]
+  proved require decided.left.size == @left_leftovers.size
+    and decided.right.size == @right_leftovers.size
+  claim @has_run(pass, old self)
   claim are_dealt(pass, old @left_leftovers, @left_leftovers, decided.left)
     and are_dealt(pass, old @right_leftovers, @right_leftovers, decided.right)
   claim every a: Row<L>, b: Row<R> {
@@ -93,6 +95,8 @@ fn Reconciliation.apply(edit self, pass: Str, decided: Verdicts) {
   @passes.push(pass)
   spec left_dealt = left_piles
   spec right_dealt = right_piles
+  prove every pile in left_dealt { pile.size > 0 }
+  prove every pile in right_dealt { pile.size > 0 }
   for number, kind in decided.groups {
     // The piles from `number` on are as they were dealt, and the others have become groups.
     invariant identical(left_piles[number..], left_dealt[number..])
@@ -117,6 +121,7 @@ fn Reconciliation.apply(edit self, pass: Str, decided: Verdicts) {
     }
 
     invariant decided.groups.has(:ambiguous) or identical(@ambiguous, old @ambiguous)
+    invariant @has_run(pass, old self) and have_both_sides(@matches) and have_both_sides(@ambiguous)
     invariant every row: Row<L> {
       @times_on_left(row) + times_in_piles(left_piles, row) == (old self).times_on_left(row)
     }
@@ -162,6 +167,10 @@ fn deal<T: Owned>(
   claim result.size == group_count and old leftovers.size <= decided.size
   claim are_dealt(pass, old leftovers, leftovers, decided)
   claim if are_in_order(old leftovers) { are_in_order(leftovers) }
+  claim every at in 0..old leftovers.size {
+    if decided[at] is :joins(number) { number < group_count and result[number].size > 0 }
+  }
+
   claim every number, pile in result {
     every row: Row<T> {
       (pile.count_of(row) > 0) == any at, leftover in old leftovers {
@@ -188,6 +197,11 @@ fn deal<T: Owned>(
       are_in_order(leftovers) and every kept in leftovers {
         every at in index..(old leftovers).size { kept.position < (old leftovers)[at].position }
       }
+    }
+
+    invariant piles.size == group_count and index <= decided.size
+    invariant every at in 0..index {
+      if decided[at] is :joins(number) { number < group_count and piles[number].size > 0 }
     }
 
     invariant every number, pile in piles {

@@ -52,6 +52,9 @@ pub type Reconciliation<L: Owned, R: Owned> {
     identical(@left_input, old @left_input) and identical(@right_input, old @right_input)
   }
 
+  // Every group has rows on both sides.
+  claim have_both_sides(@matches) and have_both_sides(@ambiguous)
+
   // Every leftover has a reason from each pass.
   claim every leftover in @left_leftovers { leftover.misses.map(miss => miss.pass) == @passes }
   claim every leftover in @right_leftovers { leftover.misses.map(miss => miss.pass) == @passes }
@@ -93,7 +96,7 @@ pub fn Reconciliation.match_pairs<L: Owned, R: Owned, K: Key + Copy>(
   right_key: pure fn(R) -> K? uses nothing,
   veto: pure fn(L, R) -> Bool uses nothing = no_veto,
 ) {
-  claim @passes == old @passes + [pass]
+  claim @has_run(pass, old self)
 
   // The new matches are exactly the pairs of leftovers that are each other's only candidate.
   claim every a: Row<L>, b: Row<R> {
@@ -182,7 +185,7 @@ pub fn Reconciliation.match_totals<L: Owned, R: Owned, K: Key + Copy>(
   right_amount: pure fn(R) -> Int uses nothing,
   veto: pure fn(Batch<L>, Batch<R>) -> Bool uses nothing = no_veto,
 ) {
-  claim @passes == old @passes + [pass]
+  claim @has_run(pass, old self)
 
   spec before = old self
 
@@ -259,6 +262,17 @@ spec fn Reconciliation.times_on_right(self, row: Row<R>) -> Int {
 
 spec fn times_left_over<T: Owned>(leftovers: [Leftover<T>], row: Row<T>) -> Int {
   leftovers.count(leftover => leftover.is_row(row))
+}
+
+spec fn have_both_sides<L: Owned, R: Owned>(groups: [Group<L, R>]) -> Bool {
+  every group in groups { group.left.size > 0 and group.right.size > 0 }
+}
+
+// Whether one more pass is listed, and every group that's new has its name.
+spec fn Reconciliation.has_run(self, pass: Str, before: Reconciliation<L, R>) -> Bool {
+  @passes == before.passes + [pass]
+    and (every at in before.matches.size..@matches.size { @matches[at].pass == pass })
+    and every at in before.ambiguous.size..@ambiguous.size { @ambiguous[at].pass == pass }
 }
 
 spec fn are_in_order<T: Owned>(leftovers: [Leftover<T>]) -> Bool {

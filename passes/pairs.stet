@@ -91,6 +91,7 @@ pub fn decide<K: Key + Copy>(
       same_key.right.count_of(index) == indexes_of(right_keys, key).count_of(index)
     }
 
+    prove verdicts.is_undecided(same_key)
     if same_key.has_both_sides() {
       decide_key(edit verdicts, same_key, is_allowed)
     } else {
@@ -107,7 +108,7 @@ fn decide_key(
   same_key: Cluster,
   is_allowed: pure fn(Size, Size) -> Bool uses nothing,
 ) {
-  proved require has_no_repeats(same_key)
+  proved require has_no_repeats(same_key) and verdicts.is_undecided(same_key)
   claim every left: Size, right: Size {
     if same_key.has_either(left, right) {
       verdicts.matches(left, right) == is_alone(same_key, left, right, is_allowed)
@@ -181,6 +182,8 @@ fn decide_key(
         }
       }
     }
+
+    invariant verdicts.is_undecided(waiting)
 
     spec before = waiting
     linked = take_linked(edit waiting, is_allowed)

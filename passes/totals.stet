@@ -76,6 +76,7 @@ pub fn decide<K: Key + Copy>(
     // The same goes for the right.
     proof total_by_indexes(right.keys, right.amounts, key)
 
+    prove verdicts.is_undecided(same_key)
     if not same_key.has_both_sides() {
       verdicts.miss(same_key, :no_counterpart)
     } else if totals.left != totals.right {

@@ -46,6 +46,9 @@ pub type Verdicts {
     if verdict is :joins(number) { number < @groups.size }
   }
 
+  // Every group has an item on each side.
+  claim every number in 0..@groups.size { @left.has(:joins(number)) and @right.has(:joins(number)) }
+
 // A pass rules on every item that has a key, so the rest keep the verdict that they start with.
 pub fn Verdicts.new(left_count: Size, right_count: Size) -> Verdicts {
   claim result.left.size == left_count
@@ -63,6 +66,7 @@ pub fn Verdicts.new(left_count: Size, right_count: Size) -> Verdicts {
 }
 
 pub fn Verdicts.add_group(edit self, cluster: Cluster, kind: GroupKind) {
+  proved require cluster.has_both_sides() and @is_undecided(cluster)
   claim @gives(old self, cluster, :joins(old @groups.size)) and @groups == old @groups + [kind]
   claim every left: Size, right: Size {
     if cluster.has_either(left, right) {
@@ -78,6 +82,7 @@ pub fn Verdicts.add_group(edit self, cluster: Cluster, kind: GroupKind) {
 }
 
 pub fn Verdicts.miss(edit self, cluster: Cluster, reason: Reason) {
+  proved require @is_undecided(cluster)
   claim @gives(old self, cluster, :missed(reason)) and @groups == old @groups
   claim every left: Size, right: Size {
     @matches(left, right)
@@ -130,11 +135,15 @@ pub spec fn Verdicts.holds(self, left: Size, right: Size) -> Bool {
     and @groups.get(number) == :ambiguous
 }
 
+// Whether a cluster's items all exist, and still have the verdict that they started with.
+pub spec fn Verdicts.is_undecided(self, cluster: Cluster) -> Bool {
+  (every index in cluster.left { @left.get(index) == :missed(:no_key) })
+    and every index in cluster.right { @right.get(index) == :missed(:no_key) }
+}
+
 // Whether a cluster's items have been given a verdict, and the others are as they were.
 spec fn Verdicts.gives(self, before: Verdicts, cluster: Cluster, verdict: Verdict) -> Bool {
-  (every index in cluster.left { index < @left.size })
-    and (every index in cluster.right { index < @right.size })
-    and @left.size == before.left.size
+  @left.size == before.left.size
     and @right.size == before.right.size
     and (every index, found in @left {
       found == if cluster.left.has(index) { verdict } else { before.left[index] }
