@@ -18,6 +18,8 @@ fn keys_of<T: Owned, K: Key + Copy>(
   leftovers: [Leftover<T>],
   key_of: pure fn(T) -> K? uses nothing,
 ) -> List<K?> {
+  claim result.size == leftovers.size
+
   leftovers.map(leftover => key_of(leftover.item))
 }
 
@@ -64,8 +66,8 @@ fn batch_of<T: Owned>(leftovers: [Leftover<T>], indexes: [Size]) -> Batch<T> {
 
 // Moves each leftover to where its verdict says.
 fn Reconciliation.apply(edit self, pass: Str, decided: Verdicts) {
-  proved require decided.left.size == @left_leftovers.size
-    and decided.right.size == @right_leftovers.size
+  require decided.left.size == @left_leftovers.size and decided.right.size == @right_leftovers.size
+  claim never panics
   claim @has_run(pass, old self)
   claim are_dealt(pass, old @left_leftovers, @left_leftovers, decided.left)
     and are_dealt(pass, old @right_leftovers, @right_leftovers, decided.right)
@@ -164,6 +166,7 @@ fn deal<T: Owned>(
   decided: [Verdict],
   group_count: Size,
 ) -> List<List<Row<T>>> {
+  require leftovers.size == decided.size
   claim result.size == group_count and old leftovers.size <= decided.size
   claim are_dealt(pass, old leftovers, leftovers, decided)
   claim if are_in_order(old leftovers) { are_in_order(leftovers) }

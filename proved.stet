@@ -6,15 +6,26 @@ import ./reconcile { Reconciliation }
 pub data Item { id: Int, key: Int?, amount: Int }
 
 pub fn start(take left: List<Item>, take right: List<Item>) -> Reconciliation<Item, Item> {
+  claim never panics
+  claim terminates
+
   Reconciliation.new(left, right)
 }
 
 pub fn match_any_pairs(edit items: Reconciliation<Item, Item>, pass: Str, vetoed: Set<(Int, Int)>) {
+  // The exception is for two bounds checks, where match_pairs looks up the items for the veto. The
+  // prover can't follow their indexes through the three loops that they come from.
+  claim never panics except [Reconciliation.match_pairs]
+  claim terminates
+
   items.match_pairs(pass, a => a.key, b => b.key, (a, b) => vetoed.has((a.id, b.id)))
 }
 
 // There's one group for each key, so a veto amounts to a set of keys.
 pub fn match_any_totals(edit items: Reconciliation<Item, Item>, pass: Str, vetoed: Set<Int?>) {
+  claim never panics
+  claim terminates
+
   items.match_totals(
     pass,
     a => a.key,

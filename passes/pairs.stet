@@ -233,7 +233,8 @@ fn take_linked(
   edit waiting: Cluster,
   is_allowed: pure fn(Size, Size) -> Bool uses nothing,
 ) -> Cluster {
-  proved require waiting.left.size > 0 and has_no_repeats(waiting)
+  require waiting.left.size > 0
+  proved require has_no_repeats(waiting)
   claim is_split(old waiting, result, waiting) and result.left.size > 0
   claim waiting.left.size < old waiting.left.size
   claim is_closed_part(waiting, old waiting, is_allowed)

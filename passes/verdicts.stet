@@ -67,6 +67,7 @@ pub fn Verdicts.new(left_count: Size, right_count: Size) -> Verdicts {
 
 pub fn Verdicts.add_group(edit self, cluster: Cluster, kind: GroupKind) {
   proved require cluster.has_both_sides() and @is_undecided(cluster)
+  claim never panics
   claim @gives(old self, cluster, :joins(old @groups.size)) and @groups == old @groups + [kind]
   claim every left: Size, right: Size {
     if cluster.has_either(left, right) {
@@ -83,6 +84,7 @@ pub fn Verdicts.add_group(edit self, cluster: Cluster, kind: GroupKind) {
 
 pub fn Verdicts.miss(edit self, cluster: Cluster, reason: Reason) {
   proved require @is_undecided(cluster)
+  claim never panics
   claim @gives(old self, cluster, :missed(reason)) and @groups == old @groups
   claim every left: Size, right: Size {
     @matches(left, right)
