@@ -1,6 +1,7 @@
 // A generic function is only proved for the types and closures that it's given. So this file runs
 // each pass with functions that look their answers up, and which can stand for any others.
 
+import ./passes/batch
 import ./reconcile { Reconciliation }
 
 pub data Item { id: Int, key: Int?, amount: Int }
@@ -34,4 +35,25 @@ pub fn match_any_totals(edit items: Reconciliation<Item, Item>, pass: Str, vetoe
     b => b.amount,
     (left, _) => { left.any(a => vetoed.has(a.key)) },
   )
+}
+
+// No method of a Batch tells two orders of the same items apart.
+pub proof fn batch_hides_its_order(
+  items: [Int],
+  shuffled: [Int],
+  chosen: Set<Int>,
+  values: Map<Int, Int>,
+) {
+  require items.size > 0 and shuffled.size > 0 and is_permutation(items, shuffled)
+
+  spec a = batch.holding(items)
+  spec b = batch.holding(shuffled)
+
+  claim a.size() == b.size()
+  claim a.any(item => chosen.has(item)) == b.any(item => chosen.has(item))
+  claim a.all(item => chosen.has(item)) == b.all(item => chosen.has(item))
+  claim a.count(item => chosen.has(item)) == b.count(item => chosen.has(item))
+  claim a.sum(item => values.get(item) else 0) == b.sum(item => values.get(item) else 0)
+  claim a.min(item => values.get(item) else 0) == b.min(item => values.get(item) else 0)
+  claim a.max(item => values.get(item) else 0) == b.max(item => values.get(item) else 0)
 }
