@@ -7,6 +7,7 @@ fn as_leftovers<T: Owned>(take items: List<T>) -> List<Leftover<T>> {
     times_left_over(result, row) == Int(is_row_of(old items, row))
   }
 
+  claim identical(items_of(result), old items)
   claim every at, leftover in result { leftover.position == at and leftover.misses.size == 0 }
 
   var leftovers = List<Leftover<T>>()

@@ -1,40 +1,202 @@
 // A generic function is only proved for the types and closures that it's given. So this file runs
-// each pass with functions that look their answers up, and which can stand for any others.
+// each pass with functions that look their answers up, and which can stand for any others. It also
+// has the claims that compare two runs.
+
+part shuffle
 
 import ./passes/batch
-import ./reconcile { Reconciliation }
+import ./reconcile { Reconciliation, Row, items_of, with_key }
 
-pub data Item { id: Int, key: Int?, amount: Int }
+// An Int stands for an item. Equal Ints are items that no function can tell apart.
+pub type Numbers = Reconciliation<Int, Int>
 
-pub fn start(take left: List<Item>, take right: List<Item>) -> Reconciliation<Item, Item> {
+// The keys and the amounts of one side's items.
+pub data Tables { keys: Map<Int, Int>, amounts: Map<Int, Int> }
+
+fn Tables.key(self, item: Int) -> Int? { @keys.get(item) }
+fn Tables.amount(self, item: Int) -> Int { @amounts.get(item) else 0 }
+
+pub type Kind = pairs | totals
+
+// There's one group for each key, so a group's veto amounts to a set of keys.
+pub data Pass {
+  name: Text,
+  kind: Kind,
+  left: Tables,
+  right: Tables,
+  vetoed_pairs: Set<(Int, Int)>,
+  vetoed_keys: Set<Int?>,
+}
+
+pub fn start(take left: List<Int>, take right: List<Int>) -> Numbers {
   claim never panics
   claim terminates
+  claim lefts(result) == old left and rights(result) == old right and result.matches.size == 0
 
   Reconciliation.new(left, right)
 }
 
-pub fn match_any_pairs(edit items: Reconciliation<Item, Item>, pass: Str, vetoed: Set<(Int, Int)>) {
+pub fn Pass.match_pairs(self, edit numbers: Numbers) {
   // The exception is for two bounds checks, where match_pairs looks up the items for the veto. The
   // prover can't follow their indexes through the three loops that they come from.
   claim never panics except [Reconciliation.match_pairs]
   claim terminates
+  claim keeps(
+    lefts(old numbers),
+    lefts(numbers),
+    a => not rights(old numbers).any(b => @are_candidates(a, b)),
+  )
+  claim keeps(
+    rights(old numbers),
+    rights(numbers),
+    b => not lefts(old numbers).any(a => @are_candidates(a, b)),
+  )
+  claim adds_matches(old numbers, numbers, (a, b) => @is_clear_pair(old numbers, a, b))
 
-  items.match_pairs(pass, a => a.key, b => b.key, (a, b) => vetoed.has((a.id, b.id)))
+  spec before = numbers
+  numbers.match_pairs(
+    @name,
+    a => @left.key(a),
+    b => @right.key(b),
+    (a, b) => @vetoed_pairs.has((a, b)),
+  )
+  prove every a in lefts(before) {
+    lefts(numbers).count_of(a)
+      == if rights(before).any(b => @are_candidates(a, b)) { 0 } else { lefts(before).count_of(a) }
+  }
+
+  prove every a in lefts(numbers) { lefts(before).has(a) }
+  prove every b in rights(before) {
+    rights(numbers).count_of(b)
+      == if lefts(before).any(a => @are_candidates(a, b)) { 0 } else { rights(before).count_of(b) }
+  }
+
+  prove every b in rights(numbers) { rights(before).has(b) }
+  prove every i, a in before.left_leftovers {
+    every j, b in before.right_leftovers {
+      before.is_clear_pair(i, j, (x, y) => @are_candidates(x, y))
+        == @is_clear_pair(before, a.item, b.item)
+    }
+  } by {
+    is_the_only(lefts(before), i, x => @are_candidates(x, b.item))
+    is_the_only(rights(before), j, y => @are_candidates(a.item, y))
+  }
+
+  prove every x: Row<Int>, y: Row<Int> {
+    if numbers.has_matched(x, y) and not before.has_matched(x, y) {
+      before.are_left_over(x, y) and @is_clear_pair(before, x.item, y.item)
+    }
+  }
+
+  prove every x: Row<Int>, y: Row<Int> {
+    if before.are_left_over(x, y) and @is_clear_pair(before, x.item, y.item) {
+      numbers.has_matched(x, y)
+    }
+  }
+
+  proof rows_give_items(before, numbers, (a, b) => @is_clear_pair(before, a, b))
 }
 
-// There's one group for each key, so a veto amounts to a set of keys.
-pub fn match_any_totals(edit items: Reconciliation<Item, Item>, pass: Str, vetoed: Set<Int?>) {
+pub fn Pass.match_totals(self, edit numbers: Numbers) {
   claim never panics
   claim terminates
-
-  items.match_totals(
-    pass,
-    a => a.key,
-    b => b.key,
-    a => a.amount,
-    b => b.amount,
-    (left, _) => { left.any(a => vetoed.has(a.key)) },
+  claim keeps(lefts(old numbers), lefts(numbers), a => not @matches_key(old numbers, @left.key(a)))
+  claim keeps(
+    rights(old numbers),
+    rights(numbers),
+    b => not @matches_key(old numbers, @right.key(b)),
   )
+  claim adds_matches(
+    old numbers,
+    numbers,
+    (a, b) => @left.key(a) == @right.key(b) and @matches_key(old numbers, @left.key(a)),
+  )
+
+  spec before = numbers
+  numbers.match_totals(
+    @name,
+    a => @left.key(a),
+    b => @right.key(b),
+    a => @left.amount(a),
+    b => @right.amount(b),
+    (left, right) => {
+      left.any(a => @vetoed_keys.has(@left.key(a)))
+        and right.any(b => @vetoed_keys.has(@right.key(b)))
+    },
+  )
+
+  prove every key: Int? {
+    @matches_key(before, key)
+      == (before.totals_outcome(
+        key,
+        a => @left.key(a),
+        b => @right.key(b),
+        a => @left.amount(a),
+        b => @right.amount(b),
+        (left, right) => {
+          left.any(a => @vetoed_keys.has(@left.key(a)))
+            and right.any(b => @vetoed_keys.has(@right.key(b)))
+        },
+      ) == :grouped)
+  }
+
+  prove every a in lefts(before) {
+    lefts(numbers).count_of(a)
+      == if @matches_key(before, @left.key(a)) { 0 } else { lefts(before).count_of(a) }
+  }
+
+  prove every a in lefts(numbers) { lefts(before).has(a) }
+  prove every b in rights(before) {
+    rights(numbers).count_of(b)
+      == if @matches_key(before, @right.key(b)) { 0 } else { rights(before).count_of(b) }
+  }
+
+  prove every b in rights(numbers) { rights(before).has(b) }
+  proof rows_give_items(
+    before,
+    numbers,
+    (a, b) => @left.key(a) == @right.key(b) and @matches_key(before, @left.key(a)),
+  )
+}
+
+// Shuffling the inputs changes no match, whatever passes run. To follow one item through a shuffle,
+// give it a number of its own.
+pub fn shuffling_changes_no_match(
+  left: List<Int>,
+  right: List<Int>,
+  left_shuffled: List<Int>,
+  right_shuffled: List<Int>,
+  passes: [Pass],
+) -> ProofOnly<Bool> {
+  proved require is_permutation(left, left_shuffled) and is_permutation(right, right_shuffled)
+  claim result
+
+  var plain = start(left, right), mixed = start(left_shuffled, right_shuffled)
+  for pass in passes {
+    invariant agree(plain, mixed)
+
+    match pass.kind {
+      :pairs => pass.match_pairs_in_both(edit plain, edit mixed)
+      :totals => pass.match_totals_in_both(edit plain, edit mixed)
+    }
+  }
+
+  proof_only(agree(plain, mixed))
+}
+
+// Whether two runs have matched the same items with each other, and left the same items over.
+spec fn agree(plain: Numbers, mixed: Numbers) -> Bool {
+  is_permutation(lefts(plain), lefts(mixed))
+    and is_permutation(rights(plain), rights(mixed))
+    and every a: Int, b: Int { are_matched(plain, a, b) == are_matched(mixed, a, b) }
+}
+
+spec fn lefts(numbers: Numbers) -> [Int] { items_of(numbers.left_leftovers) }
+spec fn rights(numbers: Numbers) -> [Int] { items_of(numbers.right_leftovers) }
+
+spec fn are_matched(numbers: Numbers, a: Int, b: Int) -> Bool {
+  opaque
+  any x: Row<Int>, y: Row<Int> { x.item == a and y.item == b and numbers.has_matched(x, y) }
 }
 
 // No method of a Batch tells two orders of the same items apart.

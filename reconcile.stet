@@ -70,6 +70,8 @@ pub type Reconciliation<L: Owned, R: Owned> {
 
 pub fn Reconciliation.new(take left: List<L>, take right: List<R>) -> Reconciliation<L, R> {
   claim identical(result.left_input, old left) and identical(result.right_input, old right)
+  claim identical(items_of(result.left_leftovers), old left)
+    and identical(items_of(result.right_leftovers), old right)
   claim result.matches.size == 0 and result.ambiguous.size == 0 and result.passes.size == 0
 
   Reconciliation {
@@ -281,13 +283,13 @@ spec fn are_in_order<T: Owned>(leftovers: [Leftover<T>]) -> Bool {
   }
 }
 
-spec fn Leftover.row(self) -> Row<T> { Row { position: @position, item: @item } }
+internal spec fn Leftover.row(self) -> Row<T> { Row { position: @position, item: @item } }
 
 spec fn Leftover.is_row(self, row: Row<T>) -> Bool {
   @position == row.position and identical(@item, row.item)
 }
 
-spec fn Reconciliation.are_left_over(self, a: Row<L>, b: Row<R>) -> Bool {
+internal spec fn Reconciliation.are_left_over(self, a: Row<L>, b: Row<R>) -> Bool {
   (any left in @left_leftovers { left.is_row(a) })
     and any right in @right_leftovers { right.is_row(b) }
 }
@@ -303,7 +305,7 @@ pub spec fn Reconciliation.has_held(self, a: Row<L>, b: Row<R>) -> Bool {
 }
 
 // Whether the leftovers at two indexes are candidates for each other, and for no other leftover.
-spec fn Reconciliation.is_clear_pair(
+internal spec fn Reconciliation.is_clear_pair(
   self,
   i: Int,
   j: Int,

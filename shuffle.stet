@@ -1,0 +1,100 @@
+// The proof that shuffling changes no match. It restates each pass's claims without positions, and
+// shows that what's left doesn't depend on the order of the leftovers.
+
+part of proved
+
+fn Pass.match_pairs_in_both(self, edit plain: Numbers, edit mixed: Numbers) {
+  proved require agree(plain, mixed)
+  claim agree(plain, mixed)
+
+  prove every a: Int, b: Int { @is_clear_pair(plain, a, b) == @is_clear_pair(mixed, a, b) }
+  prove every a: Int {
+    rights(plain).any(b => @are_candidates(a, b)) == rights(mixed).any(b => @are_candidates(a, b))
+  }
+
+  prove every b: Int {
+    lefts(plain).any(a => @are_candidates(a, b)) == lefts(mixed).any(a => @are_candidates(a, b))
+  }
+
+  prove every a: Int {
+    lefts(plain).has(a) == lefts(mixed).has(a) and rights(plain).has(a) == rights(mixed).has(a)
+  }
+
+  @match_pairs(edit plain)
+  @match_pairs(edit mixed)
+  prove every a: Int, b: Int { are_matched(plain, a, b) == are_matched(mixed, a, b) }
+}
+
+fn Pass.match_totals_in_both(self, edit plain: Numbers, edit mixed: Numbers) {
+  proved require agree(plain, mixed)
+  claim agree(plain, mixed)
+
+  prove every key: Int? { @matches_key(plain, key) == @matches_key(mixed, key) } by {
+    permutation_filter(lefts(plain), lefts(mixed), a => @left.key(a) == key)
+    permutation_filter(rights(plain), rights(mixed), b => @right.key(b) == key)
+  }
+
+  @match_totals(edit plain)
+  @match_totals(edit mixed)
+}
+
+spec fn Pass.are_candidates(self, a: Int, b: Int) -> Bool {
+  @left.key(a) is not none and @left.key(a) == @right.key(b) and not @vetoed_pairs.has((a, b))
+}
+
+spec fn Pass.is_clear_pair(self, numbers: Numbers, a: Int, b: Int) -> Bool {
+  opaque
+  @are_candidates(a, b)
+    and lefts(numbers).count(rival => @are_candidates(rival, b)) == 1
+    and rights(numbers).count(rival => @are_candidates(a, rival)) == 1
+}
+
+spec fn Pass.matches_key(self, numbers: Numbers, key: Int?) -> Bool {
+  opaque
+  left = lefts(numbers).filter(a => @left.key(a) == key)
+  right = rights(numbers).filter(b => @right.key(b) == key)
+  key is not none
+    and left.size > 0
+    and right.size > 0
+    and left.sum(a => @left.amount(a)) == right.sum(b => @right.amount(b))
+    and not @vetoed_keys.has(key)
+}
+
+// Whether `after` has every copy of the items of `before` that stay, and nothing else.
+spec fn keeps(before: [Int], after: [Int], stays: fn(Int) -> Bool) -> Bool {
+  every item: Int {
+    after.count_of(item) == if stays(item) { before.count_of(item) } else { 0 }
+  }
+}
+
+// Whether the items that are newly matched are exactly the leftovers that pass a test.
+spec fn adds_matches(before: Numbers, after: Numbers, test: fn(Int, Int) -> Bool) -> Bool {
+  every a: Int, b: Int {
+    are_matched(after, a, b)
+      == (are_matched(before, a, b)
+        or (lefts(before).has(a) and rights(before).has(b) and test(a, b)))
+  }
+}
+
+proof fn rows_give_items(before: Numbers, after: Numbers, test: fn(Int, Int) -> Bool) {
+  require every x: Row<Int>, y: Row<Int> {
+    after.has_matched(x, y)
+      == (before.has_matched(x, y) or (before.are_left_over(x, y) and test(x.item, y.item)))
+  }
+
+  claim adds_matches(before, after, test)
+
+  prove every x in before.left_leftovers {
+    every y in before.right_leftovers {
+      if test(x.item, y.item) {
+        after.has_matched(x.row(), y.row()) and are_matched(after, x.item, y.item)
+      }
+    }
+  }
+}
+
+proof fn is_the_only(items: [Int], index: Int, test: fn(Int) -> Bool) {
+  require 0 <= index < items.size
+  claim (every at, item in items { test(item) == (at == index) })
+    == (test(items[index]) and items.count(test) == 1)
+}
