@@ -55,13 +55,7 @@ fn batch_of<T: Owned>(leftovers: [Leftover<T>], indexes: [Size]) -> Batch<T> {
   claim identical(result, batch.holding(items_at(leftovers, indexes)))
 
   var items = List<read T>()
-  for done, index in indexes {
-    invariant items.size == done
-    invariant identical(items, items_at(leftovers, indexes[..done]))
-
-    items.push(leftovers[index].item)
-  }
-
+  for index in indexes { items.push(leftovers[index].item) }
   batch.of(items)
 }
 

@@ -173,6 +173,7 @@ pub fn shuffling_changes_no_match(
 
   var plain = start(left, right), mixed = start(left_shuffled, right_shuffled)
   for pass in passes {
+    // They agree after every pass, so each match is also made by the same pass in both.
     invariant agree(plain, mixed)
 
     match pass.kind {

@@ -142,6 +142,25 @@ pub fn Reconciliation.match_pairs<L: Owned, R: Owned, K: Key + Copy>(
     not veto(@left_leftovers[left].item, @right_leftovers[right].item)
   })
 
+  // Without this half, the next step needs a long search.
+  prove every i in 0..@left_leftovers.size {
+    every j in 0..@right_leftovers.size {
+      if @is_clear_pair(
+        i,
+        j,
+        (x, y) => left_key(x) is not none and left_key(x) == right_key(y) and not veto(x, y),
+      ) {
+        pairs.is_clear_pair(
+          left_keys,
+          right_keys,
+          i,
+          j,
+          (left, right) => not veto(@left_leftovers[left].item, @right_leftovers[right].item),
+        )
+      }
+    }
+  }
+
   prove every i in 0..@left_leftovers.size {
     every j in 0..@right_leftovers.size {
       decided.matches(i, j) == @is_clear_pair(
@@ -218,15 +237,6 @@ pub fn Reconciliation.match_totals<L: Owned, R: Owned, K: Key + Copy>(
   decided = totals.decide(left_side, right_side, (left, right) => {
     not veto(batch_of(@left_leftovers, left), batch_of(@right_leftovers, right))
   })
-
-  prove every key: K? {
-    totals.outcome_for(
-      key,
-      left_side,
-      right_side,
-      (left, right) => not veto(batch_of(@left_leftovers, left), batch_of(@right_leftovers, right)),
-    ) == @totals_outcome(key, left_key, right_key, left_amount, right_amount, veto)
-  }
 
   prove every i, a in @left_leftovers {
     decided.left[i].outcome()

@@ -22,7 +22,6 @@ fn Pass.match_pairs_in_both(self, edit plain: Numbers, edit mixed: Numbers) {
 
   @match_pairs(edit plain)
   @match_pairs(edit mixed)
-  prove every a: Int, b: Int { are_matched(plain, a, b) == are_matched(mixed, a, b) }
 }
 
 fn Pass.match_totals_in_both(self, edit plain: Numbers, edit mixed: Numbers) {
