@@ -10,23 +10,18 @@ import ./reconcile { Reconciliation, Row, items_of, with_key }
 // An Int stands for an item. Equal Ints are items that no function can tell apart.
 pub type Numbers = Reconciliation<Int, Int>
 
-// The keys and the amounts of one side's items.
-pub data Tables { keys: Map<Int, Int>, amounts: Map<Int, Int> }
+// What a pass's functions say of one side's items.
+pub data Tables { keys: Map<Int, Int>, amounts: Map<Int, Int>, flagged: Set<Int> }
 
 fn Tables.key(self, item: Int) -> Int? { @keys.get(item) }
 fn Tables.amount(self, item: Int) -> Int { @amounts.get(item) else 0 }
+fn Tables.is_flagged(self, item: Int) -> Bool { @flagged.has(item) }
 
 pub type Kind = pairs | totals
 
-// There's one group for each key, so a group's veto amounts to a set of keys.
-pub data Pass {
-  name: Text,
-  kind: Kind,
-  left: Tables,
-  right: Tables,
-  vetoed_pairs: Set<(Int, Int)>,
-  vetoed_keys: Set<Int?>,
-}
+// A group is vetoed if its left side has more flagged items. That looks at every item in it, and
+// can single out any groups, since no two share an item.
+pub data Pass { name: Text, kind: Kind, left: Tables, right: Tables, vetoed_pairs: Set<(Int, Int)> }
 
 pub fn start(take left: List<Int>, take right: List<Int>) -> Numbers {
   claim never panics
@@ -119,10 +114,7 @@ pub fn Pass.match_totals(self, edit numbers: Numbers) {
     b => @right.key(b),
     a => @left.amount(a),
     b => @right.amount(b),
-    (left, right) => {
-      left.any(a => @vetoed_keys.has(@left.key(a)))
-        and right.any(b => @vetoed_keys.has(@right.key(b)))
-    },
+    (left, right) => left.count(a => @left.is_flagged(a)) > right.count(b => @right.is_flagged(b)),
   )
 
   prove every key: Int? {
@@ -133,10 +125,8 @@ pub fn Pass.match_totals(self, edit numbers: Numbers) {
         b => @right.key(b),
         a => @left.amount(a),
         b => @right.amount(b),
-        (left, right) => {
-          left.any(a => @vetoed_keys.has(@left.key(a)))
-            and right.any(b => @vetoed_keys.has(@right.key(b)))
-        },
+        (left, right) => left.count(a => @left.is_flagged(a))
+          > right.count(b => @right.is_flagged(b)),
       ) == :grouped)
   }
 

@@ -56,7 +56,7 @@ spec fn Pass.matches_key(self, numbers: Numbers, key: Int?) -> Bool {
     and left.size > 0
     and right.size > 0
     and left.sum(a => @left.amount(a)) == right.sum(b => @right.amount(b))
-    and not @vetoed_keys.has(key)
+    and left.count(a => @left.is_flagged(a)) <= right.count(b => @right.is_flagged(b))
 }
 
 // Whether `after` has every copy of the items of `before` that stay, and nothing else.
