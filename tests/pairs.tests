@@ -88,6 +88,15 @@ test "items that share a key but have no counterpart go on to the next pass" {
   expect reasons(parcels.left_leftovers) == [(0, [:no_counterpart, :no_counterpart])]
 }
 
+test "two passes may have the same name" {
+  var numbers = Reconciliation<Int, Int>.new([1, 12, 3], [1, 2])
+  numbers.match_pairs("value", a => a, b => b)
+  numbers.match_pairs("value", a => if a > 9 { a % 10 } else { none }, b => b)
+  expect numbers.passes == ["value", "value"]
+  expect outline(numbers.matches) == ["value: [0] [0]", "value: [1] [1]"]
+  expect reasons(numbers.left_leftovers) == [(2, [:no_counterpart, :no_key])]
+}
+
 test "either list can be empty" {
   var parcels = Reconciliation<Parcel, Parcel>.new([], [Parcel { grams: 5 }])
   by_weight(edit parcels)
