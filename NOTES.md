@@ -13,10 +13,13 @@
 ## Rules that must always hold
 1. Every item is in exactly one match, in exactly one ambiguous group, or in the leftovers.
 2. A later pass never undoes or changes an earlier match or ambiguous group.
-3. Nothing is guessed: two items are paired exactly when each is the other's only candidate.
+3. Nothing is guessed: two items are paired exactly when each is the other's only candidate. Every
+   other item that has a candidate is held, with all of its candidates.
 4. Groups are matched exactly when they share a key, their true totals agree and no veto objects.
-5. Shuffling the inputs changes no match.
-6. Every leftover says why each pass failed it.
+5. Shuffling the inputs changes no match. So a caller's functions can't keep state, and a group's
+   veto can't learn the order of its items.
+6. Every leftover says why each pass failed it, and each reason is true.
+7. Every match and ambiguous group has rows on both sides, and the name of the pass that made it.
 
 ## Other rules
 - Two passes may have the same name. A leftover's misses still line up with `passes`.

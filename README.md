@@ -103,21 +103,46 @@ as long. So put whatever has to be equal in the key, and not in the veto.
 ## What's proved
 - Every item is in exactly one match, one ambiguous group or the leftovers, with its own position.
 - A pass never undoes or changes an earlier match or ambiguous group.
+- Every group has rows on both sides, and carries the name of the pass that made it.
 - A pair pass matches a left item with a right one exactly when both were leftovers and each was the
-  other's only candidate. That rule doesn't mention their order.
-- A totals pass matches a left item with a right one only if both were leftovers with the same key,
-  and that key's exact totals agree. It always does then, unless the veto objects.
-- Every leftover has one miss for each pass, under that pass's name.
+  other's only candidate. It holds every other item that has a candidate, in the same ambiguous
+  group as all of its candidates, and leaves the rest over.
+- A totals pass matches a left item with a right one exactly when both were leftovers with the same
+  key, that key's exact totals agree, and the veto doesn't object to the batches of just that key's
+  items. It holds nothing.
+- Every leftover has one miss for each pass, under that pass's name. Its reason is the true one,
+  totals included, and no later pass changes it. Leftovers keep the order of the input.
+- Shuffling the inputs doesn't change which items are matched with each other, or which are left
+  over, after any series of passes. No method of a Batch depends on the order of its items.
+- Every pass ends, if your functions do.
 
-The proofs cover calls that return. They're checked for the types and functions in demo/, test/ and
-proved.stet, which stands in for any keys, amounts and vetoes.
+The claims are in reconcile.stet and proved.stet, and rules.stet defines each pass's outcomes.
+
+### Where the proofs stop
+- They cover calls that return. If one of your functions panics, so does the pass.
+- Generic code is proved for the types and functions that it's given. Here those are the ones in
+  proved.stet, where items and keys are Ints, and keys, amounts and vetoes are looked up in tables
+  that may hold anything. The first six rules are also proved for the ones in demo/ and test/.
+- The proof about shuffling takes it that your functions' answers depend only on the items, and that
+  a group's veto reads them only by a Batch's methods. The compiler enforces both, and that it does
+  so is only tested.
+
+### Guards
+`stet add` says that the package has 7 unproved guards that could panic. They're run-time checks
+that the package's own indexes are in range, and that a batch isn't empty. They stay because the
+compiler can't remove them for every type that you might use. For the functions in proved.stet, five
+are proved never to fail. The other two are where `match_pairs` looks up the two items to show your
+veto, and that they never fail is only tested.
 
 ## What's only tested
 Comparing the package with a slow model, on generated lists and passes, tests:
-- which unmatched items are held, and how they're grouped
-- which reason a miss gives, and which pass's name a group carries
-- that every group has rows on both sides, and that rows keep their order
-- that a group's veto sees just that group, and that its objection stops the match
+- that rivals which no chain of candidates links are held in separate groups
+- that the rows of a group keep their order
 
-Other tests shuffle the inputs and expect the same matches, ambiguous groups and reasons, try each
-of a Batch's methods, and run each kind of pass on a million items a side.
+test/misuse.sh adds the package to a new project, and expects the compiler to refuse a key, an
+amount or a veto that keeps state, and each way that we know to read a Batch's order. It also fails
+if Batch gains a method.
+
+Other tests shuffle the inputs and expect the same ambiguous groups and reasons, check what each of
+a Batch's methods returns, which pairs and groups a veto is asked about and how each reason prints,
+and run each kind of pass on a million items a side.

@@ -36,6 +36,8 @@ pub fn Pass.match_pairs(self, edit numbers: Numbers) {
   // prover can't follow their indexes through the three loops that they come from.
   claim never panics except [Reconciliation.match_pairs]
   claim terminates
+
+  // These restate the pass's claims without positions, for shuffle.stet.
   claim keeps(
     lefts(old numbers),
     lefts(numbers),
@@ -95,6 +97,8 @@ pub fn Pass.match_pairs(self, edit numbers: Numbers) {
 pub fn Pass.match_totals(self, edit numbers: Numbers) {
   claim never panics
   claim terminates
+
+  // These restate the pass's claims without positions, for shuffle.stet.
   claim keeps(lefts(old numbers), lefts(numbers), a => not @matches_key(old numbers, @left.key(a)))
   claim keeps(
     rights(old numbers),
@@ -190,7 +194,8 @@ spec fn are_matched(numbers: Numbers, a: Int, b: Int) -> Bool {
   any x: Row<Int>, y: Row<Int> { x.item == a and y.item == b and numbers.has_matched(x, y) }
 }
 
-// No method of a Batch tells two orders of the same items apart.
+// No method of a Batch tells two orders of the same items apart. test/misuse.sh checks that a veto
+// has no other way to read one.
 pub proof fn batch_hides_its_order(
   items: [Int],
   shuffled: [Int],

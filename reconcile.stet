@@ -98,6 +98,7 @@ pub fn Reconciliation.match_pairs<L: Owned, R: Owned, K: Key + Copy>(
   right_key: pure fn(R) -> K? uses nothing,
   veto: pure fn(L, R) -> Bool uses nothing = no_veto,
 ) {
+  // The pass is listed, and the groups that it adds carry its name.
   claim @has_run(pass, old self)
 
   // The new matches are exactly the pairs of leftovers that are each other's only candidate.
@@ -206,6 +207,7 @@ pub fn Reconciliation.match_totals<L: Owned, R: Owned, K: Key + Copy>(
   right_amount: pure fn(R) -> Int uses nothing,
   veto: pure fn(Batch<L>, Batch<R>) -> Bool uses nothing = no_veto,
 ) {
+  // The pass is listed, and the groups that it adds carry its name.
   claim @has_run(pass, old self)
 
   spec before = old self
@@ -254,7 +256,7 @@ pub fn Reconciliation.match_totals<L: Owned, R: Owned, K: Key + Copy>(
 // The default veto, which objects to nothing.
 pub fn no_veto<L, R>(_left: L, _right: R) -> Bool { false }
 
-// The claims above are written in terms of these definitions.
+// The claims above are written in terms of these definitions, and those in rules.stet.
 
 spec fn is_row_of<T: Owned>(items: [T], row: Row<T>) -> Bool {
   row.position < items.size and identical(items[row.position], row.item)

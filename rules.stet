@@ -15,7 +15,7 @@ internal spec fn with_key<T: Owned, K: Key + Copy>(
   items_of(leftovers).filter(item => key_of(item) == key)
 }
 
-// What a pair pass does with an item that has a key, given the other side's leftovers.
+// What a pair pass does with an item, given its key and the other side's leftovers.
 internal inline spec fn pair_outcome<T: Owned, K: Key + Copy>(
   key: K?,
   others: [Leftover<T>],
@@ -35,7 +35,7 @@ spec fn has_any<T: Owned>(leftovers: [Leftover<T>], test: fn(T) -> Bool) -> Bool
   any leftover in leftovers { test(leftover.item) }
 }
 
-// What a totals pass does with the leftovers that have a key.
+// What a totals pass does with the leftovers whose key is `key`.
 internal spec fn Reconciliation.totals_outcome<L: Owned, R: Owned, K: Key + Copy>(
   self,
   key: K?,
@@ -55,6 +55,7 @@ internal spec fn Reconciliation.totals_outcome<L: Owned, R: Owned, K: Key + Copy
 }
 
 // Whether `after` has just those of `before` that a pass doesn't group, each with one more miss.
+// It counts, and doesn't filter by `outcome_of`, so that it can be proved of a key that allocates.
 internal spec fn are_left_by<T: Owned>(
   pass: Str,
   before: [Leftover<T>],

@@ -101,7 +101,7 @@ fn total<K: Key + Copy>(side: Side<K>, indexes: [Size]) -> i128 {
 
 // The claims above are written in terms of these definitions.
 
-// What becomes of the items that have a key.
+// What becomes of an item, given its key.
 pub spec fn outcome_for<K: Key + Copy>(
   maybe_key: K?,
   left: Side<K>,

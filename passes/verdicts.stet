@@ -104,7 +104,8 @@ fn set_all(edit side: List<Verdict>, indexes: [Size], verdict: Verdict) {
   for index in indexes { side[index] = verdict }
 }
 
-// What a pass does with an item, as a claim says it. The totals are exact, however large.
+// What a pass does with an item, as a claim says it. `grouped` is matched or held, and the other
+// cases are Reason's, but with totals that have no limit.
 pub spec type Outcome = grouped | no_key | no_counterpart | vetoed | totals_differ((Int, Int))
 
 pub spec fn Verdict.outcome(self) -> Outcome {
