@@ -36,6 +36,7 @@ pub fn Pass.match_pairs(self, edit numbers: Numbers) {
   // prover can't follow their indexes through the three loops that they come from.
   claim never panics except [Reconciliation.match_pairs]
   claim terminates
+  claim numbers.passes == old numbers.passes + [@name]
 
   // These restate the pass's claims without positions, for shuffle.stet.
   claim keeps(
@@ -97,6 +98,7 @@ pub fn Pass.match_pairs(self, edit numbers: Numbers) {
 pub fn Pass.match_totals(self, edit numbers: Numbers) {
   claim never panics
   claim terminates
+  claim numbers.passes == old numbers.passes + [@name]
 
   // These restate the pass's claims without positions, for shuffle.stet.
   claim keeps(lefts(old numbers), lefts(numbers), a => not @matches_key(old numbers, @left.key(a)))

@@ -6,6 +6,7 @@ part of proved
 fn Pass.match_pairs_in_both(self, edit plain: Numbers, edit mixed: Numbers) {
   proved require agree(plain, mixed)
   claim agree(plain, mixed)
+  claim plain.passes == old plain.passes + [@name] and mixed.passes == old mixed.passes + [@name]
 
   prove every a: Int, b: Int { @is_clear_pair(plain, a, b) == @is_clear_pair(mixed, a, b) }
   prove every a: Int {
@@ -27,6 +28,7 @@ fn Pass.match_pairs_in_both(self, edit plain: Numbers, edit mixed: Numbers) {
 fn Pass.match_totals_in_both(self, edit plain: Numbers, edit mixed: Numbers) {
   proved require agree(plain, mixed)
   claim agree(plain, mixed)
+  claim plain.passes == old plain.passes + [@name] and mixed.passes == old mixed.passes + [@name]
 
   prove every key: Int? { @matches_key(plain, key) == @matches_key(mixed, key) } by {
     permutation_filter(lefts(plain), lefts(mixed), a => @left.key(a) == key)
