@@ -1,0 +1,44 @@
+#!/usr/bin/env bash
+# A program that imports the package has to be releasable, whatever its keys and vetoes work out.
+# This needs a project of its own, since a release treats an added package differently from its own
+# code.
+
+set -euo pipefail
+
+package=$PWD
+project=$(mktemp -d)
+trap 'rm -rf "$project"' EXIT
+cd "$project"
+stet new . tool empty > /dev/null
+stet add "$package" local/reconcile > /dev/null
+
+# The prover can't tell that these vetoes return, since one recurses and the other builds Sets.
+cat > src/main.stet <<'STET'
+import local/reconcile { Reconciliation }
+
+data Parcel { city: Text, kilos: Int, contents: List<Parcel> = [] }
+
+fn weight(parcel: Parcel) -> Int { parcel.kilos + parcel.contents.sum(inner => weight(inner)) }
+
+fn words(text: Str) -> Set<Text> { Set.of(text.words().map(word => word.lower_ascii())) }
+
+fn main() {
+  sent: List<Parcel> = [Parcel { city: "Oslo", kilos: 100 }, Parcel { city: "New York", kilos: 7 }]
+  billed: List<Parcel> = [Parcel { city: "york", kilos: 7 }, Parcel { city: "Oslo", kilos: 102 }]
+  var books = Reconciliation.new(sent, billed)
+  for percent in 0..5 {
+    books.match_pairs("within {percent}%", a => a.city, b => b.city, veto: (a, b) => {
+      (weight(a) - weight(b)).abs() * 100 > percent * weight(a)
+    })
+  }
+
+  books.match_pairs("a word in common", a => a.kilos, b => b.kilos, veto: (a, b) => {
+    words(a.city).intersection(words(b.city)).is_empty()
+  })
+
+  Console.print(books.matches.map(group => group.pass).join(", "))
+}
+STET
+
+stet release
+diff <(echo "within 2%, a word in common") <(out/main)
