@@ -12,6 +12,39 @@ cd "$project"
 stet new . tool empty > /dev/null
 stet add "$package" local/reconcile > /dev/null
 
+# If a release had to prove any of the package's claims again, some user's function would defeat it.
+# So this program calls all that the package offers, and has to be left with nothing to prove.
+cat > src/main.stet <<'STET'
+import local/reconcile { Reconciliation }
+
+data Parcel { city: Text, kilos: Int }
+
+fn main() {
+  parcels = Env.args().map(city => Parcel { city: "{city}", kilos: 1 })
+  var books = Reconciliation.new(parcels, parcels)
+  books.match_pairs("", a => a.city, b => b.city)
+  books.match_pairs("", a => a.city, b => b.city, (a, b) => a.kilos > b.kilos)
+  books.match_totals("", a => a.city, b => b.city, a => a.kilos, b => b.kilos)
+  books.match_totals("", a => a.city, b => b.city, a => a.kilos, b => b.kilos, (left, right) => {
+    left.any(a => a.kilos > 9)
+      or left.all(a => a.kilos > 5)
+      or left.count(a => a.kilos > 1) > right.size()
+      or left.sum(a => a.kilos) > 99
+      or left.min(a => a.kilos) > right.max(b => b.kilos)
+  })
+
+  for leftover in books.left_leftovers {
+    for miss in leftover.misses { Console.print("{miss.reason}") }
+  }
+}
+STET
+
+stet release
+if ! grep -qE '^claims: [0-9]+, not proved here' out/main.report; then
+  echo "A user's release has to prove some of the package's claims."
+  exit 1
+fi
+
 # The prover can't tell that these vetoes return, since one recurses and the other builds Sets.
 cat > src/main.stet <<'STET'
 import local/reconcile { Reconciliation }
