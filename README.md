@@ -143,6 +143,9 @@ test/misuse.sh adds the package to a new project, and expects the compiler to re
 amount or a veto that keeps state, and each way that we know to read a Batch's order. It also fails
 if Batch gains a method.
 
+test/release.sh releases programs that import the package, and expects that none of the package's
+claims has to be proved again for their functions.
+
 Other tests shuffle the inputs and expect the same ambiguous groups and reasons, check what each of
 a Batch's methods returns, which pairs and groups a veto is asked about and how each reason prints,
 and run each kind of pass on a million items a side.

@@ -65,7 +65,9 @@ pub fn Verdicts.new(left_count: Size, right_count: Size) -> Verdicts {
   }
 }
 
-pub fn Verdicts.add_group(edit self, cluster: Cluster, kind: GroupKind) {
+// This and `miss` can't be `pub`. Each user's release would then have to prove their
+// `proved require` lines, and with them most of a pass, for that user's own keys and vetoes.
+internal fn Verdicts.add_group(edit self, cluster: Cluster, kind: GroupKind) {
   proved require cluster.has_both_sides() and @is_undecided(cluster)
   claim never panics
   claim @gives(old self, cluster, :joins(old @groups.size)) and @groups == old @groups + [kind]
@@ -82,7 +84,7 @@ pub fn Verdicts.add_group(edit self, cluster: Cluster, kind: GroupKind) {
   @groups.push(kind)
 }
 
-pub fn Verdicts.miss(edit self, cluster: Cluster, reason: Reason) {
+internal fn Verdicts.miss(edit self, cluster: Cluster, reason: Reason) {
   proved require @is_undecided(cluster)
   claim never panics
   claim @gives(old self, cluster, :missed(reason)) and @groups == old @groups
