@@ -217,3 +217,28 @@ pub proof fn batch_hides_its_order(
   claim a.min(item => values.get(item) else 0) == b.min(item => values.get(item) else 0)
   claim a.max(item => values.get(item) else 0) == b.max(item => values.get(item) else 0)
 }
+
+// The prover can't tell that a user's functions return, if they recurse or build a Set. So this has
+// it prove each pass's claims for functions that may really run forever.
+pub fn run_functions_that_may_not_return(edit numbers: Numbers, next: Map<Int, Int>) {
+  numbers.match_pairs(
+    "",
+    a => chain_end(next, a),
+    b => chain_end(next, b),
+    (a, b) => chain_end(next, a + b) > 0,
+  )
+
+  numbers.match_totals(
+    "",
+    a => chain_end(next, a),
+    b => chain_end(next, b),
+    a => chain_end(next, a),
+    b => chain_end(next, b),
+    (left, right) => chain_end(next, left.size() - right.size()) > 0,
+  )
+}
+
+fn chain_end(next: Map<Int, Int>, item: Int) -> Int {
+  // allow(may-not-terminate): that is what it stands for, and nothing runs it.
+  chain_end(next, next.get(item) else return item)
+}
