@@ -122,7 +122,12 @@ The claims are in reconcile.stet and proved.stet, and rules.stet defines each pa
 - They cover calls that return. If one of your functions panics, so does the pass.
 - Generic code is proved for the types and functions that it's given. Here those are the ones in
   proved.stet, where items and keys are Ints, and keys, amounts and vetoes are looked up in tables
-  that may hold anything. The first six rules are also proved for the ones in demo/ and test/.
+  that may hold anything. The first six rules are also proved for the ones in demo/ and test/, and
+  for some that may never return.
+- If your program has any claim of its own, `stet prove` and `stet release` prove about a dozen of
+  the package's again, for your functions. That can take a minute or two the first time, and you
+  should commit the proofs/ that it leaves. It has passed for every function that we've tried, but
+  it's a search, and could give up on one of yours.
 - The proof about shuffling takes it that your functions' answers depend only on the items, and that
   a group's veto reads them only by a Batch's methods. The compiler enforces both, and that it does
   so is only tested.
@@ -143,8 +148,8 @@ test/misuse.sh adds the package to a new project, and expects the compiler to re
 amount or a veto that keeps state, and each way that we know to read a Batch's order. It also fails
 if Batch gains a method.
 
-test/release.sh releases programs that import the package, and expects that none of the package's
-claims has to be proved again for their functions.
+test/release.sh releases programs that import the package and have no claims, and expects that
+nothing has to be proved again. slow/release_with_claim.sh releases one that has a claim.
 
 Other tests shuffle the inputs and expect the same ambiguous groups and reasons, check what each of
 a Batch's methods returns, which pairs and groups a veto is asked about and how each reason prints,

@@ -281,7 +281,8 @@ spec fn are_dealt<T: Owned>(
     and are_dealt(pass, before[..before.size - 1], after[..after.size - 1], decided)
 }
 
-// Dealing follows a rule, if each verdict does.
+// Dealing follows a rule, if each verdict does. This can't apply itself by an `about`, since
+// `outcome_of` would then have to be proved to return.
 proof fn dealt_by_rule<T: Owned>(
   pass: Str,
   before: [Leftover<T>],
@@ -289,8 +290,6 @@ proof fn dealt_by_rule<T: Owned>(
   decided: [Verdict],
   outcome_of: fn(T) -> Outcome,
 ) {
-  about are_dealt(pass, before, after, decided), are_left_by(pass, before, after, outcome_of)
-
   require are_dealt(pass, before, after, decided) and before.size <= decided.size
   require every at, leftover in before { decided[at].outcome() == outcome_of(leftover.item) }
 
@@ -302,15 +301,11 @@ proof fn dealt_by_rule<T: Owned>(
     dealt_in_turn(pass, before, after, decided)
   }
 
-  prove every earlier in before {
+  prove every at, earlier in before {
     items_of(after).count_of(earlier.item)
-      == if outcome_of(earlier.item) == :grouped {
-        0
-      } else {
-        items_of(before).count_of(earlier.item)
-      }
+      == if decided[at] is :joins(_) { 0 } else { items_of(before).count_of(earlier.item) }
   } by {
-    dealt_alike(pass, before, after, decided, earlier.item, outcome_of(earlier.item) == :grouped)
+    dealt_alike(pass, before, after, decided, earlier.item, decided[at] is :joins(_))
   }
 }
 

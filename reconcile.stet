@@ -111,7 +111,9 @@ pub fn Reconciliation.match_pairs<L: Owned, R: Owned, K: Key + Copy>(
             and (old self).is_clear_pair(
               i,
               j,
-              (x, y) => left_key(x) is not none and left_key(x) == right_key(y) and not veto(x, y),
+              (x, y) => left_key(x) is not none
+                and left_key(x) == right_key(y)
+                and answer(veto, x, y) == false,
             )
         }
       })
@@ -122,7 +124,7 @@ pub fn Reconciliation.match_pairs<L: Owned, R: Owned, K: Key + Copy>(
     every b in old @right_leftovers {
       if left_key(a.item) is not none
           and left_key(a.item) == right_key(b.item)
-          and not veto(a.item, b.item) {
+          and answer(veto, a.item, b.item) == false {
         @has_matched(a.row(), b.row()) or @has_held(a.row(), b.row())
       }
     }
@@ -130,17 +132,17 @@ pub fn Reconciliation.match_pairs<L: Owned, R: Owned, K: Key + Copy>(
 
   // The leftovers that have no candidate stay, and each is told the true reason.
   claim are_left_by(pass, old @left_leftovers, @left_leftovers, a => {
-    pair_outcome(left_key(a), old @right_leftovers, right_key, b => veto(a, b))
+    pair_outcome(left_key(a), old @right_leftovers, right_key, b => answer(veto, a, b) != false)
   })
 
   claim are_left_by(pass, old @right_leftovers, @right_leftovers, b => {
-    pair_outcome(right_key(b), old @left_leftovers, left_key, a => veto(a, b))
+    pair_outcome(right_key(b), old @left_leftovers, left_key, a => answer(veto, a, b) != false)
   })
 
   left_keys = keys_of(@left_leftovers, left_key)
   right_keys = keys_of(@right_leftovers, right_key)
   decided = pairs.decide(left_keys, right_keys, (left, right) => {
-    not veto(@left_leftovers[left].item, @right_leftovers[right].item)
+    answer(veto, @left_leftovers[left].item, @right_leftovers[right].item) == false
   })
 
   // Without this half, the next step needs a long search.
@@ -149,14 +151,17 @@ pub fn Reconciliation.match_pairs<L: Owned, R: Owned, K: Key + Copy>(
       if @is_clear_pair(
         i,
         j,
-        (x, y) => left_key(x) is not none and left_key(x) == right_key(y) and not veto(x, y),
+        (x, y) => left_key(x) is not none
+          and left_key(x) == right_key(y)
+          and answer(veto, x, y) == false,
       ) {
         pairs.is_clear_pair(
           left_keys,
           right_keys,
           i,
           j,
-          (left, right) => not veto(@left_leftovers[left].item, @right_leftovers[right].item),
+          (left, right) => answer(veto, @left_leftovers[left].item, @right_leftovers[right].item)
+            == false,
         )
       }
     }
@@ -167,32 +172,50 @@ pub fn Reconciliation.match_pairs<L: Owned, R: Owned, K: Key + Copy>(
       decided.matches(i, j) == @is_clear_pair(
         i,
         j,
-        (x, y) => left_key(x) is not none and left_key(x) == right_key(y) and not veto(x, y),
+        (x, y) => left_key(x) is not none
+          and left_key(x) == right_key(y)
+          and answer(veto, x, y) == false,
       )
     }
   }
 
   prove every i, a in @left_leftovers {
-    decided.left[i].outcome()
-      == pair_outcome(left_key(a.item), @right_leftovers, right_key, b => veto(a.item, b))
+    decided.left[i].outcome() == pair_outcome(
+      left_key(a.item),
+      @right_leftovers,
+      right_key,
+      b => answer(veto, a.item, b) != false,
+    )
   }
 
   prove every j, b in @right_leftovers {
-    decided.right[j].outcome()
-      == pair_outcome(right_key(b.item), @left_leftovers, left_key, a => veto(a, b.item))
+    decided.right[j].outcome() == pair_outcome(
+      right_key(b.item),
+      @left_leftovers,
+      left_key,
+      a => answer(veto, a, b.item) != false,
+    )
   }
 
   prove every i, a in @left_leftovers {
     every j, b in @right_leftovers {
       if left_key(a.item) is not none
           and left_key(a.item) == right_key(b.item)
-          and not veto(a.item, b.item) {
+          and answer(veto, a.item, b.item) == false {
         decided.matches(i, j) or decided.holds(i, j)
       }
     }
   }
 
+  spec before = self
   @apply(pass, decided)
+  proof dealt_by_rule(pass, before.left_leftovers, @left_leftovers, decided.left, a => {
+    pair_outcome(left_key(a), before.right_leftovers, right_key, b => answer(veto, a, b) != false)
+  })
+
+  proof dealt_by_rule(pass, before.right_leftovers, @right_leftovers, decided.right, b => {
+    pair_outcome(right_key(b), before.left_leftovers, left_key, a => answer(veto, a, b) != false)
+  })
 }
 
 // Runs a pass that matches whole groups. All the leftovers that share a key become one match, if
@@ -251,10 +274,25 @@ pub fn Reconciliation.match_totals<L: Owned, R: Owned, K: Key + Copy>(
   }
 
   @apply(pass, decided)
+  proof dealt_by_rule(pass, before.left_leftovers, @left_leftovers, decided.left, a => {
+    before.totals_outcome(left_key(a), left_key, right_key, left_amount, right_amount, veto)
+  })
+
+  proof dealt_by_rule(pass, before.right_leftovers, @right_leftovers, decided.right, b => {
+    before.totals_outcome(right_key(b), left_key, right_key, left_amount, right_amount, veto)
+  })
 }
 
 // The default veto, which objects to nothing.
 pub fn no_veto<L, R>(_left: L, _right: R) -> Bool { false }
+
+// What a veto says of a pair. It's never none when it runs, but a proof takes it to be none if the
+// veto doesn't return. So the pair pass can be proved for a veto that the prover can't see return.
+fn answer<L, R>(veto: pure fn(L, R) -> Bool uses nothing, left: L, right: R) -> Bool? {
+  claim result == veto(left, right)
+
+  veto(left, right)
+}
 
 // The claims above are written in terms of these definitions, and those in rules.stet.
 

@@ -221,6 +221,17 @@ fn decide_key(
     } else {
       verdicts.add_group(linked, :ambiguous)
     }
+
+    // Without these two steps, the search gives up for some users' vetoes.
+    prove every left in linked.left {
+      verdicts.left[left].outcome()
+        == outcome_among(same_key.right, right => is_allowed(left, right))
+    }
+
+    prove every right in linked.right {
+      verdicts.right[right].outcome()
+        == outcome_among(same_key.left, left => is_allowed(left, right))
+    }
   }
 
   verdicts.miss(waiting, :vetoed)
