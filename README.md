@@ -103,7 +103,8 @@ as long. So put whatever has to be equal in the key, and not in the veto.
 ## What's proved
 - Every item is in exactly one match, one ambiguous group or the leftovers, with its own position.
 - A pass never undoes or changes an earlier match or ambiguous group.
-- Every group has rows on both sides, and carries the name of the pass that made it.
+- Every group has rows on both sides, in the order of the input, and carries the name of the pass
+  that made it.
 - A pair pass matches a left item with a right one exactly when both were leftovers and each was the
   other's only candidate. It holds every other item that has a candidate, in the same ambiguous
   group as all of its candidates, and leaves the rest over.
@@ -140,9 +141,8 @@ are proved never to fail. The other two are where `match_pairs` looks up the two
 veto, and that they never fail is only tested.
 
 ## What's only tested
-Comparing the package with a slow model, on generated lists and passes, tests:
-- that rivals which no chain of candidates links are held in separate groups
-- that the rows of a group keep their order
+Comparing the package with a slow model, on generated lists and passes, tests that rivals which no
+chain of candidates links are held in separate groups.
 
 test/misuse.sh adds the package to a new project, and expects the compiler to refuse a key, an
 amount or a veto that keeps state, and each way that we know to read a Batch's order. It also fails

@@ -119,6 +119,7 @@ fn Reconciliation.apply(edit self, pass: Str, decided: Verdicts) {
 
     invariant decided.groups.has(:ambiguous) or identical(@ambiguous, old @ambiguous)
     invariant @has_run(pass, old self) and have_both_sides(@matches) and have_both_sides(@ambiguous)
+    invariant have_ordered_rows(@matches) and have_ordered_rows(@ambiguous)
     invariant every row: Row<L> {
       @times_on_left(row) + times_in_piles(left_piles, row) == (old self).times_on_left(row)
     }
@@ -165,6 +166,10 @@ fn deal<T: Owned>(
   claim result.size == group_count and old leftovers.size <= decided.size
   claim are_dealt(pass, old leftovers, leftovers, decided)
   claim if are_in_order(old leftovers) { are_in_order(leftovers) }
+  claim if are_in_order(old leftovers) {
+    every pile in result { rows_are_in_order(pile) }
+  }
+
   claim every at in 0..old leftovers.size {
     if decided[at] is :joins(number) { number < group_count and result[number].size > 0 }
   }
@@ -194,6 +199,14 @@ fn deal<T: Owned>(
     invariant if are_in_order(old leftovers) {
       are_in_order(leftovers) and every kept in leftovers {
         every at in index..(old leftovers).size { kept.position < (old leftovers)[at].position }
+      }
+    }
+
+    invariant if are_in_order(old leftovers) {
+      every pile in piles {
+        rows_are_in_order(pile) and every row in pile {
+          every at in index..(old leftovers).size { row.position < (old leftovers)[at].position }
+        }
       }
     }
 

@@ -59,8 +59,9 @@ pub type Reconciliation<L: Owned, R: Owned> {
   claim every leftover in @left_leftovers { leftover.misses.map(miss => miss.pass) == @passes }
   claim every leftover in @right_leftovers { leftover.misses.map(miss => miss.pass) == @passes }
 
-  // The leftovers keep the order of the input.
+  // The leftovers keep the order of the input, and so do the rows of each group.
   claim are_in_order(@left_leftovers) and are_in_order(@right_leftovers)
+  claim have_ordered_rows(@matches) and have_ordered_rows(@ambiguous)
 
   // No pass undoes or changes an earlier group.
   claim every method {
@@ -330,6 +331,18 @@ spec fn Reconciliation.has_run(self, pass: Str, before: Reconciliation<L, R>) ->
 spec fn are_in_order<T: Owned>(leftovers: [Leftover<T>]) -> Bool {
   every later, leftover in leftovers {
     every at in 0..later { leftovers[at].position < leftover.position }
+  }
+}
+
+spec fn have_ordered_rows<L: Owned, R: Owned>(groups: [Group<L, R>]) -> Bool {
+  every group in groups {
+    rows_are_in_order(group.left) and rows_are_in_order(group.right)
+  }
+}
+
+spec fn rows_are_in_order<T: Owned>(rows: [Row<T>]) -> Bool {
+  every later, row in rows {
+    every at in 0..later { rows[at].position < row.position }
   }
 }
 
