@@ -5,7 +5,7 @@
 part shuffle
 
 import ./passes/batch
-import ./reconcile { Reconciliation, Row, items_of, with_key }
+import ./reconcile { Reconciliation, Row, answer, items_of, with_key }
 
 // An Int stands for an item. Equal Ints are items that no function can tell apart.
 pub type Numbers = Reconciliation<Int, Int>
@@ -72,8 +72,11 @@ pub fn Pass.match_pairs(self, edit numbers: Numbers) {
   prove every b in rights(numbers) { rights(before).has(b) }
   prove every i, a in before.left_leftovers {
     every j, b in before.right_leftovers {
-      before.is_clear_pair(i, j, (x, y) => @are_candidates(x, y))
-        == @is_clear_pair(before, a.item, b.item)
+      before.is_clear_pair(i, j, (x, y) => {
+        @left.key(x) is not none
+          and @left.key(x) == @right.key(y)
+          and answer((c, d) => @vetoed_pairs.has((c, d)), x, y) == false
+      }) == @is_clear_pair(before, a.item, b.item)
     }
   } by {
     is_the_only(lefts(before), i, x => @are_candidates(x, b.item))

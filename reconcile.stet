@@ -289,9 +289,7 @@ pub fn no_veto<L, R>(_left: L, _right: R) -> Bool { false }
 
 // What a veto says of a pair. It's never none when it runs, but a proof takes it to be none if the
 // veto doesn't return. So the pair pass can be proved for a veto that the prover can't see return.
-fn answer<L, R>(veto: pure fn(L, R) -> Bool uses nothing, left: L, right: R) -> Bool? {
-  claim result == veto(left, right)
-
+internal fn answer<L, R>(veto: pure fn(L, R) -> Bool uses nothing, left: L, right: R) -> Bool? {
   veto(left, right)
 }
 

@@ -92,10 +92,26 @@ pub fn decide<K: Key + Copy>(
     }
 
     prove verdicts.is_undecided(same_key)
+    spec before = verdicts
     if same_key.has_both_sides() {
       decide_key(edit verdicts, same_key, is_allowed)
     } else {
       verdicts.miss(same_key, :no_counterpart)
+    }
+
+    // Without these three steps, the last invariant needs a long search.
+    prove every left in same_key.left {
+      every right in same_key.right {
+        if is_allowed(left, right) { verdicts.left[left] == verdicts.right[right] }
+      }
+    }
+
+    prove every left in 0..left_keys.size {
+      left_keys[left] == key or verdicts.left[left] == before.left[left]
+    }
+
+    prove every right in 0..right_keys.size {
+      right_keys[right] == key or verdicts.right[right] == before.right[right]
     }
   }
 
