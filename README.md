@@ -134,11 +134,12 @@ The claims are in reconcile.stet and proved.stet, and rules.stet defines each pa
   so is only tested.
 
 ### Guards
-`stet add` says that the package has 7 unproved guards that could panic. They're run-time checks
+`stet add` says that the package has 6 unproved guards that could panic. They're run-time checks
 that the package's own indexes are in range, and that a batch isn't empty. They stay because the
-compiler can't remove them for every type that you might use. For the functions in proved.stet, five
-are proved never to fail. The other two are where `match_pairs` looks up the two items to show your
-veto, and that they never fail is only tested.
+compiler can't remove them for every type that you might use. For the lookup tables in proved.stet,
+five are proved never to fail. The sixth is where `match_pairs` looks up an item to show your veto,
+and that it never fails is only tested. Code under `must not panic` can't run a pass, but code under
+`must only panic explicitly` can.
 
 ## What's only tested
 Comparing the package with a slow model, on generated lists and passes, tests that rivals which no

@@ -48,6 +48,11 @@ fn side_of<T: Owned, K: Key + Copy>(
   }
 }
 
+// Its bounds check is the one guard that no proof rules out, so proved.stet has to name it.
+internal fn item_at<T: Owned>(leftovers: [Leftover<T>], index: Size) -> read T {
+  leftovers[index].item
+}
+
 fn batch_of<T: Owned>(leftovers: [Leftover<T>], indexes: [Size]) -> Batch<T> {
   from leftovers
   require indexes.size > 0 and every index in indexes { index < leftovers.size }

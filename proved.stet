@@ -5,7 +5,7 @@
 part shuffle
 
 import ./passes/batch
-import ./reconcile { Reconciliation, Row, answer, items_of, with_key }
+import ./reconcile { Reconciliation, Row, answer, item_at, items_of, with_key }
 
 // An Int stands for an item. Equal Ints are items that no function can tell apart.
 pub type Numbers = Reconciliation<Int, Int>
@@ -32,9 +32,9 @@ pub fn start(take left: List<Int>, take right: List<Int>) -> Numbers {
 }
 
 pub fn Pass.match_pairs(self, edit numbers: Numbers) {
-  // The exception is for two bounds checks, where match_pairs looks up the items for the veto. The
-  // prover can't follow their indexes through the three loops that they come from.
-  claim never panics except [Reconciliation.match_pairs]
+  // The exception is the bounds check where match_pairs looks up an item for the veto. The prover
+  // can't follow its index through the three loops that it comes from.
+  claim never panics except [item_at]
   claim terminates
   claim numbers.passes == old numbers.passes + [@name]
 

@@ -143,7 +143,7 @@ pub fn Reconciliation.match_pairs<L: Owned, R: Owned, K: Key + Copy>(
   left_keys = keys_of(@left_leftovers, left_key)
   right_keys = keys_of(@right_leftovers, right_key)
   decided = pairs.decide(left_keys, right_keys, (left, right) => {
-    answer(veto, @left_leftovers[left].item, @right_leftovers[right].item) == false
+    answer(veto, item_at(@left_leftovers, left), item_at(@right_leftovers, right)) == false
   })
 
   // Without this half, the next step needs a long search.
@@ -161,8 +161,11 @@ pub fn Reconciliation.match_pairs<L: Owned, R: Owned, K: Key + Copy>(
           right_keys,
           i,
           j,
-          (left, right) => answer(veto, @left_leftovers[left].item, @right_leftovers[right].item)
-            == false,
+          (left, right) => answer(
+            veto,
+            item_at(@left_leftovers, left),
+            item_at(@right_leftovers, right),
+          ) == false,
         )
       }
     }
