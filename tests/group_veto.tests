@@ -52,3 +52,10 @@ test "a batch answers for the items of its own side and key" {
   expect outline(weights.matches) == ["size: [1] [0]"]
   expect reasons(weights.right_leftovers) == [(1, [:vetoed])]
 }
+
+test "a batch's sum is exact beyond the range of an Int, in any order" {
+  most = Int.max_value()
+  amounts: List<Int> = each([most, most, -most], [most, -most, most])
+  weights = match_all(amounts, [most], (left, right) => left.sum(a => a) != right.sum(b => b))
+  expect outline(weights.matches) == ["all: [0, 1, 2] [0]"]
+}
