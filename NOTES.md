@@ -9,6 +9,9 @@
 - **Is a tie settled by elimination?** No. If A could be X or Y, and B could only be Y, all four are
   held. Pairing A with X would assume that B has a counterpart at all.
 - **Can a later pass settle an ambiguous group?** No. It's held for review, and isn't a leftover.
+- **Should a key that holds a missing value, or is blank, count as no key?** We say no. Only a plain
+  none does, so two rows whose keys are both `""`, `(date, none)` or `some(none)` can be matched.
+  Refusing those would also refuse a real key, such as an address that has no flat number.
 
 ## Rules that must always hold
 1. Every item is in exactly one match, in exactly one ambiguous group, or in the leftovers.

@@ -71,7 +71,8 @@ beyond the range of an Int.
 - **A key function returns none for an item that has no key,** and such an item matches nothing in
   that pass. Do that for a blank reference too, since `""` is a key like any other. If a part of a
   key may be missing, write `a => (a.date, try a.weight)`. Without the `try`, two missing weights
-  count as equal.
+  count as equal. The same goes for a lookup whose value may itself be missing, so with a
+  `Map<Text, Text?>`, write `a => try references.get(a.id)`.
 - **A veto returns true to refuse,** and can be left out. For a pair it gets the two items. For a
   group it gets a `Batch` for each side, as in `veto: (_, billed) => billed.size() > 3`. A Batch has
   `size()`, `any(f)`, `all(f)`, `count(f)`, `sum(f)`, `min(f)` and `max(f)`, and hides its order.
@@ -120,7 +121,9 @@ as long. So put whatever has to be equal in the key, and not in the veto.
 The claims are in reconcile.stet and proved.stet, and rules.stet defines each pass's outcomes.
 
 ### Where the proofs stop
-- They cover calls that return. If one of your functions panics, so does the pass.
+- They cover calls that return. If one of your functions panics, so does the pass. A veto isn't
+  asked about every pair, and a Batch's `any` and `all` stop early, so a veto that panics on some
+  items may do so in one order and not in another.
 - Generic code is proved for the types and functions that it's given. Here those are the ones in
   proved.stet, where items and keys are Ints, and keys, amounts and vetoes are looked up in tables
   that may hold anything. The first six rules are also proved for the ones in demo/ and test/, and

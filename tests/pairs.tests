@@ -56,6 +56,16 @@ test "two missing keys aren't equal, even as part of a larger key" {
   expect reasons(parcels.right_leftovers) == [(0, [:no_key, :no_key])]
 }
 
+test "a missing value inside a key is equal to another, unless the key function unwraps it" {
+  references = Map.of_pairs<Int, Text?>([(1, none), (2, none)])
+  var wrapped = Reconciliation<Int, Int>.new([1], [2]), unwrapped = copy wrapped
+  wrapped.match_pairs("reference", a => references.get(a), b => references.get(b))
+  expect outline(wrapped.matches) == ["reference: [0] [0]"]
+
+  unwrapped.match_pairs("reference", a => try references.get(a), b => try references.get(b))
+  expect reasons(unwrapped.left_leftovers) == [(0, [:no_key])]
+}
+
 test "rivals are held, and no later pass settles them" {
   var parcels = Reconciliation.new(
     [Parcel { reference: "A", grams: 5 }, Parcel { reference: "A", grams: 9 }],
