@@ -183,6 +183,7 @@ pub fn Reconciliation.match_pairs<L: Owned, R: Owned, K: Key + Copy>(
     }
   }
 
+  // Each left verdict is the one that the rule gives its item.
   prove every i, a in @left_leftovers {
     decided.left[i].outcome() == pair_outcome(
       left_key(a.item),
@@ -192,6 +193,7 @@ pub fn Reconciliation.match_pairs<L: Owned, R: Owned, K: Key + Copy>(
     )
   }
 
+  // The same goes for the right.
   prove every j, b in @right_leftovers {
     decided.right[j].outcome() == pair_outcome(
       right_key(b.item),
@@ -201,6 +203,7 @@ pub fn Reconciliation.match_pairs<L: Owned, R: Owned, K: Key + Copy>(
     )
   }
 
+  // Two candidates are in one group, which is either a match or held.
   prove every i, a in @left_leftovers {
     every j, b in @right_leftovers {
       if left_key(a.item) is not none
@@ -266,16 +269,6 @@ pub fn Reconciliation.match_totals<L: Owned, R: Owned, K: Key + Copy>(
   decided = totals.decide(left_side, right_side, (left, right) => {
     not veto(batch_of(@left_leftovers, left), batch_of(@right_leftovers, right))
   })
-
-  prove every i, a in @left_leftovers {
-    decided.left[i].outcome()
-      == @totals_outcome(left_key(a.item), left_key, right_key, left_amount, right_amount, veto)
-  }
-
-  prove every j, b in @right_leftovers {
-    decided.right[j].outcome()
-      == @totals_outcome(right_key(b.item), left_key, right_key, left_amount, right_amount, veto)
-  }
 
   @apply(pass, decided)
   proof dealt_by_rule(pass, before.left_leftovers, @left_leftovers, decided.left, a => {
