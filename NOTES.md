@@ -23,7 +23,7 @@
    veto can't learn the order of its items.
 6. Every leftover says why each pass failed it, and each reason is true.
 7. Every match and ambiguous group has rows on both sides, and the name of the pass that made it.
-8. The package never stops a user's release. A program with no claims has nothing to prove, so no
+8. Our proofs mustn't stop a user's release. A program with no claims has nothing to prove, so no
    `pub` function that a pass calls has a `proved require`. One with claims proves some of ours for
    its own functions, so no proof of ours may need to see those return.
 
