@@ -1,33 +1,41 @@
 # Notes
 
 ## Open questions about the spec
-- **May a group pass match part of a group?** We say no. A group is all the leftovers on one side
-  that share a key, and no subset is searched for a total that fits. So a group pass never finds
-  anything ambiguous.
-- **Does a veto come before or after the test for ambiguity?** Before. A vetoed pair isn't a
-  candidate, so a veto can break a tie, and a vetoed item goes on to the next pass.
-- **Is a tie settled by elimination?** No. If A could be X or Y, and B could only be Y, all four are
-  held. Pairing A with X would assume that B has a counterpart at all.
-- **Can a later pass settle an ambiguous group?** No. It's held for review, and isn't a leftover.
-- **Should a key that holds a missing value, or is blank, count as no key?** We say no. Only a plain
-  none does, so two rows whose keys are both `""`, `(date, none)` or `some(none)` can be matched.
-  Refusing those would also refuse a real key, such as an address that has no flat number.
+None. The owner has settled the five that were here, and the answers are under Other rules.
 
 ## Rules that must always hold
-1. Every item is in exactly one match, in exactly one ambiguous group, or in the leftovers.
-2. A later pass never undoes or changes an earlier match or ambiguous group.
-3. Nothing is guessed: two items are paired exactly when each is the other's only candidate. Every
+1. After any mix of passes and decisions, every item is in exactly one match, in exactly one
+   ambiguous group, or in the leftovers.
+2. No pass or decision undoes or changes an earlier match. No pass changes an ambiguous group,
+   though a decision can.
+3. Nothing is guessed: a pass pairs two items exactly when each is the other's only candidate. Every
    other item that has a candidate is held, with all of its candidates.
-4. Groups are matched exactly when they share a key, their true totals agree and no veto objects.
-5. Shuffling the inputs changes no match. So a caller's functions can't keep state, and a group's
-   veto can't learn the order of its items.
-6. Every leftover says why each pass failed it, and each reason is true.
-7. Every match and ambiguous group has rows on both sides, and the name of the pass that made it.
+4. A pass matches groups exactly when they share a key, their true totals agree, no two of their
+   rows are kept apart and no veto objects.
+5. Shuffling the inputs changes no match, if the decisions name the same items. So a caller's
+   functions can't keep state, and a group's veto can't learn the order of its items.
+6. Every leftover, even one that was released, has a reason for each pass, and each reason is true.
+7. Every match and ambiguous group has rows on both sides, and the name of the pass that made it. A
+   match by hand has its label instead, and is marked as made by hand.
 8. Our proofs mustn't stop a user's release. A program with no claims has nothing to prove, so no
-   `pub` function that a pass calls has a `proved require`. One with claims proves some of ours for
-   its own functions, so no proof of ours may need to see those return.
+   `pub` function that a pass or a decision calls has a `proved require`. One with claims proves
+   some of ours for its own functions, so no proof of ours may need to see those return.
+9. Two rows that are kept apart are never in one match, and no veto is asked about them together.
+10. A refused decision changes nothing, and isn't a crash.
 
 ## Other rules
+Settled by the owner:
+- A totals pass never matches part of a group. A group is all the leftovers on one side that share a
+  key, and no subset is searched for a total that fits. So it never finds anything ambiguous.
+- A veto comes before the test for ambiguity. A vetoed pair isn't a candidate, so a veto can break a
+  tie, and a vetoed item goes on to the next pass.
+- A tie isn't settled by elimination. If A could be X or Y, and B could only be Y, all four are
+  held. Pairing A with X would assume that B has a counterpart at all.
+- A later pass can't settle an ambiguous group. It's held until a decision changes it.
+- A key that's blank, or holds a missing value, is still a key. Only a plain none isn't, so two rows
+  whose keys are both `""`, `(date, none)` or `some(none)` can be matched.
+
+Chosen by us:
 - Two passes may have the same name. A leftover's misses still line up with `passes`.
 - A pair's veto is only asked about items whose keys are equal, and isn't asked about every such
   pair.
@@ -35,3 +43,7 @@
   its totals differ.
 - A totals pass asks for the amount of every leftover, including one that has no key.
 - The order of the groups within one pass isn't promised, and a shuffle may change it.
+- A refusal names one row, or one pair that's kept apart, even if others break the same rule.
+- A negative position is refused like any other that doesn't exist.
+- Keeping two rows apart again is refused once either has been matched, since that names a matched
+  row. They stay apart.
