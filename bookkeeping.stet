@@ -92,8 +92,9 @@ fn Reconciliation.apply(edit self, pass: Str, decided: Verdicts) {
 
   claim decided.groups.has(:ambiguous) or identical(@ambiguous, old @ambiguous)
 
-  var left_piles = deal(edit @left_leftovers, pass, decided.left, decided.groups.size)
-  var right_piles = deal(edit @right_leftovers, pass, decided.right, decided.groups.size)
+  var left_piles = deal(edit @left_leftovers, edit @left_holds, pass, decided.left, decided.groups)
+  var right_piles =
+    deal(edit @right_leftovers, edit @right_holds, pass, decided.right, decided.groups)
   @passes.push(pass)
   spec left_dealt = left_piles
   spec right_dealt = right_piles
@@ -163,12 +164,13 @@ fn Reconciliation.apply(edit self, pass: Str, decided: Verdicts) {
 // Those that stay are given the pass's reason.
 fn deal<T: Owned>(
   edit leftovers: List<Leftover<T>>,
+  edit holds: Holds,
   pass: Str,
   decided: [Verdict],
-  group_count: Size,
+  groups: [GroupKind],
 ) -> List<List<Row<T>>> {
   require leftovers.size == decided.size
-  claim result.size == group_count and old leftovers.size <= decided.size
+  claim result.size == groups.size and old leftovers.size <= decided.size
   claim are_dealt(pass, old leftovers, leftovers, decided)
   claim if are_in_order(old leftovers) { are_in_order(leftovers) }
   claim if are_in_order(old leftovers) {
@@ -176,7 +178,7 @@ fn deal<T: Owned>(
   }
 
   claim every at in 0..old leftovers.size {
-    if decided[at] is :joins(number) { number < group_count and result[number].size > 0 }
+    if decided[at] is :joins(number) { number < groups.size and result[number].size > 0 }
   }
 
   claim every number, pile in result {
@@ -198,7 +200,7 @@ fn deal<T: Owned>(
     }
   }
 
-  var piles = List.filled_by(group_count, _ => List<Row<T>>())
+  var piles = List.filled_by(groups.size, _ => List<Row<T>>())
   for index, leftover in take leftovers.take() {
     invariant are_dealt(pass, (old leftovers)[..index], leftovers, decided)
     invariant if are_in_order(old leftovers) {
@@ -215,9 +217,9 @@ fn deal<T: Owned>(
       }
     }
 
-    invariant piles.size == group_count and index <= decided.size
+    invariant piles.size == groups.size and index <= decided.size
     invariant every at in 0..index {
-      if decided[at] is :joins(number) { number < group_count and piles[number].size > 0 }
+      if decided[at] is :joins(number) { number < groups.size and piles[number].size > 0 }
     }
 
     invariant every number, pile in piles {
@@ -235,7 +237,10 @@ fn deal<T: Owned>(
 
     Leftover { position, item, misses } = take leftover
     match decided[index] {
-      :joins(number) => piles[number].push(Row { position, item })
+      :joins(number) => {
+        piles[number].push(Row { position, item })
+        if groups[number] == :ambiguous { holds.put(position, Hold { misses, number }) }
+      }
       :missed(reason) => {
         leftovers.push(Leftover { position, item, misses: misses + [Miss { pass, reason }] })
       }

@@ -3,13 +3,13 @@
 
 pub module
 
-part bookkeeping, rules
+part bookkeeping, decisions, holds, moves, refusals, rules
 
 import ./passes/batch
 import ./passes/keys { indexes_of }
 import ./passes/pairs
 import ./passes/totals
-import ./passes/verdicts { Outcome, Verdict, Verdicts, as_outcome }
+import ./passes/verdicts { GroupKind, Outcome, Verdict, Verdicts, as_outcome }
 
 // An item, and its position in the list that it came from, counting from 0.
 pub data Row<T: Owned> { position: Size, item: T }
@@ -17,12 +17,13 @@ pub data Row<T: Owned> { position: Size, item: T }
 // A match or an ambiguous group, and the name of the pass that found it.
 pub data Group<L: Owned, R: Owned> { pass: Text, left: List<Row<L>>, right: List<Row<R>> }
 
-// An item that no pass has matched or held. It has one miss for each pass, in the order they ran.
+// An item that isn't matched or held. It has one miss for each pass, in the order they ran.
 pub data Leftover<T: Owned> { position: Size, item: T, misses: List<Miss> }
 
 pub data Miss { pass: Text, reason: Reason }
 
-// Why a pass failed an item: `no_key`, `no_counterpart`, `vetoed` or `totals_differ(Totals)`.
+// Why a pass failed an item: `no_key`, `no_counterpart`, `vetoed`, `totals_differ(Totals)`,
+// `ambiguous` or `held`.
 pub type Reason = verdicts.Reason
 
 // A group's `left` and `right` totals.
@@ -32,7 +33,7 @@ pub type Totals = verdicts.Totals
 // `max`, none of which depends on the order of the items.
 pub type Batch<T> = batch.Batch<T>
 
-// Two lists, and what the passes so far have made of them. Before the first pass, every item is a
+// Two lists, and what the passes and decisions so far have made of them. At first, every item is a
 // leftover.
 pub type Reconciliation<L: Owned, R: Owned> {
   pub readonly matches: List<Group<L, R>>,
@@ -41,6 +42,11 @@ pub type Reconciliation<L: Owned, R: Owned> {
   pub readonly right_leftovers: List<Leftover<R>>,
   // The names of the passes that have run.
   pub readonly passes: List<Text>,
+  left_holds: Holds,
+  right_holds: Holds,
+  // How many items were given.
+  left_size: Size,
+  right_size: Size,
   // The lists as they were given. Only the claims read these, and they aren't stored.
   left_input: ProofOnly<List<L>>,
   right_input: ProofOnly<List<R>>,
@@ -63,10 +69,10 @@ pub type Reconciliation<L: Owned, R: Owned> {
   claim are_in_order(@left_leftovers) and are_in_order(@right_leftovers)
   claim have_ordered_rows(@matches) and have_ordered_rows(@ambiguous)
 
-  // No pass undoes or changes an earlier group.
-  claim every method {
-    identical(@matches[..old @matches.size], old @matches)
-      and identical(@ambiguous[..old @ambiguous.size], old @ambiguous)
+  // Nothing undoes or changes an earlier match, and only a decision changes an ambiguous group.
+  claim every method { identical(@matches[..old @matches.size], old @matches) }
+  claim every method except [release, stop_holding] {
+    identical(@ambiguous[..old @ambiguous.size], old @ambiguous)
   }
 
 pub fn Reconciliation.new(take left: List<L>, take right: List<R>) -> Reconciliation<L, R> {
@@ -78,6 +84,10 @@ pub fn Reconciliation.new(take left: List<L>, take right: List<R>) -> Reconcilia
   Reconciliation {
     left_input: proof_only(left),
     right_input: proof_only(right),
+    left_size: left.size,
+    right_size: right.size,
+    left_holds: Holds {},
+    right_holds: Holds {},
     passes: [],
     matches: [],
     ambiguous: [],

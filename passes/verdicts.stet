@@ -12,6 +12,10 @@ pub type Reason =
   | vetoed
   // The leftovers with its key added up to different totals on the two sides.
   | totals_differ(Totals)
+  // The pass held it in an ambiguous group, and it has been released since.
+  | ambiguous
+  // The pass didn't see it, since it was being held for review.
+  | held
 
 pub data Totals { left: i128, right: i128 }
 
@@ -23,6 +27,8 @@ Reason is Shown {
       :vetoed => "every match for it was vetoed"
       :totals_differ(totals) =>
         "the totals are {totals.left} on the left and {totals.right} on the right"
+      :ambiguous => "it was ambiguous"
+      :held => "it was held for review"
     }
   }
 }
@@ -108,7 +114,14 @@ fn set_all(edit side: List<Verdict>, indexes: [Size], verdict: Verdict) {
 
 // What a pass does with an item, as a claim says it. `grouped` is matched or held, and the other
 // cases are Reason's, but with totals that have no limit.
-pub spec type Outcome = grouped | no_key | no_counterpart | vetoed | totals_differ((Int, Int))
+pub spec type Outcome =
+  | grouped
+  | no_key
+  | no_counterpart
+  | vetoed
+  | totals_differ((Int, Int))
+  | ambiguous
+  | held
 
 pub spec fn Verdict.outcome(self) -> Outcome {
   match self {
@@ -123,6 +136,8 @@ pub spec fn as_outcome(reason: Reason) -> Outcome {
     :no_counterpart => :no_counterpart
     :vetoed => :vetoed
     :totals_differ(totals) => :totals_differ((totals.left, totals.right))
+    :ambiguous => :ambiguous
+    :held => :held
   }
 }
 

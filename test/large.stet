@@ -1,7 +1,7 @@
-// Runs each kind of pass on large lists, including the shapes that would make a careless version
-// take quadratic time or run out of stack, and prints how long each took.
+// Runs each kind of pass and decision on large lists, including the shapes that would make a
+// careless version take quadratic time or run out of stack, and prints how long each took.
 
-import reconcile { Reconciliation }
+import reconcile { Reconciliation, Refusal }
 
 const million = 1_000_000
 
@@ -9,7 +9,12 @@ data Counts { matches: Int = 0, ambiguous: Int = 0, leftovers: Int = 0 }
 data WrongCounts { title: Text, found: Counts }
 
 // Runs some passes on the numbers below `size`, with the right list in the opposite order.
-fn check(title: Str, size: Size, expected: Counts, run: fn(edit Reconciliation<Int, Int>)) {
+fn check(
+  title: Str,
+  size: Size,
+  expected: Counts,
+  run: fn(edit Reconciliation<Int, Int>) fails Refusal,
+) {
   start = Clock.monotonic()
   var numbers = Reconciliation<Int, Int>.new(
     List.filled_by(size, at => at),
@@ -50,4 +55,38 @@ fn main() {
   check("one chain of rivals", 20_000, Counts { ambiguous: 1 }, (edit numbers) => {
     numbers.match_pairs("near", _ => 0, _ => 0, (a, b) => (a - b).abs() > 1)
   })
+
+  check(
+    "one release of every group",
+    million,
+    Counts { leftovers: 2 * million },
+    (edit numbers) => {
+      numbers.match_pairs("half", a => a / 2, b => b / 2)
+      numbers.release([], List.filled_by(million, at => at))
+    },
+  )
+
+  check(
+    "4,000 releases from one group",
+    100_000,
+    Counts { ambiguous: 1, leftovers: 4_000 },
+    (edit numbers) => {
+      numbers.match_pairs("any", _ => 0, _ => 0)
+      for n in 0..100_000 by 25 { numbers.release([n], []) }
+    },
+  )
+
+  check(
+    "4,000 releases among leftovers",
+    100_000,
+    Counts { leftovers: 200_000 },
+    (edit numbers) => {
+      numbers.match_pairs(
+        "some",
+        a => if a % 25 == 0 { a / 25 } else { none },
+        b => if b % 25 < 2 { b / 25 } else { none },
+      )
+      for n in 0..100_000 by 25 { numbers.release([n], []) }
+    },
+  )
 }

@@ -1,0 +1,67 @@
+// Why a decision is refused.
+
+part of reconcile
+
+// A row's side, and its position in that side's input.
+pub type RowId = left(Int) | right(Int)
+
+// The rule that a decision broke, and the row that it broke it for.
+pub type Refusal =
+  | no_such_row(RowId)
+  | named_twice(RowId)
+  | already_matched(RowId)
+  // A release named a leftover.
+  | not_held(RowId)
+
+RowId is Shown {
+  fn text(self) -> Text {
+    match self {
+      :left(position) => "left row {position}"
+      :right(position) => "right row {position}"
+    }
+  }
+}
+
+Refusal is Shown {
+  fn text(self) -> Text {
+    match self {
+      :no_such_row(row) => "there is no {row}"
+      :named_twice(row) => "{row} is named twice"
+      :already_matched(row) => "{row} is already matched"
+      :not_held(row) => "{row} is a leftover, and isn't held"
+    }
+  }
+}
+
+// Returns the positions that a decision names on each side, if it may name them.
+fn Reconciliation.check_rows(self, left: [Int], right: [Int]) -> (Set<Int>, Set<Int>) {
+  (
+    check_side(left, @left_size, @left_holds, @left_leftovers, position => :left(position)),
+    check_side(right, @right_size, @right_holds, @right_leftovers, position => :right(position)),
+  )
+}
+
+fn check_side<T: Owned>(
+  positions: [Int],
+  size: Size,
+  holds: Holds,
+  leftovers: [Leftover<T>],
+  id_of: pure fn(Int) -> RowId uses nothing,
+) -> Set<Int> {
+  var named = Set<Int>()
+  for position in positions {
+    if not (0 <= position < size) { fail Refusal.no_such_row(id_of(position)) }
+    if not holds.has(position) and not is_left_over(leftovers, position) {
+      fail Refusal.already_matched(id_of(position))
+    }
+
+    if not named.add(position) { fail Refusal.named_twice(id_of(position)) }
+  }
+
+  named
+}
+
+fn is_left_over<T: Owned>(leftovers: [Leftover<T>], position: Int) -> Bool {
+  at = leftovers.partition_point(leftover => leftover.position < position)
+  leftovers.get(at)?.position == position
+}
