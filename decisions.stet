@@ -3,6 +3,17 @@
 
 part of reconcile
 
+// Makes one match of some rows that are left over or held, whatever the passes said of them. What
+// remains of their ambiguous groups is treated as it is by `release`.
+pub fn Reconciliation.match_by_hand(edit self, label: Str, left: [Int], right: [Int])
+    fails Refusal {
+  (left_named, right_named) = @check_rows(left, right)
+  if left.is_empty() or right.is_empty() { fail :empty_side }
+
+  @stop_holding(left_named, right_named)
+  @match_leftovers(label, left_named, right_named)
+}
+
 // Makes some held rows leftovers, so that later passes see them. The rest of a group stays held,
 // unless one of its sides is now empty, and then that's released too.
 pub fn Reconciliation.release(edit self, left: [Int], right: [Int]) fails Refusal {

@@ -21,6 +21,26 @@ fn Reconciliation.stop_holding(edit self, left: Set<Int>, right: Set<Int>) {
   put_back(edit @right_leftovers, edit @right_holds, right_rows, @passes)
 }
 
+// Makes a match by hand of the leftovers at these positions.
+fn Reconciliation.match_leftovers(edit self, label: Str, left: Set<Int>, right: Set<Int>) {
+  @matches.push(Group {
+    pass: label,
+    left: take_rows(edit @left_leftovers, left),
+    right: take_rows(edit @right_leftovers, right),
+    is_by_hand: true,
+  })
+}
+
+fn take_rows<T: Owned>(edit leftovers: List<Leftover<T>>, positions: Set<Int>) -> List<Row<T>> {
+  taken = take_where(edit leftovers, leftover => positions.has(leftover.position))
+  var rows = List<Row<T>>()
+  for leftover in take taken {
+    rows.push(Row { position: leftover.position, item: leftover.item })
+  }
+
+  rows
+}
+
 // Adds rows that were held to their side's leftovers.
 fn put_back<T: Owned>(
   edit leftovers: List<Leftover<T>>,

@@ -14,8 +14,14 @@ import ./passes/verdicts { GroupKind, Outcome, Verdict, Verdicts, as_outcome }
 // An item, and its position in the list that it came from, counting from 0.
 pub data Row<T: Owned> { position: Size, item: T }
 
-// A match or an ambiguous group, and the name of the pass that found it.
-pub data Group<L: Owned, R: Owned> { pass: Text, left: List<Row<L>>, right: List<Row<R>> }
+// A match or an ambiguous group, and the name of the pass that found it. In a match that was made
+// by hand, `pass` is its label.
+pub data Group<L: Owned, R: Owned> {
+  pass: Text,
+  left: List<Row<L>>,
+  right: List<Row<R>>,
+  is_by_hand: Bool = false,
+}
 
 // An item that isn't matched or held. It has one miss for each pass, in the order they ran.
 pub data Leftover<T: Owned> { position: Size, item: T, misses: List<Miss> }
@@ -71,7 +77,7 @@ pub type Reconciliation<L: Owned, R: Owned> {
 
   // Nothing undoes or changes an earlier match, and only a decision changes an ambiguous group.
   claim every method { identical(@matches[..old @matches.size], old @matches) }
-  claim every method except [release, stop_holding] {
+  claim every method except [match_by_hand, release, stop_holding] {
     identical(@ambiguous[..old @ambiguous.size], old @ambiguous)
   }
 

@@ -12,6 +12,8 @@ pub type Refusal =
   | already_matched(RowId)
   // A release named a leftover.
   | not_held(RowId)
+  // A match named no row on one of its sides.
+  | empty_side
 
 RowId is Shown {
   fn text(self) -> Text {
@@ -29,6 +31,7 @@ Refusal is Shown {
       :named_twice(row) => "{row} is named twice"
       :already_matched(row) => "{row} is already matched"
       :not_held(row) => "{row} is a leftover, and isn't held"
+      :empty_side => "a match needs a row on each side"
     }
   }
 }

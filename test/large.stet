@@ -32,6 +32,15 @@ fn check(
   Console.print("{title}: {(Clock.monotonic() - start).ms()} ms")
 }
 
+// Holds groups of two rows a side, and works through every 25th.
+fn review(edit numbers: Reconciliation<Int, Int>, size: Size) {
+  numbers.match_pairs("first", a => a / 2, b => (size - 1 - b) / 2)
+  for n in 0..size by 50 {
+    numbers.match_by_hand("review", [n], [n])
+    numbers.release([n + 1], [])
+  }
+}
+
 fn main() {
   check("distinct keys", million, Counts { matches: million }, (edit numbers) => {
     numbers.match_pairs("text", a => "REF-{a}", b => "REF-{b}")
@@ -54,6 +63,21 @@ fn main() {
   // This is the worst case, since the veto has to be asked about nearly every pair.
   check("one chain of rivals", 20_000, Counts { ambiguous: 1 }, (edit numbers) => {
     numbers.match_pairs("near", _ => 0, _ => 0, (a, b) => (a - b).abs() > 1)
+  })
+
+  reviewed = Counts { matches: 2_000, ambiguous: 48_000, leftovers: 4_000 }
+  check("4,000 decisions", 100_000, reviewed, (edit numbers) => review(edit numbers, 100_000))
+
+  finished = Counts { matches: 4_000, ambiguous: 48_000 }
+  check("4,000 decisions and a pass", 100_000, finished, (edit numbers) => {
+    review(edit numbers, 100_000)
+    numbers.match_pairs("second", a => a / 2, b => (99_999 - b) / 2)
+  })
+
+  check("one match by hand for all", million, Counts { matches: 1 }, (edit numbers) => {
+    numbers.match_pairs("half", a => a / 2, b => b / 2)
+    positions = List.filled_by(million, at => million - 1 - at)
+    numbers.match_by_hand("all", positions, positions)
   })
 
   check(
