@@ -48,6 +48,23 @@ fn side_of<T: Owned, K: Key + Copy>(
   }
 }
 
+// The pairs that are kept apart and are both leftovers, by their indexes.
+fn Reconciliation.leftovers_kept_apart(self) -> apart.Pairs {
+  var found = apart.Pairs()
+  for (left, right) in @kept_apart {
+    if index_of(@left_leftovers, left) is some(i) and index_of(@right_leftovers, right) is some(j) {
+      found.add((i, j))
+    }
+  }
+
+  found
+}
+
+fn index_of<T: Owned>(leftovers: [Leftover<T>], position: Int) -> Size? {
+  at = leftovers.partition_point(leftover => leftover.position < position)
+  if leftovers.get(at)?.position == position { at } else { none }
+}
+
 // Its bounds check is the one guard that no proof rules out, so proved.stet has to name it.
 internal fn item_at<T: Owned>(leftovers: [Leftover<T>], index: Size) -> read T {
   leftovers[index].item

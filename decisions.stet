@@ -9,6 +9,9 @@ pub fn Reconciliation.match_by_hand(edit self, label: Str, left: [Int], right: [
     fails Refusal {
   (left_named, right_named) = @check_rows(left, right)
   if left.is_empty() or right.is_empty() { fail :empty_side }
+  if @find_kept_apart(left_named, right_named) is some((a, b)) {
+    fail :kept_apart(Positions { left: a, right: b })
+  }
 
   @stop_holding(left_named, right_named)
   @match_leftovers(label, left_named, right_named)
@@ -27,4 +30,11 @@ pub fn Reconciliation.release(edit self, left: [Int], right: [Int]) fails Refusa
   }
 
   @stop_holding(left_named, right_named)
+}
+
+// Says for good that two rows, each left over or held, don't belong together. It moves neither, but
+// no later pass or decision puts them in one match, and no veto is asked about them.
+pub fn Reconciliation.keep_apart(edit self, left: Int, right: Int) fails Refusal {
+  _ = @check_rows([left], [right])
+  @kept_apart.add((left, right))
 }

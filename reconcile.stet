@@ -5,6 +5,7 @@ pub module
 
 part bookkeeping, decisions, holds, moves, refusals, rules
 
+import ./passes/apart
 import ./passes/batch
 import ./passes/keys { indexes_of }
 import ./passes/pairs
@@ -29,7 +30,7 @@ pub data Leftover<T: Owned> { position: Size, item: T, misses: List<Miss> }
 pub data Miss { pass: Text, reason: Reason }
 
 // Why a pass failed an item: `no_key`, `no_counterpart`, `vetoed`, `totals_differ(Totals)`,
-// `ambiguous` or `held`.
+// `kept_apart`, `ambiguous` or `held`.
 pub type Reason = verdicts.Reason
 
 // A group's `left` and `right` totals.
@@ -48,6 +49,9 @@ pub type Reconciliation<L: Owned, R: Owned> {
   pub readonly right_leftovers: List<Leftover<R>>,
   // The names of the passes that have run.
   pub readonly passes: List<Text>,
+  // The left and right positions of each two rows that a reviewer has kept apart.
+  kept_apart: Set<(Int, Int)>,
+  // What a decision needs to know of the rows in `ambiguous`.
   left_holds: Holds,
   right_holds: Holds,
   // How many items were given.
@@ -94,6 +98,7 @@ pub fn Reconciliation.new(take left: List<L>, take right: List<R>) -> Reconcilia
     right_size: right.size,
     left_holds: Holds {},
     right_holds: Holds {},
+    kept_apart: Set(),
     passes: [],
     matches: [],
     ambiguous: [],
@@ -103,8 +108,9 @@ pub fn Reconciliation.new(take left: List<L>, take right: List<R>) -> Reconcilia
 }
 
 // Runs a pass that pairs single items. Two leftovers are candidates for each other if their keys
-// are equal and `veto` returns false. They're matched if neither has another candidate. Items that
-// compete for a candidate are held in an ambiguous group, along with all of their candidates.
+// are equal, they aren't kept apart and `veto` returns false. They're matched if neither has
+// another candidate. Items that compete for a candidate are held in an ambiguous group, along with
+// all of their candidates.
 //
 // A key function returns none for an item that has no key. The functions can't keep state, so they
 // can't make the result depend on the order of the items.
@@ -158,9 +164,13 @@ pub fn Reconciliation.match_pairs<L: Owned, R: Owned, K: Key + Copy>(
 
   left_keys = keys_of(@left_leftovers, left_key)
   right_keys = keys_of(@right_leftovers, right_key)
-  decided = pairs.decide(left_keys, right_keys, (left, right) => {
-    answer(veto, item_at(@left_leftovers, left), item_at(@right_leftovers, right)) == false
+  kept_apart = @leftovers_kept_apart()
+  var decided = pairs.decide(left_keys, right_keys, (left, right) => {
+    not kept_apart.has((left, right))
+      and answer(veto, item_at(@left_leftovers, left), item_at(@right_leftovers, right)) == false
   })
+
+  apart.correct_reasons(edit decided, kept_apart, left_keys, right_keys)
 
   // Without this half, the next step needs a long search.
   prove every i in 0..@left_leftovers.size {
@@ -242,8 +252,9 @@ pub fn Reconciliation.match_pairs<L: Owned, R: Owned, K: Key + Copy>(
 }
 
 // Runs a pass that matches whole groups. All the leftovers that share a key become one match, if
-// there are some on each side, their amounts add up to the same total, and `veto` returns false. It
-// never picks out a part of a group, even if that would make the totals agree.
+// there are some on each side, their amounts add up to the same total, no two are kept apart, and
+// `veto` returns false. It never picks out a part of a group, even if that would make the totals
+// agree.
 pub fn Reconciliation.match_totals<L: Owned, R: Owned, K: Key + Copy>(
   edit self,
   pass: Str,
@@ -282,7 +293,7 @@ pub fn Reconciliation.match_totals<L: Owned, R: Owned, K: Key + Copy>(
 
   left_side = side_of(@left_leftovers, left_key, left_amount)
   right_side = side_of(@right_leftovers, right_key, right_amount)
-  decided = totals.decide(left_side, right_side, (left, right) => {
+  decided = totals.decide(left_side, right_side, @leftovers_kept_apart(), (left, right) => {
     not veto(batch_of(@left_leftovers, left), batch_of(@right_leftovers, right))
   })
 

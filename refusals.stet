@@ -5,7 +5,10 @@ part of reconcile
 // A row's side, and its position in that side's input.
 pub type RowId = left(Int) | right(Int)
 
-// The rule that a decision broke, and the row that it broke it for.
+// The positions of a left row and a right one.
+pub data Positions { left: Int, right: Int }
+
+// The rule that a decision broke, and the rows that it broke it for.
 pub type Refusal =
   | no_such_row(RowId)
   | named_twice(RowId)
@@ -14,6 +17,8 @@ pub type Refusal =
   | not_held(RowId)
   // A match named no row on one of its sides.
   | empty_side
+  // A match named two rows that are kept apart.
+  | kept_apart(Positions)
 
 RowId is Shown {
   fn text(self) -> Text {
@@ -32,6 +37,7 @@ Refusal is Shown {
       :already_matched(row) => "{row} is already matched"
       :not_held(row) => "{row} is a leftover, and isn't held"
       :empty_side => "a match needs a row on each side"
+      :kept_apart(pair) => "left row {pair.left} and right row {pair.right} are kept apart"
     }
   }
 }
@@ -54,7 +60,7 @@ fn check_side<T: Owned>(
   var named = Set<Int>()
   for position in positions {
     if not (0 <= position < size) { fail Refusal.no_such_row(id_of(position)) }
-    if not holds.has(position) and not is_left_over(leftovers, position) {
+    if not holds.has(position) and index_of(leftovers, position) is none {
       fail Refusal.already_matched(id_of(position))
     }
 
@@ -64,7 +70,20 @@ fn check_side<T: Owned>(
   named
 }
 
-fn is_left_over<T: Owned>(leftovers: [Leftover<T>], position: Int) -> Bool {
-  at = leftovers.partition_point(leftover => leftover.position < position)
-  leftovers.get(at)?.position == position
+// Returns a left and a right position that are kept apart, if there are any among these.
+fn Reconciliation.find_kept_apart(self, left: Set<Int>, right: Set<Int>) -> (Int, Int)? {
+  // There may be very many of either kind of pair, so this goes through whichever are fewer.
+  if i128(left.size) * right.size > @kept_apart.size {
+    for (a, b) in @kept_apart {
+      if left.has(a) and right.has(b) { return (a, b) }
+    }
+  } else {
+    for a in left {
+      for b in right {
+        if @kept_apart.has((a, b)) { return (a, b) }
+      }
+    }
+  }
+
+  none
 }

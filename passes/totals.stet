@@ -1,15 +1,18 @@
 // The pass that matches whole groups by their totals.
 
+import ./apart { Pairs, shared_keys }
 import ./keys { cluster_by_key, indexes_of }
 import ./verdicts { Outcome, Totals, Verdicts }
 
 // The key and the amount of each item on one side.
 pub data Side<K: Key + Copy> { keys: List<K?>, amounts: List<Int> } where keys.size == amounts.size
 
-// `is_allowed` takes a group's left and right indexes, and is only asked if their totals agree.
+// `is_allowed` takes a group's left and right indexes, and is only asked if their totals agree and
+// no two of them are kept apart.
 pub fn decide<K: Key + Copy>(
   left: Side<K>,
   right: Side<K>,
+  kept_apart: Pairs,
   is_allowed: pure fn([Size], [Size]) -> Bool uses nothing,
 ) -> Verdicts {
   claim result.left.size == left.keys.size and result.right.size == right.keys.size
@@ -31,6 +34,7 @@ pub fn decide<K: Key + Copy>(
 
   var verdicts = Verdicts.new(left.keys.size, right.keys.size)
   clusters = cluster_by_key(left.keys, right.keys)
+  apart_keys = shared_keys(kept_apart, left.keys, right.keys)
   for key, same_key in clusters {
     invariant not verdicts.groups.has(:ambiguous)
 
@@ -81,6 +85,8 @@ pub fn decide<K: Key + Copy>(
       verdicts.miss(same_key, :no_counterpart)
     } else if totals.left != totals.right {
       verdicts.miss(same_key, :totals_differ(totals))
+    } else if apart_keys.has(key) {
+      verdicts.miss(same_key, :kept_apart)
     } else if not is_allowed(same_key.left, same_key.right) {
       verdicts.miss(same_key, :vetoed)
     } else {

@@ -12,6 +12,8 @@ pub type Reason =
   | vetoed
   // The leftovers with its key added up to different totals on the two sides.
   | totals_differ(Totals)
+  // It's kept apart from all of its counterparts, or two rows of its group are from each other.
+  | kept_apart
   // The pass held it in an ambiguous group, and it has been released since.
   | ambiguous
   // The pass didn't see it, since it was being held for review.
@@ -27,6 +29,7 @@ Reason is Shown {
       :vetoed => "every match for it was vetoed"
       :totals_differ(totals) =>
         "the totals are {totals.left} on the left and {totals.right} on the right"
+      :kept_apart => "every match for it has rows that are kept apart"
       :ambiguous => "it was ambiguous"
       :held => "it was held for review"
     }
@@ -103,6 +106,22 @@ internal fn Verdicts.miss(edit self, cluster: Cluster, reason: Reason) {
   set_all(edit @right, cluster.right, :missed(reason))
 }
 
+// Changes the reason of each vetoed item whose index passes its side's test.
+internal fn Verdicts.call_kept_apart(
+  edit self,
+  left_test: pure fn(Size) -> Bool uses nothing,
+  right_test: pure fn(Size) -> Bool uses nothing,
+) {
+  call_side_kept_apart(edit @left, left_test)
+  call_side_kept_apart(edit @right, right_test)
+}
+
+fn call_side_kept_apart(edit side: List<Verdict>, test: pure fn(Size) -> Bool uses nothing) {
+  for index in 0..side.size {
+    if side[index] == :missed(:vetoed) and test(index) { side[index] = :missed(:kept_apart) }
+  }
+}
+
 fn set_all(edit side: List<Verdict>, indexes: [Size], verdict: Verdict) {
   claim side.size == old side.size and every index in indexes { index < side.size }
   claim every index, found in side {
@@ -120,6 +139,7 @@ pub spec type Outcome =
   | no_counterpart
   | vetoed
   | totals_differ((Int, Int))
+  | kept_apart
   | ambiguous
   | held
 
@@ -136,6 +156,7 @@ pub spec fn as_outcome(reason: Reason) -> Outcome {
     :no_counterpart => :no_counterpart
     :vetoed => :vetoed
     :totals_differ(totals) => :totals_differ((totals.left, totals.right))
+    :kept_apart => :kept_apart
     :ambiguous => :ambiguous
     :held => :held
   }

@@ -113,4 +113,30 @@ fn main() {
       for n in 0..100_000 by 25 { numbers.release([n], []) }
     },
   )
+
+  check("a tie broken in every group", 200_000, Counts { matches: 200_000 }, (edit numbers) => {
+    for n in 0..200_000 { numbers.keep_apart(n, n) }
+    numbers.match_pairs("half", a => a / 2, b => (199_999 - b) / 2)
+  })
+
+  check(
+    "one row kept apart from all",
+    200_000,
+    Counts { ambiguous: 1, leftovers: 1 },
+    (edit numbers) => {
+      for n in 0..200_000 { numbers.keep_apart(199_999, n) }
+      numbers.match_totals("sum", _ => 0, _ => 0, a => a, b => b)
+      numbers.match_pairs("any", _ => 0, _ => 0)
+    },
+  )
+
+  check(
+    "4,000 matches among rows kept apart",
+    100_000,
+    Counts { matches: 4_000, leftovers: 192_000 },
+    (edit numbers) => {
+      for n in 0..100_000 { numbers.keep_apart(n, n) }
+      for n in 0..100_000 by 25 { numbers.match_by_hand("review", [n], [n + 1]) }
+    },
+  )
 }
