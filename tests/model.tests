@@ -1,13 +1,27 @@
 // Compares the package with a slow model, which works out each item's fate by itself.
 
-import reconcile { Group, Leftover, Reason, Totals }
-import ./plans { Item, Pass, run_all }
+import reconcile { Group, Leftover, Positions, Reason, Reconciliation, Refusal, RowId, Totals }
+import ./plans { Item, Pass, Rows, Step, review_from, run_all }
 
 // The positions are those of the item's whole group, in order.
-data Company { pass: Text, left: List<Int>, right: List<Int> }
+data Company { pass: Text, left: List<Int>, right: List<Int>, is_by_hand: Bool = false }
 type Fate = matched(Company) | held(Company) | left_over(List<(Text, Reason)>)
 
-data Entry { is_left: Bool, position: Int, item: Item, fate: Fate = :left_over([]) }
+data Entry {
+  is_left: Bool,
+  position: Int,
+  item: Item,
+  fate: Fate = :left_over([]),
+  // What each pass has made of it, which it's told if it's released.
+  history: List<(Text, Reason)> = [],
+  kept_from: List<RowId> = [],
+}
+
+fn Entry.id(self) -> RowId {
+  if @is_left { :left(@position) } else { :right(@position) }
+}
+
+fn are_apart(a: Entry, b: Entry) -> Bool { a.kept_from.has(b.id()) or b.kept_from.has(a.id()) }
 
 fn company(name: Str, members: [Entry]) -> Company {
   Company {
@@ -36,15 +50,26 @@ fn model_fate(name: Str, pass: Pass, entry: Entry, open: [Entry]) -> Fate {
       return :left_over(misses + [(name, :totals_differ(Totals { left, right }))])
     }
 
+    if own.any(a => opposite.any(b => are_apart(a, b))) {
+      return :left_over(misses + [(name, :kept_apart)])
+    }
+
     is_refused = own.all(a => opposite.all(b => is_vetoed(pass, a, b)))
     if is_refused { return :left_over(misses + [(name, :vetoed)]) }
     return :matched(company(name, same_key))
   }
 
+  if opposite.all(other => are_apart(entry, other)) {
+    return :left_over(misses + [(name, :kept_apart)])
+  }
+
   var linked: List<Entry> = [entry]
   loop {
     grown = same_key.filter(a => {
-      linked.any(b => a == b or (a.is_left != b.is_left and not is_vetoed(pass, a, b)))
+      linked.any(
+        b => a == b
+          or (a.is_left != b.is_left and not are_apart(a, b) and not is_vetoed(pass, a, b))
+      )
     })
 
     if grown.size == linked.size { break }
@@ -58,17 +83,90 @@ fn model_fate(name: Str, pass: Pass, entry: Entry, open: [Entry]) -> Fate {
   }
 }
 
-// Returns the fates of the left items, and then those of the right.
-fn model(left: [Item], right: [Item], passes: [Pass]) -> List<Fate> {
+// Returns the left items, and then the right.
+fn entries_for(left: [Item], right: [Item]) -> List<Entry> {
   var entries = List<Entry>()
   for position, item in left { entries.push(Entry { is_left: true, position, item }) }
   for position, item in right { entries.push(Entry { is_left: false, position, item }) }
-  for number, pass in passes {
-    open = entries.filter(entry => entry.fate is :left_over(_))
-    for edit entry in entries { entry.fate = model_fate("{number}", pass, entry, open) }
+  entries
+}
+
+fn model_pass(edit entries: List<Entry>, name: Str, pass: Pass) {
+  open = entries.filter(entry => entry.fate is :left_over(_))
+  for edit entry in entries {
+    was_held = entry.fate is :held(_)
+    entry.fate = model_fate(name, pass, entry, open)
+    match entry.fate {
+      :left_over(misses) => entry.history = misses
+      :held(_) => entry.history.push((name, if was_held { :held } else { :ambiguous }))
+      :matched(_) => {}
+    }
+  }
+}
+
+fn rows_named(step: Step) -> List<RowId> {
+  match step {
+    :pass(_) => []
+    :by_hand(rows) | :release(rows) =>
+      rows.left.map(at => RowId.left(at)) + rows.right.map(at => RowId.right(at))
+    :keep_apart((left, right)) => [:left(left), :right(right)]
+  }
+}
+
+// Returns every refusal that would be true of a step.
+fn broken_rules(entries: [Entry], step: Step) -> List<Refusal> {
+  named = rows_named(step)
+  var broken = List<Refusal>()
+  for id in named {
+    if named.count(other => other == id) > 1 { broken.push(:named_twice(id)) }
+    match entries.first_where(entry => entry.id() == id)?.fate {
+      none => broken.push(:no_such_row(id))
+      some(:matched(_)) => broken.push(:already_matched(id))
+      some(:left_over(_)) if step is :release(_) => broken.push(:not_held(id))
+      else => {}
+    }
   }
 
-  entries.map(entry => entry.fate)
+  :by_hand(rows) = step else return broken
+  if rows.left.is_empty() or rows.right.is_empty() { broken.push(:empty_side) }
+  members = entries.filter(entry => named.has(entry.id()))
+  for a in members {
+    for b in members {
+      if a.is_left and are_apart(a, b) {
+        broken.push(:kept_apart(Positions { left: a.position, right: b.position }))
+      }
+    }
+  }
+
+  broken
+}
+
+// Carries out a step that breaks no rule.
+fn model_step(edit entries: List<Entry>, name: Str, step: Step) {
+  if step is :pass(pass) { return model_pass(edit entries, name, pass) }
+
+  named = rows_named(step)
+  by_hand = Company {
+    ..company(name, entries.filter(entry => named.has(entry.id()))),
+    is_by_hand: true,
+  }
+
+  for edit entry in entries {
+    if not named.has(entry.id()) { continue }
+    match step {
+      :by_hand(_) => entry.fate = :matched(by_hand)
+      :release(_) => entry.fate = :left_over(entry.history)
+      else => entry.kept_from += named.filter(id => id != entry.id())
+    }
+  }
+
+  before = copy entries
+  for edit entry in entries {
+    :held(group) = entry.fate else continue
+    rest = company(group.pass, before.filter(other => other.fate == entry.fate))
+    has_both_sides = not rest.left.is_empty() and not rest.right.is_empty()
+    entry.fate = if has_both_sides { :held(rest) } else { :left_over(entry.history) }
+  }
 }
 
 fn company_of(group: Group<Item, Item>) -> Company {
@@ -76,6 +174,7 @@ fn company_of(group: Group<Item, Item>) -> Company {
     pass: group.pass,
     left: group.left.map(row => row.position),
     right: group.right.map(row => row.position),
+    is_by_hand: group.is_by_hand,
   }
 }
 
@@ -84,8 +183,8 @@ fn fate_of(leftover: Leftover<Item>) -> Fate {
 }
 
 // Each item has to turn up once, unchanged, with the fate that the model gives it.
-fn agrees_with_model(left: [Item], right: [Item], passes: [Pass]) -> Bool {
-  items = run_all(left, right, passes)
+fn agree(items: Reconciliation<Item, Item>, entries: [Entry]) -> Bool {
+  left = entries.filter(entry => entry.is_left)
   var found = List<(Int, Item, Fate)>()
   for is_match in [true, false] {
     for group in if is_match { items.matches } else { items.ambiguous } {
@@ -101,11 +200,16 @@ fn agrees_with_model(left: [Item], right: [Item], passes: [Pass]) -> Bool {
     found.push((left.size + rest.position, rest.item, fate_of(rest)))
   }
 
-  inputs = left + right
-  fates = model(left, right, passes)
-  found.sorted_by(each => each.0) == List.filled_by(inputs.size, at => (at, inputs[at], fates[at]))
+  found.sorted_by(each => each.0)
+      == List.filled_by(entries.size, at => (at, entries[at].item, entries[at].fate))
     and items.left_leftovers.map(rest => rest.position).is_sorted()
     and items.right_leftovers.map(rest => rest.position).is_sorted()
+}
+
+fn agrees_with_model(left: [Item], right: [Item], passes: [Pass]) -> Bool {
+  var entries = entries_for(left, right)
+  for number, pass in passes { model_pass(edit entries, "{number}", pass) }
+  agree(run_all(left, right, passes), entries)
 }
 
 // The model takes too long on large inputs. The tests in rules.tests have no such limits.
@@ -121,5 +225,26 @@ test "it agrees with the model on every way to veto the pairs of 3 items and 4" 
   for vetoes in 0..(1 << 12) {
     pass = Pass { kind: :pairs, field: :nothing, vetoes: u16(vetoes) }
     expect agrees_with_model(items[..3], items, [pass])
+  }
+}
+
+test "it agrees with the model after each step of a review, and so do its refusals" (seed: u64) {
+  review = review_from(seed)
+  var items = Reconciliation.new(review.left, review.right)
+  var entries = entries_for(review.left, review.right)
+  for number, step in review.steps {
+    broken = broken_rules(entries, step)
+    if step.run("{number}", edit items) is some(refusal) {
+      expect broken.has(refusal)
+    } else {
+      expect broken.is_empty()
+      model_step(edit entries, "{number}", step)
+    }
+
+    expect agree(items, entries)
+
+    // Each step is named by its number, and its groups come after the earlier ones.
+    expect items.matches.is_sorted_by(group => group.pass.pad_start(2))
+    expect items.ambiguous.is_sorted_by(group => group.pass.pad_start(2))
   }
 }

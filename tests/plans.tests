@@ -1,7 +1,8 @@
-// Small lists and passes for the generated tests. They have few values, so that keys often collide
-// and totals often agree.
+// Small lists, passes and decisions for the generated tests. They have few values, so that keys
+// often collide and totals often agree.
 
-import reconcile { Reconciliation }
+import random
+import reconcile { Reconciliation, Refusal }
 
 pub type Color = red | green | blue
 pub type Amount = Int where -1 <= it <= 2
@@ -45,4 +46,90 @@ pub fn run_all(left: [Item], right: [Item], passes: [Pass]) -> Reconciliation<It
   var items = Reconciliation.new(copy left, copy right)
   for number, pass in passes { pass.run("{number}", edit items) }
   items
+}
+
+pub data Rows { left: List<Int>, right: List<Int> }
+pub type Step = pass(Pass) | by_hand(Rows) | release(Rows) | keep_apart((Int, Int))
+
+// Returns the refusal, if there is one.
+pub fn Step.run(self, name: Str, edit items: Reconciliation<Item, Item>) -> Refusal? {
+  {
+    match self {
+      :pass(pass) => pass.run(name, edit items)
+      :by_hand(rows) => items.match_by_hand(name, rows.left, rows.right)
+      :release(rows) => items.release(rows.left, rows.right)
+      :keep_apart((left, right)) => items.keep_apart(left, right)
+    }
+  } catch refusal {
+    return refusal
+  }
+
+  none
+}
+
+pub data Review { left: List<Item>, right: List<Item>, steps: List<Step> }
+
+// Makes up two lists, and a mix of passes and decisions. Nearly every decision on arbitrary rows
+// would be refused, so this runs each step, and mostly picks rows that the next one may name.
+pub fn review_from(seed: u64) -> Review {
+  var rng = random.new(seed)
+  most = if rng.below(8) == 0 { 30 } else { 8 }
+  left = List.filled_by(rng.below(most), _ => random_item(edit rng))
+  right = List.filled_by(rng.below(most), _ => random_item(edit rng))
+  var items = Reconciliation.new(left, right), steps = List<Step>()
+  for _ in 0..20 {
+    step = random_step(edit rng, items)
+    _ = step.run("", edit items)
+    steps.push(step)
+  }
+
+  Review { left, right, steps }
+}
+
+fn random_item(edit rng: random.Rng) -> Item {
+  Item {
+    fine: Color.all.get(rng.below(4)),
+    coarse: rng.below(2) == 0,
+    amount: rng.below(4) - 1,
+    tag: rng.below(4),
+  }
+}
+
+fn random_step(edit rng: random.Rng, items: Reconciliation<Item, Item>) -> Step {
+  held = Rows {
+    left: items.ambiguous.flat_map(group => group.left.map(row => Int(row.position))),
+    right: items.ambiguous.flat_map(group => group.right.map(row => Int(row.position))),
+  }
+
+  open = Rows {
+    left: held.left + items.left_leftovers.map(rest => Int(rest.position)),
+    right: held.right + items.right_leftovers.map(rest => Int(rest.position)),
+  }
+
+  match rng.below(10) {
+    0..=2 => :pass(Pass {
+      kind: Kind.all[rng.below(2)],
+      field: Field.all[rng.below(3)],
+      vetoes: if rng.below(2) == 0 { 0 } else { u16(rng.below(1 << 16)) },
+    })
+    3 => :by_hand(open.pick_some(edit rng))
+    4..=6 => :release(held.pick_some(edit rng))
+    else => :keep_apart((pick(edit rng, open.left), pick(edit rng, open.right)))
+  }
+}
+
+fn Rows.pick_some(self, edit rng: random.Rng) -> Rows {
+  counts = [0, 1, 1, 1, 2, 3]
+  Rows {
+    left: List.filled_by(counts[rng.below(6)], _ => pick(edit rng, @left)),
+    right: List.filled_by(counts[rng.below(6)], _ => pick(edit rng, @right)),
+  }
+}
+
+fn pick(edit rng: random.Rng, likely: [Int]) -> Int {
+  if rng.below(12) > 0 and rng.choice(likely) is some(position) {
+    position
+  } else {
+    rng.below(9) - 1
+  }
 }

@@ -2,7 +2,7 @@
 
 import random
 import reconcile { Group, Reconciliation }
-import ./plans { Item, Pass, run_all }
+import ./plans { Item, Pass, Review, Rows, Step, review_from, run_all }
 
 // Returns the groups in a form that doesn't depend on a shuffle. The two orders say which position
 // each shuffled item had at first.
@@ -22,20 +22,20 @@ fn unshuffled(
     .sorted()
 }
 
-test "shuffling the inputs changes no match, ambiguous group or reason" (
-  left: List<Item>,
-  right: List<Item>,
-  passes: List<Pass>,
-  seed: u64,
-) {
-  left_plain = List.filled_by(left.size, at => at)
-  right_plain = List.filled_by(right.size, at => at)
-  var left_order = copy left_plain, right_order = copy right_plain, rng = random.new(seed)
-  rng.shuffle(edit left_order)
-  rng.shuffle(edit right_order)
+fn random_order(edit rng: random.Rng, size: Size) -> List<Int> {
+  var order = List.filled_by(size, at => at)
+  rng.shuffle(edit order)
+  order
+}
 
-  plain = run_all(left, right, passes)
-  mixed = run_all(left_order.map(at => left[at]), right_order.map(at => right[at]), passes)
+fn expect_the_same(
+  plain: Reconciliation<Item, Item>,
+  mixed: Reconciliation<Item, Item>,
+  left_order: [Int],
+  right_order: [Int],
+) {
+  left_plain = left_order.sorted()
+  right_plain = right_order.sorted()
   expect unshuffled(mixed.matches, left_order, right_order)
     == unshuffled(plain.matches, left_plain, right_plain)
   expect unshuffled(mixed.ambiguous, left_order, right_order)
@@ -44,6 +44,54 @@ test "shuffling the inputs changes no match, ambiguous group or reason" (
     == Map.of(plain.left_leftovers, rest => (left_plain[rest.position], rest.misses))
   expect Map.of(mixed.right_leftovers, rest => (right_order[rest.position], rest.misses))
     == Map.of(plain.right_leftovers, rest => (right_plain[rest.position], rest.misses))
+}
+
+test "shuffling the inputs changes no match, ambiguous group or reason" (
+  left: List<Item>,
+  right: List<Item>,
+  passes: List<Pass>,
+  seed: u64,
+) {
+  var rng = random.new(seed)
+  left_order = random_order(edit rng, left.size)
+  right_order = random_order(edit rng, right.size)
+  plain = run_all(left, right, passes)
+  mixed = run_all(left_order.map(at => left[at]), right_order.map(at => right[at]), passes)
+  expect_the_same(plain, mixed, left_order, right_order)
+}
+
+// Returns where a shuffle has put a position. One that doesn't exist stays as it is.
+fn moved(position: Int, order: [Int]) -> Int { order.find(position) else position }
+
+fn moved_rows(rows: Rows, left_order: [Int], right_order: [Int]) -> Rows {
+  Rows {
+    left: rows.left.map(at => moved(at, left_order)),
+    right: rows.right.map(at => moved(at, right_order)),
+  }
+}
+
+test "shuffling changes nothing in a review whose decisions name the same items" (
+  seed: u64,
+  shuffle_seed: u64,
+) {
+  Review { left, right, steps } = review_from(seed)
+  var rng = random.new(shuffle_seed)
+  left_order = random_order(edit rng, left.size)
+  right_order = random_order(edit rng, right.size)
+  var plain = Reconciliation.new(left, right)
+  var mixed = Reconciliation.new(left_order.map(at => left[at]), right_order.map(at => right[at]))
+  for number, step in steps {
+    same_step: Step = match step {
+      :pass(_) => step
+      :by_hand(rows) => :by_hand(moved_rows(rows, left_order, right_order))
+      :release(rows) => :release(moved_rows(rows, left_order, right_order))
+      :keep_apart((a, b)) => :keep_apart((moved(a, left_order), moved(b, right_order)))
+    }
+
+    is_accepted = step.run("{number}", edit plain) is none
+    expect (same_step.run("{number}", edit mixed) is none) == is_accepted
+    expect_the_same(plain, mixed, left_order, right_order)
+  }
 }
 
 test "a pass only adds groups, under its own name" (
