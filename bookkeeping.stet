@@ -20,6 +20,7 @@ fn keys_of<T: Owned, K: Key + Copy>(
   key_of: pure fn(T) -> K? uses nothing,
 ) -> List<K?> {
   claim result.size == leftovers.size
+  claim every at, leftover in leftovers { result[at] == key_of(leftover.item) }
 
   leftovers.map(leftover => key_of(leftover.item))
 }
@@ -50,8 +51,24 @@ fn side_of<T: Owned, K: Key + Copy>(
 
 // The pairs that are kept apart and are both leftovers, by their indexes.
 fn Reconciliation.leftovers_kept_apart(self) -> apart.Pairs {
+  claim apart.are_within(result, @left_leftovers.size, @right_leftovers.size)
+  claim every i: Size, j: Size {
+    result.has((i, j))
+      == (i < @left_leftovers.size
+        and j < @right_leftovers.size
+        and @has_kept_apart(@left_leftovers[i].position, @right_leftovers[j].position))
+  }
+
   var found = apart.Pairs()
   for (left, right) in @kept_apart {
+    invariant every i: Size, j: Size {
+      found.has((i, j))
+        == (i < @left_leftovers.size
+          and j < @right_leftovers.size
+          and @has_kept_apart(@left_leftovers[i].position, @right_leftovers[j].position)
+          and not _rest.has((@left_leftovers[i].position, @right_leftovers[j].position)))
+    }
+
     if index_of(@left_leftovers, left) is some(i) and index_of(@right_leftovers, right) is some(j) {
       found.add((i, j))
     }
@@ -61,12 +78,20 @@ fn Reconciliation.leftovers_kept_apart(self) -> apart.Pairs {
 }
 
 fn index_of<T: Owned>(leftovers: [Leftover<T>], position: Int) -> Size? {
+  claim if result is some(index) {
+    index < leftovers.size and leftovers[index].position == position
+  }
+
+  claim if are_in_order(leftovers) {
+    every index, leftover in leftovers { (leftover.position == position) == (result == index) }
+  }
+
   at = leftovers.partition_point(leftover => leftover.position < position)
   if leftovers.get(at)?.position == position { at } else { none }
 }
 
 // Its bounds check is the one guard that no proof rules out, so proved.stet has to name it.
-internal fn item_at<T: Owned>(leftovers: [Leftover<T>], index: Size) -> read T {
+internal fn item_at<T: Owned>(leftovers: [Leftover<T>], index: Int) -> read T {
   leftovers[index].item
 }
 
@@ -109,6 +134,8 @@ fn Reconciliation.apply(edit self, pass: Str, decided: Verdicts) {
 
   claim decided.groups.has(:ambiguous) or identical(@ambiguous, old @ambiguous)
 
+  proof leftovers_are_not_held(self)
+  spec before = self
   var left_piles = deal(edit @left_leftovers, edit @left_holds, pass, decided.left, decided.groups)
   var right_piles =
     deal(edit @right_leftovers, edit @right_holds, pass, decided.right, decided.groups)
@@ -117,7 +144,33 @@ fn Reconciliation.apply(edit self, pass: Str, decided: Verdicts) {
   spec right_dealt = right_piles
   prove every pile in left_dealt { pile.size > 0 }
   prove every pile in right_dealt { pile.size > 0 }
+  proof dealt_holds(
+    before.left_leftovers, before.left_holds, @left_holds, left_dealt, decided.left, decided.groups,
+    before.passes, @passes,
+  )
+  proof dealt_holds(
+    before.right_leftovers, before.right_holds, @right_holds, right_dealt, decided.right,
+    decided.groups, before.passes, @passes,
+  )
+  prove every group in @ambiguous { group.rank(@left_holds) == group.rank(before.left_holds) }
   for number, kind in decided.groups {
+    invariant are_ranked(@ambiguous, @left_holds, @right_holds)
+    invariant every group in @ambiguous {
+      is_before(group.rank(@left_holds), (before.passes.size, number))
+    }
+
+    invariant every row: Row<L> {
+      (times_among_left(@ambiguous, row) > 0)
+        == (times_among_left(before.ambiguous, row) > 0
+          or is_in_held_pile(left_dealt, decided.groups, number, row))
+    }
+
+    invariant every row: Row<R> {
+      (times_among_right(@ambiguous, row) > 0)
+        == (times_among_right(before.ambiguous, row) > 0
+          or is_in_held_pile(right_dealt, decided.groups, number, row))
+    }
+
     // The piles from `number` on are as they were dealt, and the others have become groups.
     invariant identical(left_piles[number..], left_dealt[number..])
       and identical(right_piles[number..], right_dealt[number..])
@@ -217,6 +270,18 @@ fn deal<T: Owned>(
     }
   }
 
+  claim every position: Int {
+    holds.get(position) == (old holds).get(position)
+      or any leftover in old leftovers { leftover.position == position }
+  }
+
+  claim if are_in_order(old leftovers) {
+    every at, leftover in old leftovers {
+      holds.get(leftover.position)
+        == (leftover.hold(decided[at], groups) else (old holds).get(leftover.position))
+    }
+  }
+
   var piles = List.filled_by(groups.size, _ => List<Row<T>>())
   for index, leftover in take leftovers.take() {
     invariant are_dealt(pass, (old leftovers)[..index], leftovers, decided)
@@ -252,6 +317,22 @@ fn deal<T: Owned>(
         == times_left_over((old leftovers)[..index], row)
     }
 
+    invariant every position: Int {
+      holds.get(position) == (old holds).get(position)
+        or any at in 0..index { (old leftovers)[at].position == position }
+    }
+
+    invariant if are_in_order(old leftovers) {
+      every at, each in old leftovers {
+        holds.get(each.position)
+          == if at < index {
+            each.hold(decided[at], groups) else (old holds).get(each.position)
+          } else {
+            (old holds).get(each.position)
+          }
+      }
+    }
+
     Leftover { position, item, misses } = take leftover
     match decided[index] {
       :joins(number) => {
@@ -265,6 +346,12 @@ fn deal<T: Owned>(
   }
 
   piles
+}
+
+// The hold that a verdict gives a leftover, if any.
+spec fn Leftover.hold(self, verdict: Verdict, groups: [GroupKind]) -> Hold? {
+  :joins(number) = verdict else return none
+  if groups.get(number) == :ambiguous { Hold { misses: @misses, number } } else { none }
 }
 
 spec fn times_in_piles<T: Owned>(piles: [List<Row<T>>], row: Row<T>) -> Int {
@@ -328,10 +415,10 @@ proof fn dealt_by_rule<T: Owned>(
   before: [Leftover<T>],
   after: [Leftover<T>],
   decided: [Verdict],
-  outcome_of: fn(T) -> Outcome,
+  outcome_of: fn(Row<T>) -> Outcome,
 ) {
   require are_dealt(pass, before, after, decided) and before.size <= decided.size
-  require every at, leftover in before { decided[at].outcome() == outcome_of(leftover.item) }
+  require every at, leftover in before { decided[at].outcome() == outcome_of(leftover.row()) }
 
   claim are_left_by(pass, before, after, outcome_of)
 
@@ -342,10 +429,10 @@ proof fn dealt_by_rule<T: Owned>(
   }
 
   prove every at, earlier in before {
-    items_of(after).count_of(earlier.item)
-      == if decided[at] is :joins(_) { 0 } else { items_of(before).count_of(earlier.item) }
+    rows_of(after).count_of(earlier.row())
+      == if decided[at] is :joins(_) { 0 } else { rows_of(before).count_of(earlier.row()) }
   } by {
-    dealt_alike(pass, before, after, decided, earlier.item, decided[at] is :joins(_))
+    dealt_alike(pass, before, after, decided, earlier.row(), decided[at] is :joins(_))
   }
 }
 
@@ -366,24 +453,24 @@ proof fn dealt_in_turn<T: Owned>(
   }
 }
 
-// If the copies of an item all join a group or all stay, then none or all of them are left.
+// If the copies of a row all join a group or all stay, then none or all of them are left.
 proof fn dealt_alike<T: Owned>(
   pass: Str,
   before: [Leftover<T>],
   after: [Leftover<T>],
   decided: [Verdict],
-  item: T,
+  row: Row<T>,
   joins: Bool,
 ) {
   require are_dealt(pass, before, after, decided) and before.size <= decided.size
   require every at, leftover in before {
-    if identical(leftover.item, item) { (decided[at] is :joins(_)) == joins }
+    if identical(leftover.row(), row) { (decided[at] is :joins(_)) == joins }
   }
 
-  claim items_of(after).count_of(item) == if joins { 0 } else { items_of(before).count_of(item) }
+  claim rows_of(after).count_of(row) == if joins { 0 } else { rows_of(before).count_of(row) }
 
   if before.size > 0 {
     kept = if decided[before.size - 1] is :joins(_) { after } else { after[..after.size - 1] }
-    dealt_alike(pass, before[..before.size - 1], kept, decided, item, joins)
+    dealt_alike(pass, before[..before.size - 1], kept, decided, row, joins)
   }
 }

@@ -13,8 +13,21 @@ pub fn Reconciliation.match_by_hand(edit self, label: Str, left: [Int], right: [
     fail :kept_apart(Positions { left: a, right: b })
   }
 
+  // The first row that's named on each side isn't in a match, so it ends up in this one.
+  spec a = Row { position: left[0], item: @left_input[left[0]] }
+  spec b = Row { position: right[0], item: @right_input[right[0]] }
+  proof leftovers_are_not_held(self)
+  prove times_among_left(@ambiguous, a) + times_left_over(@left_leftovers, a) > 0
+  prove times_among_right(@ambiguous, b) + times_left_over(@right_leftovers, b) > 0
+  prove times_among_left(@matches, a) == 0 and times_among_right(@matches, b) == 0
   @stop_holding(left_named, right_named)
-  @match_leftovers(label, left_named, right_named)
+  prove times_left_over(@left_leftovers, a) == 1 and times_left_over(@right_leftovers, b) == 1
+  @matches.push(Group {
+    pass: label,
+    left: take_rows(edit @left_leftovers, left_named),
+    right: take_rows(edit @right_leftovers, right_named),
+    is_by_hand: true,
+  })
 }
 
 // Makes some held rows leftovers, so that later passes see them. The rest of a group stays held,

@@ -14,11 +14,20 @@ type Holds { by_position: List<Hold?> = [] }
 type Rank = (Size, Size)
 
 fn Holds.put(edit self, position: Size, take hold: Hold) {
+  claim every other: Int {
+    @get(other) == if other == position { old hold } else { (old self).get(other) }
+  }
+
   @by_position.grow_to(position + 1, none)
   @by_position[position] = hold
 }
 
 fn Holds.remove(edit self, position: Size) -> Hold {
+  claim (old self).get(position) == result
+  claim every other: Int {
+    @get(other) == if other == position { none } else { (old self).get(other) }
+  }
+
   @by_position[position].take() else panic("every row of an ambiguous group has a hold")
 }
 
@@ -32,12 +41,30 @@ fn Holds.has(self, position: Int) -> Bool { @rank(position) is not none }
 
 // Returns the indexes of the ambiguous groups that hold any of these rows.
 fn Reconciliation.groups_holding(self, left: Set<Int>, right: Set<Int>) -> Set<Int> {
+  claim every at, group in @ambiguous { result.has(at) or group.has_none_of(left, right) }
+
   var indexes = Set<Int>()
   for position in left {
+    invariant every at, group in @ambiguous {
+      every row in group.left {
+        indexes.has(at) or not left.has(row.position) or _rest.has(row.position)
+      }
+    }
+
     if @left_holds.rank(position) is some(rank) { indexes.add(@group_index(rank)) }
   }
 
   for position in right {
+    invariant every at, group in @ambiguous {
+      every row in group.left { indexes.has(at) or not left.has(row.position) }
+    }
+
+    invariant every at, group in @ambiguous {
+      every row in group.right {
+        indexes.has(at) or not right.has(row.position) or _rest.has(row.position)
+      }
+    }
+
     if @right_holds.rank(position) is some(rank) { indexes.add(@group_index(rank)) }
   }
 
@@ -45,7 +72,60 @@ fn Reconciliation.groups_holding(self, left: Set<Int>, right: Set<Int>) -> Set<I
 }
 
 fn Reconciliation.group_index(self, rank: Rank) -> Int {
+  claim every at, group in @ambiguous {
+    if group.rank(@left_holds) == rank { result == at }
+  }
+
   @ambiguous.partition_point(group => {
     @left_holds.rank(group.left[0].position) is some(other) and other < rank
   })
+}
+
+// The claims are written in terms of these definitions.
+
+spec fn Holds.get(self, position: Int) -> Hold? {
+  if 0 <= position < @by_position.size { @by_position[position] } else { none }
+}
+
+// Whether one of these passes made a hold, and those before it gave its misses.
+spec fn Hold.is_from(self, passes: [Text]) -> Bool {
+  @misses.size < passes.size and every at, miss in @misses { miss.pass == passes[at] }
+}
+
+spec fn Holds.are_from(self, passes: [Text]) -> Bool {
+  every position: Int {
+    if @get(position) is some(hold) { hold.is_from(passes) }
+  }
+}
+
+spec fn Holds.are_among(self, others: Holds) -> Bool {
+  every position: Int {
+    @get(position) is none or @get(position) == others.get(position)
+  }
+}
+
+spec fn Group.rank(self, left_holds: Holds) -> Rank? {
+  if @left.size > 0 { left_holds.rank(@left[0].position) } else { none }
+}
+
+spec fn is_before(a: Rank?, b: Rank?) -> Bool { a is some(x) and b is some(y) and x < y }
+
+// Whether all of a group's rows have its rank.
+spec fn Group.is_ranked(self, left_holds: Holds, right_holds: Holds) -> Bool {
+  @rank(left_holds) is not none
+    and (every row in @left { left_holds.rank(row.position) == @rank(left_holds) })
+    and every row in @right { right_holds.rank(row.position) == @rank(left_holds) }
+}
+
+spec fn are_ranked<L: Owned, R: Owned>(
+  groups: [Group<L, R>],
+  left_holds: Holds,
+  right_holds: Holds,
+) -> Bool {
+  (every group in groups { group.is_ranked(left_holds, right_holds) })
+    and every later, group in groups {
+      every at in 0..later {
+        is_before(groups[at].rank(left_holds), group.rank(left_holds))
+      }
+    }
 }

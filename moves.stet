@@ -4,41 +4,149 @@ part of reconcile
 
 // Releases those of these rows that are held, and the rest of any group that loses a whole side.
 fn Reconciliation.stop_holding(edit self, left: Set<Int>, right: Set<Int>) {
-  var left_rows = List<Row<L>>(), right_rows = List<Row<R>>(), has_emptied = false
-  for index in @groups_holding(left, right) {
-    edit group = @ambiguous[index]
-    left_rows.append(take_where(edit group.left, row => left.has(row.position)))
-    right_rows.append(take_where(edit group.right, row => right.has(row.position)))
-    if group.left.is_empty() or group.right.is_empty() {
-      left_rows.append(group.left.take())
-      right_rows.append(group.right.take())
-      has_emptied = true
+  claim identical(@ambiguous, what_remains(old @ambiguous, at => left.has(at), at => right.has(at)))
+  claim are_kept_or_released(@left_leftovers, old @left_leftovers, old @left_holds, @passes)
+  claim are_kept_or_released(@right_leftovers, old @right_leftovers, old @right_holds, @passes)
+  claim @left_holds.are_among(old @left_holds) and @right_holds.are_among(old @right_holds)
+  claim every row: Row<L> {
+    if left.has(row.position) { times_among_left(@ambiguous, row) == 0 }
+  }
+
+  claim every row: Row<R> {
+    if right.has(row.position) { times_among_right(@ambiguous, row) == 0 }
+  }
+
+  spec before = self
+  proof leftovers_are_not_held(self)
+  indexes = @groups_holding(left, right)
+  (left_rows, right_rows) = take_from_groups(edit @ambiguous, indexes, left, right)
+  proof remains_are_sound(
+    before.ambiguous,
+    at => left.has(at),
+    at => right.has(at),
+    @left_holds,
+    @right_holds,
+  )
+  spec left_taken = left_rows
+  spec right_taken = right_rows
+  proof rows_of_one_input(@left_input, left_taken)
+  proof rows_of_one_input(@right_input, right_taken)
+  put_back(edit @left_leftovers, edit @left_holds, left_rows, @passes)
+  put_back(edit @right_leftovers, edit @right_holds, right_rows, @passes)
+  prove every row: Row<L> {
+    if is_row_of(@left_input, row) {
+      @left_holds.rank(row.position)
+        == if left_taken.count_of(row) > 0 { none } else { before.left_holds.rank(row.position) }
     }
   }
 
-  if has_emptied { @ambiguous.retain(group => not group.left.is_empty()) }
-  put_back(edit @left_leftovers, edit @left_holds, left_rows, @passes)
-  put_back(edit @right_leftovers, edit @right_holds, right_rows, @passes)
-}
-
-// Makes a match by hand of the leftovers at these positions.
-fn Reconciliation.match_leftovers(edit self, label: Str, left: Set<Int>, right: Set<Int>) {
-  @matches.push(Group {
-    pass: label,
-    left: take_rows(edit @left_leftovers, left),
-    right: take_rows(edit @right_leftovers, right),
-    is_by_hand: true,
-  })
-}
-
-fn take_rows<T: Owned>(edit leftovers: List<Leftover<T>>, positions: Set<Int>) -> List<Row<T>> {
-  taken = take_where(edit leftovers, leftover => positions.has(leftover.position))
-  var rows = List<Row<T>>()
-  for leftover in take taken {
-    rows.push(Row { position: leftover.position, item: leftover.item })
+  prove every row: Row<R> {
+    if is_row_of(@right_input, row) {
+      @right_holds.rank(row.position)
+        == if right_taken.count_of(row) > 0 { none } else { before.right_holds.rank(row.position) }
+    }
   }
 
-  rows
+  proof members_are_counted(@ambiguous)
+  prove every group in @ambiguous {
+    every row in group.left {
+      @left_holds.rank(row.position) == before.left_holds.rank(row.position)
+    }
+  }
+
+  prove every group in @ambiguous {
+    every row in group.right {
+      @right_holds.rank(row.position) == before.right_holds.rank(row.position)
+    }
+  }
+
+  prove every group in @ambiguous { group.rank(@left_holds) == group.rank(before.left_holds) }
+}
+
+// Takes these rows out of the groups at `indexes`, and returns them. A group that loses a whole
+// side goes, and its other rows are returned too.
+fn take_from_groups<L: Owned, R: Owned>(
+  edit groups: List<Group<L, R>>,
+  indexes: Set<Int>,
+  left: Set<Int>,
+  right: Set<Int>,
+) -> (List<Row<L>>, List<Row<R>>) {
+  claim if have_both_sides(old groups)
+      and every at, group in old groups { indexes.has(at) or group.has_none_of(left, right) } {
+    identical(groups, what_remains(old groups, at => left.has(at), at => right.has(at)))
+  }
+
+  claim every row: Row<L> {
+    times_among_left(groups, row) + result.0.count_of(row) == times_among_left(old groups, row)
+  }
+
+  claim every row: Row<R> {
+    times_among_right(groups, row) + result.1.count_of(row) == times_among_right(old groups, row)
+  }
+
+  var left_rows = List<Row<L>>(), right_rows = List<Row<R>>(), has_emptied = false
+  for index in indexes {
+    invariant groups.size == old groups.size
+    invariant every at, group in groups {
+      if indexes.has(at) and not _rest.has(at) {
+        group.is_rest_of((old groups)[at], p => left.has(p), p => right.has(p))
+          and (has_emptied or group.left.size > 0)
+      } else {
+        identical(group, (old groups)[at])
+      }
+    }
+
+    invariant every row: Row<L> {
+      times_among_left(groups, row) + left_rows.count_of(row) == times_among_left(old groups, row)
+    }
+
+    invariant every row: Row<R> {
+      times_among_right(groups, row) + right_rows.count_of(row)
+        == times_among_right(old groups, row)
+    }
+
+    groups[index].give_up(left, right, edit left_rows, edit right_rows)
+    if groups[index].left.is_empty() { has_emptied = true }
+  }
+
+  prove every group in old groups {
+    if group.has_none_of(left, right) {
+      identical(group.without(p => left.has(p), p => right.has(p)), group)
+    }
+  }
+
+  proof emptied_groups_go(old groups, groups, p => left.has(p), p => right.has(p))
+  if has_emptied { groups.retain(group => not group.is_empty()) }
+  (left_rows, right_rows)
+}
+
+fn Group.is_empty(self) -> Bool { @left.is_empty() and @right.is_empty() }
+
+// Moves these rows to the two lists, and all the others too if that leaves a side empty.
+fn Group.give_up(
+  edit self,
+  left: Set<Int>,
+  right: Set<Int>,
+  edit left_rows: List<Row<L>>,
+  edit right_rows: List<Row<R>>,
+) {
+  claim @is_rest_of(old self, at => left.has(at), at => right.has(at))
+  claim every row: Row<L> {
+    @left.count_of(row) + left_rows.count_of(row)
+      == (old @left).count_of(row) + (old left_rows).count_of(row)
+  }
+
+  claim every row: Row<R> {
+    @right.count_of(row) + right_rows.count_of(row)
+      == (old @right).count_of(row) + (old right_rows).count_of(row)
+  }
+
+  left_rows.append(take_where(edit @left, row => left.has(row.position)))
+  right_rows.append(take_where(edit @right, row => right.has(row.position)))
+  if @left.is_empty() or @right.is_empty() {
+    left_rows.append(@left.take())
+    right_rows.append(@right.take())
+  }
 }
 
 // Adds rows that were held to their side's leftovers.
@@ -48,8 +156,52 @@ fn put_back<T: Owned>(
   take rows: List<Row<T>>,
   passes: [Text],
 ) {
+  claim every row: Row<T> {
+    times_left_over(leftovers, row)
+      == times_left_over(old leftovers, row) + (old rows).count_of(row)
+  }
+
+  claim every position: Int {
+    holds.get(position)
+      == if has_position(old rows, position) { none } else { (old holds).get(position) }
+  }
+
+  claim if (old holds).are_from(passes) {
+    are_kept_or_released(leftovers, old leftovers, old holds, passes)
+  }
+
+  claim if (old holds).are_from(passes)
+      and every leftover in old leftovers { leftover.misses.map(miss => miss.pass) == passes } {
+    every leftover in leftovers { leftover.misses.map(miss => miss.pass) == passes }
+  }
+
+  claim if are_in_order(old leftovers)
+      and every leftover in old leftovers { not (old holds).has(leftover.position) } {
+    are_in_order(leftovers)
+  }
+
   var released = List<Leftover<T>>()
-  for row in take rows {
+  for index, row in take rows {
+    invariant every each: Row<T> {
+      times_left_over(released, each) == (old rows)[..index].count_of(each)
+    }
+
+    invariant every at: Int {
+      holds.get(at)
+        == if has_position((old rows)[..index], at) { none } else { (old holds).get(at) }
+    }
+
+    invariant released.all_distinct(leftover => leftover.position)
+    invariant every leftover in released {
+      holds.get(leftover.position) is none and (old holds).has(leftover.position)
+    }
+
+    invariant if (old holds).are_from(passes) {
+      every leftover in released {
+        leftover.is_released(old holds, passes) and leftover.misses.map(miss => miss.pass) == passes
+      }
+    }
+
     Row { position, item } = take row
     released.push(Leftover { position, item, misses: holds.remove(position).misses_after(passes) })
   }
@@ -57,42 +209,135 @@ fn put_back<T: Owned>(
   add_in_order(edit leftovers, released)
 }
 
-// Sorting the leftovers takes about as long as this many insertions.
-const most_insertions = 20
-
-fn add_in_order<T: Owned>(edit leftovers: List<Leftover<T>>, take more: List<Leftover<T>>) {
-  if more.size > most_insertions {
-    leftovers.append(more)
-    leftovers.sort_by(leftover => leftover.position)
-    return
-  }
-
-  for leftover in take more {
-    at = leftovers.partition_point(other => other.position < leftover.position)
-    leftovers.insert(at, leftover)
-  }
-}
-
 // The misses of a row that's released once these passes have run.
 fn Hold.misses_after(self, passes: [Text]) -> List<Miss> {
+  claim if @is_from(passes) {
+    @leads_to(result, passes) and result.map(miss => miss.pass) == passes
+  }
+
   var misses = copy @misses
   for at in @misses.size..passes.size {
-    misses.push(Miss {
-      pass: passes[at],
-      reason: if at == @misses.size { :ambiguous } else { :held },
-    })
+    invariant misses.size == at and misses[..@misses.size] == @misses
+    invariant every done in @misses.size..at {
+      misses[done].pass == passes[done]
+        and misses[done].reason == if done == @misses.size { :ambiguous } else { :held }
+    }
+
+    reason: Reason = if at == @misses.size { :ambiguous } else { :held }
+    misses.push(Miss { pass: passes[at], reason })
   }
 
   misses
 }
 
+// Sorting the leftovers takes about as long as this many insertions.
+const most_insertions = 20
+
+fn add_in_order<T: Owned>(edit leftovers: List<Leftover<T>>, take more: List<Leftover<T>>) {
+  spec all = old leftovers + old more
+
+  claim every row: Row<T> {
+    times_left_over(leftovers, row)
+      == times_left_over(old leftovers, row) + times_left_over(old more, row)
+  }
+
+  claim every leftover in leftovers {
+    is_among(old leftovers, leftover) or is_among(old more, leftover)
+  }
+
+  claim if are_in_order(old leftovers) and all.all_distinct(leftover => leftover.position) {
+    are_in_order(leftovers)
+  }
+
+  if more.size > most_insertions {
+    leftovers.append(more)
+    leftovers.sort_by(leftover => leftover.position)
+    proof permutation_distinct(leftovers, all, leftover => leftover.position)
+    return
+  }
+
+  for index, leftover in take more {
+    invariant every row: Row<T> {
+      times_left_over(leftovers, row)
+        == times_left_over(old leftovers, row) + times_left_over((old more)[..index], row)
+    }
+
+    invariant every each in leftovers { is_among(old leftovers, each) or is_among(old more, each) }
+    invariant if are_in_order(old leftovers) and all.all_distinct(each => each.position) {
+      are_in_order(leftovers) and every each in leftovers {
+        every later in index..(old more).size { each.position != (old more)[later].position }
+      }
+    }
+
+    at = leftovers.partition_point(other => other.position < leftover.position)
+    leftovers.insert(at, leftover)
+  }
+}
+
+// Takes out the leftovers at these positions.
+fn take_rows<T: Owned>(edit leftovers: List<Leftover<T>>, positions: Set<Int>) -> List<Row<T>> {
+  claim every row: Row<T> {
+    result.count_of(row)
+      == if positions.has(row.position) { times_left_over(old leftovers, row) } else { 0 }
+  }
+
+  claim every row: Row<T> {
+    times_left_over(leftovers, row) + result.count_of(row) == times_left_over(old leftovers, row)
+  }
+
+  claim every leftover in leftovers { is_among(old leftovers, leftover) }
+  claim if are_in_order(old leftovers) { are_in_order(leftovers) and rows_are_in_order(result) }
+
+  taken = take_where(edit leftovers, leftover => positions.has(leftover.position))
+  spec all = taken
+  var rows = List<Row<T>>()
+  for index, leftover in take taken {
+    invariant identical(rows, rows_of(all[..index]))
+    invariant every row: Row<T> { rows.count_of(row) == times_left_over(all[..index], row) }
+
+    rows.push(Row { position: leftover.position, item: leftover.item })
+  }
+
+  rows
+}
+
 // Removes the items that pass a test, and returns them. Both lists keep their order.
 fn take_where<T: Owned>(edit items: List<T>, test: pure fn(T) -> Bool uses nothing) -> List<T> {
+  claim identical(result, (old items).filter(item => test(item)))
+  claim identical(items, (old items).filter(item => not test(item)))
+
   var taken = List<T>()
   first = items.find_where(test) else return taken
-  for item in take items.split_off(first) {
+  for index, item in take items.split_off(first) {
+    invariant identical(taken, (old items)[..first + index].filter(each => test(each)))
+    invariant identical(items, (old items)[..first + index].filter(each => not test(each)))
+
     if test(item) { taken.push(item) } else { items.push(item) }
   }
 
   taken
+}
+
+spec fn has_position<T: Owned>(rows: [Row<T>], position: Int) -> Bool {
+  any row in rows { row.position == position }
+}
+
+spec fn Group.has_none_of(self, left: Set<Int>, right: Set<Int>) -> Bool {
+  (every row in @left { not left.has(row.position) })
+    and every row in @right { not right.has(row.position) }
+}
+
+// Whether this is what remains of a group, or is empty if nothing does.
+spec fn Group.is_rest_of(
+  self,
+  before: Group<L, R>,
+  left: fn(Int) -> Bool,
+  right: fn(Int) -> Bool,
+) -> Bool {
+  rest = before.without(left, right)
+  if rest.left.size > 0 and rest.right.size > 0 {
+    identical(self, rest)
+  } else {
+    @left.size == 0 and @right.size == 0
+  }
 }

@@ -5,7 +5,7 @@
 part shuffle
 
 import ./passes/batch
-import ./reconcile { Reconciliation, Row, answer, item_at, items_of, with_key }
+import ./reconcile { Leftover, Reconciliation, Row, answer, item_at, items_of, rows_of, with_key }
 
 // An Int stands for an item. Equal Ints are items that no function can tell apart.
 pub type Numbers = Reconciliation<Int, Int>
@@ -20,13 +20,22 @@ fn Tables.is_flagged(self, item: Int) -> Bool { @flagged.has(item) }
 pub type Kind = pairs | totals
 
 // A group is vetoed if its left side has more flagged items. That looks at every item in it, and
-// can single out any groups, since no two share an item.
-pub data Pass { name: Text, kind: Kind, left: Tables, right: Tables, vetoed_pairs: Set<(Int, Int)> }
+// can single out any groups, since no two share an item. `kept_apart` isn't an argument of the
+// pass. It stands for the pairs of items that a reviewer has kept apart by then.
+pub data Pass {
+  name: Text,
+  kind: Kind,
+  left: Tables,
+  right: Tables,
+  vetoed_pairs: Set<(Int, Int)>,
+  kept_apart: Set<(Int, Int)>,
+}
 
 pub fn start(take left: List<Int>, take right: List<Int>) -> Numbers {
   claim never panics
   claim terminates
   claim lefts(result) == old left and rights(result) == old right and result.matches.size == 0
+  claim keeps_nothing_apart(result)
 
   Reconciliation.new(left, right)
 }
@@ -37,46 +46,67 @@ pub fn Pass.match_pairs(self, edit numbers: Numbers) {
   claim never panics except [item_at]
   claim terminates
   claim numbers.passes == old numbers.passes + [@name]
+  claim if keeps_nothing_apart(old numbers) { keeps_nothing_apart(numbers) }
 
   // These restate the pass's claims without positions, for shuffle.stet.
-  claim keeps(
-    lefts(old numbers),
-    lefts(numbers),
-    a => not rights(old numbers).any(b => @are_candidates(a, b)),
-  )
-  claim keeps(
-    rights(old numbers),
-    rights(numbers),
-    b => not lefts(old numbers).any(a => @are_candidates(a, b)),
-  )
-  claim adds_matches(old numbers, numbers, (a, b) => @is_clear_pair(old numbers, a, b))
+  spec before = old numbers
+  spec applies = @knows_what_is_apart(before)
 
-  spec before = numbers
+  claim if applies {
+    keeps(lefts(before), lefts(numbers), a => not rights(before).any(b => @are_candidates(a, b)))
+  }
+
+  claim if applies {
+    keeps(rights(before), rights(numbers), b => not lefts(before).any(a => @are_candidates(a, b)))
+  }
+
+  claim if applies {
+    adds_matches(before, numbers, (a, b) => @is_clear_pair(before, a, b))
+  }
+
   numbers.match_pairs(
     @name,
     a => @left.key(a),
     b => @right.key(b),
     (a, b) => @vetoed_pairs.has((a, b)),
   )
-  prove every a in lefts(before) {
-    lefts(numbers).count_of(a)
-      == if rights(before).any(b => @are_candidates(a, b)) { 0 } else { lefts(before).count_of(a) }
+
+  prove if applies {
+    keeps_rows(
+      before.left_leftovers,
+      numbers.left_leftovers,
+      a => not rights(before).any(b => @are_candidates(a, b)),
+    )
   }
 
-  prove every a in lefts(numbers) { lefts(before).has(a) }
-  prove every b in rights(before) {
-    rights(numbers).count_of(b)
-      == if lefts(before).any(a => @are_candidates(a, b)) { 0 } else { rights(before).count_of(b) }
+  prove if applies {
+    keeps_rows(
+      before.right_leftovers,
+      numbers.right_leftovers,
+      b => not lefts(before).any(a => @are_candidates(a, b)),
+    )
   }
 
-  prove every b in rights(numbers) { rights(before).has(b) }
+  proof rows_keep_items(
+    before.left_leftovers,
+    numbers.left_leftovers,
+    a => not rights(before).any(b => @are_candidates(a, b)),
+  )
+  proof rows_keep_items(
+    before.right_leftovers,
+    numbers.right_leftovers,
+    b => not lefts(before).any(a => @are_candidates(a, b)),
+  )
+
   prove every i, a in before.left_leftovers {
     every j, b in before.right_leftovers {
-      before.is_clear_pair(i, j, (x, y) => {
-        @left.key(x) is not none
-          and @left.key(x) == @right.key(y)
-          and answer((c, d) => @vetoed_pairs.has((c, d)), x, y) == false
-      }) == @is_clear_pair(before, a.item, b.item)
+      if applies {
+        before.is_clear_pair(i, j, (x, y) => {
+          @left.key(x) is not none
+            and @left.key(x) == @right.key(y)
+            and answer((c, d) => @vetoed_pairs.has((c, d)), x, y) == false
+        }) == @is_clear_pair(before, a.item, b.item)
+      }
     }
   } by {
     is_the_only(lefts(before), i, x => @are_candidates(x, b.item))
@@ -84,39 +114,50 @@ pub fn Pass.match_pairs(self, edit numbers: Numbers) {
   }
 
   prove every x: Row<Int>, y: Row<Int> {
-    if numbers.has_matched(x, y) and not before.has_matched(x, y) {
+    if applies and numbers.has_matched(x, y) and not before.has_matched(x, y) {
       before.are_left_over(x, y) and @is_clear_pair(before, x.item, y.item)
     }
   }
 
   prove every x: Row<Int>, y: Row<Int> {
-    if before.are_left_over(x, y) and @is_clear_pair(before, x.item, y.item) {
+    if applies and before.are_left_over(x, y) and @is_clear_pair(before, x.item, y.item) {
       numbers.has_matched(x, y)
     }
   }
 
-  proof rows_give_items(before, numbers, (a, b) => @is_clear_pair(before, a, b))
+  prove if applies {
+    adds_matches(before, numbers, (a, b) => @is_clear_pair(before, a, b))
+  } by {
+    rows_give_items(before, numbers, (a, b) => @is_clear_pair(before, a, b))
+  }
 }
 
 pub fn Pass.match_totals(self, edit numbers: Numbers) {
   claim never panics
   claim terminates
   claim numbers.passes == old numbers.passes + [@name]
+  claim if keeps_nothing_apart(old numbers) { keeps_nothing_apart(numbers) }
 
   // These restate the pass's claims without positions, for shuffle.stet.
-  claim keeps(lefts(old numbers), lefts(numbers), a => not @matches_key(old numbers, @left.key(a)))
-  claim keeps(
-    rights(old numbers),
-    rights(numbers),
-    b => not @matches_key(old numbers, @right.key(b)),
-  )
-  claim adds_matches(
-    old numbers,
-    numbers,
-    (a, b) => @left.key(a) == @right.key(b) and @matches_key(old numbers, @left.key(a)),
-  )
+  spec before = old numbers
+  spec applies = @knows_what_is_apart(before)
 
-  spec before = numbers
+  claim if applies {
+    keeps(lefts(before), lefts(numbers), a => not @matches_key(before, @left.key(a)))
+  }
+
+  claim if applies {
+    keeps(rights(before), rights(numbers), b => not @matches_key(before, @right.key(b)))
+  }
+
+  claim if applies {
+    adds_matches(
+      before,
+      numbers,
+      (a, b) => @left.key(a) == @right.key(b) and @matches_key(before, @left.key(a)),
+    )
+  }
+
   numbers.match_totals(
     @name,
     a => @left.key(a),
@@ -127,35 +168,85 @@ pub fn Pass.match_totals(self, edit numbers: Numbers) {
   )
 
   prove every key: Int? {
-    @matches_key(before, key)
-      == (before.totals_outcome(
-        key,
-        a => @left.key(a),
-        b => @right.key(b),
-        a => @left.amount(a),
-        b => @right.amount(b),
-        (left, right) => left.count(a => @left.is_flagged(a))
-          > right.count(b => @right.is_flagged(b)),
-      ) == :grouped)
+    if applies {
+      before.has_pair_kept_apart(key, a => @left.key(a), b => @right.key(b))
+        == @has_pair_kept_apart(before, key)
+    }
   }
 
-  prove every a in lefts(before) {
-    lefts(numbers).count_of(a)
-      == if @matches_key(before, @left.key(a)) { 0 } else { lefts(before).count_of(a) }
+  prove every key: Int? {
+    if applies {
+      @matches_key(before, key)
+        == (before.totals_outcome(
+          key,
+          a => @left.key(a),
+          b => @right.key(b),
+          a => @left.amount(a),
+          b => @right.amount(b),
+          (left, right) => left.count(a => @left.is_flagged(a))
+            > right.count(b => @right.is_flagged(b)),
+        ) == :grouped)
+    }
   }
 
-  prove every a in lefts(numbers) { lefts(before).has(a) }
-  prove every b in rights(before) {
-    rights(numbers).count_of(b)
-      == if @matches_key(before, @right.key(b)) { 0 } else { rights(before).count_of(b) }
+  prove if applies {
+    keeps_rows(
+      before.left_leftovers,
+      numbers.left_leftovers,
+      a => not @matches_key(before, @left.key(a)),
+    )
   }
 
-  prove every b in rights(numbers) { rights(before).has(b) }
-  proof rows_give_items(
-    before,
-    numbers,
-    (a, b) => @left.key(a) == @right.key(b) and @matches_key(before, @left.key(a)),
+  prove if applies {
+    keeps_rows(
+      before.right_leftovers,
+      numbers.right_leftovers,
+      b => not @matches_key(before, @right.key(b)),
+    )
+  }
+
+  proof rows_keep_items(
+    before.left_leftovers,
+    numbers.left_leftovers,
+    a => not @matches_key(before, @left.key(a)),
   )
+  proof rows_keep_items(
+    before.right_leftovers,
+    numbers.right_leftovers,
+    b => not @matches_key(before, @right.key(b)),
+  )
+  prove if applies {
+    adds_matches(
+      before,
+      numbers,
+      (a, b) => @left.key(a) == @right.key(b) and @matches_key(before, @left.key(a)),
+    )
+  } by {
+    rows_give_items(
+      before,
+      numbers,
+      (a, b) => @left.key(a) == @right.key(b) and @matches_key(before, @left.key(a)),
+    )
+  }
+}
+
+pub fn match_by_hand(edit numbers: Numbers, label: Str, left: [Int], right: [Int]) {
+  claim terminates
+
+  numbers.match_by_hand(label, left, right)
+}
+
+pub fn release(edit numbers: Numbers, left: [Int], right: [Int]) {
+  claim terminates
+
+  numbers.release(left, right)
+}
+
+pub fn keep_apart(edit numbers: Numbers, left: Int, right: Int) {
+  claim never panics
+  claim terminates
+
+  numbers.keep_apart(left, right)
 }
 
 // Shuffling the inputs changes no match, whatever passes run. To follow one item through a shuffle,
@@ -168,12 +259,14 @@ pub fn shuffling_changes_no_match(
   passes: [Pass],
 ) -> ProofOnly<Bool> {
   proved require is_permutation(left, left_shuffled) and is_permutation(right, right_shuffled)
+  proved require every pass in passes { pass.kept_apart.size == 0 }
   claim result
 
   var plain = start(left, right), mixed = start(left_shuffled, right_shuffled)
   for pass in passes {
     // They agree after every pass, so each match is also made by the same pass in both.
     invariant agree(plain, mixed)
+    invariant keeps_nothing_apart(plain) and keeps_nothing_apart(mixed)
 
     match pass.kind {
       :pairs => pass.match_pairs_in_both(edit plain, edit mixed)
@@ -189,6 +282,10 @@ spec fn agree(plain: Numbers, mixed: Numbers) -> Bool {
   is_permutation(lefts(plain), lefts(mixed))
     and is_permutation(rights(plain), rights(mixed))
     and every a: Int, b: Int { are_matched(plain, a, b) == are_matched(mixed, a, b) }
+}
+
+spec fn keeps_nothing_apart(numbers: Numbers) -> Bool {
+  every a: Int, b: Int { not numbers.has_kept_apart(a, b) }
 }
 
 spec fn lefts(numbers: Numbers) -> [Int] { items_of(numbers.left_leftovers) }

@@ -3,7 +3,7 @@
 
 pub module
 
-part bookkeeping, decisions, holds, moves, refusals, rules
+part bookkeeping, decisions, holds, moves, proofs/lemmas, refusals, rules
 
 import ./passes/apart
 import ./passes/batch
@@ -79,6 +79,22 @@ pub type Reconciliation<L: Owned, R: Owned> {
   claim are_in_order(@left_leftovers) and are_in_order(@right_leftovers)
   claim have_ordered_rows(@matches) and have_ordered_rows(@ambiguous)
 
+  // Just the rows that are held have holds, and each leads to its row's group.
+  claim @left_size == @left_input.size and @right_size == @right_input.size
+  claim every row: Row<L> {
+    times_among_left(@ambiguous, row)
+      == Int(is_row_of(@left_input, row) and @left_holds.has(row.position))
+  }
+  claim every row: Row<R> {
+    times_among_right(@ambiguous, row)
+      == Int(is_row_of(@right_input, row) and @right_holds.has(row.position))
+  }
+  claim are_ranked(@ambiguous, @left_holds, @right_holds)
+  claim @left_holds.are_from(@passes) and @right_holds.are_from(@passes)
+
+  // Only keep_apart changes which rows are kept apart.
+  claim every method except [keep_apart] { identical(@kept_apart, old @kept_apart) }
+
   // Nothing undoes or changes an earlier match, and only a decision changes an ambiguous group.
   claim every method { identical(@matches[..old @matches.size], old @matches) }
   claim every method except [match_by_hand, release, stop_holding] {
@@ -90,6 +106,7 @@ pub fn Reconciliation.new(take left: List<L>, take right: List<R>) -> Reconcilia
   claim identical(items_of(result.left_leftovers), old left)
     and identical(items_of(result.right_leftovers), old right)
   claim result.matches.size == 0 and result.ambiguous.size == 0 and result.passes.size == 0
+  claim every a: Int, b: Int { not result.has_kept_apart(a, b) }
 
   Reconciliation {
     left_input: proof_only(left),
@@ -147,6 +164,7 @@ pub fn Reconciliation.match_pairs<L: Owned, R: Owned, K: Key + Copy>(
     every b in old @right_leftovers {
       if left_key(a.item) is not none
           and left_key(a.item) == right_key(b.item)
+          and not @has_kept_apart(a.position, b.position)
           and answer(veto, a.item, b.item) == false {
         @has_matched(a.row(), b.row()) or @has_held(a.row(), b.row())
       }
@@ -155,22 +173,38 @@ pub fn Reconciliation.match_pairs<L: Owned, R: Owned, K: Key + Copy>(
 
   // The leftovers that have no candidate stay, and each is told the true reason.
   claim are_left_by(pass, old @left_leftovers, @left_leftovers, a => {
-    pair_outcome(left_key(a), old @right_leftovers, right_key, b => answer(veto, a, b) != false)
+    pair_outcome(
+      left_key(a.item),
+      old @right_leftovers,
+      right_key,
+      at => @has_kept_apart(a.position, at),
+      b => answer(veto, a.item, b) != false,
+    )
   })
 
   claim are_left_by(pass, old @right_leftovers, @right_leftovers, b => {
-    pair_outcome(right_key(b), old @left_leftovers, left_key, a => answer(veto, a, b) != false)
+    pair_outcome(
+      right_key(b.item),
+      old @left_leftovers,
+      left_key,
+      at => @has_kept_apart(at, b.position),
+      a => answer(veto, a, b.item) != false,
+    )
   })
 
   left_keys = keys_of(@left_leftovers, left_key)
   right_keys = keys_of(@right_leftovers, right_key)
   kept_apart = @leftovers_kept_apart()
   var decided = pairs.decide(left_keys, right_keys, (left, right) => {
-    not kept_apart.has((left, right))
-      and answer(veto, item_at(@left_leftovers, left), item_at(@right_leftovers, right)) == false
+    @rules_out(kept_apart, veto, left, right) == false
   })
 
-  apart.correct_reasons(edit decided, kept_apart, left_keys, right_keys)
+  prove every i, a in @left_leftovers {
+    every j, b in @right_leftovers {
+      (@rules_out(kept_apart, veto, i, j) == false)
+        == (not @has_kept_apart(a.position, b.position) and answer(veto, a.item, b.item) == false)
+    }
+  }
 
   // Without this half, the next step needs a long search.
   prove every i in 0..@left_leftovers.size {
@@ -182,17 +216,9 @@ pub fn Reconciliation.match_pairs<L: Owned, R: Owned, K: Key + Copy>(
           and left_key(x) == right_key(y)
           and answer(veto, x, y) == false,
       ) {
-        pairs.is_clear_pair(
-          left_keys,
-          right_keys,
-          i,
-          j,
-          (left, right) => answer(
-            veto,
-            item_at(@left_leftovers, left),
-            item_at(@right_leftovers, right),
-          ) == false,
-        )
+        pairs.is_clear_pair(left_keys, right_keys, i, j, (left, right) => {
+          @rules_out(kept_apart, veto, left, right) == false
+        })
       }
     }
   }
@@ -209,13 +235,27 @@ pub fn Reconciliation.match_pairs<L: Owned, R: Owned, K: Key + Copy>(
     }
   }
 
+  apart.correct_reasons(edit decided, kept_apart, left_keys, right_keys)
+
   // Each left verdict is the one that the rule gives its item.
   prove every i, a in @left_leftovers {
     decided.left[i].outcome() == pair_outcome(
       left_key(a.item),
       @right_leftovers,
       right_key,
+      at => @has_kept_apart(a.position, at),
       b => answer(veto, a.item, b) != false,
+    )
+  } by {
+    outcome_by_index(
+      left_keys[i],
+      @right_leftovers,
+      right_key,
+      at => @has_kept_apart(a.position, at),
+      b => answer(veto, a.item, b) != false,
+      right_keys,
+      j => kept_apart.has((i, j)),
+      j => @rules_out(kept_apart, veto, i, j) == false,
     )
   }
 
@@ -225,7 +265,19 @@ pub fn Reconciliation.match_pairs<L: Owned, R: Owned, K: Key + Copy>(
       right_key(b.item),
       @left_leftovers,
       left_key,
+      at => @has_kept_apart(at, b.position),
       a => answer(veto, a, b.item) != false,
+    )
+  } by {
+    outcome_by_index(
+      right_keys[j],
+      @left_leftovers,
+      left_key,
+      at => @has_kept_apart(at, b.position),
+      a => answer(veto, a, b.item) != false,
+      left_keys,
+      i => kept_apart.has((i, j)),
+      i => @rules_out(kept_apart, veto, i, j) == false,
     )
   }
 
@@ -234,6 +286,7 @@ pub fn Reconciliation.match_pairs<L: Owned, R: Owned, K: Key + Copy>(
     every j, b in @right_leftovers {
       if left_key(a.item) is not none
           and left_key(a.item) == right_key(b.item)
+          and not @has_kept_apart(a.position, b.position)
           and answer(veto, a.item, b.item) == false {
         decided.matches(i, j) or decided.holds(i, j)
       }
@@ -243,11 +296,23 @@ pub fn Reconciliation.match_pairs<L: Owned, R: Owned, K: Key + Copy>(
   spec before = self
   @apply(pass, decided)
   proof dealt_by_rule(pass, before.left_leftovers, @left_leftovers, decided.left, a => {
-    pair_outcome(left_key(a), before.right_leftovers, right_key, b => answer(veto, a, b) != false)
+    pair_outcome(
+      left_key(a.item),
+      before.right_leftovers,
+      right_key,
+      at => @has_kept_apart(a.position, at),
+      b => answer(veto, a.item, b) != false,
+    )
   })
 
   proof dealt_by_rule(pass, before.right_leftovers, @right_leftovers, decided.right, b => {
-    pair_outcome(right_key(b), before.left_leftovers, left_key, a => answer(veto, a, b) != false)
+    pair_outcome(
+      right_key(b.item),
+      before.left_leftovers,
+      left_key,
+      at => @has_kept_apart(at, b.position),
+      a => answer(veto, a, b.item) != false,
+    )
   })
 }
 
@@ -284,26 +349,32 @@ pub fn Reconciliation.match_totals<L: Owned, R: Owned, K: Key + Copy>(
 
   // The other leftovers stay, and each is told the true reason.
   claim are_left_by(pass, before.left_leftovers, @left_leftovers, a => {
-    before.totals_outcome(left_key(a), left_key, right_key, left_amount, right_amount, veto)
+    before.totals_outcome(left_key(a.item), left_key, right_key, left_amount, right_amount, veto)
   })
 
   claim are_left_by(pass, before.right_leftovers, @right_leftovers, b => {
-    before.totals_outcome(right_key(b), left_key, right_key, left_amount, right_amount, veto)
+    before.totals_outcome(right_key(b.item), left_key, right_key, left_amount, right_amount, veto)
   })
 
   left_side = side_of(@left_leftovers, left_key, left_amount)
   right_side = side_of(@right_leftovers, right_key, right_amount)
-  decided = totals.decide(left_side, right_side, @leftovers_kept_apart(), (left, right) => {
+  kept_apart = @leftovers_kept_apart()
+  prove every key: K {
+    apart.is_shared(kept_apart, left_side.keys, right_side.keys, key)
+      == @has_pair_kept_apart(key, left_key, right_key)
+  }
+
+  decided = totals.decide(left_side, right_side, kept_apart, (left, right) => {
     not veto(batch_of(@left_leftovers, left), batch_of(@right_leftovers, right))
   })
 
   @apply(pass, decided)
   proof dealt_by_rule(pass, before.left_leftovers, @left_leftovers, decided.left, a => {
-    before.totals_outcome(left_key(a), left_key, right_key, left_amount, right_amount, veto)
+    before.totals_outcome(left_key(a.item), left_key, right_key, left_amount, right_amount, veto)
   })
 
   proof dealt_by_rule(pass, before.right_leftovers, @right_leftovers, decided.right, b => {
-    before.totals_outcome(right_key(b), left_key, right_key, left_amount, right_amount, veto)
+    before.totals_outcome(right_key(b.item), left_key, right_key, left_amount, right_amount, veto)
   })
 }
 
@@ -316,6 +387,18 @@ internal fn answer<L, R>(veto: pure fn(L, R) -> Bool uses nothing, left: L, righ
   veto(left, right)
 }
 
+// Whether the leftovers at two indexes are kept apart or vetoed. It's optional as `answer` is.
+fn Reconciliation.rules_out(
+  self,
+  kept_apart: apart.Pairs,
+  veto: pure fn(L, R) -> Bool uses nothing,
+  left: Int,
+  right: Int,
+) -> Bool? {
+  if kept_apart.has((left, right)) { return true }
+  answer(veto, item_at(@left_leftovers, left), item_at(@right_leftovers, right))
+}
+
 // The claims above are written in terms of these definitions, and those in rules.stet.
 
 spec fn is_row_of<T: Owned>(items: [T], row: Row<T>) -> Bool {
@@ -323,15 +406,23 @@ spec fn is_row_of<T: Owned>(items: [T], row: Row<T>) -> Bool {
 }
 
 spec fn Reconciliation.times_on_left(self, row: Row<L>) -> Int {
-  @matches.sum(group => group.left.count_of(row))
-    + @ambiguous.sum(group => group.left.count_of(row))
+  times_among_left(@matches, row)
+    + times_among_left(@ambiguous, row)
     + times_left_over(@left_leftovers, row)
 }
 
 spec fn Reconciliation.times_on_right(self, row: Row<R>) -> Int {
-  @matches.sum(group => group.right.count_of(row))
-    + @ambiguous.sum(group => group.right.count_of(row))
+  times_among_right(@matches, row)
+    + times_among_right(@ambiguous, row)
     + times_left_over(@right_leftovers, row)
+}
+
+spec fn times_among_left<L: Owned, R: Owned>(groups: [Group<L, R>], row: Row<L>) -> Int {
+  groups.sum(group => group.left.count_of(row))
+}
+
+spec fn times_among_right<L: Owned, R: Owned>(groups: [Group<L, R>], row: Row<R>) -> Int {
+  groups.sum(group => group.right.count_of(row))
 }
 
 spec fn times_left_over<T: Owned>(leftovers: [Leftover<T>], row: Row<T>) -> Int {
@@ -388,7 +479,13 @@ pub spec fn Reconciliation.has_held(self, a: Row<L>, b: Row<R>) -> Bool {
   any group in @ambiguous { group.left.count_of(a) > 0 and group.right.count_of(b) > 0 }
 }
 
+// Whether a reviewer has kept the rows at a left and a right position apart.
+pub spec fn Reconciliation.has_kept_apart(self, left: Int, right: Int) -> Bool {
+  @kept_apart.has((left, right))
+}
+
 // Whether the leftovers at two indexes are candidates for each other, and for no other leftover.
+// Two that are kept apart aren't, whatever `are_candidates` says of their items.
 internal spec fn Reconciliation.is_clear_pair(
   self,
   i: Int,
@@ -398,9 +495,13 @@ internal spec fn Reconciliation.is_clear_pair(
   require 0 <= i < @left_leftovers.size and 0 <= j < @right_leftovers.size
 
   (every at, left in @left_leftovers {
-    are_candidates(left.item, @right_leftovers[j].item) == (at == i)
+    (not @has_kept_apart(left.position, @right_leftovers[j].position)
+        and are_candidates(left.item, @right_leftovers[j].item))
+      == (at == i)
   })
     and every at, right in @right_leftovers {
-      are_candidates(@left_leftovers[i].item, right.item) == (at == j)
+      (not @has_kept_apart(@left_leftovers[i].position, right.position)
+          and are_candidates(@left_leftovers[i].item, right.item))
+        == (at == j)
     }
 }

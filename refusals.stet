@@ -57,8 +57,21 @@ fn check_side<T: Owned>(
   leftovers: [Leftover<T>],
   id_of: pure fn(Int) -> RowId uses nothing,
 ) -> Set<Int> {
+  claim if succeeds {
+    every position: Int { result.has(position) == positions.has(position) }
+  }
+
+  claim if succeeds {
+    every position in positions {
+      0 <= position < size
+        and (holds.has(position) or any leftover in leftovers { leftover.position == position })
+    }
+  }
+
   var named = Set<Int>()
-  for position in positions {
+  for index, position in positions {
+    invariant every at: Int { named.has(at) == positions[..index].has(at) }
+
     if not (0 <= position < size) { fail Refusal.no_such_row(id_of(position)) }
     if not holds.has(position) and index_of(leftovers, position) is none {
       fail Refusal.already_matched(id_of(position))

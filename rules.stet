@@ -1,10 +1,14 @@
-// What each kind of pass has to do, in terms of the items and the caller's own functions. Only
+// What each pass and decision has to do, in terms of the items and the caller's own functions. Only
 // claims use these definitions, and they share nothing with the code that they judge.
 
 part of reconcile
 
 internal spec fn items_of<T: Owned>(leftovers: [Leftover<T>]) -> [T] {
   leftovers.map(leftover => leftover.item)
+}
+
+internal spec fn rows_of<T: Owned>(leftovers: [Leftover<T>]) -> [Row<T>] {
+  leftovers.map(leftover => leftover.row())
 }
 
 internal spec fn with_key<T: Owned, K: Key + Copy>(
@@ -16,23 +20,34 @@ internal spec fn with_key<T: Owned, K: Key + Copy>(
 }
 
 // What a pair pass does with an item, given its key and the other side's leftovers.
+// `is_kept_apart` takes a position on that side.
 internal inline spec fn pair_outcome<T: Owned, K: Key + Copy>(
   key: K?,
   others: [Leftover<T>],
   key_of: fn(T) -> K?,
+  is_kept_apart: fn(Size) -> Bool,
   is_vetoed: fn(T) -> Bool,
 ) -> Outcome {
   if key is none { return :no_key }
-  if not has_any(others, other => key_of(other) == key) { return :no_counterpart }
-  if has_any(others, other => key_of(other) == key and not is_vetoed(other)) {
+  if not has_any(others, other => key_of(other.item) == key) { return :no_counterpart }
+  if not has_any(others, other => key_of(other.item) == key and not is_kept_apart(other.position)) {
+    return :kept_apart
+  }
+
+  if has_any(
+    others,
+    other => key_of(other.item) == key
+      and not is_kept_apart(other.position)
+      and not is_vetoed(other.item),
+  ) {
     :grouped
   } else {
     :vetoed
   }
 }
 
-spec fn has_any<T: Owned>(leftovers: [Leftover<T>], test: fn(T) -> Bool) -> Bool {
-  any leftover in leftovers { test(leftover.item) }
+spec fn has_any<T: Owned>(leftovers: [Leftover<T>], test: fn(Leftover<T>) -> Bool) -> Bool {
+  any leftover in leftovers { test(leftover) }
 }
 
 // What a totals pass does with the leftovers whose key is `key`.
@@ -51,7 +66,24 @@ internal spec fn Reconciliation.totals_outcome<L: Owned, R: Owned, K: Key + Copy
   if left.size == 0 or right.size == 0 { return :no_counterpart }
   totals = (left.sum(left_amount), right.sum(right_amount))
   if totals.0 != totals.1 { return :totals_differ(totals) }
+  if @has_pair_kept_apart(key, left_key, right_key) { return :kept_apart }
   if veto(batch.holding(left), batch.holding(right)) { :vetoed } else { :grouped }
+}
+
+// Whether two of the leftovers that have a key are kept apart.
+internal spec fn Reconciliation.has_pair_kept_apart<L: Owned, R: Owned, K: Key + Copy>(
+  self,
+  key: K?,
+  left_key: fn(L) -> K?,
+  right_key: fn(R) -> K?,
+) -> Bool {
+  any a in @left_leftovers {
+    any b in @right_leftovers {
+      @has_kept_apart(a.position, b.position)
+        and left_key(a.item) == key
+        and right_key(b.item) == key
+    }
+  }
 }
 
 // Whether `after` has just those of `before` that a pass doesn't group, each with one more miss.
@@ -60,18 +92,18 @@ internal spec fn are_left_by<T: Owned>(
   pass: Str,
   before: [Leftover<T>],
   after: [Leftover<T>],
-  outcome_of: fn(T) -> Outcome,
+  outcome_of: fn(Row<T>) -> Outcome,
 ) -> Bool {
   (every leftover in after {
-    outcome = outcome_of(leftover.item)
+    outcome = outcome_of(leftover.row())
     any earlier in before { leftover.adds_miss_to(earlier, pass, outcome) }
   })
     and every earlier in before {
-      items_of(after).count_of(earlier.item)
-        == if outcome_of(earlier.item) == :grouped {
+      rows_of(after).count_of(earlier.row())
+        == if outcome_of(earlier.row()) == :grouped {
           0
         } else {
-          items_of(before).count_of(earlier.item)
+          rows_of(before).count_of(earlier.row())
         }
     }
 }
@@ -83,4 +115,56 @@ spec fn Leftover.adds_miss_to(self, before: Leftover<T>, pass: Str, outcome: Out
     and @misses == before.misses + [miss]
     and miss.pass == pass
     and as_outcome(miss.reason) == outcome
+}
+
+// What remains of some ambiguous groups once a decision has named rows. Each function says whether
+// it named a position on that side.
+spec fn what_remains<L: Owned, R: Owned>(
+  groups: [Group<L, R>],
+  left: fn(Int) -> Bool,
+  right: fn(Int) -> Bool,
+) -> [Group<L, R>] {
+  groups
+    .map(group => group.without(left, right))
+    .filter(rest => rest.left.size > 0 and rest.right.size > 0)
+}
+
+spec fn Group.without(self, left: fn(Int) -> Bool, right: fn(Int) -> Bool) -> Group<L, R> {
+  Group {
+    ..self,
+    left: @left.filter(row => not left(row.position)),
+    right: @right.filter(row => not right(row.position)),
+  }
+}
+
+// Whether each leftover is just as it was before a decision, or was held then.
+spec fn are_kept_or_released<T: Owned>(
+  after: [Leftover<T>],
+  before: [Leftover<T>],
+  holds: Holds,
+  passes: [Text],
+) -> Bool {
+  every leftover in after {
+    is_among(before, leftover) or leftover.is_released(holds, passes)
+  }
+}
+
+spec fn is_among<T: Owned>(leftovers: [Leftover<T>], leftover: Leftover<T>) -> Bool {
+  any other in leftovers { identical(other, leftover) }
+}
+
+spec fn Leftover.is_released(self, holds: Holds, passes: [Text]) -> Bool {
+  holds.get(@position) is some(hold) and hold.leads_to(@misses, passes)
+}
+
+// Whether a released row has its earlier misses, was ambiguous in the next pass, and was held in
+// the others.
+spec fn Hold.leads_to(self, misses: [Miss], passes: [Text]) -> Bool {
+  misses.size == passes.size and every at, miss in misses {
+    if at < @misses.size {
+      miss == @misses[at]
+    } else {
+      miss.reason == if at == @misses.size { :ambiguous } else { :held }
+    }
+  }
 }

@@ -4,7 +4,7 @@
 part of proved
 
 fn Pass.match_pairs_in_both(self, edit plain: Numbers, edit mixed: Numbers) {
-  proved require agree(plain, mixed)
+  proved require agree(plain, mixed) and @knows_what_is_apart(plain) and @knows_what_is_apart(mixed)
   claim agree(plain, mixed)
   claim plain.passes == old plain.passes + [@name] and mixed.passes == old mixed.passes + [@name]
 
@@ -26,9 +26,17 @@ fn Pass.match_pairs_in_both(self, edit plain: Numbers, edit mixed: Numbers) {
 }
 
 fn Pass.match_totals_in_both(self, edit plain: Numbers, edit mixed: Numbers) {
-  proved require agree(plain, mixed)
+  proved require agree(plain, mixed) and @knows_what_is_apart(plain) and @knows_what_is_apart(mixed)
   claim agree(plain, mixed)
   claim plain.passes == old plain.passes + [@name] and mixed.passes == old mixed.passes + [@name]
+
+  prove every a: Int {
+    lefts(plain).has(a) == lefts(mixed).has(a) and rights(plain).has(a) == rights(mixed).has(a)
+  }
+
+  prove every key: Int? {
+    @has_pair_kept_apart(plain, key) == @has_pair_kept_apart(mixed, key)
+  }
 
   prove every key: Int? { @matches_key(plain, key) == @matches_key(mixed, key) } by {
     permutation_filter(lefts(plain), lefts(mixed), a => @left.key(a) == key)
@@ -39,8 +47,28 @@ fn Pass.match_totals_in_both(self, edit plain: Numbers, edit mixed: Numbers) {
   @match_totals(edit mixed)
 }
 
+// Whether the leftovers that are kept apart are just those whose items the pass lists.
+spec fn Pass.knows_what_is_apart(self, numbers: Numbers) -> Bool {
+  every a in numbers.left_leftovers {
+    every b in numbers.right_leftovers {
+      numbers.has_kept_apart(a.position, b.position) == @kept_apart.has((a.item, b.item))
+    }
+  }
+}
+
+spec fn Pass.has_pair_kept_apart(self, numbers: Numbers, key: Int?) -> Bool {
+  any a in lefts(numbers) {
+    any b in rights(numbers) {
+      @kept_apart.has((a, b)) and @left.key(a) == key and @right.key(b) == key
+    }
+  }
+}
+
 spec fn Pass.are_candidates(self, a: Int, b: Int) -> Bool {
-  @left.key(a) is not none and @left.key(a) == @right.key(b) and not @vetoed_pairs.has((a, b))
+  @left.key(a) is not none
+    and @left.key(a) == @right.key(b)
+    and not @kept_apart.has((a, b))
+    and not @vetoed_pairs.has((a, b))
 }
 
 spec fn Pass.is_clear_pair(self, numbers: Numbers, a: Int, b: Int) -> Bool {
@@ -58,6 +86,7 @@ spec fn Pass.matches_key(self, numbers: Numbers, key: Int?) -> Bool {
     and left.size > 0
     and right.size > 0
     and left.sum(a => @left.amount(a)) == right.sum(b => @right.amount(b))
+    and not @has_pair_kept_apart(numbers, key)
     and left.count(a => @left.is_flagged(a)) <= right.count(b => @right.is_flagged(b))
 }
 
@@ -65,6 +94,57 @@ spec fn Pass.matches_key(self, numbers: Numbers, key: Int?) -> Bool {
 spec fn keeps(before: [Int], after: [Int], stays: fn(Int) -> Bool) -> Bool {
   every item: Int {
     after.count_of(item) == if stays(item) { before.count_of(item) } else { 0 }
+  }
+}
+
+// The same, of leftovers, which have positions.
+spec fn keeps_rows(
+  before: [Leftover<Int>],
+  after: [Leftover<Int>],
+  stays: fn(Int) -> Bool,
+) -> Bool {
+  (every leftover in after {
+    any earlier in before { earlier.row() == leftover.row() }
+  })
+    and every earlier in before {
+      rows_of(after).count_of(earlier.row())
+        == if stays(earlier.item) { rows_of(before).count_of(earlier.row()) } else { 0 }
+    }
+}
+
+proof fn rows_keep_items(before: [Leftover<Int>], after: [Leftover<Int>], stays: fn(Int) -> Bool) {
+  claim if keeps_rows(before, after, stays) { keeps(items_of(before), items_of(after), stays) }
+
+  if keeps_rows(before, after, stays) {
+    kept = rows_of(before).filter(row => stays(row.item))
+    prove every row in rows_of(after) { rows_of(before).has(row) }
+    prove every row in rows_of(before) { rows_of(after).count_of(row) == kept.count_of(row) }
+    prove every row: Row<Int> { rows_of(after).count_of(row) == kept.count_of(row) }
+    prove is_permutation(rows_of(after), kept)
+    prove every item: Int {
+      items_of(after).count_of(item) == rows_of(after).count(row => row.item == item)
+    }
+
+    prove every item: Int {
+      rows_of(after).count(row => row.item == item) == kept.count(row => row.item == item)
+    }
+
+    prove every item: Int {
+      kept.count(row => row.item == item)
+        == if stays(item) { items_of(before).count_of(item) } else { 0 }
+    } by {
+      copies_stay_together(before, stays, item)
+    }
+  }
+}
+
+proof fn copies_stay_together(leftovers: [Leftover<Int>], stays: fn(Int) -> Bool, item: Int) {
+  require Int.min_value() <= item <= Int.max_value()
+  claim rows_of(leftovers).filter(row => stays(row.item)).count(row => row.item == item)
+    == if stays(item) { items_of(leftovers).count_of(item) } else { 0 }
+
+  if leftovers.size > 0 {
+    copies_stay_together(leftovers[..leftovers.size - 1], stays, item)
   }
 }
 

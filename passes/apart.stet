@@ -4,12 +4,33 @@ import ./keys { cluster_by_key }
 import ./verdicts { Verdicts }
 
 // Each has the index of a left item, and that of a right one.
-pub type Pairs = Set<(Size, Size)>
+pub type Pairs = Set<(Int, Int)>
+
+pub fn are_within(pairs: Pairs, left_size: Size, right_size: Size) -> Bool {
+  pairs.all(pair => 0 <= pair.0 < left_size and 0 <= pair.1 < right_size)
+}
 
 // Returns the keys that the two items of some pair share.
 pub fn shared_keys<K: Key + Copy>(pairs: Pairs, left_keys: [K?], right_keys: [K?]) -> Set<K> {
+  require are_within(pairs, left_keys.size, right_keys.size)
+  claim never panics
+  claim every key: K {
+    result.has(key) == is_shared(pairs, left_keys, right_keys, key)
+  }
+
   var shared = Set<K>()
   for (left, right) in pairs {
+    invariant every key: K {
+      shared.has(key) == any i in 0..left_keys.size {
+        any j in 0..right_keys.size {
+          pairs.has((i, j))
+            and not _rest.has((i, j))
+            and left_keys[i] == key
+            and right_keys[j] == key
+        }
+      }
+    }
+
     if left_keys[left] is some(key) and right_keys[right] == key { shared.add(key) }
   }
 
@@ -24,12 +45,73 @@ pub fn correct_reasons<K: Key + Copy>(
   left_keys: [K?],
   right_keys: [K?],
 ) {
+  require verdicts.left.size == left_keys.size and verdicts.right.size == right_keys.size
+  claim verdicts.left.size == left_keys.size and verdicts.right.size == right_keys.size
+  claim every left: Size, right: Size {
+    verdicts.matches(left, right) == (old verdicts).matches(left, right)
+      and verdicts.holds(left, right) == (old verdicts).holds(left, right)
+  }
+
+  claim every left, verdict in verdicts.left {
+    verdict == (old verdicts).left[left].corrected(
+      holds_for_all(right_keys, left_keys[left], right => pairs.has((left, right)))
+    )
+  }
+
+  claim every right, verdict in verdicts.right {
+    verdict == (old verdicts).right[right].corrected(
+      holds_for_all(left_keys, right_keys[right], left => pairs.has((left, right)))
+    )
+  }
+
   if pairs.is_empty() { return }
   clusters = cluster_by_key(left_keys, right_keys)
+  prove every left, maybe_key in left_keys {
+    if maybe_key is some(key) {
+      clusters.has(key)
+        and is_apart_from_all(clusters[key].right, right => pairs.has((left, right)))
+          == holds_for_all(right_keys, maybe_key, right => pairs.has((left, right)))
+    }
+  }
+
+  prove every right, maybe_key in right_keys {
+    if maybe_key is some(key) {
+      clusters.has(key)
+        and is_apart_from_all(clusters[key].left, left => pairs.has((left, right)))
+          == holds_for_all(left_keys, maybe_key, left => pairs.has((left, right)))
+    }
+  }
+
   verdicts.call_kept_apart(
     left => left_keys[left] is some(key)
-      and clusters[key].right.all(right => pairs.has((left, right))),
+      and is_apart_from_all(clusters[key].right, right => pairs.has((left, right))),
     right => right_keys[right] is some(key)
-      and clusters[key].left.all(left => pairs.has((left, right))),
+      and is_apart_from_all(clusters[key].left, left => pairs.has((left, right))),
   )
+}
+
+// It stops at the first counterpart that isn't kept apart, so a loose key doesn't make it slow.
+fn is_apart_from_all(counterparts: [Size], is_apart: pure fn(Size) -> Bool uses nothing) -> Bool {
+  not counterparts.is_empty() and counterparts.all(is_apart)
+}
+
+// The claims above are written in terms of these definitions.
+
+// Whether both items of some pair have a key.
+pub spec fn is_shared<K: Key + Copy>(
+  pairs: Pairs,
+  left_keys: [K?],
+  right_keys: [K?],
+  key: K,
+) -> Bool {
+  any i in 0..left_keys.size {
+    any j in 0..right_keys.size {
+      pairs.has((i, j)) and left_keys[i] == key and right_keys[j] == key
+    }
+  }
+}
+
+// Whether some items have a key, and all of their indexes pass a test.
+pub spec fn holds_for_all<K: Key + Copy>(keys: [K?], key: K?, test: fn(Size) -> Bool) -> Bool {
+  key is not none and keys.has(key) and every index, other in keys { other != key or test(index) }
 }

@@ -406,7 +406,7 @@ fn move_where(
 // The claims above are written in terms of these definitions.
 
 // What becomes of an item, given its key. `is_allowed` takes an index on the other side.
-inline spec fn outcome_for<K: Key + Copy>(
+pub inline spec fn outcome_for<K: Key + Copy>(
   maybe_key: K?,
   other_keys: [K?],
   is_allowed: fn(Size) -> Bool,

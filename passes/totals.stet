@@ -1,6 +1,6 @@
 // The pass that matches whole groups by their totals.
 
-import ./apart { Pairs, shared_keys }
+import ./apart { Pairs, is_shared, shared_keys }
 import ./keys { cluster_by_key, indexes_of }
 import ./verdicts { Outcome, Totals, Verdicts }
 
@@ -17,11 +17,11 @@ pub fn decide<K: Key + Copy>(
 ) -> Verdicts {
   claim result.left.size == left.keys.size and result.right.size == right.keys.size
   claim every i, verdict in result.left {
-    verdict.outcome() == outcome_for(left.keys[i], left, right, is_allowed)
+    verdict.outcome() == outcome_for(left.keys[i], left, right, kept_apart, is_allowed)
   }
 
   claim every j, verdict in result.right {
-    verdict.outcome() == outcome_for(right.keys[j], left, right, is_allowed)
+    verdict.outcome() == outcome_for(right.keys[j], left, right, kept_apart, is_allowed)
   }
 
   claim every i in 0..left.keys.size {
@@ -45,7 +45,7 @@ pub fn decide<K: Key + Copy>(
         == if left.keys[i] is some(its) and _rest.has(its) {
           :no_key
         } else {
-          outcome_for(left.keys[i], left, right, is_allowed)
+          outcome_for(left.keys[i], left, right, kept_apart, is_allowed)
         }
     }
 
@@ -54,7 +54,7 @@ pub fn decide<K: Key + Copy>(
         == if right.keys[j] is some(its) and _rest.has(its) {
           :no_key
         } else {
-          outcome_for(right.keys[j], left, right, is_allowed)
+          outcome_for(right.keys[j], left, right, kept_apart, is_allowed)
         }
     }
 
@@ -112,12 +112,14 @@ pub spec fn outcome_for<K: Key + Copy>(
   maybe_key: K?,
   left: Side<K>,
   right: Side<K>,
+  kept_apart: Pairs,
   is_allowed: fn([Size], [Size]) -> Bool,
 ) -> Outcome {
   key = maybe_key else return :no_key
   if not left.keys.has(key) or not right.keys.has(key) { return :no_counterpart }
   totals = (total_for(left.keys, left.amounts, key), total_for(right.keys, right.amounts, key))
   if totals.0 != totals.1 { return :totals_differ(totals) }
+  if is_shared(kept_apart, left.keys, right.keys, key) { return :kept_apart }
   if is_allowed(indexes_of(left.keys, key), indexes_of(right.keys, key)) {
     :grouped
   } else {

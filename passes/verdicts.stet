@@ -112,12 +112,26 @@ internal fn Verdicts.call_kept_apart(
   left_test: pure fn(Size) -> Bool uses nothing,
   right_test: pure fn(Size) -> Bool uses nothing,
 ) {
+  claim @left.size == old @left.size and @right.size == old @right.size and @groups == old @groups
+  claim every index, verdict in @left { verdict == (old @left)[index].corrected(left_test(index)) }
+  claim every index, verdict in @right {
+    verdict == (old @right)[index].corrected(right_test(index))
+  }
+
   call_side_kept_apart(edit @left, left_test)
   call_side_kept_apart(edit @right, right_test)
 }
 
 fn call_side_kept_apart(edit side: List<Verdict>, test: pure fn(Size) -> Bool uses nothing) {
+  claim side.size == old side.size
+  claim every index, verdict in side { verdict == (old side)[index].corrected(test(index)) }
+
   for index in 0..side.size {
+    invariant side.size == old side.size
+    invariant every at, verdict in side {
+      verdict == if at < index { (old side)[at].corrected(test(at)) } else { (old side)[at] }
+    }
+
     if side[index] == :missed(:vetoed) and test(index) { side[index] = :missed(:kept_apart) }
   }
 }
@@ -148,6 +162,11 @@ pub spec fn Verdict.outcome(self) -> Outcome {
     :joins(_) => :grouped
     :missed(reason) => as_outcome(reason)
   }
+}
+
+// The verdict of an item, given whether it's kept apart from all of its counterparts.
+pub spec fn Verdict.corrected(self, is_kept_apart: Bool) -> Verdict {
+  if self == :missed(:vetoed) and is_kept_apart { :missed(:kept_apart) } else { self }
 }
 
 pub spec fn as_outcome(reason: Reason) -> Outcome {

@@ -32,16 +32,7 @@ fn check(
   Console.print("{title}: {(Clock.monotonic() - start).ms()} ms")
 }
 
-// Holds groups of two rows a side, and works through every 25th.
-fn review(edit numbers: Reconciliation<Int, Int>, size: Size) {
-  numbers.match_pairs("first", a => a / 2, b => (size - 1 - b) / 2)
-  for n in 0..size by 50 {
-    numbers.match_by_hand("review", [n], [n])
-    numbers.release([n + 1], [])
-  }
-}
-
-fn main() {
+fn check_passes() {
   check("distinct keys", million, Counts { matches: million }, (edit numbers) => {
     numbers.match_pairs("text", a => "REF-{a}", b => "REF-{b}")
   })
@@ -64,79 +55,77 @@ fn main() {
   check("one chain of rivals", 20_000, Counts { ambiguous: 1 }, (edit numbers) => {
     numbers.match_pairs("near", _ => 0, _ => 0, (a, b) => (a - b).abs() > 1)
   })
+}
 
+// Pairs the rows by their position divided by `width`, which holds that many a side in each group.
+fn pair_by_position(edit numbers: Reconciliation<Int, Int>, size: Size, width: Size) {
+  numbers.match_pairs("position", a => a / width, b => (size - 1 - b) / width)
+}
+
+// Holds groups of two rows a side, and works through every 25th.
+fn review(edit numbers: Reconciliation<Int, Int>, size: Size) {
+  pair_by_position(edit numbers, size, 2)
+  for n in 0..size by 50 {
+    numbers.match_by_hand("review", [n], [n])
+    numbers.release([n + 1], [])
+  }
+}
+
+fn check_many_decisions() {
+  size = 100_000
   reviewed = Counts { matches: 2_000, ambiguous: 48_000, leftovers: 4_000 }
-  check("4,000 decisions", 100_000, reviewed, (edit numbers) => review(edit numbers, 100_000))
+  check("4,000 decisions", size, reviewed, (edit numbers) => review(edit numbers, size))
 
-  finished = Counts { matches: 4_000, ambiguous: 48_000 }
-  check("4,000 decisions and a pass", 100_000, finished, (edit numbers) => {
-    review(edit numbers, 100_000)
-    numbers.match_pairs("second", a => a / 2, b => (99_999 - b) / 2)
+  check("then a pass", size, Counts { matches: 4_000, ambiguous: 48_000 }, (edit numbers) => {
+    review(edit numbers, size)
+    pair_by_position(edit numbers, size, 2)
   })
 
+  still_held = Counts { ambiguous: 1, leftovers: 4_000 }
+  check("4,000 releases from one group", size, still_held, (edit numbers) => {
+    pair_by_position(edit numbers, size, size)
+    for n in 0..size by 25 { numbers.release([n], []) }
+  })
+
+  check("4,000 releases among leftovers", size, Counts { leftovers: 2 * size }, (edit numbers) => {
+    pair_by_position(edit numbers, size, 25)
+    numbers.release(List.filled_by(size, at => at).filter(at => at % 25 > 0), [])
+    for n in 0..size by 25 { numbers.release([n], []) }
+  })
+
+  check("a tie broken in every group", size, Counts { matches: size }, (edit numbers) => {
+    for n in 0..size { numbers.keep_apart(n, n) }
+    pair_by_position(edit numbers, size, 2)
+  })
+
+  check("one row kept from all", size, Counts { ambiguous: 1, leftovers: 1 }, (edit numbers) => {
+    for n in 0..size { numbers.keep_apart(size - 1, n) }
+    numbers.match_totals("sum", _ => 0, _ => 0, a => a, b => b)
+    pair_by_position(edit numbers, size, size)
+  })
+
+  by_hand = Counts { matches: 4_000, leftovers: 192_000 }
+  check("4,000 matches among rows kept apart", size, by_hand, (edit numbers) => {
+    for n in 0..size { numbers.keep_apart(n, n) }
+    for n in 0..size by 25 { numbers.match_by_hand("review", [n], [n + 1]) }
+  })
+}
+
+fn check_large_decisions() {
+  positions = List.filled_by(million, at => million - 1 - at)
   check("one match by hand for all", million, Counts { matches: 1 }, (edit numbers) => {
-    numbers.match_pairs("half", a => a / 2, b => b / 2)
-    positions = List.filled_by(million, at => million - 1 - at)
+    pair_by_position(edit numbers, million, 2)
     numbers.match_by_hand("all", positions, positions)
   })
 
-  check(
-    "one release of every group",
-    million,
-    Counts { leftovers: 2 * million },
-    (edit numbers) => {
-      numbers.match_pairs("half", a => a / 2, b => b / 2)
-      numbers.release([], List.filled_by(million, at => at))
-    },
-  )
-
-  check(
-    "4,000 releases from one group",
-    100_000,
-    Counts { ambiguous: 1, leftovers: 4_000 },
-    (edit numbers) => {
-      numbers.match_pairs("any", _ => 0, _ => 0)
-      for n in 0..100_000 by 25 { numbers.release([n], []) }
-    },
-  )
-
-  check(
-    "4,000 releases among leftovers",
-    100_000,
-    Counts { leftovers: 200_000 },
-    (edit numbers) => {
-      numbers.match_pairs(
-        "some",
-        a => if a % 25 == 0 { a / 25 } else { none },
-        b => if b % 25 < 2 { b / 25 } else { none },
-      )
-      for n in 0..100_000 by 25 { numbers.release([n], []) }
-    },
-  )
-
-  check("a tie broken in every group", 200_000, Counts { matches: 200_000 }, (edit numbers) => {
-    for n in 0..200_000 { numbers.keep_apart(n, n) }
-    numbers.match_pairs("half", a => a / 2, b => (199_999 - b) / 2)
+  check("one release for all", million, Counts { leftovers: 2 * million }, (edit numbers) => {
+    pair_by_position(edit numbers, million, 2)
+    numbers.release([], positions)
   })
+}
 
-  check(
-    "one row kept apart from all",
-    200_000,
-    Counts { ambiguous: 1, leftovers: 1 },
-    (edit numbers) => {
-      for n in 0..200_000 { numbers.keep_apart(199_999, n) }
-      numbers.match_totals("sum", _ => 0, _ => 0, a => a, b => b)
-      numbers.match_pairs("any", _ => 0, _ => 0)
-    },
-  )
-
-  check(
-    "4,000 matches among rows kept apart",
-    100_000,
-    Counts { matches: 4_000, leftovers: 192_000 },
-    (edit numbers) => {
-      for n in 0..100_000 { numbers.keep_apart(n, n) }
-      for n in 0..100_000 by 25 { numbers.match_by_hand("review", [n], [n + 1]) }
-    },
-  )
+fn main() {
+  check_passes()
+  check_many_decisions()
+  check_large_decisions()
 }
