@@ -7,21 +7,66 @@ part of reconcile
 // remains of their ambiguous groups is treated as it is by `release`.
 pub fn Reconciliation.match_by_hand(edit self, label: Str, left: [Int], right: [Int])
     fails Refusal {
+  spec before = old self
+
+  // It's refused just if it breaks a rule, and then it names that rule and changes nothing.
+  claim if fails Refusal(refusal) {
+    before.bears_out(refusal, left, right)
+      and refusal is not :not_held(_)
+      and identical(self, before)
+  }
+
+  claim if succeeds {
+    every refusal: Refusal {
+      not before.bears_out(refusal, left, right) or refusal is :not_held(_)
+    }
+  }
+
+  // It adds one match, of just the rows that it names.
+  claim if succeeds {
+    @matches.size == before.matches.size + 1
+      and @is_match_by_hand(@matches[before.matches.size], label, left, right)
+  }
+
+  claim if succeeds { @has_stopped_holding(before, left, right) }
+
   (left_named, right_named) = @check_rows(left, right)
   if left.is_empty() or right.is_empty() { fail :empty_side }
   if @find_kept_apart(left_named, right_named) is some((a, b)) {
     fail :kept_apart(Positions { left: a, right: b })
   }
 
-  // The first row that's named on each side isn't in a match, so it ends up in this one.
-  spec a = Row { position: left[0], item: @left_input[left[0]] }
-  spec b = Row { position: right[0], item: @right_input[right[0]] }
-  proof leftovers_are_not_held(self)
-  prove times_among_left(@ambiguous, a) + times_left_over(@left_leftovers, a) > 0
-  prove times_among_right(@ambiguous, b) + times_left_over(@right_leftovers, b) > 0
-  prove times_among_left(@matches, a) == 0 and times_among_right(@matches, b) == 0
+  prove every row: Row<L> {
+    if is_row_of(@left_input, row) and left.has(row.position) {
+      @standing(:left(row.position)) != :matched and times_among_left(@matches, row) == 0
+    }
+  }
+
+  prove every row: Row<R> {
+    if is_row_of(@right_input, row) and right.has(row.position) {
+      @standing(:right(row.position)) != :matched and times_among_right(@matches, row) == 0
+    }
+  }
+
+  prove @standing(:left(left[0])) != :missing and @standing(:right(right[0])) != :missing
+  proof same_remains(@ambiguous, left_named, right_named, left, right)
   @stop_holding(left_named, right_named)
-  prove times_left_over(@left_leftovers, a) == 1 and times_left_over(@right_leftovers, b) == 1
+
+  // Every row that's named is now a leftover.
+  prove (every row: Row<L> {
+    if left_named.has(row.position) {
+      times_left_over(@left_leftovers, row) == Int(is_row_of(@left_input, row))
+    }
+  })
+    and every row: Row<R> {
+      if right_named.has(row.position) {
+        times_left_over(@right_leftovers, row) == Int(is_row_of(@right_input, row))
+      }
+    }
+
+  prove times_left_over(@left_leftovers, Row { position: left[0], item: @left_input[left[0]] }) == 1
+  prove times_left_over(@right_leftovers, Row { position: right[0], item: @right_input[right[0]] })
+    == 1
   @matches.push(Group {
     pass: label,
     left: take_rows(edit @left_leftovers, left_named),
@@ -33,21 +78,66 @@ pub fn Reconciliation.match_by_hand(edit self, label: Str, left: [Int], right: [
 // Makes some held rows leftovers, so that later passes see them. The rest of a group stays held,
 // unless one of its sides is now empty, and then that's released too.
 pub fn Reconciliation.release(edit self, left: [Int], right: [Int]) fails Refusal {
+  spec before = old self
+
+  // It's refused just if it breaks a rule, and then it names that rule and changes nothing.
+  claim if fails Refusal(refusal) {
+    before.bears_out(refusal, left, right)
+      and refusal is not :empty_side | :kept_apart(_)
+      and identical(self, before)
+  }
+
+  claim if succeeds {
+    every refusal: Refusal {
+      not before.bears_out(refusal, left, right) or refusal is :empty_side | :kept_apart(_)
+    }
+  }
+
+  claim if succeeds {
+    @has_stopped_holding(before, left, right) and identical(@matches, before.matches)
+  }
+
   (left_named, right_named) = @check_rows(left, right)
-  for position in left {
-    if not @left_holds.has(position) { fail :not_held(:left(position)) }
+  proof holds_give_standings(self)
+  if left.first_where(position => not @left_holds.has(position)) is some(position) {
+    fail :not_held(:left(position))
   }
 
-  for position in right {
-    if not @right_holds.has(position) { fail :not_held(:right(position)) }
+  if right.first_where(position => not @right_holds.has(position)) is some(position) {
+    fail :not_held(:right(position))
   }
 
+  proof same_remains(@ambiguous, left_named, right_named, left, right)
   @stop_holding(left_named, right_named)
 }
 
 // Says for good that two rows, each left over or held, don't belong together. It moves neither, but
 // no later pass or decision puts them in one match, and no veto is asked about them.
 pub fn Reconciliation.keep_apart(edit self, left: Int, right: Int) fails Refusal {
+  spec before = old self
+
+  // It's refused just if it breaks a rule, and then it names that rule and changes nothing.
+  claim if fails Refusal(refusal) {
+    before.bears_out(refusal, [left], [right])
+      and refusal is :no_such_row(_) | :already_matched(_)
+      and identical(self, before)
+  }
+
+  claim if succeeds { before.may_name([left], [right]) }
+
+  // It adds this pair, and changes nothing else.
+  claim if succeeds {
+    every a: Int, b: Int {
+      @has_kept_apart(a, b) == (before.has_kept_apart(a, b) or (a == left and b == right))
+    }
+  }
+
+  claim identical(@matches, before.matches)
+    and identical(@ambiguous, before.ambiguous)
+    and identical(@left_leftovers, before.left_leftovers)
+    and identical(@right_leftovers, before.right_leftovers)
+    and @passes == before.passes
+
   _ = @check_rows([left], [right])
   @kept_apart.add((left, right))
 }

@@ -44,6 +44,19 @@ Refusal is Shown {
 
 // Returns the positions that a decision names on each side, if it may name them.
 fn Reconciliation.check_rows(self, left: [Int], right: [Int]) -> (Set<Int>, Set<Int>) {
+  claim if succeeds { @may_name(left, right) }
+  claim if succeeds {
+    every at: Int {
+      result.0.has(at) == left.has(at) and result.1.has(at) == right.has(at)
+    }
+  }
+
+  claim if fails Refusal(refusal) {
+    @bears_out(refusal, left, right)
+      and refusal is :no_such_row(_) | :named_twice(_) | :already_matched(_)
+  }
+
+  proof holds_give_standings(self)
   (
     check_side(left, @left_size, @left_holds, @left_leftovers, position => :left(position)),
     check_side(right, @right_size, @right_holds, @right_leftovers, position => :right(position)),
@@ -62,15 +75,29 @@ fn check_side<T: Owned>(
   }
 
   claim if succeeds {
-    every position in positions {
-      0 <= position < size
-        and (holds.has(position) or any leftover in leftovers { leftover.position == position })
+    every at: Int {
+      positions.count_of(at)
+        <= Int(standing_on_side(at, size, holds, leftovers) is :held | :left_over)
+    }
+  }
+
+  claim if fails Refusal(refusal) and are_in_order(leftovers) {
+    any at in positions {
+      match standing_on_side(at, size, holds, leftovers) {
+        :missing => refusal == :no_such_row(id_of(at))
+        :matched => refusal == :already_matched(id_of(at))
+        :held | :left_over => refusal == :named_twice(id_of(at)) and positions.count_of(at) > 1
+      }
     }
   }
 
   var named = Set<Int>()
   for index, position in positions {
     invariant every at: Int { named.has(at) == positions[..index].has(at) }
+    invariant every at: Int {
+      positions[..index].count_of(at)
+        <= Int(standing_on_side(at, size, holds, leftovers) is :held | :left_over)
+    }
 
     if not (0 <= position < size) { fail Refusal.no_such_row(id_of(position)) }
     if not holds.has(position) and index_of(leftovers, position) is none {
@@ -85,6 +112,12 @@ fn check_side<T: Owned>(
 
 // Returns a left and a right position that are kept apart, if there are any among these.
 fn Reconciliation.find_kept_apart(self, left: Set<Int>, right: Set<Int>) -> (Int, Int)? {
+  claim if result is some((a, b)) {
+    left.has(a) and right.has(b) and @has_kept_apart(a, b)
+  } else {
+    every a: Int, b: Int { not (left.has(a) and right.has(b) and @has_kept_apart(a, b)) }
+  }
+
   // There may be very many of either kind of pair, so this goes through whichever are fewer.
   if i128(left.size) * right.size > @kept_apart.size {
     for (a, b) in @kept_apart {

@@ -168,3 +168,84 @@ spec fn Hold.leads_to(self, misses: [Miss], passes: [Text]) -> Bool {
     }
   }
 }
+
+// Whether a decision that named these rows has left what it should of the ambiguous groups, and
+// given the right reasons to the rows that it released.
+spec fn Reconciliation.has_stopped_holding(
+  self,
+  before: Reconciliation<L, R>,
+  left: [Int],
+  right: [Int],
+) -> Bool {
+  identical(@ambiguous, what_remains(before.ambiguous, at => left.has(at), at => right.has(at)))
+    and are_kept_or_released(@left_leftovers, before.left_leftovers, before.left_holds, @passes)
+    and are_kept_or_released(@right_leftovers, before.right_leftovers, before.right_holds, @passes)
+    and @left_holds.are_among(before.left_holds)
+    and @right_holds.are_among(before.right_holds)
+    and @passes == before.passes
+}
+
+spec fn Reconciliation.is_match_by_hand(
+  self,
+  group: Group<L, R>,
+  label: Str,
+  left: [Int],
+  right: [Int],
+) -> Bool {
+  group.pass == label
+    and group.is_by_hand
+    and (every row: Row<L> {
+      group.left.count_of(row) == Int(is_row_of(@left_input, row) and left.has(row.position))
+    })
+    and every row: Row<R> {
+      group.right.count_of(row) == Int(is_row_of(@right_input, row) and right.has(row.position))
+    }
+}
+
+spec type Standing = missing | matched | held | left_over
+
+spec fn Reconciliation.standing(self, id: RowId) -> Standing {
+  match id {
+    :left(position) => {
+      if not (0 <= position < @left_input.size) { return :missing }
+      row = Row { position, item: @left_input[position] }
+      standing_by(times_among_left(@matches, row), times_among_left(@ambiguous, row))
+    }
+    :right(position) => {
+      if not (0 <= position < @right_input.size) { return :missing }
+      row = Row { position, item: @right_input[position] }
+      standing_by(times_among_right(@matches, row), times_among_right(@ambiguous, row))
+    }
+  }
+}
+
+spec fn standing_by(times_matched: Int, times_held: Int) -> Standing {
+  if times_matched > 0 { :matched } else if times_held > 0 { :held } else { :left_over }
+}
+
+spec fn times_named(id: RowId, left: [Int], right: [Int]) -> Int {
+  match id {
+    :left(position) => left.count_of(position)
+    :right(position) => right.count_of(position)
+  }
+}
+
+// Whether these rows are all different, and each is held or left over.
+spec fn Reconciliation.may_name(self, left: [Int], right: [Int]) -> Bool {
+  every id: RowId {
+    times_named(id, left, right) <= Int(@standing(id) is :held | :left_over)
+  }
+}
+
+// Whether what a refusal says is true of a decision that names these rows.
+spec fn Reconciliation.bears_out(self, refusal: Refusal, left: [Int], right: [Int]) -> Bool {
+  match refusal {
+    :no_such_row(id) => times_named(id, left, right) > 0 and @standing(id) == :missing
+    :named_twice(id) => times_named(id, left, right) > 1
+    :already_matched(id) => times_named(id, left, right) > 0 and @standing(id) == :matched
+    :not_held(id) => times_named(id, left, right) > 0 and @standing(id) == :left_over
+    :empty_side => left.size == 0 or right.size == 0
+    :kept_apart(pair) =>
+      left.has(pair.left) and right.has(pair.right) and @has_kept_apart(pair.left, pair.right)
+  }
+}

@@ -222,3 +222,66 @@ proof fn remains_are_sound<L: Owned, R: Owned>(
     every row in group.right { not right(row.position) }
   }
 }
+
+proof fn same_remains<L: Owned, R: Owned>(
+  groups: [Group<L, R>],
+  left_set: Set<Int>,
+  right_set: Set<Int>,
+  left: [Int],
+  right: [Int],
+) {
+  require every at: Int {
+    left_set.has(at) == left.has(at) and right_set.has(at) == right.has(at)
+  }
+
+  claim identical(
+    what_remains(groups, at => left_set.has(at), at => right_set.has(at)),
+    what_remains(groups, at => left.has(at), at => right.has(at)),
+  )
+
+  prove every group in groups {
+    identical(
+      group.without(at => left_set.has(at), at => right_set.has(at)),
+      group.without(at => left.has(at), at => right.has(at)),
+    )
+  }
+}
+
+// A row's standing, as check_side works it out.
+spec fn standing_on_side<T: Owned>(
+  position: Int,
+  size: Size,
+  holds: Holds,
+  leftovers: [Leftover<T>],
+) -> Standing {
+  if not (0 <= position < size) { return :missing }
+  if holds.has(position) { return :held }
+  if any leftover in leftovers { leftover.position == position } { :left_over } else { :matched }
+}
+
+proof fn holds_give_standings<L: Owned, R: Owned>(books: Reconciliation<L, R>) {
+  claim every at: Int {
+    books.standing(:left(at))
+      == standing_on_side(at, books.left_size, books.left_holds, books.left_leftovers)
+  }
+
+  claim every at: Int {
+    books.standing(:right(at))
+      == standing_on_side(at, books.right_size, books.right_holds, books.right_leftovers)
+  }
+
+  leftovers_are_not_held(books)
+  prove every row: Row<L> {
+    if is_row_of(books.left_input, row) {
+      (times_left_over(books.left_leftovers, row) > 0)
+        == any leftover in books.left_leftovers { leftover.position == row.position }
+    }
+  }
+
+  prove every row: Row<R> {
+    if is_row_of(books.right_input, row) {
+      (times_left_over(books.right_leftovers, row) > 0)
+        == any leftover in books.right_leftovers { leftover.position == row.position }
+    }
+  }
+}
