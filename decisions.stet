@@ -138,6 +138,9 @@ pub fn Reconciliation.keep_apart(edit self, left: Int, right: Int) fails Refusal
     and identical(@right_leftovers, before.right_leftovers)
     and @passes == before.passes
 
+  proof leftovers_are_not_held(self)
   _ = @check_rows([left], [right])
+  proof matched_rows_stand_so(self)
+  prove @standing(:left(left)) != :matched
   @kept_apart.add((left, right))
 }

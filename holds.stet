@@ -98,6 +98,13 @@ spec fn Holds.are_from(self, passes: [Text]) -> Bool {
   }
 }
 
+// Whether the earlier holds are unchanged, and a leftover that's now held has kept its misses.
+spec fn Holds.remember<T: Owned>(self, earlier: Holds, leftovers: [Leftover<T>]) -> Bool {
+  earlier.are_among(self) and every leftover in leftovers {
+    if @get(leftover.position) is some(hold) { hold.misses == leftover.misses }
+  }
+}
+
 spec fn Holds.are_among(self, others: Holds) -> Bool {
   every position: Int {
     @get(position) is none or @get(position) == others.get(position)

@@ -92,6 +92,11 @@ pub type Reconciliation<L: Owned, R: Owned> {
   claim are_ranked(@ambiguous, @left_holds, @right_holds)
   claim @left_holds.are_from(@passes) and @right_holds.are_from(@passes)
 
+  // Two rows that are kept apart are never in one match. That's so at first, since there are none.
+  claim every pub method {
+    if (old self).matches_none_kept_apart() { @matches_none_kept_apart() }
+  }
+
   // Only keep_apart changes which rows are kept apart.
   claim every method except [keep_apart] { identical(@kept_apart, old @kept_apart) }
 
@@ -99,6 +104,12 @@ pub type Reconciliation<L: Owned, R: Owned> {
   claim every method { identical(@matches[..old @matches.size], old @matches) }
   claim every method except [match_by_hand, release, stop_holding] {
     identical(@ambiguous[..old @ambiguous.size], old @ambiguous)
+  }
+
+  // A row that's held keeps the misses that it had, for a decision to give back.
+  claim every method except [match_by_hand, release, stop_holding] {
+    @left_holds.remember(old @left_holds, old @left_leftovers)
+      and @right_holds.remember(old @right_holds, old @right_leftovers)
   }
 
 pub fn Reconciliation.new(take left: List<L>, take right: List<R>) -> Reconciliation<L, R> {
@@ -482,6 +493,12 @@ pub spec fn Reconciliation.has_held(self, a: Row<L>, b: Row<R>) -> Bool {
 // Whether a reviewer has kept the rows at a left and a right position apart.
 pub spec fn Reconciliation.has_kept_apart(self, left: Int, right: Int) -> Bool {
   @kept_apart.has((left, right))
+}
+
+spec fn Reconciliation.matches_none_kept_apart(self) -> Bool {
+  every a: Row<L>, b: Row<R> {
+    not (@has_matched(a, b) and @has_kept_apart(a.position, b.position))
+  }
 }
 
 // Whether the leftovers at two indexes are candidates for each other, and for no other leftover.

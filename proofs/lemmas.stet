@@ -103,6 +103,7 @@ proof fn dealt_holds<T: Owned>(
     }
   }
 
+  claim after.remember(before, leftovers)
   claim if before.are_from(earlier_passes) { after.are_from(passes) }
   claim every number, pile in piles {
     every row in pile {
@@ -282,6 +283,18 @@ proof fn holds_give_standings<L: Owned, R: Owned>(books: Reconciliation<L, R>) {
     if is_row_of(books.right_input, row) {
       (times_left_over(books.right_leftovers, row) > 0)
         == any leftover in books.right_leftovers { leftover.position == row.position }
+    }
+  }
+}
+
+proof fn matched_rows_stand_so<L: Owned, R: Owned>(books: Reconciliation<L, R>) {
+  claim every a: Row<L>, b: Row<R> {
+    if books.has_matched(a, b) { books.standing(:left(a.position)) == :matched }
+  }
+
+  prove every a: Row<L>, b: Row<R> {
+    if books.has_matched(a, b) {
+      times_among_left(books.matches, a) > 0 and is_row_of(books.left_input, a)
     }
   }
 }
