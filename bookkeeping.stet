@@ -145,12 +145,12 @@ fn Reconciliation.apply(edit self, pass: Str, decided: Verdicts) {
   prove every pile in left_dealt { pile.size > 0 }
   prove every pile in right_dealt { pile.size > 0 }
   proof dealt_holds(
-    before.left_leftovers, before.left_holds, @left_holds, left_dealt, decided.left, decided.groups,
-    before.passes, @passes,
+    @left_input, before.left_leftovers, before.left_holds, @left_holds, left_dealt, decided.left,
+    decided.groups, before.passes, @passes,
   )
   proof dealt_holds(
-    before.right_leftovers, before.right_holds, @right_holds, right_dealt, decided.right,
-    decided.groups, before.passes, @passes,
+    @right_input, before.right_leftovers, before.right_holds, @right_holds, right_dealt,
+    decided.right, decided.groups, before.passes, @passes,
   )
   prove every group in @ambiguous { group.rank(@left_holds) == group.rank(before.left_holds) }
   for number, kind in decided.groups {
@@ -213,6 +213,17 @@ fn Reconciliation.apply(edit self, pass: Str, decided: Verdicts) {
       :matched => @matches.push(group)
       :ambiguous => @ambiguous.push(group)
     }
+  }
+
+  // Every pile is now empty. Without these two steps, the search may give up.
+  prove every row: Row<L> {
+    times_in_piles(left_piles, row) == 0 and @times_on_left(row) == Int(is_row_of(@left_input, row))
+  }
+
+  // The same goes for the right.
+  prove every row: Row<R> {
+    times_in_piles(right_piles, row) == 0
+      and @times_on_right(row) == Int(is_row_of(@right_input, row))
   }
 
   prove every a: Row<L>, b: Row<R> {

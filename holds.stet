@@ -23,6 +23,8 @@ fn Holds.put(edit self, position: Size, take hold: Hold) {
 }
 
 fn Holds.remove(edit self, position: Size) -> Hold {
+  proved require @has(position)
+  claim never panics
   claim (old self).get(position) == result
   claim every other: Int {
     @get(other) == if other == position { none } else { (old self).get(other) }
@@ -41,10 +43,14 @@ fn Holds.has(self, position: Int) -> Bool { @rank(position) is not none }
 
 // Returns the indexes of the ambiguous groups that hold any of these rows.
 fn Reconciliation.groups_holding(self, left: Set<Int>, right: Set<Int>) -> Set<Int> {
+  claim never panics
+  claim every at in result { 0 <= at < @ambiguous.size }
   claim every at, group in @ambiguous { result.has(at) or group.has_none_of(left, right) }
 
+  proof holds_have_groups(self)
   var indexes = Set<Int>()
   for position in left {
+    invariant every at in indexes { 0 <= at < @ambiguous.size }
     invariant every at, group in @ambiguous {
       every row in group.left {
         indexes.has(at) or not left.has(row.position) or _rest.has(row.position)
@@ -55,6 +61,7 @@ fn Reconciliation.groups_holding(self, left: Set<Int>, right: Set<Int>) -> Set<I
   }
 
   for position in right {
+    invariant every at in indexes { 0 <= at < @ambiguous.size }
     invariant every at, group in @ambiguous {
       every row in group.left { indexes.has(at) or not left.has(row.position) }
     }
@@ -72,6 +79,7 @@ fn Reconciliation.groups_holding(self, left: Set<Int>, right: Set<Int>) -> Set<I
 }
 
 fn Reconciliation.group_index(self, rank: Rank) -> Int {
+  claim never panics
   claim every at, group in @ambiguous {
     if group.rank(@left_holds) == rank { result == at }
   }
@@ -93,6 +101,7 @@ spec fn Hold.is_from(self, passes: [Text]) -> Bool {
 }
 
 spec fn Holds.are_from(self, passes: [Text]) -> Bool {
+  opaque
   every position: Int {
     if @get(position) is some(hold) { hold.is_from(passes) }
   }
@@ -100,9 +109,15 @@ spec fn Holds.are_from(self, passes: [Text]) -> Bool {
 
 // Whether the earlier holds are unchanged, and a leftover that's now held has kept its misses.
 spec fn Holds.remember<T: Owned>(self, earlier: Holds, leftovers: [Leftover<T>]) -> Bool {
+  opaque
   earlier.are_among(self) and every leftover in leftovers {
     if @get(leftover.position) is some(hold) { hold.misses == leftover.misses }
   }
+}
+
+spec fn Holds.are_below(self, size: Int) -> Bool {
+  opaque
+  every position: Int { @get(position) is none or position < size }
 }
 
 spec fn Holds.are_among(self, others: Holds) -> Bool {

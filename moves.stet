@@ -4,6 +4,7 @@ part of reconcile
 
 // Releases those of these rows that are held, and the rest of any group that loses a whole side.
 fn Reconciliation.stop_holding(edit self, left: Set<Int>, right: Set<Int>) {
+  claim never panics
   claim identical(@ambiguous, what_remains(old @ambiguous, at => left.has(at), at => right.has(at)))
   claim are_kept_or_released(@left_leftovers, old @left_leftovers, old @left_holds, @passes)
   claim are_kept_or_released(@right_leftovers, old @right_leftovers, old @right_holds, @passes)
@@ -71,6 +72,8 @@ fn take_from_groups<L: Owned, R: Owned>(
   left: Set<Int>,
   right: Set<Int>,
 ) -> (List<Row<L>>, List<Row<R>>) {
+  proved require every at in indexes { 0 <= at < groups.size }
+  claim never panics
   claim if have_both_sides(old groups)
       and every at, group in old groups { indexes.has(at) or group.has_none_of(left, right) } {
     identical(groups, what_remains(old groups, at => left.has(at), at => right.has(at)))
@@ -156,6 +159,9 @@ fn put_back<T: Owned>(
   take rows: List<Row<T>>,
   passes: [Text],
 ) {
+  proved require rows.all_distinct(row => row.position)
+    and every row in rows { holds.has(row.position) }
+  claim never panics
   claim every row: Row<T> {
     times_left_over(leftovers, row)
       == times_left_over(old leftovers, row) + (old rows).count_of(row)

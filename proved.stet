@@ -231,12 +231,14 @@ pub fn Pass.match_totals(self, edit numbers: Numbers) {
 }
 
 pub fn match_by_hand(edit numbers: Numbers, label: Str, left: [Int], right: [Int]) {
+  claim never panics
   claim terminates
 
   numbers.match_by_hand(label, left, right)
 }
 
 pub fn release(edit numbers: Numbers, left: [Int], right: [Int]) {
+  claim never panics
   claim terminates
 
   numbers.release(left, right)

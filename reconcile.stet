@@ -89,6 +89,7 @@ pub type Reconciliation<L: Owned, R: Owned> {
     times_among_right(@ambiguous, row)
       == Int(is_row_of(@right_input, row) and @right_holds.has(row.position))
   }
+  claim @left_holds.are_below(@left_size) and @right_holds.are_below(@right_size)
   claim are_ranked(@ambiguous, @left_holds, @right_holds)
   claim @left_holds.are_from(@passes) and @right_holds.are_from(@passes)
 

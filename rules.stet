@@ -77,6 +77,7 @@ internal spec fn Reconciliation.has_pair_kept_apart<L: Owned, R: Owned, K: Key +
   left_key: fn(L) -> K?,
   right_key: fn(R) -> K?,
 ) -> Bool {
+  opaque
   any a in @left_leftovers {
     any b in @right_leftovers {
       @has_kept_apart(a.position, b.position)

@@ -66,6 +66,7 @@ spec fn is_in_held_pile<T: Owned>(
 
 // What `deal` claims of each leftover's hold, put in terms of the piles.
 proof fn dealt_holds<T: Owned>(
+  input: [T],
   leftovers: [Leftover<T>],
   before: Holds,
   after: Holds,
@@ -78,7 +79,10 @@ proof fn dealt_holds<T: Owned>(
   require leftovers.size == decided.size and piles.size == groups.size
   require passes.size == earlier_passes.size + 1
     and every at, pass in earlier_passes { passes[at] == pass }
-  require every leftover in leftovers { not before.has(leftover.position) }
+  require every leftover in leftovers {
+    is_row_of(input, leftover.row()) and not before.has(leftover.position)
+  }
+
   require every leftover in leftovers { leftover.misses.map(miss => miss.pass) == earlier_passes }
   require every position: Int {
     after.get(position) == before.get(position)
@@ -104,6 +108,7 @@ proof fn dealt_holds<T: Owned>(
   }
 
   claim after.remember(before, leftovers)
+  claim if before.are_below(input.size) { after.are_below(input.size) }
   claim if before.are_from(earlier_passes) { after.are_from(passes) }
   claim every number, pile in piles {
     every row in pile {
@@ -116,13 +121,10 @@ proof fn dealt_holds<T: Owned>(
   }
 
   claim every row: Row<T> {
-    is_in_held_pile(piles, groups, groups.size, row)
-      == (after.has(row.position) and any leftover in leftovers { leftover.is_row(row) })
-  }
-
-  claim every position: Int {
-    after.has(position) == before.has(position)
-      or any leftover in leftovers { leftover.position == position }
+    if is_row_of(input, row) {
+      after.has(row.position)
+        == (before.has(row.position) or is_in_held_pile(piles, groups, groups.size, row))
+    }
   }
 
   prove every position: Int { before.has(position) == (before.get(position) is not none) }
@@ -157,12 +159,16 @@ proof fn members_are_counted<L: Owned, R: Owned>(groups: [Group<L, R>]) {
 
 // Among the rows of one input, a position stands for its row.
 proof fn rows_of_one_input<T: Owned>(input: [T], rows: [Row<T>]) {
-  require every row: Row<T> { rows.count_of(row) == 0 or is_row_of(input, row) }
+  require every row: Row<T> { rows.count_of(row) <= Int(is_row_of(input, row)) }
+  claim rows.all_distinct(row => row.position) and every row in rows { rows.count_of(row) > 0 }
   claim every row: Row<T> {
     if is_row_of(input, row) { has_position(rows, row.position) == (rows.count_of(row) > 0) }
   }
 
   prove every row in rows { rows.count_of(row) > 0 and is_row_of(input, row) }
+  prove every later, row in rows {
+    every at in 0..later { not identical(rows[at], row) }
+  }
 }
 
 proof fn emptied_groups_go<L: Owned, R: Owned>(
@@ -295,6 +301,34 @@ proof fn matched_rows_stand_so<L: Owned, R: Owned>(books: Reconciliation<L, R>) 
   prove every a: Row<L>, b: Row<R> {
     if books.has_matched(a, b) {
       times_among_left(books.matches, a) > 0 and is_row_of(books.left_input, a)
+    }
+  }
+}
+
+proof fn holds_have_groups<L: Owned, R: Owned>(books: Reconciliation<L, R>) {
+  claim every at: Int {
+    if books.left_holds.has(at) {
+      any group in books.ambiguous { group.rank(books.left_holds) == books.left_holds.rank(at) }
+    }
+  }
+
+  claim every at: Int {
+    if books.right_holds.has(at) {
+      any group in books.ambiguous { group.rank(books.left_holds) == books.right_holds.rank(at) }
+    }
+  }
+
+  prove every position, item in books.left_input {
+    if books.left_holds.has(position) {
+      times_among_left(books.ambiguous, Row { position, item }) > 0
+        and any group in books.ambiguous { group.left.count_of(Row { position, item }) > 0 }
+    }
+  }
+
+  prove every position, item in books.right_input {
+    if books.right_holds.has(position) {
+      times_among_right(books.ambiguous, Row { position, item }) > 0
+        and any group in books.ambiguous { group.right.count_of(Row { position, item }) > 0 }
     }
   }
 }
