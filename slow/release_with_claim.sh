@@ -37,6 +37,7 @@ fn main() -> u8 {
     Parcel { city: "Oslo", kilos: 100 },
     Parcel { city: "New York", kilos: 7 },
     Parcel { city: "Rome", kilos: 9 },
+    Parcel { city: "Graz", kilos: 1 },
   ]
 
   billed: List<Parcel> = [
@@ -44,9 +45,13 @@ fn main() -> u8 {
     Parcel { city: "Oslo", kilos: 102 },
     Parcel { city: "Rome", kilos: 4 },
     Parcel { city: "Rome", kilos: 5 },
+    Parcel { city: "Linz", kilos: 2 },
   ]
 
   var books = Reconciliation.new(sent, billed)
+  books.keep_apart(0, 0)
+  books.match_by_hand("review", [3], [4])
+  books.release([], [])
   for percent in 0..5 {
     books.match_pairs("within {percent}%", a => a.city, b => b.city, veto: (a, b) => {
       (weight(a) - weight(b)).abs() * 100 > percent * weight(a)
@@ -64,4 +69,4 @@ fn main() -> u8 {
 STET
 
 stet release
-diff <(echo "within 2%, a word in common, the rest") <(out/main)
+diff <(echo "review, within 2%, a word in common, the rest") <(out/main)

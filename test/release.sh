@@ -33,6 +33,10 @@ fn main() {
       or left.min(a => a.kilos) > right.max(b => b.kilos)
   })
 
+  books.keep_apart(0, 1) catch refusal { Console.print("{refusal}") }
+  books.match_by_hand("", [0], [0])
+  books.release([1], [])
+
   for leftover in books.left_leftovers {
     for miss in leftover.misses { Console.print("{miss.reason}") }
   }
