@@ -445,12 +445,14 @@ spec fn have_both_sides<L: Owned, R: Owned>(groups: [Group<L, R>]) -> Bool {
   every group in groups { group.left.size > 0 and group.right.size > 0 }
 }
 
-// Whether one more pass is listed, and every group that's new has its name.
+// Whether one more pass is listed, and every group that's new is from it.
 spec fn Reconciliation.has_run(self, pass: Str, before: Reconciliation<L, R>) -> Bool {
   @passes == before.passes + [pass]
-    and (every at in before.matches.size..@matches.size { @matches[at].pass == pass })
-    and every at in before.ambiguous.size..@ambiguous.size { @ambiguous[at].pass == pass }
+    and (every at in before.matches.size..@matches.size { @matches[at].is_from(pass) })
+    and every at in before.ambiguous.size..@ambiguous.size { @ambiguous[at].is_from(pass) }
 }
+
+spec fn Group.is_from(self, pass: Str) -> Bool { @pass == pass and not @is_by_hand }
 
 spec fn are_in_order<T: Owned>(leftovers: [Leftover<T>]) -> Bool {
   every later, leftover in leftovers {
