@@ -1,6 +1,7 @@
 # reconcile
 A Stet package that reconciles two lists through a series of ever looser keys. Each pass sees only
 what the earlier ones left over, and equally good candidates are held for review, never guessed at.
+A program can then record what the reviewer decides, and carry on.
 
 Add it to your project with `stet add PATH/TO/THIS/FOLDER local/reconcile`.
 
@@ -59,14 +60,14 @@ demo/main.stet is a longer example, which prints both sides in full.
 The two lists can hold different types, and each pass can use its own type of key.
 
 **`match_pairs(name, left_key, right_key, veto)`** pairs single items. Two leftovers are candidates
-if their keys are equal and the veto doesn't object. They're matched if neither has another
-candidate. Otherwise they're held in one ambiguous group with their candidates, those candidates'
-other candidates, and so on. No later pass sees a held item.
+if their keys are equal, they aren't kept apart and the veto doesn't object. They're matched if
+neither has another candidate. Otherwise they're held in one ambiguous group with their candidates,
+those candidates' other candidates, and so on. No pass sees an item while it's held.
 
 **`match_totals(name, left_key, right_key, left_amount, right_amount, veto)`** matches whole groups.
 All the leftovers that share a key become one match if there are some on each side, their totals
-agree and the veto doesn't object. Amounts are Ints and may be negative. Totals are exact, even
-beyond the range of an Int.
+agree, no two of them are kept apart and the veto doesn't object. Amounts are Ints and may be
+negative. Totals are exact, even beyond the range of an Int.
 
 - **A key function returns none for an item that has no key,** and such an item matches nothing in
   that pass. Do that for a blank reference too, since `""` is a key like any other. If a part of a
@@ -78,12 +79,101 @@ beyond the range of an Int.
   `size()`, `any(f)`, `all(f)`, `count(f)`, `sum(f)`, `min(f)` and `max(f)`, and hides its order.
 - **The functions have to be pure,** so they can't count calls or remember what they've seen.
 
+## Decisions
+You can record a reviewer's decisions before, between or after passes. A decision names rows by
+their positions in the left and right inputs, from 0 and in any order. It isn't listed as a pass.
+
+```stet
+import local/reconcile { Reconciliation }
+
+data Parcel { id: Text, kilos: Int, city: Text }
+
+fn main() {
+  sent: List<Parcel> = [
+    Parcel { id: "S0", kilos: 3, city: "Rome" },
+    Parcel { id: "S1", kilos: 8, city: "Rome" },
+  ]
+
+  billed: List<Parcel> = [
+    Parcel { id: "B0", kilos: 4, city: "Rome" },
+    Parcel { id: "B1", kilos: 8, city: "Rome" },
+    Parcel { id: "B2", kilos: 8, city: "Roma" },
+  ]
+
+  var books = Reconciliation.new(sent, billed)
+  books.match_pairs("city", a => a.city, b => b.city)
+  for group in books.ambiguous {
+    left = group.left.map(row => row.position)
+    right = group.right.map(row => row.position)
+    Console.print("{group.pass} held {left} and {right}")
+  }
+
+  // The reviewer finds that B0 is the bill for S0, and that B1 isn't the one for S1.
+  books.match_by_hand("Ada", [0], [0])
+  books.keep_apart(1, 1)
+
+  // A slip is refused, and the review goes on.
+  books.match_by_hand("Ada", [1], [1]) catch refusal { Console.print("refused: {refusal}") }
+
+  // S1 was its group's last left row, so B1 is released too.
+  books.release([1], [])
+  books.match_pairs("weight", a => a.kilos, b => b.kilos)
+
+  for group in books.matches {
+    left = group.left.map(row => row.item.id).join(", ")
+    right = group.right.map(row => row.item.id).join(", ")
+    how = if group.is_by_hand { " by hand" } else { "" }
+    Console.print("{group.pass} matched {left} with {right}{how}")
+  }
+
+  for leftover in books.right_leftovers {
+    for miss in leftover.misses {
+      Console.print("{miss.pass} failed {leftover.item.id}: {miss.reason}")
+    }
+  }
+}
+```
+```text
+city held [0, 1] and [0, 1]
+refused: left row 1 and right row 1 are kept apart
+Ada matched S0 with B0 by hand
+weight matched S1 with B2
+city failed B1: it was ambiguous
+weight failed B1: every match for it has rows that are kept apart
+```
+
+**`match_by_hand(label, left, right)`** makes one match of one or more rows from each side, whatever
+keys, totals or vetoes said. Each row may be left over, or held in any group.
+
+**`release(left, right)`** makes any number of held rows leftovers, which later passes see. A
+released row keeps its earlier reasons, and gets one for each pass since.
+
+After either, what remains of an ambiguous group stays held, with its name and place, even if that's
+one row a side. But if either side is now empty, the group goes and its other rows are released.
+
+**`keep_apart(left, right)`** says for good that two rows, each left over or held, don't belong
+together. It moves neither. No later pass or decision puts them in one match, and no veto is asked
+about that pair, or about a group that has both. Other candidates can still link them into one
+ambiguous group.
+
+A decision that breaks a rule changes nothing, and fails with a `Refusal`, which you can print or
+match on. A `row` here is `:left(position)` or `:right(position)`.
+
+| Refusal | What it means |
+|-|-|
+| `:no_such_row(row)` | That input has no such position. |
+| `:named_twice(row)` | The decision names the row more than once. |
+| `:already_matched(row)` | The row is in a match. |
+| `:not_held(row)` | A release names a leftover. |
+| `:empty_side` | A match names no row on one of its sides. |
+| `:kept_apart(pair)` | A match names the rows at `pair.left` and `pair.right`, which are kept apart. |
+
 ## Results
-You can read these fields after any pass.
+You can read these fields after any pass or decision.
 
 | Field | What it holds |
 |-|-|
-| `matches`, `ambiguous` | A `Group` for each, with the name of its `pass` and its `left` and `right` rows. A `Row` has an `item` and its `position` in the input, from 0. |
+| `matches`, `ambiguous` | A `Group` for each, with the name of its `pass` and its `left` and `right` rows. If it `is_by_hand`, then `pass` is its label. A `Row` has an `item` and its `position` in the input, from 0. |
 | `left_leftovers`, `right_leftovers` | A `Leftover` for each, with its `item`, its `position` and its `misses`, one for each pass. A `Miss` has the `pass` and a `reason`. |
 | `passes` | The names of the passes that have run. |
 
@@ -91,34 +181,53 @@ You can read these fields after any pass.
 |-|-|
 | `:no_key` | The key function returned none. |
 | `:no_counterpart` | No leftover on the other side had the key. |
-| `:vetoed` | The veto refused every pair that the item could be in, or its group. |
+| `:vetoed` | The veto refused every pair that the item could be in, or its group. Pairs that are kept apart don't count. |
 | `:totals_differ(totals)` | Its group added up to `totals.left` and `totals.right`. |
+| `:kept_apart` | It was kept apart from every counterpart with its key. In a totals pass, its group's totals agreed, but two of the rows were kept apart. |
+| `:ambiguous` | This pass held it, and it has been released since. |
+| `:held` | It was held for review when this pass ran. |
 
-Groups are listed pass by pass. Rows and leftovers keep the order of the input.
+Groups are listed in the order of the passes and decisions that made them. Rows and leftovers keep
+the order of the input.
 
 A pass takes time in proportion to the leftovers plus the pairs that it vetoes. With a million items
 on each side, that's under a second. The slow case is a loose key whose veto refuses nearly every
 pair: 20,000 items a side under one such key take about a second, and twice as many take four times
-as long. So put whatever has to be equal in the key, and not in the veto.
+as long. So put whatever has to be equal in the key, and not in the veto. A pass also looks up
+each pair that's kept apart.
+
+A decision takes time in proportion to the lists that it changes. With 100,000 items a side, that's
+under a millisecond. To release many rows, name them all in one call.
 
 ## What's proved
-- Every item is in exactly one match, one ambiguous group or the leftovers, with its own position.
-- A pass never undoes or changes an earlier match or ambiguous group.
-- Every group has rows on both sides, in the order of the input, and carries the name of the pass
-  that made it.
+- After any passes and decisions, every item is in exactly one match, one ambiguous group or the
+  leftovers, with its own position.
+- No pass or decision undoes or changes an earlier match, and no pass changes an ambiguous group.
+- Every group has rows on both sides, in the order of the input. One that a pass made carries its
+  name, and isn't marked as made by hand.
 - A pair pass matches a left item with a right one exactly when both were leftovers and each was the
   other's only candidate. It holds every other item that has a candidate, in the same ambiguous
   group as all of its candidates, and leaves the rest over.
 - A totals pass matches a left item with a right one exactly when both were leftovers with the same
-  key, that key's exact totals agree, and the veto doesn't object to the batches of just that key's
-  items. It holds nothing.
+  key, that key's exact totals agree, no two of its rows are kept apart, and the veto doesn't object
+  to the batches of just that key's items. It holds nothing.
 - Every leftover has one miss for each pass, under that pass's name. Its reason is the true one,
-  totals included, and no later pass changes it. Leftovers keep the order of the input.
+  totals included, and nothing later changes it. A released row gets its earlier reasons back, then
+  `:ambiguous`, and then `:held` for each pass since. Leftovers keep the order of the input.
+- Two rows that are kept apart stay so, and are never in one match. Keeping them apart moves no row.
+- A match by hand adds one match, of just the rows that it names, with its label and its mark. After
+  that or a release, the ambiguous groups are the old ones in order, less the rows that were named
+  and the groups that lost a side.
+- A decision is refused exactly when it breaks a rule. What its refusal says is true, and it changes
+  nothing. No decision panics.
 - Shuffling the inputs doesn't change which items are matched with each other, or which are left
-  over, after any series of passes. No method of a Batch depends on the order of its items.
-- Every pass ends, if your functions do.
+  over, after any series of passes. That goes for a pass after decisions too, if they left the same
+  items matched, left over and kept apart in both orders. That they do is only tested. No method of
+  a Batch depends on the order of its items.
+- Every decision ends, and so does every pass, if your functions do.
 
-The claims are in reconcile.stet and proved.stet, and rules.stet defines each pass's outcomes.
+The claims are in reconcile.stet, decisions.stet and proved.stet, and rules.stet defines what each
+pass and decision has to do.
 
 ### Where the proofs stop
 - They cover calls that return. If one of your functions panics, so does the pass. A veto isn't
@@ -126,9 +235,9 @@ The claims are in reconcile.stet and proved.stet, and rules.stet defines each pa
   items may do so in one order and not in another.
 - Generic code is proved for the types and functions that it's given. Here those are the ones in
   proved.stet, where items and keys are Ints, and keys, amounts and vetoes are looked up in tables
-  that may hold anything. The first six rules are also proved for the ones in demo/ and test/, and
+  that may hold anything. The first seven rules are also proved for the ones in demo/ and test/, and
   for some that may never return.
-- If your program has any claim of its own, `stet prove` and `stet release` prove about a dozen of
+- If your program has any claim of its own, `stet prove` and `stet release` prove about two dozen of
   the package's again, for your functions. That can take a minute or two the first time, and you
   should commit the proofs/ that it leaves. It has passed for every function that we've tried, but
   it's a search, and could give up on one of yours.
@@ -137,16 +246,19 @@ The claims are in reconcile.stet and proved.stet, and rules.stet defines each pa
   so is only tested.
 
 ### Guards
-`stet add` says that the package has 6 unproved guards that could panic. They're run-time checks
-that the package's own indexes are in range, and that a batch isn't empty. They stay because the
-compiler can't remove them for every type that you might use. For the lookup tables in proved.stet,
-five are proved never to fail. The sixth is where `match_pairs` looks up an item to show your veto,
-and that it never fails is only tested. Code under `must not panic` can't run a pass, but code under
+`stet add` says that the package has 1 call of `panic`, and 14 unproved guards that could panic.
+They're run-time checks that the package's own indexes are in range, that a batch isn't empty, and
+that a held row's earlier reasons were kept. They stay because the compiler can't remove them for
+every type that you might use. For the lookup tables in proved.stet, all but one are proved never to
+fail. That one is where `match_pairs` looks up an item to show your veto, and that it never fails is
+only tested. Code under `must not panic` can't run a pass, but code under
 `must only panic explicitly` can.
 
 ## What's only tested
 Comparing the package with a slow model, on generated lists and passes, tests that rivals which no
-chain of candidates links are held in separate groups.
+chain of candidates links are held in separate groups. Generated reviews, which mix passes and
+decisions, are compared with the model after every step. They're also shuffled, with the decisions
+naming the same items, and have to give the same matches, ambiguous groups and reasons.
 
 test/misuse.sh adds the package to a new project, and expects the compiler to refuse a key, an
 amount or a veto that keeps state, and each way that we know to read a Batch's order. It also fails
@@ -156,5 +268,6 @@ test/release.sh releases programs that import the package and have no claims, an
 nothing has to be proved again. slow/release_with_claim.sh releases one that has a claim.
 
 Other tests shuffle the inputs and expect the same ambiguous groups and reasons, check what each of
-a Batch's methods returns, which pairs and groups a veto is asked about and how each reason prints,
-and run each kind of pass on a million items a side.
+a Batch's methods returns, which pairs and groups a veto is asked about (never ones that are kept
+apart) and how each reason and refusal prints. test/large.stet runs passes and decisions on up to a
+million items a side, and test/readme.sh runs this page's examples.
