@@ -223,12 +223,6 @@ fn Hold.misses_after(self, passes: [Text]) -> List<Miss> {
 
   var misses = copy @misses
   for at in @misses.size..passes.size {
-    invariant misses.size == at and misses[..@misses.size] == @misses
-    invariant every done in @misses.size..at {
-      misses[done].pass == passes[done]
-        and misses[done].reason == if done == @misses.size { :ambiguous } else { :held }
-    }
-
     reason: Reason = if at == @misses.size { :ambiguous } else { :held }
     misses.push(Miss { pass: passes[at], reason })
   }

@@ -268,7 +268,6 @@ pub fn shuffling_changes_no_match(
   for pass in passes {
     // They agree after every pass, so each match is also made by the same pass in both.
     invariant agree(plain, mixed)
-    invariant keeps_nothing_apart(plain) and keeps_nothing_apart(mixed)
 
     match pass.kind {
       :pairs => pass.match_pairs_in_both(edit plain, edit mixed)

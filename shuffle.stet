@@ -119,14 +119,9 @@ proof fn rows_keep_items(before: [Leftover<Int>], after: [Leftover<Int>], stays:
     kept = rows_of(before).filter(row => stays(row.item))
     prove every row in rows_of(after) { rows_of(before).has(row) }
     prove every row in rows_of(before) { rows_of(after).count_of(row) == kept.count_of(row) }
-    prove every row: Row<Int> { rows_of(after).count_of(row) == kept.count_of(row) }
     prove is_permutation(rows_of(after), kept)
     prove every item: Int {
       items_of(after).count_of(item) == rows_of(after).count(row => row.item == item)
-    }
-
-    prove every item: Int {
-      rows_of(after).count(row => row.item == item) == kept.count(row => row.item == item)
     }
 
     prove every item: Int {

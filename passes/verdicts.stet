@@ -127,11 +127,6 @@ fn call_side_kept_apart(edit side: List<Verdict>, test: pure fn(Size) -> Bool us
   claim every index, verdict in side { verdict == (old side)[index].corrected(test(index)) }
 
   for index in 0..side.size {
-    invariant side.size == old side.size
-    invariant every at, verdict in side {
-      verdict == if at < index { (old side)[at].corrected(test(at)) } else { (old side)[at] }
-    }
-
     if side[index] == :missed(:vetoed) and test(index) { side[index] = :missed(:kept_apart) }
   }
 }

@@ -126,17 +126,6 @@ proof fn dealt_holds<T: Owned>(
         == (before.has(row.position) or is_in_held_pile(piles, groups, groups.size, row))
     }
   }
-
-  prove every position: Int { before.has(position) == (before.get(position) is not none) }
-  prove every position: Int { after.has(position) == (after.get(position) is not none) }
-  prove every leftover in leftovers {
-    leftover.misses.size == earlier_passes.size
-      and every at, miss in leftover.misses { miss.pass == earlier_passes[at] }
-  }
-
-  prove every pile in piles {
-    every row in pile { pile.count_of(row) > 0 }
-  }
 }
 
 proof fn members_are_counted<L: Owned, R: Owned>(groups: [Group<L, R>]) {
@@ -146,14 +135,6 @@ proof fn members_are_counted<L: Owned, R: Owned>(groups: [Group<L, R>]) {
 
   claim every group in groups {
     every row in group.right { times_among_right(groups, row) > 0 }
-  }
-
-  prove every group in groups {
-    every row in group.left { group.left.count_of(row) > 0 }
-  }
-
-  prove every group in groups {
-    every row in group.right { group.right.count_of(row) > 0 }
   }
 }
 
@@ -165,7 +146,6 @@ proof fn rows_of_one_input<T: Owned>(input: [T], rows: [Row<T>]) {
     if is_row_of(input, row) { has_position(rows, row.position) == (rows.count_of(row) > 0) }
   }
 
-  prove every row in rows { rows.count_of(row) > 0 and is_row_of(input, row) }
   prove every later, row in rows {
     every at in 0..later { not identical(rows[at], row) }
   }
@@ -245,13 +225,6 @@ proof fn same_remains<L: Owned, R: Owned>(
     what_remains(groups, at => left_set.has(at), at => right_set.has(at)),
     what_remains(groups, at => left.has(at), at => right.has(at)),
   )
-
-  prove every group in groups {
-    identical(
-      group.without(at => left_set.has(at), at => right_set.has(at)),
-      group.without(at => left.has(at), at => right.has(at)),
-    )
-  }
 }
 
 // A row's standing, as check_side works it out.
@@ -278,30 +251,11 @@ proof fn holds_give_standings<L: Owned, R: Owned>(books: Reconciliation<L, R>) {
   }
 
   leftovers_are_not_held(books)
-  prove every row: Row<L> {
-    if is_row_of(books.left_input, row) {
-      (times_left_over(books.left_leftovers, row) > 0)
-        == any leftover in books.left_leftovers { leftover.position == row.position }
-    }
-  }
-
-  prove every row: Row<R> {
-    if is_row_of(books.right_input, row) {
-      (times_left_over(books.right_leftovers, row) > 0)
-        == any leftover in books.right_leftovers { leftover.position == row.position }
-    }
-  }
 }
 
 proof fn matched_rows_stand_so<L: Owned, R: Owned>(books: Reconciliation<L, R>) {
   claim every a: Row<L>, b: Row<R> {
     if books.has_matched(a, b) { books.standing(:left(a.position)) == :matched }
-  }
-
-  prove every a: Row<L>, b: Row<R> {
-    if books.has_matched(a, b) {
-      times_among_left(books.matches, a) > 0 and is_row_of(books.left_input, a)
-    }
   }
 }
 
