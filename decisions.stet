@@ -36,6 +36,16 @@ pub fn Reconciliation.match_by_hand(edit self, label: Str, left: [Int], right: [
     fail :kept_apart(Positions { left: a, right: b })
   }
 
+  // No left row that's named is in a match.
+  prove every at in left {
+    times_named(:left(at), left, right) > 0 and @standing(:left(at)) is :held | :left_over
+  }
+
+  // The same goes for the right.
+  prove every at in right {
+    times_named(:right(at), left, right) > 0 and @standing(:right(at)) is :held | :left_over
+  }
+
   prove every row: Row<L> {
     if is_row_of(@left_input, row) and left.has(row.position) {
       @standing(:left(row.position)) != :matched and times_among_left(@matches, row) == 0

@@ -5,7 +5,9 @@
 part shuffle
 
 import ./passes/batch
-import ./reconcile { Leftover, Reconciliation, Row, answer, item_at, items_of, rows_of, with_key }
+import ./reconcile {
+  Leftover, Reconciliation, Row, answer, item_at, items_of, pair_outcome, rows_of, with_key,
+}
 
 // An Int stands for an item. Equal Ints are items that no function can tell apart.
 pub type Numbers = Reconciliation<Int, Int>
@@ -70,6 +72,34 @@ pub fn Pass.match_pairs(self, edit numbers: Numbers) {
     b => @right.key(b),
     (a, b) => @vetoed_pairs.has((a, b)),
   )
+
+  // A left item has a candidate just if its row does.
+  prove every a in before.left_leftovers {
+    if applies {
+      rights(before).any(b => @are_candidates(a.item, b))
+        == (pair_outcome(
+          @left.key(a.item),
+          before.right_leftovers,
+          b => @right.key(b),
+          at => numbers.has_kept_apart(a.position, at),
+          b => answer((x, y) => @vetoed_pairs.has((x, y)), a.item, b) != false,
+        ) == :grouped)
+    }
+  }
+
+  // The same goes for the right.
+  prove every b in before.right_leftovers {
+    if applies {
+      lefts(before).any(a => @are_candidates(a, b.item))
+        == (pair_outcome(
+          @right.key(b.item),
+          before.left_leftovers,
+          a => @left.key(a),
+          at => numbers.has_kept_apart(at, b.position),
+          a => answer((x, y) => @vetoed_pairs.has((x, y)), a, b.item) != false,
+        ) == :grouped)
+    }
+  }
 
   prove if applies {
     keeps_rows(
