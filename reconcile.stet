@@ -407,7 +407,8 @@ fn Reconciliation.rules_out(
   left: Int,
   right: Int,
 ) -> Bool? {
-  if kept_apart.has((left, right)) { return true }
+  // Even a lookup in an empty Set would nearly double the time that a cheap veto takes.
+  if not kept_apart.is_empty() and kept_apart.has((left, right)) { return true }
   answer(veto, item_at(@left_leftovers, left), item_at(@right_leftovers, right))
 }
 
