@@ -1,15 +1,22 @@
 # Notes
 
 ## Open questions about the spec
-None. The owner has settled the five that were here, and the answers are under Other rules.
+1. **What should a distance do with a tie?** The ticket says to match the closest pair, but not what
+   happens when two that share a row are equally close. SPEC.md forbids a guess, so we hold them.
+   Closer pairs are matched first, so a tie doesn't count if one of them takes the rival.
+2. **What of a row whose closest remaining candidate is held?** We hold it too, in the same group.
+   It wasn't beaten, and giving it its next choice would assume that the reviewer will give its
+   first to another row. So a tie can hold rows that aren't tied themselves, though never two that
+   are closer to each other than to any row that remains.
 
 ## Rules that must always hold
 1. After any mix of passes and decisions, every item is in exactly one match, in exactly one
    ambiguous group, or in the leftovers.
 2. No pass or decision undoes or changes an earlier match. No pass changes an ambiguous group,
    though a decision can.
-3. Nothing is guessed: a pass pairs two items exactly when each is the other's only candidate. Every
-   other item that has a candidate is held, with all of its candidates.
+3. Nothing is guessed: a pass pairs two candidates exactly when every other candidate of either is
+   farther from it, or is matched with a closer row. With no distance, that's when each is the
+   other's only candidate. Two candidates that both stay unmatched are held in one group.
 4. A pass matches groups exactly when they share a key, their true totals agree, no two of their
    rows are kept apart and no veto objects.
 5. Shuffling the inputs changes no match, if the decisions name the same items. So a caller's
@@ -22,6 +29,9 @@ None. The owner has settled the five that were here, and the answers are under O
    some of ours for its own functions, so no proof of ours may need to see those return.
 9. Two rows that are kept apart are never in one match, and no veto is asked about them together.
 10. A refused decision changes nothing, and isn't a crash.
+11. A distance never matches two rows that aren't candidates, and is only asked about candidates.
+12. A row is told that it was beaten only if it had a candidate, and the pass matched each of its
+    candidates with a closer row.
 
 ## Other rules
 Settled by the owner:
@@ -30,7 +40,7 @@ Settled by the owner:
 - A veto comes before the test for ambiguity. A vetoed pair isn't a candidate, so a veto can break a
   tie, and a vetoed item goes on to the next pass.
 - A tie isn't settled by elimination. If A could be X or Y, and B could only be Y, all four are
-  held. Pairing A with X would assume that B has a counterpart at all.
+  held, unless a distance decides. Pairing A with X would assume that B has a counterpart at all.
 - A later pass can't settle an ambiguous group. It's held until a decision changes it.
 - A key that's blank, or holds a missing value, is still a key. Only a plain none isn't, so two rows
   whose keys are both `""`, `(date, none)` or `some(none)` can be matched.
@@ -38,7 +48,8 @@ Settled by the owner:
 Chosen by us:
 - Two passes may have the same name. A leftover's misses still line up with `passes`.
 - A pair's veto is only asked about items whose keys are equal, and isn't asked about every such
-  pair.
+  pair. It may be asked about one more than once.
+- A distance isn't asked at all if no row has two candidates, and may be asked twice about a pair.
 - A group's veto is only asked once its totals agree, so a group that fails both tests is told that
   its totals differ.
 - A totals pass asks for the amount of every leftover, including one that has no key.
