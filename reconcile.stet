@@ -7,6 +7,7 @@ part bookkeeping, decisions, holds, moves, proofs/lemmas, refusals, rules
 
 import ./passes/apart
 import ./passes/batch
+import ./passes/closest
 import ./passes/keys { indexes_of }
 import ./passes/pairs
 import ./passes/totals
@@ -30,7 +31,7 @@ pub data Leftover<T: Owned> { position: Size, item: T, misses: List<Miss> }
 pub data Miss { pass: Text, reason: Reason }
 
 // Why a pass failed an item: `no_key`, `no_counterpart`, `vetoed`, `totals_differ(Totals)`,
-// `kept_apart`, `ambiguous` or `held`.
+// `kept_apart`, `ambiguous`, `held` or `beaten`.
 pub type Reason = verdicts.Reason
 
 // A group's `left` and `right` totals.
@@ -141,6 +142,10 @@ pub fn Reconciliation.new(take left: List<L>, take right: List<R>) -> Reconcilia
 // another candidate. Items that compete for a candidate are held in an ambiguous group, along with
 // all of their candidates.
 //
+// With a `distance`, the closest candidates are matched, then the closest of those that remain, and
+// so on. An item that loses all of its candidates that way is beaten. If an item's closest
+// candidates tie, they're held, and so is any item whose closest candidate is held.
+//
 // A key function returns none for an item that has no key. The functions can't keep state, so they
 // can't make the result depend on the order of the items.
 pub fn Reconciliation.match_pairs<L: Owned, R: Owned, K: Key + Copy>(
@@ -149,6 +154,7 @@ pub fn Reconciliation.match_pairs<L: Owned, R: Owned, K: Key + Copy>(
   left_key: pure fn(L) -> K? uses nothing,
   right_key: pure fn(R) -> K? uses nothing,
   veto: pure fn(L, R) -> Bool uses nothing = no_veto,
+  distance: pure fn(L, R) -> Int fails NoDistance uses nothing = no_distance,
 ) {
   // The pass is listed, and the groups that it adds carry its name.
   claim @has_run(pass, old self)
@@ -207,9 +213,16 @@ pub fn Reconciliation.match_pairs<L: Owned, R: Owned, K: Key + Copy>(
   left_keys = keys_of(@left_leftovers, left_key)
   right_keys = keys_of(@right_leftovers, right_key)
   kept_apart = @leftovers_kept_apart()
-  var decided = pairs.decide(left_keys, right_keys, (left, right) => {
-    @rules_out(kept_apart, veto, left, right) == false
-  })
+  var decided = closest.decide(
+    left_keys,
+    right_keys,
+    (left, right) => @rules_out(kept_apart, veto, left, right) == false,
+    (left, right) => measure(
+      distance,
+      item_at(@left_leftovers, left),
+      item_at(@right_leftovers, right),
+    ),
+  )
 
   prove every i, a in @left_leftovers {
     every j, b in @right_leftovers {
@@ -392,6 +405,22 @@ pub fn Reconciliation.match_totals<L: Owned, R: Owned, K: Key + Copy>(
 
 // The default veto, which objects to nothing.
 pub fn no_veto<L, R>(_left: L, _right: R) -> Bool { false }
+
+// The default distance. A function can't be optional, so it fails to show that none was given. A
+// caller's own distance has no need to.
+pub fn no_distance<L, R>(_left: L, _right: R) -> Int fails NoDistance { fail NoDistance {} }
+
+pub data NoDistance {}
+
+// How far apart two items are, or none if there's no distance. As with `answer`, a proof also takes
+// it to be none if the distance doesn't return.
+internal fn measure<L, R>(
+  distance: pure fn(L, R) -> Int fails NoDistance uses nothing,
+  left: L,
+  right: R,
+) -> Int? {
+  distance(left, right) catch _ { return none }
+}
 
 // What a veto says of a pair. It's never none when it runs, but a proof takes it to be none if the
 // veto doesn't return. So the pair pass can be proved for a veto that the prover can't see return.

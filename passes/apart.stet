@@ -54,13 +54,15 @@ pub fn correct_reasons<K: Key + Copy>(
 
   claim every left, verdict in verdicts.left {
     verdict == (old verdicts).left[left].corrected(
-      holds_for_all(right_keys, left_keys[left], right => pairs.has((left, right)))
+      :kept_apart,
+      holds_for_all(right_keys, left_keys[left], right => pairs.has((left, right))),
     )
   }
 
   claim every right, verdict in verdicts.right {
     verdict == (old verdicts).right[right].corrected(
-      holds_for_all(left_keys, right_keys[right], left => pairs.has((left, right)))
+      :kept_apart,
+      holds_for_all(left_keys, right_keys[right], left => pairs.has((left, right))),
     )
   }
 
@@ -82,7 +84,8 @@ pub fn correct_reasons<K: Key + Copy>(
     }
   }
 
-  verdicts.call_kept_apart(
+  verdicts.correct_vetoed(
+    :kept_apart,
     left => left_keys[left] is some(key)
       and is_apart_from_all(clusters[key].right, right => pairs.has((left, right))),
     right => right_keys[right] is some(key)

@@ -18,6 +18,8 @@ pub type Reason =
   | ambiguous
   // The pass didn't see it, since it was being held for review.
   | held
+  // It had candidates, but the pass matched each of them with a closer item.
+  | beaten
 
 pub data Totals { left: i128, right: i128 }
 
@@ -32,6 +34,7 @@ Reason is Shown {
       :kept_apart => "every match for it has rows that are kept apart"
       :ambiguous => "it was ambiguous"
       :held => "it was held for review"
+      :beaten => "each of its candidates was matched with a closer row"
     }
   }
 }
@@ -107,27 +110,35 @@ internal fn Verdicts.miss(edit self, cluster: Cluster, reason: Reason) {
 }
 
 // Changes the reason of each vetoed item whose index passes its side's test.
-internal fn Verdicts.call_kept_apart(
+internal fn Verdicts.correct_vetoed(
   edit self,
+  reason: Reason,
   left_test: pure fn(Size) -> Bool uses nothing,
   right_test: pure fn(Size) -> Bool uses nothing,
 ) {
   claim @left.size == old @left.size and @right.size == old @right.size and @groups == old @groups
-  claim every index, verdict in @left { verdict == (old @left)[index].corrected(left_test(index)) }
-  claim every index, verdict in @right {
-    verdict == (old @right)[index].corrected(right_test(index))
+  claim every index, verdict in @left {
+    verdict == (old @left)[index].corrected(reason, left_test(index))
   }
 
-  call_side_kept_apart(edit @left, left_test)
-  call_side_kept_apart(edit @right, right_test)
+  claim every index, verdict in @right {
+    verdict == (old @right)[index].corrected(reason, right_test(index))
+  }
+
+  correct_side(edit @left, reason, left_test)
+  correct_side(edit @right, reason, right_test)
 }
 
-fn call_side_kept_apart(edit side: List<Verdict>, test: pure fn(Size) -> Bool uses nothing) {
+fn correct_side(
+  edit side: List<Verdict>,
+  reason: Reason,
+  test: pure fn(Size) -> Bool uses nothing,
+) {
   claim side.size == old side.size
-  claim every index, verdict in side { verdict == (old side)[index].corrected(test(index)) }
+  claim every index, verdict in side { verdict == (old side)[index].corrected(reason, test(index)) }
 
   for index in 0..side.size {
-    if side[index] == :missed(:vetoed) and test(index) { side[index] = :missed(:kept_apart) }
+    if side[index] == :missed(:vetoed) and test(index) { side[index] = :missed(reason) }
   }
 }
 
@@ -151,6 +162,7 @@ pub spec type Outcome =
   | kept_apart
   | ambiguous
   | held
+  | beaten
 
 pub spec fn Verdict.outcome(self) -> Outcome {
   match self {
@@ -159,9 +171,9 @@ pub spec fn Verdict.outcome(self) -> Outcome {
   }
 }
 
-// The verdict of an item, given whether it's kept apart from all of its counterparts.
-pub spec fn Verdict.corrected(self, is_kept_apart: Bool) -> Verdict {
-  if self == :missed(:vetoed) and is_kept_apart { :missed(:kept_apart) } else { self }
+// The verdict of an item, given a reason that may be truer than a veto.
+pub spec fn Verdict.corrected(self, reason: Reason, applies: Bool) -> Verdict {
+  if self == :missed(:vetoed) and applies { :missed(reason) } else { self }
 }
 
 pub spec fn as_outcome(reason: Reason) -> Outcome {
@@ -173,6 +185,7 @@ pub spec fn as_outcome(reason: Reason) -> Outcome {
     :kept_apart => :kept_apart
     :ambiguous => :ambiguous
     :held => :held
+    :beaten => :beaten
   }
 }
 
