@@ -35,6 +35,33 @@ fn is_vetoed(pass: Pass, a: Entry, b: Entry) -> Bool {
   if a.is_left { pass.forbids(a.item, b.item) } else { pass.forbids(b.item, a.item) }
 }
 
+fn are_candidates(pass: Pass, a: Entry, b: Entry) -> Bool {
+  a.is_left != b.is_left and not are_apart(a, b) and not is_vetoed(pass, a, b)
+}
+
+// Returns two candidates that are closer to each other than either is to any other.
+fn find_closest(pass: Pass, same_key: [Entry]) -> List<Entry>? {
+  left = same_key.filter(entry => entry.is_left)
+  right = same_key.filter(entry => not entry.is_left)
+  for a in left {
+    for b in right.filter(other => are_candidates(pass, a, other)) {
+      distance = try pass.distance(a.item, b.item)
+      as_close = (left.map(other => (other, b)) + right.map(other => (a, other))).count(
+        ((x, y)) => {
+          are_candidates(pass, x, y)
+            and pass.distance(x.item, y.item) is some(its)
+            and its <= distance
+        }
+      )
+
+      // The pair itself is counted once from each side.
+      if as_close == 2 { return [a, b] }
+    }
+  }
+
+  none
+}
+
 fn model_fate(name: Str, pass: Pass, entry: Entry, open: [Entry]) -> Fate {
   :left_over(misses) = entry.fate else return entry.fate
   key = pass.key(entry.item) else return :left_over(misses + [(name, :no_key)])
@@ -63,21 +90,25 @@ fn model_fate(name: Str, pass: Pass, entry: Entry, open: [Entry]) -> Fate {
     return :left_over(misses + [(name, :kept_apart)])
   }
 
+  if not opposite.any(other => are_candidates(pass, entry, other)) {
+    return :left_over(misses + [(name, :vetoed)])
+  }
+
+  var remaining = copy same_key
+  while find_closest(pass, remaining) is some(winners) {
+    if winners.has(entry) { return :matched(company(name, winners)) }
+    remaining.retain(other => not winners.has(other))
+  }
+
   var linked: List<Entry> = [entry]
   loop {
-    grown = same_key.filter(a => {
-      linked.any(
-        b => a == b
-          or (a.is_left != b.is_left and not are_apart(a, b) and not is_vetoed(pass, a, b))
-      )
-    })
-
+    grown = remaining.filter(a => linked.any(b => a == b or are_candidates(pass, a, b)))
     if grown.size == linked.size { break }
     linked = grown
   }
 
   match linked.size {
-    1 => :left_over(misses + [(name, :vetoed)])
+    1 => :left_over(misses + [(name, :beaten)])
     2 => :matched(company(name, linked))
     else => :held(company(name, linked))
   }
@@ -225,6 +256,22 @@ test "it agrees with the model on every way to veto the pairs of 3 items and 4" 
   for vetoes in 0..(1 << 12) {
     pass = Pass { kind: :pairs, field: :nothing, vetoes: u16(vetoes) }
     expect agrees_with_model(items[..3], items, [pass])
+  }
+}
+
+test "it agrees with the model on every way to veto or rank the pairs of 3 items and 3" {
+  items = List.filled_by(3, tag => Item { fine: none, coarse: true, amount: 0, tag })
+  for ways in 0..3.pow(9) {
+    // Each pair has a digit, which is its distance, or 2 if it's vetoed.
+    var vetoes = 0, distances = 0
+    for pair in 0..9 {
+      digit = ways / 3.pow(pair) % 3
+      bit = pair / 3 * 4 + pair % 3
+      if digit == 2 { vetoes += 1 << bit } else { distances += digit << (2 * bit) }
+    }
+
+    pass = Pass { kind: :pairs, field: :nothing, vetoes: u16(vetoes), distances: u32(distances) }
+    expect agrees_with_model(items, items, [pass])
   }
 }
 

@@ -12,8 +12,9 @@ pub data Item { fine: Color?, coarse: Bool, amount: Amount, tag: Tag }
 pub type Field = fine | coarse | nothing
 pub type Kind = pairs | totals
 
-// `vetoes` has a bit for each pair of tags. A group is vetoed if every pair in it is.
-pub data Pass { kind: Kind, field: Field, vetoes: u16 }
+// `vetoes` has a bit for each pair of tags. A group is vetoed if every pair in it is. `distances`
+// has two bits for each, and a totals pass ignores it.
+pub data Pass { kind: Kind, field: Field, vetoes: u16, distances: u32? = none }
 
 pub fn Pass.key(self, item: Item) -> Int? {
   match @field {
@@ -27,8 +28,21 @@ pub fn Pass.forbids(self, left: Item, right: Item) -> Bool {
   (@vetoes >> (left.tag * 4 + right.tag)) & 1 == 1
 }
 
+// The amounts count too, or nearly every row would be in a tie.
+pub fn Pass.distance(self, left: Item, right: Item) -> Int? {
+  by_tags = ((try @distances) >> (2 * (left.tag * 4 + right.tag))) & 3
+  Int(by_tags) - left.amount * 4 + right.amount * 3
+}
+
 pub fn Pass.run(self, name: Str, edit items: Reconciliation<Item, Item>) {
   match @kind {
+    :pairs if @distances is not none => items.match_pairs(
+      name,
+      a => @key(a),
+      b => @key(b),
+      (a, b) => @forbids(a, b),
+      (a, b) => @distance(a, b) else panic("this pass has distances"),
+    )
     :pairs => items.match_pairs(name, a => @key(a), b => @key(b), (a, b) => @forbids(a, b))
     :totals => items.match_totals(
       name,
@@ -111,6 +125,7 @@ fn random_step(edit rng: random.Rng, items: Reconciliation<Item, Item>) -> Step 
       kind: Kind.all[rng.below(2)],
       field: Field.all[rng.below(3)],
       vetoes: if rng.below(2) == 0 { 0 } else { u16(rng.below(1 << 16)) },
+      distances: if rng.below(2) == 0 { none } else { u32(rng.below(1 << 32)) },
     })
     3 => :by_hand(open.pick_some(edit rng))
     4..=6 => :release(held.pick_some(edit rng))

@@ -106,3 +106,48 @@ test "a pass only adds groups, under its own name" (
   expect after.matches == before.matches + after.matches.filter(group => group.pass == "last")
   expect after.ambiguous == before.ambiguous + after.ambiguous.filter(group => group.pass == "last")
 }
+
+// Matches the closest pair, then the closest that remains and so on, and guesses at any tie. Each
+// entry of `distances` is a pair of candidates.
+fn match_by_guessing(edit rng: random.Rng, distances: Map<(Int, Int), Int>) -> List<(Int, Int)> {
+  var waiting = distances.keys(), matched = List<(Int, Int)>()
+  rng.shuffle(edit waiting)
+  while waiting.find_min_by(pair => distances[pair]) is some(at) {
+    (left, right) = waiting[at]
+    matched.push((left, right))
+    waiting.retain(pair => pair.0 != left and pair.1 != right)
+  }
+
+  matched.sorted()
+}
+
+test "a distance makes no match that rests on a guess, and with no ties it holds nothing" (
+  seed: u64,
+  has_ties: Bool,
+) {
+  var rng = random.new(seed), distances = Map<(Int, Int), Int>()
+  left = random_order(edit rng, rng.below(12))
+  right = random_order(edit rng, rng.below(12))
+  for number in random_order(edit rng, 144).first_items(rng.below(145)) {
+    distance = if has_ties { rng.below(20) } else { distances.size }
+    if left.has(number / 12) and right.has(number % 12) {
+      distances[(number / 12, number % 12)] = distance
+    }
+  }
+
+  var numbers = Reconciliation.new(left, right)
+  numbers.match_pairs(
+    "near",
+    _ => 0,
+    _ => 0,
+    (a, b) => not distances.has((a, b)),
+    (a, b) => { distances[(a, b)] },
+  )
+
+  matched = numbers.matches.map(group => (group.left[0].item, group.right[0].item)).sorted()
+  guessed = match_by_guessing(edit rng, distances)
+  expect matched.all(pair => guessed.has(pair))
+  expect numbers.left_leftovers.all(rest => not guessed.any(pair => pair.0 == rest.item))
+  expect numbers.right_leftovers.all(rest => not guessed.any(pair => pair.1 == rest.item))
+  expect has_ties or (matched == guessed and numbers.ambiguous.is_empty())
+}
