@@ -1,7 +1,7 @@
 #!/usr/bin/env bash
 # A program that has a claim of its own has to prove some of the package's too, for its own keys,
-# amounts and vetoes. This releases one whose functions the prover can't tell will return. Run it
-# from the package's folder.
+# amounts, vetoes and distances. This releases one whose functions the prover can't tell will
+# return. Run it from the package's folder.
 
 set -euo pipefail
 
@@ -59,6 +59,7 @@ fn main() -> u8 {
   }
 
   books.match_pairs("a word in common", a => a.kilos, b => b.kilos, veto: share_no_word)
+  books.match_pairs("closest", a => a.kilos, b => b.kilos, distance: (a, b) => weight(a) - weight(b))
   books.match_totals("the rest", _ => 0, _ => 0, weight, weight, veto: (left, right) => {
     left.any(a => right.all(b => share_no_word(a, b)))
   })

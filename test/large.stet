@@ -7,6 +7,7 @@ const million = 1_000_000
 
 data Counts { matches: Int = 0, ambiguous: Int = 0, leftovers: Int = 0 }
 data WrongCounts { title: Text, found: Counts }
+data WrongMatches { size: Size, width: Size }
 
 // Runs some passes on the numbers below `size`, with the right list in the opposite order.
 fn check(
@@ -55,6 +56,52 @@ fn check_passes() {
   check("one chain of rivals", 20_000, Counts { ambiguous: 1 }, (edit numbers) => {
     numbers.match_pairs("near", _ => 0, _ => 0, (a, b) => (a - b).abs() > 1)
   })
+}
+
+// Left n has day 10n and right n has the next, and each key has `width` rows a side.
+fn check_days(size: Size, width: Size) {
+  start = Clock.monotonic()
+  var days = Reconciliation<Int, Int>.new(
+    List.filled_by(size, n => 10 * n),
+    List.filled_by(size, n => 10 * n + 1),
+  )
+
+  days.match_pairs(
+    "near",
+    a => a / 10 / width,
+    b => b / 10 / width,
+    distance: (a, b) => (a - b).abs(),
+  )
+  are_right = days.matches.all(group => group.left[0].position == group.right[0].position)
+  if days.matches.size != size or not are_right { fail WrongMatches { size, width } }
+  Console.print("{size} days, {width} to a key: {(Clock.monotonic() - start).ms()} ms")
+}
+
+// The shapes share one pass, since each closure is proved anew.
+type Shape = all_tied | same_favorite | widening_gaps
+
+fn pair_closest(edit numbers: Reconciliation<Int, Int>, shape: Shape) {
+  numbers.match_pairs("closest", _ => 0, _ => 0, distance: (a, b) => match shape {
+    :all_tied => 0
+    :same_favorite => a + b
+    :widening_gaps => (4 * a * a - (2 * b + 1) * (2 * b + 1)).abs()
+  })
+}
+
+fn check_distances() {
+  check_days(100_000, 10)
+  check_days(2_000, 2_000)
+
+  // In the last two, only one pair at a time is each other's closest.
+  for shape in Shape.all {
+    expected = if shape == :all_tied { Counts { ambiguous: 1 } } else { Counts { matches: 2_000 } }
+    check(
+      "one key, {shape.name}",
+      2_000,
+      expected,
+      (edit numbers) => pair_closest(edit numbers, shape),
+    )
+  }
 }
 
 // Pairs the rows by their position divided by `width`, which holds that many a side in each group.
@@ -126,6 +173,7 @@ fn check_large_decisions() {
 
 fn main() {
   check_passes()
+  check_distances()
   check_many_decisions()
   check_large_decisions()
 }

@@ -58,6 +58,7 @@ group_veto() { echo "match_totals(\"\", a => a, b => b, a => a, b => b, (left, r
 keeps_no_state 'match_pairs("", _ => NUMBER, b => b)'
 keeps_no_state 'match_pairs("", a => a, _ => NUMBER)'
 keeps_no_state 'match_pairs("", a => a, b => b, (a, _) => a == NUMBER)'
+keeps_no_state 'match_pairs("", a => a, b => b, distance: (_, _) => NUMBER)'
 keeps_no_state 'match_totals("", _ => NUMBER, b => b, a => a, b => b)'
 keeps_no_state 'match_totals("", a => a, _ => NUMBER, a => a, b => b)'
 keeps_no_state 'match_totals("", a => a, b => b, _ => NUMBER, b => b)'

@@ -24,6 +24,7 @@ fn main() {
   var books = Reconciliation.new(parcels, parcels)
   books.match_pairs("", a => a.city, b => b.city)
   books.match_pairs("", a => a.city, b => b.city, (a, b) => a.kilos > b.kilos)
+  books.match_pairs("", a => a.city, b => b.city, distance: (a, b) => a.kilos - b.kilos)
   books.match_totals("", a => a.city, b => b.city, a => a.kilos, b => b.kilos)
   books.match_totals("", a => a.city, b => b.city, a => a.kilos, b => b.kilos, (left, right) => {
     left.any(a => a.kilos > 9)
