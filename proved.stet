@@ -6,7 +6,7 @@ part shuffle
 
 import ./passes/batch
 import ./reconcile {
-  Leftover, Reconciliation, Row, answer, item_at, items_of, pair_outcome, rows_of, with_key,
+  Leftover, Reconciliation, Row, answer, item_at, items_of, measure, no_distance, rows_of, with_key,
 }
 
 // An Int stands for an item. Equal Ints are items that no function can tell apart.
@@ -73,16 +73,21 @@ pub fn Pass.match_pairs(self, edit numbers: Numbers) {
     (a, b) => @vetoed_pairs.has((a, b)),
   )
 
+  prove every a in before.left_leftovers {
+    every b in before.right_leftovers { measure(no_distance, a.item, b.item) is none }
+  }
+
   // A left item has a candidate just if its row does.
   prove every a in before.left_leftovers {
     if applies {
       rights(before).any(b => @are_candidates(a.item, b))
-        == (pair_outcome(
-          @left.key(a.item),
-          before.right_leftovers,
-          b => @right.key(b),
-          at => numbers.has_kept_apart(a.position, at),
-          b => answer((x, y) => @vetoed_pairs.has((x, y)), a.item, b) != false,
+        == (numbers.left_outcome(
+          before,
+          a.row(),
+          x => @left.key(x),
+          y => @right.key(y),
+          (x, y) => @vetoed_pairs.has((x, y)),
+          no_distance,
         ) == :grouped)
     }
   }
@@ -91,12 +96,13 @@ pub fn Pass.match_pairs(self, edit numbers: Numbers) {
   prove every b in before.right_leftovers {
     if applies {
       lefts(before).any(a => @are_candidates(a, b.item))
-        == (pair_outcome(
-          @right.key(b.item),
-          before.left_leftovers,
-          a => @left.key(a),
-          at => numbers.has_kept_apart(at, b.position),
-          a => answer((x, y) => @vetoed_pairs.has((x, y)), a, b.item) != false,
+        == (numbers.right_outcome(
+          before,
+          b.row(),
+          x => @left.key(x),
+          y => @right.key(y),
+          (x, y) => @vetoed_pairs.has((x, y)),
+          no_distance,
         ) == :grouped)
     }
   }
@@ -128,38 +134,20 @@ pub fn Pass.match_pairs(self, edit numbers: Numbers) {
     b => not lefts(before).any(a => @are_candidates(a, b)),
   )
 
-  prove every i, a in before.left_leftovers {
-    every j, b in before.right_leftovers {
-      if applies {
-        before.is_clear_pair(i, j, (x, y) => {
-          @left.key(x) is not none
-            and @left.key(x) == @right.key(y)
-            and answer((c, d) => @vetoed_pairs.has((c, d)), x, y) == false
-        }) == @is_clear_pair(before, a.item, b.item)
-      }
-    }
-  } by {
-    is_the_only(lefts(before), i, x => @are_candidates(x, b.item))
-    is_the_only(rights(before), j, y => @are_candidates(a.item, y))
-  }
+  proof @clear_pairs_give_items(before, numbers)
+}
 
-  prove every x: Row<Int>, y: Row<Int> {
-    if applies and numbers.has_matched(x, y) and not before.has_matched(x, y) {
-      before.are_left_over(x, y) and @is_clear_pair(before, x.item, y.item)
-    }
-  }
+pub fn Pass.match_closest(self, edit numbers: Numbers, distances: Map<(Int, Int), Int>) {
+  claim never panics except [item_at]
+  claim terminates
 
-  prove every x: Row<Int>, y: Row<Int> {
-    if applies and before.are_left_over(x, y) and @is_clear_pair(before, x.item, y.item) {
-      numbers.has_matched(x, y)
-    }
-  }
-
-  prove if applies {
-    adds_matches(before, numbers, (a, b) => @is_clear_pair(before, a, b))
-  } by {
-    rows_give_items(before, numbers, (a, b) => @is_clear_pair(before, a, b))
-  }
+  numbers.match_pairs(
+    @name,
+    a => @left.key(a),
+    b => @right.key(b),
+    (a, b) => @vetoed_pairs.has((a, b)),
+    (a, b) => distances.get((a, b)) else 0,
+  )
 }
 
 pub fn Pass.match_totals(self, edit numbers: Numbers) {
@@ -357,6 +345,7 @@ pub fn run_functions_that_may_not_return(edit numbers: Numbers, next: Map<Int, I
     a => chain_end(next, a),
     b => chain_end(next, b),
     (a, b) => chain_end(next, a + b) > 0,
+    (a, b) => chain_end(next, a - b),
   )
 
   numbers.match_totals(

@@ -159,55 +159,49 @@ pub fn Reconciliation.match_pairs<L: Owned, R: Owned, K: Key + Copy>(
   // The pass is listed, and the groups that it adds carry its name.
   claim @has_run(pass, old self)
 
-  // The new matches are exactly the pairs of leftovers that are each other's only candidate.
-  claim every a: Row<L>, b: Row<R> {
-    @has_matched(a, b)
-      == ((old self).has_matched(a, b) or any i, left in old @left_leftovers {
-        any j, right in old @right_leftovers {
-          left.is_row(a)
-            and right.is_row(b)
-            and (old self).is_clear_pair(
-              i,
-              j,
-              (x, y) => left_key(x) is not none
-                and left_key(x) == right_key(y)
-                and answer(veto, x, y) == false,
-            )
-        }
-      })
+  spec before = old self
+  spec has_no_distance = every a in before.left_leftovers {
+    every b in before.right_leftovers { measure(distance, a.item, b.item) is none }
   }
 
-  // Two candidates that aren't matched are held together, so no later pass can settle them.
-  claim every a in old @left_leftovers {
-    every b in old @right_leftovers {
-      if left_key(a.item) is not none
-          and left_key(a.item) == right_key(b.item)
-          and not @has_kept_apart(a.position, b.position)
-          and answer(veto, a.item, b.item) == false {
-        @has_matched(a.row(), b.row()) or @has_held(a.row(), b.row())
-      }
-    }
+  claim @has_matched_only_leftovers(before)
+
+  // With no distance, the new matches are exactly the pairs that are each other's only candidate.
+  claim if has_no_distance {
+    @has_matched_clear_pairs(before, (x, y) => {
+      left_key(x) is not none and left_key(x) == right_key(y) and answer(veto, x, y) == false
+    })
   }
 
-  // The leftovers that have no candidate stay, and each is told the true reason.
-  claim are_left_by(pass, old @left_leftovers, @left_leftovers, a => {
-    pair_outcome(
-      left_key(a.item),
-      old @right_leftovers,
-      right_key,
-      at => @has_kept_apart(a.position, at),
-      b => answer(veto, a.item, b) != false,
+  // With one, two candidates are matched exactly when each of their others is farther away, or is
+  // matched with a closer item.
+  claim if before.has_distances(
+    (x, y) => before.are_candidates(x, y, left_key, right_key, veto),
+    (x, y) => measure(distance, x, y),
+  ) {
+    @has_matched_winners(
+      before,
+      (x, y) => before.are_candidates(x, y, left_key, right_key, veto),
+      (x, y) => measure(distance, x, y),
     )
+  }
+
+  // Only candidates are matched. Two that aren't are held together, so no later pass can settle
+  // them, unless one of them has a closer match.
+  claim @has_settled_candidates(
+    before,
+    (x, y) => before.are_candidates(x, y, left_key, right_key, veto),
+    (x, y) => measure(distance, x, y),
+  )
+
+  // The leftovers that have no candidate stay, as do those that lose them all to closer items, and
+  // each is told the true reason.
+  claim are_left_by(pass, before.left_leftovers, @left_leftovers, a => {
+    @left_outcome(before, a, left_key, right_key, veto, distance)
   })
 
-  claim are_left_by(pass, old @right_leftovers, @right_leftovers, b => {
-    pair_outcome(
-      right_key(b.item),
-      old @left_leftovers,
-      left_key,
-      at => @has_kept_apart(at, b.position),
-      a => answer(veto, a, b.item) != false,
-    )
+  claim are_left_by(pass, before.right_leftovers, @right_leftovers, b => {
+    @right_outcome(before, b, left_key, right_key, veto, distance)
   })
 
   left_keys = keys_of(@left_leftovers, left_key)
@@ -217,11 +211,7 @@ pub fn Reconciliation.match_pairs<L: Owned, R: Owned, K: Key + Copy>(
     left_keys,
     right_keys,
     (left, right) => @rules_out(kept_apart, veto, left, right) == false,
-    (left, right) => measure(
-      distance,
-      item_at(@left_leftovers, left),
-      item_at(@right_leftovers, right),
-    ),
+    (left, right) => @distance_between(distance, left, right),
   )
 
   prove every i, a in @left_leftovers {
@@ -250,27 +240,54 @@ pub fn Reconciliation.match_pairs<L: Owned, R: Owned, K: Key + Copy>(
 
   prove every i in 0..@left_leftovers.size {
     every j in 0..@right_leftovers.size {
-      decided.matches(i, j) == @is_clear_pair(
-        i,
-        j,
-        (x, y) => left_key(x) is not none
-          and left_key(x) == right_key(y)
-          and answer(veto, x, y) == false,
-      )
+      pairs.is_clear_pair(left_keys, right_keys, i, j, (left, right) => {
+        @rules_out(kept_apart, veto, left, right) == false
+      })
+        == @is_clear_pair(
+          i,
+          j,
+          (x, y) => left_key(x) is not none
+            and left_key(x) == right_key(y)
+            and answer(veto, x, y) == false,
+        )
     }
   }
 
+  prove if has_no_distance {
+    every i in 0..@left_leftovers.size {
+      every j in 0..@right_leftovers.size { @distance_between(distance, i, j) is none }
+    }
+  }
+
+  prove if has_no_distance {
+    every i in 0..@left_leftovers.size {
+      every j in 0..@right_leftovers.size {
+        decided.matches(i, j) == @is_clear_pair(
+          i,
+          j,
+          (x, y) => left_key(x) is not none
+            and left_key(x) == right_key(y)
+            and answer(veto, x, y) == false,
+        )
+      }
+    }
+  }
+
+  // The lemma below is about the verdicts and keys as they are here.
+  spec ruled = decided
+  spec keys = (left_keys, right_keys)
   apart.correct_reasons(edit decided, kept_apart, left_keys, right_keys)
 
   // Each left verdict is the one that the rule gives its item.
   prove every i, a in @left_leftovers {
-    decided.left[i].outcome() == pair_outcome(
-      left_key(a.item),
-      @right_leftovers,
-      right_key,
-      at => @has_kept_apart(a.position, at),
-      b => answer(veto, a.item, b) != false,
-    )
+    decided.left[i].outcome()
+      == pair_outcome(
+        left_key(a.item),
+        @right_leftovers,
+        right_key,
+        at => @has_kept_apart(a.position, at),
+        b => answer(veto, a.item, b) != false,
+      ).or_beaten(decided.left[i] == :missed(:beaten))
   } by {
     outcome_by_index(
       left_keys[i],
@@ -286,13 +303,14 @@ pub fn Reconciliation.match_pairs<L: Owned, R: Owned, K: Key + Copy>(
 
   // The same goes for the right.
   prove every j, b in @right_leftovers {
-    decided.right[j].outcome() == pair_outcome(
-      right_key(b.item),
-      @left_leftovers,
-      left_key,
-      at => @has_kept_apart(at, b.position),
-      a => answer(veto, a, b.item) != false,
-    )
+    decided.right[j].outcome()
+      == pair_outcome(
+        right_key(b.item),
+        @left_leftovers,
+        left_key,
+        at => @has_kept_apart(at, b.position),
+        a => answer(veto, a, b.item) != false,
+      ).or_beaten(decided.right[j] == :missed(:beaten))
   } by {
     outcome_by_index(
       right_keys[j],
@@ -306,38 +324,33 @@ pub fn Reconciliation.match_pairs<L: Owned, R: Owned, K: Key + Copy>(
     )
   }
 
-  // Two candidates are in one group, which is either a match or held.
-  prove every i, a in @left_leftovers {
-    every j, b in @right_leftovers {
-      if left_key(a.item) is not none
-          and left_key(a.item) == right_key(b.item)
-          and not @has_kept_apart(a.position, b.position)
-          and answer(veto, a.item, b.item) == false {
-        decided.matches(i, j) or decided.holds(i, j)
-      }
+  @apply(pass, decided)
+  proof only_leftovers_match(before, self, ruled)
+
+  prove every i, a in before.left_leftovers {
+    every j, b in before.right_leftovers {
+      if ruled.holds(i, j) { @has_held(a.row(), b.row()) }
     }
   }
 
-  spec before = self
-  @apply(pass, decided)
+  proof distances_by_index(
+    before,
+    self,
+    ruled,
+    keys.0,
+    keys.1,
+    (i, j) => before.rules_out(kept_apart, veto, i, j) == false,
+    (i, j) => before.distance_between(distance, i, j),
+    (x, y) => before.are_candidates(x, y, left_key, right_key, veto),
+    (x, y) => measure(distance, x, y),
+  )
+
   proof dealt_by_rule(pass, before.left_leftovers, @left_leftovers, decided.left, a => {
-    pair_outcome(
-      left_key(a.item),
-      before.right_leftovers,
-      right_key,
-      at => @has_kept_apart(a.position, at),
-      b => answer(veto, a.item, b) != false,
-    )
+    @left_outcome(before, a, left_key, right_key, veto, distance)
   })
 
   proof dealt_by_rule(pass, before.right_leftovers, @right_leftovers, decided.right, b => {
-    pair_outcome(
-      right_key(b.item),
-      before.left_leftovers,
-      left_key,
-      at => @has_kept_apart(at, b.position),
-      a => answer(veto, a, b.item) != false,
-    )
+    @right_outcome(before, b, left_key, right_key, veto, distance)
   })
 }
 
@@ -439,6 +452,16 @@ fn Reconciliation.rules_out(
   // Even a lookup in an empty Set would nearly double the time that a cheap veto takes.
   if not kept_apart.is_empty() and kept_apart.has((left, right)) { return true }
   answer(veto, item_at(@left_leftovers, left), item_at(@right_leftovers, right))
+}
+
+// The distance between the leftovers at two indexes.
+fn Reconciliation.distance_between(
+  self,
+  distance: pure fn(L, R) -> Int fails NoDistance uses nothing,
+  left: Int,
+  right: Int,
+) -> Int? {
+  measure(distance, item_at(@left_leftovers, left), item_at(@right_leftovers, right))
 }
 
 // The claims above are written in terms of these definitions, and those in rules.stet.

@@ -50,6 +50,231 @@ spec fn has_any<T: Owned>(leftovers: [Leftover<T>], test: fn(Leftover<T>) -> Boo
   any leftover in leftovers { test(leftover) }
 }
 
+internal inline spec fn Reconciliation.are_candidates<L: Owned, R: Owned, K: Key + Copy>(
+  self,
+  a: Row<L>,
+  b: Row<R>,
+  left_key: fn(L) -> K?,
+  right_key: fn(R) -> K?,
+  veto: pure fn(L, R) -> Bool uses nothing,
+) -> Bool {
+  left_key(a.item) is not none
+    and left_key(a.item) == right_key(b.item)
+    and not @has_kept_apart(a.position, b.position)
+    and answer(veto, a.item, b.item) == false
+}
+
+// With no distance, nothing is closer than anything else.
+spec fn is_closer(a: Int?, b: Int?) -> Bool { a is some(x) and b is some(y) and x < y }
+
+// Whether the pass since `before` has matched `a` with an item that's closer to it than `b` is.
+internal spec fn Reconciliation.has_closer_right(
+  self,
+  before: Reconciliation<L, R>,
+  a: Row<L>,
+  b: R,
+  distance: fn(L, R) -> Int?,
+) -> Bool {
+  any other in before.right_leftovers {
+    @has_matched(a, other.row()) and is_closer(distance(a.item, other.item), distance(a.item, b))
+  }
+}
+
+// The same, of `b`.
+internal spec fn Reconciliation.has_closer_left(
+  self,
+  before: Reconciliation<L, R>,
+  a: L,
+  b: Row<R>,
+  distance: fn(L, R) -> Int?,
+) -> Bool {
+  any other in before.left_leftovers {
+    @has_matched(other.row(), b) and is_closer(distance(other.item, b.item), distance(a, b.item))
+  }
+}
+
+// Whether the pass since `before` has matched no rows but leftovers. It's opaque since it would
+// slow down every proof that comes after a pass.
+internal spec fn Reconciliation.has_matched_only_leftovers(
+  self,
+  before: Reconciliation<L, R>,
+) -> Bool {
+  opaque
+  every a: Row<L>, b: Row<R> {
+    if @has_matched(a, b) { before.has_matched(a, b) or before.are_left_over(a, b) }
+  }
+}
+
+// Whether the pass since `before` has matched just the leftovers that are each other's only
+// candidate. Two that are kept apart aren't candidates, whatever `are_candidates` says.
+internal inline spec fn Reconciliation.has_matched_clear_pairs(
+  self,
+  before: Reconciliation<L, R>,
+  are_candidates: fn(L, R) -> Bool,
+) -> Bool {
+  every a: Row<L>, b: Row<R> {
+    @has_matched(a, b)
+      == (before.has_matched(a, b) or any i, left in before.left_leftovers {
+        any j, right in before.right_leftovers {
+          left.is_row(a) and right.is_row(b) and before.is_clear_pair(i, j, are_candidates)
+        }
+      })
+  }
+}
+
+// Whether the pass since `before` has matched each two candidates, held them in one group, or
+// matched one of them with a closer item, and has matched no two leftovers that aren't candidates.
+internal inline spec fn Reconciliation.has_settled_candidates(
+  self,
+  before: Reconciliation<L, R>,
+  are_candidates: fn(Row<L>, Row<R>) -> Bool,
+  distance: fn(L, R) -> Int?,
+) -> Bool {
+  every a in before.left_leftovers {
+    every b in before.right_leftovers {
+      if are_candidates(a.row(), b.row()) {
+        @has_matched(a.row(), b.row())
+          or @has_held(a.row(), b.row())
+          or @has_closer_right(before, a.row(), b.item, distance)
+          or @has_closer_left(before, a.item, b.row(), distance)
+      } else {
+        not @has_matched(a.row(), b.row())
+      }
+    }
+  }
+}
+
+// Whether every two leftovers that are candidates have a distance.
+internal inline spec fn Reconciliation.has_distances(
+  self,
+  are_candidates: fn(Row<L>, Row<R>) -> Bool,
+  distance: fn(L, R) -> Int?,
+) -> Bool {
+  every a in @left_leftovers {
+    every b in @right_leftovers {
+      not are_candidates(a.row(), b.row()) or distance(a.item, b.item) is not none
+    }
+  }
+}
+
+// Whether the pass since `before` has matched just the leftovers that win.
+internal inline spec fn Reconciliation.has_matched_winners(
+  self,
+  before: Reconciliation<L, R>,
+  are_candidates: fn(Row<L>, Row<R>) -> Bool,
+  distance: fn(L, R) -> Int?,
+) -> Bool {
+  every a in before.left_leftovers {
+    every b in before.right_leftovers {
+      @has_matched(a.row(), b.row()) == @wins(before, a.row(), b.row(), are_candidates, distance)
+    }
+  }
+}
+
+// Whether two rows are candidates, and each of their others is farther or has a closer match.
+internal inline spec fn Reconciliation.wins(
+  self,
+  before: Reconciliation<L, R>,
+  a: Row<L>,
+  b: Row<R>,
+  are_candidates: fn(Row<L>, Row<R>) -> Bool,
+  distance: fn(L, R) -> Int?,
+) -> Bool {
+  are_candidates(a, b)
+    and (every rival in before.left_leftovers {
+      if rival.position != a.position and are_candidates(rival.row(), b) {
+        is_closer(distance(a.item, b.item), distance(rival.item, b.item))
+          or @has_closer_right(before, rival.row(), b.item, distance)
+      }
+    })
+    and every rival in before.right_leftovers {
+      if rival.position != b.position and are_candidates(a, rival.row()) {
+        is_closer(distance(a.item, b.item), distance(a.item, rival.item))
+          or @has_closer_left(before, a.item, rival.row(), distance)
+      }
+    }
+}
+
+// Whether the pass since `before` has matched each of a left row's candidates with a closer item.
+internal inline spec fn Reconciliation.has_lost_every_right(
+  self,
+  before: Reconciliation<L, R>,
+  a: Row<L>,
+  are_candidates: fn(Row<L>, Row<R>) -> Bool,
+  distance: fn(L, R) -> Int?,
+) -> Bool {
+  every b in before.right_leftovers {
+    if are_candidates(a, b.row()) { @has_closer_left(before, a.item, b.row(), distance) }
+  }
+}
+
+// The same, of a right row.
+internal inline spec fn Reconciliation.has_lost_every_left(
+  self,
+  before: Reconciliation<L, R>,
+  b: Row<R>,
+  are_candidates: fn(Row<L>, Row<R>) -> Bool,
+  distance: fn(L, R) -> Int?,
+) -> Bool {
+  every a in before.left_leftovers {
+    if are_candidates(a.row(), b) { @has_closer_right(before, a.row(), b.item, distance) }
+  }
+}
+
+// What the pair pass since `before` has to do with a left row.
+internal inline spec fn Reconciliation.left_outcome<L: Owned, R: Owned, K: Key + Copy>(
+  self,
+  before: Reconciliation<L, R>,
+  a: Row<L>,
+  left_key: fn(L) -> K?,
+  right_key: fn(R) -> K?,
+  veto: pure fn(L, R) -> Bool uses nothing,
+  distance: pure fn(L, R) -> Int fails NoDistance uses nothing,
+) -> Outcome {
+  has_lost_all = @has_lost_every_right(
+    before,
+    a,
+    (x, y) => before.are_candidates(x, y, left_key, right_key, veto),
+    (x, y) => measure(distance, x, y),
+  )
+  outcome = pair_outcome(
+    left_key(a.item),
+    before.right_leftovers,
+    right_key,
+    at => before.has_kept_apart(a.position, at),
+    b => answer(veto, a.item, b) != false,
+  )
+
+  outcome.or_beaten(has_lost_all)
+}
+
+// The same, of a right row.
+internal inline spec fn Reconciliation.right_outcome<L: Owned, R: Owned, K: Key + Copy>(
+  self,
+  before: Reconciliation<L, R>,
+  b: Row<R>,
+  left_key: fn(L) -> K?,
+  right_key: fn(R) -> K?,
+  veto: pure fn(L, R) -> Bool uses nothing,
+  distance: pure fn(L, R) -> Int fails NoDistance uses nothing,
+) -> Outcome {
+  has_lost_all = @has_lost_every_left(
+    before,
+    b,
+    (x, y) => before.are_candidates(x, y, left_key, right_key, veto),
+    (x, y) => measure(distance, x, y),
+  )
+  outcome = pair_outcome(
+    right_key(b.item),
+    before.left_leftovers,
+    left_key,
+    at => before.has_kept_apart(at, b.position),
+    a => answer(veto, a, b.item) != false,
+  )
+
+  outcome.or_beaten(has_lost_all)
+}
+
 // What a totals pass does with the leftovers whose key is `key`.
 internal spec fn Reconciliation.totals_outcome<L: Owned, R: Owned, K: Key + Copy>(
   self,

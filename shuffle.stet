@@ -152,6 +152,51 @@ spec fn adds_matches(before: Numbers, after: Numbers, test: fn(Int, Int) -> Bool
   }
 }
 
+proof fn Pass.clear_pairs_give_items(self, before: Numbers, after: Numbers) {
+  require after.has_matched_clear_pairs(before, (x, y) => {
+    @left.key(x) is not none
+      and @left.key(x) == @right.key(y)
+      and answer((c, d) => @vetoed_pairs.has((c, d)), x, y) == false
+  })
+
+  spec applies = @knows_what_is_apart(before)
+
+  claim if applies {
+    adds_matches(before, after, (a, b) => @is_clear_pair(before, a, b))
+  }
+
+  prove every i, a in before.left_leftovers {
+    every j, b in before.right_leftovers {
+      if applies {
+        before.is_clear_pair(i, j, (x, y) => {
+          @left.key(x) is not none
+            and @left.key(x) == @right.key(y)
+            and answer((c, d) => @vetoed_pairs.has((c, d)), x, y) == false
+        }) == @is_clear_pair(before, a.item, b.item)
+      }
+    }
+  } by {
+    is_the_only(lefts(before), i, x => @are_candidates(x, b.item))
+    is_the_only(rights(before), j, y => @are_candidates(a.item, y))
+  }
+
+  prove every x: Row<Int>, y: Row<Int> {
+    if applies and after.has_matched(x, y) and not before.has_matched(x, y) {
+      before.are_left_over(x, y) and @is_clear_pair(before, x.item, y.item)
+    }
+  }
+
+  prove every x: Row<Int>, y: Row<Int> {
+    if applies and before.are_left_over(x, y) and @is_clear_pair(before, x.item, y.item) {
+      after.has_matched(x, y)
+    }
+  }
+
+  if applies {
+    rows_give_items(before, after, (a, b) => @is_clear_pair(before, a, b))
+  }
+}
+
 proof fn rows_give_items(before: Numbers, after: Numbers, test: fn(Int, Int) -> Bool) {
   require every x: Row<Int>, y: Row<Int> {
     after.has_matched(x, y)

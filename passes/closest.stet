@@ -1,6 +1,8 @@
 // The pair pass when it may have a distance, which lets the closest candidates win.
 
-import ./keys { Cluster, cluster_by_key }
+part closest_lemmas
+
+import ./keys { Cluster, cluster_by_key, indexes_of }
 import ./pairs
 import ./standings { Pair, Standings }
 import ./verdicts { Verdicts }
@@ -13,11 +15,41 @@ pub fn decide<K: Key + Copy>(
   is_allowed: pure fn(Size, Size) -> Bool uses nothing,
   distance: pure fn(Size, Size) -> Int? uses nothing,
 ) -> Verdicts {
+  claim result.left.size == left_keys.size and result.right.size == right_keys.size
+  claim follows_the_rule(
+    result,
+    (x, y) => are_candidates(left_keys, right_keys, x, y, is_allowed),
+    distance,
+  )
+
+  // With no distance, it matches what a plain pass does.
+  claim if every left: Size, right: Size {
+    not are_candidates(left_keys, right_keys, left, right, is_allowed)
+      or distance(left, right) is none
+  } {
+    every left: Size, right: Size {
+      result.matches(left, right)
+        == pairs.is_clear_pair(left_keys, right_keys, left, right, is_allowed)
+    }
+  }
+
+  // An item that isn't beaten is grouped or missed just as it would be with no distance.
+  claim every left, verdict in result.left {
+    plain_outcome = pairs.outcome_for(left_keys[left], right_keys, right => is_allowed(left, right))
+    verdict.outcome() == plain_outcome.or_beaten(verdict == :missed(:beaten))
+  }
+
+  claim every right, verdict in result.right {
+    plain_outcome = pairs.outcome_for(right_keys[right], left_keys, left => is_allowed(left, right))
+    verdict.outcome() == plain_outcome.or_beaten(verdict == :missed(:beaten))
+  }
+
   plain = pairs.decide(left_keys, right_keys, is_allowed)
+  proof plain_verdicts_may_do(plain, left_keys, right_keys, is_allowed, distance)
   if not plain.groups.has(:ambiguous) { return plain }
 
   // Asking about a single pair keeps a pass that has no distance from paying for the rest.
-  (a, b) = first_candidates(plain, is_allowed) else return plain
+  (a, b) = first_candidates(plain, left_keys, right_keys, is_allowed) else return plain
   if distance(a, b) is none { return plain }
   standings = pair_off(left_keys, right_keys, is_allowed, distance) else return plain
 
@@ -26,23 +58,79 @@ pub fn decide<K: Key + Copy>(
     standings.links(left, right) and is_allowed(left, right)
   })
 
+  proof links_part_the_winners(standings, left_keys, right_keys, is_allowed, distance)
+  prove every left: Size, right: Size {
+    if are_candidates(left_keys, right_keys, left, right, is_allowed)
+        and standings.holds(left, right) {
+      standings.links(left, right)
+        and verdicts.left[left] == verdicts.right[right]
+        and verdicts.left[left] is :joins(_)
+        and not verdicts.matches(left, right)
+    }
+  }
+
+  prove every left, verdict in verdicts.left {
+    verdict.outcome()
+      == if standings.left[left] == :free and plain.left[left] is :joins(_) {
+        :vetoed
+      } else {
+        plain.left[left].outcome()
+      }
+  }
+
+  prove every right, verdict in verdicts.right {
+    verdict.outcome()
+      == if standings.right[right] == :free and plain.right[right] is :joins(_) {
+        :vetoed
+      } else {
+        plain.right[right].outcome()
+      }
+  }
+
+  prove verdicts_follow(
+    verdicts,
+    standings,
+    (x, y) => are_candidates(left_keys, right_keys, x, y, is_allowed),
+  )
   verdicts.correct_vetoed(
     :beaten,
     left => plain.left[left] is :joins(_),
     right => plain.right[right] is :joins(_),
   )
 
+  proof standings_follow_the_rule(
+    verdicts,
+    standings,
+    (x, y) => are_candidates(left_keys, right_keys, x, y, is_allowed),
+    distance,
+  )
   verdicts
 }
 
 // Returns the indexes of two candidates, if the verdicts put any in a group.
-fn first_candidates(
+fn first_candidates<K: Key + Copy>(
   plain: Verdicts,
+  left_keys: [K?],
+  right_keys: [K?],
   is_allowed: pure fn(Size, Size) -> Bool uses nothing,
 ) -> (Size, Size)? {
+  require plain.left.size == left_keys.size
+  claim if result is some((left, right)) {
+    are_candidates(left_keys, right_keys, left, right, is_allowed)
+  }
+
+  claim if result is none and plain.groups.size > 0 {
+    any left, verdict in plain.left {
+      verdict is :joins(_) and every right: Size {
+        not are_candidates(left_keys, right_keys, left, right, is_allowed)
+      }
+    }
+  }
+
   left = try plain.left.find_where(verdict => verdict is :joins(_))
-  for right, verdict in plain.right {
-    if verdict == plain.left[left] and is_allowed(left, right) { return (left, right) }
+  key = try left_keys[left]
+  for right, other in right_keys {
+    if other == key and is_allowed(left, right) { return (left, right) }
   }
 
   none
@@ -55,9 +143,58 @@ fn pair_off<K: Key + Copy>(
   is_allowed: pure fn(Size, Size) -> Bool uses nothing,
   distance: pure fn(Size, Size) -> Int? uses nothing,
 ) -> Standings? {
+  claim (result is not none)
+    == are_measured((x, y) => are_candidates(left_keys, right_keys, x, y, is_allowed), distance)
+  claim if result is some(found) {
+    found.left.size == left_keys.size
+      and found.right.size == right_keys.size
+      and is_about(
+        found,
+        (x, y) => are_candidates(left_keys, right_keys, x, y, is_allowed),
+        distance,
+      )
+  }
+
   var standings = Standings.new(left_keys.size, right_keys.size)
-  for _, same_key in cluster_by_key(left_keys, right_keys) {
-    standings.settle(try list_candidates(same_key, is_allowed, distance))
+  clusters = cluster_by_key(left_keys, right_keys)
+  for key, same_key in clusters {
+    invariant standings.left.size == left_keys.size and standings.right.size == right_keys.size
+    invariant standings.is_sound()
+    invariant every pair: Pair {
+      standings.seen.has(pair)
+        == (are_candidates(left_keys, right_keys, pair.left, pair.right, is_allowed)
+          and distance(pair.left, pair.right) == pair.distance
+          and left_keys[pair.left] is some(its)
+          and not _rest.has(its))
+    }
+
+    invariant every left: Size, right: Size {
+      if are_candidates(left_keys, right_keys, left, right, is_allowed)
+          and left_keys[left] is some(its)
+          and not _rest.has(its) {
+        is_an_int(distance(left, right))
+      }
+    }
+
+    prove every index: Size {
+      same_key.left.count_of(index) == indexes_of(left_keys, key).count_of(index)
+    }
+
+    prove every index: Size {
+      same_key.right.count_of(index) == indexes_of(right_keys, key).count_of(index)
+    }
+
+    prove pairs.has_no_repeats(same_key)
+    candidates = try list_candidates(same_key, is_allowed, distance)
+    prove every pair in candidates {
+      left_keys.get(pair.left) == some(some(key)) and right_keys.get(pair.right) == some(some(key))
+    }
+
+    prove every pair in standings.seen {
+      left_keys.get(pair.left) != some(some(key)) and right_keys.get(pair.right) != some(some(key))
+    }
+
+    standings.settle(candidates)
   }
 
   standings
@@ -68,9 +205,48 @@ fn list_candidates(
   is_allowed: pure fn(Size, Size) -> Bool uses nothing,
   distance: pure fn(Size, Size) -> Int? uses nothing,
 ) -> List<Pair>? {
+  claim (result is none) == any left in same_key.left {
+    any right in same_key.right { is_allowed(left, right) and distance(left, right) is none }
+  }
+
+  claim if result is not none {
+    every left in same_key.left {
+      every right in same_key.right {
+        if is_allowed(left, right) { is_an_int(distance(left, right)) }
+      }
+    }
+  }
+
+  claim if result is some(found) {
+    every pair: Pair {
+      found.has(pair)
+        == (same_key.has_both(pair.left, pair.right) and is_measured(pair, is_allowed, distance))
+    }
+  }
+
+  claim if result is some(found) and pairs.has_no_repeats(same_key) {
+    found.all_distinct(pair => pair)
+  }
+
   var candidates = List<Pair>()
-  for left in same_key.left {
-    for right in same_key.right {
+  for i, left in same_key.left {
+    invariant if pairs.has_no_repeats(same_key) { candidates.all_distinct(pair => pair) }
+    invariant every pair: Pair {
+      candidates.has(pair)
+        == (same_key.left[..i].has(pair.left)
+          and same_key.right.has(pair.right)
+          and is_measured(pair, is_allowed, distance))
+    }
+
+    for j, right in same_key.right {
+      invariant if pairs.has_no_repeats(same_key) { candidates.all_distinct(pair => pair) }
+      invariant every pair: Pair {
+        candidates.has(pair)
+          == (((same_key.left[..i].has(pair.left) and same_key.right.has(pair.right))
+              or (pair.left == left and same_key.right[..j].has(pair.right)))
+            and is_measured(pair, is_allowed, distance))
+      }
+
       if is_allowed(left, right) {
         candidates.push(Pair { left, right, distance: try distance(left, right) })
       }
@@ -78,4 +254,205 @@ fn list_candidates(
   }
 
   candidates
+}
+
+// The claims above are written in terms of these definitions. `may_pair` says whether the items at
+// two indexes are candidates.
+
+pub inline spec fn are_candidates<K: Key + Copy>(
+  left_keys: [K?],
+  right_keys: [K?],
+  left: Size,
+  right: Size,
+  is_allowed: fn(Size, Size) -> Bool,
+) -> Bool {
+  left < left_keys.size
+    and right < right_keys.size
+    and left_keys[left] is not none
+    and left_keys[left] == right_keys[right]
+    and is_allowed(left, right)
+}
+
+inline spec fn is_measured(
+  pair: Pair,
+  is_allowed: fn(Size, Size) -> Bool,
+  distance: fn(Size, Size) -> Int?,
+) -> Bool {
+  is_allowed(pair.left, pair.right) and distance(pair.left, pair.right) == pair.distance
+}
+
+// A proof's numbers have no limit, so it only knows this of a distance that has really been
+// returned.
+spec fn is_an_int(distance: Int?) -> Bool {
+  distance is some(its) and Int.min_value() <= its <= Int.max_value()
+}
+
+spec fn is_less(a: Int?, b: Int?) -> Bool { a is some(x) and b is some(y) and x < y }
+
+// Whether `left` is matched with an item that's closer to it than `right` is.
+pub spec fn has_closer_right(
+  verdicts: Verdicts,
+  left: Size,
+  right: Size,
+  distance: fn(Size, Size) -> Int?,
+) -> Bool {
+  any other: Size {
+    verdicts.matches(left, other) and is_less(distance(left, other), distance(left, right))
+  }
+}
+
+// The same, of `right`.
+pub spec fn has_closer_left(
+  verdicts: Verdicts,
+  left: Size,
+  right: Size,
+  distance: fn(Size, Size) -> Int?,
+) -> Bool {
+  any other: Size {
+    verdicts.matches(other, right) and is_less(distance(other, right), distance(left, right))
+  }
+}
+
+// Whether each of the candidates of `left` is matched with a closer item.
+pub spec fn has_lost_every_right(
+  verdicts: Verdicts,
+  left: Size,
+  may_pair: fn(Size, Size) -> Bool,
+  distance: fn(Size, Size) -> Int?,
+) -> Bool {
+  every right: Size {
+    not may_pair(left, right) or has_closer_left(verdicts, left, right, distance)
+  }
+}
+
+// The same, of `right`.
+pub spec fn has_lost_every_left(
+  verdicts: Verdicts,
+  right: Size,
+  may_pair: fn(Size, Size) -> Bool,
+  distance: fn(Size, Size) -> Int?,
+) -> Bool {
+  every left: Size {
+    not may_pair(left, right) or has_closer_right(verdicts, left, right, distance)
+  }
+}
+
+// Whether every two candidates have a distance.
+pub spec fn are_measured(
+  may_pair: fn(Size, Size) -> Bool,
+  distance: fn(Size, Size) -> Int?,
+) -> Bool {
+  every left: Size, right: Size {
+    not may_pair(left, right) or distance(left, right) is not none
+  }
+}
+
+pub spec fn follows_the_rule(
+  verdicts: Verdicts,
+  may_pair: fn(Size, Size) -> Bool,
+  distance: fn(Size, Size) -> Int?,
+) -> Bool {
+  opaque
+  ends_fairly(verdicts, may_pair, distance)
+    and (not are_measured(may_pair, distance) or matches_winners(verdicts, may_pair, distance))
+    and beats_the_losers(verdicts, may_pair, distance)
+}
+
+// Whether, of the items that had a candidate, just those that lost them all are beaten.
+pub spec fn beats_the_losers(
+  verdicts: Verdicts,
+  may_pair: fn(Size, Size) -> Bool,
+  distance: fn(Size, Size) -> Int?,
+) -> Bool {
+  (every left, verdict in verdicts.left {
+    if verdict is :joins(_) | :missed(:beaten) {
+      (verdict == :missed(:beaten)) == has_lost_every_right(verdicts, left, may_pair, distance)
+    }
+  })
+    and every right, verdict in verdicts.right {
+      if verdict is :joins(_) | :missed(:beaten) {
+        (verdict == :missed(:beaten)) == has_lost_every_left(verdicts, right, may_pair, distance)
+      }
+    }
+}
+
+// Whether only candidates are matched, and any two that aren't are held together or have lost one
+// of their items to a closer pair.
+pub spec fn ends_fairly(
+  verdicts: Verdicts,
+  may_pair: fn(Size, Size) -> Bool,
+  distance: fn(Size, Size) -> Int?,
+) -> Bool {
+  every left: Size, right: Size {
+    if may_pair(left, right) {
+      verdicts.matches(left, right)
+        or verdicts.holds(left, right)
+        or has_closer_right(verdicts, left, right, distance)
+        or has_closer_left(verdicts, left, right, distance)
+    } else {
+      not verdicts.matches(left, right)
+    }
+  }
+}
+
+// Whether two candidates are matched just if each of their others is farther or has a closer match.
+pub spec fn matches_winners(
+  verdicts: Verdicts,
+  may_pair: fn(Size, Size) -> Bool,
+  distance: fn(Size, Size) -> Int?,
+) -> Bool {
+  every left: Size, right: Size {
+    verdicts.matches(left, right) == wins(verdicts, left, right, may_pair, distance)
+  }
+}
+
+pub spec fn wins(
+  verdicts: Verdicts,
+  left: Size,
+  right: Size,
+  may_pair: fn(Size, Size) -> Bool,
+  distance: fn(Size, Size) -> Int?,
+) -> Bool {
+  may_pair(left, right)
+    and (every rival: Size {
+      if rival != left and may_pair(rival, right) {
+        is_less(distance(left, right), distance(rival, right))
+          or has_closer_right(verdicts, rival, right, distance)
+      }
+    })
+    and every rival: Size {
+      if rival != right and may_pair(left, rival) {
+        is_less(distance(left, right), distance(left, rival))
+          or has_closer_left(verdicts, left, rival, distance)
+      }
+    }
+}
+
+// Whether the standings come from just these candidates and distances.
+spec fn is_about(
+  standings: Standings,
+  may_pair: fn(Size, Size) -> Bool,
+  distance: fn(Size, Size) -> Int?,
+) -> Bool {
+  opaque
+  standings.is_sound()
+    and (every left: Size, right: Size {
+      not may_pair(left, right) or is_an_int(distance(left, right))
+    })
+    and every pair: Pair {
+      standings.seen.has(pair)
+        == (may_pair(pair.left, pair.right) and distance(pair.left, pair.right) == pair.distance)
+    }
+}
+
+// Whether the verdicts match and hold what the standings do.
+spec fn verdicts_follow(
+  verdicts: Verdicts,
+  standings: Standings,
+  may_pair: fn(Size, Size) -> Bool,
+) -> Bool {
+  every left: Size, right: Size {
+    verdicts.matches(left, right) == standings.pairs(left, right)
+      and if may_pair(left, right) and standings.holds(left, right) { verdicts.holds(left, right) }
+  }
 }

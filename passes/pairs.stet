@@ -475,7 +475,7 @@ spec fn is_alone(
     }
 }
 
-spec fn has_no_repeats(cluster: Cluster) -> Bool {
+pub spec fn has_no_repeats(cluster: Cluster) -> Bool {
   every index: Size {
     cluster.left.count_of(index) <= 1 and cluster.right.count_of(index) <= 1
   }

@@ -5,24 +5,72 @@ pub data Pair { left: Size, right: Size, distance: Int }
 
 pub type Standing = free | paired(Pair) | held
 
-pub type Standings { pub readonly left: List<Standing>, pub readonly right: List<Standing> }
+pub type Standings {
+  pub readonly left: List<Standing>,
+  pub readonly right: List<Standing>,
+  // The pairs that have been ruled on. Only the claims read these, and they aren't stored.
+  pub readonly seen: ProofOnly<List<Pair>>,
+}
+  // Both items of a pair exist.
+  claim every standing in @left {
+    if standing is :paired(pair) { @has_both(pair) }
+  }
+  claim every standing in @right {
+    if standing is :paired(pair) { @has_both(pair) }
+  }
 
 pub fn Standings.new(left_count: Size, right_count: Size) -> Standings {
+  claim result.left.size == left_count and result.right.size == right_count
+  claim result.seen.size == 0 and result.is_sound()
+
   Standings {
     left: List.filled(left_count, Standing.free),
     right: List.filled(right_count, Standing.free),
+    seen: proof_only([]),
   }
 }
 
 // Rules on all the candidates that share a key, closest first.
 pub fn Standings.settle(edit self, take candidates: List<Pair>) {
+  require every pair in candidates { @has_both(pair) }
+
+  spec given = old candidates
+  spec applies = (old self).is_sound()
+    and given.all_distinct(pair => pair)
+    and every pair in given {
+      every other in old @seen { not other.touches(pair) }
+    }
+
+  claim @left.size == old @left.size and @right.size == old @right.size
+  claim every pair: Pair {
+    @seen.has(pair) == ((old @seen).has(pair) or given.has(pair))
+  }
+
+  claim if applies { @is_sound() }
+  claim never panics
+
   candidates.sort_by_int(pair => pair.distance)
-  for pair in candidates { @consider(pair) }
+  proof permutation_distinct(candidates, given, pair => pair)
+  for at, pair in candidates {
+    invariant @left.size == old @left.size and @right.size == old @right.size
+    invariant @seen == old @seen + candidates[..at]
+    invariant if applies { @is_sound() }
+
+    prove if applies { @may_come_next(pair) }
+    @consider(pair)
+  }
 }
 
 // Takes a pair that's no closer than any before it. Two free items are paired, but that only stands
 // if no rival turns out to be as close. So it doesn't matter which of the two comes first.
 fn Standings.consider(edit self, pair: Pair) {
+  proved require @has_both(pair)
+  claim never panics
+  claim @left.size == old @left.size and @right.size == old @right.size
+  claim @seen == old @seen + [pair]
+  claim if (old self).is_sound() and (old self).may_come_next(pair) { @is_sound() }
+
+  @seen = proof_only(@seen + [pair])
   left = @left[pair.left]
   right = @right[pair.right]
   if left.beats(pair.distance) or right.beats(pair.distance) { return }
@@ -35,16 +83,107 @@ fn Standings.consider(edit self, pair: Pair) {
 }
 
 fn Standings.set(edit self, pair: Pair, standing: Standing) {
+  proved require @has_both(pair) and (standing == :held or standing == :paired(pair))
+
   @left[pair.left] = standing
   @right[pair.right] = standing
 }
 
 // Whether an item is paired with one that's closer than this.
-fn Standing.beats(self, distance: Int) -> Bool {
+pub fn Standing.beats(self, distance: Int) -> Bool {
   self is :paired(pair) and pair.distance < distance
 }
 
 // Whether two items are paired with each other, or are both held.
 pub fn Standings.links(self, left: Size, right: Size) -> Bool {
-  @left[left] != :free and @left[left] == @right[right]
+  @left.get(left) is some(standing) and standing != :free and @right.get(right) == standing
 }
+
+fn Standings.has_both(self, pair: Pair) -> Bool {
+  pair.left < @left.size and pair.right < @right.size
+}
+
+// The claims above are written in terms of these definitions.
+
+// Whether the items stand as the pairs that have been seen say that they should.
+pub spec fn Standings.is_sound(self) -> Bool {
+  @has_ruled_on_all() and @pairs_are_mutual() and @holds_are_mutual() and @holds_have_rivals()
+}
+
+// Whether each pair has lost an item to a closer one, has won or is held.
+spec fn Standings.has_ruled_on_all(self) -> Bool {
+  every pair in @seen {
+    pair.left < @left.size
+      and pair.right < @right.size
+      and (@left[pair.left].beats(pair.distance)
+        or @right[pair.right].beats(pair.distance)
+        or @are_both(pair, :paired(pair))
+        or @are_both(pair, :held))
+  }
+}
+
+spec fn Standings.pairs_are_mutual(self) -> Bool {
+  (every at, standing in @left {
+    if standing is :paired(pair) {
+      @seen.has(pair) and pair.left == at and @are_both(pair, standing)
+    }
+  })
+    and every at, standing in @right {
+      if standing is :paired(pair) {
+        @seen.has(pair) and pair.right == at and @are_both(pair, standing)
+      }
+    }
+}
+
+spec fn Standings.holds_are_mutual(self) -> Bool {
+  (every at, standing in @left {
+    if standing == :held {
+      any pair in @seen { pair.left == at and @are_both(pair, :held) }
+    }
+  })
+    and every at, standing in @right {
+      if standing == :held {
+        any pair in @seen { pair.right == at and @are_both(pair, :held) }
+      }
+    }
+}
+
+// Whether each pair that's held shares an item with another that is, and is at least as close.
+spec fn Standings.holds_have_rivals(self) -> Bool {
+  every pair in @seen {
+    if @are_both(pair, :held) {
+      any rival in @seen {
+        rival != pair
+          and rival.touches(pair)
+          and rival.distance <= pair.distance
+          and @are_both(rival, :held)
+      }
+    }
+  }
+}
+
+// Whether a pair is new, and no farther one has been seen among its rivals or theirs.
+spec fn Standings.may_come_next(self, pair: Pair) -> Bool {
+  every rival in @seen {
+    if rival.touches(pair) {
+      rival != pair and rival.distance <= pair.distance and every other in @seen {
+        if other.touches(rival) { other.distance <= pair.distance }
+      }
+    }
+  }
+}
+
+// Whether two items are paired with each other.
+pub spec fn Standings.pairs(self, left: Size, right: Size) -> Bool {
+  @left.get(left) is some(:paired(pair)) and pair.right == right
+}
+
+pub spec fn Standings.holds(self, left: Size, right: Size) -> Bool {
+  @left.get(left) == :held and @right.get(right) == :held
+}
+
+pub spec fn Standings.are_both(self, pair: Pair, standing: Standing) -> Bool {
+  @left.get(pair.left) == standing and @right.get(pair.right) == standing
+}
+
+pub spec fn Pair.touches(self, other: Pair) -> Bool { @left == other.left or @right == other.right }

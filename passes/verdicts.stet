@@ -164,6 +164,11 @@ pub spec type Outcome =
   | held
   | beaten
 
+// The outcome of an item, given whether each of its candidates was matched with a closer one.
+pub spec fn Outcome.or_beaten(self, has_lost_all: Bool) -> Outcome {
+  if self == :grouped and has_lost_all { :beaten } else { self }
+}
+
 pub spec fn Verdict.outcome(self) -> Outcome {
   match self {
     :joins(_) => :grouped

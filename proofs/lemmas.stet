@@ -32,6 +32,267 @@ proof fn outcome_by_index<T: Owned, K: Key + Copy>(
     != has_any(others, other => key_of(other.item) == key and not is_kept_apart(other.position))
 }
 
+// Whether the new matches are those of the verdicts. It's opaque since each match that it tells of
+// would lead the search to another.
+spec fn Reconciliation.has_matched_as(
+  self,
+  before: Reconciliation<L, R>,
+  decided: Verdicts,
+) -> Bool {
+  opaque
+  every a: Row<L>, b: Row<R> {
+    @has_matched(a, b)
+      == (before.has_matched(a, b) or any i, left in before.left_leftovers {
+        any j, right in before.right_leftovers {
+          left.is_row(a) and right.is_row(b) and decided.matches(i, j)
+        }
+      })
+  }
+}
+
+proof fn only_leftovers_match<L: Owned, R: Owned>(
+  before: Reconciliation<L, R>,
+  after: Reconciliation<L, R>,
+  decided: Verdicts,
+) {
+  require after.has_matched_as(before, decided)
+  claim after.has_matched_only_leftovers(before)
+}
+
+// Two leftovers weren't matched before a pass, so they are after it just if it matched them.
+proof fn matches_by_index<L: Owned, R: Owned>(
+  before: Reconciliation<L, R>,
+  after: Reconciliation<L, R>,
+  decided: Verdicts,
+) {
+  require after.has_matched_as(before, decided)
+  claim every i, a in before.left_leftovers {
+    every j, b in before.right_leftovers {
+      after.has_matched(a.row(), b.row()) == decided.matches(i, j)
+    }
+  }
+
+  prove every a in before.left_leftovers {
+    times_left_over(before.left_leftovers, a.row()) > 0
+      and before.times_on_left(a.row()) == 1
+      and times_among_left(before.matches, a.row()) == 0
+  }
+
+  prove every a in before.left_leftovers {
+    every b in before.right_leftovers { not before.has_matched(a.row(), b.row()) }
+  }
+}
+
+// The leftovers at two indexes win just if the indexes do.
+proof fn wins_by_index<L: Owned, R: Owned>(
+  before: Reconciliation<L, R>,
+  after: Reconciliation<L, R>,
+  decided: Verdicts,
+  i: Int,
+  j: Int,
+  may_pair: fn(Size, Size) -> Bool,
+  distance_at: fn(Size, Size) -> Int?,
+  are_candidates: fn(Row<L>, Row<R>) -> Bool,
+  distance: fn(L, R) -> Int?,
+) {
+  spec lefts = before.left_leftovers
+  spec rights = before.right_leftovers
+
+  require 0 <= i < lefts.size and 0 <= j < rights.size
+  require every at: Size {
+    may_pair(at, j) == (at < lefts.size and are_candidates(lefts[at].row(), rights[j].row()))
+      and may_pair(i, at) == (at < rights.size and are_candidates(lefts[i].row(), rights[at].row()))
+  }
+
+  require every at, rival in lefts {
+    distance_at(at, j) == distance(rival.item, rights[j].item)
+      and closest.has_closer_right(decided, at, j, distance_at)
+        == after.has_closer_right(before, rival.row(), rights[j].item, distance)
+  }
+
+  require every at, rival in rights {
+    distance_at(i, at) == distance(lefts[i].item, rival.item)
+      and closest.has_closer_left(decided, i, at, distance_at)
+        == after.has_closer_left(before, lefts[i].item, rival.row(), distance)
+  }
+
+  claim after.wins(before, lefts[i].row(), rights[j].row(), are_candidates, distance)
+    == closest.wins(decided, i, j, may_pair, distance_at)
+
+  prove every at, rival in lefts { (rival.position == lefts[i].position) == (at == i) }
+  prove every at, rival in rights { (rival.position == rights[j].position) == (at == j) }
+}
+
+// What a pair pass works out from indexes is what its rules about a distance say of the rows. The
+// last two parameters say of rows what the four before them say of indexes.
+proof fn distances_by_index<L: Owned, R: Owned, K: Key + Copy>(
+  before: Reconciliation<L, R>,
+  after: Reconciliation<L, R>,
+  decided: Verdicts,
+  left_keys: [K?],
+  right_keys: [K?],
+  is_allowed: fn(Size, Size) -> Bool,
+  distance_at: fn(Size, Size) -> Int?,
+  are_candidates: fn(Row<L>, Row<R>) -> Bool,
+  distance: fn(L, R) -> Int?,
+) {
+  spec lefts = before.left_leftovers
+  spec rights = before.right_leftovers
+
+  require decided.left.size == lefts.size and decided.right.size == rights.size
+  require left_keys.size == lefts.size and right_keys.size == rights.size
+  require closest.follows_the_rule(
+    decided,
+    (x, y) => closest.are_candidates(left_keys, right_keys, x, y, is_allowed),
+    distance_at,
+  )
+  require after.has_matched_as(before, decided)
+  require every i, a in lefts {
+    every j, b in rights {
+      if decided.holds(i, j) { after.has_held(a.row(), b.row()) }
+    }
+  }
+
+  require every i, a in lefts {
+    every j, b in rights {
+      closest.are_candidates(left_keys, right_keys, i, j, is_allowed)
+        == are_candidates(a.row(), b.row())
+    }
+  }
+
+  require every i, a in lefts {
+    every j, b in rights { distance_at(i, j) == distance(a.item, b.item) }
+  }
+
+  claim after.has_settled_candidates(before, are_candidates, distance)
+  claim if before.has_distances(are_candidates, distance) {
+    after.has_matched_winners(before, are_candidates, distance)
+  }
+
+  claim every i, a in lefts {
+    if decided.left[i] is :joins(_) | :missed(:beaten) {
+      (decided.left[i] == :missed(:beaten))
+        == after.has_lost_every_right(before, a.row(), are_candidates, distance)
+    }
+  }
+
+  claim every j, b in rights {
+    if decided.right[j] is :joins(_) | :missed(:beaten) {
+      (decided.right[j] == :missed(:beaten))
+        == after.has_lost_every_left(before, b.row(), are_candidates, distance)
+    }
+  }
+
+  matches_by_index(before, after, decided)
+  prove every i, a in lefts {
+    every j, b in rights {
+      after.has_closer_right(before, a.row(), b.item, distance)
+        == closest.has_closer_right(decided, i, j, distance_at)
+    }
+  }
+
+  prove every i, a in lefts {
+    every j, b in rights {
+      after.has_closer_left(before, a.item, b.row(), distance)
+        == closest.has_closer_left(decided, i, j, distance_at)
+    }
+  }
+
+  prove every i, a in lefts {
+    every j, b in rights {
+      after.wins(before, a.row(), b.row(), are_candidates, distance) == closest.wins(
+        decided,
+        i,
+        j,
+        (x, y) => closest.are_candidates(left_keys, right_keys, x, y, is_allowed),
+        distance_at,
+      )
+    }
+  } by {
+    wins_by_index(
+      before,
+      after,
+      decided,
+      i,
+      j,
+      (x, y) => closest.are_candidates(left_keys, right_keys, x, y, is_allowed),
+      distance_at,
+      are_candidates,
+      distance,
+    )
+  }
+
+  prove closest.ends_fairly(
+    decided,
+    (x, y) => closest.are_candidates(left_keys, right_keys, x, y, is_allowed),
+    distance_at,
+  )
+  prove every i in 0..lefts.size {
+    every j in 0..rights.size {
+      if closest.are_candidates(left_keys, right_keys, i, j, is_allowed) {
+        decided.matches(i, j)
+          or decided.holds(i, j)
+          or closest.has_closer_right(decided, i, j, distance_at)
+          or closest.has_closer_left(decided, i, j, distance_at)
+      } else {
+        not decided.matches(i, j)
+      }
+    }
+  }
+
+  prove every i, a in lefts {
+    every j, b in rights {
+      are_candidates(a.row(), b.row()) or not decided.matches(i, j)
+    }
+  }
+
+  prove closest.beats_the_losers(
+    decided,
+    (x, y) => closest.are_candidates(left_keys, right_keys, x, y, is_allowed),
+    distance_at,
+  )
+  prove every i, a in lefts {
+    after.has_lost_every_right(before, a.row(), are_candidates, distance)
+      == closest.has_lost_every_right(
+        decided,
+        i,
+        (x, y) => closest.are_candidates(left_keys, right_keys, x, y, is_allowed),
+        distance_at,
+      )
+  }
+
+  prove every j, b in rights {
+    after.has_lost_every_left(before, b.row(), are_candidates, distance)
+      == closest.has_lost_every_left(
+        decided,
+        j,
+        (x, y) => closest.are_candidates(left_keys, right_keys, x, y, is_allowed),
+        distance_at,
+      )
+  }
+
+  prove if before.has_distances(are_candidates, distance) {
+    closest.are_measured(
+      (x, y) => closest.are_candidates(left_keys, right_keys, x, y, is_allowed),
+      distance_at,
+    )
+  }
+
+  prove if before.has_distances(are_candidates, distance) {
+    every i in 0..lefts.size {
+      every j in 0..rights.size {
+        decided.matches(i, j) == closest.wins(
+          decided,
+          i,
+          j,
+          (x, y) => closest.are_candidates(left_keys, right_keys, x, y, is_allowed),
+          distance_at,
+        )
+      }
+    }
+  }
+}
+
 proof fn leftovers_are_not_held<L: Owned, R: Owned>(books: Reconciliation<L, R>) {
   claim every leftover in books.left_leftovers {
     is_row_of(books.left_input, leftover.row()) and not books.left_holds.has(leftover.position)

@@ -1,0 +1,218 @@
+// Lemmas for the proof that the closest candidates win.
+
+part of closest
+
+// A plain pass already follows the rule if it holds nothing, or there's no distance.
+proof fn plain_verdicts_may_do<K: Key + Copy>(
+  plain: Verdicts,
+  left_keys: [K?],
+  right_keys: [K?],
+  is_allowed: fn(Size, Size) -> Bool,
+  distance: fn(Size, Size) -> Int?,
+) {
+  require plain.left.size == left_keys.size and plain.right.size == right_keys.size
+  require every left: Size, right: Size {
+    plain.matches(left, right)
+      == pairs.is_clear_pair(left_keys, right_keys, left, right, is_allowed)
+  }
+
+  require every left: Size, right: Size {
+    if are_candidates(left_keys, right_keys, left, right, is_allowed) {
+      plain.matches(left, right) or plain.holds(left, right)
+    }
+  }
+
+  require every left, verdict in plain.left {
+    verdict != :missed(:beaten)
+      and if verdict is :joins(_) {
+        any right in 0..right_keys.size {
+          are_candidates(left_keys, right_keys, left, right, is_allowed)
+        }
+      }
+  }
+
+  require every right, verdict in plain.right {
+    verdict != :missed(:beaten)
+      and if verdict is :joins(_) {
+        any left in 0..left_keys.size {
+          are_candidates(left_keys, right_keys, left, right, is_allowed)
+        }
+      }
+  }
+
+  claim if not plain.groups.has(:ambiguous)
+      or not are_measured(
+        (x, y) => are_candidates(left_keys, right_keys, x, y, is_allowed),
+        distance,
+      ) {
+    follows_the_rule(
+      plain,
+      (x, y) => are_candidates(left_keys, right_keys, x, y, is_allowed),
+      distance,
+    )
+  }
+
+  prove plain.groups.has(:ambiguous)
+    or matches_winners(
+      plain,
+      (x, y) => are_candidates(left_keys, right_keys, x, y, is_allowed),
+      distance,
+    )
+  prove every left: Size, right: Size {
+    if are_candidates(left_keys, right_keys, left, right, is_allowed) {
+      not has_lost_every_right(
+        plain,
+        left,
+        (x, y) => are_candidates(left_keys, right_keys, x, y, is_allowed),
+        distance,
+      )
+        and not has_lost_every_left(
+          plain,
+          right,
+          (x, y) => are_candidates(left_keys, right_keys, x, y, is_allowed),
+          distance,
+        )
+    }
+  }
+}
+
+// A plain pass over just the links matches the pairs that won, and groups every item that isn't
+// free.
+proof fn links_part_the_winners<K: Key + Copy>(
+  standings: Standings,
+  left_keys: [K?],
+  right_keys: [K?],
+  is_allowed: fn(Size, Size) -> Bool,
+  distance: fn(Size, Size) -> Int?,
+) {
+  require standings.left.size == left_keys.size and standings.right.size == right_keys.size
+  require is_about(
+    standings,
+    (x, y) => are_candidates(left_keys, right_keys, x, y, is_allowed),
+    distance,
+  )
+  claim every left: Size, right: Size {
+    standings.pairs(left, right) == pairs.is_clear_pair(
+      left_keys,
+      right_keys,
+      left,
+      right,
+      (x, y) => standings.links(x, y) and is_allowed(x, y),
+    )
+  }
+
+  claim every left, standing in standings.left {
+    plain = pairs.outcome_for(left_keys[left], right_keys, right => is_allowed(left, right))
+    linked = pairs.outcome_for(
+      left_keys[left],
+      right_keys,
+      right => standings.links(left, right) and is_allowed(left, right),
+    )
+    if standing != :free {
+      plain == :grouped and linked == :grouped
+    } else {
+      linked == if plain == :grouped { :vetoed } else { plain }
+    }
+  }
+
+  claim every right, standing in standings.right {
+    plain = pairs.outcome_for(right_keys[right], left_keys, left => is_allowed(left, right))
+    linked = pairs.outcome_for(
+      right_keys[right],
+      left_keys,
+      left => standings.links(left, right) and is_allowed(left, right),
+    )
+    if standing != :free {
+      plain == :grouped and linked == :grouped
+    } else {
+      linked == if plain == :grouped { :vetoed } else { plain }
+    }
+  }
+
+  candidates_are_seen(
+    standings,
+    (x, y) => are_candidates(left_keys, right_keys, x, y, is_allowed),
+    distance,
+  )
+
+  prove every left, standing in standings.left {
+    (standing != :free) == any right in 0..right_keys.size {
+      are_candidates(left_keys, right_keys, left, right, is_allowed)
+        and standings.links(left, right)
+    }
+  }
+
+  prove every right, standing in standings.right {
+    (standing != :free) == any left in 0..left_keys.size {
+      are_candidates(left_keys, right_keys, left, right, is_allowed)
+        and standings.links(left, right)
+    }
+  }
+}
+
+// This spells out `is_about`, for the lemmas that need to look inside it.
+proof fn candidates_are_seen(
+  standings: Standings,
+  may_pair: fn(Size, Size) -> Bool,
+  distance: fn(Size, Size) -> Int?,
+) {
+  require is_about(standings, may_pair, distance)
+  claim standings.is_sound()
+  claim every left: Size, right: Size {
+    if may_pair(left, right) {
+      distance(left, right) is some(its) and standings.seen.has(Pair { left, right, distance: its })
+    }
+  }
+
+  claim every pair in standings.seen {
+    may_pair(pair.left, pair.right) and distance(pair.left, pair.right) == pair.distance
+  }
+}
+
+proof fn standings_follow_the_rule(
+  verdicts: Verdicts,
+  standings: Standings,
+  may_pair: fn(Size, Size) -> Bool,
+  distance: fn(Size, Size) -> Int?,
+) {
+  require is_about(standings, may_pair, distance) and verdicts_follow(verdicts, standings, may_pair)
+  require verdicts.left.size == standings.left.size and verdicts.right.size == standings.right.size
+  require every left, verdict in verdicts.left {
+    (verdict is :joins(_)) == (standings.left[left] != :free)
+  }
+
+  require every right, verdict in verdicts.right {
+    (verdict is :joins(_)) == (standings.right[right] != :free)
+  }
+
+  claim follows_the_rule(verdicts, may_pair, distance)
+
+  candidates_are_seen(standings, may_pair, distance)
+  prove every pair in standings.seen {
+    has_closer_right(verdicts, pair.left, pair.right, distance)
+      == standings.left[pair.left].beats(pair.distance)
+  }
+
+  prove every pair in standings.seen {
+    has_closer_left(verdicts, pair.left, pair.right, distance)
+      == standings.right[pair.right].beats(pair.distance)
+  }
+
+  prove every left: Size, right: Size {
+    if verdicts.matches(left, right) { wins(verdicts, left, right, may_pair, distance) }
+  }
+
+  prove every pair in standings.seen {
+    if wins(verdicts, pair.left, pair.right, may_pair, distance) {
+      verdicts.matches(pair.left, pair.right)
+    }
+  }
+
+  prove every left, standing in standings.left {
+    (standing == :free) == has_lost_every_right(verdicts, left, may_pair, distance)
+  }
+
+  prove every right, standing in standings.right {
+    (standing == :free) == has_lost_every_left(verdicts, right, may_pair, distance)
+  }
+}
