@@ -77,6 +77,8 @@ pub fn Pass.match_pairs(self, edit numbers: Numbers) {
     every b in before.right_leftovers { measure(no_distance, a.item, b.item) is none }
   }
 
+  proof @clear_pairs_give_items(before, numbers)
+
   // A left item has a candidate just if its row does.
   prove every a in before.left_leftovers {
     if applies {
@@ -133,8 +135,6 @@ pub fn Pass.match_pairs(self, edit numbers: Numbers) {
     numbers.right_leftovers,
     b => not lefts(before).any(a => @are_candidates(a, b)),
   )
-
-  proof @clear_pairs_give_items(before, numbers)
 }
 
 pub fn Pass.match_closest(self, edit numbers: Numbers, distances: Map<(Int, Int), Int>) {

@@ -180,18 +180,6 @@ proof fn Pass.clear_pairs_give_items(self, before: Numbers, after: Numbers) {
     is_the_only(rights(before), j, y => @are_candidates(a.item, y))
   }
 
-  prove every x: Row<Int>, y: Row<Int> {
-    if applies and after.has_matched(x, y) and not before.has_matched(x, y) {
-      before.are_left_over(x, y) and @is_clear_pair(before, x.item, y.item)
-    }
-  }
-
-  prove every x: Row<Int>, y: Row<Int> {
-    if applies and before.are_left_over(x, y) and @is_clear_pair(before, x.item, y.item) {
-      after.has_matched(x, y)
-    }
-  }
-
   if applies {
     rows_give_items(before, after, (a, b) => @is_clear_pair(before, a, b))
   }

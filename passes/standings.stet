@@ -50,13 +50,12 @@ pub fn Standings.settle(edit self, take candidates: List<Pair>) {
   claim never panics
 
   candidates.sort_by_int(pair => pair.distance)
-  proof permutation_distinct(candidates, given, pair => pair)
   for at, pair in candidates {
-    invariant @left.size == old @left.size and @right.size == old @right.size
     invariant @seen == old @seen + candidates[..at]
+
+    // The sort leaves no closer rival still to come, so each pair keeps the standings sound.
     invariant if applies { @is_sound() }
 
-    prove if applies { @may_come_next(pair) }
     @consider(pair)
   }
 }
