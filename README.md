@@ -59,10 +59,11 @@ demo/main.stet is a longer example, which prints both sides in full.
 ## Passes
 The two lists can hold different types, and each pass can use its own type of key.
 
-**`match_pairs(name, left_key, right_key, veto)`** pairs single items. Two leftovers are candidates
-if their keys are equal, they aren't kept apart and the veto doesn't object. They're matched if
-neither has another candidate. Otherwise they're held in one ambiguous group with their candidates,
-those candidates' other candidates, and so on. No pass sees an item while it's held.
+**`match_pairs(name, left_key, right_key, veto, distance)`** pairs single items. Two leftovers are
+candidates if their keys are equal, they aren't kept apart and the veto doesn't object. They're
+matched if neither has another candidate. Otherwise, unless a distance decides, they're held in one
+ambiguous group with their candidates, those candidates' other candidates, and so on. No pass sees
+an item while it's held.
 
 **`match_totals(name, left_key, right_key, left_amount, right_amount, veto)`** matches whole groups.
 All the leftovers that share a key become one match if there are some on each side, their totals
@@ -78,6 +79,77 @@ negative. Totals are exact, even beyond the range of an Int.
   group it gets a `Batch` for each side, as in `veto: (_, billed) => billed.size() > 3`. A Batch has
   `size()`, `any(f)`, `all(f)`, `count(f)`, `sum(f)`, `min(f)` and `max(f)`, and hides its order.
 - **The functions have to be pure,** so they can't count calls or remember what they've seen.
+
+### Letting the closest candidate win
+A pair pass can take a `distance`, which gets a left item and a right one and returns any Int.
+Smaller is closer. The pass matches the closest two candidates, then the closest two that remain,
+and so on. So a row that loses its first choice can still get its second.
+
+```stet
+import local/reconcile { Reconciliation }
+
+data Parcel { id: Text, city: Text, day: Int }
+
+fn days_between(a: Parcel, b: Parcel) -> Int { (a.day - b.day).abs() }
+
+fn main() {
+  sent: List<Parcel> = [
+    Parcel { id: "S1", city: "Oslo", day: 1 },
+    Parcel { id: "S2", city: "Oslo", day: 3 },
+    Parcel { id: "S3", city: "Oslo", day: 6 },
+    Parcel { id: "S4", city: "Rome", day: 5 },
+  ]
+
+  billed: List<Parcel> = [
+    Parcel { id: "B1", city: "Oslo", day: 3 },
+    Parcel { id: "B2", city: "Oslo", day: 2 },
+    Parcel { id: "B3", city: "Rome", day: 4 },
+    Parcel { id: "B4", city: "Rome", day: 6 },
+  ]
+
+  var books = Reconciliation.new(sent, billed)
+  books.match_pairs(
+    "near",
+    a => a.city,
+    b => b.city,
+    veto: (a, b) => days_between(a, b) > 3,
+    distance: days_between,
+  )
+
+  for group in books.matches {
+    Console.print("{group.pass} matched {group.left[0].item.id} with {group.right[0].item.id}")
+  }
+
+  for group in books.ambiguous {
+    Console.print("{group.pass} held {group.right.map(row => row.item.id).join(", ")}")
+  }
+
+  for leftover in books.left_leftovers {
+    for miss in leftover.misses {
+      Console.print("{miss.pass} failed {leftover.item.id}: {miss.reason}")
+    }
+  }
+}
+```
+```text
+near matched S2 with B1
+near matched S1 with B2
+near held B3, B4
+near failed S3: each of its candidates was matched with a closer row
+```
+
+- **A distance sets no limit.** It's only asked about candidates, and two rows that are each other's
+  only candidate match however far apart they are. For a limit, use the veto.
+- **A row that loses all of its candidates to closer rows is `:beaten`,** and later passes see it.
+- **A tie is held.** If a row's closest remaining candidates are equally close, it's held with them.
+  So is a row whose closest remaining candidate is held, since the reviewer may give it that one.
+  Rows that are held and are each other's candidates share a group. To break ties, fold a second
+  measure into the distance, as in `days * 1000 + kilos`.
+- **It costs time and memory for every pair of rows that share a key.** The pass asks the veto about
+  each such pair, and keeps and sorts one key's candidates at a time, at about 50 bytes a pair. With
+  ten rows a side to a key, 100,000 a side take about a tenth of a second. If all share one key and
+  nothing is vetoed, 2,000 a side take 0.2 seconds and 200 MB, and 10,000 take 4 seconds and 5 GB.
+  Twice as many take four times as much. A veto saves the memory, and a tighter key saves both.
 
 ## Decisions
 You can record a reviewer's decisions before, between or after passes. A decision names rows by
@@ -184,17 +256,18 @@ You can read these fields after any pass or decision.
 | `:vetoed` | The veto refused every pair that the item could be in, or its group. Pairs that are kept apart don't count. |
 | `:totals_differ(totals)` | Its group added up to `totals.left` and `totals.right`. |
 | `:kept_apart` | It was kept apart from every counterpart with its key. In a totals pass, its group's totals agreed, but two of the rows were kept apart. |
+| `:beaten` | It had candidates, and the pass's distance matched each of them with a closer row. |
 | `:ambiguous` | This pass held it, and it has been released since. |
 | `:held` | It was held for review when this pass ran. |
 
 Groups are listed in the order of the passes and decisions that made them. Rows and leftovers keep
 the order of the input.
 
-A pass takes time in proportion to the leftovers plus the pairs that it vetoes. With a million items
-on each side, that's under a second. The slow case is a loose key whose veto refuses nearly every
-pair: 20,000 items a side under one such key take about a second, and twice as many take four times
-as long. So put whatever has to be equal in the key, and not in the veto. A pass also looks up
-each pair that's kept apart.
+A pass with no distance takes time in proportion to the leftovers plus the pairs that it vetoes.
+With a million items on each side, that's under a second. The slow case is a loose key whose veto
+refuses nearly every pair: 20,000 items a side under one such key take about a second, and twice as
+many take four times as long. So put whatever has to be equal in the key, and not in the veto. A
+pass also looks up each pair that's kept apart.
 
 A decision takes time in proportion to the lists that it changes. With 100,000 items a side, that's
 under a millisecond. To release many rows, name them all in one call.
@@ -205,9 +278,11 @@ under a millisecond. To release many rows, name them all in one call.
 - No pass or decision undoes or changes an earlier match, and no pass changes an ambiguous group.
 - Every group has rows on both sides, in the order of the input. One that a pass made carries its
   name, and isn't marked as made by hand.
-- A pair pass matches a left item with a right one exactly when both were leftovers and each was the
-  other's only candidate. It holds every other item that has a candidate, in the same ambiguous
-  group as all of its candidates, and leaves the rest over.
+- A pair pass only matches leftovers that are candidates. With no distance, it matches two exactly
+  when each was the other's only candidate. With one, it does so exactly when every other candidate
+  of either is farther away, or is matched with a closer row. Two candidates that both stay
+  unmatched are held in the same group. An item is beaten exactly when it had a candidate and each
+  was matched with a closer row. Just those items, and those with no candidate, are left over.
 - A totals pass matches a left item with a right one exactly when both were leftovers with the same
   key, that key's exact totals agree, no two of its rows are kept apart, and the veto doesn't object
   to the batches of just that key's items. It holds nothing.
@@ -222,8 +297,8 @@ under a millisecond. To release many rows, name them all in one call.
   nothing. No decision panics.
 - Shuffling the inputs doesn't change which items are matched with each other, or which are left
   over, after any series of passes. That goes for a pass after decisions too, if they left the same
-  items matched, left over and kept apart in both orders. That they do is only tested. No method of
-  a Batch depends on the order of its items.
+  items matched, left over and kept apart in both orders. That they do is only tested, and so is
+  shuffling for a pass that has a distance. No method of a Batch depends on the order of its items.
 - Every decision ends, and so does every pass, if your functions do.
 
 The claims are in reconcile.stet, decisions.stet and proved.stet, and rules.stet defines what each
@@ -234,11 +309,12 @@ pass and decision has to do.
   asked about every pair, and a Batch's `any` and `all` stop early, so a veto that panics on some
   items may do so in one order and not in another.
 - Generic code is proved for the types and functions that it's given. Here those are the ones in
-  proved.stet, where items and keys are Ints, and keys, amounts and vetoes are looked up in tables
-  that may hold anything. The first seven rules are also proved for the ones in demo/ and test/, and
-  for some that may never return.
-- If your program has any claim of its own, `stet prove` and `stet release` prove about two dozen of
-  the package's again, for your functions. That can take a minute or two the first time, and you
+  proved.stet, where items and keys are Ints, and keys, amounts, vetoes and distances are looked up
+  in tables that may hold anything. The first seven rules are also proved for the ones in demo/ and
+  test/, and for some that may never return. For a distance that can panic or run forever, the rule
+  about which candidates win takes it that it has an answer for every two candidates.
+- If your program has any claim of its own, `stet prove` and `stet release` prove about thirty of
+  the package's again, for your functions. That can take a few minutes the first time, and you
   should commit the proofs/ that it leaves. It has passed for every function that we've tried, but
   it's a search, and could give up on one of yours.
 - The proof about shuffling takes it that your functions' answers depend only on the items, and that
@@ -246,28 +322,30 @@ pass and decision has to do.
   so is only tested.
 
 ### Guards
-`stet add` says that the package has 1 call of `panic`, and 14 unproved guards that could panic.
+`stet add` says that the package has 1 call of `panic`, and 21 unproved guards that could panic.
 They're run-time checks that the package's own indexes are in range, that a batch isn't empty, and
 that a held row's earlier reasons were kept. They stay because the compiler can't remove them for
 every type that you might use. For the lookup tables in proved.stet, all but one are proved never to
-fail. That one is where `match_pairs` looks up an item to show your veto, and that it never fails is
-only tested. Code under `must not panic` can't run a pass, but code under
+fail. That one is where `match_pairs` looks up an item to show your veto or distance, and that it
+never fails is only tested. Code under `must not panic` can't run a pass, but code under
 `must only panic explicitly` can.
 
 ## What's only tested
 Comparing the package with a slow model, on generated lists and passes, tests that rivals which no
-chain of candidates links are held in separate groups. Generated reviews, which mix passes and
-decisions, are compared with the model after every step. They're also shuffled, with the decisions
-naming the same items, and have to give the same matches, ambiguous groups and reasons.
+chain of candidates links are held in separate groups. The model follows a distance one pair at a
+time. Generated reviews, which mix passes and decisions, are compared with the model after every
+step. They're also shuffled, with the decisions naming the same items, and have to give the same
+matches, ambiguous groups and reasons.
 
 test/misuse.sh adds the package to a new project, and expects the compiler to refuse a key, an
-amount or a veto that keeps state, and each way that we know to read a Batch's order. It also fails
-if Batch gains a method.
+amount, a veto or a distance that keeps state, and each way that we know to read a Batch's order. It
+also fails if Batch gains a method.
 
 test/release.sh releases programs that import the package and have no claims, and expects that
 nothing has to be proved again. slow/release_with_claim.sh releases one that has a claim.
 
 Other tests shuffle the inputs and expect the same ambiguous groups and reasons, check what each of
 a Batch's methods returns, which pairs and groups a veto is asked about (never ones that are kept
-apart) and how each reason and refusal prints. test/large.stet runs passes and decisions on up to a
-million items a side, and test/readme.sh runs this page's examples.
+apart), that a distance is only asked about candidates, and how each reason and refusal prints.
+test/large.stet runs passes and decisions on up to a million items a side, and test/readme.sh runs
+this page's examples.
