@@ -296,9 +296,9 @@ under a millisecond. To release many rows, name them all in one call.
 - A decision is refused exactly when it breaks a rule. What its refusal says is true, and it changes
   nothing. No decision panics.
 - Shuffling the inputs doesn't change which items are matched with each other, or which are left
-  over, after any series of passes. That goes for a pass after decisions too, if they left the same
-  items matched, left over and kept apart in both orders. That they do is only tested, and so is
-  shuffling for a pass that has a distance. No method of a Batch depends on the order of its items.
+  over, after any series of passes, with or without distances. That goes for a pass after decisions
+  too, if they left the same items matched, left over and kept apart in both orders. That they do is
+  only tested. No method of a Batch depends on the order of its items.
 - Every decision ends, and so does every pass, if your functions do.
 
 The claims are in reconcile.stet, decisions.stet and proved.stet, and rules.stet defines what each

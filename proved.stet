@@ -2,11 +2,12 @@
 // each pass with functions that look their answers up, and which can stand for any others. It also
 // has the claims that compare two runs.
 
-part shuffle
+part shuffle, shuffle_closest
 
 import ./passes/batch
 import ./reconcile {
-  Leftover, Reconciliation, Row, answer, item_at, items_of, measure, no_distance, rows_of, with_key,
+  Leftover, Reconciliation, Row, answer, are_left_by, item_at, items_of, measure, no_distance,
+  rows_of, with_key,
 }
 
 // An Int stands for an item. Equal Ints are items that no function can tell apart.
@@ -19,7 +20,7 @@ fn Tables.key(self, item: Int) -> Int? { @keys.get(item) }
 fn Tables.amount(self, item: Int) -> Int { @amounts.get(item) else 0 }
 fn Tables.is_flagged(self, item: Int) -> Bool { @flagged.has(item) }
 
-pub type Kind = pairs | totals
+pub type Kind = pairs | closest | totals
 
 // A group is vetoed if its left side has more flagged items. That looks at every item in it, and
 // can single out any groups, since no two share an item. `kept_apart` isn't an argument of the
@@ -30,8 +31,11 @@ pub data Pass {
   left: Tables,
   right: Tables,
   vetoed_pairs: Set<(Int, Int)>,
+  distances: Map<(Int, Int), Int>,
   kept_apart: Set<(Int, Int)>,
 }
+
+fn Pass.distance(self, a: Int, b: Int) -> Int { @distances.get((a, b)) else 0 }
 
 pub fn start(take left: List<Int>, take right: List<Int>) -> Numbers {
   claim never panics
@@ -137,17 +141,31 @@ pub fn Pass.match_pairs(self, edit numbers: Numbers) {
   )
 }
 
-pub fn Pass.match_closest(self, edit numbers: Numbers, distances: Map<(Int, Int), Int>) {
+pub fn Pass.match_closest(self, edit numbers: Numbers) {
   claim never panics except [item_at]
   claim terminates
+  claim numbers.passes == old numbers.passes + [@name]
+  claim if keeps_nothing_apart(old numbers) { keeps_nothing_apart(numbers) }
+
+  // These restate the pass's claims without positions, for shuffle_closest.stet.
+  spec before = old numbers
+  spec applies = @knows_what_is_apart(before)
+
+  claim if applies { @describes(Run { before, after: numbers }) }
 
   numbers.match_pairs(
     @name,
     a => @left.key(a),
     b => @right.key(b),
     (a, b) => @vetoed_pairs.has((a, b)),
-    (a, b) => distances.get((a, b)) else 0,
+    (a, b) => @distance(a, b),
   )
+
+  spec run = Run { before, after: numbers }
+  proof @rows_pick_winners(run)
+  proof pairs_are_added(run)
+  proof @losers_stay_left(run)
+  proof @losers_stay_right(run)
 }
 
 pub fn Pass.match_totals(self, edit numbers: Numbers) {
@@ -289,6 +307,7 @@ pub fn shuffling_changes_no_match(
 
     match pass.kind {
       :pairs => pass.match_pairs_in_both(edit plain, edit mixed)
+      :closest => pass.match_closest_in_both(edit plain, edit mixed)
       :totals => pass.match_totals_in_both(edit plain, edit mixed)
     }
   }
