@@ -198,10 +198,10 @@ proof fn Pass.winner_carries_over(
   claim other.has_won(x, y)
 
   prove @wins(one, i, j)
-  unfold @wins(one, i, j)
   prove every k in 0..lefts(other.before).size {
     if k != x { @left_yields(other, k, a, b) }
   } by {
+    // This rival, which may be a copy of `a`, was a rival in the first run too.
     has_the_same_rivals(lefts(one.before), lefts(other.before), i, x, k)
     @left_yields_in_both(one, other, k, a, b, limit)
   }
@@ -209,6 +209,7 @@ proof fn Pass.winner_carries_over(
   prove every k in 0..rights(other.before).size {
     if k != y { @right_yields(other, k, a, b) }
   } by {
+    // The same goes for the right.
     has_the_same_rivals(rights(one.before), rights(other.before), j, y, k)
     @right_yields_in_both(one, other, k, a, b, limit)
   }
@@ -223,8 +224,6 @@ proof fn Pass.left_yields_in_both(self, one: Run, other: Run, k: Int, a: Int, b:
   }
 
   claim @left_yields(other, k, a, b)
-
-  prove every item in rights(one.before) { rights(other.before).has(item) }
 }
 
 proof fn Pass.right_yields_in_both(self, one: Run, other: Run, k: Int, a: Int, b: Int, limit: Int) {
@@ -234,8 +233,6 @@ proof fn Pass.right_yields_in_both(self, one: Run, other: Run, k: Int, a: Int, b
   }
 
   claim @right_yields(other, k, a, b)
-
-  prove every item in lefts(one.before) { lefts(other.before).has(item) }
 }
 
 // Setting one copy of an item aside leaves the same others in both orders.
