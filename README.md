@@ -278,11 +278,12 @@ under a millisecond. To release many rows, name them all in one call.
 - No pass or decision undoes or changes an earlier match, and no pass changes an ambiguous group.
 - Every group has rows on both sides, in the order of the input. One that a pass made carries its
   name, and isn't marked as made by hand.
-- A pair pass only matches leftovers that are candidates. With no distance, it matches two exactly
-  when each was the other's only candidate. With one, it does so exactly when every other candidate
-  of either is farther away, or is matched with a closer row. Two candidates that both stay
-  unmatched are held in the same group. An item is beaten exactly when it had a candidate and each
-  was matched with a closer row. Just those items, and those with no candidate, are left over.
+- A pair pass only matches leftovers that are candidates. Two candidates that both stay unmatched
+  are held in the same group. An item is left over exactly when it has no candidate, or is beaten.
+  - With no distance, two rows match exactly when each is the other's only candidate.
+  - With a distance, two candidates match exactly when every rival is farther away, or is matched
+    with a closer row. A rival is another candidate of either one.
+  - An item is beaten exactly when it had candidates, and each was matched with a closer row.
 - A totals pass matches a left item with a right one exactly when both were leftovers with the same
   key, that key's exact totals agree, no two of its rows are kept apart, and the veto doesn't object
   to the batches of just that key's items. It holds nothing.
@@ -296,30 +297,33 @@ under a millisecond. To release many rows, name them all in one call.
 - A decision is refused exactly when it breaks a rule. What its refusal says is true, and it changes
   nothing. No decision panics.
 - Shuffling the inputs doesn't change which items are matched with each other, or which are left
-  over, after any series of passes, with or without distances. That goes for a pass after decisions
-  too, if they left the same items matched, left over and kept apart in both orders. That they do is
-  only tested. No method of a Batch depends on the order of its items.
+  over, after any series of passes, with or without distances. With decisions in between, it's
+  proved that no pass makes the two orders differ, and only tested that no decision does.
+- No method of a Batch depends on the order of its items.
 - Every decision ends, and so does every pass, if your functions do.
 
 The claims are in reconcile.stet, decisions.stet and proved.stet, and rules.stet defines what each
 pass and decision has to do.
 
 ### Where the proofs stop
+- They say nothing of time or memory. A pass with a distance and a loose key can run out of memory.
 - They cover calls that return. If one of your functions panics, so does the pass. A veto isn't
   asked about every pair, and a Batch's `any` and `all` stop early, so a veto that panics on some
   items may do so in one order and not in another.
-- Generic code is proved for the types and functions that it's given. Here those are the ones in
-  proved.stet, where items and keys are Ints, and keys, amounts, vetoes and distances are looked up
-  in tables that may hold anything. The first seven rules are also proved for the ones in demo/ and
-  test/, and for some that may never return. For a distance that can panic or run forever, the rule
-  about which candidates win takes it that it has an answer for every two candidates.
+- The closest candidates are only proved to win if your distance returns a number for every two
+  candidates. So don't let it fail with `NoDistance`. If it does so for even one pair, the whole
+  pass runs as if it had no distance, and doesn't tell you.
+- The rules aren't proved for every type of item and key. They're proved for Ints, with keys,
+  amounts, vetoes and distances that are looked up in tables that may hold anything (proved.stet).
+  The rules down to the one on rows that are kept apart are also proved for the types and functions
+  in demo/ and test/, and for some functions that may never return.
 - If your program has any claim of its own, `stet prove` and `stet release` prove about thirty of
   the package's again, for your functions. That can take a few minutes the first time, and you
   should commit the proofs/ that it leaves. It has passed for every function that we've tried, but
   it's a search, and could give up on one of yours.
-- The proof about shuffling takes it that your functions' answers depend only on the items, and that
-  a group's veto reads them only by a Batch's methods. The compiler enforces both, and that it does
-  so is only tested.
+- The proof about shuffling assumes that your functions' answers depend only on the items, and that
+  a group's veto reads them only by a Batch's methods. That the compiler refuses any other function
+  is only tested.
 
 ### Guards
 `stet add` says that the package has 1 call of `panic`, and 21 unproved guards that could panic.
