@@ -60,3 +60,98 @@ All of it was from other projects that add the package.
 - Items that can't be copied or that hold a NaN, and distances that are stored or passed on.
 - Releases of a caller under `must only panic explicitly`, of one that has a claim and four kinds of
   distance, and of slow/release_with_claim.sh. All passed.
+
+## 2027-01-08, at 13a0ca8
+Two bugs, both in proofs that a user's project has to repeat. No wrong match, group or reason was
+found. The slow decisions above are still there.
+
+### Bug 1: a program that has a claim can't be released if it pairs by date and weight
+**Input.** Run `stet new . tool empty`, add the package as README.md says, put this in src/main.stet,
+and run `stet release`. The claim has nothing to do with the package.
+
+```stet
+import time
+import local/reconcile { Reconciliation }
+
+data Parcel { date: time.Date, weight: Int? }
+
+fn exit_code(leftovers: Size) -> u8 {
+  claim result <= 1
+
+  if leftovers == 0 { 0 } else { 1 }
+}
+
+fn main() -> u8 {
+  rows: List<Parcel> = [Parcel { date: time.Date { year: 2027, month: 1, day: 8 }, weight: 3 }]
+  var books = Reconciliation.new(rows, rows)
+  books.match_pairs("date and weight", a => (a.date, try a.weight), b => (b.date, try b.weight))
+  exit_code(books.left_leftovers.size)
+}
+```
+
+**Right answer.** It's released. NOTES.md's rule 8 says "Our proofs mustn't stop a user's release."
+README.md warns that the search could give up on a user's function, but this is the very key that
+README.md says to write, and date and weight is SPEC.md's own example.
+
+**What it did.** `stet run` works, but after two minutes the release fails, in the package's code:
+
+```text
+deps/local.reconcile/passes/pairs.stet:127: not proved: the step on line 94 isn't proved. The search reached its limit at line 94.
+  This is for `decide<(Date, Int)>`.
+release: FAILED: the claim at deps/local.reconcile/passes/pairs.stet:127 isn't proved.
+```
+
+It failed in two new projects, and `stet prove --thorough` fails too. Without the claim, it's
+released. A user couldn't guess which keys will work:
+
+| Key | Release |
+|-|-|
+| `(a.date, try a.weight)`, a Date and an Int | **fails** |
+| `(a.date, a.city)` or `(a.date, try a.reference)`, a Date and a Text | **fails** |
+| `(a.city, a.date)`, `(a.city, try a.weight)` or `(a.date, a.city, try a.weight)` | passes |
+| `(a.date, a.price)`, a Date and a Decimal | passes |
+| `(a.date.day_number(), try a.weight)` | passes |
+| `(a.date, try a.weight)` in a totals pass | passes |
+
+### Bug 2: `stet prove deps` fails in a project that adds the package
+**Input.** Run `stet new . tool empty`, add the package, and run `stet prove deps`. The project
+needn't call it.
+
+**Right answer.** It passes. It's how a user checks what README.md calls proved: `stet add` tells
+them that it "proves them all", and Stet's manual says to have CI run it.
+
+**What it did.** It failed after three minutes, in two new projects, one of them with `--fresh`. In a
+clone of the package itself, `stet release` passes.
+
+```text
+local/reconcile's claims can't all be proved here.
+      why| proved.stet:84: not proved: no proof was found. The search reached its limit at the step at line 84.
+```
+
+### For the owner to decide
+Each of these was seen, and is documented or could be wanted, but could hurt a user.
+1. **Should a review be savable?** The compiler refuses to save a Reconciliation as Bytes, or its
+   matches as JSON. So a review that outlasts one run has to be replayed, and its decisions name
+   positions, which mean other rows if a list is exported again in another order. README.md doesn't
+   say how to resume one.
+2. **Should a totals pass ask for the amount of a row that has no key?** (It's in NOTES.md, but not
+   README.md.) Take left weights 5, none and right 5, and give a row with no weight no key, to leave
+   it out. An amount of `weight else panic(…)` still panics.
+3. **Should totals of zero agree?** Under one key, a charge and its refund (500, -500) are matched
+   with an unrelated two (7, -7), and a match can't be undone.
+
+### What was tried
+All of it was from other projects that add the package.
+- Releases of 11 programs that have a claim, with dates, money, floats, CSV rows, Unicode names, and
+  keys that are tuples or lists. Four failed, all as in bug 1.
+- 23 ways to write two keys, most with different types on the two sides: ranged and plain numbers,
+  optional and borrowed texts, and Decimals. No missing key was matched, and no value was cut to fit.
+- 2,000 random reviews, built natively, as JavaScript and as WebAssembly, with odd text, amounts
+  beyond 2^53 and copies kept for undo. All three printed the same, and no copy was changed.
+- Making the order matter through a shared type, a port or a key with its own `equals`. The compiler
+  refused each.
+- A million Parcels a side, with keys that might hash badly: 0.3 to 0.6 seconds, or 1.6 with
+  200-byte keys. 366 passes over 10,000 a side took a second and 1 GB, and keeping 4 million pairs
+  apart and then running a pass took 2 seconds.
+- Releasing 100,000 held Parcels a side, one group at a time. With 5,000 groups of 20 a side, keyed by
+  position modulo 5,000, each release took 3.8 ms. That's another case of the last review's bug.
