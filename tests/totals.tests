@@ -41,6 +41,26 @@ test "items without a key aren't a group" {
   expect reasons(loads.left_leftovers) == [(0, [:no_key])]
 }
 
+data Parcel { city: Text, weight: Int? }
+
+fn city_if_weighed(parcel: Parcel) -> Text? {
+  if parcel.weight is none { none } else { parcel.city }
+}
+
+fn weight_of(parcel: Parcel) -> Int { parcel.weight else panic("this parcel has no weight") }
+
+test "an item without a key isn't asked for its amount" {
+  one: List<Parcel> = [Parcel { city: "Oslo", weight: 5 }]
+  two = one + [Parcel { city: "Oslo", weight: none }]
+  is_swapped = each(false, true)
+  var parcels = if is_swapped { Reconciliation.new(one, two) } else { Reconciliation.new(two, one) }
+  parcels.match_totals("city", city_if_weighed, city_if_weighed, weight_of, weight_of)
+
+  expect outline(parcels.matches) == ["city: [0] [0]"]
+  expect reasons(parcels.left_leftovers) == if is_swapped { [] } else { [(1, [:no_key])] }
+  expect reasons(parcels.right_leftovers) == if is_swapped { [(1, [:no_key])] } else { [] }
+}
+
 test "totals are exact beyond the range of an Int" {
   most = Int.max_value()
   agreeing = by_city([("Oslo", most), ("Oslo", most), ("Oslo", -most)], [("Oslo", most)])
