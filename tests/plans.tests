@@ -34,23 +34,30 @@ pub fn Pass.distance(self, left: Item, right: Item) -> Int? {
   Int(by_tags) - left.amount * 4 + right.amount * 3
 }
 
+// A caller may give a row no key just because its other functions can't handle it.
+fn Pass.keyed(self, item: Item) -> Item {
+  if @key(item) is none { panic("the pass asked about a row that has no key") }
+  item
+}
+
 pub fn Pass.run(self, name: Str, edit items: Reconciliation<Item, Item>) {
   match @kind {
     :pairs if @distances is not none => items.match_pairs(
       name,
       a => @key(a),
       b => @key(b),
-      (a, b) => @forbids(a, b),
-      (a, b) => @distance(a, b) else panic("this pass has distances"),
+      (a, b) => @forbids(@keyed(a), @keyed(b)),
+      (a, b) => @distance(@keyed(a), @keyed(b)) else panic("this pass has distances"),
     )
-    :pairs => items.match_pairs(name, a => @key(a), b => @key(b), (a, b) => @forbids(a, b))
+    :pairs =>
+      items.match_pairs(name, a => @key(a), b => @key(b), (a, b) => @forbids(@keyed(a), @keyed(b)))
     :totals => items.match_totals(
       name,
       a => @key(a),
       b => @key(b),
-      a => a.amount,
-      b => b.amount,
-      veto: (left, right) => left.all(a => right.all(b => @forbids(a, b))),
+      a => @keyed(a).amount,
+      b => @keyed(b).amount,
+      veto: (left, right) => left.all(a => right.all(b => @forbids(@keyed(a), @keyed(b)))),
     )
   }
 }
