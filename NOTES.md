@@ -32,6 +32,7 @@
 11. A distance never matches two rows that aren't candidates, and is only asked about candidates.
 12. A row is told that it was beaten only if it had a candidate, and the pass matched each of its
     candidates with a closer row.
+13. No amount, veto or distance is asked about a row that has no key in that pass.
 
 ## Other rules
 Settled by the owner:
@@ -52,7 +53,7 @@ Chosen by us:
 - A distance isn't asked at all if no row has two candidates, and may be asked twice about a pair.
 - A group's veto is only asked once its totals agree, so a group that fails both tests is told that
   its totals differ.
-- A totals pass asks for the amount of every leftover, including one that has no key.
+- A totals pass asks for the amount of every leftover that has a key, even one with no counterpart.
 - The order of the groups within one pass isn't promised, and a shuffle may change it.
 - A refusal names one row, or one pair that's kept apart, even if others break the same rule.
 - A negative position is refused like any other that doesn't exist.

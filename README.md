@@ -75,6 +75,7 @@ negative. Totals are exact, even beyond the range of an Int.
   key may be missing, write `a => (a.date, try a.weight)`. Without the `try`, two missing weights
   count as equal. The same goes for a lookup whose value may itself be missing, so with a
   `Map<Text, Text?>`, write `a => try references.get(a.id)`.
+- **An item that has no key is never shown to an amount, a veto or a distance.**
 - **A veto returns true to refuse,** and can be left out. For a pair it gets the two items. For a
   group it gets a `Batch` for each side, as in `veto: (_, billed) => billed.size() > 3`. A Batch has
   `size()`, `any(f)`, `all(f)`, `count(f)`, `sum(f)`, `min(f)` and `max(f)`, and hides its order.

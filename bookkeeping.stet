@@ -32,7 +32,8 @@ fn side_of<T: Owned, K: Key + Copy>(
 ) -> totals.Side<K> {
   claim result.keys.size == leftovers.size
   claim every at, leftover in leftovers {
-    result.keys[at] == key_of(leftover.item) and result.amounts[at] == amount_of(leftover.item)
+    result.keys[at] == key_of(leftover.item)
+      and (result.keys[at] is none or result.amounts[at] == amount_of(leftover.item))
   }
 
   claim every key: K {
@@ -43,10 +44,13 @@ fn side_of<T: Owned, K: Key + Copy>(
     indexes_lead_to_items(leftovers, key_of, amount_of, result.keys, result.amounts, key)
   }
 
-  totals.Side {
-    keys: keys_of(leftovers, key_of),
-    amounts: leftovers.map(leftover => amount_of(leftover.item)),
-  }
+  // An item that has no key may have no amount either, and is in no total.
+  item_keys = keys_of(leftovers, key_of)
+  amounts = List.filled_by(leftovers.size, at => {
+    if item_keys[at] is none { 0 } else { amount_of(leftovers[at].item) }
+  })
+
+  totals.Side { keys: item_keys, amounts }
 }
 
 // The pairs that are kept apart and are both leftovers, by their indexes.
@@ -386,7 +390,8 @@ proof fn indexes_lead_to_items<T: Owned, K: Key + Copy>(
 ) {
   require keys.size <= leftovers.size and keys.size <= amounts.size
   require every at, each in keys {
-    each == key_of(leftovers[at].item) and amounts[at] == amount_of(leftovers[at].item)
+    each == key_of(leftovers[at].item)
+      and (each is none or amounts[at] == amount_of(leftovers[at].item))
   }
 
   claim identical(

@@ -357,7 +357,7 @@ pub fn Reconciliation.match_pairs<L: Owned, R: Owned, K: Key + Copy>(
 // Runs a pass that matches whole groups. All the leftovers that share a key become one match, if
 // there are some on each side, their amounts add up to the same total, no two are kept apart, and
 // `veto` returns false. It never picks out a part of a group, even if that would make the totals
-// agree.
+// agree. It never asks for the amount of an item that has no key.
 pub fn Reconciliation.match_totals<L: Owned, R: Owned, K: Key + Copy>(
   edit self,
   pass: Str,

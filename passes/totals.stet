@@ -4,7 +4,7 @@ import ./apart { Pairs, is_shared, shared_keys }
 import ./keys { cluster_by_key, indexes_of }
 import ./verdicts { Outcome, Totals, Verdicts }
 
-// The key and the amount of each item on one side.
+// The key and the amount of each item on one side. An amount only counts if its item has a key.
 pub data Side<K: Key + Copy> { keys: List<K?>, amounts: List<Int> } where keys.size == amounts.size
 
 // `is_allowed` takes a group's left and right indexes, and is only asked if their totals agree and
