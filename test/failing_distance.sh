@@ -1,0 +1,50 @@
+#!/usr/bin/env bash
+# A pass that's given a distance mustn't run without it. So a distance that can fail has to be
+# refused when it's compiled, or else stop the program. This needs a project of its own, since code
+# in this package may build a NoDistance.
+
+set -euo pipefail
+
+package=$PWD
+project=$(mktemp -d)
+trap 'rm -rf "$project"' EXIT
+cd "$project"
+stet new . tool empty > /dev/null
+stet add "$package" local/reconcile > /dev/null
+
+status=0
+
+# Runs a pass whose distance does $1 if a day is negative. The left rows are $2, and the right $3.
+run() {
+  cat > src/main.stet <<STET
+import local/reconcile { Reconciliation }
+
+pub type BadDay {}
+
+fn main() {
+  var days = Reconciliation<(Text, Int), (Text, Int)>.new([$2], [$3])
+  days.match_pairs("near", a => a.0, b => b.0, distance: (a, b) => {
+    if a.1 < 0 or b.1 < 0 { $1 } else { (a.1 - b.1).abs() }
+  })
+
+  pairs = days.matches.map(group => (group.left[0].position, group.right[0].position))
+  Console.print("matched {pairs.sorted()}")
+}
+STET
+  stet run src/main.stet 2>&1
+}
+
+# Takes some words that the report has to have, and then run's arguments.
+stops() {
+  if report=$(run "${@:2}") || [[ $report != *"$1"* ]]; then
+    printf 'Should stop with "%s": %s\n%s\n' "$1" "${*:2}" "$report"
+    status=1
+  fi
+}
+
+left='("a", 1), ("a", 10), ("b", -1)'
+right='("a", 12), ("a", 2), ("b", 5)'
+diff <(echo "matched [(0, 1), (1, 0), (2, 2)]") <(run '(a.1 - b.1).abs()' "$left" "$right")
+stops 'error: private-field:' 'fail reconcile.NoDistance {}' "$left" "$right"
+
+exit $status
