@@ -46,5 +46,19 @@ left='("a", 1), ("a", 10), ("b", -1)'
 right='("a", 12), ("a", 2), ("b", 5)'
 diff <(echo "matched [(0, 1), (1, 0), (2, 2)]") <(run '(a.1 - b.1).abs()' "$left" "$right")
 stops 'error: private-field:' 'fail reconcile.NoDistance {}' "$left" "$right"
+stops 'error: undeclared-error:' 'fail BadDay {}' "$left" "$right"
+
+# The default distance has to be public, so a caller can still fail by calling it. That has to stop
+# the program whichever row is bad, even if it's in the first pair that the pass asks about.
+rows() {
+  for at in 0 1 2 3; do
+    printf '("%s", %s), ' $((at / 2)) $((at == $1 ? -1 : at))
+  done
+}
+
+for bad in 0 1 2 3; do
+  stops 'a distance failed' 'reconcile.no_distance(a, b)' "$(rows $bad)" "$(rows -1)"
+  stops 'a distance failed' 'reconcile.no_distance(a, b)' "$(rows -1)" "$(rows $bad)"
+done
 
 exit $status
