@@ -1,13 +1,12 @@
 # Notes
 
 ## Open questions about the spec
-1. **What should a distance do with a tie?** The ticket says to match the closest pair, but not what
-   happens when two that share a row are equally close. SPEC.md forbids a guess, so we hold them.
-   Closer pairs are matched first, so a tie doesn't count if one of them takes the rival.
-2. **What of a row whose closest remaining candidate is held?** We hold it too, in the same group.
-   It wasn't beaten, and giving it its next choice would assume that the reviewer will give its
-   first to another row. So a tie can hold rows that aren't tied themselves, though never two that
-   are closer to each other than to any row that remains.
+1. **May a distance move to a method of its own?** A function can't be optional, so `match_pairs`
+   has the default `no_distance`, which fails, and Stet makes a default public. A distance that calls
+   it is stopped as soon as it's seen both to fail and to answer. But one that fails for the first
+   two candidates, and for two pairs of each row, can't be told from the default without slowing
+   every pass. A second method would close that gap, but programs that have a distance would have to
+   change.
 
 ## Rules that must always hold
 1. After any mix of passes and decisions, every item is in exactly one match, in exactly one
@@ -29,10 +28,13 @@
    some of ours for its own functions, so no proof of ours may need to see those return.
 9. Two rows that are kept apart are never in one match, and no veto is asked about them together.
 10. A refused decision changes nothing, and isn't a crash.
-11. A distance never matches two rows that aren't candidates, and is only asked about candidates.
+11. A distance never matches two rows that aren't candidates, and is only asked about candidates
+    unless it has already failed.
 12. A row is told that it was beaten only if it had a candidate, and the pass matched each of its
     candidates with a closer row.
-13. No amount, veto or distance is asked about a row that has no key in that pass.
+13. No amount or veto is asked about a row that has no key in that pass.
+14. A pass that's given a distance never quietly runs without it. One that can fail is refused when
+    it's compiled, or else stops the program with a message.
 
 ## Other rules
 Settled by the owner:
@@ -42,6 +44,11 @@ Settled by the owner:
   tie, and a vetoed item goes on to the next pass.
 - A tie isn't settled by elimination. If A could be X or Y, and B could only be Y, all four are
   held, unless a distance decides. Pairing A with X would assume that B has a counterpart at all.
+- A distance's tie is held, unless a closer pair takes the rival. So is a row whose closest
+  remaining candidate is held, in the same group, even if it's far from the tie.
+- Totals of zero agree, like any others.
+- A distance's memory has no limit, a veto's panic may depend on the order of the rows, and the
+  package doesn't save a review.
 - A later pass can't settle an ambiguous group. It's held until a decision changes it.
 - A key that's blank, or holds a missing value, is still a key. Only a plain none isn't, so two rows
   whose keys are both `""`, `(date, none)` or `some(none)` can be matched.

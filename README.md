@@ -141,6 +141,9 @@ near failed S3: each of its candidates was matched with a closer row
 
 - **A distance sets no limit.** It's only asked about candidates, and two rows that are each other's
   only candidate match however far apart they are. For a limit, use the veto.
+- **A distance can't fail.** The compiler refuses one that can. It suggests converting the failure,
+  but there's nothing to convert it to. If a row can't be measured, as when its date is bad, give it
+  no key or veto it, and have the distance panic if it's asked anyway.
 - **A row that loses all of its candidates to closer rows is `:beaten`,** and later passes see it.
 - **A tie is held.** If a row's closest remaining candidates are equally close, it's held with them.
   So is a row whose closest remaining candidate is held, since the reviewer may give it that one.
@@ -311,9 +314,9 @@ pass and decision has to do.
 - They cover calls that return. If one of your functions panics, so does the pass. A veto isn't
   asked about every pair, and a Batch's `any` and `all` stop early, so a veto that panics on some
   items may do so in one order and not in another.
-- The closest candidates are only proved to win if your distance returns a number for every two
-  candidates. So don't let it fail with `NoDistance`. If it does so for even one pair, the whole
-  pass runs as if it had no distance, and doesn't tell you.
+- That a pass never runs without the distance that it's given is only tested. Don't call
+  `no_distance` from yours. It's the default, which fails to show that there's none. The pass panics
+  if a distance fails for some rows, but takes one for the default if it fails for all that it tries.
 - The rules aren't proved for every type of item and key. They're proved for Ints, with keys,
   amounts, vetoes and distances that are looked up in tables that may hold anything (proved.stet).
   The rules down to the one on rows that are kept apart are also proved for the types and functions
@@ -345,6 +348,8 @@ matches, ambiguous groups and reasons.
 test/misuse.sh adds the package to a new project, and expects the compiler to refuse a key, an
 amount, a veto or a distance that keeps state, and each way that we know to read a Batch's order. It
 also fails if Batch gains a method.
+
+test/failing_distance.sh expects a distance that can fail to be refused, or to stop the program.
 
 test/release.sh releases programs that import the package and have no claims, and expects that
 nothing has to be proved again. slow/release_with_claim.sh releases one that has a claim.

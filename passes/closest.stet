@@ -50,8 +50,12 @@ pub fn decide<K: Key + Copy>(
 
   // Asking about a single pair keeps a pass that has no distance from paying for the rest.
   (a, b) = first_candidates(plain, left_keys, right_keys, is_allowed) else return plain
-  if distance(a, b) is none { return plain }
-  standings = pair_off(left_keys, right_keys, is_allowed, distance) else return plain
+  if distance(a, b) is none {
+    if measures_any(left_keys.size, right_keys.size, distance) { distance_failed() }
+    return plain
+  }
+
+  standings = pair_off(left_keys, right_keys, is_allowed, distance) else distance_failed()
 
   // A winning pair now has no rival, and those that are held still have theirs.
   var verdicts = pairs.decide(left_keys, right_keys, (left, right) => {
@@ -105,6 +109,30 @@ pub fn decide<K: Key + Copy>(
     distance,
   )
   verdicts
+}
+
+// Tells a distance that has failed for two candidates from the default, which always fails. Asking
+// about every pair would slow a pass that has no distance, so this runs along the two sides
+// together, with the right in each direction. They needn't be candidates, since any answer stops
+// the program.
+fn measures_any(
+  left_count: Size,
+  right_count: Size,
+  distance: pure fn(Size, Size) -> Int? uses nothing,
+) -> Bool {
+  if left_count == 0 or right_count == 0 { return false }
+  for at in 0..max(left_count, right_count) {
+    (left, right) = (min(at, left_count - 1), min(at, right_count - 1))
+    if (distance(left, right) else distance(left, right_count - 1 - right)) is not none {
+      return true
+    }
+  }
+
+  false
+}
+
+fn distance_failed() -> never {
+  panic("a distance failed, but it has to return a number for every two candidates")
 }
 
 // Returns the indexes of two candidates, if the verdicts put any in a group.

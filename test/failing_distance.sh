@@ -61,4 +61,6 @@ for bad in 0 1 2 3; do
   stops 'a distance failed' 'reconcile.no_distance(a, b)' "$(rows -1)" "$(rows $bad)"
 done
 
+stops 'a distance failed' 'reconcile.no_distance(a, b)' '("a", -1), ("a", 1)' '("a", 2), ("a", -1)'
+
 exit $status
