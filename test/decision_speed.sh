@@ -1,0 +1,101 @@
+#!/usr/bin/env bash
+# Times decisions among 100,000 of README.md's parcels a side. The unit is one shift, which moves
+# both lists of parcels up by one place, so the limits hold on a slow or busy machine. It uses a
+# project of its own, so that the package's proofs needn't be repeated for parcels.
+
+set -euo pipefail
+
+package=$PWD
+project=$(mktemp -d)
+trap 'rm -rf "$project"' EXIT
+cd "$project"
+stet new . tool empty > /dev/null
+stet add "$package" local/reconcile > /dev/null
+
+cat > src/main.stet <<'STET'
+import local/reconcile { Leftover, Reason, Reconciliation, Refusal }
+
+const size = 100_000
+
+data Parcel { id: Text, reference: Text? = none, kilos: Int, city: Text }
+type Books = Reconciliation<Parcel, Parcel>
+
+fn new_books() -> Books {
+  rows = List.filled_by(size, n => Parcel { id: "S{n}", kilos: n, city: "Oslo" })
+  Reconciliation.new(rows, rows)
+}
+
+fn median(take times: List<Int>) -> F64 { F64(times.sorted()[times.size / 2]) }
+
+fn micros_for(work: fn() fails Refusal) -> Int {
+  start = Clock.monotonic()
+  work()
+  (Clock.monotonic() - start).micros()
+}
+
+// Makes `count` decisions, and returns whether they typically took at most `limit` shifts. They're
+// timed in ten rounds, each beside some shifts, since the machine's load may change.
+fn is_fast(title: Str, limit: F64, count: Size, decide: fn(Int) fails Refusal) -> Bool {
+  spare = new_books()
+  var left = copy spare.left_leftovers, right = copy spare.right_leftovers
+  var total = 0, ratios = List<F64>()
+  for round in 0..10 {
+    times = List.filled_by(count / 10, n => micros_for(() => decide(round * count / 10 + n)))
+    shifts = List.filled_by(20, _ => micros_for(() => {
+      left.push(left.remove(0))
+      right.push(right.remove(0))
+    }))
+
+    total += times.sum()
+    ratios.push(median(times) / median(shifts))
+  }
+
+  ratio = ratios.sorted_by(each => each)[5]
+  Console.print("{title}: {total / count} us each, {ratio.to_fixed(1)} shifts of {limit}")
+  ratio <= limit
+}
+
+fn are_just(leftovers: [Leftover<Parcel>], positions: [Int], reasons: [Reason]) -> Bool {
+  leftovers.map(rest => Int(rest.position)) == positions
+    and leftovers.all(rest => {
+      rest.item.id == "S{rest.position}" and rest.misses.map(miss => miss.reason) == reasons
+    })
+}
+
+fn replays_matches() -> Bool {
+  var books = new_books()
+  was_fast = is_fast("5,000 saved matches", 1.5, 5_000, n => {
+    books.match_by_hand("Ada", [20 * n], [20 * n])
+  })
+
+  matched = books.matches.map(group => (group.left + group.right).map(row => row.item.kilos))
+  rest = List.filled_by(size, n => n).filter(n => n % 20 != 0)
+  was_fast
+    and matched == List.filled_by(5_000, n => List.filled(2, 20 * n))
+    and are_just(books.left_leftovers, rest, [])
+    and are_just(books.right_leftovers, rest, [])
+}
+
+fn releases_groups() -> Bool {
+  var books = new_books()
+  books.match_pairs("kilos", a => a.kilos % 5_000, b => b.kilos % 5_000)
+  was_fast = is_fast("5,000 groups released", 2.0, 5_000, n => {
+    rows = List.filled_by(20, at => n + 5_000 * at)
+    books.release(rows, rows)
+  })
+
+  all = List.filled_by(size, n => n)
+  was_fast
+    and books.ambiguous.is_empty()
+    and are_just(books.left_leftovers, all, [:ambiguous])
+    and are_just(books.right_leftovers, all, [:ambiguous])
+}
+
+fn main() -> u8 {
+  results: List<Bool> = [replays_matches(), releases_groups()]
+  if results.has(false) { 1 } else { 0 }
+}
+STET
+
+stet build > /dev/null
+tmp/main
