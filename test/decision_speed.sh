@@ -33,25 +33,22 @@ fn micros_for(work: fn() fails Refusal) -> Int {
   (Clock.monotonic() - start).micros()
 }
 
-// Makes `count` decisions, and returns whether they typically took at most `limit` shifts. They're
-// timed in ten rounds, each beside some shifts, since the machine's load may change.
+// Makes `count` decisions, and returns whether they typically took at most `limit` shifts. Each is
+// followed by a shift, since the machine's load and what's in its cache can triple either time.
 fn is_fast(title: Str, limit: F64, count: Size, decide: fn(Int) fails Refusal) -> Bool {
   spare = new_books()
   var left = copy spare.left_leftovers, right = copy spare.right_leftovers
-  var total = 0, ratios = List<F64>()
-  for round in 0..10 {
-    times = List.filled_by(count / 10, n => micros_for(() => decide(round * count / 10 + n)))
-    shifts = List.filled_by(20, _ => micros_for(() => {
+  var times = List<Int>(), shifts = List<Int>()
+  for n in 0..count {
+    times.push(micros_for(() => decide(n)))
+    shifts.push(micros_for(() => {
       left.push(left.remove(0))
       right.push(right.remove(0))
     }))
-
-    total += times.sum()
-    ratios.push(median(times) / median(shifts))
   }
 
-  ratio = ratios.sorted_by(each => each)[5]
-  Console.print("{title}: {total / count} us each, {ratio.to_fixed(1)} shifts of {limit}")
+  ratio = median(times) / median(shifts)
+  Console.print("{title}: {times.sum() / count} us each, {ratio.to_fixed(1)} shifts of {limit}")
   ratio <= limit
 }
 
@@ -91,8 +88,48 @@ fn releases_groups() -> Bool {
     and are_just(books.right_leftovers, all, [:ambiguous])
 }
 
+type Decision = match_leftovers | release | match_held
+type Place = front | spread | back
+
+// The `count` positions that decision number n names on each side.
+fn Place.rows(self, count: Size, n: Int) -> List<Int> {
+  List.filled_by(count, at => match self {
+    :front => n * count + at
+    :spread => at * (size / count) + n
+    :back => size - 1 - (n * count + at)
+  })
+}
+
+// The limits are at least twice the slowest that we've seen, so that noise doesn't break them.
+fn decides_quickly(decision: Decision, count: Size, place: Place) -> Bool {
+  var books = new_books()
+  if decision != :match_leftovers {
+    held = Set.of(List.filled_by(30, n => n).flat_map(n => place.rows(count, n)))
+    books.match_pairs(
+      "held",
+      a => if held.has(a.kilos) { true } else { none },
+      b => held.has(b.kilos),
+    )
+  }
+
+  limit = if count == 1 { 4.0 } else if count <= 200 { 7.0 } else { 14.0 }
+  is_fast("{decision.name}, {count} a side, {place.name}", limit, 30, n => {
+    rows = place.rows(count, n)
+    match decision {
+      :release => books.release(rows, rows)
+      :match_leftovers | :match_held => books.match_by_hand("", rows, rows)
+    }
+  })
+}
+
 fn main() -> u8 {
-  results: List<Bool> = [replays_matches(), releases_groups()]
+  var results: List<Bool> = [replays_matches(), releases_groups()]
+  for decision in Decision.all {
+    for count in [1, 20, 1_000] {
+      for place in Place.all { results.push(decides_quickly(decision, count, place)) }
+    }
+  }
+
   if results.has(false) { 1 } else { 0 }
 }
 STET
