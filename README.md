@@ -273,8 +273,22 @@ refuses nearly every pair: 20,000 items a side under one such key take about a s
 many take four times as long. So put whatever has to be equal in the key, and not in the veto. A
 pass also looks up each pair that's kept apart.
 
-A decision takes time in proportion to the lists that it changes. With 100,000 items a side, that's
-under a millisecond. To release many rows, name them all in one call.
+A match by hand or a release has to move the leftovers that come after its rows, and the rest of any
+group that they're held in. These times are for 100,000 of the first example's parcels a side, with
+the first of the rows at the front, where it's slowest.
+
+| Rows that it moves on each side | In a long run of decisions | After other work, or on a busy machine |
+|-|-|-|
+| 1 | 1 ms | 3 ms |
+| Up to 200 | 2 ms | 6 ms |
+| 1,000 | 5 ms | 9 ms |
+
+So replaying 5,000 matches that are spread through the lists takes 2 to 3 seconds, and releasing
+5,000 groups of 20 a side, one at a time, takes 4 to 6. A decision is slower in proportion to the
+number of leftovers, the size of its rows' groups and the width of an item. With six Texts and two
+Ints, it takes up to twice as long. So does a match of rows that are held, since they're released
+first. To release many rows, name them all in one call. `keep_apart` moves nothing, and takes under
+a microsecond.
 
 ## What's proved
 - After any passes and decisions, every item is in exactly one match, one ambiguous group or the
@@ -357,5 +371,5 @@ nothing has to be proved again. slow/release_with_claim.sh releases one that has
 Other tests shuffle the inputs and expect the same ambiguous groups and reasons, check what each of
 a Batch's methods returns, which pairs and groups a veto is asked about (never ones that are kept
 apart), that a distance is only asked about candidates, and how each reason and refusal prints.
-test/large.stet runs passes and decisions on up to a million items a side, and test/readme.sh runs
-this page's examples.
+test/large.stet runs passes and decisions on up to a million items a side, test/decision_speed.sh
+times decisions among parcels, and test/readme.sh runs this page's examples.

@@ -90,8 +90,13 @@ fn index_of<T: Owned>(leftovers: [Leftover<T>], position: Int) -> Size? {
     every index, leftover in leftovers { (leftover.position == position) == (result == index) }
   }
 
-  at = leftovers.partition_point(leftover => leftover.position < position)
+  at = place_of(leftovers, position)
   if leftovers.get(at)?.position == position { at } else { none }
+}
+
+// Returns the index at which a position is, or would go.
+fn place_of<T: Owned>(leftovers: [Leftover<T>], position: Int) -> Int {
+  leftovers.partition_point(leftover => leftover.position < position)
 }
 
 // Its bounds check is the one guard that no proof rules out, so proved.stet has to name it.

@@ -230,8 +230,11 @@ fn Hold.misses_after(self, passes: [Text]) -> List<Miss> {
   misses
 }
 
-// Sorting the leftovers takes about as long as this many insertions.
-const most_insertions = 20
+// Rotating rows into the leftovers takes about as long as this many insertions.
+const most_insertions = 2
+
+// Each row that's rotated in also moves those that are still waiting, so a sort is faster for more.
+const most_rotations = 200
 
 fn add_in_order<T: Owned>(edit leftovers: List<Leftover<T>>, take more: List<Leftover<T>>) {
   spec all = old leftovers + old more
@@ -249,11 +252,19 @@ fn add_in_order<T: Owned>(edit leftovers: List<Leftover<T>>, take more: List<Lef
     are_in_order(leftovers)
   }
 
-  if more.size > most_insertions {
+  if more.size > most_rotations {
     leftovers.append(more)
-    leftovers.sort_by(leftover => leftover.position)
+    leftovers.sort_by_int(leftover => leftover.position)
     proof permutation_distinct(leftovers, all, leftover => leftover.position)
     return
+  }
+
+  if more.size > most_insertions {
+    more.sort_by_int(leftover => leftover.position)
+    proof permutation_distinct(old leftovers + more, all, leftover => leftover.position)
+    count = more.size
+    leftovers.append(more)
+    return rotate_in(edit leftovers, count)
   }
 
   for index, leftover in take more {
@@ -269,16 +280,48 @@ fn add_in_order<T: Owned>(edit leftovers: List<Leftover<T>>, take more: List<Lef
       }
     }
 
-    at = leftovers.partition_point(other => other.position < leftover.position)
-    leftovers.insert(at, leftover)
+    leftovers.insert(place_of(leftovers, leftover.position), leftover)
+  }
+}
+
+// Merges the last `count` leftovers with the others. They move toward the front together, and the
+// last of them stays behind at each stop, so no other leftover is passed twice.
+fn rotate_in<T: Owned>(edit leftovers: List<Leftover<T>>, count: Size) {
+  require count <= leftovers.size
+
+  spec start = old leftovers.size - count
+  spec applies = are_in_order((old leftovers)[..start])
+    and are_in_order((old leftovers)[start..])
+    and (old leftovers).all_distinct(leftover => leftover.position)
+
+  claim is_permutation(leftovers, old leftovers)
+  claim if applies { are_in_order(leftovers) }
+
+  var first = leftovers.size - count
+  for last in reverse 0..count {
+    invariant 0 <= first <= start and leftovers.size == old leftovers.size
+    invariant is_permutation(leftovers, old leftovers)
+    invariant identical(leftovers[..first], (old leftovers)[..first])
+      and identical(leftovers[first..first + last], (old leftovers)[start..start + last])
+    invariant if applies {
+      every later in first + last..leftovers.size {
+        every at in 0..later { leftovers[at].position < leftovers[later].position }
+      }
+    }
+
+    at = place_of(leftovers[..first], leftovers[first + last].position)
+    leftovers[at..=first + last].rotate_right(last + 1)
+    first = at
   }
 }
 
 // Takes out the leftovers at these positions.
 fn take_rows<T: Owned>(edit leftovers: List<Leftover<T>>, positions: Set<Int>) -> List<Row<T>> {
-  claim every row: Row<T> {
-    result.count_of(row)
-      == if positions.has(row.position) { times_left_over(old leftovers, row) } else { 0 }
+  claim if are_in_order(old leftovers) {
+    every row: Row<T> {
+      result.count_of(row)
+        == if positions.has(row.position) { times_left_over(old leftovers, row) } else { 0 }
+    }
   }
 
   claim every row: Row<T> {
@@ -288,12 +331,32 @@ fn take_rows<T: Owned>(edit leftovers: List<Leftover<T>>, positions: Set<Int>) -
   claim every leftover in leftovers { is_among(old leftovers, leftover) }
   claim if are_in_order(old leftovers) { are_in_order(leftovers) and rows_are_in_order(result) }
 
-  taken = take_where(edit leftovers, leftover => positions.has(leftover.position))
-  spec all = taken
+  // Most matches have one row a side, which can be found without looking at the others.
+  if positions.size == 1 and index_of(leftovers, positions.keys()[0]) is some(index) {
+    return into_rows([leftovers.remove(index)])
+  }
+
+  spec named = leftovers.filter(leftover => positions.has(leftover.position))
+  var taken = take_where(edit leftovers, leftover => positions.has(leftover.position))
+  taken.sort_by_int(leftover => leftover.position)
+  prove every row: Row<T> { times_left_over(taken, row) == times_left_over(named, row) }
+  prove if are_in_order(old leftovers) { are_in_order(taken) } by {
+    permutation_distinct(taken, named, leftover => leftover.position)
+  }
+
+  into_rows(taken)
+}
+
+fn into_rows<T: Owned>(take leftovers: List<Leftover<T>>) -> List<Row<T>> {
+  claim identical(result, rows_of(old leftovers))
+  claim every row: Row<T> { result.count_of(row) == times_left_over(old leftovers, row) }
+
   var rows = List<Row<T>>()
-  for index, leftover in take taken {
-    invariant identical(rows, rows_of(all[..index]))
-    invariant every row: Row<T> { rows.count_of(row) == times_left_over(all[..index], row) }
+  for index, leftover in take leftovers {
+    invariant identical(rows, rows_of((old leftovers)[..index]))
+    invariant every row: Row<T> {
+      rows.count_of(row) == times_left_over((old leftovers)[..index], row)
+    }
 
     rows.push(Row { position: leftover.position, item: leftover.item })
   }
@@ -301,21 +364,27 @@ fn take_rows<T: Owned>(edit leftovers: List<Leftover<T>>, positions: Set<Int>) -
   rows
 }
 
-// Removes the items that pass a test, and returns them. Both lists keep their order.
+// Removes the items that pass a test, and returns them in any order. The others keep their order.
+// It works in place, since moving wide items to another list and back takes four times as long.
 fn take_where<T: Owned>(edit items: List<T>, test: pure fn(T) -> Bool uses nothing) -> List<T> {
-  claim identical(result, (old items).filter(item => test(item)))
+  claim is_permutation(result, (old items).filter(item => test(item)))
   claim identical(items, (old items).filter(item => not test(item)))
 
-  var taken = List<T>()
-  first = items.find_where(test) else return taken
-  for index, item in take items.split_off(first) {
-    invariant identical(taken, (old items)[..first + index].filter(each => test(each)))
-    invariant identical(items, (old items)[..first + index].filter(each => not test(each)))
+  first = items.find_where(test) else return []
+  var kept = first
+  for at in first..items.size {
+    invariant kept <= at and items.size == old items.size
+    invariant identical(items[..kept], (old items)[..at].filter(each => not test(each)))
+    invariant is_permutation(items[kept..at], (old items)[..at].filter(each => test(each)))
+    invariant identical(items[at..], (old items)[at..])
 
-    if test(item) { taken.push(item) } else { items.push(item) }
+    if not test(items[at]) {
+      items.swap(kept, at)
+      kept += 1
+    }
   }
 
-  taken
+  items.split_off(kept)
 }
 
 spec fn has_position<T: Owned>(rows: [Row<T>], position: Int) -> Bool {

@@ -26,7 +26,7 @@ test "a group that loses a side goes, and its rows join the leftovers in input o
 }
 
 test "the leftovers are in input order however many rows are released" {
-  count = each(2, 20, 21, 100)
+  count = each(2, 3, 20, 21, 100, 200, 201)
   var books = letters("ax".repeat(count), "a")
   pair_up(edit books, "first")
   books.release([2], [0])
