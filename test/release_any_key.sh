@@ -38,3 +38,66 @@ STET
 pairs_by_date_and 'weight: Int?' 'weight: 3' 'try p.weight'
 pairs_by_date_and 'city: Text' 'city: "Oslo"' 'p.city'
 pairs_by_date_and 'reference: Text?' 'reference: "A-100"' 'try p.reference'
+
+# Any proof that's repeated for a user's types could give up on some of them. So this program calls
+# all that the package offers, with many types, and its release has to prove just its own claim.
+cat > src/main.stet <<'STET'
+import time
+import local/reconcile { Reconciliation }
+
+pub type Price = Decimal(2)
+pub type Kind = letter | box(Int) | held_until(time.Date)
+data Address { city: Text, zip: u32? }
+
+data Parcel {
+  date: time.Date,
+  weight: Int?,
+  price: Price,
+  kind: Kind,
+  to: Address,
+  tags: List<Text>,
+  volume: F64,
+  notes: Map<Text, Text>,
+  contents: List<Parcel>,
+}
+
+fn exit_code(leftovers: Size) -> u8 {
+  claim result <= 1
+
+  if leftovers == 0 { 0 } else { 1 }
+}
+
+fn weight(parcel: Parcel) -> Int { parcel.weight else panic("it has no weight") }
+
+fn run_passes<K: Key + Copy>(
+  edit books: Reconciliation<Parcel, Parcel>,
+  key: pure fn(Parcel) -> K? uses nothing,
+) {
+  books.match_pairs("", key, key)
+  books.match_pairs("", key, key, (a, b) => a.volume > b.volume, (a, b) => weight(a) - weight(b))
+  books.match_totals("", key, key, weight, weight, (left, right) => left.size() > right.size())
+}
+
+fn main() -> u8 {
+  var books = Reconciliation.new(List<Parcel>(), List<Parcel>())
+  run_passes(edit books, p => p.date)
+  run_passes(edit books, p => (p.date, try p.weight))
+  run_passes(edit books, p => (p.date, p.to.city, p.weight, p.price))
+  run_passes(edit books, p => (p.kind, p.to))
+  run_passes(edit books, p => p.tags)
+  books.keep_apart(0, 0) catch _ {}
+  books.match_by_hand("", [0], [0]) catch _ {}
+  books.release([0], [0]) catch _ {}
+  exit_code(books.left_leftovers.size)
+}
+STET
+
+# Without a limit, this could take many minutes to fail.
+report=$(stet prove -v --time-limit 60 2>&1) || true
+if ! grep -qE '^Proved +1 claim,' <<< "$report" || [[ $report == *deps/* ]]; then
+  printf "A user's release has to prove some of the package's claims.\n%s\n" "$report"
+  exit 1
+fi
+
+stet release
+out/main
