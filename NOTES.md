@@ -23,9 +23,9 @@
 6. Every leftover, even one that was released, has a reason for each pass, and each reason is true.
 7. Every match and ambiguous group has rows on both sides, and the name of the pass that made it. A
    match by hand has its label instead, and is marked as made by hand.
-8. Our proofs mustn't stop a user's release. A program with no claims has nothing to prove, so no
-   `pub` function that a pass or a decision calls has a `proved require`. One with claims proves
-   some of ours for its own functions, so no proof of ours may need to see those return.
+8. Our proofs mustn't stop a user's release, whatever types its keys and items have. A program that
+   has any claim has to prove each `proved require`, and each claim on a type's values, that it
+   reaches. So no code that a user can reach has either. Its claims say `if valid { … }` instead.
 9. Two rows that are kept apart are never in one match, and no veto is asked about them together.
 10. A refused decision changes nothing, and isn't a crash.
 11. A distance never matches two rows that aren't candidates, and is only asked about candidates

@@ -335,10 +335,10 @@ pass and decision has to do.
   amounts, vetoes and distances that are looked up in tables that may hold anything (proved.stet).
   The rules down to the one on rows that are kept apart are also proved for the types and functions
   in demo/ and test/, and for some functions that may never return.
-- If your program has any claim of its own, `stet prove` and `stet release` prove about thirty of
-  the package's again, for your functions. That can take a few minutes the first time, and you
-  should commit the proofs/ that it leaves. It has passed for every function that we've tried, but
-  it's a search, and could give up on one of yours.
+- Your release repeats none of these proofs, whatever your types are, unless a claim of yours relies
+  on one of ours. Then it proves that one for your types and functions, and the search could give
+  up. Most of our claims suppose `is_valid()`, which `new` is proved to establish and every method
+  to keep, so yours has to suppose it of any Reconciliation that it's given.
 - The proof about shuffling assumes that your functions' answers depend only on the items, and that
   a group's veto reads them only by a Batch's methods. That the compiler refuses any other function
   is only tested.
@@ -366,7 +366,8 @@ also fails if Batch gains a method.
 test/failing_distance.sh expects a distance that can fail to be refused, or to stop the program.
 
 test/release.sh releases programs that import the package and have no claims, and expects that
-nothing has to be proved again. slow/release_with_claim.sh releases one that has a claim.
+nothing has to be proved again. test/release_with_claim.sh and test/release_any_key.sh release ones
+that have a claim, and the second expects that only that claim is proved, for many types of key.
 
 Other tests shuffle the inputs and expect the same ambiguous groups and reasons, check what each of
 a Batch's methods returns, which pairs and groups a veto is asked about (never ones that are kept

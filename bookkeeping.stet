@@ -55,22 +55,28 @@ fn side_of<T: Owned, K: Key + Copy>(
 
 // The pairs that are kept apart and are both leftovers, by their indexes.
 fn Reconciliation.leftovers_kept_apart(self) -> apart.Pairs {
+  spec applies = are_in_order(@left_leftovers) and are_in_order(@right_leftovers)
+
   claim apart.are_within(result, @left_leftovers.size, @right_leftovers.size)
-  claim every i: Size, j: Size {
-    result.has((i, j))
-      == (i < @left_leftovers.size
-        and j < @right_leftovers.size
-        and @has_kept_apart(@left_leftovers[i].position, @right_leftovers[j].position))
+  claim if applies {
+    every i: Size, j: Size {
+      result.has((i, j))
+        == (i < @left_leftovers.size
+          and j < @right_leftovers.size
+          and @has_kept_apart(@left_leftovers[i].position, @right_leftovers[j].position))
+    }
   }
 
   var found = apart.Pairs()
   for (left, right) in @kept_apart {
-    invariant every i: Size, j: Size {
-      found.has((i, j))
-        == (i < @left_leftovers.size
-          and j < @right_leftovers.size
-          and @has_kept_apart(@left_leftovers[i].position, @right_leftovers[j].position)
-          and not _rest.has((@left_leftovers[i].position, @right_leftovers[j].position)))
+    invariant if applies {
+      every i: Size, j: Size {
+        found.has((i, j))
+          == (i < @left_leftovers.size
+            and j < @right_leftovers.size
+            and @has_kept_apart(@left_leftovers[i].position, @right_leftovers[j].position)
+            and not _rest.has((@left_leftovers[i].position, @right_leftovers[j].position)))
+      }
     }
 
     if index_of(@left_leftovers, left) is some(i) and index_of(@right_leftovers, right) is some(j) {
@@ -118,7 +124,13 @@ fn batch_of<T: Owned>(leftovers: [Leftover<T>], indexes: [Size]) -> Batch<T> {
 // Moves each leftover to where its verdict says.
 fn Reconciliation.apply(edit self, pass: Str, decided: Verdicts) {
   require decided.left.size == @left_leftovers.size and decided.right.size == @right_leftovers.size
+  require decided.has_each_group()
   claim never panics
+
+  spec was_valid = (old self).is_valid()
+  spec applies = was_valid and decided.is_sound()
+
+  claim if applies { @is_valid() }
   claim @has_run(pass, old self)
   claim are_dealt(pass, old @left_leftovers, @left_leftovers, decided.left)
     and are_dealt(pass, old @right_leftovers, @right_leftovers, decided.right)
@@ -143,7 +155,7 @@ fn Reconciliation.apply(edit self, pass: Str, decided: Verdicts) {
 
   claim decided.groups.has(:ambiguous) or identical(@ambiguous, old @ambiguous)
 
-  proof leftovers_are_not_held(self)
+  proof if was_valid { leftovers_are_not_held(self) }
   spec before = self
   var left_piles = deal(edit @left_leftovers, edit @left_holds, pass, decided.left, decided.groups)
   var right_piles =
@@ -151,33 +163,51 @@ fn Reconciliation.apply(edit self, pass: Str, decided: Verdicts) {
   @passes.push(pass)
   spec left_dealt = left_piles
   spec right_dealt = right_piles
-  prove every pile in left_dealt { pile.size > 0 }
-  prove every pile in right_dealt { pile.size > 0 }
-  proof dealt_holds(
-    @left_input, before.left_leftovers, before.left_holds, @left_holds, left_dealt, decided.left,
-    decided.groups, before.passes, @passes,
-  )
-  proof dealt_holds(
-    @right_input, before.right_leftovers, before.right_holds, @right_holds, right_dealt,
-    decided.right, decided.groups, before.passes, @passes,
-  )
-  prove every group in @ambiguous { group.rank(@left_holds) == group.rank(before.left_holds) }
+  prove if applies {
+    every pile in left_dealt { pile.size > 0 }
+  }
+
+  prove if applies {
+    every pile in right_dealt { pile.size > 0 }
+  }
+
+  proof if was_valid {
+    dealt_holds(
+      @left_input, before.left_leftovers, before.left_holds, @left_holds, left_dealt, decided.left,
+      decided.groups, before.passes, @passes,
+    )
+    dealt_holds(
+      @right_input, before.right_leftovers, before.right_holds, @right_holds, right_dealt,
+      decided.right, decided.groups, before.passes, @passes,
+    )
+  }
+
+  proof if applies {
+    prove every group in @ambiguous { group.rank(@left_holds) == group.rank(before.left_holds) }
+  }
+
   for number, kind in decided.groups {
-    invariant are_ranked(@ambiguous, @left_holds, @right_holds)
-    invariant every group in @ambiguous {
-      is_before(group.rank(@left_holds), (before.passes.size, number))
+    invariant if applies { are_ranked(@ambiguous, @left_holds, @right_holds) }
+    invariant if applies {
+      every group in @ambiguous {
+        is_before(group.rank(@left_holds), (before.passes.size, number))
+      }
     }
 
-    invariant every row: Row<L> {
-      (times_among_left(@ambiguous, row) > 0)
-        == (times_among_left(before.ambiguous, row) > 0
-          or is_in_held_pile(left_dealt, decided.groups, number, row))
+    invariant if applies {
+      every row: Row<L> {
+        (times_among_left(@ambiguous, row) > 0)
+          == (times_among_left(before.ambiguous, row) > 0
+            or is_in_held_pile(left_dealt, decided.groups, number, row))
+      }
     }
 
-    invariant every row: Row<R> {
-      (times_among_right(@ambiguous, row) > 0)
-        == (times_among_right(before.ambiguous, row) > 0
-          or is_in_held_pile(right_dealt, decided.groups, number, row))
+    invariant if applies {
+      every row: Row<R> {
+        (times_among_right(@ambiguous, row) > 0)
+          == (times_among_right(before.ambiguous, row) > 0
+            or is_in_held_pile(right_dealt, decided.groups, number, row))
+      }
     }
 
     // The piles from `number` on are as they were dealt, and the others have become groups.
@@ -203,14 +233,22 @@ fn Reconciliation.apply(edit self, pass: Str, decided: Verdicts) {
     }
 
     invariant decided.groups.has(:ambiguous) or identical(@ambiguous, old @ambiguous)
-    invariant @has_run(pass, old self) and have_both_sides(@matches) and have_both_sides(@ambiguous)
-    invariant have_ordered_rows(@matches) and have_ordered_rows(@ambiguous)
-    invariant every row: Row<L> {
-      @times_on_left(row) + times_in_piles(left_piles, row) == (old self).times_on_left(row)
+    invariant @has_run(pass, old self)
+    invariant if applies { have_both_sides(@matches) and have_both_sides(@ambiguous) }
+    invariant if applies {
+      have_ordered_rows(@matches) and have_ordered_rows(@ambiguous)
     }
 
-    invariant every row: Row<R> {
-      @times_on_right(row) + times_in_piles(right_piles, row) == (old self).times_on_right(row)
+    invariant if applies {
+      every row: Row<L> {
+        @times_on_left(row) + times_in_piles(left_piles, row) == (old self).times_on_left(row)
+      }
+    }
+
+    invariant if applies {
+      every row: Row<R> {
+        @times_on_right(row) + times_in_piles(right_piles, row) == (old self).times_on_right(row)
+      }
     }
 
     invariant every at in 0..number { left_piles[at].size == 0 and right_piles[at].size == 0 }
@@ -225,14 +263,17 @@ fn Reconciliation.apply(edit self, pass: Str, decided: Verdicts) {
   }
 
   // Every pile is now empty. Without these two steps, the search may give up.
-  prove every row: Row<L> {
-    times_in_piles(left_piles, row) == 0 and @times_on_left(row) == Int(is_row_of(@left_input, row))
-  }
+  proof if applies {
+    prove every row: Row<L> {
+      times_in_piles(left_piles, row) == 0
+        and @times_on_left(row) == Int(is_row_of(@left_input, row))
+    }
 
-  // The same goes for the right.
-  prove every row: Row<R> {
-    times_in_piles(right_piles, row) == 0
-      and @times_on_right(row) == Int(is_row_of(@right_input, row))
+    // The same goes for the right.
+    prove every row: Row<R> {
+      times_in_piles(right_piles, row) == 0
+        and @times_on_right(row) == Int(is_row_of(@right_input, row))
+    }
   }
 
   prove every a: Row<L>, b: Row<R> {

@@ -8,27 +8,28 @@ part of reconcile
 pub fn Reconciliation.match_by_hand(edit self, label: Str, left: [Int], right: [Int])
     fails Refusal {
   spec before = old self
+  spec was_valid = before.is_valid()
 
   // It's refused just if it breaks a rule, and then it names that rule and changes nothing.
-  claim if fails Refusal(refusal) {
+  claim if was_valid and fails Refusal(refusal) {
     before.bears_out(refusal, left, right)
       and refusal is not :not_held(_)
       and identical(self, before)
   }
 
-  claim if succeeds {
+  claim if was_valid and succeeds {
     every refusal: Refusal {
       not before.bears_out(refusal, left, right) or refusal is :not_held(_)
     }
   }
 
   // It adds one match, of just the rows that it names.
-  claim if succeeds {
+  claim if was_valid and succeeds {
     @matches.size == before.matches.size + 1
       and @is_match_by_hand(@matches[before.matches.size], label, left, right)
   }
 
-  claim if succeeds { @has_stopped_holding(before, left, right) }
+  claim if was_valid and succeeds { @has_stopped_holding(before, left, right) }
 
   (left_named, right_named) = @check_rows(left, right)
   if left.is_empty() or right.is_empty() { fail :empty_side }
@@ -36,47 +37,56 @@ pub fn Reconciliation.match_by_hand(edit self, label: Str, left: [Int], right: [
     fail :kept_apart(Positions { left: a, right: b })
   }
 
-  // No left row that's named is in a match.
-  prove every at in left {
-    times_named(:left(at), left, right) > 0 and @standing(:left(at)) is :held | :left_over
-  }
-
-  // The same goes for the right.
-  prove every at in right {
-    times_named(:right(at), left, right) > 0 and @standing(:right(at)) is :held | :left_over
-  }
-
-  prove every row: Row<L> {
-    if is_row_of(@left_input, row) and left.has(row.position) {
-      @standing(:left(row.position)) != :matched and times_among_left(@matches, row) == 0
+  proof if was_valid {
+    // No left row that's named is in a match.
+    prove every at in left {
+      times_named(:left(at), left, right) > 0 and @standing(:left(at)) is :held | :left_over
     }
-  }
 
-  prove every row: Row<R> {
-    if is_row_of(@right_input, row) and right.has(row.position) {
-      @standing(:right(row.position)) != :matched and times_among_right(@matches, row) == 0
+    // The same goes for the right.
+    prove every at in right {
+      times_named(:right(at), left, right) > 0 and @standing(:right(at)) is :held | :left_over
     }
+
+    prove every row: Row<L> {
+      if is_row_of(@left_input, row) and left.has(row.position) {
+        @standing(:left(row.position)) != :matched and times_among_left(@matches, row) == 0
+      }
+    }
+
+    prove every row: Row<R> {
+      if is_row_of(@right_input, row) and right.has(row.position) {
+        @standing(:right(row.position)) != :matched and times_among_right(@matches, row) == 0
+      }
+    }
+
+    prove @standing(:left(left[0])) != :missing and @standing(:right(right[0])) != :missing
   }
 
-  prove @standing(:left(left[0])) != :missing and @standing(:right(right[0])) != :missing
   proof same_remains(@ambiguous, left_named, right_named, left, right)
   @stop_holding(left_named, right_named)
 
   // Every row that's named is now a leftover.
-  prove (every row: Row<L> {
-    if left_named.has(row.position) {
-      times_left_over(@left_leftovers, row) == Int(is_row_of(@left_input, row))
-    }
-  })
-    and every row: Row<R> {
-      if right_named.has(row.position) {
-        times_left_over(@right_leftovers, row) == Int(is_row_of(@right_input, row))
+  proof if was_valid {
+    prove (every row: Row<L> {
+      if left_named.has(row.position) {
+        times_left_over(@left_leftovers, row) == Int(is_row_of(@left_input, row))
       }
-    }
+    })
+      and every row: Row<R> {
+        if right_named.has(row.position) {
+          times_left_over(@right_leftovers, row) == Int(is_row_of(@right_input, row))
+        }
+      }
 
-  prove times_left_over(@left_leftovers, Row { position: left[0], item: @left_input[left[0]] }) == 1
-  prove times_left_over(@right_leftovers, Row { position: right[0], item: @right_input[right[0]] })
-    == 1
+    prove times_left_over(@left_leftovers, Row { position: left[0], item: @left_input[left[0]] })
+      == 1
+    prove times_left_over(@right_leftovers, Row {
+      position: right[0],
+      item: @right_input[right[0]],
+    }) == 1
+  }
+
   @matches.push(Group {
     pass: label,
     left: take_rows(edit @left_leftovers, left_named),
@@ -89,26 +99,27 @@ pub fn Reconciliation.match_by_hand(edit self, label: Str, left: [Int], right: [
 // unless one of its sides is now empty, and then that's released too.
 pub fn Reconciliation.release(edit self, left: [Int], right: [Int]) fails Refusal {
   spec before = old self
+  spec was_valid = before.is_valid()
 
   // It's refused just if it breaks a rule, and then it names that rule and changes nothing.
-  claim if fails Refusal(refusal) {
+  claim if was_valid and fails Refusal(refusal) {
     before.bears_out(refusal, left, right)
       and refusal is not :empty_side | :kept_apart(_)
       and identical(self, before)
   }
 
-  claim if succeeds {
+  claim if was_valid and succeeds {
     every refusal: Refusal {
       not before.bears_out(refusal, left, right) or refusal is :empty_side | :kept_apart(_)
     }
   }
 
-  claim if succeeds {
+  claim if was_valid and succeeds {
     @has_stopped_holding(before, left, right) and identical(@matches, before.matches)
   }
 
   (left_named, right_named) = @check_rows(left, right)
-  proof holds_give_standings(self)
+  proof if was_valid { holds_give_standings(self) }
   if left.first_where(position => not @left_holds.has(position)) is some(position) {
     fail :not_held(:left(position))
   }
@@ -125,15 +136,16 @@ pub fn Reconciliation.release(edit self, left: [Int], right: [Int]) fails Refusa
 // no later pass or decision puts them in one match, and no veto is asked about them.
 pub fn Reconciliation.keep_apart(edit self, left: Int, right: Int) fails Refusal {
   spec before = old self
+  spec was_valid = before.is_valid()
 
   // It's refused just if it breaks a rule, and then it names that rule and changes nothing.
-  claim if fails Refusal(refusal) {
+  claim if was_valid and fails Refusal(refusal) {
     before.bears_out(refusal, [left], [right])
       and refusal is :no_such_row(_) | :already_matched(_)
       and identical(self, before)
   }
 
-  claim if succeeds { before.may_name([left], [right]) }
+  claim if was_valid and succeeds { before.may_name([left], [right]) }
 
   // It adds this pair, and changes nothing else.
   claim if succeeds {
@@ -148,9 +160,12 @@ pub fn Reconciliation.keep_apart(edit self, left: Int, right: Int) fails Refusal
     and identical(@right_leftovers, before.right_leftovers)
     and @passes == before.passes
 
-  proof leftovers_are_not_held(self)
+  proof if was_valid { leftovers_are_not_held(self) }
   _ = @check_rows([left], [right])
-  proof matched_rows_stand_so(self)
-  prove @standing(:left(left)) != :matched
+  proof if was_valid {
+    matched_rows_stand_so(self)
+    prove @standing(:left(left)) != :matched
+  }
+
   @kept_apart.add((left, right))
 }

@@ -23,8 +23,6 @@ fn Holds.put(edit self, position: Size, take hold: Hold) {
 }
 
 fn Holds.remove(edit self, position: Size) -> Hold {
-  proved require @has(position)
-  claim never panics
   claim (old self).get(position) == result
   claim every other: Int {
     @get(other) == if other == position { none } else { (old self).get(other) }
@@ -44,16 +42,26 @@ fn Holds.has(self, position: Int) -> Bool { @rank(position) is not none }
 // Returns the indexes of the ambiguous groups that hold any of these rows.
 fn Reconciliation.groups_holding(self, left: Set<Int>, right: Set<Int>) -> Set<Int> {
   claim never panics
-  claim every at in result { 0 <= at < @ambiguous.size }
-  claim every at, group in @ambiguous { result.has(at) or group.has_none_of(left, right) }
+  claim if @is_valid() {
+    every at in result { 0 <= at < @ambiguous.size }
+  }
 
-  proof holds_have_groups(self)
+  claim if @is_valid() {
+    every at, group in @ambiguous { result.has(at) or group.has_none_of(left, right) }
+  }
+
+  proof if @is_valid() { holds_have_groups(self) }
   var indexes = Set<Int>()
   for position in left {
-    invariant every at in indexes { 0 <= at < @ambiguous.size }
-    invariant every at, group in @ambiguous {
-      every row in group.left {
-        indexes.has(at) or not left.has(row.position) or _rest.has(row.position)
+    invariant if @is_valid() {
+      every at in indexes { 0 <= at < @ambiguous.size }
+    }
+
+    invariant if @is_valid() {
+      every at, group in @ambiguous {
+        every row in group.left {
+          indexes.has(at) or not left.has(row.position) or _rest.has(row.position)
+        }
       }
     }
 
@@ -61,14 +69,21 @@ fn Reconciliation.groups_holding(self, left: Set<Int>, right: Set<Int>) -> Set<I
   }
 
   for position in right {
-    invariant every at in indexes { 0 <= at < @ambiguous.size }
-    invariant every at, group in @ambiguous {
-      every row in group.left { indexes.has(at) or not left.has(row.position) }
+    invariant if @is_valid() {
+      every at in indexes { 0 <= at < @ambiguous.size }
     }
 
-    invariant every at, group in @ambiguous {
-      every row in group.right {
-        indexes.has(at) or not right.has(row.position) or _rest.has(row.position)
+    invariant if @is_valid() {
+      every at, group in @ambiguous {
+        every row in group.left { indexes.has(at) or not left.has(row.position) }
+      }
+    }
+
+    invariant if @is_valid() {
+      every at, group in @ambiguous {
+        every row in group.right {
+          indexes.has(at) or not right.has(row.position) or _rest.has(row.position)
+        }
       }
     }
 
@@ -80,12 +95,16 @@ fn Reconciliation.groups_holding(self, left: Set<Int>, right: Set<Int>) -> Set<I
 
 fn Reconciliation.group_index(self, rank: Rank) -> Int {
   claim never panics
-  claim every at, group in @ambiguous {
-    if group.rank(@left_holds) == rank { result == at }
+  claim if @is_valid() {
+    every at, group in @ambiguous {
+      if group.rank(@left_holds) == rank { result == at }
+    }
   }
 
   @ambiguous.partition_point(group => {
-    @left_holds.rank(group.left[0].position) is some(other) and other < rank
+    group.left.first() is some(row)
+      and @left_holds.rank(row.position) is some(other)
+      and other < rank
   })
 }
 

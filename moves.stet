@@ -4,64 +4,102 @@ part of reconcile
 
 // Releases those of these rows that are held, and the rest of any group that loses a whole side.
 fn Reconciliation.stop_holding(edit self, left: Set<Int>, right: Set<Int>) {
-  claim never panics
-  claim identical(@ambiguous, what_remains(old @ambiguous, at => left.has(at), at => right.has(at)))
-  claim are_kept_or_released(@left_leftovers, old @left_leftovers, old @left_holds, @passes)
-  claim are_kept_or_released(@right_leftovers, old @right_leftovers, old @right_holds, @passes)
-  claim @left_holds.are_among(old @left_holds) and @right_holds.are_among(old @right_holds)
-  claim every row: Row<L> {
-    if left.has(row.position) { times_among_left(@ambiguous, row) == 0 }
+  spec before = old self
+  spec was_valid = before.is_valid()
+
+  claim if was_valid { @is_valid() }
+  claim if was_valid {
+    identical(@ambiguous, what_remains(old @ambiguous, at => left.has(at), at => right.has(at)))
   }
 
-  claim every row: Row<R> {
-    if right.has(row.position) { times_among_right(@ambiguous, row) == 0 }
+  claim if was_valid {
+    are_kept_or_released(@left_leftovers, old @left_leftovers, old @left_holds, @passes)
   }
 
-  spec before = self
-  proof leftovers_are_not_held(self)
+  claim if was_valid {
+    are_kept_or_released(@right_leftovers, old @right_leftovers, old @right_holds, @passes)
+  }
+
+  claim if was_valid {
+    @left_holds.are_among(old @left_holds) and @right_holds.are_among(old @right_holds)
+  }
+
+  claim if was_valid {
+    every row: Row<L> {
+      if left.has(row.position) { times_among_left(@ambiguous, row) == 0 }
+    }
+  }
+
+  claim if was_valid {
+    every row: Row<R> {
+      if right.has(row.position) { times_among_right(@ambiguous, row) == 0 }
+    }
+  }
+
+  proof if was_valid { leftovers_are_not_held(self) }
   indexes = @groups_holding(left, right)
   (left_rows, right_rows) = take_from_groups(edit @ambiguous, indexes, left, right)
-  proof remains_are_sound(
-    before.ambiguous,
-    at => left.has(at),
-    at => right.has(at),
-    @left_holds,
-    @right_holds,
-  )
+  proof if was_valid {
+    remains_are_sound(
+      before.ambiguous,
+      at => left.has(at),
+      at => right.has(at),
+      @left_holds,
+      @right_holds,
+    )
+  }
+
   spec left_taken = left_rows
   spec right_taken = right_rows
-  proof rows_of_one_input(@left_input, left_taken)
-  proof rows_of_one_input(@right_input, right_taken)
+  proof if was_valid {
+    rows_of_one_input(@left_input, left_taken)
+    rows_of_one_input(@right_input, right_taken)
+
+    // put_back won't panic on the left.
+    prove left_taken.all_distinct(row => row.position)
+      and every row in left_taken { @left_holds.has(row.position) }
+
+    // Nor will it on the right.
+    prove right_taken.all_distinct(row => row.position)
+      and every row in right_taken { @right_holds.has(row.position) }
+  }
+
   put_back(edit @left_leftovers, edit @left_holds, left_rows, @passes)
   put_back(edit @right_leftovers, edit @right_holds, right_rows, @passes)
-  prove every row: Row<L> {
-    if is_row_of(@left_input, row) {
-      @left_holds.rank(row.position)
-        == if left_taken.count_of(row) > 0 { none } else { before.left_holds.rank(row.position) }
+  proof if was_valid {
+    prove every row: Row<L> {
+      if is_row_of(@left_input, row) {
+        @left_holds.rank(row.position)
+          == if left_taken.count_of(row) > 0 { none } else { before.left_holds.rank(row.position) }
+      }
     }
-  }
 
-  prove every row: Row<R> {
-    if is_row_of(@right_input, row) {
-      @right_holds.rank(row.position)
-        == if right_taken.count_of(row) > 0 { none } else { before.right_holds.rank(row.position) }
+    prove every row: Row<R> {
+      if is_row_of(@right_input, row) {
+        @right_holds.rank(row.position)
+          == if right_taken.count_of(row) > 0 {
+            none
+          } else {
+            before.right_holds.rank(row.position)
+          }
+      }
     }
-  }
 
-  proof members_are_counted(@ambiguous)
-  prove every group in @ambiguous {
-    every row in group.left {
-      @left_holds.rank(row.position) == before.left_holds.rank(row.position)
+    members_are_counted(@ambiguous)
+    prove every group in @ambiguous {
+      every row in group.left {
+        @left_holds.rank(row.position) == before.left_holds.rank(row.position)
+      }
     }
-  }
 
-  prove every group in @ambiguous {
-    every row in group.right {
-      @right_holds.rank(row.position) == before.right_holds.rank(row.position)
+    prove every group in @ambiguous {
+      every row in group.right {
+        @right_holds.rank(row.position) == before.right_holds.rank(row.position)
+      }
     }
-  }
 
-  prove every group in @ambiguous { group.rank(@left_holds) == group.rank(before.left_holds) }
+    prove every group in @ambiguous { group.rank(@left_holds) == group.rank(before.left_holds) }
+  }
 }
 
 // Takes these rows out of the groups at `indexes`, and returns them. A group that loses a whole
@@ -72,7 +110,7 @@ fn take_from_groups<L: Owned, R: Owned>(
   left: Set<Int>,
   right: Set<Int>,
 ) -> (List<Row<L>>, List<Row<R>>) {
-  proved require every at in indexes { 0 <= at < groups.size }
+  require indexes.all(at => 0 <= at < groups.size)
   claim never panics
   claim if have_both_sides(old groups)
       and every at, group in old groups { indexes.has(at) or group.has_none_of(left, right) } {
@@ -159,9 +197,6 @@ fn put_back<T: Owned>(
   take rows: List<Row<T>>,
   passes: [Text],
 ) {
-  proved require rows.all_distinct(row => row.position)
-    and every row in rows { holds.has(row.position) }
-  claim never panics
   claim every row: Row<T> {
     times_left_over(leftovers, row)
       == times_left_over(old leftovers, row) + (old rows).count_of(row)
@@ -195,6 +230,11 @@ fn put_back<T: Owned>(
     invariant every at: Int {
       holds.get(at)
         == if has_position((old rows)[..index], at) { none } else { (old holds).get(at) }
+    }
+
+    invariant if (old rows).all_distinct(each => each.position)
+        and every each in old rows { (old holds).has(each.position) } {
+      every at in index..(old rows).size { holds.has((old rows)[at].position) }
     }
 
     invariant released.all_distinct(leftover => leftover.position)

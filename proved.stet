@@ -41,17 +41,19 @@ pub fn start(take left: List<Int>, take right: List<Int>) -> Numbers {
   claim never panics
   claim terminates
   claim lefts(result) == old left and rights(result) == old right and result.matches.size == 0
-  claim keeps_nothing_apart(result)
+  claim result.is_valid() and keeps_nothing_apart(result)
 
   Reconciliation.new(left, right)
 }
 
 pub fn Pass.match_pairs(self, edit numbers: Numbers) {
+  proved require numbers.is_valid()
+
   // The exception is the bounds check where match_pairs looks up an item for the veto. The prover
   // can't follow its index through the three loops that it comes from.
   claim never panics except [item_at]
   claim terminates
-  claim numbers.passes == old numbers.passes + [@name]
+  claim numbers.is_valid() and numbers.passes == old numbers.passes + [@name]
   claim if keeps_nothing_apart(old numbers) { keeps_nothing_apart(numbers) }
 
   // These restate the pass's claims without positions, for shuffle.stet.
@@ -142,9 +144,10 @@ pub fn Pass.match_pairs(self, edit numbers: Numbers) {
 }
 
 pub fn Pass.match_closest(self, edit numbers: Numbers) {
+  proved require numbers.is_valid()
   claim never panics except [item_at]
   claim terminates
-  claim numbers.passes == old numbers.passes + [@name]
+  claim numbers.is_valid() and numbers.passes == old numbers.passes + [@name]
   claim if keeps_nothing_apart(old numbers) { keeps_nothing_apart(numbers) }
 
   // These restate the pass's claims without positions, for shuffle_closest.stet.
@@ -169,9 +172,10 @@ pub fn Pass.match_closest(self, edit numbers: Numbers) {
 }
 
 pub fn Pass.match_totals(self, edit numbers: Numbers) {
+  proved require numbers.is_valid()
   claim never panics
   claim terminates
-  claim numbers.passes == old numbers.passes + [@name]
+  claim numbers.is_valid() and numbers.passes == old numbers.passes + [@name]
   claim if keeps_nothing_apart(old numbers) { keeps_nothing_apart(numbers) }
 
   // These restate the pass's claims without positions, for shuffle.stet.
@@ -267,6 +271,7 @@ pub fn Pass.match_totals(self, edit numbers: Numbers) {
 }
 
 pub fn match_by_hand(edit numbers: Numbers, label: Str, left: [Int], right: [Int]) {
+  proved require numbers.is_valid()
   claim never panics
   claim terminates
 
@@ -274,6 +279,7 @@ pub fn match_by_hand(edit numbers: Numbers, label: Str, left: [Int], right: [Int
 }
 
 pub fn release(edit numbers: Numbers, left: [Int], right: [Int]) {
+  proved require numbers.is_valid()
   claim never panics
   claim terminates
 
@@ -281,6 +287,7 @@ pub fn release(edit numbers: Numbers, left: [Int], right: [Int]) {
 }
 
 pub fn keep_apart(edit numbers: Numbers, left: Int, right: Int) {
+  proved require numbers.is_valid()
   claim never panics
   claim terminates
 
@@ -315,9 +322,12 @@ pub fn shuffling_changes_no_match(
   proof_only(agree(plain, mixed))
 }
 
-// Whether two runs have matched the same items with each other, and left the same items over.
+// Whether two runs are valid, have matched the same items with each other, and left the same items
+// over.
 spec fn agree(plain: Numbers, mixed: Numbers) -> Bool {
-  is_permutation(lefts(plain), lefts(mixed))
+  plain.is_valid()
+    and mixed.is_valid()
+    and is_permutation(lefts(plain), lefts(mixed))
     and is_permutation(rights(plain), rights(mixed))
     and every a: Int, b: Int { are_matched(plain, a, b) == are_matched(mixed, a, b) }
 }

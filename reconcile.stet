@@ -62,41 +62,20 @@ pub type Reconciliation<L: Owned, R: Owned> {
   left_input: ProofOnly<List<L>>,
   right_input: ProofOnly<List<R>>,
 }
-  // Every item that was given is in exactly one place, with its position, and nothing else is.
-  claim every row: Row<L> { @times_on_left(row) == Int(is_row_of(@left_input, row)) }
-  claim every row: Row<R> { @times_on_right(row) == Int(is_row_of(@right_input, row)) }
+  // It's valid at first, and stays so. A program that has any claim has to prove every claim on a
+  // type's values and every `proved require` that it reaches, for its own items and functions. That
+  // search can give up, so we have neither, and our claims suppose `is_valid` instead.
+  claim every pub method {
+    if (old self).is_valid() { @is_valid() }
+  }
+
   claim every method {
     identical(@left_input, old @left_input) and identical(@right_input, old @right_input)
   }
 
-  // Every group has rows on both sides.
-  claim have_both_sides(@matches) and have_both_sides(@ambiguous)
-
-  // Every leftover has a reason from each pass.
-  claim every leftover in @left_leftovers { leftover.misses.map(miss => miss.pass) == @passes }
-  claim every leftover in @right_leftovers { leftover.misses.map(miss => miss.pass) == @passes }
-
-  // The leftovers keep the order of the input, and so do the rows of each group.
-  claim are_in_order(@left_leftovers) and are_in_order(@right_leftovers)
-  claim have_ordered_rows(@matches) and have_ordered_rows(@ambiguous)
-
-  // Just the rows that are held have holds, and each leads to its row's group.
-  claim @left_size == @left_input.size and @right_size == @right_input.size
-  claim every row: Row<L> {
-    times_among_left(@ambiguous, row)
-      == Int(is_row_of(@left_input, row) and @left_holds.has(row.position))
-  }
-  claim every row: Row<R> {
-    times_among_right(@ambiguous, row)
-      == Int(is_row_of(@right_input, row) and @right_holds.has(row.position))
-  }
-  claim @left_holds.are_below(@left_size) and @right_holds.are_below(@right_size)
-  claim are_ranked(@ambiguous, @left_holds, @right_holds)
-  claim @left_holds.are_from(@passes) and @right_holds.are_from(@passes)
-
   // Two rows that are kept apart are never in one match. That's so at first, since there are none.
   claim every pub method {
-    if (old self).matches_none_kept_apart() { @matches_none_kept_apart() }
+    if (old self).is_valid() and (old self).matches_none_kept_apart() { @matches_none_kept_apart() }
   }
 
   // Only keep_apart changes which rows are kept apart.
@@ -110,11 +89,50 @@ pub type Reconciliation<L: Owned, R: Owned> {
 
   // A row that's held keeps the misses that it had, for a decision to give back.
   claim every method except [match_by_hand, release, stop_holding] {
-    @left_holds.remember(old @left_holds, old @left_leftovers)
-      and @right_holds.remember(old @right_holds, old @right_leftovers)
+    if (old self).is_valid() {
+      @left_holds.remember(old @left_holds, old @left_leftovers)
+        and @right_holds.remember(old @right_holds, old @right_leftovers)
+    }
   }
 
+// What's true of every Reconciliation. If a claim of yours relies on ours, suppose this too.
+pub spec fn Reconciliation.is_valid(self) -> Bool {
+  opaque
+
+  // Every item that was given is in exactly one place, with its position, and nothing else is.
+  (every row: Row<L> { @times_on_left(row) == Int(is_row_of(@left_input, row)) })
+    and (every row: Row<R> { @times_on_right(row) == Int(is_row_of(@right_input, row)) })
+    // Every group has rows on both sides.
+    and have_both_sides(@matches)
+    and have_both_sides(@ambiguous)
+    // Every leftover has a reason from each pass.
+    and (every leftover in @left_leftovers { leftover.misses.map(miss => miss.pass) == @passes })
+    and (every leftover in @right_leftovers { leftover.misses.map(miss => miss.pass) == @passes })
+    // The leftovers keep the order of the input, and so do the rows of each group.
+    and are_in_order(@left_leftovers)
+    and are_in_order(@right_leftovers)
+    and have_ordered_rows(@matches)
+    and have_ordered_rows(@ambiguous)
+    // Just the rows that are held have holds, and each leads to its row's group.
+    and @left_size == @left_input.size
+    and @right_size == @right_input.size
+    and (every row: Row<L> {
+      times_among_left(@ambiguous, row)
+        == Int(is_row_of(@left_input, row) and @left_holds.has(row.position))
+    })
+    and (every row: Row<R> {
+      times_among_right(@ambiguous, row)
+        == Int(is_row_of(@right_input, row) and @right_holds.has(row.position))
+    })
+    and @left_holds.are_below(@left_size)
+    and @right_holds.are_below(@right_size)
+    and are_ranked(@ambiguous, @left_holds, @right_holds)
+    and @left_holds.are_from(@passes)
+    and @right_holds.are_from(@passes)
+}
+
 pub fn Reconciliation.new(take left: List<L>, take right: List<R>) -> Reconciliation<L, R> {
+  claim result.is_valid()
   claim identical(result.left_input, old left) and identical(result.right_input, old right)
   claim identical(items_of(result.left_leftovers), old left)
     and identical(items_of(result.right_leftovers), old right)
@@ -161,14 +179,15 @@ pub fn Reconciliation.match_pairs<L: Owned, R: Owned, K: Key + Copy>(
   claim @has_run(pass, old self)
 
   spec before = old self
+  spec was_valid = before.is_valid()
   spec has_no_distance = every a in before.left_leftovers {
     every b in before.right_leftovers { measure(distance, a.item, b.item) is none }
   }
 
-  claim @has_matched_only_leftovers(before)
+  claim if was_valid { @has_matched_only_leftovers(before) }
 
   // With no distance, the new matches are exactly the pairs that are each other's only candidate.
-  claim if has_no_distance {
+  claim if was_valid and has_no_distance {
     @has_matched_clear_pairs(before, (x, y) => {
       left_key(x) is not none and left_key(x) == right_key(y) and answer(veto, x, y) == false
     })
@@ -176,10 +195,11 @@ pub fn Reconciliation.match_pairs<L: Owned, R: Owned, K: Key + Copy>(
 
   // With one, two candidates are matched exactly when each of their others is farther away, or is
   // matched with a closer item.
-  claim if before.has_distances(
-    (x, y) => before.are_candidates(x, y, left_key, right_key, veto),
-    (x, y) => measure(distance, x, y),
-  ) {
+  claim if was_valid
+      and before.has_distances(
+        (x, y) => before.are_candidates(x, y, left_key, right_key, veto),
+        (x, y) => measure(distance, x, y),
+      ) {
     @has_matched_winners(
       before,
       (x, y) => before.are_candidates(x, y, left_key, right_key, veto),
@@ -189,21 +209,27 @@ pub fn Reconciliation.match_pairs<L: Owned, R: Owned, K: Key + Copy>(
 
   // Only candidates are matched. Two that aren't are held together, so no later pass can settle
   // them, unless one of them has a closer match.
-  claim @has_settled_candidates(
-    before,
-    (x, y) => before.are_candidates(x, y, left_key, right_key, veto),
-    (x, y) => measure(distance, x, y),
-  )
+  claim if was_valid {
+    @has_settled_candidates(
+      before,
+      (x, y) => before.are_candidates(x, y, left_key, right_key, veto),
+      (x, y) => measure(distance, x, y),
+    )
+  }
 
   // The leftovers that have no candidate stay, as do those that lose them all to closer items, and
   // each is told the true reason.
-  claim are_left_by(pass, before.left_leftovers, @left_leftovers, a => {
-    @left_outcome(before, a, left_key, right_key, veto, distance)
-  })
+  claim if was_valid {
+    are_left_by(pass, before.left_leftovers, @left_leftovers, a => {
+      @left_outcome(before, a, left_key, right_key, veto, distance)
+    })
+  }
 
-  claim are_left_by(pass, before.right_leftovers, @right_leftovers, b => {
-    @right_outcome(before, b, left_key, right_key, veto, distance)
-  })
+  claim if was_valid {
+    are_left_by(pass, before.right_leftovers, @right_leftovers, b => {
+      @right_outcome(before, b, left_key, right_key, veto, distance)
+    })
+  }
 
   left_keys = keys_of(@left_leftovers, left_key)
   right_keys = keys_of(@right_leftovers, right_key)
@@ -215,61 +241,63 @@ pub fn Reconciliation.match_pairs<L: Owned, R: Owned, K: Key + Copy>(
     (left, right) => @distance_between(distance, left, right),
   )
 
-  prove every i, a in @left_leftovers {
-    every j, b in @right_leftovers {
-      (@rules_out(kept_apart, veto, i, j) == false)
-        == (not @has_kept_apart(a.position, b.position) and answer(veto, a.item, b.item) == false)
+  proof if was_valid {
+    prove every i, a in @left_leftovers {
+      every j, b in @right_leftovers {
+        (@rules_out(kept_apart, veto, i, j) == false)
+          == (not @has_kept_apart(a.position, b.position) and answer(veto, a.item, b.item) == false)
+      }
     }
-  }
 
-  // Without this half, the next step needs a long search.
-  prove every i in 0..@left_leftovers.size {
-    every j in 0..@right_leftovers.size {
-      if @is_clear_pair(
-        i,
-        j,
-        (x, y) => left_key(x) is not none
-          and left_key(x) == right_key(y)
-          and answer(veto, x, y) == false,
-      ) {
+    // Without this half, the next step needs a long search.
+    prove every i in 0..@left_leftovers.size {
+      every j in 0..@right_leftovers.size {
+        if @is_clear_pair(
+          i,
+          j,
+          (x, y) => left_key(x) is not none
+            and left_key(x) == right_key(y)
+            and answer(veto, x, y) == false,
+        ) {
+          pairs.is_clear_pair(left_keys, right_keys, i, j, (left, right) => {
+            @rules_out(kept_apart, veto, left, right) == false
+          })
+        }
+      }
+    }
+
+    prove every i in 0..@left_leftovers.size {
+      every j in 0..@right_leftovers.size {
         pairs.is_clear_pair(left_keys, right_keys, i, j, (left, right) => {
           @rules_out(kept_apart, veto, left, right) == false
         })
+          == @is_clear_pair(
+            i,
+            j,
+            (x, y) => left_key(x) is not none
+              and left_key(x) == right_key(y)
+              and answer(veto, x, y) == false,
+          )
       }
     }
-  }
 
-  prove every i in 0..@left_leftovers.size {
-    every j in 0..@right_leftovers.size {
-      pairs.is_clear_pair(left_keys, right_keys, i, j, (left, right) => {
-        @rules_out(kept_apart, veto, left, right) == false
-      })
-        == @is_clear_pair(
-          i,
-          j,
-          (x, y) => left_key(x) is not none
-            and left_key(x) == right_key(y)
-            and answer(veto, x, y) == false,
-        )
+    prove if has_no_distance {
+      every i in 0..@left_leftovers.size {
+        every j in 0..@right_leftovers.size { @distance_between(distance, i, j) is none }
+      }
     }
-  }
 
-  prove if has_no_distance {
-    every i in 0..@left_leftovers.size {
-      every j in 0..@right_leftovers.size { @distance_between(distance, i, j) is none }
-    }
-  }
-
-  prove if has_no_distance {
-    every i in 0..@left_leftovers.size {
-      every j in 0..@right_leftovers.size {
-        decided.matches(i, j) == @is_clear_pair(
-          i,
-          j,
-          (x, y) => left_key(x) is not none
-            and left_key(x) == right_key(y)
-            and answer(veto, x, y) == false,
-        )
+    prove if has_no_distance {
+      every i in 0..@left_leftovers.size {
+        every j in 0..@right_leftovers.size {
+          decided.matches(i, j) == @is_clear_pair(
+            i,
+            j,
+            (x, y) => left_key(x) is not none
+              and left_key(x) == right_key(y)
+              and answer(veto, x, y) == false,
+          )
+        }
       }
     }
   }
@@ -279,80 +307,84 @@ pub fn Reconciliation.match_pairs<L: Owned, R: Owned, K: Key + Copy>(
   spec keys = (left_keys, right_keys)
   apart.correct_reasons(edit decided, kept_apart, left_keys, right_keys)
 
-  // Each left verdict is the one that the rule gives its item.
-  prove every i, a in @left_leftovers {
-    decided.left[i].outcome()
-      == pair_outcome(
-        left_key(a.item),
+  proof if was_valid {
+    // Each left verdict is the one that the rule gives its item.
+    prove every i, a in @left_leftovers {
+      decided.left[i].outcome()
+        == pair_outcome(
+          left_key(a.item),
+          @right_leftovers,
+          right_key,
+          at => @has_kept_apart(a.position, at),
+          b => answer(veto, a.item, b) != false,
+        ).or_beaten(decided.left[i] == :missed(:beaten))
+    } by {
+      outcome_by_index(
+        left_keys[i],
         @right_leftovers,
         right_key,
         at => @has_kept_apart(a.position, at),
         b => answer(veto, a.item, b) != false,
-      ).or_beaten(decided.left[i] == :missed(:beaten))
-  } by {
-    outcome_by_index(
-      left_keys[i],
-      @right_leftovers,
-      right_key,
-      at => @has_kept_apart(a.position, at),
-      b => answer(veto, a.item, b) != false,
-      right_keys,
-      j => kept_apart.has((i, j)),
-      j => @rules_out(kept_apart, veto, i, j) == false,
-    )
-  }
+        right_keys,
+        j => kept_apart.has((i, j)),
+        j => @rules_out(kept_apart, veto, i, j) == false,
+      )
+    }
 
-  // The same goes for the right.
-  prove every j, b in @right_leftovers {
-    decided.right[j].outcome()
-      == pair_outcome(
-        right_key(b.item),
+    // The same goes for the right.
+    prove every j, b in @right_leftovers {
+      decided.right[j].outcome()
+        == pair_outcome(
+          right_key(b.item),
+          @left_leftovers,
+          left_key,
+          at => @has_kept_apart(at, b.position),
+          a => answer(veto, a, b.item) != false,
+        ).or_beaten(decided.right[j] == :missed(:beaten))
+    } by {
+      outcome_by_index(
+        right_keys[j],
         @left_leftovers,
         left_key,
         at => @has_kept_apart(at, b.position),
         a => answer(veto, a, b.item) != false,
-      ).or_beaten(decided.right[j] == :missed(:beaten))
-  } by {
-    outcome_by_index(
-      right_keys[j],
-      @left_leftovers,
-      left_key,
-      at => @has_kept_apart(at, b.position),
-      a => answer(veto, a, b.item) != false,
-      left_keys,
-      i => kept_apart.has((i, j)),
-      i => @rules_out(kept_apart, veto, i, j) == false,
-    )
-  }
-
-  @apply(pass, decided)
-  proof only_leftovers_match(before, self, ruled)
-
-  prove every i, a in before.left_leftovers {
-    every j, b in before.right_leftovers {
-      if ruled.holds(i, j) { @has_held(a.row(), b.row()) }
+        left_keys,
+        i => kept_apart.has((i, j)),
+        i => @rules_out(kept_apart, veto, i, j) == false,
+      )
     }
   }
 
-  proof distances_by_index(
-    before,
-    self,
-    ruled,
-    keys.0,
-    keys.1,
-    (i, j) => before.rules_out(kept_apart, veto, i, j) == false,
-    (i, j) => before.distance_between(distance, i, j),
-    (x, y) => before.are_candidates(x, y, left_key, right_key, veto),
-    (x, y) => measure(distance, x, y),
-  )
+  @apply(pass, decided)
+  proof if was_valid {
+    only_leftovers_match(before, self, ruled)
 
-  proof dealt_by_rule(pass, before.left_leftovers, @left_leftovers, decided.left, a => {
-    @left_outcome(before, a, left_key, right_key, veto, distance)
-  })
+    prove every i, a in before.left_leftovers {
+      every j, b in before.right_leftovers {
+        if ruled.holds(i, j) { @has_held(a.row(), b.row()) }
+      }
+    }
 
-  proof dealt_by_rule(pass, before.right_leftovers, @right_leftovers, decided.right, b => {
-    @right_outcome(before, b, left_key, right_key, veto, distance)
-  })
+    distances_by_index(
+      before,
+      self,
+      ruled,
+      keys.0,
+      keys.1,
+      (i, j) => before.rules_out(kept_apart, veto, i, j) == false,
+      (i, j) => before.distance_between(distance, i, j),
+      (x, y) => before.are_candidates(x, y, left_key, right_key, veto),
+      (x, y) => measure(distance, x, y),
+    )
+
+    dealt_by_rule(pass, before.left_leftovers, @left_leftovers, decided.left, a => {
+      @left_outcome(before, a, left_key, right_key, veto, distance)
+    })
+
+    dealt_by_rule(pass, before.right_leftovers, @right_leftovers, decided.right, b => {
+      @right_outcome(before, b, left_key, right_key, veto, distance)
+    })
+  }
 }
 
 // Runs a pass that matches whole groups. All the leftovers that share a key become one match, if
@@ -372,35 +404,41 @@ pub fn Reconciliation.match_totals<L: Owned, R: Owned, K: Key + Copy>(
   claim @has_run(pass, old self)
 
   spec before = old self
+  spec was_valid = before.is_valid()
 
   // The new matches are exactly the leftovers that share a key, if its totals agree and the veto
   // doesn't object.
-  claim every a: Row<L>, b: Row<R> {
-    key = left_key(a.item)
-    outcome = before.totals_outcome(key, left_key, right_key, left_amount, right_amount, veto)
-    @has_matched(a, b)
-      == (before.has_matched(a, b)
-        or (before.are_left_over(a, b) and right_key(b.item) == key and outcome == :grouped))
+  claim if was_valid {
+    every a: Row<L>, b: Row<R> {
+      key = left_key(a.item)
+      outcome = before.totals_outcome(key, left_key, right_key, left_amount, right_amount, veto)
+      @has_matched(a, b)
+        == (before.has_matched(a, b)
+          or (before.are_left_over(a, b) and right_key(b.item) == key and outcome == :grouped))
+    }
   }
 
   // It never holds an item.
   claim identical(@ambiguous, before.ambiguous)
 
   // The other leftovers stay, and each is told the true reason.
-  claim are_left_by(pass, before.left_leftovers, @left_leftovers, a => {
-    before.totals_outcome(left_key(a.item), left_key, right_key, left_amount, right_amount, veto)
-  })
+  claim if was_valid {
+    are_left_by(pass, before.left_leftovers, @left_leftovers, a => {
+      before.totals_outcome(left_key(a.item), left_key, right_key, left_amount, right_amount, veto)
+    })
+  }
 
-  claim are_left_by(pass, before.right_leftovers, @right_leftovers, b => {
-    before.totals_outcome(right_key(b.item), left_key, right_key, left_amount, right_amount, veto)
-  })
+  claim if was_valid {
+    are_left_by(pass, before.right_leftovers, @right_leftovers, b => {
+      before.totals_outcome(right_key(b.item), left_key, right_key, left_amount, right_amount, veto)
+    })
+  }
 
   left_side = side_of(@left_leftovers, left_key, left_amount)
   right_side = side_of(@right_leftovers, right_key, right_amount)
   kept_apart = @leftovers_kept_apart()
-  prove every key: K {
-    apart.is_shared(kept_apart, left_side.keys, right_side.keys, key)
-      == @has_pair_kept_apart(key, left_key, right_key)
+  proof if was_valid {
+    apart_by_index(self, kept_apart, left_side.keys, right_side.keys, left_key, right_key)
   }
 
   decided = totals.decide(left_side, right_side, kept_apart, (left, right) => {
@@ -408,13 +446,15 @@ pub fn Reconciliation.match_totals<L: Owned, R: Owned, K: Key + Copy>(
   })
 
   @apply(pass, decided)
-  proof dealt_by_rule(pass, before.left_leftovers, @left_leftovers, decided.left, a => {
-    before.totals_outcome(left_key(a.item), left_key, right_key, left_amount, right_amount, veto)
-  })
+  proof if was_valid {
+    dealt_by_rule(pass, before.left_leftovers, @left_leftovers, decided.left, a => {
+      before.totals_outcome(left_key(a.item), left_key, right_key, left_amount, right_amount, veto)
+    })
 
-  proof dealt_by_rule(pass, before.right_leftovers, @right_leftovers, decided.right, b => {
-    before.totals_outcome(right_key(b.item), left_key, right_key, left_amount, right_amount, veto)
-  })
+    dealt_by_rule(pass, before.right_leftovers, @right_leftovers, decided.right, b => {
+      before.totals_outcome(right_key(b.item), left_key, right_key, left_amount, right_amount, veto)
+    })
+  }
 }
 
 // The default veto, which objects to nothing.

@@ -44,19 +44,19 @@ Refusal is Shown {
 
 // Returns the positions that a decision names on each side, if it may name them.
 fn Reconciliation.check_rows(self, left: [Int], right: [Int]) -> (Set<Int>, Set<Int>) {
-  claim if succeeds { @may_name(left, right) }
+  claim if @is_valid() and succeeds { @may_name(left, right) }
   claim if succeeds {
     every at: Int {
       result.0.has(at) == left.has(at) and result.1.has(at) == right.has(at)
     }
   }
 
-  claim if fails Refusal(refusal) {
+  claim if @is_valid() and fails Refusal(refusal) {
     @bears_out(refusal, left, right)
       and refusal is :no_such_row(_) | :named_twice(_) | :already_matched(_)
   }
 
-  proof holds_give_standings(self)
+  proof if @is_valid() { holds_give_standings(self) }
   (
     check_side(left, @left_size, @left_holds, @left_leftovers, position => :left(position)),
     check_side(right, @right_size, @right_holds, @right_leftovers, position => :right(position)),

@@ -279,6 +279,7 @@ proof fn Pass.closer_rows_are_closer_items(self, run: Run) {
 }
 
 proof fn Pass.rows_pick_winners(self, run: Run) {
+  require run.before.is_valid()
   require run.after.has_matched_winners(
     run.before,
     (a, b) => run.before.are_candidates(
@@ -303,7 +304,7 @@ proof fn Pass.rows_pick_winners(self, run: Run) {
 
 proof fn Pass.rows_win(self, run: Run, i: Int, j: Int) {
   require 0 <= i < run.before.left_leftovers.size and 0 <= j < run.before.right_leftovers.size
-  require @knows_what_is_apart(run.before)
+  require run.before.is_valid() and @knows_what_is_apart(run.before)
 
   spec left = run.before.left_leftovers[i]
   spec right = run.before.right_leftovers[j]

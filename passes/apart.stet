@@ -46,6 +46,7 @@ pub fn correct_reasons<K: Key + Copy>(
   right_keys: [K?],
 ) {
   require verdicts.left.size == left_keys.size and verdicts.right.size == right_keys.size
+  claim if (old verdicts).is_sound() { verdicts.is_sound() }
   claim verdicts.left.size == left_keys.size and verdicts.right.size == right_keys.size
   claim every left: Size, right: Size {
     verdicts.matches(left, right) == (old verdicts).matches(left, right)

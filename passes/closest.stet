@@ -15,6 +15,7 @@ pub fn decide<K: Key + Copy>(
   is_allowed: pure fn(Size, Size) -> Bool uses nothing,
   distance: pure fn(Size, Size) -> Int? uses nothing,
 ) -> Verdicts {
+  claim result.is_sound()
   claim result.left.size == left_keys.size and result.right.size == right_keys.size
   claim follows_the_rule(
     result,
@@ -73,6 +74,14 @@ pub fn decide<K: Key + Copy>(
     }
   }
 
+  // So the group that they're both in is an ambiguous one.
+  prove verdicts.has_each_group() and every left: Size, right: Size {
+    if are_candidates(left_keys, right_keys, left, right, is_allowed)
+        and standings.holds(left, right) {
+      verdicts.holds(left, right)
+    }
+  }
+
   prove every left, verdict in verdicts.left {
     verdict.outcome()
       == if standings.left[left] == :free and plain.left[left] is :joins(_) {
@@ -120,6 +129,10 @@ fn measures_any(
   right_count: Size,
   distance: pure fn(Size, Size) -> Int? uses nothing,
 ) -> Bool {
+  claim if result {
+    any left: Size, right: Size { distance(left, right) is not none }
+  }
+
   if left_count == 0 or right_count == 0 { return false }
   for at in 0..max(left_count, right_count) {
     (left, right) = (min(at, left_count - 1), min(at, right_count - 1))
@@ -147,7 +160,7 @@ fn first_candidates<K: Key + Copy>(
     are_candidates(left_keys, right_keys, left, right, is_allowed)
   }
 
-  claim if result is none and plain.groups.size > 0 {
+  claim if result is none and plain.is_sound() and plain.groups.size > 0 {
     any left, verdict in plain.left {
       verdict is :joins(_) and every right: Size {
         not are_candidates(left_keys, right_keys, left, right, is_allowed)

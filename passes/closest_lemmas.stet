@@ -10,6 +10,7 @@ proof fn plain_verdicts_may_do<K: Key + Copy>(
   is_allowed: fn(Size, Size) -> Bool,
   distance: fn(Size, Size) -> Int?,
 ) {
+  require plain.is_sound()
   require plain.left.size == left_keys.size and plain.right.size == right_keys.size
   require every left: Size, right: Size {
     plain.matches(left, right)

@@ -13,6 +13,7 @@ pub fn decide<K: Key + Copy>(
     result.matches(left, right) == is_clear_pair(left_keys, right_keys, left, right, is_allowed)
   }
 
+  claim result.is_sound()
   claim result.left.size == left_keys.size and result.right.size == right_keys.size
   claim every left, verdict in result.left {
     verdict.outcome() == outcome_for(left_keys[left], right_keys, right => is_allowed(left, right))
@@ -34,6 +35,7 @@ pub fn decide<K: Key + Copy>(
   var verdicts = Verdicts.new(left_keys.size, right_keys.size)
   clusters = cluster_by_key(left_keys, right_keys)
   for key, same_key in clusters {
+    invariant verdicts.is_sound()
     invariant every left: Size, right: Size {
       verdicts.matches(left, right)
         == (is_clear_pair(left_keys, right_keys, left, right, is_allowed)
@@ -124,112 +126,140 @@ fn decide_key(
   same_key: Cluster,
   is_allowed: pure fn(Size, Size) -> Bool uses nothing,
 ) {
-  proved require has_no_repeats(same_key) and verdicts.is_undecided(same_key)
-  claim every left: Size, right: Size {
-    if same_key.has_either(left, right) {
-      verdicts.matches(left, right) == is_alone(same_key, left, right, is_allowed)
-    } else {
-      verdicts.matches(left, right) == (old verdicts).matches(left, right)
+  require verdicts.has_all(same_key)
+
+  spec applies =
+    has_no_repeats(same_key) and (old verdicts).is_sound() and (old verdicts).is_undecided(same_key)
+
+  claim if applies { verdicts.is_sound() }
+  claim if applies {
+    every left: Size, right: Size {
+      if same_key.has_either(left, right) {
+        verdicts.matches(left, right) == is_alone(same_key, left, right, is_allowed)
+      } else {
+        verdicts.matches(left, right) == (old verdicts).matches(left, right)
+      }
     }
   }
 
   claim verdicts.left.size == old verdicts.left.size
     and verdicts.right.size == old verdicts.right.size
-  claim every left, verdict in verdicts.left {
-    if same_key.left.has(left) {
-      verdict.outcome() == outcome_among(same_key.right, right => is_allowed(left, right))
-    } else {
-      verdict == (old verdicts).left[left]
+  claim if applies {
+    every left, verdict in verdicts.left {
+      if same_key.left.has(left) {
+        verdict.outcome() == outcome_among(same_key.right, right => is_allowed(left, right))
+      } else {
+        verdict == (old verdicts).left[left]
+      }
     }
   }
 
-  claim every right, verdict in verdicts.right {
-    if same_key.right.has(right) {
-      verdict.outcome() == outcome_among(same_key.left, left => is_allowed(left, right))
-    } else {
-      verdict == (old verdicts).right[right]
+  claim if applies {
+    every right, verdict in verdicts.right {
+      if same_key.right.has(right) {
+        verdict.outcome() == outcome_among(same_key.left, left => is_allowed(left, right))
+      } else {
+        verdict == (old verdicts).right[right]
+      }
     }
   }
 
-  claim every left in same_key.left {
-    every right in same_key.right {
-      if is_allowed(left, right) { verdicts.left.get(left) == verdicts.right.get(right) }
+  claim if applies {
+    every left in same_key.left {
+      every right in same_key.right {
+        if is_allowed(left, right) { verdicts.left.get(left) == verdicts.right.get(right) }
+      }
     }
   }
 
   var waiting = copy same_key
   while not waiting.left.is_empty() {
     decreases waiting.left.size
+    invariant verdicts.has_all(waiting)
 
     // No item that is waiting has a candidate that isn't, and all the others have their verdicts.
-    invariant has_no_repeats(waiting) and is_closed_part(waiting, same_key, is_allowed)
-    invariant every left: Size, right: Size {
-      verdicts.matches(left, right)
-        == if (same_key.left.has(left) and not waiting.left.has(left))
-            or (same_key.right.has(right) and not waiting.right.has(right)) {
-              is_alone(same_key, left, right, is_allowed)
-            } else {
-              (old verdicts).matches(left, right)
-            }
+    invariant if applies {
+      has_no_repeats(waiting) and is_closed_part(waiting, same_key, is_allowed)
+    }
+
+    invariant if applies {
+      every left: Size, right: Size {
+        verdicts.matches(left, right)
+          == if (same_key.left.has(left) and not waiting.left.has(left))
+              or (same_key.right.has(right) and not waiting.right.has(right)) {
+                is_alone(same_key, left, right, is_allowed)
+              } else {
+                (old verdicts).matches(left, right)
+              }
+      }
     }
 
     invariant verdicts.left.size == old verdicts.left.size
       and verdicts.right.size == old verdicts.right.size
-    invariant every left, verdict in verdicts.left {
-      if same_key.left.has(left) and not waiting.left.has(left) {
-        verdict.outcome() == outcome_among(same_key.right, right => is_allowed(left, right))
-      } else {
-        verdict == (old verdicts).left[left]
-      }
-    }
-
-    invariant every right, verdict in verdicts.right {
-      if same_key.right.has(right) and not waiting.right.has(right) {
-        verdict.outcome() == outcome_among(same_key.left, left => is_allowed(left, right))
-      } else {
-        verdict == (old verdicts).right[right]
-      }
-    }
-
-    invariant every left in same_key.left {
-      every right in same_key.right {
-        if is_allowed(left, right) and not waiting.left.has(left) {
-          verdicts.left.get(left) == verdicts.right.get(right)
+    invariant if applies {
+      every left, verdict in verdicts.left {
+        if same_key.left.has(left) and not waiting.left.has(left) {
+          verdict.outcome() == outcome_among(same_key.right, right => is_allowed(left, right))
+        } else {
+          verdict == (old verdicts).left[left]
         }
       }
     }
 
-    invariant verdicts.is_undecided(waiting)
+    invariant if applies {
+      every right, verdict in verdicts.right {
+        if same_key.right.has(right) and not waiting.right.has(right) {
+          verdict.outcome() == outcome_among(same_key.left, left => is_allowed(left, right))
+        } else {
+          verdict == (old verdicts).right[right]
+        }
+      }
+    }
+
+    invariant if applies {
+      every left in same_key.left {
+        every right in same_key.right {
+          if is_allowed(left, right) and not waiting.left.has(left) {
+            verdicts.left.get(left) == verdicts.right.get(right)
+          }
+        }
+      }
+    }
+
+    invariant if applies { verdicts.is_sound() and verdicts.is_undecided(waiting) }
 
     spec before = waiting
     linked = take_linked(edit waiting, is_allowed)
-    prove every left: Size, right: Size {
-      if before.left.has(left) or before.right.has(right) {
-        is_alone(same_key, left, right, is_allowed) == is_alone(before, left, right, is_allowed)
+    proof if applies {
+      prove every left: Size, right: Size {
+        if before.left.has(left) or before.right.has(right) {
+          is_alone(same_key, left, right, is_allowed) == is_alone(before, left, right, is_allowed)
+        }
       }
-    }
 
-    prove every index: Size {
-      before.left.has(index) == (linked.left.has(index) or waiting.left.has(index))
-        and not (linked.left.has(index) and waiting.left.has(index))
-    }
-
-    prove every index: Size {
-      before.right.has(index) == (linked.right.has(index) or waiting.right.has(index))
-        and not (linked.right.has(index) and waiting.right.has(index))
-    }
-
-    prove every left: Size, right: Size {
-      if linked.left.has(left) or linked.right.has(right) {
-        is_alone(same_key, left, right, is_allowed)
-          == (linked.left.size == 1
-            and linked.right.size == 1
-            and linked.left.has(left)
-            and linked.right.has(right))
+      prove every index: Size {
+        before.left.has(index) == (linked.left.has(index) or waiting.left.has(index))
+          and not (linked.left.has(index) and waiting.left.has(index))
       }
+
+      prove every index: Size {
+        before.right.has(index) == (linked.right.has(index) or waiting.right.has(index))
+          and not (linked.right.has(index) and waiting.right.has(index))
+      }
+
+      prove every left: Size, right: Size {
+        if linked.left.has(left) or linked.right.has(right) {
+          is_alone(same_key, left, right, is_allowed)
+            == (linked.left.size == 1
+              and linked.right.size == 1
+              and linked.left.has(left)
+              and linked.right.has(right))
+        }
+      }
+
+      outcomes_of_linked(same_key, before, linked, is_allowed)
     }
 
-    proof outcomes_of_linked(same_key, before, linked, is_allowed)
     if linked.right.is_empty() {
       verdicts.miss(linked, :vetoed)
     } else if linked.left.size == 1 and linked.right.size == 1 {
@@ -239,14 +269,16 @@ fn decide_key(
     }
 
     // Without these two steps, the search gives up for some users' vetoes.
-    prove every left in linked.left {
-      verdicts.left[left].outcome()
-        == outcome_among(same_key.right, right => is_allowed(left, right))
-    }
+    proof if applies {
+      prove every left in linked.left {
+        verdicts.left[left].outcome()
+          == outcome_among(same_key.right, right => is_allowed(left, right))
+      }
 
-    prove every right in linked.right {
-      verdicts.right[right].outcome()
-        == outcome_among(same_key.left, left => is_allowed(left, right))
+      prove every right in linked.right {
+        verdicts.right[right].outcome()
+          == outcome_among(same_key.left, left => is_allowed(left, right))
+      }
     }
   }
 
@@ -261,12 +293,14 @@ fn take_linked(
   is_allowed: pure fn(Size, Size) -> Bool uses nothing,
 ) -> Cluster {
   require waiting.left.size > 0
-  proved require has_no_repeats(waiting)
+
+  spec applies = has_no_repeats(old waiting)
+
   claim is_split(old waiting, result, waiting) and result.left.size > 0
   claim waiting.left.size < old waiting.left.size
   claim is_closed_part(waiting, old waiting, is_allowed)
   claim every left: Size, right: Size {
-    if result.left.has(left) or result.right.has(right) {
+    if applies and (result.left.has(left) or result.right.has(right)) {
       is_alone(old waiting, left, right, is_allowed)
         == (result.left == [left] and result.right == [right])
     }
@@ -358,9 +392,12 @@ fn take_linked(
         }
       }
 
-      prove has_no_repeats(linked)
-      proof first_two_differ(linked.left)
-      proof first_two_differ(linked.right)
+      proof if applies {
+        prove has_no_repeats(linked)
+        first_two_differ(linked.left)
+        first_two_differ(linked.right)
+      }
+
       return linked
     }
   }

@@ -11,13 +11,6 @@ pub type Standings {
   // The pairs that have been ruled on. Only the claims read these, and they aren't stored.
   pub readonly seen: ProofOnly<List<Pair>>,
 }
-  // Both items of a pair exist.
-  claim every standing in @left {
-    if standing is :paired(pair) { @has_both(pair) }
-  }
-  claim every standing in @right {
-    if standing is :paired(pair) { @has_both(pair) }
-  }
 
 pub fn Standings.new(left_count: Size, right_count: Size) -> Standings {
   claim result.left.size == left_count and result.right.size == right_count
@@ -32,7 +25,8 @@ pub fn Standings.new(left_count: Size, right_count: Size) -> Standings {
 
 // Rules on all the candidates that share a key, closest first.
 pub fn Standings.settle(edit self, take candidates: List<Pair>) {
-  require every pair in candidates { @has_both(pair) }
+  require every pair in candidates { @may_consider(pair) }
+  claim never panics
 
   spec given = old candidates
   spec applies = (old self).is_sound()
@@ -47,11 +41,11 @@ pub fn Standings.settle(edit self, take candidates: List<Pair>) {
   }
 
   claim if applies { @is_sound() }
-  claim never panics
 
   candidates.sort_by_int(pair => pair.distance)
   for at, pair in candidates {
     invariant @seen == old @seen + candidates[..at]
+    invariant every each in candidates { @may_consider(each) }
 
     // The sort leaves no closer rival still to come, so each pair keeps the standings sound.
     invariant if applies { @is_sound() }
@@ -63,8 +57,12 @@ pub fn Standings.settle(edit self, take candidates: List<Pair>) {
 // Takes a pair that's no closer than any before it. Two free items are paired, but that only stands
 // if no rival turns out to be as close. So it doesn't matter which of the two comes first.
 fn Standings.consider(edit self, pair: Pair) {
-  proved require @has_both(pair)
+  require @may_consider(pair)
   claim never panics
+  claim every other: Pair {
+    if (old self).may_consider(other) { @may_consider(other) }
+  }
+
   claim @left.size == old @left.size and @right.size == old @right.size
   claim @seen == old @seen + [pair]
   claim if (old self).is_sound() and (old self).may_come_next(pair) { @is_sound() }
@@ -82,8 +80,6 @@ fn Standings.consider(edit self, pair: Pair) {
 }
 
 fn Standings.set(edit self, pair: Pair, standing: Standing) {
-  proved require @has_both(pair) and (standing == :held or standing == :paired(pair))
-
   @left[pair.left] = standing
   @right[pair.right] = standing
 }
@@ -96,6 +92,13 @@ pub fn Standing.beats(self, distance: Int) -> Bool {
 // Whether two items are paired with each other, or are both held.
 pub fn Standings.links(self, left: Size, right: Size) -> Bool {
   @left.get(left) is some(standing) and standing != :free and @right.get(right) == standing
+}
+
+// Whether both items of a pair exist, as do any that they're paired with.
+fn Standings.may_consider(self, pair: Pair) -> Bool {
+  @has_both(pair)
+    and (@left[pair.left] is not :paired(rival) or @has_both(rival))
+    and (@right[pair.right] is not :paired(other) or @has_both(other))
 }
 
 fn Standings.has_both(self, pair: Pair) -> Bool {

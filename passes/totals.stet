@@ -30,13 +30,15 @@ pub fn decide<K: Key + Copy>(
     }
   }
 
-  claim not result.groups.has(:ambiguous)
+  claim result.has_each_group()
+  claim result.is_sound() and not result.groups.has(:ambiguous)
 
   var verdicts = Verdicts.new(left.keys.size, right.keys.size)
   clusters = cluster_by_key(left.keys, right.keys)
   apart_keys = shared_keys(kept_apart, left.keys, right.keys)
   for key, same_key in clusters {
-    invariant not verdicts.groups.has(:ambiguous)
+    invariant verdicts.has_each_group()
+    invariant verdicts.is_sound() and not verdicts.groups.has(:ambiguous)
 
     // The items whose key is done have their verdicts, and the others are as they started.
     invariant verdicts.left.size == left.keys.size and verdicts.right.size == right.keys.size

@@ -50,22 +50,13 @@ pub type Verdicts {
   pub readonly right: List<Verdict>,
   pub readonly groups: List<GroupKind>,
 }
-  // Every group that an item joins exists.
-  claim every verdict in @left {
-    if verdict is :joins(number) { number < @groups.size }
-  }
-  claim every verdict in @right {
-    if verdict is :joins(number) { number < @groups.size }
-  }
-
-  // Every group has an item on each side.
-  claim every number in 0..@groups.size { @left.has(:joins(number)) and @right.has(:joins(number)) }
 
 // A pass rules on every item that has a key, so the rest keep the verdict that they start with.
 pub fn Verdicts.new(left_count: Size, right_count: Size) -> Verdicts {
   claim result.left.size == left_count
     and result.right.size == right_count
     and result.groups.size == 0
+    and result.is_sound()
   claim (every verdict in result.left { verdict == :missed(:no_key) })
     and every verdict in result.right { verdict == :missed(:no_key) }
   claim every left: Size, right: Size { not result.matches(left, right) }
@@ -77,17 +68,30 @@ pub fn Verdicts.new(left_count: Size, right_count: Size) -> Verdicts {
   }
 }
 
-// This and `miss` can't be `pub`. Each user's release would then have to prove their
-// `proved require` lines, and with them most of a pass, for that user's own keys and vetoes.
+// Whether every group that an item joins exists.
+pub fn Verdicts.has_each_group(self) -> Bool {
+  @left.all(verdict => verdict is not :joins(number) or number < @groups.size)
+    and @right.all(verdict => verdict is not :joins(number) or number < @groups.size)
+}
+
+// Whether each of a cluster's items has a verdict.
+pub fn Verdicts.has_all(self, cluster: Cluster) -> Bool {
+  cluster.left.all(index => index < @left.size) and cluster.right.all(index => index < @right.size)
+}
+
 internal fn Verdicts.add_group(edit self, cluster: Cluster, kind: GroupKind) {
-  proved require cluster.has_both_sides() and @is_undecided(cluster)
-  claim never panics
+  spec applies =
+    (old self).is_sound() and cluster.has_both_sides() and (old self).is_undecided(cluster)
+
+  claim if applies { @is_sound() }
   claim @gives(old self, cluster, :joins(old @groups.size)) and @groups == old @groups + [kind]
-  claim every left: Size, right: Size {
-    if cluster.has_either(left, right) {
-      @matches(left, right) == (kind == :matched and cluster.has_both(left, right))
-    } else {
-      @matches(left, right) == (old self).matches(left, right)
+  claim if applies {
+    every left: Size, right: Size {
+      if cluster.has_either(left, right) {
+        @matches(left, right) == (kind == :matched and cluster.has_both(left, right))
+      } else {
+        @matches(left, right) == (old self).matches(left, right)
+      }
     }
   }
 
@@ -97,8 +101,7 @@ internal fn Verdicts.add_group(edit self, cluster: Cluster, kind: GroupKind) {
 }
 
 internal fn Verdicts.miss(edit self, cluster: Cluster, reason: Reason) {
-  proved require @is_undecided(cluster)
-  claim never panics
+  claim if (old self).is_sound() and (old self).is_undecided(cluster) { @is_sound() }
   claim @gives(old self, cluster, :missed(reason)) and @groups == old @groups
   claim every left: Size, right: Size {
     @matches(left, right)
@@ -117,6 +120,7 @@ internal fn Verdicts.correct_vetoed(
   right_test: pure fn(Size) -> Bool uses nothing,
 ) {
   claim @left.size == old @left.size and @right.size == old @right.size and @groups == old @groups
+  claim if (old self).is_sound() { @is_sound() }
   claim every index, verdict in @left {
     verdict == (old @left)[index].corrected(reason, left_test(index))
   }
@@ -192,6 +196,13 @@ pub spec fn as_outcome(reason: Reason) -> Outcome {
     :held => :held
     :beaten => :beaten
   }
+}
+
+// Whether every group that an item joins exists, and every group has an item on each side.
+pub spec fn Verdicts.is_sound(self) -> Bool {
+  opaque
+  @has_each_group()
+    and every number in 0..@groups.size { @left.has(:joins(number)) and @right.has(:joins(number)) }
 }
 
 // Whether a left and a right item are in the same match.

@@ -32,6 +32,34 @@ proof fn outcome_by_index<T: Owned, K: Key + Copy>(
     != has_any(others, other => key_of(other.item) == key and not is_kept_apart(other.position))
 }
 
+// What a totals pass works out from the indexes that are kept apart is what its rule says of the
+// rows.
+proof fn apart_by_index<L: Owned, R: Owned, K: Key + Copy>(
+  books: Reconciliation<L, R>,
+  kept_apart: apart.Pairs,
+  left_keys: [K?],
+  right_keys: [K?],
+  left_key: fn(L) -> K?,
+  right_key: fn(R) -> K?,
+) {
+  spec lefts = books.left_leftovers
+  spec rights = books.right_leftovers
+
+  require left_keys.size == lefts.size and every i, a in lefts { left_keys[i] == left_key(a.item) }
+  require right_keys.size == rights.size
+    and every j, b in rights { right_keys[j] == right_key(b.item) }
+  require every i, a in lefts {
+    every j, b in rights {
+      kept_apart.has((i, j)) == books.has_kept_apart(a.position, b.position)
+    }
+  }
+
+  claim every key: K {
+    apart.is_shared(kept_apart, left_keys, right_keys, key)
+      == books.has_pair_kept_apart(key, left_key, right_key)
+  }
+}
+
 // Whether the new matches are those of the verdicts. It's opaque since each match that it tells of
 // would lead the search to another.
 spec fn Reconciliation.has_matched_as(
@@ -65,7 +93,7 @@ proof fn matches_by_index<L: Owned, R: Owned>(
   after: Reconciliation<L, R>,
   decided: Verdicts,
 ) {
-  require after.has_matched_as(before, decided)
+  require before.is_valid() and after.has_matched_as(before, decided)
   claim every i, a in before.left_leftovers {
     every j, b in before.right_leftovers {
       after.has_matched(a.row(), b.row()) == decided.matches(i, j)
@@ -98,6 +126,7 @@ proof fn wins_by_index<L: Owned, R: Owned>(
   spec lefts = before.left_leftovers
   spec rights = before.right_leftovers
 
+  require are_in_order(lefts) and are_in_order(rights)
   require 0 <= i < lefts.size and 0 <= j < rights.size
   require every at: Size {
     may_pair(at, j) == (at < lefts.size and are_candidates(lefts[at].row(), rights[j].row()))
@@ -139,6 +168,7 @@ proof fn distances_by_index<L: Owned, R: Owned, K: Key + Copy>(
   spec lefts = before.left_leftovers
   spec rights = before.right_leftovers
 
+  require before.is_valid()
   require decided.left.size == lefts.size and decided.right.size == rights.size
   require left_keys.size == lefts.size and right_keys.size == rights.size
   require closest.follows_the_rule(
@@ -294,6 +324,7 @@ proof fn distances_by_index<L: Owned, R: Owned, K: Key + Copy>(
 }
 
 proof fn leftovers_are_not_held<L: Owned, R: Owned>(books: Reconciliation<L, R>) {
+  require books.is_valid()
   claim every leftover in books.left_leftovers {
     is_row_of(books.left_input, leftover.row()) and not books.left_holds.has(leftover.position)
   }
@@ -501,6 +532,7 @@ spec fn standing_on_side<T: Owned>(
 }
 
 proof fn holds_give_standings<L: Owned, R: Owned>(books: Reconciliation<L, R>) {
+  require books.is_valid()
   claim every at: Int {
     books.standing(:left(at))
       == standing_on_side(at, books.left_size, books.left_holds, books.left_leftovers)
@@ -515,12 +547,14 @@ proof fn holds_give_standings<L: Owned, R: Owned>(books: Reconciliation<L, R>) {
 }
 
 proof fn matched_rows_stand_so<L: Owned, R: Owned>(books: Reconciliation<L, R>) {
+  require books.is_valid()
   claim every a: Row<L>, b: Row<R> {
     if books.has_matched(a, b) { books.standing(:left(a.position)) == :matched }
   }
 }
 
 proof fn holds_have_groups<L: Owned, R: Owned>(books: Reconciliation<L, R>) {
+  require books.is_valid()
   claim every at: Int {
     if books.left_holds.has(at) {
       any group in books.ambiguous { group.rank(books.left_holds) == books.left_holds.rank(at) }

@@ -1,7 +1,6 @@
 #!/usr/bin/env bash
-# A program that has a claim of its own has to prove some of the package's too, for its own keys,
-# amounts, vetoes and distances. This releases one whose functions the prover can't tell will
-# return. Run it from the package's folder.
+# Releases a program that has a claim of its own, and whose keys, amounts, vetoes and distances the
+# prover can't tell will return.
 
 set -euo pipefail
 
