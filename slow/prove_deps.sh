@@ -13,3 +13,11 @@ stet add "$package" local/reconcile > /dev/null
 
 stet prove deps --fresh
 stet prove deps
+
+# That searches for as long as a release does, and a proof that needs all of it can pass in one
+# project and fail in the next. So each has to be found by the short search too.
+mkdir "$project/alone"
+cp -R "$project/deps/local.reconcile/." "$project/alone"
+cd "$project/alone"
+chmod -R u+w .
+stet prove proved.stet --fresh
