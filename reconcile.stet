@@ -188,9 +188,7 @@ pub fn Reconciliation.match_pairs<L: Owned, R: Owned, K: Key + Copy>(
 
   // With no distance, the new matches are exactly the pairs that are each other's only candidate.
   claim if was_valid and has_no_distance {
-    @has_matched_clear_pairs(before, (x, y) => {
-      left_key(x) is not none and left_key(x) == right_key(y) and answer(veto, x, y) == false
-    })
+    @has_matched_clear_pairs(before, left_key, right_key, veto)
   }
 
   // With one, two candidates are matched exactly when each of their others is farther away, or is
@@ -358,6 +356,9 @@ pub fn Reconciliation.match_pairs<L: Owned, R: Owned, K: Key + Copy>(
   @apply(pass, decided)
   proof if was_valid {
     only_leftovers_match(before, self, ruled)
+    if has_no_distance {
+      clear_pairs_match(before, self, ruled, left_key, right_key, veto, keys)
+    }
 
     prove every i, a in before.left_leftovers {
       every j, b in before.right_leftovers {

@@ -106,17 +106,22 @@ internal spec fn Reconciliation.has_matched_only_leftovers(
 }
 
 // Whether the pass since `before` has matched just the leftovers that are each other's only
-// candidate. Two that are kept apart aren't candidates, whatever `are_candidates` says.
-internal inline spec fn Reconciliation.has_matched_clear_pairs(
+// candidate. It's opaque since each match that it tells of would lead the search to another.
+internal spec fn Reconciliation.has_matched_clear_pairs<L: Owned, R: Owned, K: Key + Copy>(
   self,
   before: Reconciliation<L, R>,
-  are_candidates: fn(L, R) -> Bool,
+  left_key: fn(L) -> K?,
+  right_key: fn(R) -> K?,
+  veto: pure fn(L, R) -> Bool uses nothing,
 ) -> Bool {
+  opaque
   every a: Row<L>, b: Row<R> {
     @has_matched(a, b)
       == (before.has_matched(a, b) or any i, left in before.left_leftovers {
         any j, right in before.right_leftovers {
-          left.is_row(a) and right.is_row(b) and before.is_clear_pair(i, j, are_candidates)
+          left.is_row(a) and right.is_row(b) and before.is_clear_pair(i, j, (x, y) => {
+            left_key(x) is not none and left_key(x) == right_key(y) and answer(veto, x, y) == false
+          })
         }
       })
   }

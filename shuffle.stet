@@ -153,11 +153,12 @@ spec fn adds_matches(before: Numbers, after: Numbers, test: fn(Int, Int) -> Bool
 }
 
 proof fn Pass.clear_pairs_give_items(self, before: Numbers, after: Numbers) {
-  require after.has_matched_clear_pairs(before, (x, y) => {
-    @left.key(x) is not none
-      and @left.key(x) == @right.key(y)
-      and answer((c, d) => @vetoed_pairs.has((c, d)), x, y) == false
-  })
+  require after.has_matched_clear_pairs(
+    before,
+    a => @left.key(a),
+    b => @right.key(b),
+    (a, b) => @vetoed_pairs.has((a, b)),
+  )
 
   spec applies = @knows_what_is_apart(before)
 

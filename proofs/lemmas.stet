@@ -87,6 +87,30 @@ proof fn only_leftovers_match<L: Owned, R: Owned>(
   claim after.has_matched_only_leftovers(before)
 }
 
+proof fn clear_pairs_match<L: Owned, R: Owned, K: Key + Copy>(
+  before: Reconciliation<L, R>,
+  after: Reconciliation<L, R>,
+  decided: Verdicts,
+  left_key: fn(L) -> K?,
+  right_key: fn(R) -> K?,
+  veto: pure fn(L, R) -> Bool uses nothing,
+  keys: (List<K?>, List<K?>),
+) {
+  // The keys show that the key functions return.
+  require every i, a in before.left_leftovers { keys.0.get(i) == some(left_key(a.item)) }
+  require every j, b in before.right_leftovers { keys.1.get(j) == some(right_key(b.item)) }
+  require after.has_matched_as(before, decided)
+  require every i in 0..before.left_leftovers.size {
+    every j in 0..before.right_leftovers.size {
+      decided.matches(i, j) == before.is_clear_pair(i, j, (x, y) => {
+        left_key(x) is not none and left_key(x) == right_key(y) and answer(veto, x, y) == false
+      })
+    }
+  }
+
+  claim after.has_matched_clear_pairs(before, left_key, right_key, veto)
+}
+
 // Two leftovers weren't matched before a pass, so they are after it just if it matched them.
 proof fn matches_by_index<L: Owned, R: Owned>(
   before: Reconciliation<L, R>,
