@@ -408,6 +408,10 @@ fn into_rows<T: Owned>(take leftovers: List<Leftover<T>>) -> List<Row<T>> {
 // It works in place, since moving wide items to another list and back takes four times as long.
 fn take_where<T: Owned>(edit items: List<T>, test: pure fn(T) -> Bool uses nothing) -> List<T> {
   claim is_permutation(result, (old items).filter(item => test(item)))
+  claim every item: T {
+    items.count_of(item) + result.count_of(item) == (old items).count_of(item)
+  }
+
   claim identical(items, (old items).filter(item => not test(item)))
 
   first = items.find_where(test) else return []
@@ -415,7 +419,7 @@ fn take_where<T: Owned>(edit items: List<T>, test: pure fn(T) -> Bool uses nothi
   for at in first..items.size {
     invariant kept <= at and items.size == old items.size
     invariant identical(items[..kept], (old items)[..at].filter(each => not test(each)))
-    invariant is_permutation(items[kept..at], (old items)[..at].filter(each => test(each)))
+    invariant is_permutation(items, old items) and every each in items[kept..at] { test(each) }
     invariant identical(items[at..], (old items)[at..])
 
     if not test(items[at]) {
