@@ -378,6 +378,13 @@ fn take_rows<T: Owned>(edit leftovers: List<Leftover<T>>, positions: Set<Int>) -
 
   spec named = leftovers.filter(leftover => positions.has(leftover.position))
   var taken = take_where(edit leftovers, leftover => positions.has(leftover.position))
+
+  // Without this, the claim that no row is lost needs a long search.
+  prove every row: Row<T> {
+    times_left_over(leftovers, row) + times_left_over(named, row)
+      == times_left_over(old leftovers, row)
+  }
+
   taken.sort_by_int(leftover => leftover.position)
   prove every row: Row<T> { times_left_over(taken, row) == times_left_over(named, row) }
   prove if are_in_order(old leftovers) { are_in_order(taken) } by {
