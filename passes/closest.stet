@@ -130,7 +130,9 @@ fn measures_any(
   distance: pure fn(Size, Size) -> Int? uses nothing,
 ) -> Bool {
   claim if result {
-    any left: Size, right: Size { distance(left, right) is not none }
+    any left in 0..left_count {
+      any right in 0..right_count { distance(left, right) is not none }
+    }
   }
 
   if left_count == 0 or right_count == 0 { return false }
