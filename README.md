@@ -321,7 +321,8 @@ a microsecond.
 - Every decision ends, and so does every pass, if your functions do.
 
 The claims are in reconcile.stet, decisions.stet and proved.stet, and rules.stet defines what each
-pass and decision has to do.
+pass and decision has to do. To check them yourself, run `stet prove deps` in your project, which
+takes two or three minutes.
 
 ### Where the proofs stop
 - They say nothing of time or memory. A pass with a distance and a loose key can run out of memory.
@@ -344,13 +345,13 @@ pass and decision has to do.
   is only tested.
 
 ### Guards
-`stet add` says that the package has 1 call of `panic`, and 21 unproved guards that could panic.
-They're run-time checks that the package's own indexes are in range, that a batch isn't empty, and
-that a held row's earlier reasons were kept. They stay because the compiler can't remove them for
-every type that you might use. For the lookup tables in proved.stet, all but one are proved never to
-fail. That one is where `match_pairs` looks up an item to show your veto or distance, and that it
-never fails is only tested. Code under `must not panic` can't run a pass, but code under
-`must only panic explicitly` can.
+`stet add` says that the package has 2 calls of `panic`, and 24 unproved guards that could panic.
+They're run-time checks that the package's own indexes are in range, that a batch isn't empty, that
+a held row's earlier reasons were kept, and that a distance didn't fail. They stay because the
+compiler can't remove them for every type that you might use. For the lookup tables in proved.stet,
+all but one are proved never to fail. That one is where `match_pairs` looks up an item to show your
+veto or distance, and that it never fails is only tested. Code under `must not panic` can't run a
+pass, but code under `must only panic explicitly` can.
 
 ## What's only tested
 Comparing the package with a slow model, on generated lists and passes, tests that rivals which no
@@ -368,9 +369,11 @@ test/failing_distance.sh expects a distance that can fail to be refused, or to s
 test/release.sh releases programs that import the package and have no claims, and expects that
 nothing has to be proved again. test/release_with_claim.sh and test/release_any_key.sh release ones
 that have a claim, and the second expects that only that claim is proved, for many types of key.
+slow/prove_deps.sh runs `stet prove deps` in a new project.
 
 Other tests shuffle the inputs and expect the same ambiguous groups and reasons, check what each of
 a Batch's methods returns, which pairs and groups a veto is asked about (never ones that are kept
-apart), that a distance is only asked about candidates, and how each reason and refusal prints.
+apart), that a distance is only asked about candidates, that nothing is asked about a row that has
+no key, and how each reason and refusal prints.
 test/large.stet runs passes and decisions on up to a million items a side, test/decision_speed.sh
 times decisions among parcels, and test/readme.sh runs this page's examples.
