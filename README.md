@@ -345,7 +345,7 @@ takes two or three minutes.
   is only tested.
 
 ### Guards
-`stet add` says that the package has 2 calls of `panic`, and 24 unproved guards that could panic.
+`stet add` says that the package has 2 calls of `panic`, and 25 unproved guards that could panic.
 They're run-time checks that the package's own indexes are in range, that a batch isn't empty, that
 a held row's earlier reasons were kept, and that a distance didn't fail. They stay because the
 compiler can't remove them for every type that you might use. For the lookup tables in proved.stet,

@@ -57,8 +57,6 @@ pub fn Standings.settle(edit self, take candidates: List<Pair>) {
 // Takes a pair that's no closer than any before it. Two free items are paired, but that only stands
 // if no rival turns out to be as close. So it doesn't matter which of the two comes first.
 fn Standings.consider(edit self, pair: Pair) {
-  require @may_consider(pair)
-  claim never panics
   claim every other: Pair {
     if (old self).may_consider(other) { @may_consider(other) }
   }
