@@ -2,11 +2,11 @@
 
 ## Open questions about the spec
 1. **May a distance move to a method of its own?** A function can't be optional, so `match_pairs`
-   has the default `no_distance`, which fails, and Stet makes a default public. A distance that calls
-   it is stopped as soon as it's seen both to fail and to answer. But one that fails for the first
-   two candidates, and for two pairs of each row, can't be told from the default without slowing
-   every pass. A second method would close that gap, but programs that have a distance would have to
-   change.
+   has the default `no_distance`, which fails, and Stet makes a default public. A distance that
+   calls it is stopped as soon as it's seen both to fail and to answer. But one that fails for the
+   first two candidates, and for the two pairs that are then tried for each row, can't be told from
+   the default without slowing every pass. A second method would close that gap, but programs that
+   have a distance would have to change.
 
 ## Rules that must always hold
 1. After any mix of passes and decisions, every item is in exactly one match, in exactly one

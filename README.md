@@ -331,7 +331,8 @@ takes two or three minutes.
   items may do so in one order and not in another.
 - That a pass never runs without the distance that it's given is only tested. Don't call
   `no_distance` from yours. It's the default, which fails to show that there's none. The pass panics
-  if a distance fails for some rows, but takes one for the default if it fails for all that it tries.
+  if a distance fails for some rows, but takes it for the default if it fails for every pair that's
+  tried, which is about two for each row.
 - The rules aren't proved for every type of item and key. They're proved for Ints, with keys,
   amounts, vetoes and distances that are looked up in tables that may hold anything (proved.stet).
   The rules down to the one on rows that are kept apart are also proved for the types and functions

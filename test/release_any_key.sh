@@ -1,5 +1,5 @@
 #!/usr/bin/env bash
-# A program that has a claim of its own has to be releasable, whatever types its keys and items have.
+# A program that has a claim has to be releasable, whatever types its keys and items have.
 
 set -euo pipefail
 
