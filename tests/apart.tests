@@ -61,6 +61,18 @@ test "held rows can be kept apart, and a tie still isn't settled by elimination"
   expect outline(books.matches).sorted() == ["third: [0] [1]", "third: [1] [0]"]
 }
 
+test "two rows can't be kept apart again once one of them is matched" {
+  var books = letters("aa", "aa")
+  books.keep_apart(0, 0)
+  books.match_by_hand("review", [0], [1])
+  var message = ""
+  books.keep_apart(0, 0) catch refusal { message = "{refusal}" }
+  expect message == "left row 0 is already matched"
+
+  pair_up(edit books, "first")
+  expect outline(books.matches) == ["review: [0] [1]", "first: [1] [0]"]
+}
+
 test "each refusal names its rule and its rows, and the review can go on" {
   var books = letters("max", "maa")
   pair_up(edit books, "first")

@@ -68,4 +68,19 @@ test "a match needs both sides, and can't take a row from another that was made 
   expect have_same_results(books, before)
 }
 
+test "a copy is reviewed separately from its original" {
+  var original = letters("aa", "aa")
+  pair_up(edit original, "first")
+  var duplicate = copy original
+  original.keep_apart(1, 1)
+  original.match_by_hand("original", [0], [0])
+  expect outline(duplicate.ambiguous) == ["first: [0, 1] [0, 1]"] and duplicate.matches.is_empty()
+
+  duplicate.match_by_hand("copy", [1], [1])
+  expect outline(duplicate.matches) == ["copy: [1] [1]"]
+  expect outline(duplicate.ambiguous) == ["first: [0] [0]"]
+  expect outline(original.matches) == ["original: [0] [0]"]
+  expect outline(original.ambiguous) == ["first: [1] [1]"]
+}
+
 expect "{Refusal.empty_side}" == "a match needs a row on each side"

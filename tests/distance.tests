@@ -132,4 +132,43 @@ test "ties that only a matched row linked are held in separate groups" {
   expect outline(days.ambiguous).sorted() == ["near: [0] [0, 1]", "near: [2] [3, 4]"]
 }
 
+test "two ties share a group, unless a veto parts them" {
+  expect outline(near([0, 100], [-1, 1, 99, 101]).ambiguous) == ["near: [0, 1] [0, 1, 2, 3]"]
+  expect outline(near_within(5, [0, 100], [-1, 1, 99, 101]).ambiguous).sorted()
+    == ["near: [0] [0, 1]", "near: [1] [2, 3]"]
+}
+
+data Parcel { day: Int, kilos: Int }
+
+fn by_days_and_kilos(factor: Int) -> Reconciliation<Parcel, Parcel> {
+  var parcels = Reconciliation.new(
+    [Parcel { day: 1, kilos: 2_000 }],
+    [Parcel { day: 1, kilos: 3_200 }, Parcel { day: 2, kilos: 2_000 }],
+  )
+
+  parcels.match_pairs("near", _ => 0, _ => 0, distance: (a, b) => {
+    days_between(a.day, b.day) * factor + (a.kilos - b.kilos).abs()
+  })
+
+  parcels
+}
+
+test "a second measure only breaks ties while it's less than the first one's factor" {
+  outweighed = by_days_and_kilos(1_000)
+  expect outline(outweighed.matches) == ["near: [0] [1]"]
+  expect reasons(outweighed.right_leftovers) == [(0, [:beaten])]
+
+  expect outline(by_days_and_kilos(1_200).ambiguous) == ["near: [0] [0, 1]"]
+
+  days_first = by_days_and_kilos(10_000)
+  expect outline(days_first.matches) == ["near: [0] [0]"]
+  expect reasons(days_first.right_leftovers) == [(1, [:beaten])]
+}
+
+test "the distance isn't asked if no row has two candidates" {
+  var numbers = Reconciliation<Int, Int>.new([1, 2], [2, 1])
+  numbers.match_pairs("same", a => a, b => b, distance: (_, _) => panic("no row has a rival"))
+  expect outline(numbers.matches).sorted() == ["same: [0] [1]", "same: [1] [0]"]
+}
+
 expect "{Reason.beaten}" == "each of its candidates was matched with a closer row"

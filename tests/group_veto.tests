@@ -21,6 +21,15 @@ test "a vetoed group goes on to the next pass" {
   expect outline(weights.matches) == ["again: [0] [0, 1, 2]"]
 }
 
+test "totals of zero agree, unless a veto refuses them" {
+  var amounts = match_all([500, -500], [7, -7], (left, _) => left.sum(a => a) == 0)
+  expect reasons(amounts.left_leftovers) == [(0, [:vetoed]), (1, [:vetoed])]
+  expect reasons(amounts.right_leftovers) == [(0, [:vetoed]), (1, [:vetoed])]
+
+  amounts.match_totals("again", _ => 0, _ => 0, a => a, b => b)
+  expect outline(amounts.matches) == ["again: [0, 1] [0, 1]"]
+}
+
 test "a group that the veto allows is matched" {
   weights = match_all([6], [2, 4], (_, right) => right.size() > 2)
   expect outline(weights.matches) == ["all: [0] [0, 1]"]

@@ -56,6 +56,16 @@ test "two missing keys aren't equal, even as part of a larger key" {
   expect reasons(parcels.right_leftovers) == [(0, [:no_key, :no_key])]
 }
 
+test "a blank key is a key like any other" {
+  var parcels =
+    Reconciliation.new([Parcel { reference: "" }, Parcel {}], [Parcel {}, Parcel { reference: "" }])
+
+  by_reference(edit parcels)
+  expect outline(parcels.matches) == ["reference: [0] [1]"]
+  expect reasons(parcels.left_leftovers) == [(1, [:no_key])]
+  expect reasons(parcels.right_leftovers) == [(0, [:no_key])]
+}
+
 test "a missing value inside a key is equal to another, unless the key function unwraps it" {
   references = Map.of_pairs<Int, Text?>([(1, none), (2, none)])
   var wrapped = Reconciliation<Int, Int>.new([1], [2]), unwrapped = copy wrapped
