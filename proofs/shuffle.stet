@@ -3,6 +3,66 @@
 
 part of proved
 
+// Shuffling the inputs changes no match, whatever passes run. To follow one item through a shuffle,
+// give it a number of its own.
+pub fn shuffling_changes_no_match(
+  left: List<Int>,
+  right: List<Int>,
+  left_shuffled: List<Int>,
+  right_shuffled: List<Int>,
+  passes: [Pass],
+) -> ProofOnly<Bool> {
+  proved require is_permutation(left, left_shuffled) and is_permutation(right, right_shuffled)
+  proved require every pass in passes { pass.kept_apart.size == 0 }
+  claim result
+
+  var plain = start(left, right), mixed = start(left_shuffled, right_shuffled)
+  for pass in passes {
+    // They agree after every pass, so each match is also made by the same pass in both.
+    invariant agree(plain, mixed)
+
+    match pass.kind {
+      :pairs => pass.match_pairs_in_both(edit plain, edit mixed)
+      :closest => pass.match_closest_in_both(edit plain, edit mixed)
+      :totals => pass.match_totals_in_both(edit plain, edit mixed)
+    }
+  }
+
+  proof_only(agree(plain, mixed))
+}
+
+// No method of a Batch tells two orders of the same items apart. test/misuse.sh checks that a veto
+// has no other way to read one.
+pub proof fn batch_hides_its_order(
+  items: [Int],
+  shuffled: [Int],
+  chosen: Set<Int>,
+  values: Map<Int, Int>,
+) {
+  require items.size > 0 and shuffled.size > 0 and is_permutation(items, shuffled)
+
+  spec a = batch.holding(items)
+  spec b = batch.holding(shuffled)
+
+  claim a.size() == b.size()
+  claim a.any(item => chosen.has(item)) == b.any(item => chosen.has(item))
+  claim a.all(item => chosen.has(item)) == b.all(item => chosen.has(item))
+  claim a.count(item => chosen.has(item)) == b.count(item => chosen.has(item))
+  claim a.sum(item => values.get(item) else 0) == b.sum(item => values.get(item) else 0)
+  claim a.min(item => values.get(item) else 0) == b.min(item => values.get(item) else 0)
+  claim a.max(item => values.get(item) else 0) == b.max(item => values.get(item) else 0)
+}
+
+// Whether two runs are valid, have matched the same items with each other, and left the same items
+// over.
+spec fn agree(plain: Numbers, mixed: Numbers) -> Bool {
+  plain.is_valid()
+    and mixed.is_valid()
+    and is_permutation(lefts(plain), lefts(mixed))
+    and is_permutation(rights(plain), rights(mixed))
+    and every a: Int, b: Int { are_matched(plain, a, b) == are_matched(mixed, a, b) }
+}
+
 fn Pass.match_pairs_in_both(self, edit plain: Numbers, edit mixed: Numbers) {
   proved require agree(plain, mixed) and @knows_what_is_apart(plain) and @knows_what_is_apart(mixed)
   claim agree(plain, mixed)
