@@ -425,33 +425,6 @@ spec fn items_at<T: Owned>(leftovers: [Leftover<T>], indexes: [Int]) -> [T] {
   indexes.map(index => leftovers[index].item)
 }
 
-// A key's indexes lead to just the items that have it.
-proof fn indexes_lead_to_items<T: Owned, K: Key + Copy>(
-  leftovers: [Leftover<T>],
-  key_of: fn(T) -> K?,
-  amount_of: fn(T) -> Int,
-  keys: [K?],
-  amounts: [Int],
-  key: K,
-) {
-  require keys.size <= leftovers.size and keys.size <= amounts.size
-  require every at, each in keys {
-    each == key_of(leftovers[at].item)
-      and (each is none or amounts[at] == amount_of(leftovers[at].item))
-  }
-
-  claim identical(
-    items_at(leftovers, indexes_of(keys, key)),
-    with_key(leftovers[..keys.size], key_of, key),
-  )
-  claim totals.total_for(keys, amounts, key)
-    == with_key(leftovers[..keys.size], key_of, key).sum(amount_of)
-
-  if keys.size > 0 {
-    indexes_lead_to_items(leftovers, key_of, amount_of, keys[..keys.size - 1], amounts, key)
-  }
-}
-
 // Whether `after` has just those of `before` whose verdict is a miss, with that miss added.
 spec fn are_dealt<T: Owned>(
   pass: Str,
@@ -470,69 +443,20 @@ spec fn are_dealt<T: Owned>(
     and are_dealt(pass, before[..before.size - 1], after[..after.size - 1], decided)
 }
 
-// Dealing follows a rule, if each verdict does. This can't apply itself by an `about`, since
-// `outcome_of` would then have to be proved to return.
-proof fn dealt_by_rule<T: Owned>(
-  pass: Str,
-  before: [Leftover<T>],
-  after: [Leftover<T>],
-  decided: [Verdict],
-  outcome_of: fn(Row<T>) -> Outcome,
-) {
-  require are_dealt(pass, before, after, decided) and before.size <= decided.size
-  require every at, leftover in before { decided[at].outcome() == outcome_of(leftover.row()) }
-
-  claim are_left_by(pass, before, after, outcome_of)
-
-  prove every leftover in after {
-    any at, earlier in before { leftover.adds_miss_to(earlier, pass, decided[at].outcome()) }
-  } by {
-    dealt_in_turn(pass, before, after, decided)
-  }
-
-  prove every at, earlier in before {
-    rows_of(after).count_of(earlier.row())
-      == if decided[at] is :joins(_) { 0 } else { rows_of(before).count_of(earlier.row()) }
-  } by {
-    dealt_alike(pass, before, after, decided, earlier.row(), decided[at] is :joins(_))
-  }
-}
-
-proof fn dealt_in_turn<T: Owned>(
-  pass: Str,
-  before: [Leftover<T>],
-  after: [Leftover<T>],
-  decided: [Verdict],
-) {
-  require are_dealt(pass, before, after, decided) and before.size <= decided.size
-  claim every leftover in after {
-    any at, earlier in before { leftover.adds_miss_to(earlier, pass, decided[at].outcome()) }
-  }
-
-  if before.size > 0 {
-    kept = if decided[before.size - 1] is :joins(_) { after } else { after[..after.size - 1] }
-    dealt_in_turn(pass, before[..before.size - 1], kept, decided)
-  }
-}
-
-// If the copies of a row all join a group or all stay, then none or all of them are left.
-proof fn dealt_alike<T: Owned>(
-  pass: Str,
-  before: [Leftover<T>],
-  after: [Leftover<T>],
-  decided: [Verdict],
-  row: Row<T>,
-  joins: Bool,
-) {
-  require are_dealt(pass, before, after, decided) and before.size <= decided.size
-  require every at, leftover in before {
-    if identical(leftover.row(), row) { (decided[at] is :joins(_)) == joins }
-  }
-
-  claim rows_of(after).count_of(row) == if joins { 0 } else { rows_of(before).count_of(row) }
-
-  if before.size > 0 {
-    kept = if decided[before.size - 1] is :joins(_) { after } else { after[..after.size - 1] }
-    dealt_alike(pass, before[..before.size - 1], kept, decided, row, joins)
+// Whether the new matches are those of the verdicts. It's opaque since each match that it tells of
+// would lead the search to another.
+spec fn Reconciliation.has_matched_as(
+  self,
+  before: Reconciliation<L, R>,
+  decided: Verdicts,
+) -> Bool {
+  opaque
+  every a: Row<L>, b: Row<R> {
+    @has_matched(a, b)
+      == (before.has_matched(a, b) or any i, left in before.left_leftovers {
+        any j, right in before.right_leftovers {
+          left.is_row(a) and right.is_row(b) and decided.matches(i, j)
+        }
+      })
   }
 }

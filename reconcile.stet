@@ -3,7 +3,9 @@
 
 pub module
 
-part bookkeeping, decisions, holds, moves, proofs/lemmas, refusals, rules
+part bookkeeping, decisions, holds, moves, refusals, rules
+part proofs/bookkeeping, proofs/decisions, proofs/holds, proofs/moves
+part proofs/pair_pass, proofs/totals_pass
 
 import ./passes/apart
 import ./passes/batch

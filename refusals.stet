@@ -133,3 +133,15 @@ fn Reconciliation.find_kept_apart(self, left: Set<Int>, right: Set<Int>) -> (Int
 
   none
 }
+
+// A row's standing, as check_side works it out.
+spec fn standing_on_side<T: Owned>(
+  position: Int,
+  size: Size,
+  holds: Holds,
+  leftovers: [Leftover<T>],
+) -> Standing {
+  if not (0 <= position < size) { return :missing }
+  if holds.has(position) { return :held }
+  if any leftover in leftovers { leftover.position == position } { :left_over } else { :matched }
+}

@@ -1,6 +1,6 @@
 // The pair pass when it may have a distance, which lets the closest candidates win.
 
-part closest_lemmas
+part proofs/closest
 
 import ./keys { Cluster, cluster_by_key, indexes_of }
 import ./pairs

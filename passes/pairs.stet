@@ -1,5 +1,7 @@
 // The pass that pairs single items.
 
+part proofs/pairs
+
 import ./keys { Cluster, cluster_by_key, indexes_of }
 import ./verdicts { Outcome, Verdicts }
 
@@ -536,11 +538,6 @@ spec fn is_closed_part(piece: Cluster, whole: Cluster, is_allowed: fn(Size, Size
     }
 }
 
-proof fn first_two_differ(indexes: [Size]) {
-  require every index: Size { indexes.count_of(index) <= 1 }
-  claim indexes.size < 2 or indexes[0] != indexes[1]
-}
-
 // Whether every item has a candidate in the cluster, unless none is on the right.
 spec fn have_candidates(cluster: Cluster, is_allowed: fn(Size, Size) -> Bool) -> Bool {
   cluster.right.size == 0
@@ -550,23 +547,4 @@ spec fn have_candidates(cluster: Cluster, is_allowed: fn(Size, Size) -> Bool) ->
       and every right in cluster.right {
         any left in cluster.left { is_allowed(left, right) }
       })
-}
-
-proof fn outcomes_of_linked(
-  same_key: Cluster,
-  waiting: Cluster,
-  linked: Cluster,
-  is_allowed: fn(Size, Size) -> Bool,
-) {
-  require is_closed_part(waiting, same_key, is_allowed)
-    and is_closed_part(linked, waiting, is_allowed)
-  require have_candidates(linked, is_allowed)
-  claim every left in linked.left {
-    outcome_among(same_key.right, right => is_allowed(left, right))
-      == if linked.right.size == 0 { :vetoed } else { :grouped }
-  }
-
-  claim every right in linked.right {
-    outcome_among(same_key.left, left => is_allowed(left, right)) == :grouped
-  }
 }

@@ -1,5 +1,7 @@
 // The pass that matches whole groups by their totals.
 
+part proofs/totals
+
 import ./apart { Pairs, is_shared, shared_keys }
 import ./keys { cluster_by_key, indexes_of }
 import ./verdicts { Outcome, Totals, Verdicts }
@@ -139,10 +141,4 @@ pub spec fn total_for<K: Key + Copy>(keys: [K?], amounts: [Int], key: K) -> Int 
 
 spec fn amount_at(amounts: [Int], indexes: [Int]) -> Int {
   indexes.sum(index => amounts.get(index) else 0)
-}
-
-proof fn total_by_indexes<K: Key + Copy>(keys: [K?], amounts: [Int], key: K) {
-  claim amount_at(amounts, indexes_of(keys, key)) == total_for(keys, amounts, key)
-
-  if keys.size > 0 { total_by_indexes(keys[..keys.size - 1], amounts, key) }
 }
