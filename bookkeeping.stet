@@ -409,6 +409,8 @@ fn deal<T: Owned>(
   piles
 }
 
+// The claims above are written in terms of these definitions, and those in rules.stet.
+
 // The hold that a verdict gives a leftover, if any.
 spec fn Leftover.hold(self, verdict: Verdict, groups: [GroupKind]) -> Hold? {
   :joins(number) = verdict else return none

@@ -107,66 +107,3 @@ fn Reconciliation.group_index(self, rank: Rank) -> Int {
       and other < rank
   })
 }
-
-// The claims are written in terms of these definitions.
-
-spec fn Holds.get(self, position: Int) -> Hold? {
-  if 0 <= position < @by_position.size { @by_position[position] } else { none }
-}
-
-// Whether one of these passes made a hold, and those before it gave its misses.
-spec fn Hold.is_from(self, passes: [Text]) -> Bool {
-  @misses.size < passes.size and every at, miss in @misses { miss.pass == passes[at] }
-}
-
-spec fn Holds.are_from(self, passes: [Text]) -> Bool {
-  opaque
-  every position: Int {
-    if @get(position) is some(hold) { hold.is_from(passes) }
-  }
-}
-
-// Whether the earlier holds are unchanged, and a leftover that's now held has kept its misses.
-spec fn Holds.remember<T: Owned>(self, earlier: Holds, leftovers: [Leftover<T>]) -> Bool {
-  opaque
-  earlier.are_among(self) and every leftover in leftovers {
-    if @get(leftover.position) is some(hold) { hold.misses == leftover.misses }
-  }
-}
-
-spec fn Holds.are_below(self, size: Int) -> Bool {
-  opaque
-  every position: Int { @get(position) is none or position < size }
-}
-
-spec fn Holds.are_among(self, others: Holds) -> Bool {
-  every position: Int {
-    @get(position) is none or @get(position) == others.get(position)
-  }
-}
-
-spec fn Group.rank(self, left_holds: Holds) -> Rank? {
-  if @left.size > 0 { left_holds.rank(@left[0].position) } else { none }
-}
-
-spec fn is_before(a: Rank?, b: Rank?) -> Bool { a is some(x) and b is some(y) and x < y }
-
-// Whether all of a group's rows have its rank.
-spec fn Group.is_ranked(self, left_holds: Holds, right_holds: Holds) -> Bool {
-  @rank(left_holds) is not none
-    and (every row in @left { left_holds.rank(row.position) == @rank(left_holds) })
-    and every row in @right { right_holds.rank(row.position) == @rank(left_holds) }
-}
-
-spec fn are_ranked<L: Owned, R: Owned>(
-  groups: [Group<L, R>],
-  left_holds: Holds,
-  right_holds: Holds,
-) -> Bool {
-  (every group in groups { group.is_ranked(left_holds, right_holds) })
-    and every later, group in groups {
-      every at in 0..later {
-        is_before(groups[at].rank(left_holds), group.rank(left_holds))
-      }
-    }
-}

@@ -438,6 +438,8 @@ fn take_where<T: Owned>(edit items: List<T>, test: pure fn(T) -> Bool uses nothi
   items.split_off(kept)
 }
 
+// The claims above are written in terms of these definitions, and those in rules.stet.
+
 spec fn has_position<T: Owned>(rows: [Row<T>], position: Int) -> Bool {
   any row in rows { row.position == position }
 }

@@ -97,42 +97,6 @@ pub type Reconciliation<L: Owned, R: Owned> {
     }
   }
 
-// What's true of every Reconciliation. If a claim of yours relies on ours, suppose this too.
-pub spec fn Reconciliation.is_valid(self) -> Bool {
-  opaque
-
-  // Every item that was given is in exactly one place, with its position, and nothing else is.
-  (every row: Row<L> { @times_on_left(row) == Int(is_row_of(@left_input, row)) })
-    and (every row: Row<R> { @times_on_right(row) == Int(is_row_of(@right_input, row)) })
-    // Every group has rows on both sides.
-    and have_both_sides(@matches)
-    and have_both_sides(@ambiguous)
-    // Every leftover has a reason from each pass.
-    and (every leftover in @left_leftovers { leftover.misses.map(miss => miss.pass) == @passes })
-    and (every leftover in @right_leftovers { leftover.misses.map(miss => miss.pass) == @passes })
-    // The leftovers keep the order of the input, and so do the rows of each group.
-    and are_in_order(@left_leftovers)
-    and are_in_order(@right_leftovers)
-    and have_ordered_rows(@matches)
-    and have_ordered_rows(@ambiguous)
-    // Just the rows that are held have holds, and each leads to its row's group.
-    and @left_size == @left_input.size
-    and @right_size == @right_input.size
-    and (every row: Row<L> {
-      times_among_left(@ambiguous, row)
-        == Int(is_row_of(@left_input, row) and @left_holds.has(row.position))
-    })
-    and (every row: Row<R> {
-      times_among_right(@ambiguous, row)
-        == Int(is_row_of(@right_input, row) and @right_holds.has(row.position))
-    })
-    and @left_holds.are_below(@left_size)
-    and @right_holds.are_below(@right_size)
-    and are_ranked(@ambiguous, @left_holds, @right_holds)
-    and @left_holds.are_from(@passes)
-    and @right_holds.are_from(@passes)
-}
-
 pub fn Reconciliation.new(take left: List<L>, take right: List<R>) -> Reconciliation<L, R> {
   claim result.is_valid()
   claim identical(result.left_input, old left) and identical(result.right_input, old right)
@@ -509,119 +473,4 @@ fn Reconciliation.distance_between(
   right: Int,
 ) -> Int? {
   measure(distance, item_at(@left_leftovers, left), item_at(@right_leftovers, right))
-}
-
-// The claims above are written in terms of these definitions, and those in rules.stet.
-
-spec fn is_row_of<T: Owned>(items: [T], row: Row<T>) -> Bool {
-  row.position < items.size and identical(items[row.position], row.item)
-}
-
-spec fn Reconciliation.times_on_left(self, row: Row<L>) -> Int {
-  times_among_left(@matches, row)
-    + times_among_left(@ambiguous, row)
-    + times_left_over(@left_leftovers, row)
-}
-
-spec fn Reconciliation.times_on_right(self, row: Row<R>) -> Int {
-  times_among_right(@matches, row)
-    + times_among_right(@ambiguous, row)
-    + times_left_over(@right_leftovers, row)
-}
-
-spec fn times_among_left<L: Owned, R: Owned>(groups: [Group<L, R>], row: Row<L>) -> Int {
-  groups.sum(group => group.left.count_of(row))
-}
-
-spec fn times_among_right<L: Owned, R: Owned>(groups: [Group<L, R>], row: Row<R>) -> Int {
-  groups.sum(group => group.right.count_of(row))
-}
-
-spec fn times_left_over<T: Owned>(leftovers: [Leftover<T>], row: Row<T>) -> Int {
-  leftovers.count(leftover => leftover.is_row(row))
-}
-
-spec fn have_both_sides<L: Owned, R: Owned>(groups: [Group<L, R>]) -> Bool {
-  every group in groups { group.left.size > 0 and group.right.size > 0 }
-}
-
-// Whether one more pass is listed, and every group that's new is from it.
-spec fn Reconciliation.has_run(self, pass: Str, before: Reconciliation<L, R>) -> Bool {
-  @passes == before.passes + [pass]
-    and (every at in before.matches.size..@matches.size { @matches[at].is_from(pass) })
-    and every at in before.ambiguous.size..@ambiguous.size { @ambiguous[at].is_from(pass) }
-}
-
-spec fn Group.is_from(self, pass: Str) -> Bool { @pass == pass and not @is_by_hand }
-
-spec fn are_in_order<T: Owned>(leftovers: [Leftover<T>]) -> Bool {
-  every later, leftover in leftovers {
-    every at in 0..later { leftovers[at].position < leftover.position }
-  }
-}
-
-spec fn have_ordered_rows<L: Owned, R: Owned>(groups: [Group<L, R>]) -> Bool {
-  every group in groups {
-    rows_are_in_order(group.left) and rows_are_in_order(group.right)
-  }
-}
-
-spec fn rows_are_in_order<T: Owned>(rows: [Row<T>]) -> Bool {
-  every later, row in rows {
-    every at in 0..later { rows[at].position < row.position }
-  }
-}
-
-internal spec fn Leftover.row(self) -> Row<T> { Row { position: @position, item: @item } }
-
-spec fn Leftover.is_row(self, row: Row<T>) -> Bool {
-  @position == row.position and identical(@item, row.item)
-}
-
-internal spec fn Reconciliation.are_left_over(self, a: Row<L>, b: Row<R>) -> Bool {
-  (any left in @left_leftovers { left.is_row(a) })
-    and any right in @right_leftovers { right.is_row(b) }
-}
-
-// Whether a left and a right row are in the same match.
-pub spec fn Reconciliation.has_matched(self, a: Row<L>, b: Row<R>) -> Bool {
-  any group in @matches { group.left.count_of(a) > 0 and group.right.count_of(b) > 0 }
-}
-
-// Whether a left and a right row are in the same ambiguous group.
-pub spec fn Reconciliation.has_held(self, a: Row<L>, b: Row<R>) -> Bool {
-  any group in @ambiguous { group.left.count_of(a) > 0 and group.right.count_of(b) > 0 }
-}
-
-// Whether a reviewer has kept the rows at a left and a right position apart.
-pub spec fn Reconciliation.has_kept_apart(self, left: Int, right: Int) -> Bool {
-  @kept_apart.has((left, right))
-}
-
-spec fn Reconciliation.matches_none_kept_apart(self) -> Bool {
-  every a: Row<L>, b: Row<R> {
-    not (@has_matched(a, b) and @has_kept_apart(a.position, b.position))
-  }
-}
-
-// Whether the leftovers at two indexes are candidates for each other, and for no other leftover.
-// Two that are kept apart aren't, whatever `are_candidates` says of their items.
-internal spec fn Reconciliation.is_clear_pair(
-  self,
-  i: Int,
-  j: Int,
-  are_candidates: fn(L, R) -> Bool,
-) -> Bool {
-  require 0 <= i < @left_leftovers.size and 0 <= j < @right_leftovers.size
-
-  (every at, left in @left_leftovers {
-    (not @has_kept_apart(left.position, @right_leftovers[j].position)
-        and are_candidates(left.item, @right_leftovers[j].item))
-      == (at == i)
-  })
-    and every at, right in @right_leftovers {
-      (not @has_kept_apart(@left_leftovers[i].position, right.position)
-          and are_candidates(@left_leftovers[i].item, right.item))
-        == (at == j)
-    }
 }

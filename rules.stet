@@ -1,7 +1,130 @@
-// What each pass and decision has to do, in terms of the items and the caller's own functions. Only
-// claims use these definitions, and they share nothing with the code that they judge.
+// The definitions that the claims in reconcile.stet and decisions.stet are written in. They say
+// what a valid Reconciliation is, and what each pass and decision has to do with the items. A term
+// that only a helper's claims use is at the end of that helper's file.
+//
+// None of this runs. Keep it separate from the code that it judges, so that one slip can't change
+// both. Both do call `answer` and `measure`, which only pass on what a caller's function returns,
+// and both read a row's hold through `Holds.has` and `Holds.rank`.
 
 part of reconcile
+
+// What's true of every Reconciliation. If a claim of yours relies on ours, suppose this too.
+pub spec fn Reconciliation.is_valid(self) -> Bool {
+  opaque
+
+  // Every item that was given is in exactly one place, with its position, and nothing else is.
+  (every row: Row<L> { @times_on_left(row) == Int(is_row_of(@left_input, row)) })
+    and (every row: Row<R> { @times_on_right(row) == Int(is_row_of(@right_input, row)) })
+    // Every group has rows on both sides.
+    and have_both_sides(@matches)
+    and have_both_sides(@ambiguous)
+    // Every leftover has a reason from each pass.
+    and (every leftover in @left_leftovers { leftover.misses.map(miss => miss.pass) == @passes })
+    and (every leftover in @right_leftovers { leftover.misses.map(miss => miss.pass) == @passes })
+    // The leftovers keep the order of the input, and so do the rows of each group.
+    and are_in_order(@left_leftovers)
+    and are_in_order(@right_leftovers)
+    and have_ordered_rows(@matches)
+    and have_ordered_rows(@ambiguous)
+    // Just the rows that are held have holds, and each leads to its row's group.
+    and @left_size == @left_input.size
+    and @right_size == @right_input.size
+    and (every row: Row<L> {
+      times_among_left(@ambiguous, row)
+        == Int(is_row_of(@left_input, row) and @left_holds.has(row.position))
+    })
+    and (every row: Row<R> {
+      times_among_right(@ambiguous, row)
+        == Int(is_row_of(@right_input, row) and @right_holds.has(row.position))
+    })
+    and @left_holds.are_below(@left_size)
+    and @right_holds.are_below(@right_size)
+    and are_ranked(@ambiguous, @left_holds, @right_holds)
+    and @left_holds.are_from(@passes)
+    and @right_holds.are_from(@passes)
+}
+
+spec fn is_row_of<T: Owned>(items: [T], row: Row<T>) -> Bool {
+  row.position < items.size and identical(items[row.position], row.item)
+}
+
+spec fn Reconciliation.times_on_left(self, row: Row<L>) -> Int {
+  times_among_left(@matches, row)
+    + times_among_left(@ambiguous, row)
+    + times_left_over(@left_leftovers, row)
+}
+
+spec fn Reconciliation.times_on_right(self, row: Row<R>) -> Int {
+  times_among_right(@matches, row)
+    + times_among_right(@ambiguous, row)
+    + times_left_over(@right_leftovers, row)
+}
+
+spec fn times_among_left<L: Owned, R: Owned>(groups: [Group<L, R>], row: Row<L>) -> Int {
+  groups.sum(group => group.left.count_of(row))
+}
+
+spec fn times_among_right<L: Owned, R: Owned>(groups: [Group<L, R>], row: Row<R>) -> Int {
+  groups.sum(group => group.right.count_of(row))
+}
+
+spec fn times_left_over<T: Owned>(leftovers: [Leftover<T>], row: Row<T>) -> Int {
+  leftovers.count(leftover => leftover.is_row(row))
+}
+
+spec fn have_both_sides<L: Owned, R: Owned>(groups: [Group<L, R>]) -> Bool {
+  every group in groups { group.left.size > 0 and group.right.size > 0 }
+}
+
+spec fn are_in_order<T: Owned>(leftovers: [Leftover<T>]) -> Bool {
+  every later, leftover in leftovers {
+    every at in 0..later { leftovers[at].position < leftover.position }
+  }
+}
+
+spec fn have_ordered_rows<L: Owned, R: Owned>(groups: [Group<L, R>]) -> Bool {
+  every group in groups {
+    rows_are_in_order(group.left) and rows_are_in_order(group.right)
+  }
+}
+
+spec fn rows_are_in_order<T: Owned>(rows: [Row<T>]) -> Bool {
+  every later, row in rows {
+    every at in 0..later { rows[at].position < row.position }
+  }
+}
+
+internal spec fn Leftover.row(self) -> Row<T> { Row { position: @position, item: @item } }
+
+spec fn Leftover.is_row(self, row: Row<T>) -> Bool {
+  @position == row.position and identical(@item, row.item)
+}
+
+internal spec fn Reconciliation.are_left_over(self, a: Row<L>, b: Row<R>) -> Bool {
+  (any left in @left_leftovers { left.is_row(a) })
+    and any right in @right_leftovers { right.is_row(b) }
+}
+
+// Whether a left and a right row are in the same match.
+pub spec fn Reconciliation.has_matched(self, a: Row<L>, b: Row<R>) -> Bool {
+  any group in @matches { group.left.count_of(a) > 0 and group.right.count_of(b) > 0 }
+}
+
+// Whether a left and a right row are in the same ambiguous group.
+pub spec fn Reconciliation.has_held(self, a: Row<L>, b: Row<R>) -> Bool {
+  any group in @ambiguous { group.left.count_of(a) > 0 and group.right.count_of(b) > 0 }
+}
+
+// Whether a reviewer has kept the rows at a left and a right position apart.
+pub spec fn Reconciliation.has_kept_apart(self, left: Int, right: Int) -> Bool {
+  @kept_apart.has((left, right))
+}
+
+spec fn Reconciliation.matches_none_kept_apart(self) -> Bool {
+  every a: Row<L>, b: Row<R> {
+    not (@has_matched(a, b) and @has_kept_apart(a.position, b.position))
+  }
+}
 
 internal spec fn items_of<T: Owned>(leftovers: [Leftover<T>]) -> [T] {
   leftovers.map(leftover => leftover.item)
@@ -11,13 +134,112 @@ internal spec fn rows_of<T: Owned>(leftovers: [Leftover<T>]) -> [Row<T>] {
   leftovers.map(leftover => leftover.row())
 }
 
-internal spec fn with_key<T: Owned, K: Key + Copy>(
-  leftovers: [Leftover<T>],
-  key_of: fn(T) -> K?,
-  key: K?,
-) -> [T] {
-  items_of(leftovers).filter(item => key_of(item) == key)
+// These are for what holds.stet remembers of the rows that are held.
+
+spec fn Holds.get(self, position: Int) -> Hold? {
+  if 0 <= position < @by_position.size { @by_position[position] } else { none }
 }
+
+// Whether one of these passes made a hold, and those before it gave its misses.
+spec fn Hold.is_from(self, passes: [Text]) -> Bool {
+  @misses.size < passes.size and every at, miss in @misses { miss.pass == passes[at] }
+}
+
+spec fn Holds.are_from(self, passes: [Text]) -> Bool {
+  opaque
+  every position: Int {
+    if @get(position) is some(hold) { hold.is_from(passes) }
+  }
+}
+
+// Whether the earlier holds are unchanged, and a leftover that's now held has kept its misses.
+spec fn Holds.remember<T: Owned>(self, earlier: Holds, leftovers: [Leftover<T>]) -> Bool {
+  opaque
+  earlier.are_among(self) and every leftover in leftovers {
+    if @get(leftover.position) is some(hold) { hold.misses == leftover.misses }
+  }
+}
+
+spec fn Holds.are_below(self, size: Int) -> Bool {
+  opaque
+  every position: Int { @get(position) is none or position < size }
+}
+
+spec fn Holds.are_among(self, others: Holds) -> Bool {
+  every position: Int {
+    @get(position) is none or @get(position) == others.get(position)
+  }
+}
+
+spec fn Group.rank(self, left_holds: Holds) -> Rank? {
+  if @left.size > 0 { left_holds.rank(@left[0].position) } else { none }
+}
+
+spec fn is_before(a: Rank?, b: Rank?) -> Bool { a is some(x) and b is some(y) and x < y }
+
+// Whether all of a group's rows have its rank.
+spec fn Group.is_ranked(self, left_holds: Holds, right_holds: Holds) -> Bool {
+  @rank(left_holds) is not none
+    and (every row in @left { left_holds.rank(row.position) == @rank(left_holds) })
+    and every row in @right { right_holds.rank(row.position) == @rank(left_holds) }
+}
+
+spec fn are_ranked<L: Owned, R: Owned>(
+  groups: [Group<L, R>],
+  left_holds: Holds,
+  right_holds: Holds,
+) -> Bool {
+  (every group in groups { group.is_ranked(left_holds, right_holds) })
+    and every later, group in groups {
+      every at in 0..later {
+        is_before(groups[at].rank(left_holds), group.rank(left_holds))
+      }
+    }
+}
+
+// These are for both kinds of pass.
+
+// Whether one more pass is listed, and every group that's new is from it.
+spec fn Reconciliation.has_run(self, pass: Str, before: Reconciliation<L, R>) -> Bool {
+  @passes == before.passes + [pass]
+    and (every at in before.matches.size..@matches.size { @matches[at].is_from(pass) })
+    and every at in before.ambiguous.size..@ambiguous.size { @ambiguous[at].is_from(pass) }
+}
+
+spec fn Group.is_from(self, pass: Str) -> Bool { @pass == pass and not @is_by_hand }
+
+// Whether `after` has just those of `before` that a pass doesn't group, each with one more miss.
+// It counts, and doesn't filter by `outcome_of`, so that it can be proved of a key that allocates.
+internal spec fn are_left_by<T: Owned>(
+  pass: Str,
+  before: [Leftover<T>],
+  after: [Leftover<T>],
+  outcome_of: fn(Row<T>) -> Outcome,
+) -> Bool {
+  (every leftover in after {
+    outcome = outcome_of(leftover.row())
+    any earlier in before { leftover.adds_miss_to(earlier, pass, outcome) }
+  })
+    and every earlier in before {
+      rows_of(after).count_of(earlier.row())
+        == if outcome_of(earlier.row()) == :grouped {
+          0
+        } else {
+          rows_of(before).count_of(earlier.row())
+        }
+    }
+}
+
+spec fn Leftover.adds_miss_to(self, before: Leftover<T>, pass: Str, outcome: Outcome) -> Bool {
+  @position == before.position
+    and identical(@item, before.item)
+    and @misses.last() is some(miss)
+    and @misses == before.misses + [miss]
+    and miss.pass == pass
+    and as_outcome(miss.reason) == outcome
+}
+
+// These are for a pair pass.
 
 // What a pair pass does with an item, given its key and the other side's leftovers.
 // `is_kept_apart` takes a position on that side.
@@ -103,6 +325,28 @@ internal spec fn Reconciliation.has_matched_only_leftovers(
   every a: Row<L>, b: Row<R> {
     if @has_matched(a, b) { before.has_matched(a, b) or before.are_left_over(a, b) }
   }
+}
+
+// Whether the leftovers at two indexes are candidates for each other, and for no other leftover.
+// Two that are kept apart aren't, whatever `are_candidates` says of their items.
+internal spec fn Reconciliation.is_clear_pair(
+  self,
+  i: Int,
+  j: Int,
+  are_candidates: fn(L, R) -> Bool,
+) -> Bool {
+  require 0 <= i < @left_leftovers.size and 0 <= j < @right_leftovers.size
+
+  (every at, left in @left_leftovers {
+    (not @has_kept_apart(left.position, @right_leftovers[j].position)
+        and are_candidates(left.item, @right_leftovers[j].item))
+      == (at == i)
+  })
+    and every at, right in @right_leftovers {
+      (not @has_kept_apart(@left_leftovers[i].position, right.position)
+          and are_candidates(@left_leftovers[i].item, right.item))
+        == (at == j)
+    }
 }
 
 // Whether the pass since `before` has matched just the leftovers that are each other's only
@@ -280,6 +524,16 @@ internal inline spec fn Reconciliation.right_outcome<L: Owned, R: Owned, K: Key 
   outcome.or_beaten(has_lost_all)
 }
 
+// These are for a totals pass.
+
+internal spec fn with_key<T: Owned, K: Key + Copy>(
+  leftovers: [Leftover<T>],
+  key_of: fn(T) -> K?,
+  key: K?,
+) -> [T] {
+  items_of(leftovers).filter(item => key_of(item) == key)
+}
+
 // What a totals pass does with the leftovers whose key is `key`.
 internal spec fn Reconciliation.totals_outcome<L: Owned, R: Owned, K: Key + Copy>(
   self,
@@ -317,36 +571,7 @@ internal spec fn Reconciliation.has_pair_kept_apart<L: Owned, R: Owned, K: Key +
   }
 }
 
-// Whether `after` has just those of `before` that a pass doesn't group, each with one more miss.
-// It counts, and doesn't filter by `outcome_of`, so that it can be proved of a key that allocates.
-internal spec fn are_left_by<T: Owned>(
-  pass: Str,
-  before: [Leftover<T>],
-  after: [Leftover<T>],
-  outcome_of: fn(Row<T>) -> Outcome,
-) -> Bool {
-  (every leftover in after {
-    outcome = outcome_of(leftover.row())
-    any earlier in before { leftover.adds_miss_to(earlier, pass, outcome) }
-  })
-    and every earlier in before {
-      rows_of(after).count_of(earlier.row())
-        == if outcome_of(earlier.row()) == :grouped {
-          0
-        } else {
-          rows_of(before).count_of(earlier.row())
-        }
-    }
-}
-
-spec fn Leftover.adds_miss_to(self, before: Leftover<T>, pass: Str, outcome: Outcome) -> Bool {
-  @position == before.position
-    and identical(@item, before.item)
-    and @misses.last() is some(miss)
-    and @misses == before.misses + [miss]
-    and miss.pass == pass
-    and as_outcome(miss.reason) == outcome
-}
+// The rest are for the decisions.
 
 // What remains of some ambiguous groups once a decision has named rows. Each function says whether
 // it named a position on that side.
