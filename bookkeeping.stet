@@ -54,7 +54,7 @@ fn side_of<T: Owned, K: Key + Copy>(
 }
 
 // The pairs that are kept apart and are both leftovers, by their indexes.
-fn Reconciliation.leftovers_kept_apart(self) -> apart.Pairs {
+fn Reconciliation.leftovers_kept_apart(self) -> apart.Indexes {
   spec applies = are_in_order(@left_leftovers) and are_in_order(@right_leftovers)
 
   claim apart.are_within(result, @left_leftovers.size, @right_leftovers.size)
@@ -67,8 +67,8 @@ fn Reconciliation.leftovers_kept_apart(self) -> apart.Pairs {
     }
   }
 
-  var found = apart.Pairs()
-  for (left, right) in @kept_apart {
+  var found = apart.Indexes()
+  for (left, right) in @apart_positions {
     invariant if applies {
       every i: Size, j: Size {
         found.has((i, j))

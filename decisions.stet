@@ -40,27 +40,27 @@ pub fn Reconciliation.match_by_hand(edit self, label: Str, left: [Int], right: [
   proof if was_valid {
     // No left row that's named is in a match.
     prove every at in left {
-      times_named(:left(at), left, right) > 0 and @standing(:left(at)) is :held | :left_over
+      times_named(:left(at), left, right) > 0 and @status(:left(at)) is :held | :left_over
     }
 
     // The same goes for the right.
     prove every at in right {
-      times_named(:right(at), left, right) > 0 and @standing(:right(at)) is :held | :left_over
+      times_named(:right(at), left, right) > 0 and @status(:right(at)) is :held | :left_over
     }
 
     prove every row: Row<L> {
       if is_row_of(@left_input, row) and left.has(row.position) {
-        @standing(:left(row.position)) != :matched and times_among_left(@matches, row) == 0
+        @status(:left(row.position)) != :matched and times_among_left(@matches, row) == 0
       }
     }
 
     prove every row: Row<R> {
       if is_row_of(@right_input, row) and right.has(row.position) {
-        @standing(:right(row.position)) != :matched and times_among_right(@matches, row) == 0
+        @status(:right(row.position)) != :matched and times_among_right(@matches, row) == 0
       }
     }
 
-    prove @standing(:left(left[0])) != :missing and @standing(:right(right[0])) != :missing
+    prove @status(:left(left[0])) != :missing and @status(:right(right[0])) != :missing
   }
 
   proof same_remains(@ambiguous, left_named, right_named, left, right)
@@ -119,7 +119,7 @@ pub fn Reconciliation.release(edit self, left: [Int], right: [Int]) fails Refusa
   }
 
   (left_named, right_named) = @check_rows(left, right)
-  proof if was_valid { holds_give_standings(self) }
+  proof if was_valid { holds_give_statuses(self) }
   if left.first_where(position => not @left_holds.has(position)) is some(position) {
     fail :not_held(:left(position))
   }
@@ -163,9 +163,9 @@ pub fn Reconciliation.keep_apart(edit self, left: Int, right: Int) fails Refusal
   proof if was_valid { leftovers_are_not_held(self) }
   _ = @check_rows([left], [right])
   proof if was_valid {
-    matched_rows_stand_so(self)
-    prove @standing(:left(left)) != :matched
+    matches_give_statuses(self)
+    prove @status(:left(left)) != :matched
   }
 
-  @kept_apart.add((left, right))
+  @apart_positions.add((left, right))
 }

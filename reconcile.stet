@@ -53,7 +53,7 @@ pub type Reconciliation<L: Owned, R: Owned> {
   // The names of the passes that have run.
   pub readonly passes: List<Text>,
   // The left and right positions of each two rows that a reviewer has kept apart.
-  kept_apart: Set<(Int, Int)>,
+  apart_positions: Set<(Int, Int)>,
   // What a decision needs to know of the rows in `ambiguous`.
   left_holds: Holds,
   right_holds: Holds,
@@ -81,7 +81,7 @@ pub type Reconciliation<L: Owned, R: Owned> {
   }
 
   // Only keep_apart changes which rows are kept apart.
-  claim every method except [keep_apart] { identical(@kept_apart, old @kept_apart) }
+  claim every method except [keep_apart] { identical(@apart_positions, old @apart_positions) }
 
   // Nothing undoes or changes an earlier match, and only a decision changes an ambiguous group.
   claim every method { identical(@matches[..old @matches.size], old @matches) }
@@ -112,7 +112,7 @@ pub fn Reconciliation.new(take left: List<L>, take right: List<R>) -> Reconcilia
     right_size: right.size,
     left_holds: Holds {},
     right_holds: Holds {},
-    kept_apart: Set(),
+    apart_positions: Set(),
     passes: [],
     matches: [],
     ambiguous: [],
@@ -197,18 +197,18 @@ pub fn Reconciliation.match_pairs<L: Owned, R: Owned, K: Key + Copy>(
 
   left_keys = keys_of(@left_leftovers, left_key)
   right_keys = keys_of(@right_leftovers, right_key)
-  kept_apart = @leftovers_kept_apart()
+  apart_indexes = @leftovers_kept_apart()
   var decided = closest.decide(
     left_keys,
     right_keys,
-    (left, right) => @rules_out(kept_apart, veto, left, right) == false,
+    (left, right) => @rules_out(apart_indexes, veto, left, right) == false,
     (left, right) => @distance_between(distance, left, right),
   )
 
   proof if was_valid {
     prove every i, a in @left_leftovers {
       every j, b in @right_leftovers {
-        (@rules_out(kept_apart, veto, i, j) == false)
+        (@rules_out(apart_indexes, veto, i, j) == false)
           == (not @has_kept_apart(a.position, b.position) and answer(veto, a.item, b.item) == false)
       }
     }
@@ -224,7 +224,7 @@ pub fn Reconciliation.match_pairs<L: Owned, R: Owned, K: Key + Copy>(
             and answer(veto, x, y) == false,
         ) {
           pairs.is_clear_pair(left_keys, right_keys, i, j, (left, right) => {
-            @rules_out(kept_apart, veto, left, right) == false
+            @rules_out(apart_indexes, veto, left, right) == false
           })
         }
       }
@@ -233,7 +233,7 @@ pub fn Reconciliation.match_pairs<L: Owned, R: Owned, K: Key + Copy>(
     prove every i in 0..@left_leftovers.size {
       every j in 0..@right_leftovers.size {
         pairs.is_clear_pair(left_keys, right_keys, i, j, (left, right) => {
-          @rules_out(kept_apart, veto, left, right) == false
+          @rules_out(apart_indexes, veto, left, right) == false
         })
           == @is_clear_pair(
             i,
@@ -269,7 +269,7 @@ pub fn Reconciliation.match_pairs<L: Owned, R: Owned, K: Key + Copy>(
   // The lemma below is about the verdicts and keys as they are here.
   spec ruled = decided
   spec keys = (left_keys, right_keys)
-  apart.correct_reasons(edit decided, kept_apart, left_keys, right_keys)
+  apart.correct_reasons(edit decided, apart_indexes, left_keys, right_keys)
 
   proof if was_valid {
     // Each left verdict is the one that the rule gives its item.
@@ -290,8 +290,8 @@ pub fn Reconciliation.match_pairs<L: Owned, R: Owned, K: Key + Copy>(
         at => @has_kept_apart(a.position, at),
         b => answer(veto, a.item, b) != false,
         right_keys,
-        j => kept_apart.has((i, j)),
-        j => @rules_out(kept_apart, veto, i, j) == false,
+        j => apart_indexes.has((i, j)),
+        j => @rules_out(apart_indexes, veto, i, j) == false,
       )
     }
 
@@ -313,8 +313,8 @@ pub fn Reconciliation.match_pairs<L: Owned, R: Owned, K: Key + Copy>(
         at => @has_kept_apart(at, b.position),
         a => answer(veto, a, b.item) != false,
         left_keys,
-        i => kept_apart.has((i, j)),
-        i => @rules_out(kept_apart, veto, i, j) == false,
+        i => apart_indexes.has((i, j)),
+        i => @rules_out(apart_indexes, veto, i, j) == false,
       )
     }
   }
@@ -338,7 +338,7 @@ pub fn Reconciliation.match_pairs<L: Owned, R: Owned, K: Key + Copy>(
       ruled,
       keys.0,
       keys.1,
-      (i, j) => before.rules_out(kept_apart, veto, i, j) == false,
+      (i, j) => before.rules_out(apart_indexes, veto, i, j) == false,
       (i, j) => before.distance_between(distance, i, j),
       (x, y) => before.are_candidates(x, y, left_key, right_key, veto),
       (x, y) => measure(distance, x, y),
@@ -403,12 +403,12 @@ pub fn Reconciliation.match_totals<L: Owned, R: Owned, K: Key + Copy>(
 
   left_side = side_of(@left_leftovers, left_key, left_amount)
   right_side = side_of(@right_leftovers, right_key, right_amount)
-  kept_apart = @leftovers_kept_apart()
+  apart_indexes = @leftovers_kept_apart()
   proof if was_valid {
-    apart_by_index(self, kept_apart, left_side.keys, right_side.keys, left_key, right_key)
+    apart_by_index(self, apart_indexes, left_side.keys, right_side.keys, left_key, right_key)
   }
 
-  decided = totals.decide(left_side, right_side, kept_apart, (left, right) => {
+  decided = totals.decide(left_side, right_side, apart_indexes, (left, right) => {
     not veto(batch_of(@left_leftovers, left), batch_of(@right_leftovers, right))
   })
 
@@ -455,13 +455,13 @@ internal fn answer<L, R>(veto: pure fn(L, R) -> Bool uses nothing, left: L, righ
 // Whether the leftovers at two indexes are kept apart or vetoed. It's optional as `answer` is.
 fn Reconciliation.rules_out(
   self,
-  kept_apart: apart.Pairs,
+  apart_indexes: apart.Indexes,
   veto: pure fn(L, R) -> Bool uses nothing,
   left: Int,
   right: Int,
 ) -> Bool? {
   // Even a lookup in an empty Set would nearly double the time that a cheap veto takes.
-  if not kept_apart.is_empty() and kept_apart.has((left, right)) { return true }
+  if not apart_indexes.is_empty() and apart_indexes.has((left, right)) { return true }
   answer(veto, item_at(@left_leftovers, left), item_at(@right_leftovers, right))
 }
 

@@ -56,7 +56,7 @@ fn Reconciliation.check_rows(self, left: [Int], right: [Int]) -> (Set<Int>, Set<
       and refusal is :no_such_row(_) | :named_twice(_) | :already_matched(_)
   }
 
-  proof if @is_valid() { holds_give_standings(self) }
+  proof if @is_valid() { holds_give_statuses(self) }
   (
     check_side(left, @left_size, @left_holds, @left_leftovers, position => :left(position)),
     check_side(right, @right_size, @right_holds, @right_leftovers, position => :right(position)),
@@ -77,13 +77,13 @@ fn check_side<T: Owned>(
   claim if succeeds {
     every at: Int {
       positions.count_of(at)
-        <= Int(standing_on_side(at, size, holds, leftovers) is :held | :left_over)
+        <= Int(status_on_side(at, size, holds, leftovers) is :held | :left_over)
     }
   }
 
   claim if fails Refusal(refusal) and are_in_order(leftovers) {
     any at in positions {
-      match standing_on_side(at, size, holds, leftovers) {
+      match status_on_side(at, size, holds, leftovers) {
         :missing => refusal == :no_such_row(id_of(at))
         :matched => refusal == :already_matched(id_of(at))
         :held | :left_over => refusal == :named_twice(id_of(at)) and positions.count_of(at) > 1
@@ -96,7 +96,7 @@ fn check_side<T: Owned>(
     invariant every at: Int { named.has(at) == positions[..index].has(at) }
     invariant every at: Int {
       positions[..index].count_of(at)
-        <= Int(standing_on_side(at, size, holds, leftovers) is :held | :left_over)
+        <= Int(status_on_side(at, size, holds, leftovers) is :held | :left_over)
     }
 
     if not (0 <= position < size) { fail Refusal.no_such_row(id_of(position)) }
@@ -119,14 +119,14 @@ fn Reconciliation.find_kept_apart(self, left: Set<Int>, right: Set<Int>) -> (Int
   }
 
   // There may be very many of either kind of pair, so this goes through whichever are fewer.
-  if i128(left.size) * right.size > @kept_apart.size {
-    for (a, b) in @kept_apart {
+  if i128(left.size) * right.size > @apart_positions.size {
+    for (a, b) in @apart_positions {
       if left.has(a) and right.has(b) { return (a, b) }
     }
   } else {
     for a in left {
       for b in right {
-        if @kept_apart.has((a, b)) { return (a, b) }
+        if @apart_positions.has((a, b)) { return (a, b) }
       }
     }
   }
@@ -134,13 +134,13 @@ fn Reconciliation.find_kept_apart(self, left: Set<Int>, right: Set<Int>) -> (Int
   none
 }
 
-// A row's standing, as check_side works it out.
-spec fn standing_on_side<T: Owned>(
+// A row's status, as check_side works it out.
+spec fn status_on_side<T: Owned>(
   position: Int,
   size: Size,
   holds: Holds,
   leftovers: [Leftover<T>],
-) -> Standing {
+) -> Status {
   if not (0 <= position < size) { return :missing }
   if holds.has(position) { return :held }
   if any leftover in leftovers { leftover.position == position } { :left_over } else { :matched }

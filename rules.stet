@@ -117,7 +117,7 @@ pub spec fn Reconciliation.has_held(self, a: Row<L>, b: Row<R>) -> Bool {
 
 // Whether a reviewer has kept the rows at a left and a right position apart.
 pub spec fn Reconciliation.has_kept_apart(self, left: Int, right: Int) -> Bool {
-  @kept_apart.has((left, right))
+  @apart_positions.has((left, right))
 }
 
 spec fn Reconciliation.matches_none_kept_apart(self) -> Bool {
@@ -658,24 +658,24 @@ spec fn Reconciliation.is_match_by_hand(
     }
 }
 
-spec type Standing = missing | matched | held | left_over
+spec type Status = missing | matched | held | left_over
 
-spec fn Reconciliation.standing(self, id: RowId) -> Standing {
+spec fn Reconciliation.status(self, id: RowId) -> Status {
   match id {
     :left(position) => {
       if not (0 <= position < @left_input.size) { return :missing }
       row = Row { position, item: @left_input[position] }
-      standing_by(times_among_left(@matches, row), times_among_left(@ambiguous, row))
+      status_by(times_among_left(@matches, row), times_among_left(@ambiguous, row))
     }
     :right(position) => {
       if not (0 <= position < @right_input.size) { return :missing }
       row = Row { position, item: @right_input[position] }
-      standing_by(times_among_right(@matches, row), times_among_right(@ambiguous, row))
+      status_by(times_among_right(@matches, row), times_among_right(@ambiguous, row))
     }
   }
 }
 
-spec fn standing_by(times_matched: Int, times_held: Int) -> Standing {
+spec fn status_by(times_matched: Int, times_held: Int) -> Status {
   if times_matched > 0 { :matched } else if times_held > 0 { :held } else { :left_over }
 }
 
@@ -689,17 +689,17 @@ spec fn times_named(id: RowId, left: [Int], right: [Int]) -> Int {
 // Whether these rows are all different, and each is held or left over.
 spec fn Reconciliation.may_name(self, left: [Int], right: [Int]) -> Bool {
   every id: RowId {
-    times_named(id, left, right) <= Int(@standing(id) is :held | :left_over)
+    times_named(id, left, right) <= Int(@status(id) is :held | :left_over)
   }
 }
 
 // Whether what a refusal says is true of a decision that names these rows.
 spec fn Reconciliation.bears_out(self, refusal: Refusal, left: [Int], right: [Int]) -> Bool {
   match refusal {
-    :no_such_row(id) => times_named(id, left, right) > 0 and @standing(id) == :missing
+    :no_such_row(id) => times_named(id, left, right) > 0 and @status(id) == :missing
     :named_twice(id) => times_named(id, left, right) > 1
-    :already_matched(id) => times_named(id, left, right) > 0 and @standing(id) == :matched
-    :not_held(id) => times_named(id, left, right) > 0 and @standing(id) == :left_over
+    :already_matched(id) => times_named(id, left, right) > 0 and @status(id) == :matched
+    :not_held(id) => times_named(id, left, right) > 0 and @status(id) == :left_over
     :empty_side => left.size == 0 or right.size == 0
     :kept_apart(pair) =>
       left.has(pair.left) and right.has(pair.right) and @has_kept_apart(pair.left, pair.right)

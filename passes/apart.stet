@@ -3,27 +3,32 @@
 import ./keys { cluster_by_key }
 import ./verdicts { Verdicts }
 
-// Each has the index of a left item, and that of a right one.
-pub type Pairs = Set<(Int, Int)>
+// The left and right indexes of each two leftovers that are kept apart. They count among the
+// leftovers, and aren't positions in the input.
+pub type Indexes = Set<(Int, Int)>
 
-pub fn are_within(pairs: Pairs, left_size: Size, right_size: Size) -> Bool {
-  pairs.all(pair => 0 <= pair.0 < left_size and 0 <= pair.1 < right_size)
+pub fn are_within(apart_indexes: Indexes, left_size: Size, right_size: Size) -> Bool {
+  apart_indexes.all(pair => 0 <= pair.0 < left_size and 0 <= pair.1 < right_size)
 }
 
 // Returns the keys that the two items of some pair share.
-pub fn shared_keys<K: Key + Copy>(pairs: Pairs, left_keys: [K?], right_keys: [K?]) -> Set<K> {
-  require are_within(pairs, left_keys.size, right_keys.size)
+pub fn shared_keys<K: Key + Copy>(
+  apart_indexes: Indexes,
+  left_keys: [K?],
+  right_keys: [K?],
+) -> Set<K> {
+  require are_within(apart_indexes, left_keys.size, right_keys.size)
   claim never panics
   claim every key: K {
-    result.has(key) == is_shared(pairs, left_keys, right_keys, key)
+    result.has(key) == is_shared(apart_indexes, left_keys, right_keys, key)
   }
 
   var shared = Set<K>()
-  for (left, right) in pairs {
+  for (left, right) in apart_indexes {
     invariant every key: K {
       shared.has(key) == any i in 0..left_keys.size {
         any j in 0..right_keys.size {
-          pairs.has((i, j))
+          apart_indexes.has((i, j))
             and not _rest.has((i, j))
             and left_keys[i] == key
             and right_keys[j] == key
@@ -41,7 +46,7 @@ pub fn shared_keys<K: Key + Copy>(pairs: Pairs, left_keys: [K?], right_keys: [K?
 // each item that's kept apart from all of its counterparts.
 pub fn correct_reasons<K: Key + Copy>(
   edit verdicts: Verdicts,
-  pairs: Pairs,
+  apart_indexes: Indexes,
   left_keys: [K?],
   right_keys: [K?],
 ) {
@@ -56,41 +61,41 @@ pub fn correct_reasons<K: Key + Copy>(
   claim every left, verdict in verdicts.left {
     verdict == (old verdicts).left[left].corrected(
       :kept_apart,
-      holds_for_all(right_keys, left_keys[left], right => pairs.has((left, right))),
+      all_with_key_pass(right_keys, left_keys[left], right => apart_indexes.has((left, right))),
     )
   }
 
   claim every right, verdict in verdicts.right {
     verdict == (old verdicts).right[right].corrected(
       :kept_apart,
-      holds_for_all(left_keys, right_keys[right], left => pairs.has((left, right))),
+      all_with_key_pass(left_keys, right_keys[right], left => apart_indexes.has((left, right))),
     )
   }
 
-  if pairs.is_empty() { return }
+  if apart_indexes.is_empty() { return }
   clusters = cluster_by_key(left_keys, right_keys)
   prove every left, maybe_key in left_keys {
     if maybe_key is some(key) {
       clusters.has(key)
-        and is_apart_from_all(clusters[key].right, right => pairs.has((left, right)))
-          == holds_for_all(right_keys, maybe_key, right => pairs.has((left, right)))
+        and is_apart_from_all(clusters[key].right, right => apart_indexes.has((left, right)))
+          == all_with_key_pass(right_keys, maybe_key, right => apart_indexes.has((left, right)))
     }
   }
 
   prove every right, maybe_key in right_keys {
     if maybe_key is some(key) {
       clusters.has(key)
-        and is_apart_from_all(clusters[key].left, left => pairs.has((left, right)))
-          == holds_for_all(left_keys, maybe_key, left => pairs.has((left, right)))
+        and is_apart_from_all(clusters[key].left, left => apart_indexes.has((left, right)))
+          == all_with_key_pass(left_keys, maybe_key, left => apart_indexes.has((left, right)))
     }
   }
 
   verdicts.correct_vetoed(
     :kept_apart,
     left => left_keys[left] is some(key)
-      and is_apart_from_all(clusters[key].right, right => pairs.has((left, right))),
+      and is_apart_from_all(clusters[key].right, right => apart_indexes.has((left, right))),
     right => right_keys[right] is some(key)
-      and is_apart_from_all(clusters[key].left, left => pairs.has((left, right))),
+      and is_apart_from_all(clusters[key].left, left => apart_indexes.has((left, right))),
   )
 }
 
@@ -103,19 +108,19 @@ fn is_apart_from_all(counterparts: [Size], is_apart: pure fn(Size) -> Bool uses 
 
 // Whether both items of some pair have a key.
 pub spec fn is_shared<K: Key + Copy>(
-  pairs: Pairs,
+  apart_indexes: Indexes,
   left_keys: [K?],
   right_keys: [K?],
   key: K,
 ) -> Bool {
   any i in 0..left_keys.size {
     any j in 0..right_keys.size {
-      pairs.has((i, j)) and left_keys[i] == key and right_keys[j] == key
+      apart_indexes.has((i, j)) and left_keys[i] == key and right_keys[j] == key
     }
   }
 }
 
 // Whether some items have a key, and all of their indexes pass a test.
-pub spec fn holds_for_all<K: Key + Copy>(keys: [K?], key: K?, test: fn(Size) -> Bool) -> Bool {
+pub spec fn all_with_key_pass<K: Key + Copy>(keys: [K?], key: K?, test: fn(Size) -> Bool) -> Bool {
   key is not none and keys.has(key) and every index, other in keys { other != key or test(index) }
 }

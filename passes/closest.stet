@@ -191,7 +191,7 @@ fn pair_off<K: Key + Copy>(
   claim if result is some(found) {
     found.left.size == left_keys.size
       and found.right.size == right_keys.size
-      and is_about(
+      and settles_the_candidates(
         found,
         (x, y) => are_candidates(left_keys, right_keys, x, y, is_allowed),
         distance,
@@ -472,7 +472,7 @@ pub spec fn wins(
 }
 
 // Whether the standings come from just these candidates and distances.
-spec fn is_about(
+spec fn settles_the_candidates(
   standings: Standings,
   may_pair: fn(Size, Size) -> Bool,
   distance: fn(Size, Size) -> Int?,

@@ -2,7 +2,7 @@
 
 part proofs/totals
 
-import ./apart { Pairs, is_shared, shared_keys }
+import ./apart { is_shared, shared_keys }
 import ./keys { cluster_by_key, indexes_of }
 import ./verdicts { Outcome, Totals, Verdicts }
 
@@ -14,16 +14,16 @@ pub data Side<K: Key + Copy> { keys: List<K?>, amounts: List<Int> } where keys.s
 pub fn decide<K: Key + Copy>(
   left: Side<K>,
   right: Side<K>,
-  kept_apart: Pairs,
+  apart_indexes: apart.Indexes,
   is_allowed: pure fn([Size], [Size]) -> Bool uses nothing,
 ) -> Verdicts {
   claim result.left.size == left.keys.size and result.right.size == right.keys.size
   claim every i, verdict in result.left {
-    verdict.outcome() == outcome_for(left.keys[i], left, right, kept_apart, is_allowed)
+    verdict.outcome() == outcome_for(left.keys[i], left, right, apart_indexes, is_allowed)
   }
 
   claim every j, verdict in result.right {
-    verdict.outcome() == outcome_for(right.keys[j], left, right, kept_apart, is_allowed)
+    verdict.outcome() == outcome_for(right.keys[j], left, right, apart_indexes, is_allowed)
   }
 
   claim every i in 0..left.keys.size {
@@ -37,7 +37,7 @@ pub fn decide<K: Key + Copy>(
 
   var verdicts = Verdicts.new(left.keys.size, right.keys.size)
   clusters = cluster_by_key(left.keys, right.keys)
-  apart_keys = shared_keys(kept_apart, left.keys, right.keys)
+  apart_keys = shared_keys(apart_indexes, left.keys, right.keys)
   for key, same_key in clusters {
     invariant verdicts.has_each_group()
     invariant verdicts.is_sound() and not verdicts.groups.has(:ambiguous)
@@ -49,7 +49,7 @@ pub fn decide<K: Key + Copy>(
         == if left.keys[i] is some(its) and _rest.has(its) {
           :no_key
         } else {
-          outcome_for(left.keys[i], left, right, kept_apart, is_allowed)
+          outcome_for(left.keys[i], left, right, apart_indexes, is_allowed)
         }
     }
 
@@ -58,7 +58,7 @@ pub fn decide<K: Key + Copy>(
         == if right.keys[j] is some(its) and _rest.has(its) {
           :no_key
         } else {
-          outcome_for(right.keys[j], left, right, kept_apart, is_allowed)
+          outcome_for(right.keys[j], left, right, apart_indexes, is_allowed)
         }
     }
 
@@ -116,14 +116,14 @@ pub spec fn outcome_for<K: Key + Copy>(
   maybe_key: K?,
   left: Side<K>,
   right: Side<K>,
-  kept_apart: Pairs,
+  apart_indexes: apart.Indexes,
   is_allowed: fn([Size], [Size]) -> Bool,
 ) -> Outcome {
   key = maybe_key else return :no_key
   if not left.keys.has(key) or not right.keys.has(key) { return :no_counterpart }
   totals = (total_for(left.keys, left.amounts, key), total_for(right.keys, right.amounts, key))
   if totals.0 != totals.1 { return :totals_differ(totals) }
-  if is_shared(kept_apart, left.keys, right.keys, key) { return :kept_apart }
+  if is_shared(apart_indexes, left.keys, right.keys, key) { return :kept_apart }
   if is_allowed(indexes_of(left.keys, key), indexes_of(right.keys, key)) {
     :grouped
   } else {

@@ -19,24 +19,24 @@ proof fn same_remains<L: Owned, R: Owned>(
   )
 }
 
-proof fn holds_give_standings<L: Owned, R: Owned>(books: Reconciliation<L, R>) {
+proof fn holds_give_statuses<L: Owned, R: Owned>(books: Reconciliation<L, R>) {
   require books.is_valid()
   claim every at: Int {
-    books.standing(:left(at))
-      == standing_on_side(at, books.left_size, books.left_holds, books.left_leftovers)
+    books.status(:left(at))
+      == status_on_side(at, books.left_size, books.left_holds, books.left_leftovers)
   }
 
   claim every at: Int {
-    books.standing(:right(at))
-      == standing_on_side(at, books.right_size, books.right_holds, books.right_leftovers)
+    books.status(:right(at))
+      == status_on_side(at, books.right_size, books.right_holds, books.right_leftovers)
   }
 
   leftovers_are_not_held(books)
 }
 
-proof fn matched_rows_stand_so<L: Owned, R: Owned>(books: Reconciliation<L, R>) {
+proof fn matches_give_statuses<L: Owned, R: Owned>(books: Reconciliation<L, R>) {
   require books.is_valid()
   claim every a: Row<L>, b: Row<R> {
-    if books.has_matched(a, b) { books.standing(:left(a.position)) == :matched }
+    if books.has_matched(a, b) { books.status(:left(a.position)) == :matched }
   }
 }

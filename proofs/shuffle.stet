@@ -13,7 +13,7 @@ pub fn shuffling_changes_no_match(
   passes: [Pass],
 ) -> ProofOnly<Bool> {
   proved require is_permutation(left, left_shuffled) and is_permutation(right, right_shuffled)
-  proved require every pass in passes { pass.kept_apart.size == 0 }
+  proved require every pass in passes { pass.apart_items.size == 0 }
   claim result
 
   var plain = start(left, right), mixed = start(left_shuffled, right_shuffled)
@@ -111,7 +111,7 @@ fn Pass.match_totals_in_both(self, edit plain: Numbers, edit mixed: Numbers) {
 spec fn Pass.knows_what_is_apart(self, numbers: Numbers) -> Bool {
   every a in numbers.left_leftovers {
     every b in numbers.right_leftovers {
-      numbers.has_kept_apart(a.position, b.position) == @kept_apart.has((a.item, b.item))
+      numbers.has_kept_apart(a.position, b.position) == @apart_items.has((a.item, b.item))
     }
   }
 }
@@ -119,7 +119,7 @@ spec fn Pass.knows_what_is_apart(self, numbers: Numbers) -> Bool {
 spec fn Pass.has_pair_kept_apart(self, numbers: Numbers, key: Int?) -> Bool {
   any a in lefts(numbers) {
     any b in rights(numbers) {
-      @kept_apart.has((a, b)) and @left.key(a) == key and @right.key(b) == key
+      @apart_items.has((a, b)) and @left.key(a) == key and @right.key(b) == key
     }
   }
 }
@@ -127,7 +127,7 @@ spec fn Pass.has_pair_kept_apart(self, numbers: Numbers, key: Int?) -> Bool {
 spec fn Pass.are_candidates(self, a: Int, b: Int) -> Bool {
   @left.key(a) is not none
     and @left.key(a) == @right.key(b)
-    and not @kept_apart.has((a, b))
+    and not @apart_items.has((a, b))
     and not @vetoed_pairs.has((a, b))
 }
 

@@ -17,7 +17,7 @@ fn Tables.is_flagged(self, item: Int) -> Bool { @flagged.has(item) }
 pub type Kind = pairs | closest | totals
 
 // A group is vetoed if its left side has more flagged items. That looks at every item in it, and
-// can single out any groups, since no two share an item. `kept_apart` isn't an argument of the
+// can single out any groups, since no two share an item. `apart_items` isn't an argument of the
 // pass. It stands for the pairs of items that a reviewer has kept apart by then.
 pub data Pass {
   name: Text,
@@ -26,7 +26,7 @@ pub data Pass {
   right: Tables,
   vetoed_pairs: Set<(Int, Int)>,
   distances: Map<(Int, Int), Int>,
-  kept_apart: Set<(Int, Int)>,
+  apart_items: Set<(Int, Int)>,
 }
 
 fn Pass.distance(self, a: Int, b: Int) -> Int { @distances.get((a, b)) else 0 }

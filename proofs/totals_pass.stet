@@ -34,7 +34,7 @@ proof fn indexes_lead_to_items<T: Owned, K: Key + Copy>(
 // rows.
 proof fn apart_by_index<L: Owned, R: Owned, K: Key + Copy>(
   books: Reconciliation<L, R>,
-  kept_apart: apart.Pairs,
+  apart_indexes: apart.Indexes,
   left_keys: [K?],
   right_keys: [K?],
   left_key: fn(L) -> K?,
@@ -48,12 +48,12 @@ proof fn apart_by_index<L: Owned, R: Owned, K: Key + Copy>(
     and every j, b in rights { right_keys[j] == right_key(b.item) }
   require every i, a in lefts {
     every j, b in rights {
-      kept_apart.has((i, j)) == books.has_kept_apart(a.position, b.position)
+      apart_indexes.has((i, j)) == books.has_kept_apart(a.position, b.position)
     }
   }
 
   claim every key: K {
-    apart.is_shared(kept_apart, left_keys, right_keys, key)
+    apart.is_shared(apart_indexes, left_keys, right_keys, key)
       == books.has_pair_kept_apart(key, left_key, right_key)
   }
 }

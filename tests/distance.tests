@@ -6,13 +6,13 @@ type Days = Reconciliation<Int, Int>
 
 fn days_between(a: Int, b: Int) -> Int { (a - b).abs() }
 
-fn pair_near(edit days: Days) {
+fn pair_closest(edit days: Days) {
   days.match_pairs("near", _ => 0, _ => 0, distance: days_between)
 }
 
 fn near(take left: List<Int>, take right: List<Int>) -> Days {
   var days = Days.new(left, right)
-  pair_near(edit days)
+  pair_closest(edit days)
   days
 }
 
@@ -91,11 +91,11 @@ test "any whole number will do as a distance" {
 test "a distance sees held rows only once they're released" {
   var days = Days.new([1, 10], [12, 2, 30])
   days.match_pairs("plain", _ => 0, _ => 0)
-  pair_near(edit days)
+  pair_closest(edit days)
   expect outline(days.ambiguous) == ["plain: [0, 1] [0, 1, 2]"] and days.matches.is_empty()
 
   days.release([0, 1], [0, 1, 2])
-  pair_near(edit days)
+  pair_closest(edit days)
   expect outline(days.matches).sorted() == ["near: [0] [1]", "near: [1] [0]"]
   expect reasons(days.right_leftovers) == [(2, [:ambiguous, :held, :beaten])]
 }

@@ -87,7 +87,7 @@ proof fn links_part_the_winners<K: Key + Copy>(
   distance: fn(Size, Size) -> Int?,
 ) {
   require standings.left.size == left_keys.size and standings.right.size == right_keys.size
-  require is_about(
+  require settles_the_candidates(
     standings,
     (x, y) => are_candidates(left_keys, right_keys, x, y, is_allowed),
     distance,
@@ -151,13 +151,13 @@ proof fn links_part_the_winners<K: Key + Copy>(
   }
 }
 
-// This spells out `is_about`, for the lemmas that need to look inside it.
+// This spells out `settles_the_candidates`, for the lemmas that need to look inside it.
 proof fn candidates_are_seen(
   standings: Standings,
   may_pair: fn(Size, Size) -> Bool,
   distance: fn(Size, Size) -> Int?,
 ) {
-  require is_about(standings, may_pair, distance)
+  require settles_the_candidates(standings, may_pair, distance)
   claim standings.is_sound()
   claim every left: Size, right: Size {
     if may_pair(left, right) {
@@ -176,7 +176,8 @@ proof fn standings_follow_the_rule(
   may_pair: fn(Size, Size) -> Bool,
   distance: fn(Size, Size) -> Int?,
 ) {
-  require is_about(standings, may_pair, distance) and verdicts_follow(verdicts, standings, may_pair)
+  require settles_the_candidates(standings, may_pair, distance)
+    and verdicts_follow(verdicts, standings, may_pair)
   require verdicts.left.size == standings.left.size and verdicts.right.size == standings.right.size
   require every left, verdict in verdicts.left {
     (verdict is :joins(_)) == (standings.left[left] != :free)
