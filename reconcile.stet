@@ -11,7 +11,7 @@ import ./passes/apart
 import ./passes/batch
 import ./passes/closest
 import ./passes/keys { indexes_of }
-import ./passes/pairs
+import ./passes/links
 import ./passes/totals
 import ./passes/verdicts { GroupKind, Outcome, Verdict, Verdicts, as_outcome }
 
@@ -223,7 +223,7 @@ pub fn Reconciliation.match_pairs<L: Owned, R: Owned, K: Key + Copy>(
             and left_key(x) == right_key(y)
             and answer(veto, x, y) == false,
         ) {
-          pairs.is_clear_pair(left_keys, right_keys, i, j, (left, right) => {
+          links.is_clear_pair(left_keys, right_keys, i, j, (left, right) => {
             @rules_out(apart_indexes, veto, left, right) == false
           })
         }
@@ -232,7 +232,7 @@ pub fn Reconciliation.match_pairs<L: Owned, R: Owned, K: Key + Copy>(
 
     prove every i in 0..@left_leftovers.size {
       every j in 0..@right_leftovers.size {
-        pairs.is_clear_pair(left_keys, right_keys, i, j, (left, right) => {
+        links.is_clear_pair(left_keys, right_keys, i, j, (left, right) => {
           @rules_out(apart_indexes, veto, left, right) == false
         })
           == @is_clear_pair(

@@ -3,7 +3,7 @@
 part proofs/closest
 
 import ./keys { Cluster, cluster_by_key, indexes_of }
-import ./pairs
+import ./links
 import ./standings { Pair, Standings }
 import ./verdicts { Verdicts }
 
@@ -30,22 +30,22 @@ pub fn decide<K: Key + Copy>(
   } {
     every left: Size, right: Size {
       result.matches(left, right)
-        == pairs.is_clear_pair(left_keys, right_keys, left, right, is_allowed)
+        == links.is_clear_pair(left_keys, right_keys, left, right, is_allowed)
     }
   }
 
   // An item that isn't beaten is grouped or missed just as it would be with no distance.
   claim every left, verdict in result.left {
-    plain_outcome = pairs.outcome_for(left_keys[left], right_keys, right => is_allowed(left, right))
+    plain_outcome = links.outcome_for(left_keys[left], right_keys, right => is_allowed(left, right))
     verdict.outcome() == plain_outcome.or_beaten(verdict == :missed(:beaten))
   }
 
   claim every right, verdict in result.right {
-    plain_outcome = pairs.outcome_for(right_keys[right], left_keys, left => is_allowed(left, right))
+    plain_outcome = links.outcome_for(right_keys[right], left_keys, left => is_allowed(left, right))
     verdict.outcome() == plain_outcome.or_beaten(verdict == :missed(:beaten))
   }
 
-  plain = pairs.decide(left_keys, right_keys, is_allowed)
+  plain = links.group(left_keys, right_keys, is_allowed)
   proof plain_verdicts_may_do(plain, left_keys, right_keys, is_allowed, distance)
   if not plain.groups.has(:ambiguous) { return plain }
 
@@ -59,7 +59,7 @@ pub fn decide<K: Key + Copy>(
   standings = pair_off(left_keys, right_keys, is_allowed, distance) else distance_failed()
 
   // A winning pair now has no rival, and those that are held still have theirs.
-  var verdicts = pairs.decide(left_keys, right_keys, (left, right) => {
+  var verdicts = links.group(left_keys, right_keys, (left, right) => {
     standings.links(left, right) and is_allowed(left, right)
   })
 
@@ -227,7 +227,7 @@ fn pair_off<K: Key + Copy>(
       same_key.right.count_of(index) == indexes_of(right_keys, key).count_of(index)
     }
 
-    prove pairs.has_no_repeats(same_key)
+    prove links.has_no_repeats(same_key)
     candidates = try list_candidates(same_key, is_allowed, distance)
     prove every pair in candidates {
       left_keys.get(pair.left) == some(some(key)) and right_keys.get(pair.right) == some(some(key))
@@ -267,13 +267,13 @@ fn list_candidates(
     }
   }
 
-  claim if result is some(found) and pairs.has_no_repeats(same_key) {
+  claim if result is some(found) and links.has_no_repeats(same_key) {
     found.all_distinct(pair => pair)
   }
 
   var candidates = List<Pair>()
   for i, left in same_key.left {
-    invariant if pairs.has_no_repeats(same_key) { candidates.all_distinct(pair => pair) }
+    invariant if links.has_no_repeats(same_key) { candidates.all_distinct(pair => pair) }
     invariant every pair: Pair {
       candidates.has(pair)
         == (same_key.left[..i].has(pair.left)
@@ -282,7 +282,7 @@ fn list_candidates(
     }
 
     for j, right in same_key.right {
-      invariant if pairs.has_no_repeats(same_key) { candidates.all_distinct(pair => pair) }
+      invariant if links.has_no_repeats(same_key) { candidates.all_distinct(pair => pair) }
       invariant every pair: Pair {
         candidates.has(pair)
           == (((same_key.left[..i].has(pair.left) and same_key.right.has(pair.right))

@@ -25,7 +25,7 @@ proof fn outcome_by_index<T: Owned, K: Key + Copy>(
   spec outcome = pair_outcome(key, others, key_of, is_kept_apart, is_vetoed)
 
   claim apart.all_with_key_pass(keys, key, is_listed) == (outcome == :kept_apart)
-  claim pairs.outcome_for(key, keys, is_allowed)
+  claim links.outcome_for(key, keys, is_allowed)
     == if outcome == :kept_apart { :vetoed } else { outcome }
 
   prove keys.has(key) == has_any(others, other => key_of(other.item) == key)

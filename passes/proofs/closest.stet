@@ -14,7 +14,7 @@ proof fn plain_verdicts_may_do<K: Key + Copy>(
   require plain.left.size == left_keys.size and plain.right.size == right_keys.size
   require every left: Size, right: Size {
     plain.matches(left, right)
-      == pairs.is_clear_pair(left_keys, right_keys, left, right, is_allowed)
+      == links.is_clear_pair(left_keys, right_keys, left, right, is_allowed)
   }
 
   require every left: Size, right: Size {
@@ -93,7 +93,7 @@ proof fn links_part_the_winners<K: Key + Copy>(
     distance,
   )
   claim every left: Size, right: Size {
-    standings.pairs(left, right) == pairs.is_clear_pair(
+    standings.pairs(left, right) == links.is_clear_pair(
       left_keys,
       right_keys,
       left,
@@ -103,8 +103,8 @@ proof fn links_part_the_winners<K: Key + Copy>(
   }
 
   claim every left, standing in standings.left {
-    plain = pairs.outcome_for(left_keys[left], right_keys, right => is_allowed(left, right))
-    linked = pairs.outcome_for(
+    plain = links.outcome_for(left_keys[left], right_keys, right => is_allowed(left, right))
+    linked = links.outcome_for(
       left_keys[left],
       right_keys,
       right => standings.links(left, right) and is_allowed(left, right),
@@ -117,8 +117,8 @@ proof fn links_part_the_winners<K: Key + Copy>(
   }
 
   claim every right, standing in standings.right {
-    plain = pairs.outcome_for(right_keys[right], left_keys, left => is_allowed(left, right))
-    linked = pairs.outcome_for(
+    plain = links.outcome_for(right_keys[right], left_keys, left => is_allowed(left, right))
+    linked = links.outcome_for(
       right_keys[right],
       left_keys,
       left => standings.links(left, right) and is_allowed(left, right),

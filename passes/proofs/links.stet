@@ -1,6 +1,6 @@
-// Lemmas for pairs.stet.
+// Lemmas for links.stet.
 
-part of pairs
+part of links
 
 proof fn first_two_differ(indexes: [Size]) {
   require every index: Size { indexes.count_of(index) <= 1 }

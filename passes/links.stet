@@ -1,12 +1,13 @@
-// The pass that pairs single items.
+// Groups the items that a chain of candidates links. A group of just two is a match, and any other
+// is ambiguous.
 
-part proofs/pairs
+part proofs/links
 
 import ./keys { Cluster, cluster_by_key, indexes_of }
 import ./verdicts { Outcome, Verdicts }
 
 // `is_allowed` takes a left and a right index, and is only asked about items whose keys are equal.
-pub fn decide<K: Key + Copy>(
+pub fn group<K: Key + Copy>(
   left_keys: [K?],
   right_keys: [K?],
   is_allowed: pure fn(Size, Size) -> Bool uses nothing,
@@ -98,7 +99,7 @@ pub fn decide<K: Key + Copy>(
     prove verdicts.is_undecided(same_key)
     spec before = verdicts
     if same_key.has_both_sides() {
-      decide_key(edit verdicts, same_key, is_allowed)
+      group_key(edit verdicts, same_key, is_allowed)
     } else {
       verdicts.miss(same_key, :no_counterpart)
     }
@@ -123,7 +124,7 @@ pub fn decide<K: Key + Copy>(
 }
 
 // Rules on the items that share one key. The veto may split them into several sets of rivals.
-fn decide_key(
+fn group_key(
   edit verdicts: Verdicts,
   same_key: Cluster,
   is_allowed: pure fn(Size, Size) -> Bool uses nothing,
