@@ -12,6 +12,7 @@ import ./passes/batch
 import ./passes/closest
 import ./passes/keys { indexes_of }
 import ./passes/links
+import ./passes/pairs
 import ./passes/totals
 import ./passes/verdicts { GroupKind, Outcome, Verdict, Verdicts, as_outcome }
 
@@ -198,7 +199,7 @@ pub fn Reconciliation.match_pairs<L: Owned, R: Owned, K: Key + Copy>(
   left_keys = keys_of(@left_leftovers, left_key)
   right_keys = keys_of(@right_leftovers, right_key)
   apart_indexes = @leftovers_kept_apart()
-  var decided = closest.decide(
+  var decided = pairs.decide(
     left_keys,
     right_keys,
     (left, right) => @rules_out(apart_indexes, veto, left, right) == false,

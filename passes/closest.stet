@@ -1,15 +1,16 @@
-// The pair pass when it may have a distance, which lets the closest candidates win.
+// Lets the closest candidates win, in a pair pass that has a distance.
 
 part proofs/closest
 
+import ./distances
 import ./keys { Cluster, cluster_by_key, indexes_of }
 import ./links
 import ./standings { Pair, Standings }
 import ./verdicts { Verdicts }
 
-// Both functions take a left and a right index. `distance` is only asked about candidates, and
-// returns none if the pass has no distance.
-pub fn decide<K: Key + Copy>(
+// Both functions take a left and a right index, and `distance` is asked about every two candidates.
+pub fn group<K: Key + Copy>(
+  plain: Verdicts,
   left_keys: [K?],
   right_keys: [K?],
   is_allowed: pure fn(Size, Size) -> Bool uses nothing,
@@ -23,17 +24,6 @@ pub fn decide<K: Key + Copy>(
     distance,
   )
 
-  // With no distance, it matches what a plain pass does.
-  claim if every left: Size, right: Size {
-    not are_candidates(left_keys, right_keys, left, right, is_allowed)
-      or distance(left, right) is none
-  } {
-    every left: Size, right: Size {
-      result.matches(left, right)
-        == links.is_clear_pair(left_keys, right_keys, left, right, is_allowed)
-    }
-  }
-
   // An item that isn't beaten is grouped or missed just as it would be with no distance.
   claim every left, verdict in result.left {
     plain_outcome = links.outcome_for(left_keys[left], right_keys, right => is_allowed(left, right))
@@ -45,18 +35,7 @@ pub fn decide<K: Key + Copy>(
     verdict.outcome() == plain_outcome.or_beaten(verdict == :missed(:beaten))
   }
 
-  plain = links.group(left_keys, right_keys, is_allowed)
-  proof plain_verdicts_may_do(plain, left_keys, right_keys, is_allowed, distance)
-  if not plain.groups.has(:ambiguous) { return plain }
-
-  // Asking about a single pair keeps a pass that has no distance from paying for the rest.
-  (a, b) = first_candidates(plain, left_keys, right_keys, is_allowed) else return plain
-  if distance(a, b) is none {
-    if measures_any(left_keys.size, right_keys.size, distance) { distance_failed() }
-    return plain
-  }
-
-  standings = pair_off(left_keys, right_keys, is_allowed, distance) else distance_failed()
+  standings = pair_off(left_keys, right_keys, is_allowed, distance) else distances.report_failure()
 
   // A winning pair now has no rival, and those that are held still have theirs.
   var verdicts = links.group(left_keys, right_keys, (left, right) => {
@@ -118,65 +97,6 @@ pub fn decide<K: Key + Copy>(
     distance,
   )
   verdicts
-}
-
-// Tells a distance that has failed for two candidates from the default, which always fails. Asking
-// about every pair would slow a pass that has no distance, so this runs along the two sides
-// together, with the right in each direction. They needn't be candidates, since any answer stops
-// the program.
-fn measures_any(
-  left_count: Size,
-  right_count: Size,
-  distance: pure fn(Size, Size) -> Int? uses nothing,
-) -> Bool {
-  claim if result {
-    any left in 0..left_count {
-      any right in 0..right_count { distance(left, right) is not none }
-    }
-  }
-
-  if left_count == 0 or right_count == 0 { return false }
-  for at in 0..max(left_count, right_count) {
-    (left, right) = (min(at, left_count - 1), min(at, right_count - 1))
-    if (distance(left, right) else distance(left, right_count - 1 - right)) is not none {
-      return true
-    }
-  }
-
-  false
-}
-
-fn distance_failed() -> never {
-  panic("a distance failed, but it has to return a number for every two candidates")
-}
-
-// Returns the indexes of two candidates, if the verdicts put any in a group.
-fn first_candidates<K: Key + Copy>(
-  plain: Verdicts,
-  left_keys: [K?],
-  right_keys: [K?],
-  is_allowed: pure fn(Size, Size) -> Bool uses nothing,
-) -> (Size, Size)? {
-  require plain.left.size == left_keys.size
-  claim if result is some((left, right)) {
-    are_candidates(left_keys, right_keys, left, right, is_allowed)
-  }
-
-  claim if result is none and plain.is_sound() and plain.groups.size > 0 {
-    any left, verdict in plain.left {
-      verdict is :joins(_) and every right: Size {
-        not are_candidates(left_keys, right_keys, left, right, is_allowed)
-      }
-    }
-  }
-
-  left = try plain.left.find_where(verdict => verdict is :joins(_))
-  key = try left_keys[left]
-  for right, other in right_keys {
-    if other == key and is_allowed(left, right) { return (left, right) }
-  }
-
-  none
 }
 
 // It works through one key at a time, so that it only has to keep that key's pairs.
