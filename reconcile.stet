@@ -10,7 +10,7 @@ part proofs/pair_pass, proofs/totals_pass
 import ./passes/apart
 import ./passes/batch
 import ./passes/closest
-import ./passes/keys { indexes_of }
+import ./passes/keys { Keys, indexes_of }
 import ./passes/links
 import ./passes/pairs
 import ./passes/totals
@@ -196,12 +196,10 @@ pub fn Reconciliation.match_pairs<L: Owned, R: Owned, K: Key + Copy>(
     })
   }
 
-  left_keys = keys_of(@left_leftovers, left_key)
-  right_keys = keys_of(@right_leftovers, right_key)
+  keys = Keys.new(keys_of(@left_leftovers, left_key), keys_of(@right_leftovers, right_key))
   apart_indexes = @leftovers_kept_apart()
   var decided = pairs.decide(
-    left_keys,
-    right_keys,
+    keys,
     (left, right) => @rules_out(apart_indexes, veto, left, right) == false,
     (left, right) => @distance_between(distance, left, right),
   )
@@ -224,7 +222,7 @@ pub fn Reconciliation.match_pairs<L: Owned, R: Owned, K: Key + Copy>(
             and left_key(x) == right_key(y)
             and answer(veto, x, y) == false,
         ) {
-          links.is_clear_pair(left_keys, right_keys, i, j, (left, right) => {
+          links.is_clear_pair(keys, i, j, (left, right) => {
             @rules_out(apart_indexes, veto, left, right) == false
           })
         }
@@ -233,7 +231,7 @@ pub fn Reconciliation.match_pairs<L: Owned, R: Owned, K: Key + Copy>(
 
     prove every i in 0..@left_leftovers.size {
       every j in 0..@right_leftovers.size {
-        links.is_clear_pair(left_keys, right_keys, i, j, (left, right) => {
+        links.is_clear_pair(keys, i, j, (left, right) => {
           @rules_out(apart_indexes, veto, left, right) == false
         })
           == @is_clear_pair(
@@ -269,8 +267,8 @@ pub fn Reconciliation.match_pairs<L: Owned, R: Owned, K: Key + Copy>(
 
   // The lemma below is about the verdicts and keys as they are here.
   spec ruled = decided
-  spec keys = (left_keys, right_keys)
-  apart.correct_reasons(edit decided, apart_indexes, left_keys, right_keys)
+  spec used_keys = keys
+  apart.correct_reasons(edit decided, apart_indexes, keys.left, keys.right)
 
   proof if was_valid {
     // Each left verdict is the one that the rule gives its item.
@@ -285,12 +283,12 @@ pub fn Reconciliation.match_pairs<L: Owned, R: Owned, K: Key + Copy>(
         ).or_beaten(decided.left[i] == :missed(:beaten))
     } by {
       outcome_by_index(
-        left_keys[i],
+        keys.left[i],
         @right_leftovers,
         right_key,
         at => @has_kept_apart(a.position, at),
         b => answer(veto, a.item, b) != false,
-        right_keys,
+        keys.right,
         j => apart_indexes.has((i, j)),
         j => @rules_out(apart_indexes, veto, i, j) == false,
       )
@@ -308,12 +306,12 @@ pub fn Reconciliation.match_pairs<L: Owned, R: Owned, K: Key + Copy>(
         ).or_beaten(decided.right[j] == :missed(:beaten))
     } by {
       outcome_by_index(
-        right_keys[j],
+        keys.right[j],
         @left_leftovers,
         left_key,
         at => @has_kept_apart(at, b.position),
         a => answer(veto, a, b.item) != false,
-        left_keys,
+        keys.left,
         i => apart_indexes.has((i, j)),
         i => @rules_out(apart_indexes, veto, i, j) == false,
       )
@@ -324,7 +322,7 @@ pub fn Reconciliation.match_pairs<L: Owned, R: Owned, K: Key + Copy>(
   proof if was_valid {
     only_leftovers_match(before, self, ruled)
     if has_no_distance {
-      clear_pairs_match(before, self, ruled, left_key, right_key, veto, keys)
+      clear_pairs_match(before, self, ruled, left_key, right_key, veto, used_keys)
     }
 
     prove every i, a in before.left_leftovers {
@@ -337,8 +335,7 @@ pub fn Reconciliation.match_pairs<L: Owned, R: Owned, K: Key + Copy>(
       before,
       self,
       ruled,
-      keys.0,
-      keys.1,
+      used_keys,
       (i, j) => before.rules_out(apart_indexes, veto, i, j) == false,
       (i, j) => before.distance_between(distance, i, j),
       (x, y) => before.are_candidates(x, y, left_key, right_key, veto),

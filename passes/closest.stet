@@ -3,7 +3,7 @@
 part proofs/closest
 
 import ./distances
-import ./keys { Cluster, cluster_by_key, indexes_of }
+import ./keys { Cluster, Keys, indexes_of }
 import ./links
 import ./standings { Pair, Standings }
 import ./verdicts { Verdicts }
@@ -11,41 +11,44 @@ import ./verdicts { Verdicts }
 // Both functions take a left and a right index, and `distance` is asked about every two candidates.
 pub fn group<K: Key + Copy>(
   plain: Verdicts,
-  left_keys: [K?],
-  right_keys: [K?],
+  keys: Keys<K>,
   is_allowed: pure fn(Size, Size) -> Bool uses nothing,
   distance: pure fn(Size, Size) -> Int? uses nothing,
 ) -> Verdicts {
-  claim result.is_sound()
-  claim result.left.size == left_keys.size and result.right.size == right_keys.size
-  claim follows_the_rule(
-    result,
-    (x, y) => are_candidates(left_keys, right_keys, x, y, is_allowed),
-    distance,
-  )
+  spec applies = keys.is_sound()
+
+  claim if applies { result.is_sound() }
+  claim result.left.size == keys.left.size and result.right.size == keys.right.size
+  claim if applies {
+    follows_the_rule(result, (x, y) => are_candidates(keys, x, y, is_allowed), distance)
+  }
 
   // An item that isn't beaten is grouped or missed just as it would be with no distance.
-  claim every left, verdict in result.left {
-    plain_outcome = links.outcome_for(left_keys[left], right_keys, right => is_allowed(left, right))
-    verdict.outcome() == plain_outcome.or_beaten(verdict == :missed(:beaten))
+  claim if applies {
+    every left, verdict in result.left {
+      plain_outcome =
+        links.outcome_for(keys.left[left], keys.right, right => is_allowed(left, right))
+      verdict.outcome() == plain_outcome.or_beaten(verdict == :missed(:beaten))
+    }
   }
 
-  claim every right, verdict in result.right {
-    plain_outcome = links.outcome_for(right_keys[right], left_keys, left => is_allowed(left, right))
-    verdict.outcome() == plain_outcome.or_beaten(verdict == :missed(:beaten))
+  claim if applies {
+    every right, verdict in result.right {
+      plain_outcome =
+        links.outcome_for(keys.right[right], keys.left, left => is_allowed(left, right))
+      verdict.outcome() == plain_outcome.or_beaten(verdict == :missed(:beaten))
+    }
   }
 
-  standings = pair_off(left_keys, right_keys, is_allowed, distance) else distances.report_failure()
+  standings = pair_off(keys, is_allowed, distance) else distances.report_failure()
 
   // A winning pair now has no rival, and those that are held still have theirs.
-  var verdicts = links.group(left_keys, right_keys, (left, right) => {
-    standings.links(left, right) and is_allowed(left, right)
-  })
+  var verdicts =
+    links.group(keys, (left, right) => { standings.links(left, right) and is_allowed(left, right) })
 
-  proof links_part_the_winners(standings, left_keys, right_keys, is_allowed, distance)
+  proof links_part_the_winners(standings, keys, is_allowed, distance)
   prove every left: Size, right: Size {
-    if are_candidates(left_keys, right_keys, left, right, is_allowed)
-        and standings.holds(left, right) {
+    if are_candidates(keys, left, right, is_allowed) and standings.holds(left, right) {
       standings.links(left, right)
         and verdicts.left[left] == verdicts.right[right]
         and verdicts.left[left] is :joins(_)
@@ -55,8 +58,7 @@ pub fn group<K: Key + Copy>(
 
   // So the group that they're both in is an ambiguous one.
   prove verdicts.has_each_group() and every left: Size, right: Size {
-    if are_candidates(left_keys, right_keys, left, right, is_allowed)
-        and standings.holds(left, right) {
+    if are_candidates(keys, left, right, is_allowed) and standings.holds(left, right) {
       verdicts.holds(left, right)
     }
   }
@@ -79,11 +81,7 @@ pub fn group<K: Key + Copy>(
       }
   }
 
-  prove verdicts_follow(
-    verdicts,
-    standings,
-    (x, y) => are_candidates(left_keys, right_keys, x, y, is_allowed),
-  )
+  prove verdicts_follow(verdicts, standings, (x, y) => are_candidates(keys, x, y, is_allowed))
   verdicts.correct_vetoed(
     :beaten,
     left => plain.left[left] is :joins(_),
@@ -93,7 +91,7 @@ pub fn group<K: Key + Copy>(
   proof standings_follow_the_rule(
     verdicts,
     standings,
-    (x, y) => are_candidates(left_keys, right_keys, x, y, is_allowed),
+    (x, y) => are_candidates(keys, x, y, is_allowed),
     distance,
   )
   verdicts
@@ -101,60 +99,78 @@ pub fn group<K: Key + Copy>(
 
 // It works through one key at a time, so that it only has to keep that key's pairs.
 fn pair_off<K: Key + Copy>(
-  left_keys: [K?],
-  right_keys: [K?],
+  keys: Keys<K>,
   is_allowed: pure fn(Size, Size) -> Bool uses nothing,
   distance: pure fn(Size, Size) -> Int? uses nothing,
 ) -> Standings? {
-  claim (result is not none)
-    == are_measured((x, y) => are_candidates(left_keys, right_keys, x, y, is_allowed), distance)
-  claim if result is some(found) {
-    found.left.size == left_keys.size
-      and found.right.size == right_keys.size
-      and settles_the_candidates(
-        found,
-        (x, y) => are_candidates(left_keys, right_keys, x, y, is_allowed),
-        distance,
-      )
+  spec applies = keys.is_sound()
+
+  claim if applies {
+    (result is not none) == are_measured((x, y) => are_candidates(keys, x, y, is_allowed), distance)
   }
 
-  var standings = Standings.new(left_keys.size, right_keys.size)
-  clusters = cluster_by_key(left_keys, right_keys)
-  for key, same_key in clusters {
-    invariant standings.left.size == left_keys.size and standings.right.size == right_keys.size
-    invariant standings.is_sound()
-    invariant every pair: Pair {
-      standings.seen.has(pair)
-        == (are_candidates(left_keys, right_keys, pair.left, pair.right, is_allowed)
-          and distance(pair.left, pair.right) == pair.distance
-          and left_keys[pair.left] is some(its)
-          and not _rest.has(its))
+  claim if applies {
+    if result is some(found) {
+      found.left.size == keys.left.size
+        and found.right.size == keys.right.size
+        and settles_the_candidates(
+          found,
+          (x, y) => are_candidates(keys, x, y, is_allowed),
+          distance,
+        )
     }
+  }
 
-    invariant every left: Size, right: Size {
-      if are_candidates(left_keys, right_keys, left, right, is_allowed)
-          and left_keys[left] is some(its)
-          and not _rest.has(its) {
-        is_an_int(distance(left, right))
+  var standings = Standings.new(keys.left.size, keys.right.size)
+  for key, same_key in keys.clusters {
+    invariant standings.left.size == keys.left.size and standings.right.size == keys.right.size
+    invariant if applies { standings.is_sound() }
+    invariant if applies {
+      every pair: Pair {
+        standings.seen.has(pair)
+          == (are_candidates(keys, pair.left, pair.right, is_allowed)
+            and distance(pair.left, pair.right) == pair.distance
+            and keys.left[pair.left] is some(its)
+            and not _rest.has(its))
       }
     }
 
-    prove every index: Size {
-      same_key.left.count_of(index) == indexes_of(left_keys, key).count_of(index)
+    invariant if applies {
+      every left: Size, right: Size {
+        if are_candidates(keys, left, right, is_allowed)
+            and keys.left[left] is some(its)
+            and not _rest.has(its) {
+          is_an_int(distance(left, right))
+        }
+      }
     }
 
-    prove every index: Size {
-      same_key.right.count_of(index) == indexes_of(right_keys, key).count_of(index)
+    prove if applies {
+      every index: Size {
+        same_key.left.count_of(index) == indexes_of(keys.left, key).count_of(index)
+      }
     }
 
-    prove links.has_no_repeats(same_key)
+    prove if applies {
+      every index: Size {
+        same_key.right.count_of(index) == indexes_of(keys.right, key).count_of(index)
+      }
+    }
+
+    prove if applies { links.has_no_repeats(same_key) }
     candidates = try list_candidates(same_key, is_allowed, distance)
-    prove every pair in candidates {
-      left_keys.get(pair.left) == some(some(key)) and right_keys.get(pair.right) == some(some(key))
+    prove if applies {
+      every pair in candidates {
+        keys.left.get(pair.left) == some(some(key))
+          and keys.right.get(pair.right) == some(some(key))
+      }
     }
 
-    prove every pair in standings.seen {
-      left_keys.get(pair.left) != some(some(key)) and right_keys.get(pair.right) != some(some(key))
+    prove if applies {
+      every pair in standings.seen {
+        keys.left.get(pair.left) != some(some(key))
+          and keys.right.get(pair.right) != some(some(key))
+      }
     }
 
     standings.settle(candidates)
@@ -223,16 +239,15 @@ fn list_candidates(
 // two indexes are candidates.
 
 pub inline spec fn are_candidates<K: Key + Copy>(
-  left_keys: [K?],
-  right_keys: [K?],
+  keys: Keys<K>,
   left: Size,
   right: Size,
   is_allowed: fn(Size, Size) -> Bool,
 ) -> Bool {
-  left < left_keys.size
-    and right < right_keys.size
-    and left_keys[left] is not none
-    and left_keys[left] == right_keys[right]
+  left < keys.left.size
+    and right < keys.right.size
+    and keys.left[left] is not none
+    and keys.left[left] == keys.right[right]
     and is_allowed(left, right)
 }
 

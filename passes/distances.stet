@@ -2,20 +2,20 @@
 // is one that always fails, and a failure arrives here as none.
 
 import ./closest { are_candidates }
+import ./keys { Keys }
 import ./verdicts { Verdicts }
 
 // `plain` has the groups that there would be with no distance. Asking about just two of their
 // candidates keeps a pass that has no distance from paying for the rest.
 pub fn is_given<K: Key + Copy>(
   plain: Verdicts,
-  left_keys: [K?],
-  right_keys: [K?],
+  keys: Keys<K>,
   is_allowed: pure fn(Size, Size) -> Bool uses nothing,
   distance: pure fn(Size, Size) -> Int? uses nothing,
 ) -> Bool {
-  (a, b) = first_candidates(plain, left_keys, right_keys, is_allowed) else return false
+  (a, b) = first_candidates(plain, keys, is_allowed) else return false
   if distance(a, b) is not none { return true }
-  if measures_any(left_keys.size, right_keys.size, distance) { report_failure() }
+  if measures_any(keys.left.size, keys.right.size, distance) { report_failure() }
   false
 }
 
@@ -27,26 +27,22 @@ pub fn report_failure() -> never {
 // Returns the indexes of two candidates, if the verdicts put any in a group.
 fn first_candidates<K: Key + Copy>(
   plain: Verdicts,
-  left_keys: [K?],
-  right_keys: [K?],
+  keys: Keys<K>,
   is_allowed: pure fn(Size, Size) -> Bool uses nothing,
 ) -> (Size, Size)? {
-  require plain.left.size == left_keys.size
-  claim if result is some((left, right)) {
-    are_candidates(left_keys, right_keys, left, right, is_allowed)
-  }
+  require plain.left.size == keys.left.size
+  claim if result is some((left, right)) { are_candidates(keys, left, right, is_allowed) }
 
   claim if result is none and plain.is_sound() and plain.groups.size > 0 {
     any left, verdict in plain.left {
-      verdict is :joins(_) and every right: Size {
-        not are_candidates(left_keys, right_keys, left, right, is_allowed)
-      }
+      verdict is :joins(_)
+        and every right: Size { not are_candidates(keys, left, right, is_allowed) }
     }
   }
 
   left = try plain.left.find_where(verdict => verdict is :joins(_))
-  key = try left_keys[left]
-  for right, other in right_keys {
+  key = try keys.left[left]
+  for right, other in keys.right {
     if other == key and is_allowed(left, right) { return (left, right) }
   }
 

@@ -7,6 +7,21 @@ pub data Cluster { left: List<Size> = [], right: List<Size> = [] }
 
 pub fn Cluster.has_both_sides(self) -> Bool { not @left.is_empty() and not @right.is_empty() }
 
+// The key of each item on each side, and the items that have each key.
+pub type Keys<K: Key + Copy> {
+  pub readonly left: List<K?>,
+  pub readonly right: List<K?>,
+  pub readonly clusters: Map<K, Cluster>,
+}
+
+pub fn Keys.new(take left: List<K?>, take right: List<K?>) -> Keys<K> {
+  claim identical(result.left, old left) and identical(result.right, old right)
+  claim result.is_sound()
+
+  clusters = cluster_by_key(left, right)
+  Keys { left, right, clusters }
+}
+
 // Returns the items that have each key. An item that has no key is left out.
 pub fn cluster_by_key<K: Key + Copy>(left_keys: [K?], right_keys: [K?]) -> Map<K, Cluster> {
   claim every key: K {
@@ -41,6 +56,17 @@ pub fn cluster_by_key<K: Key + Copy>(left_keys: [K?], right_keys: [K?]) -> Map<K
   }
 
   clusters
+}
+
+// The claims above are written in terms of these definitions.
+
+// Whether the clusters are those of the two lists.
+pub spec fn Keys.is_sound(self) -> Bool {
+  opaque
+  (every key: K { @clusters.has(key) == (@left.has(key) or @right.has(key)) })
+    and every key, cluster in @clusters {
+      cluster.left == indexes_of(@left, key) and cluster.right == indexes_of(@right, key)
+    }
 }
 
 pub spec fn Cluster.has_both(self, left: Size, right: Size) -> Bool {

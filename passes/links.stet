@@ -3,100 +3,127 @@
 
 part proofs/links
 
-import ./keys { Cluster, cluster_by_key, indexes_of }
+import ./keys { Cluster, Keys, indexes_of }
 import ./verdicts { Outcome, Verdicts }
 
 // `is_allowed` takes a left and a right index, and is only asked about items whose keys are equal.
 pub fn group<K: Key + Copy>(
-  left_keys: [K?],
-  right_keys: [K?],
+  keys: Keys<K>,
   is_allowed: pure fn(Size, Size) -> Bool uses nothing,
 ) -> Verdicts {
-  claim every left: Size, right: Size {
-    result.matches(left, right) == is_clear_pair(left_keys, right_keys, left, right, is_allowed)
+  spec applies = keys.is_sound()
+
+  claim if applies {
+    every left: Size, right: Size {
+      result.matches(left, right) == is_clear_pair(keys, left, right, is_allowed)
+    }
   }
 
-  claim result.is_sound()
-  claim result.left.size == left_keys.size and result.right.size == right_keys.size
-  claim every left, verdict in result.left {
-    verdict.outcome() == outcome_for(left_keys[left], right_keys, right => is_allowed(left, right))
+  claim if applies { result.is_sound() }
+  claim result.left.size == keys.left.size and result.right.size == keys.right.size
+  claim if applies {
+    every left, verdict in result.left {
+      verdict.outcome()
+        == outcome_for(keys.left[left], keys.right, right => is_allowed(left, right))
+    }
   }
 
-  claim every right, verdict in result.right {
-    verdict.outcome() == outcome_for(right_keys[right], left_keys, left => is_allowed(left, right))
+  claim if applies {
+    every right, verdict in result.right {
+      verdict.outcome()
+        == outcome_for(keys.right[right], keys.left, left => is_allowed(left, right))
+    }
   }
 
   // Two candidates get the same verdict, so they're in the same group.
-  claim every left, key in left_keys {
-    every right in 0..right_keys.size {
-      if key is not none and right_keys[right] == key and is_allowed(left, right) {
-        result.left[left] == result.right[right]
+  claim if applies {
+    every left, key in keys.left {
+      every right in 0..keys.right.size {
+        if key is not none and keys.right[right] == key and is_allowed(left, right) {
+          result.left[left] == result.right[right]
+        }
       }
     }
   }
 
-  var verdicts = Verdicts.new(left_keys.size, right_keys.size)
-  clusters = cluster_by_key(left_keys, right_keys)
-  for key, same_key in clusters {
-    invariant verdicts.is_sound()
-    invariant every left: Size, right: Size {
-      verdicts.matches(left, right)
-        == (is_clear_pair(left_keys, right_keys, left, right, is_allowed)
-          and left_keys[left] is some(common)
-          and not _rest.has(common))
+  var verdicts = Verdicts.new(keys.left.size, keys.right.size)
+  for key, same_key in keys.clusters {
+    invariant if applies { verdicts.is_sound() }
+    invariant if applies {
+      every left: Size, right: Size {
+        verdicts.matches(left, right)
+          == (is_clear_pair(keys, left, right, is_allowed)
+            and keys.left[left] is some(common)
+            and not _rest.has(common))
+      }
     }
 
     // The items whose key is done have their verdicts, and the others are as they started.
-    invariant verdicts.left.size == left_keys.size and verdicts.right.size == right_keys.size
-    invariant every left, verdict in verdicts.left {
-      verdict.outcome()
-        == if left_keys[left] is some(its) and _rest.has(its) {
-          :no_key
-        } else {
-          outcome_for(left_keys[left], right_keys, right => is_allowed(left, right))
-        }
+    invariant verdicts.left.size == keys.left.size and verdicts.right.size == keys.right.size
+    invariant if applies {
+      every left, verdict in verdicts.left {
+        verdict.outcome()
+          == if keys.left[left] is some(its) and _rest.has(its) {
+            :no_key
+          } else {
+            outcome_for(keys.left[left], keys.right, right => is_allowed(left, right))
+          }
+      }
     }
 
-    invariant every right, verdict in verdicts.right {
-      verdict.outcome()
-        == if right_keys[right] is some(its) and _rest.has(its) {
-          :no_key
-        } else {
-          outcome_for(right_keys[right], left_keys, left => is_allowed(left, right))
-        }
+    invariant if applies {
+      every right, verdict in verdicts.right {
+        verdict.outcome()
+          == if keys.right[right] is some(its) and _rest.has(its) {
+            :no_key
+          } else {
+            outcome_for(keys.right[right], keys.left, left => is_allowed(left, right))
+          }
+      }
     }
 
-    invariant every left, maybe_key in left_keys {
-      every right in 0..right_keys.size {
-        if maybe_key is not none and right_keys[right] == maybe_key and is_allowed(left, right) {
-          verdicts.left[left] == verdicts.right[right]
+    invariant if applies {
+      every left, maybe_key in keys.left {
+        every right in 0..keys.right.size {
+          if maybe_key is not none and keys.right[right] == maybe_key and is_allowed(left, right) {
+            verdicts.left[left] == verdicts.right[right]
+          }
         }
       }
     }
 
-    prove every index: Size {
-      same_key.left.has(index) == (index < left_keys.size and left_keys[index] == key)
+    prove if applies {
+      every index: Size {
+        same_key.left.has(index) == (index < keys.left.size and keys.left[index] == key)
+      }
     }
 
-    prove every index: Size {
-      same_key.right.has(index) == (index < right_keys.size and right_keys[index] == key)
+    prove if applies {
+      every index: Size {
+        same_key.right.has(index) == (index < keys.right.size and keys.right[index] == key)
+      }
     }
 
-    prove every left: Size, right: Size {
-      is_alone(same_key, left, right, is_allowed)
-        == (is_clear_pair(left_keys, right_keys, left, right, is_allowed)
-          and left_keys[left] == key)
+    prove if applies {
+      every left: Size, right: Size {
+        is_alone(same_key, left, right, is_allowed)
+          == (is_clear_pair(keys, left, right, is_allowed) and keys.left[left] == key)
+      }
     }
 
-    prove every index: Size {
-      same_key.left.count_of(index) == indexes_of(left_keys, key).count_of(index)
+    prove if applies {
+      every index: Size {
+        same_key.left.count_of(index) == indexes_of(keys.left, key).count_of(index)
+      }
     }
 
-    prove every index: Size {
-      same_key.right.count_of(index) == indexes_of(right_keys, key).count_of(index)
+    prove if applies {
+      every index: Size {
+        same_key.right.count_of(index) == indexes_of(keys.right, key).count_of(index)
+      }
     }
 
-    prove verdicts.is_undecided(same_key)
+    prove if applies { verdicts.is_undecided(same_key) }
     spec before = verdicts
     if same_key.has_both_sides() {
       group_key(edit verdicts, same_key, is_allowed)
@@ -105,18 +132,24 @@ pub fn group<K: Key + Copy>(
     }
 
     // Without these three steps, the last invariant needs a long search.
-    prove every left in same_key.left {
-      every right in same_key.right {
-        if is_allowed(left, right) { verdicts.left[left] == verdicts.right[right] }
+    prove if applies {
+      every left in same_key.left {
+        every right in same_key.right {
+          if is_allowed(left, right) { verdicts.left[left] == verdicts.right[right] }
+        }
       }
     }
 
-    prove every left in 0..left_keys.size {
-      left_keys[left] == key or verdicts.left[left] == before.left[left]
+    prove if applies {
+      every left in 0..keys.left.size {
+        keys.left[left] == key or verdicts.left[left] == before.left[left]
+      }
     }
 
-    prove every right in 0..right_keys.size {
-      right_keys[right] == key or verdicts.right[right] == before.right[right]
+    prove if applies {
+      every right in 0..keys.right.size {
+        keys.right[right] == key or verdicts.right[right] == before.right[right]
+      }
     }
   }
 
@@ -470,27 +503,26 @@ spec fn has_candidate(others: [Int], is_allowed: fn(Size) -> Bool) -> Bool {
 
 // Whether two items are each other's only candidate.
 pub spec fn is_clear_pair<K: Key + Copy>(
-  left_keys: [K?],
-  right_keys: [K?],
+  keys: Keys<K>,
   left: Size,
   right: Size,
   is_allowed: fn(Size, Size) -> Bool,
 ) -> Bool {
-  left < left_keys.size
-    and right < right_keys.size
-    and left_keys[left] is not none
-    and left_keys[left] == right_keys[right]
+  left < keys.left.size
+    and right < keys.right.size
+    and keys.left[left] is not none
+    and keys.left[left] == keys.right[right]
     and is_allowed(left, right)
     and (every rival: Size {
-      if rival < left_keys.size
-          and left_keys[rival] == right_keys[right]
+      if rival < keys.left.size
+          and keys.left[rival] == keys.right[right]
           and is_allowed(rival, right) {
         rival == left
       }
     })
     and every rival: Size {
-      if rival < right_keys.size
-          and right_keys[rival] == left_keys[left]
+      if rival < keys.right.size
+          and keys.right[rival] == keys.left[left]
           and is_allowed(left, rival) {
         rival == right
       }

@@ -49,11 +49,11 @@ proof fn clear_pairs_match<L: Owned, R: Owned, K: Key + Copy>(
   left_key: fn(L) -> K?,
   right_key: fn(R) -> K?,
   veto: pure fn(L, R) -> Bool uses nothing,
-  keys: (List<K?>, List<K?>),
+  keys: Keys<K>,
 ) {
   // The keys show that the key functions return.
-  require every i, a in before.left_leftovers { keys.0.get(i) == some(left_key(a.item)) }
-  require every j, b in before.right_leftovers { keys.1.get(j) == some(right_key(b.item)) }
+  require every i, a in before.left_leftovers { keys.left.get(i) == some(left_key(a.item)) }
+  require every j, b in before.right_leftovers { keys.right.get(j) == some(right_key(b.item)) }
   require after.has_matched_as(before, decided)
   require every i in 0..before.left_leftovers.size {
     every j in 0..before.right_leftovers.size {
@@ -137,8 +137,7 @@ proof fn distances_by_index<L: Owned, R: Owned, K: Key + Copy>(
   before: Reconciliation<L, R>,
   after: Reconciliation<L, R>,
   decided: Verdicts,
-  left_keys: [K?],
-  right_keys: [K?],
+  keys: Keys<K>,
   is_allowed: fn(Size, Size) -> Bool,
   distance_at: fn(Size, Size) -> Int?,
   are_candidates: fn(Row<L>, Row<R>) -> Bool,
@@ -149,10 +148,10 @@ proof fn distances_by_index<L: Owned, R: Owned, K: Key + Copy>(
 
   require before.is_valid()
   require decided.left.size == lefts.size and decided.right.size == rights.size
-  require left_keys.size == lefts.size and right_keys.size == rights.size
+  require keys.left.size == lefts.size and keys.right.size == rights.size
   require closest.follows_the_rule(
     decided,
-    (x, y) => closest.are_candidates(left_keys, right_keys, x, y, is_allowed),
+    (x, y) => closest.are_candidates(keys, x, y, is_allowed),
     distance_at,
   )
   require after.has_matched_as(before, decided)
@@ -164,8 +163,7 @@ proof fn distances_by_index<L: Owned, R: Owned, K: Key + Copy>(
 
   require every i, a in lefts {
     every j, b in rights {
-      closest.are_candidates(left_keys, right_keys, i, j, is_allowed)
-        == are_candidates(a.row(), b.row())
+      closest.are_candidates(keys, i, j, is_allowed) == are_candidates(a.row(), b.row())
     }
   }
 
@@ -213,7 +211,7 @@ proof fn distances_by_index<L: Owned, R: Owned, K: Key + Copy>(
         decided,
         i,
         j,
-        (x, y) => closest.are_candidates(left_keys, right_keys, x, y, is_allowed),
+        (x, y) => closest.are_candidates(keys, x, y, is_allowed),
         distance_at,
       )
     }
@@ -224,7 +222,7 @@ proof fn distances_by_index<L: Owned, R: Owned, K: Key + Copy>(
       decided,
       i,
       j,
-      (x, y) => closest.are_candidates(left_keys, right_keys, x, y, is_allowed),
+      (x, y) => closest.are_candidates(keys, x, y, is_allowed),
       distance_at,
       are_candidates,
       distance,
@@ -233,12 +231,12 @@ proof fn distances_by_index<L: Owned, R: Owned, K: Key + Copy>(
 
   prove closest.ends_fairly(
     decided,
-    (x, y) => closest.are_candidates(left_keys, right_keys, x, y, is_allowed),
+    (x, y) => closest.are_candidates(keys, x, y, is_allowed),
     distance_at,
   )
   prove every i in 0..lefts.size {
     every j in 0..rights.size {
-      if closest.are_candidates(left_keys, right_keys, i, j, is_allowed) {
+      if closest.are_candidates(keys, i, j, is_allowed) {
         decided.matches(i, j)
           or decided.holds(i, j)
           or closest.has_closer_right(decided, i, j, distance_at)
@@ -257,7 +255,7 @@ proof fn distances_by_index<L: Owned, R: Owned, K: Key + Copy>(
 
   prove closest.beats_the_losers(
     decided,
-    (x, y) => closest.are_candidates(left_keys, right_keys, x, y, is_allowed),
+    (x, y) => closest.are_candidates(keys, x, y, is_allowed),
     distance_at,
   )
   prove every i, a in lefts {
@@ -265,7 +263,7 @@ proof fn distances_by_index<L: Owned, R: Owned, K: Key + Copy>(
       == closest.has_lost_every_right(
         decided,
         i,
-        (x, y) => closest.are_candidates(left_keys, right_keys, x, y, is_allowed),
+        (x, y) => closest.are_candidates(keys, x, y, is_allowed),
         distance_at,
       )
   }
@@ -275,16 +273,13 @@ proof fn distances_by_index<L: Owned, R: Owned, K: Key + Copy>(
       == closest.has_lost_every_left(
         decided,
         j,
-        (x, y) => closest.are_candidates(left_keys, right_keys, x, y, is_allowed),
+        (x, y) => closest.are_candidates(keys, x, y, is_allowed),
         distance_at,
       )
   }
 
   prove if before.has_distances(are_candidates, distance) {
-    closest.are_measured(
-      (x, y) => closest.are_candidates(left_keys, right_keys, x, y, is_allowed),
-      distance_at,
-    )
+    closest.are_measured((x, y) => closest.are_candidates(keys, x, y, is_allowed), distance_at)
   }
 
   prove if before.has_distances(are_candidates, distance) {
@@ -294,7 +289,7 @@ proof fn distances_by_index<L: Owned, R: Owned, K: Key + Copy>(
           decided,
           i,
           j,
-          (x, y) => closest.are_candidates(left_keys, right_keys, x, y, is_allowed),
+          (x, y) => closest.are_candidates(keys, x, y, is_allowed),
           distance_at,
         )
       }

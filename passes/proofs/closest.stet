@@ -6,21 +6,19 @@ part of closest
 // free.
 proof fn links_part_the_winners<K: Key + Copy>(
   standings: Standings,
-  left_keys: [K?],
-  right_keys: [K?],
+  keys: Keys<K>,
   is_allowed: fn(Size, Size) -> Bool,
   distance: fn(Size, Size) -> Int?,
 ) {
-  require standings.left.size == left_keys.size and standings.right.size == right_keys.size
+  require standings.left.size == keys.left.size and standings.right.size == keys.right.size
   require settles_the_candidates(
     standings,
-    (x, y) => are_candidates(left_keys, right_keys, x, y, is_allowed),
+    (x, y) => are_candidates(keys, x, y, is_allowed),
     distance,
   )
   claim every left: Size, right: Size {
     standings.pairs(left, right) == links.is_clear_pair(
-      left_keys,
-      right_keys,
+      keys,
       left,
       right,
       (x, y) => standings.links(x, y) and is_allowed(x, y),
@@ -28,10 +26,10 @@ proof fn links_part_the_winners<K: Key + Copy>(
   }
 
   claim every left, standing in standings.left {
-    plain = links.outcome_for(left_keys[left], right_keys, right => is_allowed(left, right))
+    plain = links.outcome_for(keys.left[left], keys.right, right => is_allowed(left, right))
     linked = links.outcome_for(
-      left_keys[left],
-      right_keys,
+      keys.left[left],
+      keys.right,
       right => standings.links(left, right) and is_allowed(left, right),
     )
     if standing != :free {
@@ -42,10 +40,10 @@ proof fn links_part_the_winners<K: Key + Copy>(
   }
 
   claim every right, standing in standings.right {
-    plain = links.outcome_for(right_keys[right], left_keys, left => is_allowed(left, right))
+    plain = links.outcome_for(keys.right[right], keys.left, left => is_allowed(left, right))
     linked = links.outcome_for(
-      right_keys[right],
-      left_keys,
+      keys.right[right],
+      keys.left,
       left => standings.links(left, right) and is_allowed(left, right),
     )
     if standing != :free {
@@ -55,23 +53,17 @@ proof fn links_part_the_winners<K: Key + Copy>(
     }
   }
 
-  candidates_are_seen(
-    standings,
-    (x, y) => are_candidates(left_keys, right_keys, x, y, is_allowed),
-    distance,
-  )
+  candidates_are_seen(standings, (x, y) => are_candidates(keys, x, y, is_allowed), distance)
 
   prove every left, standing in standings.left {
-    (standing != :free) == any right in 0..right_keys.size {
-      are_candidates(left_keys, right_keys, left, right, is_allowed)
-        and standings.links(left, right)
+    (standing != :free) == any right in 0..keys.right.size {
+      are_candidates(keys, left, right, is_allowed) and standings.links(left, right)
     }
   }
 
   prove every right, standing in standings.right {
-    (standing != :free) == any left in 0..left_keys.size {
-      are_candidates(left_keys, right_keys, left, right, is_allowed)
-        and standings.links(left, right)
+    (standing != :free) == any left in 0..keys.left.size {
+      are_candidates(keys, left, right, is_allowed) and standings.links(left, right)
     }
   }
 }
