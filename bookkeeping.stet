@@ -124,7 +124,7 @@ fn batch_of<T: Owned>(leftovers: [Leftover<T>], indexes: [Size]) -> Batch<T> {
 // Moves each leftover to where its verdict says.
 fn Reconciliation.apply(edit self, pass: Str, decided: Verdicts) {
   require decided.left.size == @left_leftovers.size and decided.right.size == @right_leftovers.size
-  require decided.has_each_group()
+  require decided.is_complete()
   claim never panics
 
   spec was_valid = (old self).is_valid()
@@ -403,6 +403,7 @@ fn deal<T: Owned>(
       :missed(reason) => {
         leftovers.push(Leftover { position, item, misses: misses + [Miss { pass, reason }] })
       }
+      :undecided => panic("a pass gives every item a group or a reason")
     }
   }
 

@@ -3,7 +3,7 @@
 
 part proofs/links
 
-import ./keys { Cluster, Keys, indexes_of }
+import ./keys { Cluster, Keys, indexes_of, without_key }
 import ./verdicts { Outcome, Verdicts }
 
 // `is_allowed` takes a left and a right index, and is only asked about items whose keys are equal.
@@ -47,6 +47,7 @@ pub fn group<K: Key + Copy>(
   }
 
   var verdicts = Verdicts.new(keys.left.size, keys.right.size)
+  verdicts.miss(without_key(keys.left, keys.right), :no_key)
   for key, same_key in keys.clusters {
     invariant if applies { verdicts.is_sound() }
     invariant if applies {
@@ -58,13 +59,13 @@ pub fn group<K: Key + Copy>(
       }
     }
 
-    // The items whose key is done have their verdicts, and the others are as they started.
+    // The items whose key is done have their verdicts, and the others are undecided.
     invariant verdicts.left.size == keys.left.size and verdicts.right.size == keys.right.size
     invariant if applies {
       every left, verdict in verdicts.left {
         verdict.outcome()
           == if keys.left[left] is some(its) and _rest.has(its) {
-            :no_key
+            :undecided
           } else {
             outcome_for(keys.left[left], keys.right, right => is_allowed(left, right))
           }
@@ -75,7 +76,7 @@ pub fn group<K: Key + Copy>(
       every right, verdict in verdicts.right {
         verdict.outcome()
           == if keys.right[right] is some(its) and _rest.has(its) {
-            :no_key
+            :undecided
           } else {
             outcome_for(keys.right[right], keys.left, left => is_allowed(left, right))
           }

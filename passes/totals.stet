@@ -3,7 +3,7 @@
 part proofs/totals
 
 import ./apart { is_shared, shared_keys }
-import ./keys { cluster_by_key, indexes_of }
+import ./keys { cluster_by_key, indexes_of, without_key }
 import ./verdicts { Outcome, Totals, Verdicts }
 
 // The key and the amount of each item on one side. An amount only counts if its item has a key.
@@ -36,18 +36,19 @@ pub fn decide<K: Key + Copy>(
   claim result.is_sound() and not result.groups.has(:ambiguous)
 
   var verdicts = Verdicts.new(left.keys.size, right.keys.size)
+  verdicts.miss(without_key(left.keys, right.keys), :no_key)
   clusters = cluster_by_key(left.keys, right.keys)
   apart_keys = shared_keys(apart_indexes, left.keys, right.keys)
   for key, same_key in clusters {
     invariant verdicts.has_each_group()
     invariant verdicts.is_sound() and not verdicts.groups.has(:ambiguous)
 
-    // The items whose key is done have their verdicts, and the others are as they started.
+    // The items whose key is done have their verdicts, and the others are undecided.
     invariant verdicts.left.size == left.keys.size and verdicts.right.size == right.keys.size
     invariant every i, verdict in verdicts.left {
       verdict.outcome()
         == if left.keys[i] is some(its) and _rest.has(its) {
-          :no_key
+          :undecided
         } else {
           outcome_for(left.keys[i], left, right, apart_indexes, is_allowed)
         }
@@ -56,7 +57,7 @@ pub fn decide<K: Key + Copy>(
     invariant every j, verdict in verdicts.right {
       verdict.outcome()
         == if right.keys[j] is some(its) and _rest.has(its) {
-          :no_key
+          :undecided
         } else {
           outcome_for(right.keys[j], left, right, apart_indexes, is_allowed)
         }

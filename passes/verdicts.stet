@@ -41,8 +41,9 @@ Reason is Shown {
 
 pub type GroupKind = matched | ambiguous
 
-// An item either joins one of the pass's groups, given by its number, or stays a leftover.
-pub type Verdict = joins(Size) | missed(Reason)
+// An item either joins one of the pass's groups, given by its number, or stays a leftover. It's
+// only undecided while the pass is at work.
+pub type Verdict = undecided | joins(Size) | missed(Reason)
 
 // Each item has a single verdict, so no pass can lose one or put it in two groups.
 pub type Verdicts {
@@ -51,27 +52,33 @@ pub type Verdicts {
   pub readonly groups: List<GroupKind>,
 }
 
-// A pass rules on every item that has a key, so the rest keep the verdict that they start with.
 pub fn Verdicts.new(left_count: Size, right_count: Size) -> Verdicts {
   claim result.left.size == left_count
     and result.right.size == right_count
     and result.groups.size == 0
     and result.is_sound()
-  claim (every verdict in result.left { verdict == :missed(:no_key) })
-    and every verdict in result.right { verdict == :missed(:no_key) }
+  claim (every verdict in result.left { verdict == :undecided })
+    and every verdict in result.right { verdict == :undecided }
   claim every left: Size, right: Size { not result.matches(left, right) }
 
   Verdicts {
-    left: List.filled(left_count, Verdict.missed(:no_key)),
-    right: List.filled(right_count, Verdict.missed(:no_key)),
+    left: List.filled(left_count, Verdict.undecided),
+    right: List.filled(right_count, Verdict.undecided),
     groups: [],
   }
 }
 
-// Whether every group that an item joins exists.
-pub fn Verdicts.has_each_group(self) -> Bool {
-  @left.all(verdict => verdict is not :joins(number) or number < @groups.size)
-    and @right.all(verdict => verdict is not :joins(number) or number < @groups.size)
+// Whether every item has a reason, or joins a group that exists.
+pub fn Verdicts.is_complete(self) -> Bool {
+  @left.all(verdict => @is_final(verdict)) and @right.all(verdict => @is_final(verdict))
+}
+
+fn Verdicts.is_final(self, verdict: Verdict) -> Bool {
+  match verdict {
+    :undecided => false
+    :joins(number) => number < @groups.size
+    :missed(_) => true
+  }
 }
 
 // Whether each of a cluster's items has a verdict.
@@ -155,9 +162,10 @@ fn set_all(edit side: List<Verdict>, indexes: [Size], verdict: Verdict) {
   for index in indexes { side[index] = verdict }
 }
 
-// What a pass does with an item, as a claim says it. `grouped` is matched or held, and the other
-// cases are Reason's, but with totals that have no limit.
+// What a pass does with an item, as a claim says it. `grouped` is matched or held, and the cases
+// after it are Reason's, but with totals that have no limit.
 pub spec type Outcome =
+  | undecided
   | grouped
   | no_key
   | no_counterpart
@@ -175,6 +183,7 @@ pub spec fn Outcome.or_beaten(self, has_lost_all: Bool) -> Outcome {
 
 pub spec fn Verdict.outcome(self) -> Outcome {
   match self {
+    :undecided => :undecided
     :joins(_) => :grouped
     :missed(reason) => as_outcome(reason)
   }
@@ -198,6 +207,11 @@ pub spec fn as_outcome(reason: Reason) -> Outcome {
   }
 }
 
+pub spec fn Verdicts.has_each_group(self) -> Bool {
+  (every verdict in @left { verdict is not :joins(number) or number < @groups.size })
+    and every verdict in @right { verdict is not :joins(number) or number < @groups.size }
+}
+
 // Whether every group that an item joins exists, and every group has an item on each side.
 pub spec fn Verdicts.is_sound(self) -> Bool {
   opaque
@@ -219,10 +233,10 @@ pub spec fn Verdicts.holds(self, left: Size, right: Size) -> Bool {
     and @groups.get(number) == :ambiguous
 }
 
-// Whether a cluster's items all exist, and still have the verdict that they started with.
+// Whether a cluster's items all exist, and are still undecided.
 pub spec fn Verdicts.is_undecided(self, cluster: Cluster) -> Bool {
-  (every index in cluster.left { @left.get(index) == :missed(:no_key) })
-    and every index in cluster.right { @right.get(index) == :missed(:no_key) }
+  (every index in cluster.left { @left.get(index) == :undecided })
+    and every index in cluster.right { @right.get(index) == :undecided }
 }
 
 // Whether a cluster's items have been given a verdict, and the others are as they were.
