@@ -13,6 +13,7 @@ import ./passes/closest
 import ./passes/keys { Keys, indexes_of }
 import ./passes/links
 import ./passes/pairs
+import ./passes/reasons
 import ./passes/totals
 import ./passes/verdicts { GroupKind, Outcome, Verdict, Verdicts, as_outcome }
 
@@ -198,8 +199,9 @@ pub fn Reconciliation.match_pairs<L: Owned, R: Owned, K: Key + Copy>(
 
   keys = Keys.new(keys_of(@left_leftovers, left_key), keys_of(@right_leftovers, right_key))
   apart_indexes = @leftovers_kept_apart()
-  var decided = pairs.decide(
+  decided = pairs.decide(
     keys,
+    apart_indexes,
     (left, right) => @rules_out(apart_indexes, veto, left, right) == false,
     (left, right) => @distance_between(distance, left, right),
   )
@@ -265,76 +267,38 @@ pub fn Reconciliation.match_pairs<L: Owned, R: Owned, K: Key + Copy>(
     }
   }
 
-  // The lemma below is about the verdicts and keys as they are here.
-  spec ruled = decided
-  spec used_keys = keys
-  apart.correct_reasons(edit decided, apart_indexes, keys.left, keys.right)
-
   proof if was_valid {
-    // Each left verdict is the one that the rule gives its item.
-    prove every i, a in @left_leftovers {
-      decided.left[i].outcome()
-        == pair_outcome(
-          left_key(a.item),
-          @right_leftovers,
-          right_key,
-          at => @has_kept_apart(a.position, at),
-          b => answer(veto, a.item, b) != false,
-        ).or_beaten(decided.left[i] == :missed(:beaten))
-    } by {
-      outcome_by_index(
-        keys.left[i],
-        @right_leftovers,
-        right_key,
-        at => @has_kept_apart(a.position, at),
-        b => answer(veto, a.item, b) != false,
-        keys.right,
-        j => apart_indexes.has((i, j)),
-        j => @rules_out(apart_indexes, veto, i, j) == false,
-      )
-    }
-
-    // The same goes for the right.
-    prove every j, b in @right_leftovers {
-      decided.right[j].outcome()
-        == pair_outcome(
-          right_key(b.item),
-          @left_leftovers,
-          left_key,
-          at => @has_kept_apart(at, b.position),
-          a => answer(veto, a, b.item) != false,
-        ).or_beaten(decided.right[j] == :missed(:beaten))
-    } by {
-      outcome_by_index(
-        keys.right[j],
-        @left_leftovers,
-        left_key,
-        at => @has_kept_apart(at, b.position),
-        a => answer(veto, a, b.item) != false,
-        keys.left,
-        i => apart_indexes.has((i, j)),
-        i => @rules_out(apart_indexes, veto, i, j) == false,
-      )
-    }
+    outcomes_by_index(
+      self,
+      decided,
+      keys,
+      apart_indexes,
+      (i, j) => @rules_out(apart_indexes, veto, i, j) == false,
+      left_key,
+      right_key,
+      veto,
+    )
   }
 
+  // A key may borrow from a leftover, and those are about to move.
+  spec used_keys = keys
   @apply(pass, decided)
   proof if was_valid {
-    only_leftovers_match(before, self, ruled)
+    only_leftovers_match(before, self, decided)
     if has_no_distance {
-      clear_pairs_match(before, self, ruled, left_key, right_key, veto, used_keys)
+      clear_pairs_match(before, self, decided, left_key, right_key, veto, used_keys)
     }
 
     prove every i, a in before.left_leftovers {
       every j, b in before.right_leftovers {
-        if ruled.holds(i, j) { @has_held(a.row(), b.row()) }
+        if decided.holds(i, j) { @has_held(a.row(), b.row()) }
       }
     }
 
     distances_by_index(
       before,
       self,
-      ruled,
+      decided,
       used_keys,
       (i, j) => before.rules_out(apart_indexes, veto, i, j) == false,
       (i, j) => before.distance_between(distance, i, j),

@@ -3,97 +3,57 @@
 part proofs/closest
 
 import ./distances
-import ./keys { Cluster, Keys, indexes_of }
+import ./keys { Cluster, Keys, has_no_repeats }
 import ./links
 import ./standings { Pair, Standings }
 import ./verdicts { Verdicts }
 
-// Both functions take a left and a right index, and `distance` is asked about every two candidates.
+// Matches the winners, holds the ties and leaves the other items undecided. Both functions take a
+// left and a right index, and `distance` is asked about every two candidates.
 pub fn group<K: Key + Copy>(
-  plain: Verdicts,
   keys: Keys<K>,
   is_allowed: pure fn(Size, Size) -> Bool uses nothing,
   distance: pure fn(Size, Size) -> Int? uses nothing,
 ) -> Verdicts {
-  spec applies = keys.is_sound()
-
-  claim if applies { result.is_sound() }
   claim result.left.size == keys.left.size and result.right.size == keys.right.size
-  claim if applies {
-    follows_the_rule(result, (x, y) => are_candidates(keys, x, y, is_allowed), distance)
-  }
-
-  // An item that isn't beaten is grouped or missed just as it would be with no distance.
-  claim if applies {
-    every left, verdict in result.left {
-      plain_outcome =
-        links.outcome_for(keys.left[left], keys.right, right => is_allowed(left, right))
-      verdict.outcome() == plain_outcome.or_beaten(verdict == :missed(:beaten))
-    }
-  }
-
-  claim if applies {
-    every right, verdict in result.right {
-      plain_outcome =
-        links.outcome_for(keys.right[right], keys.left, left => is_allowed(left, right))
-      verdict.outcome() == plain_outcome.or_beaten(verdict == :missed(:beaten))
-    }
+  claim if keys.is_sound() {
+    result.is_sound()
+      and result.has_no_reasons()
+      and follows_the_rule(result, (x, y) => are_candidates(keys, x, y, is_allowed), distance)
   }
 
   standings = pair_off(keys, is_allowed, distance) else distances.report_failure()
 
   // A winning pair now has no rival, and those that are held still have theirs.
-  var verdicts =
-    links.group(keys, (left, right) => { standings.links(left, right) and is_allowed(left, right) })
+  verdicts =
+    links.group(keys, (left, right) => standings.links(left, right) and is_allowed(left, right))
 
-  proof links_part_the_winners(standings, keys, is_allowed, distance)
-  prove every left: Size, right: Size {
-    if are_candidates(keys, left, right, is_allowed) and standings.holds(left, right) {
-      standings.links(left, right)
-        and verdicts.left[left] == verdicts.right[right]
-        and verdicts.left[left] is :joins(_)
-        and not verdicts.matches(left, right)
-    }
-  }
-
-  // So the group that they're both in is an ambiguous one.
-  prove verdicts.has_each_group() and every left: Size, right: Size {
-    if are_candidates(keys, left, right, is_allowed) and standings.holds(left, right) {
-      verdicts.holds(left, right)
-    }
-  }
-
-  prove every left, verdict in verdicts.left {
-    verdict.outcome()
-      == if standings.left[left] == :free and plain.left[left] is :joins(_) {
-        :vetoed
-      } else {
-        plain.left[left].outcome()
+  proof if keys.is_sound() {
+    links_part_the_winners(standings, keys, is_allowed, distance)
+    prove every left: Size, right: Size {
+      if are_candidates(keys, left, right, is_allowed) and standings.holds(left, right) {
+        standings.links(left, right)
+          and verdicts.left[left] == verdicts.right[right]
+          and verdicts.left[left] is :joins(_)
+          and not verdicts.matches(left, right)
       }
-  }
+    }
 
-  prove every right, verdict in verdicts.right {
-    verdict.outcome()
-      == if standings.right[right] == :free and plain.right[right] is :joins(_) {
-        :vetoed
-      } else {
-        plain.right[right].outcome()
+    // So the group that they're both in is an ambiguous one.
+    prove verdicts.has_each_group() and every left: Size, right: Size {
+      if are_candidates(keys, left, right, is_allowed) and standings.holds(left, right) {
+        verdicts.holds(left, right)
       }
+    }
+
+    standings_follow_the_rule(
+      verdicts,
+      standings,
+      (x, y) => are_candidates(keys, x, y, is_allowed),
+      distance,
+    )
   }
 
-  prove verdicts_follow(verdicts, standings, (x, y) => are_candidates(keys, x, y, is_allowed))
-  verdicts.correct_vetoed(
-    :beaten,
-    left => plain.left[left] is :joins(_),
-    right => plain.right[right] is :joins(_),
-  )
-
-  proof standings_follow_the_rule(
-    verdicts,
-    standings,
-    (x, y) => are_candidates(keys, x, y, is_allowed),
-    distance,
-  )
   verdicts
 }
 
@@ -109,16 +69,10 @@ fn pair_off<K: Key + Copy>(
     (result is not none) == are_measured((x, y) => are_candidates(keys, x, y, is_allowed), distance)
   }
 
-  claim if applies {
-    if result is some(found) {
-      found.left.size == keys.left.size
-        and found.right.size == keys.right.size
-        and settles_the_candidates(
-          found,
-          (x, y) => are_candidates(keys, x, y, is_allowed),
-          distance,
-        )
-    }
+  claim if applies and result is some(found) {
+    found.left.size == keys.left.size
+      and found.right.size == keys.right.size
+      and settles_the_candidates(found, (x, y) => are_candidates(keys, x, y, is_allowed), distance)
   }
 
   var standings = Standings.new(keys.left.size, keys.right.size)
@@ -145,29 +99,15 @@ fn pair_off<K: Key + Copy>(
       }
     }
 
-    prove if applies {
-      every index: Size {
-        same_key.left.count_of(index) == indexes_of(keys.left, key).count_of(index)
-      }
-    }
-
-    prove if applies {
-      every index: Size {
-        same_key.right.count_of(index) == indexes_of(keys.right, key).count_of(index)
-      }
-    }
-
-    prove if applies { links.has_no_repeats(same_key) }
+    proof if applies { keys.members_have_the_key(key, same_key) }
     candidates = try list_candidates(same_key, is_allowed, distance)
-    prove if applies {
-      every pair in candidates {
+    proof if applies {
+      prove every pair in candidates {
         keys.left.get(pair.left) == some(some(key))
           and keys.right.get(pair.right) == some(some(key))
       }
-    }
 
-    prove if applies {
-      every pair in standings.seen {
+      prove every pair in standings.seen {
         keys.left.get(pair.left) != some(some(key))
           and keys.right.get(pair.right) != some(some(key))
       }
@@ -203,13 +143,11 @@ fn list_candidates(
     }
   }
 
-  claim if result is some(found) and links.has_no_repeats(same_key) {
-    found.all_distinct(pair => pair)
-  }
+  claim if result is some(found) and has_no_repeats(same_key) { found.all_distinct(pair => pair) }
 
   var candidates = List<Pair>()
   for i, left in same_key.left {
-    invariant if links.has_no_repeats(same_key) { candidates.all_distinct(pair => pair) }
+    invariant if has_no_repeats(same_key) { candidates.all_distinct(pair => pair) }
     invariant every pair: Pair {
       candidates.has(pair)
         == (same_key.left[..i].has(pair.left)
@@ -218,7 +156,7 @@ fn list_candidates(
     }
 
     for j, right in same_key.right {
-      invariant if links.has_no_repeats(same_key) { candidates.all_distinct(pair => pair) }
+      invariant if has_no_repeats(same_key) { candidates.all_distinct(pair => pair) }
       invariant every pair: Pair {
         candidates.has(pair)
           == (((same_key.left[..i].has(pair.left) and same_key.right.has(pair.right))
@@ -333,24 +271,20 @@ pub spec fn follows_the_rule(
   opaque
   ends_fairly(verdicts, may_pair, distance)
     and (not are_measured(may_pair, distance) or matches_winners(verdicts, may_pair, distance))
-    and beats_the_losers(verdicts, may_pair, distance)
+    and leaves_out_the_losers(verdicts, may_pair, distance)
 }
 
-// Whether, of the items that had a candidate, just those that lost them all are beaten.
-pub spec fn beats_the_losers(
+// Whether the items that are in no group are just those that have no candidate, or lost them all.
+pub spec fn leaves_out_the_losers(
   verdicts: Verdicts,
   may_pair: fn(Size, Size) -> Bool,
   distance: fn(Size, Size) -> Int?,
 ) -> Bool {
   (every left, verdict in verdicts.left {
-    if verdict is :joins(_) | :missed(:beaten) {
-      (verdict == :missed(:beaten)) == has_lost_every_right(verdicts, left, may_pair, distance)
-    }
+    (verdict is not :joins(_)) == has_lost_every_right(verdicts, left, may_pair, distance)
   })
     and every right, verdict in verdicts.right {
-      if verdict is :joins(_) | :missed(:beaten) {
-        (verdict == :missed(:beaten)) == has_lost_every_left(verdicts, right, may_pair, distance)
-      }
+      (verdict is not :joins(_)) == has_lost_every_left(verdicts, right, may_pair, distance)
     }
 }
 

@@ -1,7 +1,7 @@
 // Finds out whether a pair pass was given a distance. A function can't be optional, so the default
 // is one that always fails, and a failure arrives here as none.
 
-import ./closest { are_candidates }
+import ./closest { are_candidates, are_measured }
 import ./keys { Keys }
 import ./verdicts { Verdicts }
 
@@ -13,6 +13,23 @@ pub fn is_given<K: Key + Copy>(
   is_allowed: pure fn(Size, Size) -> Bool uses nothing,
   distance: pure fn(Size, Size) -> Int? uses nothing,
 ) -> Bool {
+  claim if result {
+    any left: Size, right: Size {
+      are_candidates(keys, left, right, is_allowed) and distance(left, right) is not none
+    }
+  }
+
+  claim if not result
+      and plain.is_sound()
+      and plain.groups.size > 0
+      and every left, verdict in plain.left {
+        if verdict is :joins(_) {
+          any right in 0..keys.right.size { are_candidates(keys, left, right, is_allowed) }
+        }
+      } {
+    not are_measured((x, y) => are_candidates(keys, x, y, is_allowed), distance)
+  }
+
   (a, b) = first_candidates(plain, keys, is_allowed) else return false
   if distance(a, b) is not none { return true }
   if measures_any(keys.left.size, keys.right.size, distance) { report_failure() }

@@ -2,6 +2,8 @@
 //
 // A pass never sees an item. It knows each by its index in its side's leftovers.
 
+part proofs/keys
+
 // Some items from each side.
 pub data Cluster { left: List<Size> = [], right: List<Size> = [] }
 
@@ -82,11 +84,26 @@ fn indexes_of_none<K: Key + Copy>(keys: [K?]) -> List<Size> {
 
 // Whether the clusters are those of the two lists.
 pub spec fn Keys.is_sound(self) -> Bool {
-  opaque
   (every key: K { @clusters.has(key) == (@left.has(key) or @right.has(key)) })
     and every key, cluster in @clusters {
       cluster.left == indexes_of(@left, key) and cluster.right == indexes_of(@right, key)
     }
+}
+
+// Whether a cluster has just the items that have a key.
+pub spec fn Keys.has_members(self, key: K, cluster: Cluster) -> Bool {
+  (every index: Size {
+    cluster.left.has(index) == (index < @left.size and @left[index] == key)
+  })
+    and every index: Size {
+      cluster.right.has(index) == (index < @right.size and @right[index] == key)
+    }
+}
+
+pub spec fn has_no_repeats(cluster: Cluster) -> Bool {
+  every index: Size {
+    cluster.left.count_of(index) <= 1 and cluster.right.count_of(index) <= 1
+  }
 }
 
 pub spec fn Cluster.has_both(self, left: Size, right: Size) -> Bool {

@@ -1,9 +1,9 @@
 // Groups the items that a chain of candidates links. A group of just two is a match, and any other
-// is ambiguous.
+// is ambiguous. An item that has no candidate is left undecided.
 
 part proofs/links
 
-import ./keys { Cluster, Keys, indexes_of, without_key }
+import ./keys { Cluster, Keys, has_no_repeats, indexes_of }
 import ./verdicts { Outcome, Verdicts }
 
 // `is_allowed` takes a left and a right index, and is only asked about items whose keys are equal.
@@ -47,7 +47,6 @@ pub fn group<K: Key + Copy>(
   }
 
   var verdicts = Verdicts.new(keys.left.size, keys.right.size)
-  verdicts.miss(without_key(keys.left, keys.right), :no_key)
   for key, same_key in keys.clusters {
     invariant if applies { verdicts.is_sound() }
     invariant if applies {
@@ -93,62 +92,32 @@ pub fn group<K: Key + Copy>(
       }
     }
 
-    prove if applies {
-      every index: Size {
-        same_key.left.has(index) == (index < keys.left.size and keys.left[index] == key)
-      }
-    }
-
-    prove if applies {
-      every index: Size {
-        same_key.right.has(index) == (index < keys.right.size and keys.right[index] == key)
-      }
-    }
-
-    prove if applies {
-      every left: Size, right: Size {
+    proof if applies {
+      keys.members_have_the_key(key, same_key)
+      prove every left: Size, right: Size {
         is_alone(same_key, left, right, is_allowed)
           == (is_clear_pair(keys, left, right, is_allowed) and keys.left[left] == key)
       }
+
+      prove verdicts.is_undecided(same_key)
     }
 
-    prove if applies {
-      every index: Size {
-        same_key.left.count_of(index) == indexes_of(keys.left, key).count_of(index)
-      }
-    }
-
-    prove if applies {
-      every index: Size {
-        same_key.right.count_of(index) == indexes_of(keys.right, key).count_of(index)
-      }
-    }
-
-    prove if applies { verdicts.is_undecided(same_key) }
     spec before = verdicts
-    if same_key.has_both_sides() {
-      group_key(edit verdicts, same_key, is_allowed)
-    } else {
-      verdicts.miss(same_key, :no_counterpart)
-    }
+    if same_key.has_both_sides() { group_key(edit verdicts, same_key, is_allowed) }
 
     // Without these three steps, the last invariant needs a long search.
-    prove if applies {
-      every left in same_key.left {
+    proof if applies {
+      prove every left in same_key.left {
         every right in same_key.right {
           if is_allowed(left, right) { verdicts.left[left] == verdicts.right[right] }
         }
       }
-    }
 
-    prove if applies {
-      every left in 0..keys.left.size {
+      prove every left in 0..keys.left.size {
         keys.left[left] == key or verdicts.left[left] == before.left[left]
       }
-    }
 
-    prove if applies {
-      every right in 0..keys.right.size {
+      prove every right in 0..keys.right.size {
         keys.right[right] == key or verdicts.right[right] == before.right[right]
       }
     }
@@ -157,7 +126,7 @@ pub fn group<K: Key + Copy>(
   verdicts
 }
 
-// Rules on the items that share one key. The veto may split them into several sets of rivals.
+// Groups the items that share one key. The veto may split them into several sets of rivals.
 fn group_key(
   edit verdicts: Verdicts,
   same_key: Cluster,
@@ -297,11 +266,9 @@ fn group_key(
       outcomes_of_linked(same_key, before, linked, is_allowed)
     }
 
-    if linked.right.is_empty() {
-      verdicts.miss(linked, :vetoed)
-    } else if linked.left.size == 1 and linked.right.size == 1 {
+    if linked.left.size == 1 and linked.right.size == 1 {
       verdicts.add_group(linked, :matched)
-    } else {
+    } else if not linked.right.is_empty() {
       verdicts.add_group(linked, :ambiguous)
     }
 
@@ -318,8 +285,6 @@ fn group_key(
       }
     }
   }
-
-  verdicts.miss(waiting, :vetoed)
 }
 
 // Removes a left item from `waiting`, with its candidates, their candidates and so on, and returns
@@ -485,17 +450,13 @@ pub inline spec fn outcome_for<K: Key + Copy>(
   other_keys: [K?],
   is_allowed: fn(Size) -> Bool,
 ) -> Outcome {
-  key = maybe_key else return :no_key
-  if other_keys.has(key) {
-    outcome_among(indexes_of(other_keys, key), is_allowed)
-  } else {
-    :no_counterpart
-  }
+  key = maybe_key else return :undecided
+  outcome_among(indexes_of(other_keys, key), is_allowed)
 }
 
 // The same, given the items on the other side that share its key.
 inline spec fn outcome_among(others: [Int], is_allowed: fn(Size) -> Bool) -> Outcome {
-  if has_candidate(others, is_allowed) { :grouped } else { :vetoed }
+  if has_candidate(others, is_allowed) { :grouped } else { :undecided }
 }
 
 spec fn has_candidate(others: [Int], is_allowed: fn(Size) -> Bool) -> Bool {
@@ -546,12 +507,6 @@ spec fn is_alone(
     and every rival in among.right {
       if is_allowed(left, rival) { rival == right }
     }
-}
-
-pub spec fn has_no_repeats(cluster: Cluster) -> Bool {
-  every index: Size {
-    cluster.left.count_of(index) <= 1 and cluster.right.count_of(index) <= 1
-  }
 }
 
 spec fn is_split(whole: Cluster, a: Cluster, b: Cluster) -> Bool {

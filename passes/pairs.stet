@@ -1,63 +1,128 @@
-// The pass that pairs single items.
+// The pass that pairs single items. It groups the candidates, lets a distance settle what it can,
+// and then gives a reason to each item that's in no group.
 
 part proofs/pairs
 
-import ./closest {
-  are_candidates, are_measured, follows_the_rule, has_lost_every_left, has_lost_every_right,
-  matches_winners,
-}
+import ./apart
+import ./closest { are_candidates, follows_the_rule }
 import ./distances
 import ./keys { Keys }
 import ./links
+import ./reasons
 import ./verdicts { Verdicts }
 
-// Both functions take a left and a right index. `distance` returns none if the pass has none.
+// Both functions take a left and a right index. `is_allowed` has to refuse the items that are kept
+// apart, and `distance` returns none if the pass has no distance.
 pub fn decide<K: Key + Copy>(
   keys: Keys<K>,
+  apart_indexes: apart.Indexes,
   is_allowed: pure fn(Size, Size) -> Bool uses nothing,
   distance: pure fn(Size, Size) -> Int? uses nothing,
 ) -> Verdicts {
   spec applies = keys.is_sound()
 
-  claim if applies { result.is_sound() }
   claim result.left.size == keys.left.size and result.right.size == keys.right.size
+  claim if applies { result.is_sound() and result.is_complete() }
   claim if applies {
     follows_the_rule(result, (x, y) => are_candidates(keys, x, y, is_allowed), distance)
   }
 
-  // With no distance, it matches what a plain pass does.
   claim if applies {
-    if every left: Size, right: Size {
-      not are_candidates(keys, left, right, is_allowed) or distance(left, right) is none
-    } {
-      every left: Size, right: Size {
-        result.matches(left, right) == links.is_clear_pair(keys, left, right, is_allowed)
+    is_plain_without_distance(result, keys, is_allowed, distance)
+  }
+
+  claim if applies { has_true_reasons(result, keys, apart_indexes, is_allowed) }
+
+  var verdicts = links.group(keys, is_allowed)
+  had_candidates = reasons.had_candidates(verdicts)
+  proof if applies { plain_verdicts_may_do(verdicts, keys, is_allowed, distance) }
+
+  if verdicts.groups.has(:ambiguous) and distances.is_given(verdicts, keys, is_allowed, distance) {
+    verdicts = closest.group(keys, is_allowed, distance)
+  }
+
+  spec grouped = verdicts
+  proof if applies { only_candidates_join(grouped, keys, is_allowed, distance) }
+  reasons.give(edit verdicts, keys, had_candidates, apart_indexes)
+  proof if applies {
+    reasons_change_no_group(
+      grouped,
+      verdicts,
+      (x, y) => are_candidates(keys, x, y, is_allowed),
+      distance,
+    )
+  }
+
+  verdicts
+}
+
+// The claims above are written in terms of these definitions, and those in closest.stet.
+
+// Whether, if there's no distance, the matches are the items that are each other's only candidate.
+pub spec fn is_plain_without_distance<K: Key + Copy>(
+  verdicts: Verdicts,
+  keys: Keys<K>,
+  is_allowed: fn(Size, Size) -> Bool,
+  distance: fn(Size, Size) -> Int?,
+) -> Bool {
+  opaque
+  (any left: Size, right: Size {
+    are_candidates(keys, left, right, is_allowed) and distance(left, right) is not none
+  })
+    or every left: Size, right: Size {
+      verdicts.matches(left, right) == links.is_clear_pair(keys, left, right, is_allowed)
+    }
+}
+
+// Whether each item has a candidate and is in a group, or else has the right reason.
+pub spec fn has_true_reasons<K: Key + Copy>(
+  verdicts: Verdicts,
+  keys: Keys<K>,
+  apart_indexes: apart.Indexes,
+  is_allowed: fn(Size, Size) -> Bool,
+) -> Bool {
+  verdicts.left.size == keys.left.size
+    and verdicts.right.size == keys.right.size
+    and (every left, verdict in verdicts.left {
+      had = left_has_candidate(keys, left, is_allowed)
+      if verdict is :joins(_) {
+        had
+      } else {
+        verdict.outcome() == reasons.miss_for(
+          keys.left[left],
+          keys.right,
+          had,
+          right => apart_indexes.has((left, right)),
+        )
+      }
+    })
+    and every right, verdict in verdicts.right {
+      had = right_has_candidate(keys, right, is_allowed)
+      if verdict is :joins(_) {
+        had
+      } else {
+        verdict.outcome() == reasons.miss_for(
+          keys.right[right],
+          keys.left,
+          had,
+          left => apart_indexes.has((left, right)),
+        )
       }
     }
-  }
+}
 
-  // An item that isn't beaten is grouped or missed just as it would be with no distance.
-  claim if applies {
-    every left, verdict in result.left {
-      plain_outcome =
-        links.outcome_for(keys.left[left], keys.right, right => is_allowed(left, right))
-      verdict.outcome() == plain_outcome.or_beaten(verdict == :missed(:beaten))
-    }
-  }
+pub spec fn left_has_candidate<K: Key + Copy>(
+  keys: Keys<K>,
+  left: Size,
+  is_allowed: fn(Size, Size) -> Bool,
+) -> Bool {
+  any right in 0..keys.right.size { are_candidates(keys, left, right, is_allowed) }
+}
 
-  claim if applies {
-    every right, verdict in result.right {
-      plain_outcome =
-        links.outcome_for(keys.right[right], keys.left, left => is_allowed(left, right))
-      verdict.outcome() == plain_outcome.or_beaten(verdict == :missed(:beaten))
-    }
-  }
-
-  plain = links.group(keys, is_allowed)
-  proof plain_verdicts_may_do(plain, keys, is_allowed, distance)
-  if plain.groups.has(:ambiguous) and distances.is_given(plain, keys, is_allowed, distance) {
-    return closest.group(plain, keys, is_allowed, distance)
-  }
-
-  plain
+pub spec fn right_has_candidate<K: Key + Copy>(
+  keys: Keys<K>,
+  right: Size,
+  is_allowed: fn(Size, Size) -> Bool,
+) -> Bool {
+  any left in 0..keys.left.size { are_candidates(keys, left, right, is_allowed) }
 }

@@ -119,37 +119,58 @@ internal fn Verdicts.miss(edit self, cluster: Cluster, reason: Reason) {
   set_all(edit @right, cluster.right, :missed(reason))
 }
 
-// Changes the reason of each vetoed item whose index passes its side's test.
-internal fn Verdicts.correct_vetoed(
+// Gives each of a cluster's undecided items the reason that its side's function has for its index.
+internal fn Verdicts.miss_undecided(
   edit self,
-  reason: Reason,
-  left_test: pure fn(Size) -> Bool uses nothing,
-  right_test: pure fn(Size) -> Bool uses nothing,
+  cluster: Cluster,
+  left_reason: pure fn(Size) -> Reason uses nothing,
+  right_reason: pure fn(Size) -> Reason uses nothing,
 ) {
   claim @left.size == old @left.size and @right.size == old @right.size and @groups == old @groups
-  claim if (old self).is_sound() { @is_sound() }
   claim every index, verdict in @left {
-    verdict == (old @left)[index].corrected(reason, left_test(index))
+    was = (old @left)[index]
+    verdict
+      == if cluster.left.has(index) and was == :undecided {
+        :missed(left_reason(index))
+      } else {
+        was
+      }
   }
 
   claim every index, verdict in @right {
-    verdict == (old @right)[index].corrected(reason, right_test(index))
+    was = (old @right)[index]
+    verdict
+      == if cluster.right.has(index) and was == :undecided {
+        :missed(right_reason(index))
+      } else {
+        was
+      }
   }
 
-  correct_side(edit @left, reason, left_test)
-  correct_side(edit @right, reason, right_test)
+  miss_each(edit @left, cluster.left, left_reason)
+  miss_each(edit @right, cluster.right, right_reason)
 }
 
-fn correct_side(
+fn miss_each(
   edit side: List<Verdict>,
-  reason: Reason,
-  test: pure fn(Size) -> Bool uses nothing,
+  indexes: [Size],
+  reason: pure fn(Size) -> Reason uses nothing,
 ) {
   claim side.size == old side.size
-  claim every index, verdict in side { verdict == (old side)[index].corrected(reason, test(index)) }
+  claim every index, verdict in side {
+    was = (old side)[index]
+    verdict == if indexes.has(index) and was == :undecided { :missed(reason(index)) } else { was }
+  }
 
-  for index in 0..side.size {
-    if side[index] == :missed(:vetoed) and test(index) { side[index] = :missed(reason) }
+  for at, index in indexes {
+    invariant side.size == old side.size
+    invariant every each, verdict in side {
+      was = (old side)[each]
+      verdict
+        == if indexes[..at].has(each) and was == :undecided { :missed(reason(each)) } else { was }
+    }
+
+    if side[index] is :undecided { side[index] = :missed(reason(index)) }
   }
 }
 
@@ -189,11 +210,6 @@ pub spec fn Verdict.outcome(self) -> Outcome {
   }
 }
 
-// The verdict of an item, given a reason that may be truer than a veto.
-pub spec fn Verdict.corrected(self, reason: Reason, applies: Bool) -> Verdict {
-  if self == :missed(:vetoed) and applies { :missed(reason) } else { self }
-}
-
 pub spec fn as_outcome(reason: Reason) -> Outcome {
   match reason {
     :no_key => :no_key
@@ -231,6 +247,22 @@ pub spec fn Verdicts.holds(self, left: Size, right: Size) -> Bool {
   @left.get(left) is some(:joins(number))
     and @right.get(right) == @left[left]
     and @groups.get(number) == :ambiguous
+}
+
+pub spec fn Verdicts.has_no_reasons(self) -> Bool {
+  (every verdict in @left { verdict is not :missed(_) })
+    and every verdict in @right { verdict is not :missed(_) }
+}
+
+// Whether each item is in the same group as it is in `other`, or is in none in both.
+pub spec fn Verdicts.has_groups_of(self, other: Verdicts) -> Bool {
+  @groups == other.groups and joins_alike(@left, other.left) and joins_alike(@right, other.right)
+}
+
+spec fn joins_alike(side: [Verdict], other: [Verdict]) -> Bool {
+  side.size == other.size and every index, verdict in side {
+    if verdict is :joins(_) or other[index] is :joins(_) { verdict == other[index] }
+  }
 }
 
 // Whether a cluster's items all exist, and are still undecided.

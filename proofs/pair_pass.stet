@@ -3,34 +3,105 @@
 
 part of reconcile
 
-// What a pair pass works out from indexes is what its rule says of the rows. The last three
-// parameters are the three before them, by index.
+// The reason that a pair pass works out from indexes is the one that its rule gives the row.
 proof fn outcome_by_index<T: Owned, K: Key + Copy>(
   key: K?,
   others: [Leftover<T>],
   key_of: fn(T) -> K?,
   is_kept_apart: fn(Size) -> Bool,
   is_vetoed: fn(T) -> Bool,
-  keys: [K?],
+  other_keys: [K?],
+  had_candidate: Bool,
   is_listed: fn(Size) -> Bool,
-  is_allowed: fn(Size) -> Bool,
 ) {
-  require keys.size == others.size and others.size <= 1 << 48
-  require every at, other in others { keys[at] == key_of(other.item) }
+  require other_keys.size == others.size and others.size <= 1 << 48
+  require every at, other in others { other_keys[at] == key_of(other.item) }
   require every at, other in others { is_listed(at) == is_kept_apart(other.position) }
-  require every at, other in others {
-    is_allowed(at) == (not is_kept_apart(other.position) and not is_vetoed(other.item))
-  }
+  require had_candidate
+    == (key is not none and any at, other in others {
+      other_keys[at] == key and not is_kept_apart(other.position) and not is_vetoed(other.item)
+    })
 
   spec outcome = pair_outcome(key, others, key_of, is_kept_apart, is_vetoed)
 
-  claim apart.all_with_key_pass(keys, key, is_listed) == (outcome == :kept_apart)
-  claim links.outcome_for(key, keys, is_allowed)
-    == if outcome == :kept_apart { :vetoed } else { outcome }
+  claim had_candidate == (outcome == :grouped)
+  claim reasons.miss_for(key, other_keys, had_candidate, is_listed) == outcome.or_beaten(true)
 
-  prove keys.has(key) == has_any(others, other => key_of(other.item) == key)
-  prove (every at, each in keys { each != key or is_listed(at) })
+  prove other_keys.has(key) == has_any(others, other => key_of(other.item) == key)
+  prove (every at, each in other_keys { each != key or is_listed(at) })
     != has_any(others, other => key_of(other.item) == key and not is_kept_apart(other.position))
+}
+
+// Each verdict is the one that the rule gives its row.
+proof fn outcomes_by_index<L: Owned, R: Owned, K: Key + Copy>(
+  books: Reconciliation<L, R>,
+  decided: Verdicts,
+  keys: Keys<K>,
+  apart_indexes: apart.Indexes,
+  is_allowed: fn(Size, Size) -> Bool,
+  left_key: fn(L) -> K?,
+  right_key: fn(R) -> K?,
+  veto: pure fn(L, R) -> Bool uses nothing,
+) {
+  spec lefts = books.left_leftovers
+  spec rights = books.right_leftovers
+
+  require keys.left.size == lefts.size and every i, a in lefts { keys.left[i] == left_key(a.item) }
+  require keys.right.size == rights.size
+    and every j, b in rights { keys.right[j] == right_key(b.item) }
+  require pairs.has_true_reasons(decided, keys, apart_indexes, is_allowed)
+  require every i, a in lefts {
+    every j, b in rights {
+      apart_indexes.has((i, j)) == books.has_kept_apart(a.position, b.position)
+        and is_allowed(i, j)
+          == (not books.has_kept_apart(a.position, b.position)
+            and answer(veto, a.item, b.item) == false)
+    }
+  }
+
+  claim every i, a in lefts {
+    decided.left[i].outcome()
+      == pair_outcome(
+        left_key(a.item),
+        rights,
+        right_key,
+        at => books.has_kept_apart(a.position, at),
+        b => answer(veto, a.item, b) != false,
+      ).or_beaten(decided.left[i] is not :joins(_))
+  } by {
+    outcome_by_index(
+      keys.left[i],
+      rights,
+      right_key,
+      at => books.has_kept_apart(a.position, at),
+      b => answer(veto, a.item, b) != false,
+      keys.right,
+      pairs.left_has_candidate(keys, i, is_allowed),
+      j => apart_indexes.has((i, j)),
+    )
+  }
+
+  claim every j, b in rights {
+    decided.right[j].outcome()
+      == pair_outcome(
+        right_key(b.item),
+        lefts,
+        left_key,
+        at => books.has_kept_apart(at, b.position),
+        a => answer(veto, a, b.item) != false,
+      ).or_beaten(decided.right[j] is not :joins(_))
+  } by {
+    outcome_by_index(
+      keys.right[j],
+      lefts,
+      left_key,
+      at => books.has_kept_apart(at, b.position),
+      a => answer(veto, a, b.item) != false,
+      keys.left,
+      pairs.right_has_candidate(keys, j, is_allowed),
+      i => apart_indexes.has((i, j)),
+    )
+  }
 }
 
 proof fn only_leftovers_match<L: Owned, R: Owned>(
@@ -132,7 +203,7 @@ proof fn wins_by_index<L: Owned, R: Owned>(
 }
 
 // What a pair pass works out from indexes is what its rules about a distance say of the rows. The
-// last two parameters say of rows what the four before them say of indexes.
+// last two parameters say of rows what the three before them say of indexes.
 proof fn distances_by_index<L: Owned, R: Owned, K: Key + Copy>(
   before: Reconciliation<L, R>,
   after: Reconciliation<L, R>,
@@ -177,17 +248,13 @@ proof fn distances_by_index<L: Owned, R: Owned, K: Key + Copy>(
   }
 
   claim every i, a in lefts {
-    if decided.left[i] is :joins(_) | :missed(:beaten) {
-      (decided.left[i] == :missed(:beaten))
-        == after.has_lost_every_right(before, a.row(), are_candidates, distance)
-    }
+    (decided.left[i] is not :joins(_))
+      == after.has_lost_every_right(before, a.row(), are_candidates, distance)
   }
 
   claim every j, b in rights {
-    if decided.right[j] is :joins(_) | :missed(:beaten) {
-      (decided.right[j] == :missed(:beaten))
-        == after.has_lost_every_left(before, b.row(), are_candidates, distance)
-    }
+    (decided.right[j] is not :joins(_))
+      == after.has_lost_every_left(before, b.row(), are_candidates, distance)
   }
 
   matches_by_index(before, after, decided)
@@ -253,7 +320,7 @@ proof fn distances_by_index<L: Owned, R: Owned, K: Key + Copy>(
     }
   }
 
-  prove closest.beats_the_losers(
+  prove closest.leaves_out_the_losers(
     decided,
     (x, y) => closest.are_candidates(keys, x, y, is_allowed),
     distance_at,

@@ -26,31 +26,19 @@ proof fn links_part_the_winners<K: Key + Copy>(
   }
 
   claim every left, standing in standings.left {
-    plain = links.outcome_for(keys.left[left], keys.right, right => is_allowed(left, right))
-    linked = links.outcome_for(
+    links.outcome_for(
       keys.left[left],
       keys.right,
       right => standings.links(left, right) and is_allowed(left, right),
-    )
-    if standing != :free {
-      plain == :grouped and linked == :grouped
-    } else {
-      linked == if plain == :grouped { :vetoed } else { plain }
-    }
+    ) == if standing == :free { :undecided } else { :grouped }
   }
 
   claim every right, standing in standings.right {
-    plain = links.outcome_for(keys.right[right], keys.left, left => is_allowed(left, right))
-    linked = links.outcome_for(
+    links.outcome_for(
       keys.right[right],
       keys.left,
       left => standings.links(left, right) and is_allowed(left, right),
-    )
-    if standing != :free {
-      plain == :grouped and linked == :grouped
-    } else {
-      linked == if plain == :grouped { :vetoed } else { plain }
-    }
+    ) == if standing == :free { :undecided } else { :grouped }
   }
 
   candidates_are_seen(standings, (x, y) => are_candidates(keys, x, y, is_allowed), distance)
