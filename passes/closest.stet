@@ -18,7 +18,7 @@ pub fn group<K: Key + Copy>(
   claim result.left.size == keys.left.size and result.right.size == keys.right.size
   claim if keys.is_sound() {
     result.is_sound()
-      and result.has_no_reasons()
+      and result.awaits_reasons(keys)
       and follows_the_rule(result, (x, y) => are_candidates(keys, x, y, is_allowed), distance)
   }
 

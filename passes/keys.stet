@@ -60,26 +60,6 @@ pub fn cluster_by_key<K: Key + Copy>(left_keys: [K?], right_keys: [K?]) -> Map<K
   clusters
 }
 
-// Returns the items that have no key.
-pub fn without_key<K: Key + Copy>(left_keys: [K?], right_keys: [K?]) -> Cluster {
-  Cluster { left: indexes_of_none(left_keys), right: indexes_of_none(right_keys) }
-}
-
-fn indexes_of_none<K: Key + Copy>(keys: [K?]) -> List<Size> {
-  claim every index: Size {
-    result.has(index) == (index < keys.size and keys[index] is none)
-  }
-
-  var found = List<Size>()
-  for index, key in keys {
-    invariant every at: Size { found.has(at) == (at < index and keys[at] is none) }
-
-    if key is none { found.push(index) }
-  }
-
-  found
-}
-
 // The claims above are written in terms of these definitions.
 
 // Whether the clusters are those of the two lists.

@@ -1,5 +1,5 @@
 // Groups the items that a chain of candidates links. A group of just two is a match, and any other
-// is ambiguous. An item that has no candidate is left undecided.
+// is ambiguous. An item that has a key but no candidate is left undecided.
 
 part proofs/links
 
@@ -46,7 +46,7 @@ pub fn group<K: Key + Copy>(
     }
   }
 
-  var verdicts = Verdicts.new(keys.left.size, keys.right.size)
+  var verdicts = Verdicts.new(keys.left, keys.right)
   for key, same_key in keys.clusters {
     invariant if applies { verdicts.is_sound() }
     invariant if applies {
@@ -450,7 +450,7 @@ pub inline spec fn outcome_for<K: Key + Copy>(
   other_keys: [K?],
   is_allowed: fn(Size) -> Bool,
 ) -> Outcome {
-  key = maybe_key else return :undecided
+  key = maybe_key else return :no_key
   outcome_among(indexes_of(other_keys, key), is_allowed)
 }
 

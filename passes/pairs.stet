@@ -34,16 +34,17 @@ pub fn decide<K: Key + Copy>(
   claim if applies { has_true_reasons(result, keys, apart_indexes, is_allowed) }
 
   var verdicts = links.group(keys, is_allowed)
-  had_candidates = reasons.had_candidates(verdicts)
+  var contenders = reasons.no_contenders(keys.left.size, keys.right.size)
   proof if applies { plain_verdicts_may_do(verdicts, keys, is_allowed, distance) }
 
   if verdicts.groups.has(:ambiguous) and distances.is_given(verdicts, keys, is_allowed, distance) {
+    contenders = reasons.contenders_in(verdicts)
     verdicts = closest.group(keys, is_allowed, distance)
   }
 
   spec grouped = verdicts
   proof if applies { only_candidates_join(grouped, keys, is_allowed, distance) }
-  reasons.give(edit verdicts, keys, had_candidates, apart_indexes)
+  reasons.give(edit verdicts, keys, contenders, apart_indexes)
   proof if applies {
     reasons_change_no_group(
       grouped,

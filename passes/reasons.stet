@@ -1,17 +1,22 @@
-// Gives a reason to each item that a pair pass has put in no group. Nothing else in the pass does.
+// Gives a reason to each item that has a key, but that a pair pass has put in no group. The pass's
+// other stages give none.
 
 part proofs/reasons
 
 import ./apart
-import ./keys { Cluster, Keys, without_key }
+import ./keys { Cluster, Keys }
 import ./verdicts { Outcome, Reason, Verdicts, as_outcome }
 
-// Whether each item had any candidate, before a distance took some of them away.
-pub data HadCandidates { left: List<Bool>, right: List<Bool> }
+// Whether each item competed for a candidate by distance.
+pub data Contenders { left: List<Bool>, right: List<Bool> }
+
+pub fn no_contenders(left_count: Size, right_count: Size) -> Contenders {
+  Contenders { left: List.filled(left_count, false), right: List.filled(right_count, false) }
+}
 
 // `plain` has the groups that there would be with no distance, which take in every candidate.
-pub fn had_candidates(plain: Verdicts) -> HadCandidates {
-  HadCandidates {
+pub fn contenders_in(plain: Verdicts) -> Contenders {
+  Contenders {
     left: plain.left.map(verdict => verdict is :joins(_)),
     right: plain.right.map(verdict => verdict is :joins(_)),
   }
@@ -20,33 +25,30 @@ pub fn had_candidates(plain: Verdicts) -> HadCandidates {
 pub fn give<K: Key + Copy>(
   edit verdicts: Verdicts,
   keys: Keys<K>,
-  had: HadCandidates,
+  contenders: Contenders,
   apart_indexes: apart.Indexes,
 ) {
   require verdicts.left.size == keys.left.size and verdicts.right.size == keys.right.size
-  require had.left.size == keys.left.size and had.right.size == keys.right.size
+  require contenders.left.size == keys.left.size and contenders.right.size == keys.right.size
 
   spec before = old verdicts
-  spec applies = keys.is_sound()
-    and before.has_no_reasons()
-    and (every left, key in keys.left { key is not none or before.left[left] == :undecided })
-    and every right, key in keys.right { key is not none or before.right[right] == :undecided }
+  spec applies = keys.is_sound() and before.awaits_reasons(keys)
 
   claim verdicts.left.size == keys.left.size and verdicts.right.size == keys.right.size
   claim if applies { verdicts.has_groups_of(before) }
   claim if applies {
     every left, verdict in verdicts.left {
-      verdict is :joins(_) or verdict.outcome() == left_miss(keys, had, apart_indexes, left)
+      verdict is :joins(_) or verdict.outcome() == left_miss(keys, contenders, apart_indexes, left)
     }
   }
 
   claim if applies {
     every right, verdict in verdicts.right {
-      verdict is :joins(_) or verdict.outcome() == right_miss(keys, had, apart_indexes, right)
+      verdict is :joins(_)
+        or verdict.outcome() == right_miss(keys, contenders, apart_indexes, right)
     }
   }
 
-  verdicts.miss(without_key(keys.left, keys.right), :no_key)
   for key, same_key in keys.clusters {
     invariant verdicts.left.size == keys.left.size and verdicts.right.size == keys.right.size
     invariant if applies { verdicts.has_groups_of(before) }
@@ -57,7 +59,7 @@ pub fn give<K: Key + Copy>(
             == if keys.left[left] is some(its) and _rest.has(its) {
               :undecided
             } else {
-              left_miss(keys, had, apart_indexes, left)
+              left_miss(keys, contenders, apart_indexes, left)
             }
       }
     }
@@ -69,19 +71,26 @@ pub fn give<K: Key + Copy>(
             == if keys.right[right] is some(its) and _rest.has(its) {
               :undecided
             } else {
-              right_miss(keys, had, apart_indexes, right)
+              right_miss(keys, contenders, apart_indexes, right)
             }
       }
     }
 
     proof if applies { keys.members_have_the_key(key, same_key) }
-    proof if applies { reasons_are_true(keys, key, same_key, had, apart_indexes) }
+    proof if applies {
+      reasons_are_true(keys, key, same_key, contenders, apart_indexes)
+    }
+
     verdicts.miss_undecided(
       same_key,
-      left => reason_for(same_key.right, had.left[left], right => apart_indexes.has((left, right))),
+      left => reason_for(
+        same_key.right,
+        contenders.left[left],
+        right => apart_indexes.has((left, right)),
+      ),
       right => reason_for(
         same_key.left,
-        had.right[right],
+        contenders.right[right],
         left => apart_indexes.has((left, right)),
       ),
     )
@@ -92,11 +101,11 @@ pub fn give<K: Key + Copy>(
 // key.
 fn reason_for(
   counterparts: [Size],
-  had_candidate: Bool,
+  is_contender: Bool,
   is_apart: pure fn(Size) -> Bool uses nothing,
 ) -> Reason {
   if counterparts.is_empty() { return :no_counterpart }
-  if had_candidate { return :beaten }
+  if is_contender { return :beaten }
 
   // This stops at the first counterpart that isn't kept apart, so a loose key doesn't make it slow.
   if counterparts.all(is_apart) { :kept_apart } else { :vetoed }
@@ -123,22 +132,32 @@ pub spec fn miss_for<K: Key + Copy>(
 
 pub spec fn left_miss<K: Key + Copy>(
   keys: Keys<K>,
-  had: HadCandidates,
+  contenders: Contenders,
   apart_indexes: apart.Indexes,
   left: Size,
 ) -> Outcome {
-  require left < keys.left.size and left < had.left.size
+  require left < keys.left.size and left < contenders.left.size
 
-  miss_for(keys.left[left], keys.right, had.left[left], right => apart_indexes.has((left, right)))
+  miss_for(
+    keys.left[left],
+    keys.right,
+    contenders.left[left],
+    right => apart_indexes.has((left, right)),
+  )
 }
 
 pub spec fn right_miss<K: Key + Copy>(
   keys: Keys<K>,
-  had: HadCandidates,
+  contenders: Contenders,
   apart_indexes: apart.Indexes,
   right: Size,
 ) -> Outcome {
-  require right < keys.right.size and right < had.right.size
+  require right < keys.right.size and right < contenders.right.size
 
-  miss_for(keys.right[right], keys.left, had.right[right], left => apart_indexes.has((left, right)))
+  miss_for(
+    keys.right[right],
+    keys.left,
+    contenders.right[right],
+    left => apart_indexes.has((left, right)),
+  )
 }

@@ -3,7 +3,7 @@
 part proofs/totals
 
 import ./apart { is_shared, shared_keys }
-import ./keys { cluster_by_key, indexes_of, without_key }
+import ./keys { cluster_by_key, indexes_of }
 import ./verdicts { Outcome, Totals, Verdicts }
 
 // The key and the amount of each item on one side. An amount only counts if its item has a key.
@@ -35,8 +35,7 @@ pub fn decide<K: Key + Copy>(
   claim result.has_each_group()
   claim result.is_sound() and not result.groups.has(:ambiguous)
 
-  var verdicts = Verdicts.new(left.keys.size, right.keys.size)
-  verdicts.miss(without_key(left.keys, right.keys), :no_key)
+  var verdicts = Verdicts.new(left.keys, right.keys)
   clusters = cluster_by_key(left.keys, right.keys)
   apart_keys = shared_keys(apart_indexes, left.keys, right.keys)
   for key, same_key in clusters {

@@ -1,6 +1,6 @@
 // What one pass decides about the items that it was given.
 
-import ./keys { Cluster }
+import ./keys { Cluster, Keys }
 
 // Why a pass didn't match an item.
 pub type Reason =
@@ -52,20 +52,30 @@ pub type Verdicts {
   pub readonly groups: List<GroupKind>,
 }
 
-pub fn Verdicts.new(left_count: Size, right_count: Size) -> Verdicts {
-  claim result.left.size == left_count
-    and result.right.size == right_count
+// An item that has no key takes no part in any pass, so it has its reason from the start.
+pub fn Verdicts.new<K: Key + Copy>(left_keys: [K?], right_keys: [K?]) -> Verdicts {
+  claim result.left.size == left_keys.size
+    and result.right.size == right_keys.size
     and result.groups.size == 0
     and result.is_sound()
-  claim (every verdict in result.left { verdict == :undecided })
-    and every verdict in result.right { verdict == :undecided }
+  claim (every index, verdict in result.left {
+    verdict == first_verdict(left_keys[index] is not none)
+  })
+    and every index, verdict in result.right {
+      verdict == first_verdict(right_keys[index] is not none)
+    }
+
   claim every left: Size, right: Size { not result.matches(left, right) }
 
   Verdicts {
-    left: List.filled(left_count, Verdict.undecided),
-    right: List.filled(right_count, Verdict.undecided),
+    left: left_keys.map(key => first_verdict(key is not none)),
+    right: right_keys.map(key => first_verdict(key is not none)),
     groups: [],
   }
+}
+
+fn first_verdict(has_key: Bool) -> Verdict {
+  if has_key { :undecided } else { :missed(:no_key) }
 }
 
 // Whether every item has a reason, or joins a group that exists.
@@ -249,9 +259,15 @@ pub spec fn Verdicts.holds(self, left: Size, right: Size) -> Bool {
     and @groups.get(number) == :ambiguous
 }
 
-pub spec fn Verdicts.has_no_reasons(self) -> Bool {
-  (every verdict in @left { verdict is not :missed(_) })
-    and every verdict in @right { verdict is not :missed(_) }
+// Whether the only reasons so far are those that the items started with.
+pub spec fn Verdicts.awaits_reasons<K: Key + Copy>(self, keys: Keys<K>) -> Bool {
+  side_awaits_reasons(@left, keys.left) and side_awaits_reasons(@right, keys.right)
+}
+
+spec fn side_awaits_reasons<K: Key + Copy>(side: [Verdict], keys: [K?]) -> Bool {
+  side.size == keys.size and every index, verdict in side {
+    if keys[index] is none { verdict == :missed(:no_key) } else { verdict is not :missed(_) }
+  }
 }
 
 // Whether each item is in the same group as it is in `other`, or is in none in both.

@@ -30,7 +30,14 @@ proof fn links_part_the_winners<K: Key + Copy>(
       keys.left[left],
       keys.right,
       right => standings.links(left, right) and is_allowed(left, right),
-    ) == if standing == :free { :undecided } else { :grouped }
+    )
+      == if keys.left[left] is none {
+        :no_key
+      } else if standing == :free {
+        :undecided
+      } else {
+        :grouped
+      }
   }
 
   claim every right, standing in standings.right {
@@ -38,7 +45,14 @@ proof fn links_part_the_winners<K: Key + Copy>(
       keys.right[right],
       keys.left,
       left => standings.links(left, right) and is_allowed(left, right),
-    ) == if standing == :free { :undecided } else { :grouped }
+    )
+      == if keys.right[right] is none {
+        :no_key
+      } else if standing == :free {
+        :undecided
+      } else {
+        :grouped
+      }
   }
 
   candidates_are_seen(standings, (x, y) => are_candidates(keys, x, y, is_allowed), distance)

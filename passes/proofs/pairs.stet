@@ -63,15 +63,11 @@ proof fn only_candidates_join<K: Key + Copy>(
   require verdicts.left.size == keys.left.size and verdicts.right.size == keys.right.size
   require follows_the_rule(verdicts, (x, y) => are_candidates(keys, x, y, is_allowed), distance)
   claim every left, verdict in verdicts.left {
-    if verdict is :joins(_) {
-      left_has_candidate(keys, left, is_allowed) and keys.left[left] is not none
-    }
+    if verdict is :joins(_) { left_has_candidate(keys, left, is_allowed) }
   }
 
   claim every right, verdict in verdicts.right {
-    if verdict is :joins(_) {
-      right_has_candidate(keys, right, is_allowed) and keys.right[right] is not none
-    }
+    if verdict is :joins(_) { right_has_candidate(keys, right, is_allowed) }
   }
 
   prove closest.leaves_out_the_losers(
