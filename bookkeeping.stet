@@ -401,13 +401,27 @@ fn deal<T: Owned>(
         if groups[number] == :ambiguous { holds.put(position, Hold { misses, number }) }
       }
       :missed(reason) => {
-        leftovers.push(Leftover { position, item, misses: misses + [Miss { pass, reason }] })
+        leftovers.push(Leftover {
+          position,
+          item,
+          misses: with_miss(misses, Miss { pass, reason }),
+        })
       }
       :undecided => panic("a pass gives every item a group or a reason")
     }
   }
 
   piles
+}
+
+// `misses + [miss]` would allocate another list for each leftover.
+fn with_miss(take misses: List<Miss>, take miss: Miss) -> List<Miss> {
+  claim identical(result, old misses + [old miss])
+
+  // A first push would make room for more than the one miss that many leftovers ever have.
+  if misses.is_empty() { misses.reserve_exact(1) }
+  misses.push(miss)
+  misses
 }
 
 // The claims above are written in terms of these definitions, and those in rules.stet.

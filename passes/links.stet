@@ -132,8 +132,6 @@ fn group_key(
   same_key: Cluster,
   is_allowed: pure fn(Size, Size) -> Bool uses nothing,
 ) {
-  require verdicts.has_all(same_key)
-
   spec applies =
     has_no_repeats(same_key) and (old verdicts).is_sound() and (old verdicts).is_undecided(same_key)
 
@@ -181,7 +179,6 @@ fn group_key(
   var waiting = copy same_key
   while not waiting.left.is_empty() {
     decreases waiting.left.size
-    invariant verdicts.has_all(waiting)
 
     // No item that is waiting has a candidate that isn't, and all the others have their verdicts.
     invariant if applies {

@@ -58,24 +58,25 @@ pub fn Verdicts.new<K: Key + Copy>(left_keys: [K?], right_keys: [K?]) -> Verdict
     and result.right.size == right_keys.size
     and result.groups.size == 0
     and result.is_sound()
-  claim (every index, verdict in result.left {
-    verdict == first_verdict(left_keys[index] is not none)
-  })
-    and every index, verdict in result.right {
-      verdict == first_verdict(right_keys[index] is not none)
-    }
-
+  claim are_first_verdicts(result.left, left_keys) and are_first_verdicts(result.right, right_keys)
   claim every left: Size, right: Size { not result.matches(left, right) }
 
-  Verdicts {
-    left: left_keys.map(key => first_verdict(key is not none)),
-    right: right_keys.map(key => first_verdict(key is not none)),
-    groups: [],
-  }
+  Verdicts { left: first_verdicts(left_keys), right: first_verdicts(right_keys), groups: [] }
 }
 
-fn first_verdict(has_key: Bool) -> Verdict {
-  if has_key { :undecided } else { :missed(:no_key) }
+fn first_verdicts<K: Key + Copy>(keys: [K?]) -> List<Verdict> {
+  claim are_first_verdicts(result, keys)
+
+  var side = List.filled(keys.size, Verdict.undecided)
+  for index, key in keys {
+    invariant side.size == keys.size and every at, verdict in side {
+      verdict == if at < index and keys[at] is none { :missed(:no_key) } else { :undecided }
+    }
+
+    if key is none { side[index] = :missed(:no_key) }
+  }
+
+  side
 }
 
 // Whether every item has a reason, or joins a group that exists.
@@ -89,11 +90,6 @@ fn Verdicts.is_final(self, verdict: Verdict) -> Bool {
     :joins(number) => number < @groups.size
     :missed(_) => true
   }
-}
-
-// Whether each of a cluster's items has a verdict.
-pub fn Verdicts.has_all(self, cluster: Cluster) -> Bool {
-  cluster.left.all(index => index < @left.size) and cluster.right.all(index => index < @right.size)
 }
 
 internal fn Verdicts.add_group(edit self, cluster: Cluster, kind: GroupKind) {
@@ -257,6 +253,12 @@ pub spec fn Verdicts.holds(self, left: Size, right: Size) -> Bool {
   @left.get(left) is some(:joins(number))
     and @right.get(right) == @left[left]
     and @groups.get(number) == :ambiguous
+}
+
+spec fn are_first_verdicts<K: Key + Copy>(side: [Verdict], keys: [K?]) -> Bool {
+  side.size == keys.size and every index, verdict in side {
+    verdict == if keys[index] is none { :missed(:no_key) } else { :undecided }
+  }
 }
 
 // Whether the only reasons so far are those that the items started with.
