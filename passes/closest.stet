@@ -2,27 +2,34 @@
 
 part proofs/closest
 
-import ./distances
 import ./keys { Cluster, Keys, has_no_repeats }
 import ./links
 import ./standings { Pair, Standings }
 import ./verdicts { Verdicts }
 
 // Matches the winners, holds the ties and leaves the other items undecided. Both functions take a
-// left and a right index, and `distance` is asked about every two candidates.
+// left and a right index, and `distance` is asked about every two candidates. If it has no answer
+// for two of them, the result is none.
 pub fn group<K: Key + Copy>(
   keys: Keys<K>,
   is_allowed: pure fn(Size, Size) -> Bool uses nothing,
   distance: pure fn(Size, Size) -> Int? uses nothing,
-) -> Verdicts {
-  claim result.left.size == keys.left.size and result.right.size == keys.right.size
-  claim if keys.is_sound() {
-    result.is_sound()
-      and result.awaits_reasons(keys)
-      and follows_the_rule(result, (x, y) => are_candidates(keys, x, y, is_allowed), distance)
+) -> Verdicts? {
+  claim if result is some(found) {
+    found.left.size == keys.left.size and found.right.size == keys.right.size
   }
 
-  standings = pair_off(keys, is_allowed, distance) else distances.report_failure()
+  claim if keys.is_sound() {
+    (result is not none) == are_measured((x, y) => are_candidates(keys, x, y, is_allowed), distance)
+  }
+
+  claim if keys.is_sound() and result is some(found) {
+    found.is_sound()
+      and found.awaits_reasons(keys)
+      and follows_the_rule(found, (x, y) => are_candidates(keys, x, y, is_allowed), distance)
+  }
+
+  standings = try pair_off(keys, is_allowed, distance)
 
   // A winning pair now has no rival, and those that are held still have theirs.
   verdicts =
@@ -46,6 +53,15 @@ pub fn group<K: Key + Copy>(
       }
     }
 
+    prove every left, verdict in verdicts.left {
+      (verdict is :joins(_)) == (standings.left[left] != :free)
+    }
+
+    prove every right, verdict in verdicts.right {
+      (verdict is :joins(_)) == (standings.right[right] != :free)
+    }
+
+    prove verdicts_follow(verdicts, standings, (x, y) => are_candidates(keys, x, y, is_allowed))
     standings_follow_the_rule(
       verdicts,
       standings,

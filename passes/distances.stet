@@ -13,6 +13,7 @@ pub fn is_given<K: Key + Copy>(
   is_allowed: pure fn(Size, Size) -> Bool uses nothing,
   distance: pure fn(Size, Size) -> Int? uses nothing,
 ) -> Bool {
+  require plain.left.size == keys.left.size
   claim if result {
     any left: Size, right: Size {
       are_candidates(keys, left, right, is_allowed) and distance(left, right) is not none

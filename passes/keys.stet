@@ -9,12 +9,16 @@ pub data Cluster { left: List<Size> = [], right: List<Size> = [] }
 
 pub fn Cluster.has_both_sides(self) -> Bool { not @left.is_empty() and not @right.is_empty() }
 
+pub fn Cluster.is_within(self, left_count: Size, right_count: Size) -> Bool {
+  @left.all(index => index < left_count) and @right.all(index => index < right_count)
+}
+
 // The key of each item on each side, and the items that have each key.
 pub type Keys<K: Key + Copy> {
   pub readonly left: List<K?>,
   pub readonly right: List<K?>,
   pub readonly clusters: Map<K, Cluster>,
-}
+} where clusters.all((_, cluster) => cluster.is_within(left.size, right.size))
 
 pub fn Keys.new(take left: List<K?>, take right: List<K?>) -> Keys<K> {
   claim identical(result.left, old left) and identical(result.right, old right)

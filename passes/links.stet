@@ -132,6 +132,8 @@ fn group_key(
   same_key: Cluster,
   is_allowed: pure fn(Size, Size) -> Bool uses nothing,
 ) {
+  require same_key.is_within(verdicts.left.size, verdicts.right.size)
+
   spec applies =
     has_no_repeats(same_key) and (old verdicts).is_sound() and (old verdicts).is_undecided(same_key)
 
@@ -176,9 +178,16 @@ fn group_key(
     }
   }
 
+  // Most keys have one item a side, and those need no lists to search through.
+  if same_key.left.size == 1 and same_key.right.size == 1 {
+    if is_allowed(same_key.left[0], same_key.right[0]) { verdicts.add_group(same_key, :matched) }
+    return
+  }
+
   var waiting = copy same_key
   while not waiting.left.is_empty() {
     decreases waiting.left.size
+    invariant waiting.is_within(verdicts.left.size, verdicts.right.size)
 
     // No item that is waiting has a candidate that isn't, and all the others have their verdicts.
     invariant if applies {

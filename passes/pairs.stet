@@ -39,7 +39,7 @@ pub fn decide<K: Key + Copy>(
 
   if verdicts.groups.has(:ambiguous) and distances.is_given(verdicts, keys, is_allowed, distance) {
     contenders = reasons.contenders_in(verdicts)
-    verdicts = closest.group(keys, is_allowed, distance)
+    verdicts = closest.group(keys, is_allowed, distance) else distances.report_failure()
   }
 
   spec grouped = verdicts

@@ -32,7 +32,7 @@ pub fn decide<K: Key + Copy>(
     }
   }
 
-  claim result.has_each_group()
+  claim result.is_complete()
   claim result.is_sound() and not result.groups.has(:ambiguous)
 
   var verdicts = Verdicts.new(left.keys, right.keys)
@@ -98,6 +98,8 @@ pub fn decide<K: Key + Copy>(
     }
   }
 
+  prove every verdict in verdicts.left { verdict.outcome() != :undecided }
+  prove every verdict in verdicts.right { verdict.outcome() != :undecided }
   verdicts
 }
 

@@ -81,6 +81,8 @@ fn first_verdicts<K: Key + Copy>(keys: [K?]) -> List<Verdict> {
 
 // Whether every item has a reason, or joins a group that exists.
 pub fn Verdicts.is_complete(self) -> Bool {
+  claim result == (@has_each_group() and not @left.has(:undecided) and not @right.has(:undecided))
+
   @left.all(verdict => @is_final(verdict)) and @right.all(verdict => @is_final(verdict))
 }
 

@@ -26,33 +26,21 @@ proof fn links_part_the_winners<K: Key + Copy>(
   }
 
   claim every left, standing in standings.left {
-    links.outcome_for(
+    linked = links.outcome_for(
       keys.left[left],
       keys.right,
       right => standings.links(left, right) and is_allowed(left, right),
     )
-      == if keys.left[left] is none {
-        :no_key
-      } else if standing == :free {
-        :undecided
-      } else {
-        :grouped
-      }
+    (linked == :grouped) == (standing != :free)
   }
 
   claim every right, standing in standings.right {
-    links.outcome_for(
+    linked = links.outcome_for(
       keys.right[right],
       keys.left,
       left => standings.links(left, right) and is_allowed(left, right),
     )
-      == if keys.right[right] is none {
-        :no_key
-      } else if standing == :free {
-        :undecided
-      } else {
-        :grouped
-      }
+    (linked == :grouped) == (standing != :free)
   }
 
   candidates_are_seen(standings, (x, y) => are_candidates(keys, x, y, is_allowed), distance)

@@ -18,7 +18,7 @@ proof fn outcomes_of_linked(
   require have_candidates(linked, is_allowed)
   claim every left in linked.left {
     outcome_among(same_key.right, right => is_allowed(left, right))
-      == if linked.right.size == 0 { :vetoed } else { :grouped }
+      == if linked.right.size == 0 { :undecided } else { :grouped }
   }
 
   claim every right in linked.right {

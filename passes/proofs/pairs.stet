@@ -86,7 +86,8 @@ proof fn reasons_change_no_group(
 ) {
   require after.has_groups_of(before)
   require before.is_sound() and follows_the_rule(before, may_pair, distance)
-  claim after.is_sound() and after.has_each_group() and follows_the_rule(after, may_pair, distance)
+  claim after.is_sound() and after.has_each_group()
+  claim follows_the_rule(after, may_pair, distance)
   claim every left: Size, right: Size { after.matches(left, right) == before.matches(left, right) }
 
   prove every left: Size, right: Size {
@@ -112,4 +113,9 @@ proof fn reasons_change_no_group(
       and closest.has_lost_every_left(after, at, may_pair, distance)
         == closest.has_lost_every_left(before, at, may_pair, distance)
   }
+
+  prove closest.ends_fairly(before, may_pair, distance)
+    and closest.leaves_out_the_losers(before, may_pair, distance)
+  prove closest.matches_winners(after, may_pair, distance)
+    == closest.matches_winners(before, may_pair, distance)
 }
