@@ -134,25 +134,7 @@ fn Reconciliation.apply(edit self, pass: Str, decided: Verdicts) {
   claim @has_run(pass, old self)
   claim are_dealt(pass, old @left_leftovers, @left_leftovers, decided.left)
     and are_dealt(pass, old @right_leftovers, @right_leftovers, decided.right)
-  claim every a: Row<L>, b: Row<R> {
-    @has_matched(a, b)
-      == ((old self).has_matched(a, b) or any i, left in old @left_leftovers {
-        any j, right in old @right_leftovers {
-          left.is_row(a) and right.is_row(b) and decided.matches(i, j)
-        }
-      })
-  }
-
-  claim every i, left in old @left_leftovers {
-    every j, right in old @right_leftovers {
-      if decided.matches(i, j) {
-        @has_matched(left.row(), right.row())
-      } else {
-        not decided.holds(i, j) or @has_held(left.row(), right.row())
-      }
-    }
-  }
-
+  claim @has_matched_as(old self, decided) and @has_grouped_as(old self, decided)
   claim decided.groups.has(:ambiguous) or identical(@ambiguous, old @ambiguous)
 
   proof if was_valid { leftovers_are_not_held(self) }
@@ -475,5 +457,22 @@ spec fn Reconciliation.has_matched_as(
           left.is_row(a) and right.is_row(b) and decided.matches(i, j)
         }
       })
+  }
+}
+
+// Whether each two leftovers that the verdicts put in one group are now in one, of the same kind.
+spec fn Reconciliation.has_grouped_as(
+  self,
+  before: Reconciliation<L, R>,
+  decided: Verdicts,
+) -> Bool {
+  every i, left in before.left_leftovers {
+    every j, right in before.right_leftovers {
+      if decided.matches(i, j) {
+        @has_matched(left.row(), right.row())
+      } else {
+        not decided.holds(i, j) or @has_held(left.row(), right.row())
+      }
+    }
   }
 }

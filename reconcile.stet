@@ -206,113 +206,13 @@ pub fn Reconciliation.match_pairs<L: Owned, R: Owned, K: Key + Copy>(
     (left, right) => @distance_between(distance, left, right),
   )
 
-  proof if was_valid {
-    prove every i, a in @left_leftovers {
-      every j, b in @right_leftovers {
-        (@rules_out(apart_indexes, veto, i, j) == false)
-          == (not @has_kept_apart(a.position, b.position) and answer(veto, a.item, b.item) == false)
-      }
-    }
-
-    // Without this half, the next step needs a long search.
-    prove every i in 0..@left_leftovers.size {
-      every j in 0..@right_leftovers.size {
-        if @is_clear_pair(
-          i,
-          j,
-          (x, y) => left_key(x) is not none
-            and left_key(x) == right_key(y)
-            and answer(veto, x, y) == false,
-        ) {
-          links.is_clear_pair(keys, i, j, (left, right) => {
-            @rules_out(apart_indexes, veto, left, right) == false
-          })
-        }
-      }
-    }
-
-    prove every i in 0..@left_leftovers.size {
-      every j in 0..@right_leftovers.size {
-        links.is_clear_pair(keys, i, j, (left, right) => {
-          @rules_out(apart_indexes, veto, left, right) == false
-        })
-          == @is_clear_pair(
-            i,
-            j,
-            (x, y) => left_key(x) is not none
-              and left_key(x) == right_key(y)
-              and answer(veto, x, y) == false,
-          )
-      }
-    }
-
-    prove if has_no_distance {
-      every i in 0..@left_leftovers.size {
-        every j in 0..@right_leftovers.size { @distance_between(distance, i, j) is none }
-      }
-    }
-
-    prove if has_no_distance {
-      every i in 0..@left_leftovers.size {
-        every j in 0..@right_leftovers.size {
-          decided.matches(i, j) == @is_clear_pair(
-            i,
-            j,
-            (x, y) => left_key(x) is not none
-              and left_key(x) == right_key(y)
-              and answer(veto, x, y) == false,
-          )
-        }
-      }
-    }
-  }
-
-  proof if was_valid {
-    outcomes_by_index(
-      self,
-      decided,
-      keys,
-      apart_indexes,
-      (i, j) => @rules_out(apart_indexes, veto, i, j) == false,
-      left_key,
-      right_key,
-      veto,
-    )
-  }
-
-  // A key may borrow from a leftover, and those are about to move.
+  // A key may borrow from a leftover, so the proof takes the keys before those move.
   spec used_keys = keys
   @apply(pass, decided)
   proof if was_valid {
-    only_leftovers_match(before, self, decided)
-    if has_no_distance {
-      clear_pairs_match(before, self, decided, left_key, right_key, veto, used_keys)
-    }
-
-    prove every i, a in before.left_leftovers {
-      every j, b in before.right_leftovers {
-        if decided.holds(i, j) { @has_held(a.row(), b.row()) }
-      }
-    }
-
-    distances_by_index(
-      before,
-      self,
-      decided,
-      used_keys,
-      (i, j) => before.rules_out(apart_indexes, veto, i, j) == false,
-      (i, j) => before.distance_between(distance, i, j),
-      (x, y) => before.are_candidates(x, y, left_key, right_key, veto),
-      (x, y) => measure(distance, x, y),
+    pair_pass_keeps_its_rules(
+      before, self, pass, decided, used_keys, apart_indexes, left_key, right_key, veto, distance,
     )
-
-    dealt_by_rule(pass, before.left_leftovers, @left_leftovers, decided.left, a => {
-      @left_outcome(before, a, left_key, right_key, veto, distance)
-    })
-
-    dealt_by_rule(pass, before.right_leftovers, @right_leftovers, decided.right, b => {
-      @right_outcome(before, b, left_key, right_key, veto, distance)
-    })
   }
 }
 

@@ -94,6 +94,7 @@ fn pair_off<K: Key + Copy>(
   var standings = Standings.new(keys.left.size, keys.right.size)
   for key, same_key in keys.clusters {
     invariant standings.left.size == keys.left.size and standings.right.size == keys.right.size
+    invariant standings.pairs_exist()
     invariant if applies { standings.is_sound() }
     invariant if applies {
       every pair: Pair {

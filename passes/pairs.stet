@@ -82,6 +82,7 @@ pub spec fn has_true_reasons<K: Key + Copy>(
   apart_indexes: apart.Indexes,
   is_allowed: fn(Size, Size) -> Bool,
 ) -> Bool {
+  opaque
   verdicts.left.size == keys.left.size
     and verdicts.right.size == keys.right.size
     and (every left, verdict in verdicts.left {

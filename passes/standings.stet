@@ -14,7 +14,7 @@ pub type Standings {
 
 pub fn Standings.new(left_count: Size, right_count: Size) -> Standings {
   claim result.left.size == left_count and result.right.size == right_count
-  claim result.seen.size == 0 and result.is_sound()
+  claim result.seen.size == 0 and result.is_sound() and result.pairs_exist()
 
   Standings {
     left: List.filled(left_count, Standing.free),
@@ -41,11 +41,13 @@ pub fn Standings.settle(edit self, take candidates: List<Pair>) {
   }
 
   claim if applies { @is_sound() }
+  claim if (old self).pairs_exist() { @pairs_exist() }
 
   candidates.sort_by_int(pair => pair.distance)
   for at, pair in candidates {
     invariant @seen == old @seen + candidates[..at]
     invariant every each in candidates { @may_consider(each) }
+    invariant if (old self).pairs_exist() { @pairs_exist() }
 
     // The sort leaves no closer rival still to come, so each pair keeps the standings sound.
     invariant if applies { @is_sound() }
@@ -108,6 +110,12 @@ fn Standings.has_both(self, pair: Pair) -> Bool {
 // Whether the items stand as the pairs that have been seen say that they should.
 pub spec fn Standings.is_sound(self) -> Bool {
   @has_ruled_on_all() and @pairs_are_mutual() and @holds_are_mutual() and @holds_have_rivals()
+}
+
+// Whether every item that's paired is paired with one that exists.
+pub spec fn Standings.pairs_exist(self) -> Bool {
+  opaque
+  every pair: Pair { not @has_both(pair) or @may_consider(pair) }
 }
 
 // Whether each pair has lost an item to a closer one, has won or is held.

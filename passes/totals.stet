@@ -62,6 +62,14 @@ pub fn decide<K: Key + Copy>(
         }
     }
 
+    invariant every i, verdict in verdicts.left {
+      verdict != :undecided or (left.keys[i] is some(its) and _rest.has(its))
+    }
+
+    invariant every j, verdict in verdicts.right {
+      verdict != :undecided or (right.keys[j] is some(its) and _rest.has(its))
+    }
+
     invariant every i in 0..left.keys.size {
       every j in 0..right.keys.size {
         verdicts.matches(i, j) == (left.keys[i] == right.keys[j] and verdicts.left[i] is :joins(_))
@@ -98,8 +106,6 @@ pub fn decide<K: Key + Copy>(
     }
   }
 
-  prove every verdict in verdicts.left { verdict.outcome() != :undecided }
-  prove every verdict in verdicts.right { verdict.outcome() != :undecided }
   verdicts
 }
 

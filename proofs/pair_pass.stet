@@ -3,6 +3,170 @@
 
 part of reconcile
 
+proof fn pair_pass_keeps_its_rules<L: Owned, R: Owned, K: Key + Copy>(
+  before: Reconciliation<L, R>,
+  after: Reconciliation<L, R>,
+  pass: Str,
+  decided: Verdicts,
+  keys: Keys<K>,
+  apart_indexes: apart.Indexes,
+  left_key: fn(L) -> K?,
+  right_key: fn(R) -> K?,
+  veto: pure fn(L, R) -> Bool uses nothing,
+  distance: pure fn(L, R) -> Int fails NoDistance uses nothing,
+) {
+  spec lefts = before.left_leftovers
+  spec rights = before.right_leftovers
+
+  // This is what pairs.decide was given.
+  require before.is_valid()
+  require keys.left.size == lefts.size and every i, a in lefts { keys.left[i] == left_key(a.item) }
+  require keys.right.size == rights.size
+    and every j, b in rights { keys.right[j] == right_key(b.item) }
+  require every i, a in lefts {
+    every j, b in rights {
+      apart_indexes.has((i, j)) == before.has_kept_apart(a.position, b.position)
+    }
+  }
+
+  // This is what it claims.
+  require decided.left.size == lefts.size and decided.right.size == rights.size
+  require pairs.has_true_reasons(
+    decided,
+    keys,
+    apart_indexes,
+    (i, j) => before.rules_out(apart_indexes, veto, i, j) == false,
+  )
+  require pairs.is_plain_without_distance(
+    decided,
+    keys,
+    (i, j) => before.rules_out(apart_indexes, veto, i, j) == false,
+    (i, j) => before.distance_between(distance, i, j),
+  )
+  require closest.follows_the_rule(
+    decided,
+    (x, y) => closest.are_candidates(
+      keys,
+      x,
+      y,
+      (i, j) => before.rules_out(apart_indexes, veto, i, j) == false,
+    ),
+    (i, j) => before.distance_between(distance, i, j),
+  )
+
+  // And this is what `apply` claims.
+  require after.has_matched_as(before, decided) and after.has_grouped_as(before, decided)
+  require are_dealt(pass, lefts, after.left_leftovers, decided.left)
+  require are_dealt(pass, rights, after.right_leftovers, decided.right)
+
+  spec has_no_distance = every a in lefts {
+    every b in rights { measure(distance, a.item, b.item) is none }
+  }
+
+  claim after.has_matched_only_leftovers(before)
+  claim if has_no_distance {
+    after.has_matched_clear_pairs(before, left_key, right_key, veto)
+  }
+
+  claim if before.has_distances(
+    (x, y) => before.are_candidates(x, y, left_key, right_key, veto),
+    (x, y) => measure(distance, x, y),
+  ) {
+    after.has_matched_winners(
+      before,
+      (x, y) => before.are_candidates(x, y, left_key, right_key, veto),
+      (x, y) => measure(distance, x, y),
+    )
+  }
+
+  claim after.has_settled_candidates(
+    before,
+    (x, y) => before.are_candidates(x, y, left_key, right_key, veto),
+    (x, y) => measure(distance, x, y),
+  )
+  claim are_left_by(pass, lefts, after.left_leftovers, a => {
+    after.left_outcome(before, a, left_key, right_key, veto, distance)
+  })
+
+  claim are_left_by(pass, rights, after.right_leftovers, b => {
+    after.right_outcome(before, b, left_key, right_key, veto, distance)
+  })
+
+  prove every i, a in lefts {
+    every j, b in rights {
+      (before.rules_out(apart_indexes, veto, i, j) == false)
+        == (not before.has_kept_apart(a.position, b.position)
+          and answer(veto, a.item, b.item) == false)
+    }
+  }
+
+  only_leftovers_match(before, after, decided)
+  if has_no_distance {
+    prove every i in 0..lefts.size {
+      every j in 0..rights.size { before.distance_between(distance, i, j) is none }
+    }
+
+    prove every i: Size, j: Size {
+      decided.matches(i, j) == links.is_clear_pair(
+        keys,
+        i,
+        j,
+        (x, y) => before.rules_out(apart_indexes, veto, x, y) == false,
+      )
+    }
+
+    clear_pairs_by_index(
+      before,
+      decided,
+      keys,
+      (i, j) => before.rules_out(apart_indexes, veto, i, j) == false,
+      left_key,
+      right_key,
+      veto,
+    )
+    clear_pairs_match(before, after, decided, keys, left_key, right_key, veto)
+  }
+
+  distances_by_index(
+    before,
+    after,
+    decided,
+    keys,
+    (i, j) => before.rules_out(apart_indexes, veto, i, j) == false,
+    (i, j) => before.distance_between(distance, i, j),
+    (x, y) => before.are_candidates(x, y, left_key, right_key, veto),
+    (x, y) => measure(distance, x, y),
+  )
+
+  left_rows_get_their_reasons(
+    before,
+    after,
+    pass,
+    decided,
+    keys,
+    apart_indexes,
+    (i, j) => before.rules_out(apart_indexes, veto, i, j) == false,
+    left_key,
+    right_key,
+    veto,
+    distance,
+  )
+
+  right_rows_get_their_reasons(
+    before,
+    after,
+    pass,
+    decided,
+    keys,
+    apart_indexes,
+    (i, j) => before.rules_out(apart_indexes, veto, i, j) == false,
+    left_key,
+    right_key,
+    veto,
+    distance,
+  )
+}
+
 // The reason that a pair pass works out from indexes is the one that its rule gives the row.
 proof fn outcome_by_index<T: Owned, K: Key + Copy>(
   key: K?,
@@ -32,9 +196,11 @@ proof fn outcome_by_index<T: Owned, K: Key + Copy>(
     != has_any(others, other => key_of(other.item) == key and not is_kept_apart(other.position))
 }
 
-// Each verdict is the one that the rule gives its row.
-proof fn outcomes_by_index<L: Owned, R: Owned, K: Key + Copy>(
-  books: Reconciliation<L, R>,
+// Each left verdict is the one that the rule gives its row.
+proof fn left_rows_get_their_reasons<L: Owned, R: Owned, K: Key + Copy>(
+  before: Reconciliation<L, R>,
+  after: Reconciliation<L, R>,
+  pass: Str,
   decided: Verdicts,
   keys: Keys<K>,
   apart_indexes: apart.Indexes,
@@ -42,30 +208,47 @@ proof fn outcomes_by_index<L: Owned, R: Owned, K: Key + Copy>(
   left_key: fn(L) -> K?,
   right_key: fn(R) -> K?,
   veto: pure fn(L, R) -> Bool uses nothing,
+  distance: pure fn(L, R) -> Int fails NoDistance uses nothing,
 ) {
-  spec lefts = books.left_leftovers
-  spec rights = books.right_leftovers
+  spec lefts = before.left_leftovers
+  spec rights = before.right_leftovers
 
   require keys.left.size == lefts.size and every i, a in lefts { keys.left[i] == left_key(a.item) }
   require keys.right.size == rights.size
     and every j, b in rights { keys.right[j] == right_key(b.item) }
+  require decided.left.size == lefts.size and decided.right.size == rights.size
   require pairs.has_true_reasons(decided, keys, apart_indexes, is_allowed)
   require every i, a in lefts {
     every j, b in rights {
-      apart_indexes.has((i, j)) == books.has_kept_apart(a.position, b.position)
+      apart_indexes.has((i, j)) == before.has_kept_apart(a.position, b.position)
         and is_allowed(i, j)
-          == (not books.has_kept_apart(a.position, b.position)
+          == (not before.has_kept_apart(a.position, b.position)
             and answer(veto, a.item, b.item) == false)
     }
   }
 
-  claim every i, a in lefts {
+  require every i, a in lefts {
+    (decided.left[i] is not :joins(_)) == after.has_lost_every_right(
+      before,
+      a.row(),
+      (x, y) => before.are_candidates(x, y, left_key, right_key, veto),
+      (x, y) => measure(distance, x, y),
+    )
+  }
+
+  require are_dealt(pass, lefts, after.left_leftovers, decided.left)
+
+  claim are_left_by(pass, lefts, after.left_leftovers, a => {
+    after.left_outcome(before, a, left_key, right_key, veto, distance)
+  })
+
+  prove every i, a in lefts {
     decided.left[i].outcome()
       == pair_outcome(
         left_key(a.item),
         rights,
         right_key,
-        at => books.has_kept_apart(a.position, at),
+        at => before.has_kept_apart(a.position, at),
         b => answer(veto, a.item, b) != false,
       ).or_beaten(decided.left[i] is not :joins(_))
   } by {
@@ -73,7 +256,7 @@ proof fn outcomes_by_index<L: Owned, R: Owned, K: Key + Copy>(
       keys.left[i],
       rights,
       right_key,
-      at => books.has_kept_apart(a.position, at),
+      at => before.has_kept_apart(a.position, at),
       b => answer(veto, a.item, b) != false,
       keys.right,
       pairs.left_has_candidate(keys, i, is_allowed),
@@ -81,13 +264,64 @@ proof fn outcomes_by_index<L: Owned, R: Owned, K: Key + Copy>(
     )
   }
 
-  claim every j, b in rights {
+  dealt_by_rule(pass, lefts, after.left_leftovers, decided.left, a => {
+    after.left_outcome(before, a, left_key, right_key, veto, distance)
+  })
+}
+
+// The same goes for the right. In one lemma, the two need a long search.
+proof fn right_rows_get_their_reasons<L: Owned, R: Owned, K: Key + Copy>(
+  before: Reconciliation<L, R>,
+  after: Reconciliation<L, R>,
+  pass: Str,
+  decided: Verdicts,
+  keys: Keys<K>,
+  apart_indexes: apart.Indexes,
+  is_allowed: fn(Size, Size) -> Bool,
+  left_key: fn(L) -> K?,
+  right_key: fn(R) -> K?,
+  veto: pure fn(L, R) -> Bool uses nothing,
+  distance: pure fn(L, R) -> Int fails NoDistance uses nothing,
+) {
+  spec lefts = before.left_leftovers
+  spec rights = before.right_leftovers
+
+  require keys.left.size == lefts.size and every i, a in lefts { keys.left[i] == left_key(a.item) }
+  require keys.right.size == rights.size
+    and every j, b in rights { keys.right[j] == right_key(b.item) }
+  require decided.left.size == lefts.size and decided.right.size == rights.size
+  require pairs.has_true_reasons(decided, keys, apart_indexes, is_allowed)
+  require every i, a in lefts {
+    every j, b in rights {
+      apart_indexes.has((i, j)) == before.has_kept_apart(a.position, b.position)
+        and is_allowed(i, j)
+          == (not before.has_kept_apart(a.position, b.position)
+            and answer(veto, a.item, b.item) == false)
+    }
+  }
+
+  require every j, b in rights {
+    (decided.right[j] is not :joins(_)) == after.has_lost_every_left(
+      before,
+      b.row(),
+      (x, y) => before.are_candidates(x, y, left_key, right_key, veto),
+      (x, y) => measure(distance, x, y),
+    )
+  }
+
+  require are_dealt(pass, rights, after.right_leftovers, decided.right)
+
+  claim are_left_by(pass, rights, after.right_leftovers, b => {
+    after.right_outcome(before, b, left_key, right_key, veto, distance)
+  })
+
+  prove every j, b in rights {
     decided.right[j].outcome()
       == pair_outcome(
         right_key(b.item),
         lefts,
         left_key,
-        at => books.has_kept_apart(at, b.position),
+        at => before.has_kept_apart(at, b.position),
         a => answer(veto, a, b.item) != false,
       ).or_beaten(decided.right[j] is not :joins(_))
   } by {
@@ -95,13 +329,17 @@ proof fn outcomes_by_index<L: Owned, R: Owned, K: Key + Copy>(
       keys.right[j],
       lefts,
       left_key,
-      at => books.has_kept_apart(at, b.position),
+      at => before.has_kept_apart(at, b.position),
       a => answer(veto, a, b.item) != false,
       keys.left,
       pairs.right_has_candidate(keys, j, is_allowed),
       i => apart_indexes.has((i, j)),
     )
   }
+
+  dealt_by_rule(pass, rights, after.right_leftovers, decided.right, b => {
+    after.right_outcome(before, b, left_key, right_key, veto, distance)
+  })
 }
 
 proof fn only_leftovers_match<L: Owned, R: Owned>(
@@ -113,21 +351,72 @@ proof fn only_leftovers_match<L: Owned, R: Owned>(
   claim after.has_matched_only_leftovers(before)
 }
 
+proof fn clear_pairs_by_index<L: Owned, R: Owned, K: Key + Copy>(
+  before: Reconciliation<L, R>,
+  decided: Verdicts,
+  keys: Keys<K>,
+  is_allowed: fn(Size, Size) -> Bool,
+  left_key: fn(L) -> K?,
+  right_key: fn(R) -> K?,
+  veto: pure fn(L, R) -> Bool uses nothing,
+) {
+  spec lefts = before.left_leftovers
+  spec rights = before.right_leftovers
+
+  require keys.left.size == lefts.size and every i, a in lefts { keys.left[i] == left_key(a.item) }
+  require keys.right.size == rights.size
+    and every j, b in rights { keys.right[j] == right_key(b.item) }
+  require every i, a in lefts {
+    every j, b in rights {
+      is_allowed(i, j)
+        == (not before.has_kept_apart(a.position, b.position)
+          and answer(veto, a.item, b.item) == false)
+    }
+  }
+
+  require every i: Size, j: Size {
+    decided.matches(i, j) == links.is_clear_pair(keys, i, j, is_allowed)
+  }
+
+  claim every i in 0..lefts.size {
+    every j in 0..rights.size {
+      decided.matches(i, j) == before.is_clear_pair(i, j, (x, y) => {
+        left_key(x) is not none and left_key(x) == right_key(y) and answer(veto, x, y) == false
+      })
+    }
+  }
+
+  // Without this half, the next step needs a long search.
+  prove every i in 0..lefts.size {
+    every j in 0..rights.size {
+      if before.is_clear_pair(i, j, (x, y) => {
+        left_key(x) is not none and left_key(x) == right_key(y) and answer(veto, x, y) == false
+      }) {
+        links.is_clear_pair(keys, i, j, is_allowed)
+      }
+    }
+  }
+}
+
 proof fn clear_pairs_match<L: Owned, R: Owned, K: Key + Copy>(
   before: Reconciliation<L, R>,
   after: Reconciliation<L, R>,
   decided: Verdicts,
+  keys: Keys<K>,
   left_key: fn(L) -> K?,
   right_key: fn(R) -> K?,
   veto: pure fn(L, R) -> Bool uses nothing,
-  keys: Keys<K>,
 ) {
+  spec lefts = before.left_leftovers
+  spec rights = before.right_leftovers
+
   // The keys show that the key functions return.
-  require every i, a in before.left_leftovers { keys.left.get(i) == some(left_key(a.item)) }
-  require every j, b in before.right_leftovers { keys.right.get(j) == some(right_key(b.item)) }
+  require keys.left.size == lefts.size and every i, a in lefts { keys.left[i] == left_key(a.item) }
+  require keys.right.size == rights.size
+    and every j, b in rights { keys.right[j] == right_key(b.item) }
   require after.has_matched_as(before, decided)
-  require every i in 0..before.left_leftovers.size {
-    every j in 0..before.right_leftovers.size {
+  require every i in 0..lefts.size {
+    every j in 0..rights.size {
       decided.matches(i, j) == before.is_clear_pair(i, j, (x, y) => {
         left_key(x) is not none and left_key(x) == right_key(y) and answer(veto, x, y) == false
       })
