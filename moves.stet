@@ -12,93 +12,18 @@ fn Reconciliation.stop_holding(edit self, left: Set<Int>, right: Set<Int>) {
     identical(@ambiguous, what_remains(old @ambiguous, at => left.has(at), at => right.has(at)))
   }
 
-  claim if was_valid {
-    are_kept_or_released(@left_leftovers, old @left_leftovers, old @left_holds, @passes)
-  }
+  claim if was_valid { @has_kept_or_released(before) }
+  claim if was_valid { @holds_none_of(left, right) }
 
-  claim if was_valid {
-    are_kept_or_released(@right_leftovers, old @right_leftovers, old @right_holds, @passes)
-  }
-
-  claim if was_valid {
-    @left_holds.are_among(old @left_holds) and @right_holds.are_among(old @right_holds)
-  }
-
-  claim if was_valid {
-    every row: Row<L> {
-      if left.has(row.position) { times_among_left(@ambiguous, row) == 0 }
-    }
-  }
-
-  claim if was_valid {
-    every row: Row<R> {
-      if right.has(row.position) { times_among_right(@ambiguous, row) == 0 }
-    }
-  }
-
-  proof if was_valid { leftovers_are_not_held(self) }
   indexes = @groups_holding(left, right)
   (left_rows, right_rows) = take_from_groups(edit @ambiguous, indexes, left, right)
-  proof if was_valid {
-    remains_are_sound(
-      before.ambiguous,
-      at => left.has(at),
-      at => right.has(at),
-      @left_holds,
-      @right_holds,
-    )
-  }
-
-  spec left_taken = left_rows
-  spec right_taken = right_rows
-  proof if was_valid {
-    rows_of_one_input(@left_input, left_taken)
-    rows_of_one_input(@right_input, right_taken)
-
-    // put_back won't panic on the left.
-    prove left_taken.all_distinct(row => row.position)
-      and every row in left_taken { @left_holds.has(row.position) }
-
-    // Nor will it on the right.
-    prove right_taken.all_distinct(row => row.position)
-      and every row in right_taken { @right_holds.has(row.position) }
-  }
+  spec taken = (left_rows, right_rows)
+  proof if was_valid { taken_rows_were_held(before, @ambiguous, taken.0, taken.1) }
 
   put_back(edit @left_leftovers, edit @left_holds, left_rows, @passes)
   put_back(edit @right_leftovers, edit @right_holds, right_rows, @passes)
   proof if was_valid {
-    prove every row: Row<L> {
-      if is_row_of(@left_input, row) {
-        @left_holds.rank(row.position)
-          == if left_taken.count_of(row) > 0 { none } else { before.left_holds.rank(row.position) }
-      }
-    }
-
-    prove every row: Row<R> {
-      if is_row_of(@right_input, row) {
-        @right_holds.rank(row.position)
-          == if right_taken.count_of(row) > 0 {
-            none
-          } else {
-            before.right_holds.rank(row.position)
-          }
-      }
-    }
-
-    members_are_counted(@ambiguous)
-    prove every group in @ambiguous {
-      every row in group.left {
-        @left_holds.rank(row.position) == before.left_holds.rank(row.position)
-      }
-    }
-
-    prove every group in @ambiguous {
-      every row in group.right {
-        @right_holds.rank(row.position) == before.right_holds.rank(row.position)
-      }
-    }
-
-    prove every group in @ambiguous { group.rank(@left_holds) == group.rank(before.left_holds) }
+    other_rows_stay_held(before, self, left, right, taken.0, taken.1)
   }
 }
 
@@ -117,13 +42,7 @@ fn take_from_groups<L: Owned, R: Owned>(
     identical(groups, what_remains(old groups, at => left.has(at), at => right.has(at)))
   }
 
-  claim every row: Row<L> {
-    times_among_left(groups, row) + result.0.count_of(row) == times_among_left(old groups, row)
-  }
-
-  claim every row: Row<R> {
-    times_among_right(groups, row) + result.1.count_of(row) == times_among_right(old groups, row)
-  }
+  claim are_split(old groups, groups, result.0, result.1)
 
   var left_rows = List<Row<L>>(), right_rows = List<Row<R>>(), has_emptied = false
   for index in indexes {
@@ -202,11 +121,7 @@ fn put_back<T: Owned>(
       == times_left_over(old leftovers, row) + (old rows).count_of(row)
   }
 
-  claim every position: Int {
-    holds.get(position)
-      == if has_position(old rows, position) { none } else { (old holds).get(position) }
-  }
-
+  claim holds.are_rest_of(old holds, old rows)
   claim if (old holds).are_from(passes) {
     are_kept_or_released(leftovers, old leftovers, old holds, passes)
   }
@@ -439,6 +354,37 @@ fn take_where<T: Owned>(edit items: List<T>, test: pure fn(T) -> Bool uses nothi
 }
 
 // The claims above are written in terms of these definitions, and those in rules.stet.
+
+spec fn Reconciliation.holds_none_of(self, left: Set<Int>, right: Set<Int>) -> Bool {
+  (every row: Row<L> {
+    if left.has(row.position) { times_among_left(@ambiguous, row) == 0 }
+  })
+    and every row: Row<R> {
+      if right.has(row.position) { times_among_right(@ambiguous, row) == 0 }
+    }
+}
+
+// Whether each row of the groups `before` is now either in those `after`, or in its side's list.
+spec fn are_split<L: Owned, R: Owned>(
+  before: [Group<L, R>],
+  after: [Group<L, R>],
+  left_rows: [Row<L>],
+  right_rows: [Row<R>],
+) -> Bool {
+  (every row: Row<L> {
+    times_among_left(after, row) + left_rows.count_of(row) == times_among_left(before, row)
+  })
+    and every row: Row<R> {
+      times_among_right(after, row) + right_rows.count_of(row) == times_among_right(before, row)
+    }
+}
+
+// Whether these are the earlier holds, less those of some rows.
+spec fn Holds.are_rest_of<T: Owned>(self, earlier: Holds, rows: [Row<T>]) -> Bool {
+  every position: Int {
+    @get(position) == if has_position(rows, position) { none } else { earlier.get(position) }
+  }
+}
 
 spec fn has_position<T: Owned>(rows: [Row<T>], position: Int) -> Bool {
   any row in rows { row.position == position }

@@ -634,11 +634,16 @@ spec fn Reconciliation.has_stopped_holding(
   right: [Int],
 ) -> Bool {
   identical(@ambiguous, what_remains(before.ambiguous, at => left.has(at), at => right.has(at)))
-    and are_kept_or_released(@left_leftovers, before.left_leftovers, before.left_holds, @passes)
+    and @has_kept_or_released(before)
+    and @passes == before.passes
+}
+
+// Whether each leftover is as it was or has been released, and no hold is new or has changed.
+spec fn Reconciliation.has_kept_or_released(self, before: Reconciliation<L, R>) -> Bool {
+  are_kept_or_released(@left_leftovers, before.left_leftovers, before.left_holds, @passes)
     and are_kept_or_released(@right_leftovers, before.right_leftovers, before.right_holds, @passes)
     and @left_holds.are_among(before.left_holds)
     and @right_holds.are_among(before.right_holds)
-    and @passes == before.passes
 }
 
 spec fn Reconciliation.is_match_by_hand(

@@ -2,6 +2,97 @@
 
 part of reconcile
 
+// This is what put_back needs, so that it doesn't panic and keeps the leftovers in order.
+proof fn taken_rows_were_held<L: Owned, R: Owned>(
+  before: Reconciliation<L, R>,
+  rest: [Group<L, R>],
+  left_rows: [Row<L>],
+  right_rows: [Row<R>],
+) {
+  require before.is_valid() and are_split(before.ambiguous, rest, left_rows, right_rows)
+  claim left_rows.all_distinct(row => row.position)
+    and every row in left_rows { before.left_holds.has(row.position) }
+  claim right_rows.all_distinct(row => row.position)
+    and every row in right_rows { before.right_holds.has(row.position) }
+  claim every leftover in before.left_leftovers { not before.left_holds.has(leftover.position) }
+  claim every leftover in before.right_leftovers { not before.right_holds.has(leftover.position) }
+
+  leftovers_are_not_held(before)
+  rows_of_one_input(before.left_input, left_rows)
+  rows_of_one_input(before.right_input, right_rows)
+}
+
+// The groups that remain are sound, and their rows are just those that still have holds.
+proof fn other_rows_stay_held<L: Owned, R: Owned>(
+  before: Reconciliation<L, R>,
+  after: Reconciliation<L, R>,
+  left: Set<Int>,
+  right: Set<Int>,
+  left_rows: [Row<L>],
+  right_rows: [Row<R>],
+) {
+  require before.is_valid() and are_split(before.ambiguous, after.ambiguous, left_rows, right_rows)
+  require identical(
+    after.ambiguous,
+    what_remains(before.ambiguous, at => left.has(at), at => right.has(at)),
+  )
+  require after.left_holds.are_rest_of(before.left_holds, left_rows)
+  require after.right_holds.are_rest_of(before.right_holds, right_rows)
+
+  claim have_both_sides(after.ambiguous) and have_ordered_rows(after.ambiguous)
+  claim are_ranked(after.ambiguous, after.left_holds, after.right_holds)
+  claim after.holds_none_of(left, right)
+  claim every row: Row<L> {
+    times_among_left(after.ambiguous, row)
+      == Int(is_row_of(before.left_input, row) and after.left_holds.has(row.position))
+  }
+
+  claim every row: Row<R> {
+    times_among_right(after.ambiguous, row)
+      == Int(is_row_of(before.right_input, row) and after.right_holds.has(row.position))
+  }
+
+  remains_are_sound(
+    before.ambiguous,
+    at => left.has(at),
+    at => right.has(at),
+    before.left_holds,
+    before.right_holds,
+  )
+  rows_of_one_input(before.left_input, left_rows)
+  rows_of_one_input(before.right_input, right_rows)
+  prove every row: Row<L> {
+    if is_row_of(before.left_input, row) {
+      after.left_holds.rank(row.position)
+        == if left_rows.count_of(row) > 0 { none } else { before.left_holds.rank(row.position) }
+    }
+  }
+
+  prove every row: Row<R> {
+    if is_row_of(before.right_input, row) {
+      after.right_holds.rank(row.position)
+        == if right_rows.count_of(row) > 0 { none } else { before.right_holds.rank(row.position) }
+    }
+  }
+
+  members_are_counted(after.ambiguous)
+  prove every group in after.ambiguous {
+    every row in group.left {
+      after.left_holds.rank(row.position) == before.left_holds.rank(row.position)
+    }
+  }
+
+  prove every group in after.ambiguous {
+    every row in group.right {
+      after.right_holds.rank(row.position) == before.right_holds.rank(row.position)
+    }
+  }
+
+  prove every group in after.ambiguous {
+    group.rank(after.left_holds) == group.rank(before.left_holds)
+  }
+}
+
 proof fn members_are_counted<L: Owned, R: Owned>(groups: [Group<L, R>]) {
   claim every group in groups {
     every row in group.left { times_among_left(groups, row) > 0 }
