@@ -37,55 +37,9 @@ pub fn Reconciliation.match_by_hand(edit self, label: Str, left: [Int], right: [
     fail :kept_apart(Positions { left: a, right: b })
   }
 
-  proof if was_valid {
-    // No left row that's named is in a match.
-    prove every at in left {
-      times_named(:left(at), left, right) > 0 and @status(:left(at)) is :held | :left_over
-    }
-
-    // The same goes for the right.
-    prove every at in right {
-      times_named(:right(at), left, right) > 0 and @status(:right(at)) is :held | :left_over
-    }
-
-    prove every row: Row<L> {
-      if is_row_of(@left_input, row) and left.has(row.position) {
-        @status(:left(row.position)) != :matched and times_among_left(@matches, row) == 0
-      }
-    }
-
-    prove every row: Row<R> {
-      if is_row_of(@right_input, row) and right.has(row.position) {
-        @status(:right(row.position)) != :matched and times_among_right(@matches, row) == 0
-      }
-    }
-
-    prove @status(:left(left[0])) != :missing and @status(:right(right[0])) != :missing
-  }
-
-  proof same_remains(@ambiguous, left_named, right_named, left, right)
   @stop_holding(left_named, right_named)
-
-  // Every row that's named is now a leftover.
-  proof if was_valid {
-    prove (every row: Row<L> {
-      if left_named.has(row.position) {
-        times_left_over(@left_leftovers, row) == Int(is_row_of(@left_input, row))
-      }
-    })
-      and every row: Row<R> {
-        if right_named.has(row.position) {
-          times_left_over(@right_leftovers, row) == Int(is_row_of(@right_input, row))
-        }
-      }
-
-    prove times_left_over(@left_leftovers, Row { position: left[0], item: @left_input[left[0]] })
-      == 1
-    prove times_left_over(@right_leftovers, Row {
-      position: right[0],
-      item: @right_input[right[0]],
-    }) == 1
-  }
+  proof same_remains(before.ambiguous, left_named, right_named, left, right)
+  proof if was_valid { named_rows_are_left_over(before, self, left, right) }
 
   @matches.push(Group {
     pass: label,
