@@ -137,105 +137,28 @@ fn Reconciliation.apply(edit self, pass: Str, decided: Verdicts) {
   claim @has_matched_as(old self, decided) and @has_grouped_as(old self, decided)
   claim decided.groups.has(:ambiguous) or identical(@ambiguous, old @ambiguous)
 
-  proof if was_valid { leftovers_are_not_held(self) }
   spec before = self
   var left_piles = deal(edit @left_leftovers, edit @left_holds, pass, decided.left, decided.groups)
   var right_piles =
     deal(edit @right_leftovers, edit @right_holds, pass, decided.right, decided.groups)
   @passes.push(pass)
-  spec left_dealt = left_piles
-  spec right_dealt = right_piles
+
+  spec dealt = Dealt { before, decided, left: left_piles, right: right_piles }
+  proof if was_valid { dealt.leaves_holds_sound(self) }
   prove if applies {
-    every pile in left_dealt { pile.size > 0 }
+    every pile in dealt.left { pile.size > 0 }
   }
 
   prove if applies {
-    every pile in right_dealt { pile.size > 0 }
-  }
-
-  proof if was_valid {
-    dealt_holds(
-      @left_input, before.left_leftovers, before.left_holds, @left_holds, left_dealt, decided.left,
-      decided.groups, before.passes, @passes,
-    )
-    dealt_holds(
-      @right_input, before.right_leftovers, before.right_holds, @right_holds, right_dealt,
-      decided.right, decided.groups, before.passes, @passes,
-    )
-  }
-
-  proof if applies {
-    prove every group in @ambiguous { group.rank(@left_holds) == group.rank(before.left_holds) }
+    every pile in dealt.right { pile.size > 0 }
   }
 
   for number, kind in decided.groups {
-    invariant if applies { are_ranked(@ambiguous, @left_holds, @right_holds) }
-    invariant if applies {
-      every group in @ambiguous {
-        is_before(group.rank(@left_holds), (before.passes.size, number))
-      }
-    }
-
-    invariant if applies {
-      every row: Row<L> {
-        (times_among_left(@ambiguous, row) > 0)
-          == (times_among_left(before.ambiguous, row) > 0
-            or is_in_held_pile(left_dealt, decided.groups, number, row))
-      }
-    }
-
-    invariant if applies {
-      every row: Row<R> {
-        (times_among_right(@ambiguous, row) > 0)
-          == (times_among_right(before.ambiguous, row) > 0
-            or is_in_held_pile(right_dealt, decided.groups, number, row))
-      }
-    }
-
-    // The piles from `number` on are as they were dealt, and the others have become groups.
-    invariant identical(left_piles[number..], left_dealt[number..])
-      and identical(right_piles[number..], right_dealt[number..])
-    invariant every a: Row<L>, b: Row<R> {
-      @has_matched(a, b)
-        == ((old self).has_matched(a, b) or any at in 0..number {
-          decided.groups[at] == :matched
-            and left_dealt[at].count_of(a) > 0
-            and right_dealt[at].count_of(b) > 0
-        })
-    }
-
-    invariant every a: Row<L>, b: Row<R> {
-      every at in 0..number {
-        if decided.groups[at] == :ambiguous
-            and left_dealt[at].count_of(a) > 0
-            and right_dealt[at].count_of(b) > 0 {
-          @has_held(a, b)
-        }
-      }
-    }
-
-    invariant decided.groups.has(:ambiguous) or identical(@ambiguous, old @ambiguous)
-    invariant @has_run(pass, old self)
-    invariant if applies { have_both_sides(@matches) and have_both_sides(@ambiguous) }
-    invariant if applies {
-      have_ordered_rows(@matches) and have_ordered_rows(@ambiguous)
-    }
-
-    invariant if applies {
-      every row: Row<L> {
-        @times_on_left(row) + times_in_piles(left_piles, row) == (old self).times_on_left(row)
-      }
-    }
-
-    invariant if applies {
-      every row: Row<R> {
-        @times_on_right(row) + times_in_piles(right_piles, row) == (old self).times_on_right(row)
-      }
-    }
-
-    invariant every at in 0..number { left_piles[at].size == 0 and right_piles[at].size == 0 }
-    invariant identical(@matches[..old @matches.size], old @matches)
-      and identical(@ambiguous[..old @ambiguous.size], old @ambiguous)
+    // The piles before `number` have become groups, and the others are as they were dealt.
+    invariant dealt.has_emptied(number, left_piles, right_piles)
+    invariant dealt.has_made_groups(number, self) and @has_run(pass, before)
+    invariant if applies { dealt.loses_no_row(self, left_piles, right_piles) }
+    invariant if applies { dealt.has_sound_groups(number, self) }
 
     group = Group { pass, left: left_piles[number].take(), right: right_piles[number].take() }
     match kind {
@@ -244,33 +167,8 @@ fn Reconciliation.apply(edit self, pass: Str, decided: Verdicts) {
     }
   }
 
-  // Every pile is now empty. Without these two steps, the search may give up.
-  proof if applies {
-    prove every row: Row<L> {
-      times_in_piles(left_piles, row) == 0
-        and @times_on_left(row) == Int(is_row_of(@left_input, row))
-    }
-
-    // The same goes for the right.
-    prove every row: Row<R> {
-      times_in_piles(right_piles, row) == 0
-        and @times_on_right(row) == Int(is_row_of(@right_input, row))
-    }
-  }
-
-  prove every a: Row<L>, b: Row<R> {
-    every at in 0..decided.groups.size {
-      if decided.groups[at] == :matched
-          and left_dealt[at].count_of(a) > 0
-          and right_dealt[at].count_of(b) > 0 {
-        any i, left in old @left_leftovers {
-          any j, right in old @right_leftovers {
-            left.is_row(a) and right.is_row(b) and decided.matches(i, j)
-          }
-        }
-      }
-    }
-  }
+  proof if applies { dealt.leaves_no_row_in_a_pile(self, left_piles, right_piles) }
+  proof dealt.makes_the_decided_groups(self)
 }
 
 // Takes out the leftovers of one side that join a group, and returns a pile of them for each group.
@@ -294,14 +192,7 @@ fn deal<T: Owned>(
     if decided[at] is :joins(number) { number < groups.size and result[number].size > 0 }
   }
 
-  claim every number, pile in result {
-    every row: Row<T> {
-      (pile.count_of(row) > 0) == any at, leftover in old leftovers {
-        leftover.is_row(row) and decided[at] == :joins(number)
-      }
-    }
-  }
-
+  claim are_piles_of(result, old leftovers, decided)
   claim every row: Row<T> {
     times_left_over(leftovers, row) + times_in_piles(result, row)
       == times_left_over(old leftovers, row)
@@ -313,16 +204,9 @@ fn deal<T: Owned>(
     }
   }
 
-  claim every position: Int {
-    holds.get(position) == (old holds).get(position)
-      or any leftover in old leftovers { leftover.position == position }
-  }
-
+  claim holds.differ_only_at(old holds, old leftovers)
   claim if are_in_order(old leftovers) {
-    every at, leftover in old leftovers {
-      holds.get(leftover.position)
-        == (leftover.hold(decided[at], groups) else (old holds).get(leftover.position))
-    }
+    holds.follow_verdicts(old holds, old leftovers, decided, groups)
   }
 
   var piles = List.filled_by(groups.size, _ => List<Row<T>>())
@@ -412,6 +296,41 @@ fn with_miss(take misses: List<Miss>, take miss: Miss) -> List<Miss> {
 spec fn Leftover.hold(self, verdict: Verdict, groups: [GroupKind]) -> Hold? {
   :joins(number) = verdict else return none
   if groups.get(number) == :ambiguous { Hold { misses: @misses, number } } else { none }
+}
+
+// Whether each pile has just the rows that join its group.
+spec fn are_piles_of<T: Owned>(
+  piles: [List<Row<T>>],
+  leftovers: [Leftover<T>],
+  decided: [Verdict],
+) -> Bool {
+  leftovers.size == decided.size and every number, pile in piles {
+    every row: Row<T> {
+      (pile.count_of(row) > 0)
+        == any at, leftover in leftovers { leftover.is_row(row) and decided[at] == :joins(number) }
+    }
+  }
+}
+
+spec fn Holds.differ_only_at<T: Owned>(self, earlier: Holds, leftovers: [Leftover<T>]) -> Bool {
+  every position: Int {
+    @get(position) == earlier.get(position)
+      or any leftover in leftovers { leftover.position == position }
+  }
+}
+
+// Whether each leftover has the hold that its verdict gives it, or else is as it was.
+spec fn Holds.follow_verdicts<T: Owned>(
+  self,
+  earlier: Holds,
+  leftovers: [Leftover<T>],
+  decided: [Verdict],
+  groups: [GroupKind],
+) -> Bool {
+  leftovers.size == decided.size and every at, leftover in leftovers {
+    @get(leftover.position)
+      == (leftover.hold(decided[at], groups) else earlier.get(leftover.position))
+  }
 }
 
 spec fn times_in_piles<T: Owned>(piles: [List<Row<T>>], row: Row<T>) -> Int {

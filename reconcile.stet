@@ -4,7 +4,7 @@
 pub module
 
 part bookkeeping, decisions, holds, moves, refusals, rules
-part proofs/bookkeeping, proofs/decisions, proofs/holds, proofs/moves
+part proofs/apply, proofs/bookkeeping, proofs/decisions, proofs/holds, proofs/moves
 part proofs/pair_pass, proofs/totals_pass
 
 import ./passes/apart
