@@ -2,14 +2,7 @@
 # A user checks the package's claims by `stet prove deps`. That has none of our saved proofs, since
 # `stet add` doesn't copy them. Run this from the package's folder, after any change to a proof.
 
-set -euo pipefail
-
-package=$PWD
-project=$(mktemp -d)
-trap 'rm -rf "$project"' EXIT
-cd "$project"
-stet new . tool empty > /dev/null
-stet add "$package" local/reconcile > /dev/null
+source test/support/new_project.sh
 
 stet prove deps --fresh
 stet prove deps

@@ -3,14 +3,7 @@
 # both lists of parcels up by one place, so the limits hold on a slow or busy machine. It uses a
 # project of its own, so that the package's proofs needn't be repeated for parcels.
 
-set -euo pipefail
-
-package=$PWD
-project=$(mktemp -d)
-trap 'rm -rf "$project"' EXIT
-cd "$project"
-stet new . tool empty > /dev/null
-stet add "$package" local/reconcile > /dev/null
+source test/support/new_project.sh
 
 cat > src/main.stet <<'STET'
 import local/reconcile { Leftover, Reason, Reconciliation, Refusal }

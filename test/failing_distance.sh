@@ -3,14 +3,7 @@
 # refused when it's compiled, or else stop the program. This needs a project of its own, since code
 # in this package may build a NoDistance.
 
-set -euo pipefail
-
-package=$PWD
-project=$(mktemp -d)
-trap 'rm -rf "$project"' EXIT
-cd "$project"
-stet new . tool empty > /dev/null
-stet add "$package" local/reconcile > /dev/null
+source test/support/new_project.sh
 
 status=0
 

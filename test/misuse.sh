@@ -3,14 +3,7 @@
 # the order of its items. Only the signatures prevent that, so this checks that the compiler refuses
 # each way to try. It needs a project of its own, since code in this package may compare Batches.
 
-set -euo pipefail
-
-package=$PWD
-project=$(mktemp -d)
-trap 'rm -rf "$project"' EXIT
-cd "$project"
-stet new . tool empty > /dev/null
-stet add "$package" local/reconcile > /dev/null
+source test/support/new_project.sh
 
 status=0
 

@@ -1,14 +1,7 @@
 #!/usr/bin/env bash
 # Runs each example in README.md in a new project, and expects the output that's shown below it.
 
-set -euo pipefail
-
-package=$PWD
-project=$(mktemp -d)
-trap 'rm -rf "$project"' EXIT
-cd "$project"
-stet new . tool empty > /dev/null
-stet add "$package" local/reconcile > /dev/null
+source test/support/new_project.sh
 
 # Takes a language and a number, and prints that one of its blocks.
 block() {

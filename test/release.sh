@@ -3,14 +3,7 @@
 # This needs a project of its own, since a release treats an added package differently from its own
 # code.
 
-set -euo pipefail
-
-package=$PWD
-project=$(mktemp -d)
-trap 'rm -rf "$project"' EXIT
-cd "$project"
-stet new . tool empty > /dev/null
-stet add "$package" local/reconcile > /dev/null
+source test/support/new_project.sh
 
 # If a release had to prove any of the package's claims again, some user's function would defeat it.
 # So this program calls all that the package offers, and has to be left with nothing to prove.

@@ -1,14 +1,7 @@
 #!/usr/bin/env bash
 # A program that has a claim has to be releasable, whatever types its keys and items have.
 
-set -euo pipefail
-
-package=$PWD
-project=$(mktemp -d)
-trap 'rm -rf "$project"' EXIT
-cd "$project"
-stet new . tool empty > /dev/null
-stet add "$package" local/reconcile > /dev/null
+source test/support/new_project.sh
 
 # Takes a parcel's other field, its value, and the second part of the key for a parcel `p`.
 pairs_by_date_and() {

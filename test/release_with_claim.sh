@@ -2,14 +2,7 @@
 # Releases a program that has a claim of its own, and whose keys, amounts, vetoes and distances the
 # prover can't tell will return.
 
-set -euo pipefail
-
-package=$PWD
-project=$(mktemp -d)
-trap 'rm -rf "$project"' EXIT
-cd "$project"
-stet new . tool empty > /dev/null
-stet add "$package" local/reconcile > /dev/null
+source test/support/new_project.sh
 
 cat > src/main.stet <<'STET'
 import local/reconcile { Reconciliation }
