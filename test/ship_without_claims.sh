@@ -1,8 +1,7 @@
 #!/usr/bin/env bash
-# A program that imports the package has to be releasable, whatever its keys and vetoes work out.
-# This needs a project of its own, since a release treats an added package differently from its own
-# code.
+# `stet release` has to ship a user's program that has no claims, and prove none of ours for it.
 
+source test/support/hard_functions.sh
 source test/support/new_project.sh
 
 # If a release had to prove any of the package's claims again, some user's function would defeat it.
@@ -43,30 +42,17 @@ if ! grep -qE '^claims: [0-9]+, not proved here' out/main.report; then
   exit 1
 fi
 
-# The prover can't tell that these vetoes return, since one recurses and the other builds Sets.
-cat > src/main.stet <<'STET'
+# It has to ship whatever its vetoes work out.
+cat > src/main.stet <<STET
 import local/reconcile { Reconciliation }
 
-data Parcel { city: Text, kilos: Int, contents: List<Parcel> = [] }
-
-fn weight(parcel: Parcel) -> Int { parcel.kilos + parcel.contents.sum(inner => weight(inner)) }
-
-fn words(text: Str) -> Set<Text> { Set.of(text.words().map(word => word.lower_ascii())) }
+$hard_functions
 
 fn main() {
   sent: List<Parcel> = [Parcel { city: "Oslo", kilos: 100 }, Parcel { city: "New York", kilos: 7 }]
   billed: List<Parcel> = [Parcel { city: "york", kilos: 7 }, Parcel { city: "Oslo", kilos: 102 }]
   var books = Reconciliation.new(sent, billed)
-  for percent in 0..5 {
-    books.match_pairs("within {percent}%", a => a.city, b => b.city, veto: (a, b) => {
-      (weight(a) - weight(b)).abs() * 100 > percent * weight(a)
-    })
-  }
-
-  books.match_pairs("a word in common", a => a.kilos, b => b.kilos, veto: (a, b) => {
-    words(a.city).intersection(words(b.city)).is_empty()
-  })
-
+  pair_by_hard_vetoes(edit books)
   Console.print(books.matches.map(group => group.pass).join(", "))
 }
 STET

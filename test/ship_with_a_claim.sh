@@ -1,7 +1,19 @@
 #!/usr/bin/env bash
-# A program that has a claim has to be releasable, whatever types its keys and items have.
+# `stet release` has to ship a user's program that has a claim of its own, whatever its types and
+# functions are, and prove just that claim.
 
+source test/support/hard_functions.sh
 source test/support/new_project.sh
+
+exit_code=$(cat <<'STET'
+// The claim has nothing to do with the package.
+fn exit_code(leftovers: Size) -> u8 {
+  claim result <= 1
+
+  if leftovers == 0 { 0 } else { 1 }
+}
+STET
+)
 
 # Takes a parcel's other field, its value, and the second part of the key for a parcel `p`.
 pairs_by_date_and() {
@@ -11,11 +23,7 @@ import local/reconcile { Reconciliation }
 
 data Parcel { date: time.Date, $1 }
 
-fn exit_code(leftovers: Size) -> u8 {
-  claim result <= 1
-
-  if leftovers == 0 { 0 } else { 1 }
-}
+$exit_code
 
 fn main() -> u8 {
   rows: List<Parcel> = [Parcel { date: time.Date { year: 2027, month: 1, day: 8 }, $2 }]
@@ -34,7 +42,7 @@ pairs_by_date_and 'reference: Text?' 'reference: "A-100"' 'try p.reference'
 
 # Any proof that's repeated for a user's types could give up on some of them. So this program calls
 # all that the package offers, with many types, and its release has to prove just its own claim.
-cat > src/main.stet <<'STET'
+cat > src/main.stet <<STET
 import time
 import local/reconcile { Reconciliation }
 
@@ -54,11 +62,7 @@ data Parcel {
   contents: List<Parcel>,
 }
 
-fn exit_code(leftovers: Size) -> u8 {
-  claim result <= 1
-
-  if leftovers == 0 { 0 } else { 1 }
-}
+$exit_code
 
 fn weight(parcel: Parcel) -> Int { parcel.weight else panic("it has no weight") }
 
@@ -94,3 +98,45 @@ fi
 
 stet release
 out/main
+
+# The prover can't tell that this program's amounts, vetoes and distances return.
+cat > src/main.stet <<STET
+import local/reconcile { Reconciliation }
+
+$hard_functions
+
+$exit_code
+
+fn main() -> u8 {
+  sent: List<Parcel> = [
+    Parcel { city: "Oslo", kilos: 100 },
+    Parcel { city: "New York", kilos: 7 },
+    Parcel { city: "Rome", kilos: 9 },
+    Parcel { city: "Graz", kilos: 1 },
+  ]
+
+  billed: List<Parcel> = [
+    Parcel { city: "york", kilos: 7 },
+    Parcel { city: "Oslo", kilos: 102 },
+    Parcel { city: "Rome", kilos: 4 },
+    Parcel { city: "Rome", kilos: 5 },
+    Parcel { city: "Linz", kilos: 2 },
+  ]
+
+  var books = Reconciliation.new(sent, billed)
+  books.keep_apart(0, 0)
+  books.match_by_hand("review", [3], [4])
+  books.release([], [])
+  pair_by_hard_vetoes(edit books)
+  books.match_pairs("closest", a => a.kilos, b => b.kilos, distance: (a, b) => weight(a) - weight(b))
+  books.match_totals("the rest", _ => 0, _ => 0, weight, weight, veto: (left, right) => {
+    left.any(a => right.all(b => share_no_word(a, b)))
+  })
+
+  Console.print(books.matches.map(group => group.pass).join(", "))
+  exit_code(books.left_leftovers.size + books.right_leftovers.size)
+}
+STET
+
+stet release
+diff <(echo "review, within 2%, a word in common, the rest") <(out/main)
