@@ -145,13 +145,7 @@ fn Reconciliation.apply(edit self, pass: Str, decided: Verdicts) {
 
   spec dealt = Dealt { before, decided, left: left_piles, right: right_piles }
   proof if was_valid { dealt.leaves_holds_sound(self) }
-  prove if applies {
-    every pile in dealt.left { pile.size > 0 }
-  }
-
-  prove if applies {
-    every pile in dealt.right { pile.size > 0 }
-  }
+  prove if applies { dealt.has_no_empty_pile() }
 
   for number, kind in decided.groups {
     // The piles before `number` have become groups, and the others are as they were dealt.
@@ -167,8 +161,11 @@ fn Reconciliation.apply(edit self, pass: Str, decided: Verdicts) {
     }
   }
 
-  proof if applies { dealt.leaves_no_row_in_a_pile(self, left_piles, right_piles) }
   proof dealt.makes_the_decided_groups(self)
+  proof if applies {
+    dealt.leaves_no_row_in_a_pile(self, left_piles, right_piles)
+    dealt.gives_held_rows_holds(self)
+  }
 }
 
 // Takes out the leftovers of one side that join a group, and returns a pile of them for each group.

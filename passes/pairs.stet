@@ -22,7 +22,7 @@ pub fn decide<K: Key + Copy>(
   spec applies = keys.is_sound()
 
   claim result.left.size == keys.left.size and result.right.size == keys.right.size
-  claim if applies { result.is_sound() and result.is_complete() }
+  claim if applies { result.is_sound() and result.has_decided_all() }
   claim if applies {
     follows_the_rule(result, (x, y) => are_candidates(keys, x, y, is_allowed), distance)
   }

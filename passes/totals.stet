@@ -17,6 +17,7 @@ pub fn decide<K: Key + Copy>(
   apart_indexes: apart.Indexes,
   is_allowed: pure fn([Size], [Size]) -> Bool uses nothing,
 ) -> Verdicts {
+  claim result.is_complete()
   claim result.left.size == left.keys.size and result.right.size == right.keys.size
   claim every i, verdict in result.left {
     verdict.outcome() == outcome_for(left.keys[i], left, right, apart_indexes, is_allowed)
@@ -32,7 +33,6 @@ pub fn decide<K: Key + Copy>(
     }
   }
 
-  claim result.is_complete()
   claim result.is_sound() and not result.groups.has(:ambiguous)
 
   var verdicts = Verdicts.new(left.keys, right.keys)
@@ -42,32 +42,25 @@ pub fn decide<K: Key + Copy>(
     invariant verdicts.has_each_group()
     invariant verdicts.is_sound() and not verdicts.groups.has(:ambiguous)
 
-    // The items whose key is done have their verdicts, and the others are undecided.
+    // The items whose key is done, and is on both sides, have their verdicts.
     invariant verdicts.left.size == left.keys.size and verdicts.right.size == right.keys.size
     invariant every i, verdict in verdicts.left {
-      verdict.outcome()
-        == if left.keys[i] is some(its) and _rest.has(its) {
-          :undecided
-        } else {
-          outcome_for(left.keys[i], left, right, apart_indexes, is_allowed)
-        }
+      if left.keys[i] is some(its) and (_rest.has(its) or not is_on_both_sides(its, left, right)) {
+        verdict == :undecided
+      } else {
+        verdict != :undecided
+          and verdict.outcome() == outcome_for(left.keys[i], left, right, apart_indexes, is_allowed)
+      }
     }
 
     invariant every j, verdict in verdicts.right {
-      verdict.outcome()
-        == if right.keys[j] is some(its) and _rest.has(its) {
-          :undecided
-        } else {
-          outcome_for(right.keys[j], left, right, apart_indexes, is_allowed)
-        }
-    }
-
-    invariant every i, verdict in verdicts.left {
-      verdict != :undecided or (left.keys[i] is some(its) and _rest.has(its))
-    }
-
-    invariant every j, verdict in verdicts.right {
-      verdict != :undecided or (right.keys[j] is some(its) and _rest.has(its))
+      if right.keys[j] is some(its) and (_rest.has(its) or not is_on_both_sides(its, left, right)) {
+        verdict == :undecided
+      } else {
+        verdict != :undecided
+          and verdict.outcome()
+            == outcome_for(right.keys[j], left, right, apart_indexes, is_allowed)
+      }
     }
 
     invariant every i in 0..left.keys.size {
@@ -84,6 +77,7 @@ pub fn decide<K: Key + Copy>(
       same_key.right.has(j) == (j < right.keys.size and right.keys[j] == key)
     }
 
+    if not same_key.has_both_sides() { continue }
     totals = Totals { left: total(left, same_key.left), right: total(right, same_key.right) }
 
     // Adding up the cluster's left side gives the total for its key.
@@ -93,9 +87,7 @@ pub fn decide<K: Key + Copy>(
     proof total_by_indexes(right.keys, right.amounts, key)
 
     prove verdicts.is_undecided(same_key)
-    if not same_key.has_both_sides() {
-      verdicts.miss(same_key, :no_counterpart)
-    } else if totals.left != totals.right {
+    if totals.left != totals.right {
       verdicts.miss(same_key, :totals_differ(totals))
     } else if apart_keys.has(key) {
       verdicts.miss(same_key, :kept_apart)
@@ -106,6 +98,8 @@ pub fn decide<K: Key + Copy>(
     }
   }
 
+  // The loop has decided every key that's on both sides.
+  verdicts.miss_the_rest(:no_counterpart)
   verdicts
 }
 
@@ -128,7 +122,7 @@ pub spec fn outcome_for<K: Key + Copy>(
   is_allowed: fn([Size], [Size]) -> Bool,
 ) -> Outcome {
   key = maybe_key else return :no_key
-  if not left.keys.has(key) or not right.keys.has(key) { return :no_counterpart }
+  if not is_on_both_sides(key, left, right) { return :no_counterpart }
   totals = (total_for(left.keys, left.amounts, key), total_for(right.keys, right.amounts, key))
   if totals.0 != totals.1 { return :totals_differ(totals) }
   if is_shared(apart_indexes, left.keys, right.keys, key) { return :kept_apart }
@@ -137,6 +131,10 @@ pub spec fn outcome_for<K: Key + Copy>(
   } else {
     :vetoed
   }
+}
+
+spec fn is_on_both_sides<K: Key + Copy>(key: K, left: Side<K>, right: Side<K>) -> Bool {
+  left.keys.has(key) and right.keys.has(key)
 }
 
 // The exact sum of the amounts of the items that have a key.

@@ -79,19 +79,22 @@ fn first_verdicts<K: Key + Copy>(keys: [K?]) -> List<Verdict> {
   side
 }
 
-// Whether every item has a reason, or joins a group that exists.
-pub fn Verdicts.is_complete(self) -> Bool {
-  claim result == (@has_each_group() and not @left.has(:undecided) and not @right.has(:undecided))
-
-  @left.all(verdict => @is_final(verdict)) and @right.all(verdict => @is_final(verdict))
+// Whether every group that an item joins exists.
+pub fn Verdicts.has_each_group(self) -> Bool {
+  @left.all(verdict => verdict is not :joins(number) or number < @groups.size)
+    and @right.all(verdict => verdict is not :joins(number) or number < @groups.size)
 }
 
-fn Verdicts.is_final(self, verdict: Verdict) -> Bool {
-  match verdict {
-    :undecided => false
-    :joins(number) => number < @groups.size
-    :missed(_) => true
-  }
+// Whether every item has a reason, or joins a group that exists.
+pub fn Verdicts.is_complete(self) -> Bool {
+  claim result == @has_decided_all()
+
+  @left.all(
+    verdict => verdict is :missed(_) or (verdict is :joins(number) and number < @groups.size)
+  )
+    and @right.all(
+      verdict => verdict is :missed(_) or (verdict is :joins(number) and number < @groups.size)
+    )
 }
 
 internal fn Verdicts.add_group(edit self, cluster: Cluster, kind: GroupKind) {
@@ -182,6 +185,25 @@ fn miss_each(
   }
 }
 
+// Gives one reason to all the items that are still undecided.
+internal fn Verdicts.miss_the_rest(edit self, reason: Reason) {
+  claim if (old self).has_each_group() { @is_complete() }
+  claim if (old self).is_sound() { @is_sound() }
+  claim @left.size == old @left.size and @right.size == old @right.size and @groups == old @groups
+  claim fills_in(@left, old @left, reason) and fills_in(@right, old @right, reason)
+
+  fill_in(edit @left, reason)
+  fill_in(edit @right, reason)
+}
+
+fn fill_in(edit side: List<Verdict>, reason: Reason) {
+  claim fills_in(side, old side, reason)
+
+  for index in 0..side.size {
+    if side[index] is :undecided { side[index] = :missed(reason) }
+  }
+}
+
 fn set_all(edit side: List<Verdict>, indexes: [Size], verdict: Verdict) {
   claim side.size == old side.size and every index in indexes { index < side.size }
   claim every index, found in side {
@@ -231,9 +253,8 @@ pub spec fn as_outcome(reason: Reason) -> Outcome {
   }
 }
 
-pub spec fn Verdicts.has_each_group(self) -> Bool {
-  (every verdict in @left { verdict is not :joins(number) or number < @groups.size })
-    and every verdict in @right { verdict is not :joins(number) or number < @groups.size }
+pub spec fn Verdicts.has_decided_all(self) -> Bool {
+  @has_each_group() and not @left.has(:undecided) and not @right.has(:undecided)
 }
 
 // Whether every group that an item joins exists, and every group has an item on each side.
@@ -301,4 +322,10 @@ spec fn Verdicts.gives(self, before: Verdicts, cluster: Cluster, verdict: Verdic
     and every index, found in @right {
       found == if cluster.right.has(index) { verdict } else { before.right[index] }
     }
+}
+
+spec fn fills_in(side: [Verdict], before: [Verdict], reason: Reason) -> Bool {
+  side.size == before.size and every index, verdict in side {
+    verdict == if before[index] == :undecided { :missed(reason) } else { before[index] }
+  }
 }

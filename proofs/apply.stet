@@ -10,6 +10,10 @@ spec data Dealt<L: Owned, R: Owned> {
   right: List<List<Row<R>>>,
 }
 
+spec fn Dealt.has_no_empty_pile(self) -> Bool {
+  (every pile in @left { pile.size > 0 }) and every pile in @right { pile.size > 0 }
+}
+
 // Whether the first `count` piles are empty, and the others are as they were dealt.
 spec fn Dealt.has_emptied(self, count: Int, left: [List<Row<L>>], right: [List<Row<R>>]) -> Bool {
   left.size == @left.size
@@ -215,6 +219,34 @@ proof fn Dealt.leaves_no_row_in_a_pile(
   claim every row: Row<R> {
     times_in_piles(right, row) == 0
       and books.times_on_right(row) == Int(is_row_of(@before.right_input, row))
+  }
+}
+
+// Once every pile is a group, the rows that are held are just those that have holds.
+proof fn Dealt.gives_held_rows_holds(self, books: Reconciliation<L, R>) {
+  require @before.is_valid() and @has_sound_groups(@decided.groups.size, books)
+  require books.left_holds.cover_piles(
+    @before.left_holds, @before.left_input, @left, @decided.groups, @before.passes.size,
+  )
+  require books.right_holds.cover_piles(
+    @before.right_holds, @before.right_input, @right, @decided.groups, @before.passes.size,
+  )
+  require every row: Row<L> {
+    books.times_on_left(row) == Int(is_row_of(@before.left_input, row))
+  }
+
+  require every row: Row<R> {
+    books.times_on_right(row) == Int(is_row_of(@before.right_input, row))
+  }
+
+  claim every row: Row<L> {
+    times_among_left(books.ambiguous, row)
+      == Int(is_row_of(@before.left_input, row) and books.left_holds.has(row.position))
+  }
+
+  claim every row: Row<R> {
+    times_among_right(books.ambiguous, row)
+      == Int(is_row_of(@before.right_input, row) and books.right_holds.has(row.position))
   }
 }
 

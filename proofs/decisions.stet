@@ -10,6 +10,8 @@ proof fn named_rows_are_left_over<L: Owned, R: Owned>(
   right: [Int],
 ) {
   require before.is_valid() and before.may_name(left, right) and left.size > 0 and right.size > 0
+  require (every at in left { Int.min_value() <= at <= Int.max_value() })
+    and every at in right { Int.min_value() <= at <= Int.max_value() }
   require after.is_valid() and identical(after.matches, before.matches)
   require identical(after.left_input, before.left_input)
   require identical(after.right_input, before.right_input)
