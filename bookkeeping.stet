@@ -105,7 +105,7 @@ fn place_of<T: Owned>(leftovers: [Leftover<T>], position: Int) -> Int {
   leftovers.partition_point(leftover => leftover.position < position)
 }
 
-// Its bounds check is the one guard that no proof rules out, so proved.stet has to name it.
+// Its bounds check is the one guard that no proof rules out, so proofs/tables.stet has to name it.
 internal fn item_at<T: Owned>(leftovers: [Leftover<T>], index: Int) -> read T {
   leftovers[index].item
 }

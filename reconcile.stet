@@ -130,8 +130,7 @@ pub fn Reconciliation.new(take left: List<L>, take right: List<R>) -> Reconcilia
 //
 // With a `distance`, the closest candidates are matched, then the closest of those that remain, and
 // so on. An item that loses all of its candidates that way is beaten. If an item's closest
-// candidates tie, they're held, and so is any item whose closest candidate is held. A distance has
-// to return a number, and can't fail.
+// candidates tie, they're held, and so is any item whose closest candidate is held.
 //
 // A key function returns none for an item that has no key. The functions can't keep state, so they
 // can't make the result depend on the order of the items.
@@ -290,12 +289,12 @@ pub fn Reconciliation.match_totals<L: Owned, R: Owned, K: Key + Copy>(
 pub fn no_veto<L, R>(_left: L, _right: R) -> Bool { false }
 
 // The default distance. A function can't be optional, so it fails to show that none was given. It's
-// only public because a default has to be. Don't call it: a distance that fails stops the program.
+// only public because a default has to be. Don't call it from a distance (README.md says why).
 pub fn no_distance<L, R>(_left: L, _right: R) -> Int fails NoDistance {
   fail NoDistance { seal: () }
 }
 
-// The private field keeps a caller from building one.
+// What `no_distance` fails with. The private field keeps a caller from building one.
 pub type NoDistance { seal: () }
 
 // How far apart two items are, or none if there's no distance. As with `answer`, a proof also takes

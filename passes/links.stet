@@ -58,7 +58,7 @@ pub fn group<K: Key + Copy>(
       }
     }
 
-    // The items whose key is done have their verdicts, and the others are undecided.
+    // The items whose key isn't done yet are still undecided.
     invariant verdicts.left.size == keys.left.size and verdicts.right.size == keys.right.size
     invariant if applies {
       every left, verdict in verdicts.left {
@@ -189,7 +189,7 @@ fn group_key(
     decreases waiting.left.size
     invariant waiting.is_within(verdicts.left.size, verdicts.right.size)
 
-    // No item that is waiting has a candidate that isn't, and all the others have their verdicts.
+    // No item that is waiting has a candidate that isn't, and all the others have been dealt with.
     invariant if applies {
       has_no_repeats(waiting) and is_closed_part(waiting, same_key, is_allowed)
     }

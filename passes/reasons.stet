@@ -1,5 +1,5 @@
 // Gives a reason to each item that has a key, but that a pair pass has put in no group. The pass's
-// other stages give none.
+// other stages give none, and an item that has no key gets its reason from `Verdicts.new`.
 
 part proofs/reasons
 

@@ -3,6 +3,7 @@
 
 part of reconcile
 
+// The whole proof of match_pairs. The lemmas below are its parts.
 proof fn pair_pass_keeps_its_rules<L: Owned, R: Owned, K: Key + Copy>(
   before: Reconciliation<L, R>,
   after: Reconciliation<L, R>,

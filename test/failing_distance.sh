@@ -1,7 +1,6 @@
 #!/usr/bin/env bash
-# A pass that's given a distance mustn't run without it. So a distance that can fail has to be
-# refused when it's compiled, or else stop the program. This needs a project of its own, since code
-# in this package may build a NoDistance.
+# Tries distances that can fail, and expects each to be refused when it's compiled, or to stop the
+# program. This needs a project of its own, since code in this package may build a NoDistance.
 
 source test/support/new_project.sh
 
@@ -41,8 +40,8 @@ diff <(echo "matched [(0, 1), (1, 0), (2, 2)]") <(run '(a.1 - b.1).abs()' "$left
 stops 'error: private-field:' 'fail reconcile.NoDistance {}' "$left" "$right"
 stops 'error: undeclared-error:' 'fail BadDay {}' "$left" "$right"
 
-# The default distance has to be public, so a caller can still fail by calling it. That has to stop
-# the program whichever row is bad, even if it's in the first pair that the pass asks about.
+# The default distance has to be public, so a caller can still fail by calling it. These distances
+# answer for most pairs, so they're caught even if the bad row is in the first pair that's tried.
 rows() {
   for at in 0 1 2 3; do
     printf '("%s", %s), ' $((at / 2)) $((at == $1 ? -1 : at))

@@ -85,7 +85,7 @@ refused unmet-trait "$(group_veto 'left.min(a => F64(a)) > 0.0')"
 refused unmet-trait "$(group_veto 'left.max(a => F64(a)) > 0.0')"
 
 # A new method could give the order away. Before you list one, add it to the checks above, and to
-# batch_hides_its_order in proved.stet.
+# batch_hides_its_order in proofs/shuffle.stet.
 methods=$(stet doc "$package/passes/batch.stet" | sed -nE 's/^[a-z ]*fn Batch\.([a-z_0-9]+).*/\1/p')
 if [[ $(echo $methods) != "size any all count sum min max" ]]; then
   echo "A Batch's methods have changed:" $methods
