@@ -1,9 +1,23 @@
 # reconcile
-A Stet package that reconciles two lists through a series of ever looser keys. Each pass sees only
-what the earlier ones left over, and equally good candidates are held for review, never guessed at.
-A program can then record what the reviewer decides, and carry on.
+This Stet package matches up two lists that should describe the same things, such as the parcels that
+you sent and the ones that you were billed for, when only some rows share a reference number.
 
-Add it to your project with `stet add PATH/TO/THIS/FOLDER local/reconcile`.
+You run a series of *passes*, each with a looser key than the last, and each sees only the rows that
+are still *left over*. The package never guesses between equally good candidates. It *holds* them in
+an *ambiguous group* for a person to review, and your program can record what they decide. Every row
+ends up in one match, in one ambiguous group, or left over with the reason that each pass failed it.
+
+## Running a reconciliation
+Make a project and add the package to it:
+
+```sh
+stet new parcels tool empty
+cd parcels
+stet add PATH/TO/THIS/FOLDER local/reconcile
+```
+
+Save this program as src/main.stet, and run it with `stet run src/main.stet`. It matches parcels by
+reference, then by weight, and then by each city's total weight. Its output is shown below it.
 
 ```stet
 import local/reconcile { Reconciliation }
@@ -70,12 +84,16 @@ All the leftovers that share a key become one match if there are some on each si
 agree, no two of them are kept apart and the veto doesn't object. Amounts are Ints and may be
 negative. Totals are exact, even beyond the range of an Int.
 
+Totals of zero agree like any others, so a charge and its refund (500 and -500) can match an
+unrelated two (7 and -7). A veto can refuse them: `veto: (left, _) => left.sum(a => a.amount) == 0`.
+
+These points apply to both kinds of pass:
 - **A key function returns none for an item that has no key,** and such an item matches nothing in
   that pass. Do that for a blank reference too, since `""` is a key like any other. If a part of a
   key may be missing, write `a => (a.date, try a.weight)`. Without the `try`, two missing weights
   count as equal. The same goes for a lookup whose value may itself be missing, so with a
   `Map<Text, Text?>`, write `a => try references.get(a.id)`.
-- **An item that has no key is never shown to an amount, a veto or a distance.**
+- **An item that has no key is nobody's candidate,** and is never shown to an amount or a veto.
 - **A veto returns true to refuse,** and can be left out. For a pair it gets the two items. For a
   group it gets a `Batch` for each side, as in `veto: (_, billed) => billed.size() > 3`. A Batch has
   `size()`, `any(f)`, `all(f)`, `count(f)`, `sum(f)`, `min(f)` and `max(f)`, and hides its order.
@@ -139,23 +157,26 @@ near held B3, B4
 near failed S3: each of its candidates was matched with a closer row
 ```
 
-- **A distance sets no limit.** It's only asked about candidates, and two rows that are each other's
-  only candidate match however far apart they are. For a limit, use the veto.
-- **A distance can't fail.** The compiler refuses one that can. It suggests converting the failure,
-  but there's nothing to convert it to. If a row can't be measured, as when its date is bad, give it
-  no key or veto it, and have the distance panic if it's asked anyway.
+- **A distance sets no limit.** It only ranks candidates, so two rows that are each other's only
+  candidate match however far apart they are. For a limit, use the veto.
 - **A row that loses all of its candidates to closer rows is `:beaten`,** and later passes see it.
 - **A tie is held.** If a row's closest remaining candidates are equally close, it's held with them.
   So is a row whose closest remaining candidate is held, since the reviewer may give it that one.
-  Rows that are held and are each other's candidates share a group. To break ties, fold a second
-  measure into the distance, as in `days * 1000 + kilos`.
-- **It costs time and memory for every pair of rows that share a key.** The pass asks the veto about
-  each such pair, and keeps and sorts one key's candidates at a time, at about 50 bytes a pair. With
-  ten rows a side to a key, 100,000 a side take about a tenth of a second. If all share one key and
-  nothing is vetoed, 2,000 a side take 0.2 seconds and 200 MB, and 10,000 take 4 seconds and 5 GB.
-  Twice as many take four times as much. A veto saves the memory, and a tighter key saves both.
+  Rows that are held and are each other's candidates share a group.
+- **A second measure can break ties,** if you fold it into the distance. `days * 1000 + kilos` only
+  works while `kilos` is under 1,000. Beyond that it can outweigh a day, so choose a factor that's
+  larger than the second measure can be.
+- **A distance has to return a number.** The compiler refuses one that has a failure of its own. It
+  suggests converting the failure, but there's nothing to convert it to. If a row can't be measured,
+  as when its date is bad, give it no key or veto it, and have the distance panic if it's asked.
+- **Don't call `no_distance` from a distance.** It's the default, and it fails to show that none was
+  given. A distance that calls it may stop the program, or may be taken for no distance. Once it has
+  failed, it may be shown any leftovers, even ones that have no key. Any other distance is only
+  shown candidates.
+- **It costs time and memory for every pair of rows that share a key,** so keep the key tight if the
+  lists are long.
 
-## Decisions
+## Reviewing what's held
 You can record a reviewer's decisions before, between or after passes. A decision names rows by
 their positions in the left and right inputs, from 0 and in any order. It isn't listed as a pass.
 
@@ -244,6 +265,53 @@ match on. A `row` here is `:left(position)` or `:right(position)`.
 | `:empty_side` | A match names no row on one of its sides. |
 | `:kept_apart(pair)` | A match names the rows at `pair.left` and `pair.right`, which are kept apart. |
 
+### Resuming a review
+The package doesn't save a review. To resume one, make a new Reconciliation of the same rows, and
+replay its passes and decisions in the order that they first ran. Save each decision with the rows'
+own ids, and not their positions, since those change with the order of an export.
+
+```stet
+import local/reconcile { Reconciliation }
+
+data Parcel { id: Text, city: Text }
+data SavedMatch { reviewer: Text, sent_id: Text, billed_id: Text }
+
+fn positions_by_id(parcels: [Parcel]) -> Map<Text, Int> {
+  var positions = Map<Text, Int>()
+  for position, parcel in parcels { positions[parcel.id] = position }
+  positions
+}
+
+fn resume(sent: List<Parcel>, billed: List<Parcel>, saved: [SavedMatch]) {
+  left = positions_by_id(sent)
+  right = positions_by_id(billed)
+  var books = Reconciliation.new(sent, billed)
+  books.match_pairs("city", a => a.city, b => b.city)
+  for decision in saved {
+    books.match_by_hand(decision.reviewer, [left[decision.sent_id]], [right[decision.billed_id]])
+  }
+
+  for group in books.matches {
+    bill = group.right[0]
+    Console.print("{group.left[0].item.id} matches {bill.item.id}, at position {bill.position}")
+  }
+}
+
+fn main() {
+  sent: List<Parcel> = [Parcel { id: "S1", city: "Rome" }]
+  billed: List<Parcel> = [Parcel { id: "B1", city: "Rome" }, Parcel { id: "B2", city: "Rome" }]
+  saved = [SavedMatch { reviewer: "Ada", sent_id: "S1", billed_id: "B2" }]
+  resume(sent, billed, saved)
+
+  // The next export lists the bills in another order.
+  resume(sent, billed.reversed(), saved)
+}
+```
+```text
+S1 matches B2, at position 1
+S1 matches B2, at position 0
+```
+
 ## Results
 You can read these fields after any pass or decision.
 
@@ -267,30 +335,10 @@ You can read these fields after any pass or decision.
 Groups are listed in the order of the passes and decisions that made them. Rows and leftovers keep
 the order of the input.
 
-A pass with no distance takes time in proportion to the leftovers plus the pairs that it vetoes.
-With a million items on each side, that's under a second. The slow case is a loose key whose veto
-refuses nearly every pair: 20,000 items a side under one such key take about a second, and twice as
-many take four times as long. So put whatever has to be equal in the key, and not in the veto. A
-pass also looks up each pair that's kept apart.
-
-A match by hand or a release has to move the leftovers that come after its rows, and the rest of any
-group that they're held in. These times are for 100,000 of the first example's parcels a side, with
-the first of the rows at the front, where it's slowest.
-
-| Rows that it moves on each side | In a long run of decisions | After other work, or on a busy machine |
-|-|-|-|
-| 1 | 1 ms | 3 ms |
-| Up to 200 | 2 ms | 6 ms |
-| 1,000 | 5 ms | 9 ms |
-
-So replaying 5,000 matches that are spread through the lists takes 2 to 3 seconds, and releasing
-5,000 groups of 20 a side, one at a time, takes 4 to 6. A decision is slower in proportion to the
-number of leftovers, the size of its rows' groups and the width of an item. With six Texts and two
-Ints, it takes up to twice as long. So does a match of rows that are held, since they're released
-first. To release many rows, name them all in one call. `keep_apart` moves nothing, and takes under
-a microsecond.
-
 ## What's proved
+Stet's prover has checked these rules for lists of any length. It uses Ints for the items, with keys,
+amounts, vetoes and distances that are looked up in tables that may hold anything.
+
 - After any passes and decisions, every item is in exactly one match, one ambiguous group or the
   leftovers, with its own position.
 - No pass or decision undoes or changes an earlier match, and no pass changes an ambiguous group.
@@ -315,66 +363,36 @@ a microsecond.
 - A decision is refused exactly when it breaks a rule. What its refusal says is true, and it changes
   nothing. No decision panics.
 - Shuffling the inputs doesn't change which items are matched with each other, or which are left
-  over, after any series of passes, with or without distances. With decisions in between, it's
-  proved that no pass makes the two orders differ, and only tested that no decision does.
+  over, after any series of passes, with or without distances. With decisions in between, no pass
+  makes the two orders differ.
 - No method of a Batch depends on the order of its items.
 - Every decision ends, and so does every pass, if your functions do.
 
-The claims are in reconcile.stet, decisions.stet and proved.stet, and rules.stet defines what each
-pass and decision has to do. To check them yourself, run `stet prove deps` in your project, which
-takes two or three minutes.
+The proofs say nothing of time or memory, and the rules about a pass are for calls that return. If
+one of your functions panics, so does the pass. A veto isn't asked about every pair, and a Batch's
+`any` and `all` stop early, so a veto that panics may do so in one order and not in another.
 
-### Where the proofs stop
-- They say nothing of time or memory. A pass with a distance and a loose key can run out of memory.
-- They cover calls that return. If one of your functions panics, so does the pass. A veto isn't
-  asked about every pair, and a Batch's `any` and `all` stop early, so a veto that panics on some
-  items may do so in one order and not in another.
-- That a pass never runs without the distance that it's given is only tested. Don't call
-  `no_distance` from yours. It's the default, which fails to show that there's none. The pass panics
-  if a distance fails for some rows, but takes it for the default if it fails for every pair that's
-  tried, which is about two for each row.
-- The rules aren't proved for every type of item and key. They're proved for Ints, with keys,
-  amounts, vetoes and distances that are looked up in tables that may hold anything (proved.stet).
-  The rules down to the one on rows that are kept apart are also proved for the types and functions
-  in demo/ and test/, and for some functions that may never return.
-- Your release repeats none of these proofs, whatever your types are, unless a claim of yours relies
-  on one of ours. Then it proves that one for your types and functions, and the search could give
-  up. Most of our claims suppose `is_valid()`, which `new` is proved to establish and every method
-  to keep, so yours has to suppose it of any Reconciliation that it's given.
-- The proof about shuffling assumes that your functions' answers depend only on the items, and that
-  a group's veto reads them only by a Batch's methods. That the compiler refuses any other function
-  is only tested.
-
-### Guards
-`stet add` says that the package has 2 calls of `panic`, and 25 unproved guards that could panic.
-They're run-time checks that the package's own indexes are in range, that a batch isn't empty, that
-a held row's earlier reasons were kept, and that a distance didn't fail. They stay because the
-compiler can't remove them for every type that you might use. For the lookup tables in proved.stet,
-all but one are proved never to fail. That one is where `match_pairs` looks up an item to show your
-veto or distance, and that it never fails is only tested. Code under `must not panic` can't run a
-pass, but code under `must only panic explicitly` can.
+To check the proofs yourself, run `stet prove deps` in your project. The claims are in
+reconcile.stet, decisions.stet, proofs/tables.stet and proofs/shuffle.stet, and rules.stet defines
+what each pass and decision has to do.
 
 ## What's only tested
-Comparing the package with a slow model, on generated lists and passes, tests that rivals which no
-chain of candidates links are held in separate groups. The model follows a distance one pair at a
-time. Generated reviews, which mix passes and decisions, are compared with the model after every
-step. They're also shuffled, with the decisions naming the same items, and have to give the same
-matches, ambiguous groups and reasons.
+The tests compare the package with a slow model, on generated lists, passes and reviews, and they
+run this page's examples. These things are tested, but aren't proved:
 
-test/misuse.sh adds the package to a new project, and expects the compiler to refuse a key, an
-amount, a veto or a distance that keeps state, and each way that we know to read a Batch's order. It
-also fails if Batch gains a method.
+- The rules above hold for other types of item and key, such as texts and records.
+- Rivals that no chain of candidates links are held in separate groups.
+- Shuffling the inputs changes no ambiguous group and no reason.
+- A decision that names the same items has the same effect after a shuffle.
+- The compiler refuses a key, an amount, a veto or a distance that keeps state, and each way that we
+  know to read a Batch's order. The proof about shuffling relies on that.
+- Amounts, vetoes and distances are only shown the rows that this page says they are.
+- A distance that can fail is treated as this page says.
+- Each of a Batch's methods returns the right answer, and each reason and refusal prints properly.
+- `stet release` repeats none of these proofs in your project, unless a claim of yours relies on one.
+- A pair pass never panics when it looks up an item to show your veto or distance.
+- Passes and decisions work on a million items a side, and decisions stay quick among 100,000.
 
-test/failing_distance.sh expects a distance that can fail to be refused, or to stop the program.
-
-test/release.sh releases programs that import the package and have no claims, and expects that
-nothing has to be proved again. test/release_with_claim.sh and test/release_any_key.sh release ones
-that have a claim, and the second expects that only that claim is proved, for many types of key.
-slow/prove_deps.sh runs `stet prove deps` in a new project.
-
-Other tests shuffle the inputs and expect the same ambiguous groups and reasons, check what each of
-a Batch's methods returns, which pairs and groups a veto is asked about (never ones that are kept
-apart), that a distance is only asked about candidates, that nothing is asked about a row that has
-no key, and how each reason and refusal prints.
-test/large.stet runs passes and decisions on up to a million items a side, test/decision_speed.sh
-times decisions among parcels, and test/readme.sh runs this page's examples.
+## Further reading
+LIMITS.md has rough times, the package's run-time checks, and how to rely on its claims in your own.
+AGENTS.md shows a programmer around the code, the proofs and the tests.
