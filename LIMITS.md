@@ -14,9 +14,9 @@ pass also looks up each pair that's kept apart.
 A pass with a distance asks the veto about every pair of rows that share a key. It keeps and sorts
 one key's candidates at a time, at about 50 bytes a pair. With ten rows a side to a key, 100,000 a
 side take about a tenth of a second. If all share one key and nothing is vetoed, 2,000 a side take
-about 0.3 seconds and 200 MB, and 10,000 take several seconds and about 5 GB. Twice as many take four
-times as much, and there's no limit, so a loose key can run out of memory. A veto saves the memory,
-and a tighter key saves both.
+about 0.3 seconds and 200 MB, and 10,000 take several seconds and about 5 GB. Twice as many take
+four times as much, and there's no limit, so a loose key can run out of memory. A veto saves the
+memory, and a tighter key saves both.
 
 ### Decisions
 A match by hand or a release has to move the leftovers that come after its rows, and the rest of any

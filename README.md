@@ -1,6 +1,6 @@
 # reconcile
-This Stet package matches up two lists that should describe the same things, such as the parcels that
-you sent and the ones that you were billed for, when only some rows share a reference number.
+This Stet package matches up two lists that should describe the same things, such as the parcels
+that you sent and the ones that you were billed for, when only some rows share a reference number.
 
 You run a series of *passes*, each with a looser key than the last, and each sees only the rows that
 are still *left over*. The package never guesses between equally good candidates. It *holds* them in
@@ -336,8 +336,8 @@ Groups are listed in the order of the passes and decisions that made them. Rows 
 the order of the input.
 
 ## What's proved
-Stet's prover has checked these rules for lists of any length. It uses Ints for the items, with keys,
-amounts, vetoes and distances that are looked up in tables that may hold anything.
+Stet's prover has checked these rules for lists of any length. It uses Ints for the items, with
+keys, amounts, vetoes and distances that are looked up in tables that may hold anything.
 
 - After any passes and decisions, every item is in exactly one match, one ambiguous group or the
   leftovers, with its own position.
@@ -389,7 +389,7 @@ run this page's examples. These things are tested, but aren't proved:
 - Amounts, vetoes and distances are only shown the rows that this page says they are.
 - A distance that can fail is treated as this page says.
 - Each of a Batch's methods returns the right answer, and each reason and refusal prints properly.
-- `stet release` repeats none of these proofs in your project, unless a claim of yours relies on one.
+- Your `stet release` repeats none of these proofs, unless a claim of yours relies on one.
 - A pair pass never panics when it looks up an item to show your veto or distance.
 - Passes and decisions work on a million items a side, and decisions stay quick among 100,000.
 

@@ -1,5 +1,5 @@
-# $hard_functions is Stet for a script's program to include. The prover can't tell that its functions
-# return, since one recurses and another builds Sets.
+# $hard_functions is Stet for a script's program to include. The prover can't tell that its
+# functions return, since one recurses and another builds Sets.
 
 hard_functions=$(cat <<'STET'
 data Parcel { city: Text, kilos: Int, contents: List<Parcel> = [] }
