@@ -76,8 +76,8 @@ pub fn give<K: Key + Copy>(
       }
     }
 
-    proof if applies { keys.members_have_the_key(key, same_key) }
     proof if applies {
+      keys.members_have_the_key(key, same_key)
       reasons_are_true(keys, key, same_key, contenders, apart_indexes)
     }
 
@@ -94,6 +94,19 @@ pub fn give<K: Key + Copy>(
         left => apart_indexes.has((left, right)),
       ),
     )
+
+    // Without these two steps, the invariants need a long search.
+    proof if applies {
+      prove every left in same_key.left {
+        verdicts.left[left] is :joins(_)
+          or verdicts.left[left].outcome() == left_miss(keys, contenders, apart_indexes, left)
+      }
+
+      prove every right in same_key.right {
+        verdicts.right[right] is :joins(_)
+          or verdicts.right[right].outcome() == right_miss(keys, contenders, apart_indexes, right)
+      }
+    }
   }
 }
 

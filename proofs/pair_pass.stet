@@ -56,6 +56,7 @@ proof fn pair_pass_keeps_its_rules<L: Owned, R: Owned, K: Key + Copy>(
   )
 
   // And this is what `apply` claims.
+  require identical(after.apart_positions, before.apart_positions)
   require after.has_matched_as(before, decided) and after.has_grouped_as(before, decided)
   require are_dealt(pass, lefts, after.left_leftovers, decided.left)
   require are_dealt(pass, rights, after.right_leftovers, decided.right)
@@ -64,6 +65,7 @@ proof fn pair_pass_keeps_its_rules<L: Owned, R: Owned, K: Key + Copy>(
     every b in rights { measure(distance, a.item, b.item) is none }
   }
 
+  claim if before.matches_none_kept_apart() { after.matches_none_kept_apart() }
   claim after.has_matched_only_leftovers(before)
   claim if has_no_distance {
     after.has_matched_clear_pairs(before, left_key, right_key, veto)
@@ -139,6 +141,7 @@ proof fn pair_pass_keeps_its_rules<L: Owned, R: Owned, K: Key + Copy>(
     (x, y) => measure(distance, x, y),
   )
 
+  apart_rows_stay_unmatched(before, after)
   left_rows_get_their_reasons(
     before,
     after,
@@ -350,6 +353,21 @@ proof fn only_leftovers_match<L: Owned, R: Owned>(
 ) {
   require after.has_matched_as(before, decided)
   claim after.has_matched_only_leftovers(before)
+}
+
+proof fn apart_rows_stay_unmatched<L: Owned, R: Owned>(
+  before: Reconciliation<L, R>,
+  after: Reconciliation<L, R>,
+) {
+  require identical(after.apart_positions, before.apart_positions)
+  require after.has_matched_only_leftovers(before)
+  require every a in before.left_leftovers {
+    every b in before.right_leftovers {
+      not (before.has_kept_apart(a.position, b.position) and after.has_matched(a.row(), b.row()))
+    }
+  }
+
+  claim if before.matches_none_kept_apart() { after.matches_none_kept_apart() }
 }
 
 proof fn clear_pairs_by_index<L: Owned, R: Owned, K: Key + Copy>(
