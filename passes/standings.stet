@@ -47,7 +47,6 @@ pub fn Standings.settle(edit self, take candidates: List<Pair>) {
   for at, pair in candidates {
     invariant @seen == old @seen + candidates[..at]
     invariant every each in candidates { @may_consider(each) }
-    invariant if (old self).pairs_exist() { @pairs_exist() }
 
     // The sort leaves no closer rival still to come, so each pair keeps the standings sound.
     invariant if applies { @is_sound() }

@@ -69,10 +69,6 @@ fn first_verdicts<K: Key + Copy>(keys: [K?]) -> List<Verdict> {
 
   var side = List.filled(keys.size, Verdict.undecided)
   for index, key in keys {
-    invariant side.size == keys.size and every at, verdict in side {
-      verdict == if at < index and keys[at] is none { :missed(:no_key) } else { :undecided }
-    }
-
     if key is none { side[index] = :missed(:no_key) }
   }
 
@@ -174,7 +170,6 @@ fn miss_each(
   }
 
   for at, index in indexes {
-    invariant side.size == old side.size
     invariant every each, verdict in side {
       was = (old side)[each]
       verdict
